@@ -1,0 +1,12 @@
+// Parts for the tests of the rules.
+import ./fit { Clearance, Readings, Shaft, Sleeve }
+
+pub const usual = Clearance { min_um: 400, max_um: 600 }
+
+pub fn shaft(readings: Readings, min_diameter: Int = 490_000) -> Shaft {
+  Shaft { profile: fit.profile_of(readings), min_diameter }
+}
+
+pub fn sleeve(readings: Readings, max_bore: Int = 510_000) -> Sleeve {
+  Sleeve { profile: fit.profile_of(readings), outer_diameter: max_bore + 80_000, min_wall: 40_000 }
+}
