@@ -1,0 +1,186 @@
+// The least cut that makes a pair fit. A cut goes to one diameter along the whole part, and leaves
+// alone any place that has already worn past that diameter.
+import json { Json }
+import sql { Row }
+import ./fit { Clearance, Length, Profile, Shaft, Sleeve, Span, clears }
+
+pub type Kind = shaft | sleeve
+pub Kind is Json
+pub Kind is Row
+
+// `to_um` is the diameter that takes the least metal, and `depth_um` is the most that this takes
+// off the diameter anywhere. Going on as far as `no_further_than_um` would also work.
+pub data Cut { part: Kind, to_um: Length, no_further_than_um: Length, depth_um: Length }
+pub Cut is Json
+
+pub fn Cut.allows(self, diameter: Int) -> Bool {
+  match @part {
+    :shaft => @no_further_than_um <= diameter <= @to_um
+    :sleeve => @to_um <= diameter <= @no_further_than_um
+  }
+}
+
+pub fn largest(profile: Profile) -> Length {
+  claim every span in profile { span.high <= result }
+  claim any span in profile { span.high == result }
+
+  (profile.max_by(span => span.high) else panic("a profile has a point")).high
+}
+
+pub fn smallest(profile: Profile) -> Length {
+  claim every span in profile { span.low >= result }
+  claim any span in profile { span.low == result }
+
+  (profile.min_by(span => span.low) else panic("a profile has a point")).low
+}
+
+// ## What a cut must and mustn't do
+
+// The cut removes some metal, and what's left is nowhere under the minimum diameter.
+pub spec fn is_safe_to_turn(shaft: Shaft, diameter: Int) -> Bool {
+  (any span in shaft.profile { span.high > diameter })
+    and every span in shaft.profile { min(span.low, diameter) >= shaft.min_diameter }
+}
+
+// The cut removes some metal, and the wall that's left is nowhere under its minimum.
+pub spec fn is_safe_to_bore(sleeve: Sleeve, bore: Int) -> Bool {
+  (any span in sleeve.profile { span.low < bore }) and every span in sleeve.profile {
+    sleeve.outer_diameter - max(span.high, bore) >= 2 * sleeve.min_wall
+  }
+}
+
+pub spec fn clears_if_turned(shaft: [Span], sleeve: [Span], clearance: Clearance, to: Int) -> Bool {
+  shaft.size == sleeve.size and every point in 0..shaft.size {
+    sleeve[point].low - min(shaft[point].high, to) >= clearance.min_um
+      and sleeve[point].high - min(shaft[point].low, to) <= clearance.max_um
+  }
+}
+
+pub spec fn clears_if_bored(shaft: [Span], sleeve: [Span], clearance: Clearance, to: Int) -> Bool {
+  shaft.size == sleeve.size and every point in 0..shaft.size {
+    max(sleeve[point].low, to) - shaft[point].high >= clearance.min_um
+      and max(sleeve[point].high, to) - shaft[point].low <= clearance.max_um
+  }
+}
+
+// ## Finding the cut
+
+// Returns none if the pair already fits, or if no safe turning would make it fit.
+pub fn least_turning(shaft: Shaft, sleeve: Profile, clearance: Clearance) -> Cut? {
+  require shaft.profile.size == sleeve.size
+  claim if result is some(cut) {
+    cut.part == :shaft
+      and cut.allows(cut.to_um)
+      and cut.depth_um == largest(shaft.profile) - cut.to_um
+  }
+
+  claim every diameter: Int {
+    (result is some(cut) and cut.allows(diameter))
+      == (not clears(shaft.profile, sleeve, clearance)
+        and is_safe_to_turn(shaft, diameter)
+        and clears_if_turned(shaft.profile, sleeve, clearance, diameter))
+  }
+
+  if shaft.is_worn_out() { return none }
+
+  thickest = largest(shaft.profile)
+  var to: Int = thickest, furthest: Int = shaft.min_diameter
+  for point, span in shaft.profile {
+    bore = sleeve[point]
+    if bore.high - span.low > clearance.max_um { return none }  // Cutting only loosens it more.
+    if bore.low - span.high < clearance.min_um { to = min(to, bore.low - clearance.min_um) }
+    furthest = max(furthest, bore.high - clearance.max_um)
+  }
+
+  if to == thickest or to < furthest { return none }
+  Cut { part: :shaft, to_um: to, no_further_than_um: furthest, depth_um: thickest - to }
+}
+
+// Returns none if the pair already fits, or if no safe boring would make it fit.
+pub fn least_boring(shaft: Profile, sleeve: Sleeve, clearance: Clearance) -> Cut? {
+  require shaft.size == sleeve.profile.size
+  claim if result is some(cut) {
+    cut.part == :sleeve
+      and cut.allows(cut.to_um)
+      and cut.depth_um == cut.to_um - smallest(sleeve.profile)
+  }
+
+  claim every diameter: Int {
+    (result is some(cut) and cut.allows(diameter))
+      == (not clears(shaft, sleeve.profile, clearance)
+        and is_safe_to_bore(sleeve, diameter)
+        and clears_if_bored(shaft, sleeve.profile, clearance, diameter))
+  }
+
+  if sleeve.is_worn_out() { return none }
+
+  narrowest = smallest(sleeve.profile)
+  var to: Int = narrowest, furthest = sleeve.max_bore()
+  for point, span in shaft {
+    bore = sleeve.profile[point]
+    if bore.high - span.low > clearance.max_um { return none }  // Cutting only loosens it more.
+    if bore.low - span.high < clearance.min_um { to = max(to, span.high + clearance.min_um) }
+    furthest = min(furthest, span.low + clearance.max_um)
+  }
+
+  if to == narrowest or to > furthest { return none }
+  Cut { part: :sleeve, to_um: to, no_further_than_um: furthest, depth_um: to - narrowest }
+}
+
+// What it takes to use two parts together.
+pub type Remedy = as_is | cut(Cut)
+
+// Returns none if either part is worn out, or if no cut of one part would make them fit.
+pub fn remedy(shaft: Shaft, sleeve: Sleeve, clearance: Clearance) -> Remedy? {
+  require shaft.profile.size == sleeve.profile.size
+  spec are_sound = not shaft.is_worn_out() and not sleeve.is_worn_out()
+  spec is_fit = clears(shaft.profile, sleeve.profile, clearance)
+
+  claim (result is some(:as_is)) == (are_sound and is_fit)
+
+  // Every diameter that a cut allows is safe, and makes the pair fit.
+  claim if result is some(:cut(cut)) {
+    are_sound and cut.allows(cut.to_um) and every diameter: Int {
+      if cut.allows(diameter) { cut_works(shaft, sleeve, clearance, cut.part, diameter) }
+    }
+  }
+
+  // If any cut would work, one is found, and it's no deeper.
+  claim every part: Kind, diameter: Int {
+    if are_sound and not is_fit and cut_works(shaft, sleeve, clearance, part, diameter) {
+      result is some(:cut(cut))
+        and cut.depth_um == depth(shaft, sleeve, cut.part, cut.to_um)
+        and cut.depth_um <= depth(shaft, sleeve, part, diameter)
+    }
+  }
+
+  if shaft.is_worn_out() or sleeve.is_worn_out() { return none }
+  if fit.fits(shaft.profile, sleeve.profile, clearance) { return :as_is }
+
+  // A tie goes to the sleeve, which is the cheaper part to replace.
+  boring = least_boring(shaft.profile, sleeve, clearance)
+  turning = least_turning(shaft, sleeve.profile, clearance) else return :cut(try boring)
+  :cut(if boring is some(cut) and cut.depth_um <= turning.depth_um { cut } else { turning })
+}
+
+pub spec fn cut_works(
+  shaft: Shaft,
+  sleeve: Sleeve,
+  wanted: Clearance,
+  part: Kind,
+  to: Int,
+) -> Bool {
+  match part {
+    :shaft =>
+      is_safe_to_turn(shaft, to) and clears_if_turned(shaft.profile, sleeve.profile, wanted, to)
+    :sleeve =>
+      is_safe_to_bore(sleeve, to) and clears_if_bored(shaft.profile, sleeve.profile, wanted, to)
+  }
+}
+
+spec fn depth(shaft: Shaft, sleeve: Sleeve, part: Kind, to: Int) -> Int {
+  match part {
+    :shaft => largest(shaft.profile) - to
+    :sleeve => to - smallest(sleeve.profile)
+  }
+}
