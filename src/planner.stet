@@ -1,0 +1,111 @@
+// Chooses which shaft goes with which sleeve.
+import ./fit { Clearance, PointCount, Shaft, Sleeve }
+import ./machining { Remedy }
+import ./matching { Pair, Weight }
+
+pub const max_parts = 500  // The most shafts in a job, and the most sleeves.
+
+// The parts that are free to be paired. In a Pair, the row is a shaft and the column is a sleeve.
+pub data Stock {
+  clearance: Clearance,
+  points: PointCount,
+  shafts: List<Shaft>,
+  sleeves: List<Sleeve>,
+}
+  where shafts.size <= max_parts,
+    sleeves.size <= max_parts,
+    shafts.all(shaft => shaft.profile.size == points),
+    sleeves.all(sleeve => sleeve.profile.size == points)
+
+pub fn Stock.remedy(self, pair: Pair) -> Remedy? {
+  claim never panics
+  claim terminates
+
+  machining.remedy(try @shafts.get(pair.row), try @sleeves.get(pair.column), @clearance)
+}
+
+// No part is used twice, and each pair fits as it is or after a cut.
+pub spec fn is_workable(stock: Stock, pairs: [Pair]) -> Bool {
+  matching.shares_nothing(pairs) and every pair in pairs { stock.remedy(pair) is not none }
+}
+
+spec fn uncut_count(stock: Stock, pairs: [Pair]) -> Int {
+  pairs.count(pair => stock.remedy(pair) is some(:as_is))
+}
+
+spec fn total_depth(stock: Stock, pairs: [Pair]) -> Int {
+  pairs.sum(pair => if stock.remedy(pair) is some(:cut(cut)) { cut.depth_um } else { 0 })
+}
+
+// The most uncut pairs come first, then the most pairs in all, and then the least cutting.
+spec fn is_no_worse(stock: Stock, pairs: [Pair], rival: [Pair]) -> Bool {
+  if uncut_count(stock, pairs) != uncut_count(stock, rival) {
+    uncut_count(stock, pairs) > uncut_count(stock, rival)
+  } else if pairs.size != rival.size {
+    pairs.size > rival.size
+  } else {
+    total_depth(stock, pairs) <= total_depth(stock, rival)
+  }
+}
+
+// One more pair outweighs all the depth that a job could have, and one more uncut pair outweighs
+// all of its pairs. So a single matching meets the three priorities in order. Two in turn wouldn't,
+// since the first could use up a sleeve that the second needed, when another would have done.
+const pair_weight = (max_parts + 1) * fit.max_length
+const uncut_weight = (max_parts + 1) * pair_weight
+
+fn weigh(remedy: Remedy?) -> Weight {
+  match remedy {
+    none => 0
+    some(:as_is) => pair_weight + uncut_weight
+    some(:cut(cut)) => pair_weight - cut.depth_um
+  }
+}
+
+pub fn best_pairs(stock: Stock) -> List<Pair> {
+  claim is_workable(stock, result)
+  claim every rival: List<Pair> {
+    if is_workable(stock, rival) { is_no_worse(stock, result, rival) }
+  }
+
+  weights = weights_of(stock)
+  pairs = matching.heaviest(weights, stock.sleeves.size)
+  proof weight_follows_priorities(stock, weights, pairs)
+  prove every rival: List<Pair> {
+    if is_workable(stock, rival) { is_no_worse(stock, pairs, rival) }
+  } by {
+    weight_follows_priorities(stock, weights, rival)
+  }
+
+  pairs
+}
+
+fn weights_of(stock: Stock) -> List<List<Weight>> {
+  claim result.all(row => row.size == stock.sleeves.size)
+  claim are_weights_of(stock, result)
+
+  List.filled_by(stock.shafts.size, row => {
+    List.filled_by(stock.sleeves.size, column => weigh(stock.remedy(Pair { row, column })))
+  })
+}
+
+spec fn are_weights_of(stock: Stock, weights: [List<Weight>]) -> Bool {
+  every pair: Pair {
+    matching.weight_of(weights, pair) == weigh(stock.remedy(pair))
+  }
+}
+
+proof fn weight_follows_priorities(stock: Stock, weights: [List<Weight>], pairs: [Pair]) {
+  require are_weights_of(stock, weights)
+  claim matching.is_matching(weights, pairs) == is_workable(stock, pairs)
+  claim if is_workable(stock, pairs) {
+    pairs.size <= max_parts
+      and 0 <= total_depth(stock, pairs) <= pairs.size * fit.max_length
+      and matching.total_weight(weights, pairs)
+        == uncut_count(stock, pairs) * uncut_weight
+          + pairs.size * pair_weight
+          - total_depth(stock, pairs)
+  }
+
+  if is_workable(stock, pairs) { pigeonhole_in_range(pairs, pair => pair.row, 0, max_parts) }
+}
