@@ -1,0 +1,161 @@
+// What to buy for the shafts that couldn't be paired. A new part is taken to be round and straight.
+import json { Json }
+import ./fit { Clearance, Shaft, Sleeve }
+import ./machining { Cut, largest, smallest }
+import ./matching { Pair, Weight }
+import ./planner { Stock }
+
+// The diameters that a new part may have, including both ends.
+pub data Sizes { min_um: Int, max_um: Int }
+pub Sizes is Json
+
+pub type Need =
+  // If the shaft is too oval or tapered for any round bore, it has to be turned first.
+  | sleeve(bore: Sizes, turn_first: Cut?)
+  // These two replace a shaft that's worn out. `spare` is the position of a sleeve in the stock.
+  | shaft(diameter: Sizes, spare: Size)
+  | shaft_and_sleeve
+
+pub data Purchase { shaft: Size, need: Need }
+
+// The clearance holds between all of a new sleeve's sizes and all of the shaft, once that has been
+// turned to `turned_to`.
+spec fn bores_suit(bore: Sizes, shaft: Shaft, turned_to: Int, clearance: Clearance) -> Bool {
+  bore.min_um <= bore.max_um and every span in shaft.profile {
+    bore.min_um - min(span.high, turned_to) >= clearance.min_um
+      and bore.max_um - min(span.low, turned_to) <= clearance.max_um
+  }
+}
+
+spec fn diameters_suit(diameter: Sizes, sleeve: Sleeve, clearance: Clearance) -> Bool {
+  diameter.min_um <= diameter.max_um and every span in sleeve.profile {
+    span.low - diameter.max_um >= clearance.min_um
+      and span.high - diameter.min_um <= clearance.max_um
+  }
+}
+
+// Buying this gives the shaft's roller a pair that fits, and neither part of it is worn out.
+spec fn will_fit(need: Need, shaft: Shaft, stock: Stock) -> Bool {
+  match need {
+    :sleeve(bore, none) =>
+      not shaft.is_worn_out() and bores_suit(bore, shaft, fit.max_length, stock.clearance)
+    :sleeve(bore, some(cut)) => cut.part == :shaft and cut.allows(cut.to_um) and every to: Int {
+      if cut.allows(to) {
+        machining.is_safe_to_turn(shaft, to) and bores_suit(bore, shaft, to, stock.clearance)
+      }
+    }
+    :shaft(diameter, spare) => shaft.is_worn_out()
+      and diameter.min_um >= shaft.min_diameter
+      and spare < stock.sleeves.size
+      and not stock.sleeves[spare].is_worn_out()
+      and diameters_suit(diameter, stock.sleeves[spare], stock.clearance)
+    :shaft_and_sleeve => shaft.is_worn_out()
+  }
+}
+
+fn sleeve_for(shaft: Shaft, stock: Stock) -> Need {
+  claim if not shaft.is_worn_out() { will_fit(result, shaft, stock) }
+  claim result is :sleeve(_, _)
+
+  (thinnest, thickest) = (smallest(shaft.profile), largest(shaft.profile))
+  to_um = min(thickest, thinnest + stock.clearance.max_um - stock.clearance.min_um)
+  bore = Sizes { min_um: to_um + stock.clearance.min_um, max_um: thinnest + stock.clearance.max_um }
+  if to_um == thickest { return :sleeve(bore, none) }
+  :sleeve(bore, Cut {
+    part: :shaft,
+    to_um,
+    no_further_than_um: thinnest,
+    depth_um: thickest - to_um,
+  })
+}
+
+// The sizes of a new shaft that would replace a worn one, and fit this sleeve as it is.
+fn replacement(worn: Shaft, sleeve: Sleeve, clearance: Clearance) -> Sizes? {
+  claim if result is some(diameter) {
+    not sleeve.is_worn_out()
+      and diameter.min_um >= worn.min_diameter
+      and diameters_suit(diameter, sleeve, clearance)
+  }
+
+  min_um = max(worn.min_diameter, largest(sleeve.profile) - clearance.max_um)
+  max_um = smallest(sleeve.profile) - clearance.min_um
+  if sleeve.is_worn_out() or min_um > max_um { none } else { Sizes { min_um, max_um } }
+}
+
+// Keeps as many of the leftover sleeves as possible for the shafts that replace worn ones.
+fn reuse_spares(stock: Stock, pairs: [Pair]) -> List<Pair> {
+  claim matching.shares_nothing(result)
+  claim every reuse in result {
+    reuse.row < stock.shafts.size
+      and reuse.column < stock.sleeves.size
+      and every pair in pairs { pair.column != reuse.column }
+  }
+
+  is_spare = List.filled_by(stock.sleeves.size, at => pairs.all(pair => pair.column != at))
+  weights: List<List<Weight>> = stock.shafts.map(shaft => {
+    is_worn_out = shaft.is_worn_out()
+    List.filled_by(stock.sleeves.size, at => {
+      suits = is_worn_out
+        and is_spare[at]
+        and replacement(shaft, stock.sleeves[at], stock.clearance) is not none
+      if suits { 1 } else { 0 }
+    })
+  })
+
+  matching.heaviest(weights, stock.sleeves.size)
+}
+
+fn need_of(row: Size, stock: Stock, reuses: [Pair]) -> Need {
+  require row < stock.shafts.size
+  claim will_fit(result, stock.shafts[row], stock)
+  claim if result is :shaft(_, spare) { reuses.has(Pair { row, column: spare }) }
+
+  shaft = stock.shafts[row]
+  if not shaft.is_worn_out() { return sleeve_for(shaft, stock) }
+
+  reuse = reuses.first_where(reuse => reuse.row == row) else return :shaft_and_sleeve
+  diameter = replacement(shaft, stock.sleeves[reuse.column], stock.clearance)
+    else panic("a sleeve is only kept for a shaft that it suits")
+  :shaft(diameter, reuse.column)
+}
+
+pub fn purchases(stock: Stock, pairs: [Pair]) -> List<Purchase> {
+  // Each shaft is either paired or on the list, once.
+  claim every row in 0..stock.shafts.size {
+    result.any(purchase => purchase.shaft == row) != pairs.any(pair => pair.row == row)
+  }
+
+  claim result.all_distinct(purchase => purchase.shaft)
+
+  claim every purchase in result {
+    purchase.shaft < stock.shafts.size
+      and will_fit(purchase.need, stock.shafts[purchase.shaft], stock)
+  }
+
+  // A sleeve that's kept for a new shaft isn't promised to any other.
+  claim every purchase in result {
+    if purchase.need is :shaft(_, spare) {
+      pairs.all(pair => pair.column != spare) and every other in result {
+        if other.need is :shaft(_, same) and same == spare { other.shaft == purchase.shaft }
+      }
+    }
+  }
+
+  reuses = reuse_spares(stock, pairs)
+  var list = List<Purchase>()
+  for row in 0..stock.shafts.size {
+    invariant every purchase in list {
+      purchase.shaft < row
+        and will_fit(purchase.need, stock.shafts[purchase.shaft], stock)
+        and if purchase.need is :shaft(_, spare) {
+          reuses.has(Pair { row: purchase.shaft, column: spare })
+        }
+    }
+
+    if not pairs.any(pair => pair.row == row) {
+      list.push(Purchase { shaft: row, need: need_of(row, stock, reuses) })
+    }
+  }
+
+  list
+}
