@@ -41,6 +41,10 @@ pub fn sign_in(request: http.SignInRequest, admin_token: keys.Key) -> auth.SignI
   })
 }
 
+pub fn account_id(worker: Worker) -> Int {
+  worker.id.to_int() else panic("sign_in names each caller by their account's id")
+}
+
 // ## Tables
 
 pub type Accounts {}
@@ -66,4 +70,28 @@ pub Jobs is row_ids.Table {
   fn column() -> row_ids.Column { Jobs.whole().ids_in("id") }
 }
 
+pub fn jobs(_: Worker) -> sql.Rows<Jobs> { Jobs.rows().read_only() }
 pub fn jobs_to_change(_: Engineer) -> sql.Writable<Jobs, sql.Everyone> { Jobs.rows() }
+
+pub type Parts {}
+
+Parts is tables.Shared {
+  name = "part"
+  fixed = ["job_id", "kind", "min_diameter_um", "outer_diameter_um", "min_wall_um"]
+}
+
+pub Parts is row_ids.Table {
+  Key = Int
+  fn column() -> row_ids.Column { Parts.whole().ids_in("id") }
+}
+
+pub fn parts(_: Worker) -> sql.Writable<Parts, sql.Everyone> { Parts.rows() }
+
+pub type Measurements {}
+
+Measurements is tables.Shared {
+  name = "measurement"
+  fixed = ["part_id", "readings_um"]
+}
+
+pub fn measurements(_: Worker) -> sql.Writable<Measurements, sql.Everyone> { Measurements.rows() }

@@ -36,5 +36,29 @@ pub Migrations is db.Schema {
           constraint clearance_is_a_range check (min_clearance_um between 1 and max_clearance_um))
         """,
     ),
+    db.step(
+      "create_part",
+      """
+        create table part (
+          id bigserial primary key,
+          job_id bigint not null references job,
+          kind text not null,
+          tag text not null,
+          min_diameter_um bigint,
+          outer_diameter_um bigint,
+          min_wall_um bigint,
+          unique (job_id, kind, tag),
+          constraint has_its_limits check (
+            (kind = 'shaft' and min_diameter_um is not null)
+            or (kind = 'sleeve' and outer_diameter_um is not null and min_wall_um is not null)));
+        create table measurement (
+          id bigserial primary key,
+          part_id bigint not null references part on delete cascade,
+          readings_um jsonb not null,
+          measured_by bigint not null references account,
+          measured_at timestamptz not null default now());
+        create index measurement_by_part on measurement (part_id, id)
+        """,
+    ),
   ]
 }

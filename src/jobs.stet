@@ -1,15 +1,21 @@
 // A job is a set of shafts and sleeves that may be paired with each other, under one clearance.
+import error
 import json { Json }
 import sql { Row }
-import server/db { Tx }
+import server/db { Page, Tx }
 import server/http { Created }
+import server/owned
 import server/row
 import server/row_ids { Id }
 import server/verbs { Verbs }
-import ./access { Engineer, Jobs }
+import ./access { Engineer, Jobs, Worker }
 import ./fit { Clearance, PointCount }
 
-pub fn add_routes(edit router: http.Router<Text>) { router.change("POST /jobs", add_job) }
+pub fn add_routes(edit router: http.Router<Text>) {
+  router.change("POST /jobs", add_job)
+  router.read("GET /jobs", list_jobs)
+  router.query("GET /jobs/:id", find)
+}
 
 pub data Job is Json, Row { id: Id<Jobs>, name: Text, points: PointCount, clearance: Clearance }
 
@@ -22,4 +28,12 @@ fn add_job(engineer: Engineer, edit tx: Tx, new: NewJob) -> Created<Job> {
     values ({new.name}, {new.points}, {new.clearance.min_um}, {new.clearance.max_um})
     returning *
     """)))
+}
+
+fn list_jobs(worker: Worker, paging: owned.Wanted<100>) -> Page<Job> {
+  db.page<Job>(access.jobs(worker), "id", paging.page())
+}
+
+pub fn find(worker: Worker, edit tx: Tx, id: Int) -> Job {
+  error.found(tx.find<Job>(access.jobs(worker), id))
 }

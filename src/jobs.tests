@@ -1,14 +1,16 @@
-import keys
+import keys { KeyChecks }
 import server/scenarios
 import ./shop { engineer, hire, job_body, with_server }
 
-with scenarios, Keys, keys.KeyChecks = shop.fake_keys()
+with scenarios, Keys, KeyChecks = shop.fake_keys()
 
 test "an engineer opens a job, and a machinist can't" {
   with_server(() => {
     expect hire("bia").post("/jobs", job_body()).status() == 403
     expect engineer().post("/jobs", job_body()).body
       == `{"id":1,"name":"Mill 1","points":2,"clearance":{"min_um":400,"max_um":600}}`
+    expect hire("caio").get("/jobs").json_at("items.0") == engineer().get("/jobs/1").body
+    expect engineer().get("/jobs/2").status() == 404
   })
 }
 

@@ -13,10 +13,12 @@ import ./access { Role }
 import ./accounts
 import ./database
 import ./jobs
+import ./parts
 
 fn add_routes(edit router: http.Router<Text>) {
   accounts.add_routes(edit router)
   jobs.add_routes(edit router)
+  parts.add_routes(edit router)
   router.health("/healthz", () => true)
 }
 

@@ -36,3 +36,30 @@ pub fn clearance_body(min_um: Int, max_um: Int) -> Text {
 pub fn job_body(points: Int = 2, min_um: Int = 400, max_um: Int = 600) -> Text {
   "\{\"name\":\"Mill 1\",\"points\":{points},\"clearance\":{clearance_body(min_um, max_um)}}"
 }
+
+// Opens a job whose parts are measured at two points, and need a clearance of 400 to 600.
+pub fn open_job() -> Int { engineer().post("/jobs", job_body()).int_at("id") }
+
+pub fn shaft_body(tag: Str, readings: Str, min_diameter: Int = 490_000) -> Text {
+  "\{\"tag\":\"{tag}\",\"min_diameter_um\":{min_diameter},\"readings_um\":{readings}}"
+}
+
+pub fn sleeve_body(tag: Str, readings: Str, max_bore: Int = 510_000) -> Text {
+  limits = "\"outer_diameter_um\":{max_bore + 80_000},\"min_wall_um\":40000"
+  "\{\"tag\":\"{tag}\",{limits},\"readings_um\":{readings}}"
+}
+
+// The readings of a part that's round and straight.
+pub fn even(diameter: Int) -> Text { "[[{diameter}],[{diameter}]]" }
+
+pub fn add_shaft(job: Int, tag: Str, diameter: Int, min_diameter: Int = 490_000) -> Int {
+  engineer().post("/jobs/{job}/shafts", shaft_body(tag, even(diameter), min_diameter)).int_at("id")
+}
+
+pub fn add_sleeve(job: Int, tag: Str, bore: Int, max_bore: Int = 510_000) -> Int {
+  engineer().post("/jobs/{job}/sleeves", sleeve_body(tag, even(bore), max_bore)).int_at("id")
+}
+
+pub fn measure(part: Int, readings: Str) -> Reply {
+  engineer().post("/parts/{part}/measurements", "\{\"readings_um\":{readings}}")
+}

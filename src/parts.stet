@@ -1,0 +1,232 @@
+// Shafts and sleeves, and their measurements. Every measurement is kept, and the latest counts.
+import error
+import json { Json }
+import sql { Row }
+import server/db { Page, Tx }
+import server/http { Created }
+import server/owned
+import server/row
+import server/row_ids { Id }
+import server/verbs { Verbs }
+import ./access { Engineer, Parts, Worker }
+import ./fit { Length, Readings, Shaft, Sleeve }
+import ./jobs
+import ./machining { Kind }
+import ./planner
+
+pub fn add_routes(edit router: http.Router<Text>) {
+  router.change("POST /jobs/:job_id/shafts", add_shaft)
+  router.change("POST /jobs/:job_id/sleeves", add_sleeve)
+  router.query("GET /jobs/:job_id/parts", list_parts)
+  router.query("GET /parts/:id", show_part)
+  router.change("DELETE /parts/:id", remove_part)
+  router.change("POST /parts/:id/measurements", measure)
+  router.query("GET /parts/:id/measurements", list_measurements)
+}
+
+// ## Reading parts
+
+// A part with its latest measurement. It only has the limits of its own kind.
+pub data Part is Row {
+  id: Id<Parts>,
+  job_id: Int,
+  kind: Kind,
+  tag: Text,
+  min_diameter_um: Length?,
+  outer_diameter_um: Length?,
+  min_wall_um: Length?,
+  measurement_id: Int,
+  readings_um: json.AsText<Readings>,
+}
+
+pub fn Part.as_shaft(self) -> Shaft {
+  Shaft {
+    profile: fit.profile_of(@readings_um.value),
+    min_diameter: @min_diameter_um else panic("a shaft has a minimum diameter"),
+  }
+}
+
+pub fn Part.as_sleeve(self) -> Sleeve {
+  Sleeve {
+    profile: fit.profile_of(@readings_um.value),
+    outer_diameter: @outer_diameter_um else panic("a sleeve has an outer diameter"),
+    min_wall: @min_wall_um else panic("a sleeve has a minimum wall"),
+  }
+}
+
+fn rows(worker: Worker) -> sql.Rows<Part> {
+  """
+    select part.*, latest.id as measurement_id, latest.readings_um
+    from {access.parts(worker)} cross join lateral (
+      select id, readings_um from {access.measurements(worker)}
+      where part_id = part.id order by id desc limit 1) latest
+    """
+}
+
+pub fn find(worker: Worker, edit tx: Tx, id: Int) -> Part {
+  error.found(tx.find<Part>(rows(worker), id))
+}
+
+data PartView is Json {
+  id: Id<Parts>,
+  job_id: Int,
+  kind: Kind,
+  tag: Text,
+  min_diameter_um: Length?,
+  outer_diameter_um: Length?,
+  min_wall_um: Length?,
+  readings_um: Readings,
+  is_worn_out: Bool,
+}
+
+fn Part.view(self) -> PartView {
+  PartView {
+    id: @id,
+    job_id: @job_id,
+    kind: @kind,
+    tag: @tag,
+    min_diameter_um: @min_diameter_um,
+    outer_diameter_um: @outer_diameter_um,
+    min_wall_um: @min_wall_um,
+    readings_um: @readings_um.value,
+    is_worn_out: match @kind {
+      :shaft => @as_shaft().is_worn_out()
+      :sleeve => @as_sleeve().is_worn_out()
+    },
+  }
+}
+
+fn show_part(worker: Worker, edit tx: Tx, id: Int) -> PartView { find(worker, edit tx, id).view() }
+
+fn list_parts(
+  worker: Worker,
+  edit tx: Tx,
+  job_id: Int,
+  paging: owned.Wanted<100>,
+) -> Page<PartView> {
+  job = jobs.find(worker, edit tx, job_id)
+  page = tx.page<Part>(rows(worker).where("job_id = {job.id}"), "id", paging.page())
+  Page { items: page.items.map(part => part.view()), next: page.next }
+}
+
+// ## Adding and removing parts
+
+type Tag = Text where 1 <= it.char_count() <= 100
+
+data NewShaft is Json { tag: Tag, min_diameter_um: Length, readings_um: Readings }
+
+data NewSleeve is Json {
+  tag: Tag,
+  outer_diameter_um: Length,
+  min_wall_um: Length,
+  readings_um: Readings,
+}
+
+data NewPart {
+  kind: Kind,
+  tag: Text,
+  min_diameter_um: Length? = none,
+  outer_diameter_um: Length? = none,
+  min_wall_um: Length? = none,
+}
+
+fn add_shaft(worker: Worker, edit tx: Tx, job_id: Int, new: NewShaft) -> Created<PartView> {
+  part = NewPart { kind: :shaft, tag: new.tag, min_diameter_um: new.min_diameter_um }
+  add_part(worker, edit tx, job_id, part, new.readings_um)
+}
+
+fn add_sleeve(worker: Worker, edit tx: Tx, job_id: Int, new: NewSleeve) -> Created<PartView> {
+  part = NewPart {
+    kind: :sleeve,
+    tag: new.tag,
+    outer_diameter_um: new.outer_diameter_um,
+    min_wall_um: new.min_wall_um,
+  }
+
+  add_part(worker, edit tx, job_id, part, new.readings_um)
+}
+
+fn add_part(
+  worker: Worker,
+  edit tx: Tx,
+  job_id: Int,
+  new: NewPart,
+  readings: Readings,
+) -> Created<PartView> {
+  job = jobs.find(worker, edit tx, job_id)
+  check_readings(readings, job, new.outer_diameter_um)
+
+  count = row.required(
+    tx.one<Int>(
+      "select count(*) from {access.parts(worker)} where job_id = {job.id} and kind = {new.kind}"
+    )
+  )
+  if count >= planner.max_parts {
+    fail error.conflict("The job has no room for another part of this kind.", code: "job_full")
+  }
+
+  id = tx.execute_one<Int>("""
+    insert into {access.parts(worker)}
+      (job_id, kind, tag, min_diameter_um, outer_diameter_um, min_wall_um)
+    values ({job.id}, {new.kind}, {new.tag}, {new.min_diameter_um}, {new.outer_diameter_um},
+      {new.min_wall_um})
+    on conflict (job_id, kind, tag) do nothing returning id
+    """)
+    else fail error.conflict("Another part of this kind has that tag.", code: "tag_taken")
+
+  save_measurement(worker, edit tx, id, readings)
+  Created(show_part(worker, edit tx, id))
+}
+
+fn remove_part(engineer: Engineer, edit tx: Tx, id: Int) {
+  tx.must_change("delete from {access.parts(http.caller_of_staff(engineer))} where id = {id}")
+}
+
+// ## Measurements
+
+data NewMeasurement is Json { readings_um: Readings }
+
+fn measure(worker: Worker, edit tx: Tx, id: Int, new: NewMeasurement) -> Created<PartView> {
+  part = find(worker, edit tx, id)
+  check_readings(new.readings_um, jobs.find(worker, edit tx, part.job_id), part.outer_diameter_um)
+  save_measurement(worker, edit tx, id, new.readings_um)
+  Created(show_part(worker, edit tx, id))
+}
+
+fn check_readings(readings: Readings, job: jobs.Job, outer_diameter: Length?) {
+  if readings.size != job.points {
+    fail error.bad_request("Give readings for each of the job's points.", code: "wrong_points")
+  }
+
+  if outer_diameter is some(outer) and machining.largest(fit.profile_of(readings)) >= outer {
+    fail error.bad_request("A bore must be under the sleeve's outer diameter.", code: "no_wall")
+  }
+}
+
+fn save_measurement(worker: Worker, edit tx: Tx, part_id: Int, readings: Readings) {
+  tx.execute("""
+    insert into {access.measurements(worker)} (part_id, readings_um, measured_by)
+    values ({part_id}, {json.AsText(readings)}, {access.account_id(worker)})
+    """)
+}
+
+data Measurement is Json, Row {
+  id: Int,
+  readings_um: json.AsText<Readings>,
+  measured_by: Int,
+  measured_at: Moment,
+}
+
+fn list_measurements(
+  worker: Worker,
+  edit tx: Tx,
+  id: Int,
+  paging: owned.Wanted<100>,
+) -> Page<Measurement> {
+  part = find(worker, edit tx, id)
+  tx.page<Measurement>(
+    access.measurements(worker).where("part_id = {part.id}"),
+    "id",
+    paging.page(),
+  )
+}

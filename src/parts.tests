@@ -1,0 +1,58 @@
+import keys { KeyChecks }
+import server/scenarios
+import ./shop { engineer, even, hire, open_job, shaft_body, sleeve_body, with_server }
+
+with scenarios, Keys, KeyChecks = shop.fake_keys()
+
+test "a machinist enters parts, and everyone sees them" {
+  with_server(() => {
+    (bia, job) = (hire("bia"), open_job())
+    expect bia.post("/jobs/{job}/shafts", shaft_body("R1", "[[500000,499990],[499980]]")).body
+      == `{"id":1,"job_id":1,"kind":"shaft","tag":"R1","min_diameter_um":490000,`
+        + `"readings_um":[[500000,499990],[499980]],"is_worn_out":false}`
+    expect bia.post("/jobs/{job}/sleeves", sleeve_body("R1", even(510_001))).body
+      == `{"id":2,"job_id":1,"kind":"sleeve","tag":"R1","outer_diameter_um":590000,`
+        + `"min_wall_um":40000,"readings_um":[[510001],[510001]],"is_worn_out":true}`
+    expect engineer().get("/jobs/{job}/parts").int_at("items.size") == 2
+    expect engineer().get("/jobs/{open_job()}/parts").int_at("items.size") == 0
+  })
+}
+
+test "readings have to cover the job's points, in whole micrometers" {
+  with_server(() => {
+    job = open_job()
+    sleeve = shop.add_sleeve(job, "B1", 500_500)
+    for readings in ["[]", "[[5]]", "[[5],[]]", "[[5],[5],[5]]", "[[5],[0]]", "[[5],[5.5]]"] {
+      expect engineer().post("/jobs/{job}/shafts", shaft_body("R1", readings)).status() == 400
+      expect shop.measure(sleeve, readings).status() == 400
+    }
+
+    expect shop.measure(sleeve, even(590_000)).text_at("code") == "no_wall"
+    expect engineer().get("/jobs/{job}/parts").int_at("items.size") == 1
+  })
+}
+
+test "the latest measurement counts, and the earlier ones are kept" {
+  with_server(() => {
+    shaft = shop.add_shaft(open_job(), "R1", 500_000)
+    body = `{"readings_um":[[489999],[500000]]}`
+    expect hire("bia").post("/parts/{shaft}/measurements", body).status() == 201
+    expect engineer().get("/parts/{shaft}").json_at("is_worn_out") == "true"
+
+    history = engineer().get("/parts/{shaft}/measurements")
+    expect history.json_at("items.0.readings_um") == even(500_000)
+    expect history.int_at("items.1.measured_by") == 2
+  })
+}
+
+test "a tag is taken until an engineer removes its part" {
+  with_server(() => {
+    job = open_job()
+    shaft = shop.add_shaft(job, "R1", 500_000)
+    again = shaft_body("R1", even(500_000))
+    expect engineer().post("/jobs/{job}/shafts", again).text_at("code") == "tag_taken"
+    expect hire("bia").delete("/parts/{shaft}").status() == 403
+    expect engineer().delete("/parts/{shaft}").status() == 204
+    expect engineer().post("/jobs/{job}/shafts", again).status() == 201
+  })
+}
