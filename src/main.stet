@@ -14,11 +14,13 @@ import ./accounts
 import ./database
 import ./jobs
 import ./parts
+import ./plans
 
 fn add_routes(edit router: http.Router<Text>) {
   accounts.add_routes(edit router)
   jobs.add_routes(edit router)
   parts.add_routes(edit router)
+  plans.add_routes(edit router)
   router.health("/healthz", () => true)
 }
 

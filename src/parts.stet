@@ -54,6 +54,19 @@ pub fn Part.as_sleeve(self) -> Sleeve {
   }
 }
 
+pub fn Part.is_worn_out(self) -> Bool {
+  match @kind {
+    :shaft => @as_shaft().is_worn_out()
+    :sleeve => @as_sleeve().is_worn_out()
+  }
+}
+
+// How other replies name a part.
+pub data Label { id: Id<Parts>, tag: Text }
+pub Label is Json
+
+pub fn Part.label(self) -> Label { Label { id: @id, tag: @tag } }
+
 fn rows(worker: Worker) -> sql.Rows<Part> {
   """
     select part.*, latest.id as measurement_id, latest.readings_um
@@ -65,6 +78,10 @@ fn rows(worker: Worker) -> sql.Rows<Part> {
 
 pub fn find(worker: Worker, edit tx: Tx, id: Int) -> Part {
   error.found(tx.find<Part>(rows(worker), id))
+}
+
+pub fn all_in(worker: Worker, edit tx: Tx, job: jobs.Job) -> List<Part> {
+  tx.all<Part>("select * from {rows(worker)} as measured where job_id = {job.id} order by id")
 }
 
 data PartView is Json {
@@ -89,10 +106,7 @@ fn Part.view(self) -> PartView {
     outer_diameter_um: @outer_diameter_um,
     min_wall_um: @min_wall_um,
     readings_um: @readings_um.value,
-    is_worn_out: match @kind {
-      :shaft => @as_shaft().is_worn_out()
-      :sleeve => @as_sleeve().is_worn_out()
-    },
+    is_worn_out: @is_worn_out(),
   }
 }
 

@@ -63,3 +63,5 @@ pub fn add_sleeve(job: Int, tag: Str, bore: Int, max_bore: Int = 510_000) -> Int
 pub fn measure(part: Int, readings: Str) -> Reply {
   engineer().post("/parts/{part}/measurements", "\{\"readings_um\":{readings}}")
 }
+
+pub fn plan_of(job: Int) -> Reply { engineer().get("/jobs/{job}/plan") }
