@@ -95,3 +95,13 @@ Measurements is tables.Shared {
 }
 
 pub fn measurements(_: Worker) -> sql.Writable<Measurements, sql.Everyone> { Measurements.rows() }
+
+pub type Pairings {}
+
+Pairings is tables.Shared {
+  name = "pairing"
+  fixed = ["job_id", "shaft_id", "sleeve_id"]
+}
+
+pub fn pairings(_: Worker) -> sql.Rows<Pairings> { Pairings.rows().read_only() }
+pub fn pairings_to_change(_: Engineer) -> sql.Writable<Pairings, sql.Everyone> { Pairings.rows() }

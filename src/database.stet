@@ -1,5 +1,6 @@
 // The tables. `stet test` checks every statement in the program against them.
 import server/db
+import server/db_rules
 import server/idempotency_sql
 
 pub type Migrations {}
@@ -58,6 +59,27 @@ pub Migrations is db.Schema {
           measured_by bigint not null references account,
           measured_at timestamptz not null default now());
         create index measurement_by_part on measurement (part_id, id)
+        """,
+    ),
+    db.step(
+      "create_pairing",
+      """
+        create table pairing (
+          id bigserial primary key,
+          job_id bigint not null references job,
+          shaft_id bigint not null unique references part,
+          sleeve_id bigint not null unique references part);
+        create index pairing_by_job on pairing (job_id, id)
+        """,
+    ),
+    db_rules.always(
+      "pairs_a_shaft_with_a_sleeve",
+      "pairing",
+      """
+        exists (select 1 from part
+          where id = pairing.shaft_id and job_id = pairing.job_id and kind = 'shaft')
+        and exists (select 1 from part
+          where id = pairing.sleeve_id and job_id = pairing.job_id and kind = 'sleeve')
         """,
     ),
   ]

@@ -13,6 +13,7 @@ import ./access { Role }
 import ./accounts
 import ./database
 import ./jobs
+import ./pairings
 import ./parts
 import ./plans
 
@@ -21,6 +22,7 @@ fn add_routes(edit router: http.Router<Text>) {
   jobs.add_routes(edit router)
   parts.add_routes(edit router)
   plans.add_routes(edit router)
+  pairings.add_routes(edit router)
   router.health("/healthz", () => true)
 }
 

@@ -37,6 +37,7 @@ pub data Part is Row {
   min_wall_um: Length?,
   measurement_id: Int,
   readings_um: json.AsText<Readings>,
+  pairing_id: Int?,
 }
 
 pub fn Part.as_shaft(self) -> Shaft {
@@ -61,6 +62,12 @@ pub fn Part.is_worn_out(self) -> Bool {
   }
 }
 
+pub fn Part.check_is_free(self) {
+  if @pairing_id is not none {
+    fail error.conflict("A part is held by a pairing. Release that first.", code: "already_paired")
+  }
+}
+
 // How other replies name a part.
 pub data Label { id: Id<Parts>, tag: Text }
 pub Label is Json
@@ -69,7 +76,9 @@ pub fn Part.label(self) -> Label { Label { id: @id, tag: @tag } }
 
 fn rows(worker: Worker) -> sql.Rows<Part> {
   """
-    select part.*, latest.id as measurement_id, latest.readings_um
+    select part.*, latest.id as measurement_id, latest.readings_um,
+      (select id from {access.pairings(worker)}
+        where shaft_id = part.id or sleeve_id = part.id) as pairing_id
     from {access.parts(worker)} cross join lateral (
       select id, readings_um from {access.measurements(worker)}
       where part_id = part.id order by id desc limit 1) latest
@@ -94,6 +103,7 @@ data PartView is Json {
   min_wall_um: Length?,
   readings_um: Readings,
   is_worn_out: Bool,
+  pairing_id: Int?,
 }
 
 fn Part.view(self) -> PartView {
@@ -107,6 +117,7 @@ fn Part.view(self) -> PartView {
     min_wall_um: @min_wall_um,
     readings_um: @readings_um.value,
     is_worn_out: @is_worn_out(),
+    pairing_id: @pairing_id,
   }
 }
 
@@ -193,7 +204,9 @@ fn add_part(
 }
 
 fn remove_part(engineer: Engineer, edit tx: Tx, id: Int) {
-  tx.must_change("delete from {access.parts(http.caller_of_staff(engineer))} where id = {id}")
+  worker = http.caller_of_staff(engineer)
+  find(worker, edit tx, id).check_is_free()
+  tx.must_change("delete from {access.parts(worker)} where id = {id}")
 }
 
 // ## Measurements

@@ -8,6 +8,7 @@ import ./buying { Purchase, Sizes }
 import ./fit { Clearance, Gaps, Length }
 import ./jobs { Job }
 import ./machining { Cut }
+import ./pairings { PairingView }
 import ./parts { Label, Part }
 import ./planner { Stock }
 
@@ -17,6 +18,7 @@ pub fn add_routes(edit router: http.Router<Text>) {
 
 data Plan is Json {
   clearance: Clearance,
+  pairings: List<PairingView>,  // The rest of the plan is about the parts that these don't hold.
   fits: List<Fit> = [],
   near_misses: List<NearMiss> = [],
   purchases: List<Order> = [],
@@ -36,15 +38,18 @@ data SetOrder { replaces: Label, min_diameter_um: Length }
 
 // The search runs after the snapshot has ended, so that a large job doesn't hold a connection.
 fn show_plan(worker: Worker, request: http.Request, job_id: Int) -> Plan {
-  (job, in_job) = db.snapshot(tx => {
+  (job, in_job, held) = db.snapshot(tx => {
     found = jobs.find(worker, edit tx, job_id)
-    (found, parts.all_in(worker, edit tx, found))
+    its_parts = parts.all_in(worker, edit tx, found)
+    its_pairings = pairings.all_in(worker, edit tx, found, its_parts)
+    (found, its_parts, its_pairings)
   })
 
-  request.compute(() => plan_for(job, in_job))
+  request.compute(() => plan_for(job, in_job, held))
 }
 
-fn plan_for(job: Job, free: [Part]) -> Plan {
+fn plan_for(job: Job, in_job: [Part], held: [PairingView]) -> Plan {
+  free = in_job.filter(part => part.pairing_id is none)
   shafts = free.filter(part => part.kind == :shaft)
   sleeves = free.filter(part => part.kind == :sleeve)
   stock = Stock {
@@ -54,7 +59,7 @@ fn plan_for(job: Job, free: [Part]) -> Plan {
     sleeves: sleeves.map(part => part.as_sleeve()),
   }
 
-  var plan = Plan { clearance: job.clearance }
+  var plan = Plan { clearance: job.clearance, pairings: copy held }
   var is_used = List.filled(sleeves.size, false)
   pairs = planner.best_pairs(stock)
   for pair in pairs {

@@ -65,3 +65,10 @@ pub fn measure(part: Int, readings: Str) -> Reply {
 }
 
 pub fn plan_of(job: Int) -> Reply { engineer().get("/jobs/{job}/plan") }
+
+pub fn hold(shaft: Int, sleeve: Int) -> Reply {
+  engineer()
+    .post("/pairings", json.object().put("shaft_id", shaft).put("sleeve_id", sleeve).finish())
+}
+
+pub fn status_of(pairing: Int) -> Text { engineer().get("/pairings/{pairing}").text_at("status") }

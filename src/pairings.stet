@@ -1,0 +1,133 @@
+// A pairing holds a shaft and a sleeve for each other, so that later plans leave them alone.
+import error
+import json { Json }
+import sql { Row }
+import server/db { Tx }
+import server/http { Created }
+import server/row
+import server/verbs { Verbs }
+import ./access { Engineer, Worker }
+import ./fit { Clearance, Gaps }
+import ./jobs { Job }
+import ./machining { Cut, Remedy }
+import ./parts { Label, Part }
+
+pub fn add_routes(edit router: http.Router<Text>) {
+  router.change("POST /pairings", hold)
+  router.query("GET /jobs/:job_id/pairings", list_pairings)
+  router.query("GET /pairings/:id", show_pairing)
+  router.change("DELETE /pairings/:id", release)
+}
+
+pub data Pairing is Row { id: Int, job_id: Int, shaft_id: Int, sleeve_id: Int }
+
+// Two parts as they're now measured, and the clearance that they now need.
+pub data Couple { shaft: Part, sleeve: Part, clearance: Clearance }
+
+pub fn Couple.remedy(self) -> Remedy? {
+  machining.remedy(@shaft.as_shaft(), @sleeve.as_sleeve(), @clearance)
+}
+
+pub fn Couple.gaps(self) -> Gaps {
+  fit.gaps_between(@shaft.as_shaft().profile, @sleeve.as_sleeve().profile)
+}
+
+pub type Status = ready | needs_cut | no_fit
+
+pub fn Couple.status(self) -> Status {
+  match @remedy() {
+    some(:as_is) => :ready
+    some(:cut(_)) => :needs_cut
+    none => :no_fit
+  }
+}
+
+// ## Reading pairings
+
+pub data PairingView is Json {
+  id: Int,
+  shaft: Label,
+  sleeve: Label,
+  status: Status,
+  gaps: Gaps,
+  cut: Cut?,
+}
+
+fn Pairing.view(self, couple: Couple) -> PairingView {
+  PairingView {
+    id: @id,
+    shaft: couple.shaft.label(),
+    sleeve: couple.sleeve.label(),
+    status: couple.status(),
+    gaps: couple.gaps(),
+    cut: if couple.remedy() is some(:cut(cut)) { cut } else { none },
+  }
+}
+
+pub fn find(worker: Worker, edit tx: Tx, id: Int) -> (Pairing, Couple) {
+  pairing = error.found(tx.find<Pairing>(access.pairings(worker), id))
+  couple = Couple {
+    shaft: parts.find(worker, edit tx, pairing.shaft_id),
+    sleeve: parts.find(worker, edit tx, pairing.sleeve_id),
+    clearance: jobs.find(worker, edit tx, pairing.job_id).clearance,
+  }
+
+  (pairing, couple)
+}
+
+pub fn show_pairing(worker: Worker, edit tx: Tx, id: Int) -> PairingView {
+  (pairing, couple) = find(worker, edit tx, id)
+  pairing.view(couple)
+}
+
+// `in_job` is all of the job's parts.
+pub fn all_in(worker: Worker, edit tx: Tx, job: Job, in_job: [Part]) -> List<PairingView> {
+  by_id = Map.of(in_job, part => (part.id.value, copy part))
+  tx.all<Pairing>("select * from {access.pairings(worker)} where job_id = {job.id} order by id")
+    .map(pairing => pairing.view(Couple {
+      shaft: by_id.get(pairing.shaft_id) else panic("a pairing's shaft is in its job"),
+      sleeve: by_id.get(pairing.sleeve_id) else panic("a pairing's sleeve is in its job"),
+      clearance: job.clearance,
+    }))
+}
+
+data Pairings is Json { items: List<PairingView> }
+
+fn list_pairings(worker: Worker, edit tx: Tx, job_id: Int) -> Pairings {
+  job = jobs.find(worker, edit tx, job_id)
+  in_job = parts.all_in(worker, edit tx, job)
+  Pairings { items: all_in(worker, edit tx, job, in_job) }
+}
+
+// ## Holding and releasing
+
+data NewPairing is Json { shaft_id: Int, sleeve_id: Int }
+
+// The engineer may choose any pair that can be made to fit, and not only one from the plan.
+fn hold(engineer: Engineer, edit tx: Tx, new: NewPairing) -> Created<PairingView> {
+  worker = http.caller_of_staff(engineer)
+  shaft = parts.find(worker, edit tx, new.shaft_id)
+  sleeve = parts.find(worker, edit tx, new.sleeve_id)
+  if shaft.kind != :shaft or sleeve.kind != :sleeve or shaft.job_id != sleeve.job_id {
+    fail error.bad_request("A pairing is a shaft and a sleeve from one job.", code: "not_a_pair")
+  }
+
+  shaft.check_is_free()
+  sleeve.check_is_free()
+
+  job = jobs.find(worker, edit tx, shaft.job_id)
+  couple = Couple { shaft, sleeve, clearance: job.clearance }
+  if couple.status() == :no_fit {
+    fail error.conflict("These parts don't fit, and no cut would make them.", code: "no_fit")
+  }
+
+  pairing = row.required(tx.execute_one<Pairing>("""
+    insert into {access.pairings_to_change(engineer)} (job_id, shaft_id, sleeve_id)
+    values ({job.id}, {new.shaft_id}, {new.sleeve_id}) returning *
+    """))
+  Created(pairing.view(couple))
+}
+
+fn release(engineer: Engineer, edit tx: Tx, id: Int) {
+  tx.must_change("delete from {access.pairings_to_change(engineer)} where id = {id}")
+}

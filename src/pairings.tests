@@ -1,0 +1,58 @@
+import keys { KeyChecks }
+import tasks
+import server/scenarios
+import ./shop { add_shaft, add_sleeve, engineer, open_job, plan_of, status_of, with_server }
+
+with scenarios, Keys, KeyChecks = shop.fake_keys()
+
+test "held parts stay out of the plan until they're released" {
+  with_server(() => {
+    job = open_job()
+    (shaft, sleeve) = (add_shaft(job, "R1", 500_000), add_sleeve(job, "B1", 500_370))
+    held = shop.hold(shaft, sleeve)
+    expect held.text_at("status") == "needs_cut" and held.int_at("cut.to_um") == 500_400
+
+    _ = add_shaft(job, "R2", 499_900)  // This one would fit the sleeve as it is.
+    expect plan_of(job).json_at("fits") == "[]" and plan_of(job).json_at("pairings.0") == held.body
+    expect engineer().get("/jobs/{job}/pairings").json_at("items.0") == held.body
+    expect engineer().delete("/parts/{sleeve}").text_at("code") == "already_paired"
+
+    expect engineer().delete("/pairings/{held.int_at("id")}").status() == 204
+    expect plan_of(job).text_at("fits.0.shaft.tag") == "R2"
+  })
+}
+
+test "a pairing's status follows its latest measurements" {
+  with_server(() => {
+    job = open_job()
+    (shaft, sleeve) = (add_shaft(job, "R1", 500_000), add_sleeve(job, "B1", 500_500))
+    pairing = shop.hold(shaft, sleeve).int_at("id")
+    for (bore, status) in [(500_399, "needs_cut"), (500_601, "no_fit"), (500_600, "ready")] {
+      _ = shop.measure(sleeve, shop.even(bore))
+      expect status_of(pairing) == status
+    }
+  })
+}
+
+test "only a shaft and a sleeve from one job, which can be made to fit, are held" {
+  with_server(() => {
+    job = open_job()
+    (shaft, sleeve) = (add_shaft(job, "R1", 500_000), add_sleeve(job, "B1", 500_601))
+    expect shop.hold(shaft, sleeve).text_at("code") == "no_fit"
+    expect shop.hold(sleeve, shaft).text_at("code") == "not_a_pair"
+    expect shop.hold(shaft, shaft).text_at("code") == "not_a_pair"
+    expect shop.hold(shaft, add_sleeve(open_job(), "B1", 500_500)).text_at("code") == "not_a_pair"
+    expect shop.hold(shaft, 99).status() == 404
+  })
+}
+
+test "when several shafts are given one sleeve at once, only one gets it" {
+  with_server(() => {
+    job = open_job()
+    sleeve = add_sleeve(job, "B1", 500_500)
+    shafts = List.filled_by(3, i => add_shaft(job, "R{i}", 500_000))
+    statuses = tasks.map_index(3, i => shop.hold(shafts[i], sleeve).status())
+    expect statuses.sorted() == [201, 409, 409]
+    expect plan_of(job).int_at("pairings.size") == 1
+  })
+}
