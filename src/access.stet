@@ -105,3 +105,17 @@ Pairings is tables.Shared {
 
 pub fn pairings(_: Worker) -> sql.Rows<Pairings> { Pairings.rows().read_only() }
 pub fn pairings_to_change(_: Engineer) -> sql.Writable<Pairings, sql.Everyone> { Pairings.rows() }
+
+pub type Cuts {}
+
+Cuts is tables.Shared {
+  name = "cut"
+  fixed = ["part_id", "measurement_id", "to_um"]
+}
+
+pub Cuts is row_ids.Table {
+  Key = Int
+  fn column() -> row_ids.Column { Cuts.whole().ids_in("id") }
+}
+
+pub fn cuts(_: Worker) -> sql.Writable<Cuts, sql.Everyone> { Cuts.rows() }

@@ -82,5 +82,38 @@ pub Migrations is db.Schema {
           where id = pairing.sleeve_id and job_id = pairing.job_id and kind = 'sleeve')
         """,
     ),
+    // A cut names the measurement that it puts out of date.
+    db.step(
+      "create_cut",
+      """
+        create table cut (
+          id bigserial primary key,
+          part_id bigint not null references part on delete cascade,
+          measurement_id bigint not null unique references measurement on delete cascade,
+          to_um bigint not null,
+          ordered_by bigint not null references account,
+          ordered_at timestamptz not null default now(),
+          finished_by bigint references account,
+          finished_at timestamptz);
+        create index cut_by_part on cut (part_id)
+        """,
+    ),
+    db_rules.always(
+      "cut_stops_at_the_minimum",
+      "cut",
+      """
+        exists (select 1 from part where id = cut.part_id and case kind
+          when 'shaft' then cut.to_um >= min_diameter_um
+          else outer_diameter_um - cut.to_um >= 2 * min_wall_um end)
+        """,
+    ),
+    db_rules.always(
+      "not_measured_on_the_lathe",
+      "cut",
+      """
+        cut.finished_at is not null
+        or not exists (select 1 from measurement where part_id = cut.part_id and id > cut.measurement_id)
+        """,
+    ),
   ]
 }

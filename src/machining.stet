@@ -63,6 +63,22 @@ pub spec fn clears_if_bored(shaft: [Span], sleeve: [Span], clearance: Clearance,
   }
 }
 
+pub type Refusal = past_minimum | removes_nothing
+
+pub fn refusal_to_turn(shaft: Shaft, diameter: Length) -> Refusal? {
+  claim (result is none) == is_safe_to_turn(shaft, diameter)
+
+  if shaft.is_worn_out() or diameter < shaft.min_diameter { return :past_minimum }
+  if diameter >= largest(shaft.profile) { :removes_nothing } else { none }
+}
+
+pub fn refusal_to_bore(sleeve: Sleeve, bore: Length) -> Refusal? {
+  claim (result is none) == is_safe_to_bore(sleeve, bore)
+
+  if sleeve.is_worn_out() or bore > sleeve.max_bore() { return :past_minimum }
+  if bore <= smallest(sleeve.profile) { :removes_nothing } else { none }
+}
+
 // ## Finding the cut
 
 // Returns none if the pair already fits, or if no safe turning would make it fit.

@@ -11,6 +11,7 @@ import server/db { Db }
 import server/http
 import ./access { Role }
 import ./accounts
+import ./cuts
 import ./database
 import ./jobs
 import ./pairings
@@ -23,6 +24,7 @@ fn add_routes(edit router: http.Router<Text>) {
   parts.add_routes(edit router)
   plans.add_routes(edit router)
   pairings.add_routes(edit router)
+  cuts.add_routes(edit router)
   router.health("/healthz", () => true)
 }
 

@@ -32,9 +32,18 @@ pub fn Couple.gaps(self) -> Gaps {
   fit.gaps_between(@shaft.as_shaft().profile, @sleeve.as_sleeve().profile)
 }
 
-pub type Status = ready | needs_cut | no_fit
+pub fn Couple.check_is_measured(self) {
+  @shaft.check_is_measured()
+  @sleeve.check_is_measured()
+}
+
+pub type Status = being_machined | awaiting_measurement | needs_cut | no_fit | ready
 
 pub fn Couple.status(self) -> Status {
+  states = [@shaft.state, @sleeve.state]
+  if states.has(:being_machined) { return :being_machined }
+  if states.has(:awaiting_measurement) { return :awaiting_measurement }
+
   match @remedy() {
     some(:as_is) => :ready
     some(:cut(_)) => :needs_cut
@@ -49,18 +58,19 @@ pub data PairingView is Json {
   shaft: Label,
   sleeve: Label,
   status: Status,
-  gaps: Gaps,
+  gaps: Gaps?,  // These are left out while a part's measurement is out of date.
   cut: Cut?,
 }
 
 fn Pairing.view(self, couple: Couple) -> PairingView {
+  status = couple.status()
   PairingView {
     id: @id,
     shaft: couple.shaft.label(),
     sleeve: couple.sleeve.label(),
-    status: couple.status(),
-    gaps: couple.gaps(),
-    cut: if couple.remedy() is some(:cut(cut)) { cut } else { none },
+    status,
+    gaps: if status is :being_machined | :awaiting_measurement { none } else { couple.gaps() },
+    cut: if status == :needs_cut and couple.remedy() is some(:cut(cut)) { cut } else { none },
   }
 }
 
@@ -117,6 +127,7 @@ fn hold(engineer: Engineer, edit tx: Tx, new: NewPairing) -> Created<PairingView
 
   job = jobs.find(worker, edit tx, shaft.job_id)
   couple = Couple { shaft, sleeve, clearance: job.clearance }
+  couple.check_is_measured()
   if couple.status() == :no_fit {
     fail error.conflict("These parts don't fit, and no cut would make them.", code: "no_fit")
   }

@@ -26,6 +26,11 @@ pub fn add_routes(edit router: http.Router<Text>) {
 
 // ## Reading parts
 
+// Whether a part's latest measurement still describes it.
+pub type State = measured | being_machined | awaiting_measurement
+pub State is Json
+pub State is Row
+
 // A part with its latest measurement. It only has the limits of its own kind.
 pub data Part is Row {
   id: Id<Parts>,
@@ -37,6 +42,7 @@ pub data Part is Row {
   min_wall_um: Length?,
   measurement_id: Int,
   readings_um: json.AsText<Readings>,
+  state: State,
   pairing_id: Int?,
 }
 
@@ -62,6 +68,21 @@ pub fn Part.is_worn_out(self) -> Bool {
   }
 }
 
+fn Part.check_is_off_the_lathe(self) {
+  if @state == :being_machined {
+    fail error.conflict("A part has a cut that isn't finished.", code: "being_machined")
+  }
+}
+
+pub fn Part.check_is_measured(self) {
+  claim succeeds == (@state == :measured)
+
+  @check_is_off_the_lathe()
+  if @state == :awaiting_measurement {
+    fail error.conflict("A machined part has to be measured again.", code: "awaiting_measurement")
+  }
+}
+
 pub fn Part.check_is_free(self) {
   if @pairing_id is not none {
     fail error.conflict("A part is held by a pairing. Release that first.", code: "already_paired")
@@ -77,11 +98,15 @@ pub fn Part.label(self) -> Label { Label { id: @id, tag: @tag } }
 fn rows(worker: Worker) -> sql.Rows<Part> {
   """
     select part.*, latest.id as measurement_id, latest.readings_um,
+      case when cut.id is null then 'measured'
+        when cut.finished_at is null then 'being_machined'
+        else 'awaiting_measurement' end as state,
       (select id from {access.pairings(worker)}
         where shaft_id = part.id or sleeve_id = part.id) as pairing_id
     from {access.parts(worker)} cross join lateral (
       select id, readings_um from {access.measurements(worker)}
       where part_id = part.id order by id desc limit 1) latest
+    left join {access.cuts(worker)} on cut.measurement_id = latest.id
     """
 }
 
@@ -103,6 +128,7 @@ data PartView is Json {
   min_wall_um: Length?,
   readings_um: Readings,
   is_worn_out: Bool,
+  state: State,
   pairing_id: Int?,
 }
 
@@ -117,6 +143,7 @@ fn Part.view(self) -> PartView {
     min_wall_um: @min_wall_um,
     readings_um: @readings_um.value,
     is_worn_out: @is_worn_out(),
+    state: @state,
     pairing_id: @pairing_id,
   }
 }
@@ -215,6 +242,7 @@ data NewMeasurement is Json { readings_um: Readings }
 
 fn measure(worker: Worker, edit tx: Tx, id: Int, new: NewMeasurement) -> Created<PartView> {
   part = find(worker, edit tx, id)
+  part.check_is_off_the_lathe()
   check_readings(new.readings_um, jobs.find(worker, edit tx, part.job_id), part.outer_diameter_um)
   save_measurement(worker, edit tx, id, new.readings_um)
   Created(show_part(worker, edit tx, id))

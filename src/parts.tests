@@ -9,10 +9,11 @@ test "a machinist enters parts, and everyone sees them" {
     (bia, job) = (hire("bia"), open_job())
     expect bia.post("/jobs/{job}/shafts", shaft_body("R1", "[[500000,499990],[499980]]")).body
       == `{"id":1,"job_id":1,"kind":"shaft","tag":"R1","min_diameter_um":490000,`
-        + `"readings_um":[[500000,499990],[499980]],"is_worn_out":false}`
+        + `"readings_um":[[500000,499990],[499980]],"is_worn_out":false,"state":"measured"}`
     expect bia.post("/jobs/{job}/sleeves", sleeve_body("R1", even(510_001))).body
       == `{"id":2,"job_id":1,"kind":"sleeve","tag":"R1","outer_diameter_um":590000,`
-        + `"min_wall_um":40000,"readings_um":[[510001],[510001]],"is_worn_out":true}`
+        + `"min_wall_um":40000,"readings_um":[[510001],[510001]],"is_worn_out":true,`
+        + `"state":"measured"}`
     expect engineer().get("/jobs/{job}/parts").int_at("items.size") == 2
     expect engineer().get("/jobs/{open_job()}/parts").int_at("items.size") == 0
   })

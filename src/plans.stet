@@ -24,6 +24,7 @@ data Plan is Json {
   purchases: List<Order> = [],
   spare_sleeves: List<Label> = [],
   worn_out: List<Label> = [],
+  waiting: List<Label> = [],  // These are left out until they're measured again.
 }
 
 data Fit { shaft: Label, sleeve: Label, gaps: Gaps }
@@ -49,7 +50,8 @@ fn show_plan(worker: Worker, request: http.Request, job_id: Int) -> Plan {
 }
 
 fn plan_for(job: Job, in_job: [Part], held: [PairingView]) -> Plan {
-  free = in_job.filter(part => part.pairing_id is none)
+  unpaired = in_job.filter(part => part.pairing_id is none)
+  free = unpaired.filter(part => part.state == :measured)
   shafts = free.filter(part => part.kind == :shaft)
   sleeves = free.filter(part => part.kind == :sleeve)
   stock = Stock {
@@ -84,6 +86,7 @@ fn plan_for(job: Job, in_job: [Part], held: [PairingView]) -> Plan {
   }
 
   plan.worn_out = free.filter(part => part.is_worn_out()).map(part => part.label())
+  plan.waiting = unpaired.filter(part => part.state != :measured).map(part => part.label())
   plan
 }
 

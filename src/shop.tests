@@ -72,3 +72,9 @@ pub fn hold(shaft: Int, sleeve: Int) -> Reply {
 }
 
 pub fn status_of(pairing: Int) -> Text { engineer().get("/pairings/{pairing}").text_at("status") }
+
+pub fn order(part: Int, to_um: Int) -> Reply {
+  engineer().post("/parts/{part}/cuts", json.object().put("to_um", to_um).finish())
+}
+
+pub fn finish(cut: Int) -> Reply { engineer().post("/cuts/{cut}/finish", "") }

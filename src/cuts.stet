@@ -1,0 +1,133 @@
+// An engineer orders a cut before it's made, and a machinist says when the part is off the lathe.
+// From the order on, the part's measurement is out of date. It can't be measured again while it's
+// on the lathe, or a measurement from before the cut could pass for one from after it.
+import error
+import json { Json }
+import sql { Row }
+import server/db { Page, Tx }
+import server/http { Created }
+import server/owned
+import server/row
+import server/row_ids { Id }
+import server/verbs { Verbs }
+import ./access { Cuts, Engineer, Worker }
+import ./fit { Length }
+import ./jobs
+import ./machining { Kind }
+import ./pairings { Couple }
+import ./parts { Part }
+
+pub fn add_routes(edit router: http.Router<Text>) {
+  router.change("POST /parts/:part_id/cuts", order_cut)
+  router.change("POST /cuts/:id/finish", finish_cut)
+  router.query("GET /jobs/:job_id/cuts", list_cuts)
+}
+
+data WorkOrder is Json, Row {
+  id: Id<Cuts>,
+  job_id: Int,
+  part_id: Int,
+  kind: Kind,
+  tag: Text,
+  to_um: Length,
+  ordered_by: Int,
+  ordered_at: Moment,
+  finished_by: Int?,
+  finished_at: Moment?,
+}
+
+fn rows(worker: Worker) -> sql.Rows<WorkOrder> {
+  """
+    select cut.*, part.job_id, part.kind, part.tag
+    from {access.cuts(worker)} join {access.parts(worker)} on part.id = cut.part_id
+    """
+}
+
+fn find(worker: Worker, edit tx: Tx, id: Int) -> WorkOrder {
+  error.found(tx.find<WorkOrder>(rows(worker), id))
+}
+
+fn list_cuts(
+  worker: Worker,
+  edit tx: Tx,
+  job_id: Int,
+  paging: owned.Wanted<100>,
+) -> Page<WorkOrder> {
+  job = jobs.find(worker, edit tx, job_id)
+  tx.page<WorkOrder>(rows(worker).where("job_id = {job.id}"), "id", paging.page())
+}
+
+data NewCut is Json { to_um: Length }
+
+fn order_cut(engineer: Engineer, edit tx: Tx, part_id: Int, new: NewCut) -> Created<WorkOrder> {
+  worker = http.caller_of_staff(engineer)
+  part = parts.find(worker, edit tx, part_id)
+  check_is_safe(part, new.to_um)
+  if part.pairing_id is some(pairing_id) {
+    (_, couple) = pairings.find(worker, edit tx, pairing_id)
+    check_makes_a_fit(couple, part.kind, new.to_um)
+  }
+
+  id = save_order(engineer, edit tx, part, new.to_um)
+  Created(find(worker, edit tx, id))
+}
+
+spec fn is_safe(part: Part, to_um: Length) -> Bool {
+  part.state == :measured and match part.kind {
+    :shaft => machining.is_safe_to_turn(part.as_shaft(), to_um)
+    :sleeve => machining.is_safe_to_bore(part.as_sleeve(), to_um)
+  }
+}
+
+fn check_is_safe(part: Part, to_um: Length) {
+  claim succeeds == is_safe(part, to_um)
+
+  part.check_is_measured()
+  refusal = match part.kind {
+    :shaft => machining.refusal_to_turn(part.as_shaft(), to_um)
+    :sleeve => machining.refusal_to_bore(part.as_sleeve(), to_um)
+  }
+
+  match refusal else return {
+    :past_minimum => fail error.conflict(
+      "That would leave the part under its minimum diameter or wall.",
+      code: "past_minimum",
+    )
+    :removes_nothing => fail error.conflict("A cut has to remove metal.", code: "removes_nothing")
+  }
+}
+
+// A held part is only cut to suit its mate, since a cut from an old plan can't be taken back. It
+// needn't be the part that the plan would have cut.
+fn check_makes_a_fit(couple: Couple, kind: Kind, to_um: Length) {
+  couple.check_is_measured()
+  (shaft, sleeve) = (couple.shaft.as_shaft(), couple.sleeve.as_sleeve())
+  cut = match kind {
+    :shaft => machining.least_turning(shaft, sleeve.profile, couple.clearance)
+    :sleeve => machining.least_boring(shaft.profile, sleeve, couple.clearance)
+  }
+
+  if couple.status() != :needs_cut or not (cut is some(found) and found.allows(to_um)) {
+    fail error.conflict("The part's pairing doesn't call for that cut.", code: "wrong_cut")
+  }
+}
+
+fn save_order(engineer: Engineer, edit tx: Tx, part: Part, to_um: Length) -> Int {
+  proved require is_safe(part, to_um)
+
+  worker = http.caller_of_staff(engineer)
+  row.required(tx.execute_one<Int>("""
+    insert into {access.cuts(worker)} (part_id, measurement_id, to_um, ordered_by)
+    values ({part.id}, {part.measurement_id}, {to_um}, {access.account_id(worker)}) returning id
+    """))
+}
+
+// This also calls a cut off. Nobody can be sure that it wasn't begun, so the part is measured again
+// either way.
+fn finish_cut(worker: Worker, edit tx: Tx, id: Int) -> WorkOrder {
+  tx.execute("""
+    update {access.cuts(worker)} set finished_by = {access.account_id(worker)}, finished_at = now()
+    where id = {id} and finished_at is null
+    """)
+  find(worker, edit tx, id)
+}

@@ -1,0 +1,73 @@
+import keys { KeyChecks }
+import server/scenarios
+import ./shop {
+  add_shaft, add_sleeve, engineer, even, finish, measure, open_job, order, plan_of, status_of,
+  with_server,
+}
+
+with scenarios, Keys, KeyChecks = shop.fake_keys()
+
+test "a cut removes metal, and stops at the part's minimum" {
+  with_server(() => {
+    job = open_job()
+    (shaft, sleeve) = (add_shaft(job, "R1", 500_000), add_sleeve(job, "B1", 500_300))
+    expect order(shaft, 500_000).text_at("code") == "removes_nothing"
+    expect order(sleeve, 500_300).text_at("code") == "removes_nothing"
+    expect order(shaft, 489_999).text_at("code") == "past_minimum"
+    expect order(sleeve, 510_001).text_at("code") == "past_minimum"
+    expect order(shaft, 490_000).status() == 201 and order(sleeve, 510_000).status() == 201
+  })
+}
+
+test "a part is out of the plan from its cut's order until it's measured again" {
+  with_server(() => {
+    (bia, job) = (shop.hire("bia"), open_job())
+    (shaft, sleeve) = (add_shaft(job, "R1", 500_000), add_sleeve(job, "B1", 500_300))
+    cut = order(sleeve, 500_450).int_at("id")
+    expect plan_of(job).json_at("waiting") == `[{"id":2,"tag":"B1"}]`
+    expect plan_of(job).json_at("near_misses") == "[]"
+    expect measure(sleeve, even(500_450)).text_at("code") == "being_machined"
+    expect order(sleeve, 500_500).text_at("code") == "being_machined"
+
+    expect bia.post("/cuts/{cut}/finish", "").int_at("finished_by") == 2
+    expect engineer().get("/parts/{sleeve}").text_at("state") == "awaiting_measurement"
+    expect order(sleeve, 500_500).text_at("code") == "awaiting_measurement"
+    expect shop.hold(shaft, sleeve).text_at("code") == "awaiting_measurement"
+
+    expect measure(sleeve, even(500_450)).text_at("state") == "measured"
+    expect plan_of(job).int_at("fits.size") == 1 and plan_of(job).json_at("waiting") == "[]"
+
+    // Finishing it again changes nothing.
+    expect finish(cut).int_at("finished_by") == 2 and plan_of(job).int_at("fits.size") == 1
+    expect bia.get("/jobs/{job}/cuts").text_at("items.0.tag") == "B1"
+  })
+}
+
+test "a held part is only cut to fit its mate, and again if the first cut fell short" {
+  with_server(() => {
+    job = open_job()
+    (shaft, sleeve) = (add_shaft(job, "R1", 500_000), add_sleeve(job, "B1", 500_300))
+    pairing = shop.hold(shaft, sleeve).int_at("id")
+    for (part, to_um) in [
+      (sleeve, 500_399),
+      (sleeve, 500_601),
+      (shaft, 499_901),
+      (shaft, 499_699),
+    ] {
+      expect order(part, to_um).text_at("code") == "wrong_cut"
+    }
+
+    cut = order(shaft, 499_900).int_at("id")
+    expect status_of(pairing) == "being_machined"
+    expect order(sleeve, 500_400).text_at("code") == "being_machined"
+    _ = finish(cut)
+    expect status_of(pairing) == "awaiting_measurement"
+    expect not engineer().get("/pairings/{pairing}").contains("_um")
+
+    _ = measure(shaft, even(499_905))
+    expect engineer().get("/pairings/{pairing}").int_at("cut.depth_um") == 5
+    _ = finish(order(sleeve, 500_350).int_at("id"))
+    _ = measure(sleeve, even(500_350))
+    expect status_of(pairing) == "ready" and order(sleeve, 500_400).text_at("code") == "wrong_cut"
+  })
+}
