@@ -119,3 +119,9 @@ pub Cuts is row_ids.Table {
 }
 
 pub fn cuts(_: Worker) -> sql.Writable<Cuts, sql.Everyone> { Cuts.rows() }
+
+pub type Approvals {}
+Approvals is tables.Shared { name = "approval" }
+
+// A machinist's measurement withdraws an approval, so they can write these too.
+pub fn approvals(_: Worker) -> sql.Writable<Approvals, sql.Everyone> { Approvals.rows() }

@@ -115,5 +115,48 @@ pub Migrations is db.Schema {
         or not exists (select 1 from measurement where part_id = cut.part_id and id > cut.measurement_id)
         """,
     ),
+    db.step(
+      "create_approval",
+      """
+        create table approval (
+          pairing_id bigint primary key references pairing on delete cascade,
+          shaft_measurement_id bigint not null unique references measurement,
+          sleeve_measurement_id bigint not null unique references measurement,
+          tightest_um bigint not null,
+          loosest_um bigint not null,
+          approved_by bigint not null references account,
+          approved_at timestamptz not null default now())
+        """,
+    ),
+    db_rules.always(
+      "approved_as_last_measured",
+      "approval",
+      """
+        shaft_measurement_id = (select max(measurement.id) from pairing
+          join measurement on measurement.part_id = pairing.shaft_id
+          where pairing.id = approval.pairing_id)
+        and sleeve_measurement_id = (select max(measurement.id) from pairing
+          join measurement on measurement.part_id = pairing.sleeve_id
+          where pairing.id = approval.pairing_id)
+        """,
+    ),
+    db_rules.always(
+      "not_cut_since_measured",
+      "approval",
+      """
+        not exists (select 1 from cut where measurement_id = approval.shaft_measurement_id)
+        and not exists (select 1 from cut where measurement_id = approval.sleeve_measurement_id)
+        """,
+    ),
+    db_rules.always(
+      "approved_within_clearance",
+      "approval",
+      """
+        exists (select 1 from pairing join job on job.id = pairing.job_id
+          where pairing.id = approval.pairing_id
+            and approval.tightest_um >= job.min_clearance_um
+            and approval.loosest_um <= job.max_clearance_um)
+        """,
+    ),
   ]
 }

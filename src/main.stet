@@ -11,6 +11,7 @@ import server/db { Db }
 import server/http
 import ./access { Role }
 import ./accounts
+import ./approvals
 import ./cuts
 import ./database
 import ./jobs
@@ -25,6 +26,7 @@ fn add_routes(edit router: http.Router<Text>) {
   plans.add_routes(edit router)
   pairings.add_routes(edit router)
   cuts.add_routes(edit router)
+  approvals.add_routes(edit router)
   router.health("/healthz", () => true)
 }
 

@@ -19,7 +19,22 @@ pub fn add_routes(edit router: http.Router<Text>) {
   router.change("DELETE /pairings/:id", release)
 }
 
-pub data Pairing is Row { id: Int, job_id: Int, shaft_id: Int, sleeve_id: Int }
+pub data Pairing is Row {
+  id: Int,
+  job_id: Int,
+  shaft_id: Int,
+  sleeve_id: Int,
+  approved_by: Int?,
+  approved_at: Moment?,
+}
+
+fn rows(worker: Worker) -> sql.Rows<Pairing> {
+  """
+    select pairing.*, approval.approved_by, approval.approved_at
+    from {access.pairings(worker)}
+    left join {access.approvals(worker)} on approval.pairing_id = pairing.id
+    """
+}
 
 // Two parts as they're now measured, and the clearance that they now need.
 pub data Couple { shaft: Part, sleeve: Part, clearance: Clearance }
@@ -37,8 +52,9 @@ pub fn Couple.check_is_measured(self) {
   @sleeve.check_is_measured()
 }
 
-pub type Status = being_machined | awaiting_measurement | needs_cut | no_fit | ready
+pub type Status = being_machined | awaiting_measurement | needs_cut | no_fit | ready | approved
 
+// The status that these parts would have in a pairing that isn't approved.
 pub fn Couple.status(self) -> Status {
   states = [@shaft.state, @sleeve.state]
   if states.has(:being_machined) { return :being_machined }
@@ -60,10 +76,12 @@ pub data PairingView is Json {
   status: Status,
   gaps: Gaps?,  // These are left out while a part's measurement is out of date.
   cut: Cut?,
+  approved_by: Int?,
+  approved_at: Moment?,
 }
 
 fn Pairing.view(self, couple: Couple) -> PairingView {
-  status = couple.status()
+  status: Status = if @approved_at is none { couple.status() } else { :approved }
   PairingView {
     id: @id,
     shaft: couple.shaft.label(),
@@ -71,11 +89,13 @@ fn Pairing.view(self, couple: Couple) -> PairingView {
     status,
     gaps: if status is :being_machined | :awaiting_measurement { none } else { couple.gaps() },
     cut: if status == :needs_cut and couple.remedy() is some(:cut(cut)) { cut } else { none },
+    approved_by: @approved_by,
+    approved_at: @approved_at,
   }
 }
 
 pub fn find(worker: Worker, edit tx: Tx, id: Int) -> (Pairing, Couple) {
-  pairing = error.found(tx.find<Pairing>(access.pairings(worker), id))
+  pairing = error.found(tx.find<Pairing>(rows(worker), id))
   couple = Couple {
     shaft: parts.find(worker, edit tx, pairing.shaft_id),
     sleeve: parts.find(worker, edit tx, pairing.sleeve_id),
@@ -93,7 +113,7 @@ pub fn show_pairing(worker: Worker, edit tx: Tx, id: Int) -> PairingView {
 // `in_job` is all of the job's parts.
 pub fn all_in(worker: Worker, edit tx: Tx, job: Job, in_job: [Part]) -> List<PairingView> {
   by_id = Map.of(in_job, part => (part.id.value, copy part))
-  tx.all<Pairing>("select * from {access.pairings(worker)} where job_id = {job.id} order by id")
+  tx.all<Pairing>("select * from {rows(worker)} as held where job_id = {job.id} order by id")
     .map(pairing => pairing.view(Couple {
       shaft: by_id.get(pairing.shaft_id) else panic("a pairing's shaft is in its job"),
       sleeve: by_id.get(pairing.sleeve_id) else panic("a pairing's sleeve is in its job"),
@@ -132,11 +152,11 @@ fn hold(engineer: Engineer, edit tx: Tx, new: NewPairing) -> Created<PairingView
     fail error.conflict("These parts don't fit, and no cut would make them.", code: "no_fit")
   }
 
-  pairing = row.required(tx.execute_one<Pairing>("""
+  id = row.required(tx.execute_one<Int>("""
     insert into {access.pairings_to_change(engineer)} (job_id, shaft_id, sleeve_id)
-    values ({job.id}, {new.shaft_id}, {new.sleeve_id}) returning *
+    values ({job.id}, {new.shaft_id}, {new.sleeve_id}) returning id
     """))
-  Created(pairing.view(couple))
+  Created(show_pairing(worker, edit tx, id))
 }
 
 fn release(engineer: Engineer, edit tx: Tx, id: Int) {

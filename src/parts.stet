@@ -245,6 +245,10 @@ fn measure(worker: Worker, edit tx: Tx, id: Int, new: NewMeasurement) -> Created
   part.check_is_off_the_lathe()
   check_readings(new.readings_um, jobs.find(worker, edit tx, part.job_id), part.outer_diameter_um)
   save_measurement(worker, edit tx, id, new.readings_um)
+  if part.pairing_id is some(pairing_id) {
+    tx.execute("delete from {access.approvals(worker)} where pairing_id = {pairing_id}")
+  }
+
   Created(show_part(worker, edit tx, id))
 }
 

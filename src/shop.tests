@@ -78,3 +78,5 @@ pub fn order(part: Int, to_um: Int) -> Reply {
 }
 
 pub fn finish(cut: Int) -> Reply { engineer().post("/cuts/{cut}/finish", "") }
+
+pub fn approve(pairing: Int) -> Reply { engineer().put("/pairings/{pairing}/approval", "") }

@@ -1,0 +1,78 @@
+import keys { KeyChecks }
+import tasks
+import server/scenarios
+import ./shop {
+  add_shaft, add_sleeve, approve, engineer, even, finish, measure, open_job, order, status_of,
+  with_server,
+}
+
+with scenarios, Keys, KeyChecks = shop.fake_keys()
+
+test "a machined part is measured again before its pairing is approved" {
+  with_server(() => {
+    job = open_job()
+    (shaft, sleeve) = (add_shaft(job, "R1", 500_000), add_sleeve(job, "B1", 500_300))
+    pairing = shop.hold(shaft, sleeve).int_at("id")
+    expect approve(pairing).text_at("code") == "no_fit"
+
+    cut = order(sleeve, 500_400).int_at("id")
+    expect approve(pairing).text_at("code") == "being_machined"
+    _ = finish(cut)
+    expect approve(pairing).text_at("code") == "awaiting_measurement"
+    _ = measure(sleeve, "[[500400],[500399]]")
+    expect approve(pairing).text_at("code") == "no_fit"
+    _ = measure(sleeve, even(500_405))
+
+    expect shop.hire("bia").put("/pairings/{pairing}/approval", "").status() == 403
+    expect approve(pairing).text_at("status") == "approved"
+    expect shop.hire("ana", "engineer")
+        .put("/pairings/{pairing}/approval", "")
+        .int_at("approved_by")
+      == 1
+    expect order(sleeve, 500_500).text_at("code") == "wrong_cut"
+  })
+}
+
+test "a part that's machined and then released still has to be measured again" {
+  with_server(() => {
+    job = open_job()
+    (shaft, sleeve) = (add_shaft(job, "R1", 500_000), add_sleeve(job, "B1", 500_300))
+    pairing = shop.hold(shaft, sleeve).int_at("id")
+    _ = finish(order(sleeve, 500_400).int_at("id"))
+    _ = engineer().delete("/pairings/{pairing}")
+    expect shop.hold(add_shaft(job, "R2", 499_900), sleeve).text_at("code")
+      == "awaiting_measurement"
+  })
+}
+
+test "measuring either part again withdraws its approval, and no other" {
+  with_server(() => {
+    job = open_job()
+    (shaft, sleeve) = (add_shaft(job, "R1", 500_000), add_sleeve(job, "B1", 500_500))
+    pairing = shop.hold(shaft, sleeve).int_at("id")
+    other = shop.hold(add_shaft(job, "R2", 500_000), add_sleeve(job, "B2", 500_500)).int_at("id")
+    _ = approve(other)
+
+    for (part, diameter, status) in [(shaft, 500_010, "ready"), (sleeve, 500_700, "no_fit")] {
+      expect approve(pairing).status() == 200
+      expect measure(part, even(diameter)).status() == 201
+      expect status_of(pairing) == status and status_of(other) == "approved"
+    }
+
+    expect engineer().delete("/pairings/{other}").status() == 204
+  })
+}
+
+test "an approval that races a bad measurement doesn't survive it" {
+  with_server(() => {
+    job = open_job()
+    (shaft, sleeve) = (add_shaft(job, "R1", 500_000), add_sleeve(job, "B1", 500_500))
+    pairing = shop.hold(shaft, sleeve).int_at("id")
+    statuses = simulate(only: [], () => tasks.map_index(2, i => {
+      if i == 0 { approve(pairing).status() } else { measure(sleeve, even(500_700)).status() }
+    }))
+
+    expect statuses == [200, 201] or statuses == [409, 201]
+    expect status_of(pairing) == "no_fit"
+  })
+}
