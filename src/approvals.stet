@@ -1,5 +1,5 @@
 // An engineer approves a pairing as it's measured now. Measuring either part again withdraws the
-// approval.
+// approval, and so does a new clearance that the pair doesn't meet.
 import error
 import server/db { Tx }
 import server/http

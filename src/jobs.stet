@@ -15,6 +15,7 @@ pub fn add_routes(edit router: http.Router<Text>) {
   router.change("POST /jobs", add_job)
   router.read("GET /jobs", list_jobs)
   router.query("GET /jobs/:id", find)
+  router.change("PUT /jobs/:id/clearance", set_clearance)
 }
 
 pub data Job is Json, Row { id: Id<Jobs>, name: Text, points: PointCount, clearance: Clearance }
@@ -36,4 +37,22 @@ fn list_jobs(worker: Worker, paging: owned.Wanted<100>) -> Page<Job> {
 
 pub fn find(worker: Worker, edit tx: Tx, id: Int) -> Job {
   error.found(tx.find<Job>(access.jobs(worker), id))
+}
+
+// `withdrawn_approvals` has the ids of the pairings that were approved, and no longer fit.
+data NewClearance is Json { clearance: Clearance, withdrawn_approvals: List<Int> }
+
+fn set_clearance(engineer: Engineer, edit tx: Tx, id: Int, clearance: Clearance) -> NewClearance {
+  worker = http.caller_of_staff(engineer)
+  tx.must_change("""
+    update {access.jobs_to_change(engineer)}
+    set min_clearance_um = {clearance.min_um}, max_clearance_um = {clearance.max_um} where id = {id}
+    """)
+  withdrawn = tx.execute_all<Int>("""
+    delete from {access.approvals(worker)}
+    where pairing_id in (select id from {access.pairings(worker)} where job_id = {id})
+      and (tightest_um < {clearance.min_um} or loosest_um > {clearance.max_um})
+    returning pairing_id
+    """)
+  NewClearance { clearance, withdrawn_approvals: withdrawn.sorted() }
 }

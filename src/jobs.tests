@@ -29,3 +29,33 @@ test "a job needs a point to measure, and a clearance in whole micrometers" {
     expect engineer().post("/jobs", job_body(min_um: 600)).status() == 201
   })
 }
+
+fn approved_pair(job: Int, bore: Int) -> Int {
+  held = shop.hold(shop.add_shaft(job, "{bore}", 500_000), shop.add_sleeve(job, "{bore}", bore))
+  shop.approve(held.int_at("id")).int_at("id")
+}
+
+test "a new clearance withdraws just the approvals that don't meet it" {
+  with_server(() => {
+    job = shop.open_job()
+    held = [500_449, 500_450, 500_550, 500_551].map(bore => approved_pair(job, bore))
+    elsewhere = approved_pair(shop.open_job(), 500_400)
+
+    expect shop.set_clearance(job, 450, 550).json_at("withdrawn_approvals") == "[1,4]"
+    expect held.map(id => shop.status_of(id)) == ["needs_cut", "approved", "approved", "no_fit"]
+    expect shop.status_of(elsewhere) == "approved"
+
+    expect shop.set_clearance(job, 400, 600).json_at("withdrawn_approvals") == "[]"
+    expect shop.status_of(held[0]) == "ready"
+  })
+}
+
+test "only an engineer sets the clearance, of a job that exists, to a range" {
+  with_server(() => {
+    job = shop.open_job()
+    expect hire("bia").put("/jobs/{job}/clearance", shop.clearance_body(1, 2)).status() == 403
+    expect shop.set_clearance(job, 2, 1).status() == 400
+    expect shop.set_clearance(job + 1, 1, 2).status() == 404
+    expect shop.plan_of(job).json_at("clearance") == shop.clearance_body(400, 600)
+  })
+}

@@ -80,3 +80,7 @@ pub fn order(part: Int, to_um: Int) -> Reply {
 pub fn finish(cut: Int) -> Reply { engineer().post("/cuts/{cut}/finish", "") }
 
 pub fn approve(pairing: Int) -> Reply { engineer().put("/pairings/{pairing}/approval", "") }
+
+pub fn set_clearance(job: Int, min_um: Int, max_um: Int) -> Reply {
+  engineer().put("/jobs/{job}/clearance", clearance_body(min_um, max_um))
+}
