@@ -1,6 +1,11 @@
 // Tests of the server as a whole. Each module of routes has its own tests beside it.
+import sim
+import tasks
+import server/access_test { Customer }
+import server/request_search
 import server/scenarios { anonymous }
-import ./shop { engineer, hire, job_body, with_server }
+import server/test_db
+import ./shop { add_shaft, add_sleeve, engineer, even, hire, job_body, open_job, with_server }
 
 with scenarios, Keys, KeyChecks = shop.fake_keys()
 
@@ -13,4 +18,78 @@ test "only engineers hand out tokens, and a new token ends the last one" {
     expect engineer().post("/accounts/2/token", "").status() == 201
     expect ana.post("/jobs", job_body()).status() == 401
   })
+}
+
+test "a retry doesn't order a cut twice, even if a reply is lost" {
+  with_server(() => {
+    job = open_job()
+    path = "/parts/{add_sleeve(job, "B1", 500_300)}/cuts"
+    client = engineer().with_header("idempotency-key", "k")
+    _ = simulate(only: [:lost_reply], () => client.post(path, `{"to_um":500400}`))
+    expect client.post(path, `{"to_um":500400}`).status() == 201
+    expect engineer().get("/jobs/{job}/cuts").int_at("items.size") == 1
+  })
+}
+
+test "a measurement that races a cut's order doesn't count as one from after the cut" {
+  with_server(() => {
+    sleeve = add_sleeve(open_job(), "B1", 500_300)
+    statuses = simulate(only: [], () => tasks.map_index(2, i => {
+      (if i == 0 {
+        shop.order(sleeve, 500_400)
+      } else {
+        shop.measure(sleeve, even(500_310))
+      }).status()
+    }))
+
+    expect statuses == [201, 201] or statuses == [201, 409]
+    expect engineer().get("/parts/{sleeve}").text_at("state") == "being_machined"
+  })
+}
+
+// Leaves a job with an approved pair, a pair with its sleeve on the lathe, and some free parts.
+fn set_up_shop(name: Str) -> Customer {
+  (lead, machinist, job) = (hire("{name} lead", "engineer"), hire(name), open_job())
+  _ = shop.set_clearance(job, 400, 601)
+  (shaft, sleeve) = (add_shaft(job, "{name}1", 500_000), add_sleeve(job, "{name}1", 500_300))
+  pairing = shop.hold(shaft, sleeve).int_at("id")
+  _ = shop.finish(shop.order(sleeve, 500_400).int_at("id"))
+  _ = shop.measure(sleeve, even(500_410))
+  _ = shop.approve(pairing)
+
+  on_lathe = add_sleeve(job, "{name}2", 500_300)
+  _ = shop.hold(add_shaft(job, "{name}2", 500_000), on_lathe)
+  _ = shop.order(on_lathe, 500_400)
+  _ = [add_shaft(job, "{name}3", 500_000), add_sleeve(job, "{name}3", 500_500)]
+  for list in ["/jobs/{job}/parts", "/jobs/{job}/cuts"] {
+    _ = machinist.get("{list}?after={machinist.get("{list}?limit=1").text_at("next")}")
+  }
+
+  Customer {
+    people: [lead, machinist],
+    refused: [
+      (machinist, "POST /accounts/*"),
+      (machinist, "POST /jobs"),
+      (machinist, "POST /pairings"),
+      (machinist, "POST /parts/:part_id/cuts"),
+      (machinist, "PUT DELETE /*"),
+    ],
+    never_changes: [
+      ([machinist], "select * from job"),
+      ([machinist], "select * from pairing"),
+      ([machinist], "select id, part_id, to_um from cut"),
+    ],
+  }
+}
+
+// This finds each route by itself, including any that's added later.
+test "no route lets a machinist do an engineer's work" {
+  set_time_limit(5m)
+  access_test.run(with_server, set_up_shop, [:shared("/*")], read_rows: test_db.rows)
+}
+
+// A request that broke one of the database's rules would get a 500.
+test "no run of requests breaks a rule" (seed: sim.Seed) {
+  set_time_limit(5m)
+  request_search.run(with_server, seed, set_up_shop)
 }

@@ -1,0 +1,50 @@
+// No route sends these statements. They show that the database would refuse one that did.
+import keys { KeyChecks }
+import sql
+import server/scenarios
+import server/test_db
+import ./shop { add_shaft, add_sleeve, open_job, with_server }
+
+with scenarios, Keys, KeyChecks = shop.fake_keys()
+
+// Returns what the database said against the statement, or "" if it was saved.
+fn objection(statement: Sql) -> Text {
+  with db.Pool = db.new_pool(), db.Db = test_db.of_scene() {
+    db.transaction(tx => tx.execute(db.unchecked(statement))) catch e { return "{e.detail()}" }
+  }
+
+  ""
+}
+
+test "the database keeps the rules by itself" {
+  with_server(() => {
+    // Parts 1 and 2 are approved, 3 is free, and 4 is on the lathe. Each has one measurement.
+    job = open_job()
+    _ = shop.approve(
+      shop.hold(add_shaft(job, "R1", 500_000), add_sleeve(job, "B1", 500_500)).int_at("id")
+    )
+    _ = add_shaft(job, "R2", 500_000)
+    _ = shop.order(add_sleeve(job, "B2", 500_300), 500_400)
+
+    expect objection("insert into pairing (job_id, shaft_id, sleeve_id) values (1, 3, 2)")
+      .contains("pairing_sleeve_id_key")
+    expect objection("insert into pairing (job_id, shaft_id, sleeve_id) values (1, 4, 3)")
+      .contains("pairs_a_shaft_with_a_sleeve")
+    expect objection("insert into cut values (9, 3, 3, 489999, 1)")
+      .contains("cut_stops_at_the_minimum")
+    expect objection("update cut set to_um = 510001").contains("cut_stops_at_the_minimum")
+    expect objection("insert into measurement values (9, 4, '[[1],[1]]', 1)")
+      .contains("not_measured_on_the_lathe")
+    expect objection("insert into measurement values (9, 1, '[[1],[1]]', 1)")
+      .contains("approved_as_last_measured")
+    expect objection("insert into measurement values (9, 2, '[[1],[1]]', 1)")
+      .contains("approved_as_last_measured")
+    expect objection("insert into cut values (9, 1, 1, 499999, 1)")
+      .contains("not_cut_since_measured")
+    expect objection("insert into cut values (9, 2, 2, 500501, 1)")
+      .contains("not_cut_since_measured")
+    expect objection("update job set min_clearance_um = 501").contains("approved_within_clearance")
+    expect objection("update job set max_clearance_um = 499").contains("approved_within_clearance")
+    expect objection("update job set min_clearance_um = 500, max_clearance_um = 500") == ""
+  })
+}
