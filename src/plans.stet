@@ -13,7 +13,8 @@ import ./parts { Label, Part }
 import ./planner { Stock }
 
 pub fn add_routes(edit router: http.Router<Text>) {
-  router.read("GET /jobs/:job_id/plan", show_plan)
+  // The hardest job takes over half a second, which is more than a request's usual CPU time.
+  router.with(http.Options { slow: :cut }, group => group.read("GET /jobs/:job_id/plan", show_plan))
 }
 
 data Plan is Json {

@@ -1,0 +1,148 @@
+#!/usr/bin/env python3
+"""Runs the built server on the largest jobs that it takes, with several machinists at once.
+
+Each plan is checked against the raw readings, by code that shares nothing with the server's.
+"""
+import json
+import os
+import random
+import subprocess
+import time
+import urllib.error
+import urllib.request
+from concurrent.futures import ThreadPoolExecutor
+
+PARTS, POINTS, READINGS = 500, 20, 12
+TOKEN = "a token that is only for this test"
+
+
+def call(method, path, body=None, status=None):
+    data = None if body is None else json.dumps(body).encode()
+    headers = {"Authorization": f"Bearer {TOKEN}", "Content-Type": "application/json"}
+    request = urllib.request.Request(os.environ["URL"] + path, data, headers, method=method)
+    try:
+        reply = urllib.request.urlopen(request, timeout=60)
+    except urllib.error.HTTPError as refusal:
+        reply = refusal
+    text = reply.read()
+    assert reply.status == status if status else reply.status < 300, (path, reply.status, text)
+    return json.loads(text) if text else None
+
+
+def wait_for_server():
+    for _ in range(600):
+        try:
+            return urllib.request.urlopen(os.environ["URL"] + "/healthz")
+        except OSError:
+            time.sleep(0.1)
+    raise SystemExit("the server didn't start")
+
+
+def at_once(work, items):
+    with ThreadPoolExecutor(8) as pool:
+        return list(pool.map(work, items))
+
+
+def timed(what, work):
+    start = time.monotonic()
+    result = work()
+    print(f"{what}: {time.monotonic() - start:.2f} s")
+    return result
+
+
+def near(size):
+    return [[size + random.randrange(20) for _ in range(READINGS)] for _ in range(POINTS)]
+
+
+def fill_job(name, diameters, bores, spare_metal):
+    """Returns the job's path, and its parts by id."""
+    clearance = {"min_um": 400, "max_um": 600}
+    job = call("POST", "/jobs", {"name": name, "points": POINTS, "clearance": clearance})
+    path = f"/jobs/{job['id']}"
+    new = [
+        ("shafts", {"tag": f"R{i}", "min_diameter_um": size - spare_metal, "readings_um": near(size)})
+        for i, size in enumerate(diameters)
+    ] + [
+        ("sleeves", {"tag": f"B{i}", "outer_diameter_um": size + 20 + spare_metal + 80_000,
+                     "min_wall_um": 40_000, "readings_um": near(size)})
+        for i, size in enumerate(bores)
+    ]
+    added = timed(f"{name}, entering", lambda: at_once(
+        lambda part: call("POST", f"{path}/{part[0]}", part[1]), new))
+    for kind, body in (new[0], new[-1]):
+        assert call("POST", f"{path}/{kind}", {**body, "tag": "extra"}, 409)["code"] == "job_full"
+    return path, {part["id"]: part for part in added}
+
+
+def after_cut(part, cut):
+    if cut is None or cut["part"] != part["kind"]:
+        return part["readings_um"]
+    if part["kind"] == "shaft":
+        assert cut["to_um"] >= part["min_diameter_um"]
+    else:
+        assert part["outer_diameter_um"] - cut["to_um"] >= 2 * part["min_wall_um"]
+    keep = min if part["kind"] == "shaft" else max
+    return [[keep(reading, cut["to_um"]) for reading in point] for point in part["readings_um"]]
+
+
+def checked_plan(name, path, parts):
+    plan = timed(f"{name}, planning", lambda: call("GET", f"{path}/plan"))
+    seen = [order["for_shaft"]["id"] for order in plan["purchases"]]
+    seen += [sleeve["id"] for sleeve in plan["spare_sleeves"]]
+    for pair in plan["fits"] + plan["near_misses"]:
+        shaft, sleeve = parts[pair["shaft"]["id"]], parts[pair["sleeve"]["id"]]
+        seen += [shaft["id"], sleeve["id"]]
+        cut = pair.get("cut")
+        for diameters, bores in zip(after_cut(shaft, cut), after_cut(sleeve, cut)):
+            assert all(400 <= bore - diameter <= 600 for diameter in diameters for bore in bores)
+    assert sorted(seen) == sorted(parts), "each part is in the plan once"
+    return plan
+
+
+def carry_out(pair, parts):
+    ids = {"shaft_id": pair["shaft"]["id"], "sleeve_id": pair["sleeve"]["id"]}
+    pairing = call("POST", "/pairings", ids)
+    if cut := pair.get("cut"):
+        part = parts[pair[cut["part"]]["id"]]
+        order = call("POST", f"/parts/{part['id']}/cuts", {"to_um": cut["to_um"]})
+        call("POST", f"/cuts/{order['id']}/finish")
+        call("POST", f"/parts/{part['id']}/measurements", {"readings_um": after_cut(part, cut)})
+    call("PUT", f"/pairings/{pairing['id']}/approval")
+
+
+def mixed_job():
+    sizes = lambda: [500_000 + random.randrange(60_000) for _ in range(PARTS)]
+    path, parts = fill_job("mixed", sizes(), sizes(), spare_metal=1_000)
+    plan = checked_plan("mixed", path, parts)
+    assert plan["fits"] and plan["near_misses"] and plan["purchases"]
+
+    pairs = plan["fits"] + plan["near_misses"]
+    timed("mixed, carrying out", lambda: at_once(lambda pair: carry_out(pair, parts), pairs))
+    done = timed("mixed, planning again", lambda: call("GET", f"{path}/plan"))
+    assert [pairing["status"] for pairing in done["pairings"]] == ["approved"] * len(pairs)
+    assert done["purchases"] == plan["purchases"] and not done["fits"] + done["near_misses"]
+    assert len(call("GET", f"{path}/pairings")["items"]) == len(pairs)
+    assert len(call("GET", f"{path}/parts")["items"]) == 100
+
+    changed = call("PUT", f"{path}/clearance", {"min_um": 1, "max_um": 2})
+    assert len(changed["withdrawn_approvals"]) == len(pairs)
+
+
+def hardest_job():
+    """Every pair needs a cut, and each new shaft wants the same sleeves as all the others."""
+    diameters = [600_000 + 100 * i for i in range(PARTS)]
+    bores = [500_000 + 100 * i for i in range(PARTS)]
+    path, parts = fill_job("hardest", diameters, bores, spare_metal=200_000)
+    assert len(checked_plan("hardest", path, parts)["near_misses"]) == PARTS
+    timed("hardest, 8 plans at once", lambda: at_once(lambda _: call("GET", f"{path}/plan"), range(8)))
+
+
+random.seed(1)
+server = subprocess.Popen([os.environ["PROGRAM"]], env={**os.environ, "ADMIN_TOKEN": TOKEN})
+try:
+    wait_for_server()
+    mixed_job()
+    hardest_job()
+finally:
+    server.terminate()
+    server.wait()
