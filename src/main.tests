@@ -17,6 +17,8 @@ test "only engineers hand out tokens, and a new token ends the last one" {
     expect hire("bia").post("/accounts/2/token", "").status() == 403
     expect engineer().post("/accounts/2/token", "").status() == 201
     expect ana.post("/jobs", job_body()).status() == 401
+    expect engineer().get("/accounts").json_at("items.1")
+      == `{"id":2,"name":"ana","role":"engineer"}`
   })
 }
 
@@ -68,7 +70,7 @@ fn set_up_shop(name: Str) -> Customer {
   Customer {
     people: [lead, machinist],
     refused: [
-      (machinist, "POST /accounts/*"),
+      (machinist, "/accounts/*"),
       (machinist, "POST /jobs"),
       (machinist, "POST /pairings"),
       (machinist, "POST /parts/:part_id/cuts"),
