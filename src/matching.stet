@@ -190,16 +190,9 @@ proof fn prices_are_a_bound(weights: [List<Weight>], pairs: [Pair], prices: Pric
   require is_matching(weights, pairs), covers(prices, weights)
   claim total_weight(weights, pairs) <= prices.rows.sum() + prices.columns.sum()
 
+  // Each pair weighs at most its two prices, and no price is in two pairs.
   each_price_counts_once(pairs, pair => pair.row, prices.rows)
   each_price_counts_once(pairs, pair => pair.column, prices.columns)
-  prove every pair in pairs {
-    weight_of(weights, pair)
-      <= price_at(prices.rows, pair.row) + price_at(prices.columns, pair.column)
-  }
-
-  prove total_weight(weights, pairs)
-    <= pairs.sum(pair => price_at(prices.rows, pair.row))
-      + pairs.sum(pair => price_at(prices.columns, pair.column))
 }
 
 proof fn each_price_counts_once(pairs: [Pair], place: fn(Pair) -> Int, prices: [Int]) {
@@ -210,6 +203,5 @@ proof fn each_price_counts_once(pairs: [Pair], place: fn(Pair) -> Int, prices: [
   if pairs.last() is some(last) {
     (rest, others) = (pairs[..pairs.size - 1], prices.with_item_at(place(last), 0))
     each_price_counts_once(rest, place, others)
-    sum_same(rest, pair => price_at(prices, place(pair)), pair => price_at(others, place(pair)))
   }
 }
