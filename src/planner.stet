@@ -20,6 +20,11 @@ pub data Stock {
 pub fn Stock.remedy(self, pair: Pair) -> Remedy? {
   claim never panics
   claim terminates
+  claim if pair.row < @shafts.size and pair.column < @sleeves.size {
+    result == machining.remedy(@shafts[pair.row], @sleeves[pair.column], @clearance)
+  } else {
+    result is none
+  }
 
   machining.remedy(try @shafts.get(pair.row), try @sleeves.get(pair.column), @clearance)
 }
@@ -27,6 +32,19 @@ pub fn Stock.remedy(self, pair: Pair) -> Remedy? {
 // No part is used twice, and each pair fits as it is or after a cut.
 pub spec fn is_workable(stock: Stock, pairs: [Pair]) -> Bool {
   matching.shares_nothing(pairs) and every pair in pairs { stock.remedy(pair) is not none }
+}
+
+spec fn is_safe_to_follow(
+  shaft: Shaft,
+  sleeve: Sleeve,
+  wanted: Clearance,
+  advice: Remedy?,
+) -> Bool {
+  not shaft.is_worn_out() and not sleeve.is_worn_out() and match advice {
+    some(:as_is) => fit.clears(shaft.profile, sleeve.profile, wanted)
+    some(:cut(cut)) => machining.cut_works(shaft, sleeve, wanted, cut.part, cut.to_um)
+    none => false
+  }
 }
 
 spec fn uncut_count(stock: Stock, pairs: [Pair]) -> Int {
@@ -64,6 +82,19 @@ fn weigh(remedy: Remedy?) -> Weight {
 
 pub fn best_pairs(stock: Stock) -> List<Pair> {
   claim is_workable(stock, result)
+
+  // Whatever else is chosen, nobody is told to assemble a pair that would bind, rattle or break.
+  claim every pair in result {
+    pair.row < stock.shafts.size
+      and pair.column < stock.sleeves.size
+      and is_safe_to_follow(
+        stock.shafts[pair.row],
+        stock.sleeves[pair.column],
+        stock.clearance,
+        stock.remedy(pair),
+      )
+  }
+
   claim every rival: List<Pair> {
     if is_workable(stock, rival) { is_no_worse(stock, result, rival) }
   }
