@@ -18,3 +18,16 @@ SPEC.md is silent on these. Each has the answer that the program gives today.
 5. We never cut more than we have to: as many parts as possible are paired as they are, and the rest get the least cut that works.
 6. No shaft is forgotten: it gets a sleeve or a line on the list to buy, and what we buy will fit.
 7. Only an engineer sets the clearance, orders a cut or approves a pairing.
+
+## Other rules that a user would notice
+- When turning and boring would be equally deep, the plan bores the sleeve.
+- The least cut leaves the pair at exactly the least clearance. `no_further_than_um` says how much room the machinist has.
+- The list to buy is only final when `waiting` is empty and no pairing is `no_fit`. A waiting sleeve isn't counted on, and a held shaft gets no purchase until it's released.
+- A spare sleeve is kept for a new shaft only if it would fit uncut. Spares are chosen after the pairs, and don't affect them.
+- A part's limits and a job's number of points can't be edited. To correct a part's, an engineer removes the part, which also deletes its measurements and cuts, and it's entered again.
+- A new measurement is believed even if it shows more metal than the last, since it may correct a typing mistake.
+- A bore as large as its sleeve's outer diameter is refused as a typing mistake. The wall is taken to be even all the way round.
+- Tags are compared exactly as they're typed. A shaft and a sleeve may have the same one.
+- A held part is only cut if its pairing needs a cut, and only to a diameter that makes it fit. A part that isn't held may be cut to any safe diameter.
+- A cut's order stands if the clearance changes or the pairing is released. To call it off, finish it, and measure the part again.
+- Approving a pairing twice keeps the first approval. One that's been withdrawn leaves no record, and doesn't come back by itself.

@@ -1,3 +1,66 @@
 # Shafts and Bearings That Fit
 
-An HTTP service on Postgres for a repair shop. It pairs measured shafts with bearing sleeves, and finds the least machining that would turn a near miss into a fit.
+An HTTP service on Postgres for a repair shop. Machinists enter measured shafts and bearing sleeves, and an engineer sets the clearance. The service pairs as many parts as it can without cutting, finds the least cut for the near misses, and lists what must be bought. Every length is in whole micrometers. NOTES.md has the choices that were made where SPEC.md is silent.
+
+## Running it
+Build it with `stet build`. It needs an empty database on Postgres 14 or later, and makes its own tables. HOST and PORT change where it listens.
+
+    export DATABASE_URL=postgres://shop@localhost/shop
+    export ADMIN_TOKEN=$(openssl rand -hex 16)    # signs in as the first engineer
+    tmp/main &
+
+This takes a near miss through to approval. `readings_um` has a list for each point along the part, of the diameters that were read around it there.
+
+    api() { curl -s -X "$1" "127.0.0.1:8080$2" -H "Authorization: Bearer $ADMIN_TOKEN" ${3:+--json "$3"}; echo; }
+
+    api POST /jobs '{"name": "Mill 1", "points": 2, "clearance": {"min_um": 400, "max_um": 600}}'
+    api POST /jobs/1/shafts '{"tag": "R1", "min_diameter_um": 490000, "readings_um": [[500000, 499990], [499980]]}'
+    api POST /jobs/1/sleeves '{"tag": "B1", "outer_diameter_um": 590000, "min_wall_um": 40000, "readings_um": [[500370], [500370]]}'
+    api GET /jobs/1/plan                          # bore B1 to 500400, and no further than 500580
+    api POST /pairings '{"shaft_id": 1, "sleeve_id": 2}'
+    api POST /parts/2/cuts '{"to_um": 500400}'
+    api POST /cuts/1/finish
+    api PUT /pairings/1/approval                  # refused, since B1 has to be measured again
+    api POST /parts/2/measurements '{"readings_um": [[500410], [500405]]}'
+    api PUT /pairings/1/approval                  # approved
+
+## Routes
+Every route but `GET /healthz` needs a bearer token. Those marked E are for engineers only.
+
+| Route | | What it does |
+|-|-|-|
+| `POST /accounts`, `GET /accounts` | E | Adds a person, by `name` and `role` (`machinist` or `engineer`), or lists them |
+| `POST /accounts/:id/token` | E | Returns a new token, which ends that person's last one |
+| `POST /jobs` | E | Opens a job, which is a set of parts that may be paired with each other |
+| `GET /jobs`, `GET /jobs/:id` | | Shows jobs |
+| `PUT /jobs/:id/clearance` | E | Sets `min_um` and `max_um`, and withdraws the approvals that don't meet them |
+| `POST /jobs/:id/shafts`, `POST /jobs/:id/sleeves` | | Enters a part with its first measurement |
+| `GET /jobs/:id/parts`, `GET /parts/:id` | | Shows parts |
+| `DELETE /parts/:id` | E | Removes a part that no pairing holds |
+| `POST /parts/:id/measurements`, `GET /parts/:id/measurements` | | Measures a part again, which withdraws its pairing's approval, or lists its measurements |
+| `GET /jobs/:id/plan` | | Works out the plan, and changes nothing |
+| `POST /pairings`, `DELETE /pairings/:id` | E | Holds a shaft and a sleeve for each other, or releases them |
+| `GET /jobs/:id/pairings`, `GET /pairings/:id` | | Shows pairings, each `needs_cut`, `being_machined`, `awaiting_measurement`, `no_fit`, `ready` or `approved` |
+| `POST /parts/:id/cuts` | E | Orders a cut, before it's made |
+| `GET /jobs/:id/cuts`, `POST /cuts/:id/finish` | | Lists the orders, or says that a part is off the lathe |
+| `PUT /pairings/:id/approval` | E | Approves a pairing that's `ready` |
+
+A plan has the `pairings` that are already held. For the other parts it has `fits`, `near_misses` with their cuts, `purchases` with their sizes, `spare_sleeves`, those that are `worn_out`, and those that are `waiting` to be measured again.
+
+A refusal is JSON, with an `error` and usually a `code`. Lists other than pairings come 100 at a time, so pass a page's `next` as `?after=`. A write that's repeated with the same `Idempotency-Key` header isn't done twice, apart from making a token.
+
+A job holds up to 500 shafts and 500 sleeves, with up to 20 points on each, 12 readings at a point, and lengths of 1 µm to 5 m. The hardest such job that we tried is planned in 0.6 s.
+
+## How sure it is
+**Proved,** of the functions that decide, for any parts that they're given:
+- A pair fits exactly when every reading of the shaft is within the clearance of every reading of the sleeve at the same point.
+- A near miss's cut removes metal, passes no minimum and makes the pair fit, over its whole range. If a cut of either part would work, one is found, and none is shallower.
+- Each shaft that's planned for is either paired or on the list to buy, once. A part of the listed sizes will fit, and a sleeve that's kept for a new shaft is promised to no other.
+- The step that saves a cut's order is only reached if the part's measurement is current and the cut removes metal and passes no minimum.
+- The step that saves an approval is only reached if both measurements are current, neither part is worn out, and the pair fits.
+
+**Checked on every call:** no part is paired twice in a plan, and no other plan has more uncut pairs, or as many and more pairs in all, or as many of both and less cutting. The search isn't proved. It's proved that an answer which passes the check is the best, and a request whose answer didn't would fail with 500.
+
+**Kept by the database:** a part is in at most one pairing. No cut passes a minimum, and no part is measured while its cut is unfinished. An approval is of both parts' latest measurements, with no cut since, and its recorded gaps are within the job's clearance.
+
+**Only tested:** who may call each route; reading parts from the database, including whether a measurement is current; which parts go into a plan, and how it's written as JSON; that a held part is only cut to suit its mate; that a shaft is only turned for a new sleeve if it has to be, and that spares are reused; and races and retries. Plans are also compared with a slow model, and test/largest_job.py runs the largest jobs through the built server.
