@@ -71,3 +71,11 @@ test "a held part is only cut to fit its mate, and again if the first cut fell s
     expect status_of(pairing) == "ready" and order(sleeve, 500_400).text_at("code") == "wrong_cut"
   })
 }
+
+test "a machinist can't order a cut" {
+  with_server(() => {
+    sleeve = add_sleeve(open_job(), "B1", 500_300)
+    expect shop.hire("bia").post("/parts/{sleeve}/cuts", `{"to_um":500400}`).status() == 403
+    expect engineer().get("/parts/{sleeve}").text_at("state") == "measured"
+  })
+}
