@@ -158,5 +158,24 @@ pub Migrations is db.Schema {
             and approval.loosest_um <= job.max_clearance_um)
         """,
     ),
+    // The rule above and a change of clearance both go by the recorded gaps. So this works them out
+    // again, from the readings themselves.
+    db_rules.always(
+      "approved_gaps_are_as_measured",
+      "approval",
+      """
+        exists (select 1 from measurement shaft, measurement sleeve
+          where shaft.id = approval.shaft_measurement_id
+            and sleeve.id = approval.sleeve_measurement_id
+            and jsonb_array_length(shaft.readings_um) = jsonb_array_length(sleeve.readings_um)
+            and array[approval.tightest_um, approval.loosest_um] = (
+              select array[min(bore.low - diameter.high), max(bore.high - diameter.low)]
+              from generate_series(0, jsonb_array_length(shaft.readings_um) - 1) point (n),
+                lateral (select min(reading.um::bigint) as low, max(reading.um::bigint) as high
+                  from jsonb_array_elements(shaft.readings_um -> point.n) reading (um)) diameter,
+                lateral (select min(reading.um::bigint) as low, max(reading.um::bigint) as high
+                  from jsonb_array_elements(sleeve.readings_um -> point.n) reading (um)) bore))
+        """,
+    ).ignorable(),
   ]
 }

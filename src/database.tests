@@ -48,3 +48,22 @@ test "the database keeps the rules by itself" {
     expect objection("update job set min_clearance_um = 500, max_clearance_um = 500") == ""
   })
 }
+
+test "the database checks an approval's gaps against the readings" {
+  with_server(() => {
+    expect shop.approve(shop.hold_uneven_pair(open_job())).status() == 200
+
+    rule = "approved_gaps_are_as_measured"
+    expect objection("update approval set tightest_um = 590, loosest_um = 410").contains(rule)
+    expect objection("update approval set tightest_um = 411").contains(rule)
+    expect objection("update approval set tightest_um = 409").contains(rule)
+    expect objection("update approval set loosest_um = 589").contains(rule)
+    expect objection("update approval set loosest_um = 591").contains(rule)
+    expect objection(
+      "update measurement set readings_um = jsonb_set(readings_um, array['1', '0'], '1')"
+    ).contains(rule)
+    expect objection("update measurement set readings_um = readings_um || '[[1]]' where id = 4")
+      .contains(rule)
+    expect objection("update approval set tightest_um = 410, loosest_um = 590") == ""
+  })
+}

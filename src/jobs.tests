@@ -50,6 +50,21 @@ test "a new clearance withdraws just the approvals that don't meet it" {
   })
 }
 
+test "an oval, tapered pair's approval is withdrawn if either of its gaps is out of the range" {
+  with_server(() => {
+    job = shop.open_job()
+    pairing = shop.hold_uneven_pair(job)
+    expect shop.approve(pairing).json_at("gaps") == `{"tightest_um":410,"loosest_um":590}`
+
+    for (min_um, max_um) in [(450, 550), (411, 590), (410, 589)] {
+      expect shop.set_clearance(job, 410, 590).json_at("withdrawn_approvals") == "[]"
+      expect shop.approve(pairing).status() == 200
+      expect shop.set_clearance(job, min_um, max_um).json_at("withdrawn_approvals") == "[{pairing}]"
+      expect shop.status_of(pairing) != "approved"
+    }
+  })
+}
+
 test "only an engineer sets the clearance, of a job that exists, to a range" {
   with_server(() => {
     job = shop.open_job()

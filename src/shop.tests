@@ -64,6 +64,15 @@ pub fn measure(part: Int, readings: Str) -> Reply {
   engineer().post("/parts/{part}/measurements", "\{\"readings_um\":{readings}}")
 }
 
+// Holds a new pair whose parts are both oval and tapered, and whose gaps are 410 to 590. Each
+// part's measurement is its second.
+pub fn hold_uneven_pair(job: Int) -> Int {
+  (shaft, sleeve) = (add_shaft(job, "oval", 500_000), add_sleeve(job, "oval", 500_500))
+  _ = measure(shaft, "[[500000,500040,500010],[499720,499700]]")
+  _ = measure(sleeve, "[[500480,500450],[500250,500290,500260]]")
+  hold(shaft, sleeve).int_at("id")
+}
+
 pub fn plan_of(job: Int) -> Reply { engineer().get("/jobs/{job}/plan") }
 
 pub fn hold(shaft: Int, sleeve: Int) -> Reply {
