@@ -177,5 +177,35 @@ pub Migrations is db.Schema {
                   from jsonb_array_elements(sleeve.readings_um -> point.n) reading (um)) bore))
         """,
     ).ignorable(),
+    // `cut_stops_at_the_minimum` only looks at the diameter that's ordered. By the part's own
+    // readings, there also has to be metal to take there, and no place that's under its minimum.
+    db_rules.always(
+      "cut_removes_metal_from_a_sound_part",
+      "cut",
+      """
+        exists (select 1 from part, measurement
+          where part.id = cut.part_id
+            and measurement.id = cut.measurement_id
+            and measurement.part_id = cut.part_id
+            and (select case part.kind
+                when 'shaft' then cut.to_um < max(reading.um::bigint)
+                  and min(reading.um::bigint) >= part.min_diameter_um
+                else cut.to_um > min(reading.um::bigint)
+                  and part.outer_diameter_um - max(reading.um::bigint) >= 2 * part.min_wall_um end
+              from jsonb_path_query(measurement.readings_um, '$[*][*]') reading (um)))
+        """,
+    ).ignorable(),
+    // A machinist's routes write to these two tables as well, to finish a cut or withdraw an
+    // approval, so src/access.stet can't keep them from adding a row.
+    db_rules.on_insert(
+      "cut_is_ordered_by_an_engineer",
+      "cut",
+      "exists (select 1 from account where id = new.ordered_by and role = 'engineer')",
+    ).ignorable(),
+    db_rules.on_insert(
+      "approval_is_by_an_engineer",
+      "approval",
+      "exists (select 1 from account where id = new.approved_by and role = 'engineer')",
+    ).ignorable(),
   ]
 }

@@ -67,3 +67,42 @@ test "the database checks an approval's gaps against the readings" {
     expect objection("update approval set tightest_um = 410, loosest_um = 590") == ""
   })
 }
+
+test "the database checks a cut against its part's readings" {
+  with_server(() => {
+    // Parts 1 and 2 are sound, and 3 and 4 are worn out at one reading. Each has one measurement.
+    job = open_job()
+    for (path, body) in [
+      ("shafts", shop.shaft_body("R1", "[[490000],[499000,500000]]")),
+      ("sleeves", shop.sleeve_body("B1", "[[510000],[501000,500300]]")),
+      ("shafts", shop.shaft_body("R2", "[[500000],[500000,489999]]")),
+      ("sleeves", shop.sleeve_body("B2", "[[500300],[500300,510001]]")),
+    ] {
+      expect shop.engineer().post("/jobs/{job}/{path}", body).status() == 201
+    }
+
+    rule = "cut_removes_metal_from_a_sound_part"
+    expect objection("insert into cut values (9, 1, 1, 500000, 1)").contains(rule)
+    expect objection("insert into cut values (9, 2, 2, 500300, 1)").contains(rule)
+    expect objection("insert into cut values (9, 3, 3, 499999, 1)").contains(rule)
+    expect objection("insert into cut values (9, 4, 4, 500301, 1)").contains(rule)
+    expect objection("insert into cut values (9, 1, 2, 499999, 1)").contains(rule)
+    expect shop.order(1, 499_999).status() == 201 and shop.order(2, 500_301).status() == 201
+  })
+}
+
+test "the database refuses a cut or an approval in a machinist's name" {
+  with_server(() => {
+    // The machinist's account is 2. Parts 1 and 2 are held and fit, and 3 is free.
+    (_, job) = (shop.hire("bia"), open_job())
+    _ = shop.hold(add_shaft(job, "R1", 500_000), add_sleeve(job, "B1", 500_500))
+    _ = add_shaft(job, "R2", 500_000)
+
+    expect objection("insert into cut values (9, 3, 3, 499999, 2)")
+      .contains("cut_is_ordered_by_an_engineer")
+    expect objection("insert into approval values (1, 1, 2, 500, 500, 2)")
+      .contains("approval_is_by_an_engineer")
+    expect objection("insert into cut values (9, 3, 3, 499999, 1)") == ""
+    expect objection("insert into approval values (1, 1, 2, 500, 500, 1)") == ""
+  })
+}
