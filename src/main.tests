@@ -49,7 +49,8 @@ test "a measurement that races a cut's order doesn't count as one from after the
   })
 }
 
-// Leaves a job with an approved pair, a pair with its sleeve on the lathe, and some free parts.
+// Leaves a job with an approved pair, a pair with its sleeve on the lathe, a pair that still needs
+// its cut, and some free parts.
 fn set_up_shop(name: Str) -> Customer {
   (lead, machinist, job) = (hire("{name} lead", "engineer"), hire(name), open_job())
   _ = shop.set_clearance(job, 400, 601)
@@ -62,7 +63,15 @@ fn set_up_shop(name: Str) -> Customer {
   on_lathe = add_sleeve(job, "{name}2", 500_300)
   _ = shop.hold(add_shaft(job, "{name}2", 500_000), on_lathe)
   _ = shop.order(on_lathe, 500_400)
-  _ = [add_shaft(job, "{name}3", 500_000), add_sleeve(job, "{name}3", 500_500)]
+  _ = shop.hold(add_shaft(job, "{name}3", 500_000), add_sleeve(job, "{name}3", 500_300))
+
+  // The search copies these requests. This cut falls short, so that its order can be sent again.
+  (diameters, bores) = ("[[500000,499990],[499980,499995]]", "[[500300,500310],[500320,500305]]")
+  _ = lead.post("/jobs/{job}/shafts", shop.shaft_body("{name}4", diameters))
+  free = lead.post("/jobs/{job}/sleeves", shop.sleeve_body("{name}4", bores)).int_at("id")
+  _ = shop.finish(lead.post("/parts/{free}/cuts", `{"to_um":500400}`).int_at("id"))
+  _ = machinist.post("/parts/{free}/measurements", "\{\"readings_um\":{bores}}")
+  _ = add_sleeve(job, "{name}5", 500_500)
   for list in ["/jobs/{job}/parts", "/jobs/{job}/cuts"] {
     _ = machinist.get("{list}?after={machinist.get("{list}?limit=1").text_at("next")}")
   }
