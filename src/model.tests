@@ -1,0 +1,125 @@
+// A slow model of the rules, written from NOTES.md. It compares each reading with each other, cuts
+// to every diameter in turn, and tries every way to pair the parts. It calls none of the real code.
+import random
+import ./fit { Clearance, Gaps, Readings }
+import ./machining { Kind }
+
+// `limit` is a shaft's least diameter, or a sleeve's greatest bore.
+pub data Piece { kind: Kind, readings: Readings, limit: Int }
+
+// Every drawn reading and limit is well inside these.
+pub const least_diameter = 85
+pub const greatest_diameter = 125
+
+pub const usual = Clearance { min_um: 3, max_um: 7 }
+
+pub fn draw(edit rng: random.Rng, kind: Kind, points: Int) -> Piece {
+  (least, least_limit) = if kind == :shaft { (100, 90) } else { (102, 108) }
+  size = least + rng.below(10)
+  Piece {
+    kind,
+    readings: List.filled_by(
+      points,
+      _ => List.filled_by(1 + rng.below(2), _ => size + rng.below(3)),
+    ),
+    limit: least_limit + rng.below(14),
+  }
+}
+
+// ## One part
+
+pub fn Piece.is_sound(self) -> Bool {
+  @readings.all(around => around.all(it => if @kind == :shaft {
+    it >= @limit
+  } else {
+    it <= @limit
+  }))
+}
+
+pub fn Piece.cut_to(self, to: Int) -> Piece {
+  readings: Readings = @readings.map(around => {
+    around.map(it => if @kind == :shaft { min(it, to) } else { max(it, to) })
+  })
+
+  Piece { ..self, readings }
+}
+
+// The most that a cut would take off any reading.
+pub fn Piece.depth(self, to: Int) -> Int {
+  var most = 0
+  for around in @readings {
+    for it in around {
+      most = max(most, if @kind == :shaft { it - to } else { to - it })
+    }
+  }
+
+  most
+}
+
+// ## Two parts
+
+pub fn gaps(shaft: Piece, sleeve: Piece) -> Gaps {
+  var tightest_um = Int.max_value(), loosest_um = Int.min_value()
+  for point, around in shaft.readings {
+    for diameter in around {
+      for bore in sleeve.readings[point] {
+        tightest_um = min(tightest_um, bore - diameter)
+        loosest_um = max(loosest_um, bore - diameter)
+      }
+    }
+  }
+
+  Gaps { tightest_um, loosest_um }
+}
+
+pub fn fits(shaft: Piece, sleeve: Piece, wanted: Clearance) -> Bool {
+  Gaps { tightest_um, loosest_um } = gaps(shaft, sleeve)
+  shaft.is_sound()
+    and sleeve.is_sound()
+    and tightest_um >= wanted.min_um
+    and loosest_um <= wanted.max_um
+}
+
+// Each diameter that `piece` could be cut to, after which it would fit `mate`.
+pub fn working_cuts(piece: Piece, mate: Piece, wanted: Clearance) -> List<Int> {
+  var diameters = List<Int>()
+  for to in least_diameter..=greatest_diameter {
+    if piece.depth(to) == 0 { continue }
+    cut = piece.cut_to(to)
+    works = if piece.kind == :shaft { fits(cut, mate, wanted) } else { fits(mate, cut, wanted) }
+    if works { diameters.push(to) }
+  }
+
+  diameters
+}
+
+// ## A whole job
+
+// Uncut pairs, cut pairs and minus the depth, so that the greatest is the best.
+pub type Score = (Int, Int, Int)
+
+pub fn plus(a: Score, b: Score) -> Score { (a.0 + b.0, a.1 + b.1, a.2 + b.2) }
+
+pub fn score(shaft: Piece, sleeve: Piece, wanted: Clearance) -> Score? {
+  if fits(shaft, sleeve, wanted) { return (1, 0, 0) }
+
+  turnings = working_cuts(shaft, sleeve, wanted).map(to => shaft.depth(to))
+  borings = working_cuts(sleeve, shaft, wanted).map(to => sleeve.depth(to))
+  (0, 1, -(try (turnings + borings).min()))
+}
+
+pub fn best_score(shafts: [Piece], sleeves: [Piece], wanted: Clearance) -> Score {
+  best_of(shafts.map(shaft => sleeves.map(sleeve => score(shaft, sleeve, wanted))), [])
+}
+
+fn best_of(rows: [List<Score?>], taken: [Int]) -> Score {
+  row = rows.first() else return (0, 0, 0)
+  var best = best_of(rows[1..], taken)
+  for at, found in row {
+    if taken.has(at) { continue }
+    total = plus(found else continue, best_of(rows[1..], copy taken + [at]))
+    if total > best { best = total }
+  }
+
+  best
+}
