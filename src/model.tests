@@ -13,6 +13,12 @@ pub const greatest_diameter = 125
 
 pub const usual = Clearance { min_um: 3, max_um: 7 }
 
+// Some are so narrow that an oval shaft has to be turned before any sleeve will fit it.
+pub fn draw_clearance(edit rng: random.Rng) -> Clearance {
+  min_um = 2 + rng.below(3)
+  Clearance { min_um, max_um: min_um + rng.below(7) }
+}
+
 pub fn draw(edit rng: random.Rng, kind: Kind, points: Int) -> Piece {
   (least, least_limit) = if kind == :shaft { (100, 90) } else { (102, 108) }
   size = least + rng.below(10)

@@ -1,5 +1,9 @@
 import keys { KeyChecks }
+import random
+import server/row_ids { Id }
 import server/scenarios
+import ./model
+import ./plan_check { Entry }
 import ./shop { add_shaft, add_sleeve, engineer, open_job, plan_of, with_server }
 
 with scenarios, Keys, KeyChecks = shop.fake_keys()
@@ -52,4 +56,83 @@ test "a plan only uses its own job's parts" {
     expect plan_of(job).json_at("purchases.0.bore") == `{"min_um":500400,"max_um":500600}`
     expect engineer().get("/jobs/9/plan").status() == 404
   })
+}
+
+test "a part that's off the lathe stays out of the plan until it's measured again" {
+  with_server(() => {
+    job = open_job()
+    (shaft, sleeve) = (add_shaft(job, "R1", 500_000), add_sleeve(job, "B1", 500_500))
+    for (part, to_um, other) in [
+      (shaft, 499_990, "spare_sleeves"),
+      (sleeve, 500_510, "purchases"),
+    ] {
+      _ = shop.finish(shop.order(part, to_um).int_at("id"))
+      plan = plan_of(job)
+      expect plan.int_at("waiting.size") == 1 and plan.int_at("waiting.0.id") == part
+      expect plan.json_at("fits") == "[]" and plan.json_at("near_misses") == "[]"
+      expect plan.int_at("{other}.size") == 1
+
+      _ = shop.measure(part, shop.even(to_um))
+      expect plan_of(job).int_at("fits.size") == 1 and plan_of(job).json_at("waiting") == "[]"
+    }
+  })
+}
+
+// ## Drawn jobs
+
+fn part_of(entry: Entry) -> Part {
+  (piece, is_shaft) = (entry.piece, entry.piece.kind == :shaft)
+  Part {
+    id: Id(entry.id),
+    job_id: 1,
+    kind: piece.kind,
+    tag: entry.tag,
+    min_diameter_um: if is_shaft { piece.limit } else { none },
+    outer_diameter_um: if is_shaft { none } else { piece.limit + 20 },
+    min_wall_um: if is_shaft { none } else { 10 },
+    measurement_id: entry.id,
+    readings_um: json.AsText(piece.readings),
+    state: entry.state,
+    pairing_id: entry.pairing_id,
+  }
+}
+
+test "each part has one place in the plan, among held, waiting and worn-out ones" (seed: u64) {
+  var rng = random.new(seed)
+  (points, clearance) = (1 + rng.below(3), model.draw_clearance(edit rng))
+
+  // Shafts and sleeves are mixed, and share their tags, so that only its id tells a part apart.
+  var entries = List.filled_by(rng.below(15), at => Entry {
+    id: 10 + at,
+    tag: "T{rng.below(9)}",
+    piece: model.draw(edit rng, if rng.below(2) == 0 { :shaft } else { :sleeve }, points),
+    state: match rng.below(8) {
+      0 => :being_machined
+      1 => :awaiting_measurement
+      else => :measured
+    },
+  })
+
+  var held = List<PairingView>()
+  for id in 0..rng.below(3) {
+    shaft = entries.find_where(it => it.piece.kind == :shaft and it.pairing_id is none) else break
+    sleeve =
+      entries.find_last_where(it => it.piece.kind == :sleeve and it.pairing_id is none) else break
+    entries[shaft].pairing_id = id
+    entries[sleeve].pairing_id = id
+    held.push(PairingView {
+      id,
+      shaft: part_of(entries[shaft]).label(),
+      sleeve: part_of(entries[sleeve]).label(),
+      status: :no_fit,
+      gaps: none,
+      cut: none,
+      approved_by: none,
+      approved_at: none,
+    })
+  }
+
+  job = Job { id: Id(1), name: "Mill 1", points, clearance }
+  plan = plan_for(job, entries.map(entry => part_of(entry)), held)
+  plan_check.check_plan(json.encode(plan), entries, clearance)
 }

@@ -1,0 +1,159 @@
+// Checks a plan against the model. It reads the plan's JSON into types of its own, as a client
+// would.
+import json { Json }
+import ./fit { Clearance, Gaps }
+import ./machining { Cut }
+import ./model { Piece, Score }
+import ./parts { State }
+
+// A part of a job, with its latest readings.
+pub data Entry {
+  id: Int,
+  tag: Text,
+  piece: Piece,
+  state: State = :measured,
+  pairing_id: Int? = none,
+}
+
+pub data Name { id: Int, tag: Text }
+pub Name is Json
+
+pub fn Entry.name(self) -> Name { Name { id: @id, tag: @tag } }
+
+data Plan is Json {
+  clearance: Clearance,
+  pairings: List<Held>,
+  fits: List<Fit>,
+  near_misses: List<NearMiss>,
+  purchases: List<Purchase>,
+  spare_sleeves: List<Name>,
+  worn_out: List<Name>,
+  waiting: List<Name>,
+}
+
+data Held { id: Int, shaft: Name, sleeve: Name }
+data Fit { shaft: Name, sleeve: Name, gaps: Gaps }
+data NearMiss { shaft: Name, sleeve: Name, cut: Cut }
+
+type Purchase = sleeve(NewSleeve) | shaft(NewShaft) | shaft_and_sleeve(NewSet)
+Purchase is Json { tag = :member("buy") }
+
+data Sizes { min_um: Int, max_um: Int }
+data NewSleeve { for_shaft: Name, bore: Sizes, turn_first: Cut? }
+data NewShaft { replaces: Name, for_sleeve: Name, diameter: Sizes }
+data NewSet { replaces: Name, min_diameter_um: Int }
+
+// The parts that the plan has yet to place. Each can only be taken once, and only by its own name.
+data Unplaced { entries: List<Entry> }
+
+fn Unplaced.place(edit self, name: Name, kind: machining.Kind, pairing_id: Int? = none) -> Entry {
+  at = @entries.find_where(entry => entry.name() == name)
+    else panic("{name} is in the plan twice, or isn't in the job")
+  entry = @entries.remove(at)
+  expect entry.piece.kind == kind and entry.pairing_id == pairing_id
+  entry
+}
+
+fn Unplaced.use(edit self, name: Name, kind: machining.Kind) -> Piece {
+  entry = @place(name, kind)
+  expect entry.state == :measured
+  entry.piece
+}
+
+pub fn check_plan(body: Str, entries: [Entry], wanted: Clearance) {
+  plan = json.decode<Plan>(body)
+  unheld = entries.filter(entry => entry.pairing_id is none)
+  free = unheld.filter(entry => entry.state == :measured)
+  expect plan.clearance == wanted
+  expect plan.waiting == unheld.filter(entry => entry.state != :measured).map(entry => entry.name())
+  expect plan.worn_out
+    == free.filter(entry => not entry.piece.is_sound()).map(entry => entry.name())
+
+  var left = Unplaced { entries: copy entries }
+  for held in plan.pairings {
+    _ = [left.place(held.shaft, :shaft, held.id), left.place(held.sleeve, :sleeve, held.id)]
+  }
+
+  for pair in plan.fits {
+    (shaft, sleeve) = (left.use(pair.shaft, :shaft), left.use(pair.sleeve, :sleeve))
+    expect model.fits(shaft, sleeve, wanted) and pair.gaps == model.gaps(shaft, sleeve)
+  }
+
+  for pair in plan.near_misses {
+    check_cut(pair.cut, left.use(pair.shaft, :shaft), left.use(pair.sleeve, :sleeve), wanted)
+  }
+
+  for purchase in plan.purchases { check_purchase(purchase, edit left, wanted) }
+  for name in plan.spare_sleeves { expect left.use(name, :sleeve).is_sound() }
+
+  // A worn-out shaft was placed by the purchase that replaces it, and a worn-out sleeve is scrap.
+  expect left.entries.all(entry => {
+    plan.waiting.has(entry.name())
+      or (entry.piece.kind == :sleeve and plan.worn_out.has(entry.name()))
+  })
+
+  pieces = free.map(entry => entry.piece)
+  (shafts, sleeves) =
+    (pieces.filter(it => it.kind == :shaft), pieces.filter(it => it.kind == :sleeve))
+  depth = plan.near_misses.sum(pair => Int(pair.cut.depth_um))
+  score: Score = (plan.fits.size, plan.near_misses.size, -depth)
+  expect score == model.best_score(shafts, sleeves, wanted)
+}
+
+// The cut is needed and is the shallowest, and its range is just the diameters that would work.
+pub fn check_cut(cut: Cut, shaft: Piece, sleeve: Piece, wanted: Clearance) {
+  (piece, mate) = if cut.part == :shaft { (shaft, sleeve) } else { (sleeve, shaft) }
+  working = model.working_cuts(piece, mate, wanted)
+  expect working.min_by(to => piece.depth(to)) == cut.to_um
+  expect working.max_by(to => piece.depth(to)) == cut.no_further_than_um
+  expect cut.depth_um == piece.depth(cut.to_um)
+  expect model.score(shaft, sleeve, wanted) == (0, 1, -cut.depth_um)
+}
+
+// The sizes of a new, round part that would fit `mate`.
+fn new_sizes(mate: Piece, limit: Int, wanted: Clearance) -> List<Int> {
+  var sizes = List<Int>()
+  for size in model.least_diameter..=model.greatest_diameter {
+    readings: fit.Readings = mate.readings.map(_ => [size])
+    suits = match mate.kind {
+      :shaft => model.fits(mate, Piece { kind: :sleeve, readings, limit }, wanted)
+      :sleeve => model.fits(Piece { kind: :shaft, readings, limit }, mate, wanted)
+    }
+
+    if suits { sizes.push(size) }
+  }
+
+  sizes
+}
+
+fn new_bores(shaft: Piece, wanted: Clearance) -> List<Int> {
+  new_sizes(shaft, model.greatest_diameter, wanted)
+}
+
+fn Sizes.list(self) -> List<Int> { List.filled_by(@max_um - @min_um + 1, at => @min_um + at) }
+
+fn check_purchase(purchase: Purchase, edit left: Unplaced, wanted: Clearance) {
+  match purchase {
+    :sleeve(order) => {
+      shaft = left.use(order.for_shaft, :shaft)
+      to_um = order.turn_first?.to_um else model.greatest_diameter
+      expect order.bore.min_um <= order.bore.max_um
+      expect order.bore.list() == new_bores(shaft.cut_to(to_um), wanted)
+      if order.turn_first is some(cut) {
+        expect cut.part == :shaft and cut.depth_um == shaft.depth(to_um)
+        expect new_bores(shaft.cut_to(to_um + 1), wanted).is_empty()
+        deepest = new_bores(shaft.cut_to(cut.no_further_than_um), wanted)
+        expect order.bore.list().all(bore => deepest.has(bore))
+      }
+    }
+    :shaft(order) => {
+      (worn, sleeve) = (left.use(order.replaces, :shaft), left.use(order.for_sleeve, :sleeve))
+      expect not worn.is_sound() and order.diameter.min_um <= order.diameter.max_um
+      expect order.diameter.list() == new_sizes(sleeve, worn.limit, wanted)
+    }
+    :shaft_and_sleeve(order) => {
+      worn = left.use(order.replaces, :shaft)
+      expect not worn.is_sound() and order.min_diameter_um == worn.limit
+    }
+  }
+}
