@@ -1,0 +1,298 @@
+// Sends the server drawn runs of a shop's work, and compares each reply, and the plan after it,
+// with the model. The request search only notices a 500, but this also notices a request that's
+// wrongly accepted or wrongly refused.
+import json
+import keys { KeyChecks }
+import random { Rng }
+import server/scenarios { Reply, TestClient }
+import ./fit { Clearance }
+import ./machining { Kind }
+import ./model { Piece }
+import ./plan_check { Entry }
+import ./shop
+
+with scenarios, Keys, KeyChecks = shop.fake_keys()
+
+data Held { id: Int, shaft_id: Int, sleeve_id: Int, is_approved: Bool = false }
+data Ordered { id: Int, to_um: Int }
+
+// What the server should have saved about its one job.
+data Workshop {
+  job: Int,
+  machinist: TestClient,
+  clearance: Clearance = model.usual,
+  parts: Map<Int, Entry> = Map(),
+  pairings: List<Held> = [],
+  last_cuts: Map<Int, Ordered> = Map(),  // By the id of the part.
+  outcomes: Set<Text> = Set(),           // Each kind of request and reply that the run has had.
+}
+
+fn Workshop.part(self, id: Int) -> Entry { @parts.get(id) else panic("the part is in the job") }
+
+// Expects the reply to be this refusal, or a success if there's none. Returns whether it succeeded.
+fn Workshop.expects(edit self, action: Str, reply: Reply, refusal: Str?) -> Bool {
+  @outcomes.add("{action}: {refusal else "done"}")
+  match refusal {
+    some(code) => {
+      expect reply.status() == 409 and reply.text_at("code") == code
+    }
+    none => { expect reply.status() is 200..=204 }
+  }
+
+  refusal is none
+}
+
+fn stale(entries: [Entry]) -> Text? {
+  entry = try entries.first_where(entry => entry.state != :measured)
+  if entry.state == :being_machined { "being_machined" } else { "awaiting_measurement" }
+}
+
+fn unless(is_allowed: Bool, code: Str) -> Text? {
+  if is_allowed { none } else { code }
+}
+
+// ## Parts
+
+fn Workshop.add(edit self, edit rng: Rng, kind: Kind, tag: Text) {
+  piece = model.draw(edit rng, kind, 2)
+  readings = json.encode(piece.readings)
+  reply = match kind {
+    :shaft => @machinist.post("/jobs/{@job}/shafts", shop.shaft_body(tag, readings, piece.limit))
+    :sleeve => @machinist.post("/jobs/{@job}/sleeves", shop.sleeve_body(tag, readings, piece.limit))
+  }
+
+  @parts[reply.int_at("id")] = Entry { id: reply.int_at("id"), tag, piece }
+}
+
+fn Workshop.remove(edit self, id: Int) {
+  refusal = unless(@part(id).pairing_id is none, "already_paired")
+  if @expects("remove", shop.engineer().delete("/parts/{id}"), refusal) {
+    @parts.retain((other, _) => other != id)
+  }
+}
+
+// A machined part usually comes out as it was ordered.
+fn Workshop.measure(edit self, edit rng: Rng, id: Int) {
+  entry = @part(id)
+  var piece = Piece { ..model.draw(edit rng, entry.piece.kind, 2), limit: entry.piece.limit }
+  if @last_cuts.get(id) is some(cut) and rng.below(4) > 0 { piece = entry.piece.cut_to(cut.to_um) }
+
+  reply = shop.measure(id, json.encode(piece.readings))
+  if @expects("measure", reply, unless(entry.state != :being_machined, "being_machined")) {
+    @parts[id] = Entry { ..entry, piece, state: :measured }
+    for edit held in @pairings {
+      if entry.pairing_id == held.id { held.is_approved = false }
+    }
+  }
+}
+
+// ## Cuts
+
+fn Workshop.mate_of(self, entry: Entry) -> Entry? {
+  held = try @pairings.first_where(held => entry.pairing_id == held.id)
+  @part(if held.shaft_id == entry.id { held.sleeve_id } else { held.shaft_id })
+}
+
+fn Workshop.refusal_to_cut(self, entry: Entry, to_um: Int) -> Text? {
+  if stale([entry]) is some(code) { return code }
+  if not entry.piece.cut_to(to_um).is_sound() { return "past_minimum" }
+  if entry.piece.depth(to_um) == 0 { return "removes_nothing" }
+
+  mate = try @mate_of(entry)
+  if stale([mate]) is some(code) { return code }
+
+  (shaft, sleeve) = if mate.piece.kind == :sleeve { (entry, mate) } else { (mate, entry) }
+  is_called_for = not model.fits(shaft.piece, sleeve.piece, @clearance)
+    and model.working_cuts(entry.piece, mate.piece, @clearance).has(to_um)
+  unless(is_called_for, "wrong_cut")
+}
+
+// The diameter is near a reading, near the part's limit, or one that would suit its mate.
+fn Workshop.order(edit self, edit rng: Rng, id: Int) {
+  entry = @part(id)
+  var choices: List<Int> =
+    [entry.piece.readings[0][0], entry.piece.limit].map(near => near - 2 + rng.below(5))
+  if @mate_of(entry) is some(mate) {
+    choices += model.working_cuts(entry.piece, mate.piece, @clearance)
+  }
+
+  to_um = choices[rng.below(choices.size)]
+  reply = shop.order(id, to_um)
+  action = if entry.pairing_id is none { "cut a free part" } else { "cut a held part" }
+  if @expects(action, reply, @refusal_to_cut(entry, to_um)) {
+    @parts[id] = Entry { ..entry, state: :being_machined }
+    @last_cuts[id] = Ordered { id: reply.int_at("id"), to_um }
+  }
+}
+
+// Finishing a cut again changes nothing.
+fn Workshop.finish(edit self, id: Int) {
+  cut = @last_cuts.get(id) else return
+  _ = @expects("finish", @machinist.post("/cuts/{cut.id}/finish", ""), none)
+  if @part(id).state == :being_machined {
+    @parts[id] = Entry { ..@part(id), state: :awaiting_measurement }
+  }
+}
+
+// ## Pairings
+
+fn Workshop.set_holder(edit self, held: Held, pairing_id: Int?) {
+  for id in [held.shaft_id, held.sleeve_id] { @parts[id] = Entry { ..@part(id), pairing_id } }
+}
+
+fn Workshop.hold(edit self, edit rng: Rng, id: Int) {
+  entry = @part(id)
+  others = @parts.values().filter(other => other.piece.kind != entry.piece.kind)
+  mate = rng.choice(others) else return
+  (shaft, sleeve) = if entry.piece.kind == :shaft { (entry, mate) } else { (mate, entry) }
+  refusal = unless(shaft.pairing_id is none and sleeve.pairing_id is none, "already_paired")
+    else stale([shaft, sleeve])
+    else unless(model.score(shaft.piece, sleeve.piece, @clearance) is not none, "no_fit")
+
+  reply = shop.hold(shaft.id, sleeve.id)
+  if @expects("hold", reply, refusal) {
+    held = Held { id: reply.int_at("id"), shaft_id: shaft.id, sleeve_id: sleeve.id }
+    @set_holder(held, held.id)
+    @pairings.push(held)
+  }
+}
+
+fn Workshop.release(edit self, at: Int) {
+  held = @pairings.remove(at)
+  _ = @expects("release", shop.engineer().delete("/pairings/{held.id}"), none)
+  @set_holder(held, none)
+}
+
+fn Workshop.fits(self, held: Held) -> Bool {
+  model.fits(@part(held.shaft_id).piece, @part(held.sleeve_id).piece, @clearance)
+}
+
+fn Workshop.approve(edit self, at: Int) {
+  held = @pairings[at]
+  refusal = stale([@part(held.shaft_id), @part(held.sleeve_id)]) else unless(@fits(held), "no_fit")
+  was_cut = @last_cuts.has(held.shaft_id) or @last_cuts.has(held.sleeve_id)
+  if @expects(
+    if was_cut { "approve after a cut" } else { "approve" },
+    shop.approve(held.id),
+    refusal,
+  ) {
+    @pairings[at].is_approved = true
+  }
+}
+
+fn Workshop.set_clearance(edit self, clearance: Clearance) {
+  @clearance = clearance
+  withdrawn = @pairings.filter(held => held.is_approved and not @fits(held)).map(held => held.id)
+  reply = shop.set_clearance(@job, clearance.min_um, clearance.max_um)
+  expect reply.json_at("withdrawn_approvals") == json.encode(withdrawn)
+
+  for edit held in @pairings {
+    if not held.is_approved { continue }
+    held.is_approved = not withdrawn.has(held.id)
+    @outcomes.add(if held.is_approved { "clearance: keeps" } else { "clearance: withdraws" })
+  }
+}
+
+// ## Running it
+
+fn Workshop.status(self, held: Held) -> Str {
+  (shaft, sleeve) = (@part(held.shaft_id), @part(held.sleeve_id))
+  if shaft.state == :being_machined or sleeve.state == :being_machined { return "being_machined" }
+  if stale([shaft, sleeve]) is not none { return "awaiting_measurement" }
+  if @fits(held) {
+    return if held.is_approved { "approved" } else { "ready" }
+  }
+
+  if model.score(shaft.piece, sleeve.piece, @clearance) is none { "no_fit" } else { "needs_cut" }
+}
+
+fn Workshop.check(self) {
+  plan = shop.plan_of(@job)
+  plan_check.check_plan(plan.body, @parts.values(), @clearance)
+  for at, held in @pairings {
+    (shaft, sleeve) = (@part(held.shaft_id), @part(held.sleeve_id))
+    shown = json.decode<Shown>(plan.json_at("pairings.{at}"))
+    is_current = stale([shaft, sleeve]) is none
+    expect shown.id == held.id and shown.status == @status(held)
+    expect shown.gaps == if is_current { model.gaps(shaft.piece, sleeve.piece) } else { none }
+    expect (shown.cut is not none) == (shown.status == "needs_cut")
+    if shown.cut is some(cut) {
+      plan_check.check_cut(cut, shaft.piece, sleeve.piece, @clearance)
+    }
+  }
+}
+
+data Shown is json.Json { id: Int, status: Text, gaps: fit.Gaps?, cut: machining.Cut? }
+
+// Chance alone would seldom take a pairing through its cut and its measurement to an approval.
+fn Workshop.advance(edit self, edit rng: Rng, at: Int) {
+  held = @pairings[at]
+  id = if rng.below(2) == 0 { held.shaft_id } else { held.sleeve_id }
+  match @part(id).state {
+    :being_machined => @finish(id)
+    :awaiting_measurement => @measure(edit rng, id)
+    :measured => if @status(held) == "ready" { @approve(at) } else { @order(edit rng, id) }
+  }
+}
+
+fn Workshop.step(edit self, edit rng: Rng, number: Int) {
+  if @parts.size < 6 {
+    shafts = @parts.count((_, entry) => entry.piece.kind == :shaft)
+    return @add(edit rng, if shafts < 3 { :shaft } else { :sleeve }, "P{number}")
+  }
+
+  id = @parts.keys()[rng.below(@parts.size)]
+  match rng.below(if @pairings.is_empty() { 14 } else { 28 }) {
+    0 => @remove(id)
+    1..=3 => @measure(edit rng, id)
+    4..=5 => @order(edit rng, id)
+    6..=7 => @finish(id)
+    8..=11 => @hold(edit rng, id)
+    12..=13 => @set_clearance(model.draw_clearance(edit rng))
+    14 => @release(rng.below(@pairings.size))
+    15..=17 => @approve(rng.below(@pairings.size))
+    else => @advance(edit rng, rng.below(@pairings.size))
+  }
+}
+
+// Returns the outcomes that the run had.
+fn run(seed: u64, steps: Int) -> Set<Text> {
+  body = shop.job_body(2, model.usual.min_um, model.usual.max_um)
+  job = shop.engineer().post("/jobs", body).int_at("id")
+  var workshop = Workshop { job, machinist: shop.hire("bia") }, rng = random.new(seed)
+  for number in 0..steps {
+    workshop.step(edit rng, number)
+    workshop.check()
+  }
+
+  workshop.outcomes
+}
+
+test "the server agrees with the model after each request" (seed: u64) {
+  set_time_limit(5m)
+  shop.with_server(() => { _ = run(seed, 60) })
+}
+
+test "the drawn runs get each kind of success and refusal" {
+  set_time_limit(5m)
+  shop.with_server(() => {
+    var outcomes = Set<Text>()
+    for seed in 0..8 { outcomes.add_all(run(u64(seed), 100)) }
+
+    unmeasured = "being_machined awaiting_measurement"
+    for (action, endings) in [
+      ("measure", "done being_machined"),
+      ("remove", "done already_paired"),
+      ("hold", "done {unmeasured} already_paired no_fit"),
+      ("cut a free part", "done {unmeasured} past_minimum removes_nothing"),
+      ("cut a held part", "done {unmeasured} past_minimum removes_nothing wrong_cut"),
+      ("approve", "done no_fit"),
+      ("approve after a cut", "done {unmeasured} no_fit"),
+      ("clearance", "keeps withdraws"),
+      ("release", "done"),
+    ] {
+      expect endings.words().map(ending => "{action}: {ending}").filter(it => not outcomes.has(it))
+        == []
+    }
+  })
+}
