@@ -5,8 +5,7 @@ import server/db { Tx }
 import server/http
 import server/verbs { Verbs }
 import ./access { Engineer }
-import ./fit
-import ./pairings { Couple, Pairing, PairingView }
+import ./pairings { Couple, Pairing, PairingView, is_fit_for_service }
 
 pub fn add_routes(edit router: http.Router<Text>) {
   router.change("PUT /pairings/:id/approval", approve_pairing)
@@ -18,15 +17,6 @@ fn approve_pairing(engineer: Engineer, edit tx: Tx, id: Int) -> PairingView {
   check_may_approve(couple)
   save_approval(engineer, edit tx, pairing, couple)
   pairings.show_pairing(worker, edit tx, id)
-}
-
-spec fn is_fit_for_service(couple: Couple) -> Bool {
-  (shaft, sleeve) = (couple.shaft.as_shaft(), couple.sleeve.as_sleeve())
-  couple.shaft.state == :measured
-    and couple.sleeve.state == :measured
-    and not shaft.is_worn_out()
-    and not sleeve.is_worn_out()
-    and fit.clears(shaft.profile, sleeve.profile, couple.clearance)
 }
 
 fn check_may_approve(couple: Couple) {

@@ -60,6 +60,15 @@ fn list_cuts(
 data NewCut is Json { to_um: Length }
 
 fn order_cut(engineer: Engineer, edit tx: Tx, part_id: Int, new: NewCut) -> Created<WorkOrder> {
+  // A held part's cut is checked against the pairing that holds it.
+  claim before save_order(_, _, cut_part, to_um) {
+    if cut_part.pairing_id is some(held_by) {
+      any pairings.find(_, _, found_id) returned found {
+        found_id == held_by and suits_its_mate(found.1, cut_part.kind, to_um)
+      }
+    }
+  }
+
   worker = http.caller_of_staff(engineer)
   part = parts.find(worker, edit tx, part_id)
   check_is_safe(part, new.to_um)
@@ -97,9 +106,18 @@ fn check_is_safe(part: Part, to_um: Length) {
   }
 }
 
+spec fn suits_its_mate(couple: Couple, kind: Kind, to_um: Length) -> Bool {
+  (shaft, sleeve) = (couple.shaft.as_shaft(), couple.sleeve.as_sleeve())
+  pairings.is_current_and_sound(couple)
+    and not fit.clears(shaft.profile, sleeve.profile, couple.clearance)
+    and machining.cut_works(shaft, sleeve, couple.clearance, kind, to_um)
+}
+
 // A held part is only cut to suit its mate, since a cut from an old plan can't be taken back. It
 // needn't be the part that the plan would have cut.
 fn check_makes_a_fit(couple: Couple, kind: Kind, to_um: Length) {
+  claim succeeds == suits_its_mate(couple, kind, to_um)
+
   couple.check_is_measured()
   (shaft, sleeve) = (couple.shaft.as_shaft(), couple.sleeve.as_sleeve())
   cut = match kind {

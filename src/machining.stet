@@ -161,6 +161,8 @@ pub fn remedy(shaft: Shaft, sleeve: Sleeve, clearance: Clearance) -> Remedy? {
     }
   }
 
+  claim if result is some(:cut(cut)) { is_least_cut(shaft, sleeve, clearance, cut) }
+
   // If any cut would work, one is found, and it's no deeper.
   claim every part: Kind, diameter: Int {
     if are_sound and not is_fit and cut_works(shaft, sleeve, clearance, part, diameter) {
@@ -192,6 +194,20 @@ pub spec fn cut_works(
     :sleeve =>
       is_safe_to_bore(sleeve, to) and clears_if_bored(shaft.profile, sleeve.profile, wanted, to)
   }
+}
+
+// All that a machinist relies on in a cut that's proposed. It's needed, both ends of its range
+// work, and no cut of either part that works is shallower.
+pub spec fn is_least_cut(shaft: Shaft, sleeve: Sleeve, wanted: Clearance, cut: Cut) -> Bool {
+  not clears(shaft.profile, sleeve.profile, wanted)
+    and cut_works(shaft, sleeve, wanted, cut.part, cut.to_um)
+    and cut_works(shaft, sleeve, wanted, cut.part, cut.no_further_than_um)
+    and cut.depth_um == depth(shaft, sleeve, cut.part, cut.to_um)
+    and every part: Kind, to: Int {
+      if cut_works(shaft, sleeve, wanted, part, to) {
+        cut.depth_um <= depth(shaft, sleeve, part, to)
+      }
+    }
 }
 
 spec fn depth(shaft: Shaft, sleeve: Sleeve, part: Kind, to: Int) -> Int {

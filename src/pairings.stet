@@ -52,6 +52,23 @@ pub fn Couple.check_is_measured(self) {
   @sleeve.check_is_measured()
 }
 
+// Neither part has been cut since it was measured, or is worn past its minimum.
+pub spec fn is_current_and_sound(couple: Couple) -> Bool {
+  couple.shaft.state == :measured
+    and couple.sleeve.state == :measured
+    and not couple.shaft.as_shaft().is_worn_out()
+    and not couple.sleeve.as_sleeve().is_worn_out()
+}
+
+pub spec fn is_fit_for_service(couple: Couple) -> Bool {
+  is_current_and_sound(couple)
+    and fit.clears(
+      couple.shaft.as_shaft().profile,
+      couple.sleeve.as_sleeve().profile,
+      couple.clearance,
+    )
+}
+
 pub type Status = being_machined | awaiting_measurement | needs_cut | no_fit | ready | approved
 
 // The status that these parts would have in a pairing that isn't approved.
@@ -81,6 +98,20 @@ pub data PairingView is Json {
 }
 
 fn Pairing.view(self, couple: Couple) -> PairingView {
+  claim result.shaft == couple.shaft.label() and result.sleeve == couple.sleeve.label()
+  claim (result.status == :approved) == (@approved_at is not none)
+  claim (result.status == :ready) == (@approved_at is none and is_fit_for_service(couple))
+  claim (result.status == :needs_cut) == (result.cut is not none)
+  claim if result.cut is some(cut) {
+    is_current_and_sound(couple)
+      and machining.is_least_cut(
+        couple.shaft.as_shaft(),
+        couple.sleeve.as_sleeve(),
+        couple.clearance,
+        cut,
+      )
+  }
+
   status: Status = if @approved_at is none { couple.status() } else { :approved }
   PairingView {
     id: @id,
