@@ -34,21 +34,48 @@ spec fn diameters_suit(diameter: Sizes, sleeve: Sleeve, clearance: Clearance) ->
   }
 }
 
-// Buying this gives the shaft's roller a pair that fits, and neither part of it is worn out.
-spec fn will_fit(need: Need, shaft: Shaft, stock: Stock) -> Bool {
-  match need {
-    :sleeve(bore, none) =>
-      not shaft.is_worn_out() and bores_suit(bore, shaft, fit.max_length, stock.clearance)
-    :sleeve(bore, some(cut)) => cut.part == :shaft and cut.allows(cut.to_um) and every to: Int {
+// A new sleeve of these sizes fits the shaft. That's only turned first if no round bore would fit
+// it otherwise, and no deeper than it has to be.
+pub spec fn is_right_sleeve(
+  bore: Sizes,
+  turn_first: Cut?,
+  shaft: Shaft,
+  wanted: Clearance,
+) -> Bool {
+  cut = turn_first
+    else return not shaft.is_worn_out() and bores_suit(bore, shaft, fit.max_length, wanted)
+  cut.part == :shaft
+    and cut.allows(cut.to_um)
+    and cut.depth_um == largest(shaft.profile) - cut.to_um
+    and (every to: Int {
       if cut.allows(to) {
-        machining.is_safe_to_turn(shaft, to) and bores_suit(bore, shaft, to, stock.clearance)
+        machining.is_safe_to_turn(shaft, to) and bores_suit(bore, shaft, to, wanted)
       }
+    })
+    and every other: Sizes, to: Int {
+      if bores_suit(other, shaft, to, wanted) { to <= cut.to_um }
     }
-    :shaft(diameter, spare) => shaft.is_worn_out()
-      and diameter.min_um >= shaft.min_diameter
-      and spare < stock.sleeves.size
-      and not stock.sleeves[spare].is_worn_out()
-      and diameters_suit(diameter, stock.sleeves[spare], stock.clearance)
+}
+
+// A new shaft of these sizes is needed, is sound, and fits a sleeve that's sound too.
+pub spec fn is_right_shaft(
+  diameter: Sizes,
+  worn: Shaft,
+  sleeve: Sleeve,
+  wanted: Clearance,
+) -> Bool {
+  worn.is_worn_out()
+    and diameter.min_um >= worn.min_diameter
+    and not sleeve.is_worn_out()
+    and diameters_suit(diameter, sleeve, wanted)
+}
+
+// Buying this gives the shaft's roller a pair that fits, and neither part of it is worn out.
+pub spec fn will_fit(need: Need, shaft: Shaft, stock: Stock) -> Bool {
+  match need {
+    :sleeve(bore, turn_first) => is_right_sleeve(bore, turn_first, shaft, stock.clearance)
+    :shaft(diameter, spare) => spare < stock.sleeves.size
+      and is_right_shaft(diameter, shaft, stock.sleeves[spare], stock.clearance)
     :shaft_and_sleeve => shaft.is_worn_out()
   }
 }

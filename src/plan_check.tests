@@ -84,7 +84,15 @@ pub fn check_plan(body: Str, entries: [Entry], wanted: Clearance) {
   }
 
   for purchase in plan.purchases { check_purchase(purchase, edit left, wanted) }
-  for name in plan.spare_sleeves { expect left.use(name, :sleeve).is_sound() }
+
+  // No sleeve is bought for a new shaft while a spare would suit it.
+  for name in plan.spare_sleeves {
+    spare = left.use(name, :sleeve)
+    expect spare.is_sound() and plan.purchases.all(purchase => {
+      not (purchase is :shaft_and_sleeve(order)
+        and new_sizes(spare, order.min_diameter_um, wanted).size > 0)
+    })
+  }
 
   // A worn-out shaft was placed by the purchase that replaces it, and a worn-out sleeve is scrap.
   expect left.entries.all(entry => {
