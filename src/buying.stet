@@ -18,6 +18,9 @@ pub type Need =
 
 pub data Purchase { shaft: Size, need: Need }
 
+// Whether this is a new shaft for the sleeve at that position in the stock.
+pub fn Purchase.keeps(self, sleeve: Size) -> Bool { @need is :shaft(_, spare) and spare == sleeve }
+
 // The clearance holds between all of a new sleeve's sizes and all of the shaft, once that has been
 // turned to `turned_to`.
 spec fn bores_suit(bore: Sizes, shaft: Shaft, turned_to: Int, clearance: Clearance) -> Bool {

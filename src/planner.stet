@@ -47,23 +47,33 @@ spec fn is_safe_to_follow(
   }
 }
 
-spec fn uncut_count(stock: Stock, pairs: [Pair]) -> Int {
+pub spec fn uncut_count(stock: Stock, pairs: [Pair]) -> Int {
   pairs.count(pair => stock.remedy(pair) is some(:as_is))
 }
 
-spec fn total_depth(stock: Stock, pairs: [Pair]) -> Int {
+pub spec fn total_depth(stock: Stock, pairs: [Pair]) -> Int {
   pairs.sum(pair => if stock.remedy(pair) is some(:cut(cut)) { cut.depth_um } else { 0 })
 }
 
 // The most uncut pairs come first, then the most pairs in all, and then the least cutting.
-spec fn is_no_worse(stock: Stock, pairs: [Pair], rival: [Pair]) -> Bool {
-  if uncut_count(stock, pairs) != uncut_count(stock, rival) {
-    uncut_count(stock, pairs) > uncut_count(stock, rival)
-  } else if pairs.size != rival.size {
-    pairs.size > rival.size
+pub spec fn is_no_worse_than(
+  stock: Stock,
+  uncut: Int,
+  paired: Int,
+  depth: Int,
+  rival: [Pair],
+) -> Bool {
+  if uncut != uncut_count(stock, rival) {
+    uncut > uncut_count(stock, rival)
+  } else if paired != rival.size {
+    paired > rival.size
   } else {
-    total_depth(stock, pairs) <= total_depth(stock, rival)
+    depth <= total_depth(stock, rival)
   }
+}
+
+spec fn is_no_worse(stock: Stock, pairs: [Pair], rival: [Pair]) -> Bool {
+  is_no_worse_than(stock, uncut_count(stock, pairs), pairs.size, total_depth(stock, pairs), rival)
 }
 
 // One more pair outweighs all the depth that a job could have, and one more uncut pair outweighs

@@ -7,7 +7,8 @@ import ./access { Worker }
 import ./buying { Purchase, Sizes }
 import ./fit { Clearance, Gaps, Length }
 import ./jobs { Job }
-import ./machining { Cut }
+import ./machining { Cut, Kind }
+import ./matching { Pair }
 import ./pairings { PairingView }
 import ./parts { Label, Part }
 import ./planner { Stock }
@@ -50,11 +51,236 @@ fn show_plan(worker: Worker, request: http.Request, job_id: Int) -> Plan {
   request.compute(() => plan_for(job, in_job, held))
 }
 
+// ## What a plan has to say
+
+// No pairing holds the part, and it hasn't been cut since it was measured.
+spec fn is_free(part: Part) -> Bool { part.pairing_id is none and part.state == :measured }
+
+spec fn names(label: Label, part: Part) -> Bool { label.id == part.id and label.tag == part.tag }
+
+spec fn names_free(label: Label, part: Part, kind: Kind) -> Bool {
+  names(label, part) and part.kind == kind and is_free(part)
+}
+
+spec fn is_right_fit(pair: Fit, shaft: Part, sleeve: Part, wanted: Clearance) -> Bool {
+  names_free(pair.shaft, shaft, :shaft)
+    and names_free(pair.sleeve, sleeve, :sleeve)
+    and not shaft.is_worn_out()
+    and not sleeve.is_worn_out()
+    and fit.clears(shaft.as_shaft().profile, sleeve.as_sleeve().profile, wanted)
+    and pair.gaps == fit.gaps_between(shaft.as_shaft().profile, sleeve.as_sleeve().profile)
+}
+
+spec fn is_right_near_miss(pair: NearMiss, shaft: Part, sleeve: Part, wanted: Clearance) -> Bool {
+  names_free(pair.shaft, shaft, :shaft)
+    and names_free(pair.sleeve, sleeve, :sleeve)
+    and not shaft.is_worn_out()
+    and not sleeve.is_worn_out()
+    and machining.is_least_cut(shaft.as_shaft(), sleeve.as_sleeve(), wanted, pair.cut)
+}
+
+spec fn is_right_order(order: Order, shaft: Part, in_job: [Part], wanted: Clearance) -> Bool {
+  match order {
+    :sleeve(new) => names_free(new.for_shaft, shaft, :shaft)
+      and buying.is_right_sleeve(new.bore, new.turn_first, shaft.as_shaft(), wanted)
+    :shaft(new) => names_free(new.replaces, shaft, :shaft) and any sleeve in in_job {
+      names_free(new.for_sleeve, sleeve, :sleeve)
+        and buying.is_right_shaft(new.diameter, shaft.as_shaft(), sleeve.as_sleeve(), wanted)
+    }
+    :shaft_and_sleeve(new) => names_free(new.replaces, shaft, :shaft)
+      and shaft.is_worn_out()
+      and shaft.min_diameter_um == new.min_diameter_um
+  }
+}
+
+spec fn shaft_of(order: Order) -> Label {
+  match order {
+    :sleeve(new) => new.for_shaft
+    :shaft(new) => new.replaces
+    :shaft_and_sleeve(new) => new.replaces
+  }
+}
+
+// How many times the plan says what becomes of a part. A worn-out shaft's place is the purchase
+// that replaces it, and a worn-out sleeve's is the list of scrap.
+spec fn places(plan: Plan, part: Part) -> Int {
+  plan.waiting.count(label => label.id == part.id) + match part.kind {
+    :shaft => plan.fits.count(pair => pair.shaft.id == part.id)
+      + plan.near_misses.count(pair => pair.shaft.id == part.id)
+      + plan.purchases.count(order => shaft_of(order).id == part.id)
+    :sleeve => plan.fits.count(pair => pair.sleeve.id == part.id)
+      + plan.near_misses.count(pair => pair.sleeve.id == part.id)
+      + plan.purchases.count(order => order is :shaft(new) and new.for_sleeve.id == part.id)
+      + plan.spare_sleeves.count(label => label.id == part.id)
+      + plan.worn_out.count(label => label.id == part.id)
+  }
+}
+
+// ## Working it out
+
 fn plan_for(job: Job, in_job: [Part], held: [PairingView]) -> Plan {
-  unpaired = in_job.filter(part => part.pairing_id is none)
-  free = unpaired.filter(part => part.state == :measured)
-  shafts = free.filter(part => part.kind == :shaft)
-  sleeves = free.filter(part => part.kind == :sleeve)
+  claim result.clearance == job.clearance and result.pairings == held
+
+  // Each line is about parts of this job, under their own labels, and is true of their readings.
+  claim every pair in result.fits {
+    any shaft in in_job {
+      any sleeve in in_job { is_right_fit(pair, shaft, sleeve, job.clearance) }
+    }
+  }
+
+  claim every pair in result.near_misses {
+    any shaft in in_job {
+      any sleeve in in_job { is_right_near_miss(pair, shaft, sleeve, job.clearance) }
+    }
+  }
+
+  claim every order in result.purchases {
+    any shaft in in_job { is_right_order(order, shaft, in_job, job.clearance) }
+  }
+
+  claim every label in result.spare_sleeves {
+    any part in in_job { names_free(label, part, :sleeve) and not part.is_worn_out() }
+  }
+
+  claim every label in result.worn_out {
+    any part in in_job { names(label, part) and is_free(part) and part.is_worn_out() }
+  }
+
+  claim every label in result.waiting {
+    any part in in_job { names(label, part) and part.state != :measured }
+  }
+
+  // Each part that no pairing holds has one place in the plan, and a held part has no other.
+  claim if in_job.all_distinct(part => part.id) {
+    every part in in_job {
+      places(result, part) == if part.pairing_id is none { 1 } else { 0 }
+    }
+  }
+
+  // No other way to pair the free parts is better.
+  claim every rival: List<Pair> {
+    stock = Bench(job, in_job).stock
+    depth = result.near_misses.sum(pair => pair.cut.depth_um)
+    if planner.is_workable(stock, rival) {
+      planner.is_no_worse_than(
+        stock,
+        result.fits.size,
+        result.fits.size + result.near_misses.size,
+        depth,
+        rival,
+      )
+    }
+  }
+
+  bench = Bench(job, in_job)
+  pairs = planner.best_pairs(bench.stock)
+  purchases = buying.purchases(bench.stock, pairs)
+  (fits, near_misses) = bench.describe(pairs)
+  plan = Plan {
+    clearance: job.clearance,
+    pairings: copy held,
+    fits,
+    near_misses,
+    purchases: bench.orders(purchases),
+    spare_sleeves: bench.spares(pairs, purchases),
+    worn_out: worn_out_in(in_job),
+    waiting: waiting_in(in_job),
+  }
+
+  spec are_distinct = in_job.all_distinct(part => part.id)
+  prove if are_distinct { bench.shafts.all_distinct(part => part.id) }
+  prove if are_distinct { bench.sleeves.all_distinct(part => part.id) }
+  prove if are_distinct {
+    every part in bench.shafts { places(plan, part) == 1 }
+  }
+
+  prove if are_distinct {
+    every part in bench.sleeves { places(plan, part) == 1 }
+  }
+
+  prove every part in in_job {
+    if are_distinct and not is_free(part) { places(plan, part) == Int(part.pairing_id is none) }
+  } by {
+    prove every other in bench.shafts { other.id != part.id }
+    prove every other in bench.sleeves { other.id != part.id }
+    prove every pair in plan.fits { pair.shaft.id != part.id and pair.sleeve.id != part.id }
+    prove every pair in plan.near_misses { pair.shaft.id != part.id and pair.sleeve.id != part.id }
+    prove every order in plan.purchases { shaft_of(order).id != part.id }
+    prove every order in plan.purchases {
+      if order is :shaft(new) { new.for_sleeve.id != part.id }
+    }
+
+    prove every label in plan.spare_sleeves { label.id != part.id }
+  }
+
+  plan
+}
+
+// This is kept apart from `is_free`, so that one slip can't change both the plan and its claims.
+fn can_be_planned(part: Part) -> Bool { part.pairing_id is none and part.state == :measured }
+
+fn worn_out_in(in_job: [Part]) -> List<Label> {
+  claim every label in result {
+    any part in in_job { names(label, part) and is_free(part) and part.is_worn_out() }
+  }
+
+  claim if in_job.all_distinct(part => part.id) {
+    every part in in_job {
+      result.count(label => label.id == part.id) == Int(is_free(part) and part.is_worn_out())
+    }
+  }
+
+  var labels = List<Label>()
+  for part in in_job {
+    if can_be_planned(part) and part.is_worn_out() { labels.push(part.label()) }
+  }
+
+  labels
+}
+
+fn waiting_in(in_job: [Part]) -> List<Label> {
+  claim every label in result {
+    any part in in_job { names(label, part) and part.state != :measured }
+  }
+
+  claim if in_job.all_distinct(part => part.id) {
+    every part in in_job {
+      result.count(label => label.id == part.id)
+        == Int(part.pairing_id is none and part.state != :measured)
+    }
+  }
+
+  in_job
+    .filter(part => part.pairing_id is none and part.state != :measured)
+    .map(part => part.label())
+}
+
+// ## From positions in the stock to labels
+
+// The job's free parts. The stock has their sizes, in the same order.
+type Bench { shafts: List<Part>, sleeves: List<Part>, stock: Stock }
+  claim @stock.shafts.size == @shafts.size and @stock.sleeves.size == @sleeves.size
+  claim every row, part in @shafts {
+    is_free(part)
+      and part.kind == :shaft
+      and part.as_shaft() returns _
+      and part.as_shaft() == @stock.shafts[row]
+  }
+
+  claim every column, part in @sleeves {
+    is_free(part)
+      and part.kind == :sleeve
+      and part.as_sleeve() returns _
+      and part.as_sleeve() == @stock.sleeves[column]
+  }
+
+fn Bench.new(job: Job, in_job: [Part]) -> Bench {
+  claim result.stock.clearance == job.clearance
+  claim identical(result.shafts, in_job.filter(part => is_free(part) and part.kind == :shaft))
+  claim identical(result.sleeves, in_job.filter(part => is_free(part) and part.kind == :sleeve))
+
+  shafts = in_job.filter(part => can_be_planned(part) and part.kind == :shaft)
+  sleeves = in_job.filter(part => can_be_planned(part) and part.kind == :sleeve)
   stock = Stock {
     clearance: job.clearance,
     points: job.points,
@@ -62,33 +288,115 @@ fn plan_for(job: Job, in_job: [Part], held: [PairingView]) -> Plan {
     sleeves: sleeves.map(part => part.as_sleeve()),
   }
 
-  var plan = Plan { clearance: job.clearance, pairings: copy held }
-  var is_used = List.filled(sleeves.size, false)
-  pairs = planner.best_pairs(stock)
-  for pair in pairs {
-    (shaft, sleeve) = (shafts[pair.row].label(), sleeves[pair.column].label())
-    is_used[pair.column] = true
-    match stock.remedy(pair) else panic("a chosen pair has a remedy") {
-      :as_is => {
-        gaps = fit.gaps_between(stock.shafts[pair.row].profile, stock.sleeves[pair.column].profile)
-        plan.fits.push(Fit { shaft, sleeve, gaps })
-      }
-      :cut(cut) => plan.near_misses.push(NearMiss { shaft, sleeve, cut })
+  Bench { shafts, sleeves, stock }
+}
+
+fn Bench.describe(self, pairs: [Pair]) -> (List<Fit>, List<NearMiss>) {
+  proved require planner.is_workable(@stock, pairs)
+  claim every pair in result.0 {
+    any shaft in @shafts {
+      any sleeve in @sleeves { is_right_fit(pair, shaft, sleeve, @stock.clearance) }
     }
   }
 
-  for purchase in buying.purchases(stock, pairs) {
-    if purchase.need is :shaft(_, spare) { is_used[spare] = true }
-    plan.purchases.push(order_for(purchase, shafts[purchase.shaft], sleeves))
+  claim every pair in result.1 {
+    any shaft in @shafts {
+      any sleeve in @sleeves { is_right_near_miss(pair, shaft, sleeve, @stock.clearance) }
+    }
   }
 
-  for at, sleeve in sleeves {
-    if not is_used[at] and not sleeve.is_worn_out() { plan.spare_sleeves.push(sleeve.label()) }
+  claim result.0.size == planner.uncut_count(@stock, pairs)
+    and result.0.size + result.1.size == pairs.size
+  claim result.1.sum(pair => pair.cut.depth_um) == planner.total_depth(@stock, pairs)
+  claim if @shafts.all_distinct(part => part.id) {
+    every row, part in @shafts {
+      result.0.count(pair => pair.shaft.id == part.id)
+          + result.1.count(pair => pair.shaft.id == part.id)
+        == Int(pairs.any(pair => pair.row == row))
+    }
   }
 
-  plan.worn_out = free.filter(part => part.is_worn_out()).map(part => part.label())
-  plan.waiting = unpaired.filter(part => part.state != :measured).map(part => part.label())
-  plan
+  claim if @sleeves.all_distinct(part => part.id) {
+    every column, part in @sleeves {
+      result.0.count(pair => pair.sleeve.id == part.id)
+          + result.1.count(pair => pair.sleeve.id == part.id)
+        == Int(pairs.any(pair => pair.column == column))
+    }
+  }
+
+  var fits = List<Fit>(), near_misses = List<NearMiss>()
+  for pair in pairs {
+    (shaft, sleeve) = (@shafts[pair.row].label(), @sleeves[pair.column].label())
+    match @stock.remedy(pair) else panic("a chosen pair has a remedy") {
+      :as_is => {
+        gaps =
+          fit.gaps_between(@stock.shafts[pair.row].profile, @stock.sleeves[pair.column].profile)
+        fits.push(Fit { shaft, sleeve, gaps })
+      }
+      :cut(cut) => near_misses.push(NearMiss { shaft, sleeve, cut })
+    }
+  }
+
+  (fits, near_misses)
+}
+
+fn Bench.orders(self, purchases: [Purchase]) -> List<Order> {
+  proved require purchases.all_distinct(purchase => purchase.shaft)
+  proved require every purchase in purchases {
+    every other in purchases {
+      if purchase.need is :shaft(_, spare) and other.keeps(spare) { other.shaft == purchase.shaft }
+    }
+  }
+
+  proved require every purchase in purchases {
+    purchase.shaft < @shafts.size
+      and buying.will_fit(purchase.need, @stock.shafts[purchase.shaft], @stock)
+  }
+
+  claim every order in result {
+    any shaft in @shafts { is_right_order(order, shaft, @sleeves, @stock.clearance) }
+  }
+
+  claim if @shafts.all_distinct(part => part.id) {
+    every row, part in @shafts {
+      result.count(order => shaft_of(order).id == part.id)
+        == Int(purchases.any(purchase => purchase.shaft == row))
+    }
+  }
+
+  claim if @sleeves.all_distinct(part => part.id) {
+    every column, part in @sleeves {
+      result.count(order => order is :shaft(new) and new.for_sleeve.id == part.id)
+        == Int(purchases.any(purchase => purchase.keeps(column)))
+    }
+  }
+
+  purchases.map(purchase => order_for(purchase, @shafts[purchase.shaft], @sleeves))
+}
+
+fn Bench.spares(self, pairs: [Pair], purchases: [Purchase]) -> List<Label> {
+  claim every label in result {
+    any part in @sleeves { names(label, part) and not part.is_worn_out() }
+  }
+
+  claim if @sleeves.all_distinct(part => part.id) {
+    every column, part in @sleeves {
+      result.count(label => label.id == part.id) == Int(
+        not part.is_worn_out()
+          and not pairs.any(pair => pair.column == column)
+          and not purchases.any(purchase => purchase.keeps(column))
+      )
+    }
+  }
+
+  var spares = List<Label>()
+  for column, sleeve in @sleeves {
+    is_used =
+      pairs.any(pair => pair.column == column) or purchases.any(purchase => purchase.keeps(column))
+    if not is_used and not sleeve.is_worn_out() { spares.push(sleeve.label()) }
+  }
+
+  spares
 }
 
 fn order_for(purchase: Purchase, shaft: Part, sleeves: [Part]) -> Order {
