@@ -9,7 +9,7 @@ import server/row
 import server/row_ids { Id }
 import server/verbs { Verbs }
 import ./access { Engineer, Parts, Worker }
-import ./fit { Length, Readings, Shaft, Sleeve }
+import ./fit { Length, Profile, Readings, Shaft, Sleeve }
 import ./jobs
 import ./machining { Kind }
 import ./planner
@@ -46,7 +46,12 @@ pub data Part is Row {
   pairing_id: Int?,
 }
 
+// The claims about plans, cuts and approvals all see a part through these three functions, as the
+// code does. So each has its own, in terms of what the machinist entered.
 pub fn Part.as_shaft(self) -> Shaft {
+  claim describes(result.profile, @readings_um.value)
+  claim @min_diameter_um == result.min_diameter
+
   Shaft {
     profile: fit.profile_of(@readings_um.value),
     min_diameter: @min_diameter_um else panic("a shaft has a minimum diameter"),
@@ -54,6 +59,9 @@ pub fn Part.as_shaft(self) -> Shaft {
 }
 
 pub fn Part.as_sleeve(self) -> Sleeve {
+  claim describes(result.profile, @readings_um.value)
+  claim @outer_diameter_um == result.outer_diameter and @min_wall_um == result.min_wall
+
   Sleeve {
     profile: fit.profile_of(@readings_um.value),
     outer_diameter: @outer_diameter_um else panic("a sleeve has an outer diameter"),
@@ -62,9 +70,27 @@ pub fn Part.as_sleeve(self) -> Sleeve {
 }
 
 pub fn Part.is_worn_out(self) -> Bool {
+  claim result == any around in @readings_um.value {
+    any reading in around { is_past_minimum(self, reading) }
+  }
+
   match @kind {
     :shaft => @as_shaft().is_worn_out()
     :sleeve => @as_sleeve().is_worn_out()
+  }
+}
+
+spec fn describes(profile: Profile, readings: Readings) -> Bool {
+  profile.size == readings.size
+    and every point, span in profile { fit.is_span_of(span, readings[point]) }
+}
+
+spec fn is_past_minimum(part: Part, reading: Int) -> Bool {
+  match part.kind {
+    :shaft => part.min_diameter_um is some(least) and reading < least
+    :sleeve => part.outer_diameter_um is some(outer)
+      and part.min_wall_um is some(wall)
+      and outer - reading < 2 * wall
   }
 }
 
