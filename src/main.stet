@@ -19,7 +19,22 @@ import ./pairings
 import ./parts
 import ./plans
 
+// A machinist enters and measures parts, and says when one is off the lathe.
+spec fn is_machinists_work(route: Str) -> Bool {
+  route == "POST /jobs/:job_id/shafts"
+    or route == "POST /jobs/:job_id/sleeves"
+    or route == "POST /parts/:id/measurements"
+    or route == "POST /cuts/:id/finish"
+}
+
 fn add_routes(edit router: http.Router<Text>) {
+  // Every other route that saves anything is for engineers, including any that's added later.
+  claim before http.Router.adds(_, route, _) {
+    if route.writes {
+      route.entry is :staff or (route.entry is :credential and is_machinists_work(route.text))
+    }
+  }
+
   accounts.add_routes(edit router)
   jobs.add_routes(edit router)
   parts.add_routes(edit router)
