@@ -76,3 +76,17 @@ test "an approval that races a bad measurement doesn't survive it" {
     expect status_of(pairing) == "no_fit"
   })
 }
+
+test "an approval that races a narrower clearance doesn't survive it" {
+  with_server(() => {
+    job = open_job()
+    pairing = shop.hold_uneven_pair(job)
+    replies = simulate(only: [], () => tasks.map_index(2, i => {
+      if i == 0 { approve(pairing) } else { shop.set_clearance(job, 450, 550) }
+    }))
+
+    outcome = (replies[0].status(), replies[1].int_at("withdrawn_approvals.size"))
+    expect outcome == (200, 1) or outcome == (409, 0)
+    expect status_of(pairing) == "no_fit"
+  })
+}

@@ -1,4 +1,5 @@
 import keys { KeyChecks }
+import tasks
 import server/scenarios
 import ./shop {
   add_shaft, add_sleeve, engineer, even, finish, measure, open_job, order, plan_of, status_of,
@@ -77,5 +78,36 @@ test "a machinist can't order a cut" {
     sleeve = add_sleeve(open_job(), "B1", 500_300)
     expect shop.hire("bia").post("/parts/{sleeve}/cuts", `{"to_um":500400}`).status() == 403
     expect engineer().get("/parts/{sleeve}").text_at("state") == "measured"
+  })
+}
+
+// No rule of the database covers these two. They rely on transactions being serializable.
+test "when both parts of a pair are ordered cut at once, only one is" {
+  with_server(() => {
+    job = open_job()
+    (shaft, sleeve) = (add_shaft(job, "R1", 500_000), add_sleeve(job, "B1", 500_300))
+    _ = shop.hold(shaft, sleeve)
+
+    // Either cut makes a fit, but after both the pair would rattle.
+    statuses = simulate(only: [], () => tasks.map_index(2, i => {
+      (if i == 0 { order(shaft, 499_700) } else { order(sleeve, 500_600) }).status()
+    }))
+
+    expect statuses.sorted() == [201, 409]
+    expect engineer().get("/jobs/{job}/cuts").int_at("items.size") == 1
+  })
+}
+
+test "a part isn't both held and given a cut that would spoil it for its mate" {
+  with_server(() => {
+    job = open_job()
+    (shaft, sleeve) = (add_shaft(job, "R1", 500_000), add_sleeve(job, "B1", 500_500))
+    statuses = simulate(only: [], () => tasks.map_index(2, i => {
+      (if i == 0 { shop.hold(shaft, sleeve) } else { order(sleeve, 505_000) }).status()
+    }))
+
+    expect statuses.sorted() == [201, 409]
+    expect plan_of(job).int_at("pairings.size") == Int(statuses[0] == 201)
+    expect plan_of(job).int_at("waiting.size") == Int(statuses[1] == 201)
   })
 }
