@@ -36,7 +36,7 @@ Every route but `GET /healthz` needs a bearer token. Those marked E are for engi
 | `PUT /jobs/:id/clearance` | E | Sets `min_um` and `max_um`, and withdraws the approvals that don't meet them |
 | `POST /jobs/:id/shafts`, `POST /jobs/:id/sleeves` | | Enters a part with its first measurement |
 | `GET /jobs/:id/parts`, `GET /parts/:id` | | Shows parts |
-| `DELETE /parts/:id` | E | Removes a part that no pairing holds |
+| `DELETE /parts/:id` | E | Removes a part, unless a pairing holds it or it's on the lathe |
 | `POST /parts/:id/measurements`, `GET /parts/:id/measurements` | | Measures a part again, which withdraws its pairing's approval, or lists its measurements |
 | `GET /jobs/:id/plan` | | Works out the plan, and changes nothing |
 | `POST /pairings`, `DELETE /pairings/:id` | E | Holds a shaft and a sleeve for each other, or releases them |

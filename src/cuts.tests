@@ -73,6 +73,19 @@ test "a held part is only cut to fit its mate, and again if the first cut fell s
   })
 }
 
+test "a part on the lathe can't be removed, and entered again with its readings from before" {
+  with_server(() => {
+    job = open_job()
+    sleeve = add_sleeve(job, "B1", 500_500)
+    cut = order(sleeve, 505_000).int_at("id")
+    removal = engineer().delete("/parts/{sleeve}")
+    expect removal.status() == 409 and removal.text_at("code") == "being_machined"
+
+    _ = finish(cut)
+    expect engineer().delete("/parts/{sleeve}").status() == 204
+  })
+}
+
 test "a machinist can't order a cut" {
   with_server(() => {
     sleeve = add_sleeve(open_job(), "B1", 500_300)

@@ -207,5 +207,6 @@ pub Migrations is db.Schema {
       "approval",
       "exists (select 1 from account where id = new.approved_by and role = 'engineer')",
     ).ignorable(),
+    db_rules.on_delete("not_removed_on_the_lathe", "cut", "old.finished_at is not null"),
   ]
 }

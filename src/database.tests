@@ -35,6 +35,7 @@ test "the database keeps the rules by itself" {
     expect objection("update cut set to_um = 510001").contains("cut_stops_at_the_minimum")
     expect objection("insert into measurement values (9, 4, '[[1],[1]]', 1)")
       .contains("not_measured_on_the_lathe")
+    expect objection("delete from part where id = 4").contains("not_removed_on_the_lathe")
     expect objection("insert into measurement values (9, 1, '[[1],[1]]', 1)")
       .contains("approved_as_last_measured")
     expect objection("insert into measurement values (9, 2, '[[1],[1]]', 1)")

@@ -258,7 +258,11 @@ fn add_part(
 
 fn remove_part(engineer: Engineer, edit tx: Tx, id: Int) {
   worker = http.caller_of_staff(engineer)
-  find(worker, edit tx, id).check_is_free()
+  part = find(worker, edit tx, id)
+  part.check_is_free()
+
+  // Otherwise it could be entered again with readings from before its cut, and count as measured.
+  part.check_is_off_the_lathe()
   tx.must_change("delete from {access.parts(worker)} where id = {id}")
 }
 

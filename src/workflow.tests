@@ -66,6 +66,7 @@ fn Workshop.add(edit self, edit rng: Rng, kind: Kind, tag: Text) {
 
 fn Workshop.remove(edit self, id: Int) {
   refusal = unless(@part(id).pairing_id is none, "already_paired")
+    else unless(@part(id).state != :being_machined, "being_machined")
   if @expects("remove", shop.engineer().delete("/parts/{id}"), refusal) {
     @parts.retain((other, _) => other != id)
   }
@@ -282,7 +283,7 @@ test "the drawn runs get each kind of success and refusal" {
     unmeasured = "being_machined awaiting_measurement"
     for (action, endings) in [
       ("measure", "done being_machined"),
-      ("remove", "done already_paired"),
+      ("remove", "done already_paired being_machined"),
       ("hold", "done {unmeasured} already_paired no_fit"),
       ("cut a free part", "done {unmeasured} past_minimum removes_nothing"),
       ("cut a held part", "done {unmeasured} past_minimum removes_nothing wrong_cut"),
