@@ -121,6 +121,7 @@ fn Workshop.order(edit self, edit rng: Rng, id: Int) {
   reply = shop.order(id, to_um)
   action = if entry.pairing_id is none { "cut a free part" } else { "cut a held part" }
   if @expects(action, reply, @refusal_to_cut(entry, to_um)) {
+    expect reply.int_at("part_id") == id and reply.int_at("to_um") == to_um
     @parts[id] = Entry { ..entry, state: :being_machined }
     @last_cuts[id] = Ordered { id: reply.int_at("id"), to_um }
   }
