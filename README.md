@@ -52,15 +52,36 @@ A refusal is JSON, with an `error` and usually a `code`. Lists other than pairin
 A job holds up to 500 shafts and 500 sleeves, with up to 20 points on each, 12 readings at a point, and lengths of 1 µm to 5 m. The hardest such job that we tried is planned in 0.6 s.
 
 ## How sure it is
-**Proved,** of the functions that decide, for any parts that they're given:
-- A pair fits exactly when every reading of the shaft is within the clearance of every reading of the sleeve at the same point.
-- A near miss's cut removes metal, passes no minimum and makes the pair fit, over its whole range. If a cut of either part would work, one is found, and none is shallower.
-- Each shaft that's planned for is either paired or on the list to buy, once. A part of the listed sizes will fit, and a sleeve that's kept for a new shaft is promised to no other.
-- The step that saves a cut's order is only reached if the part's measurement is current and the cut removes metal and passes no minimum.
-- The step that saves an approval is only reached if both measurements are current, neither part is worn out, and the pair fits.
+The numbers in brackets are those of the rules in NOTES.md.
 
-**Checked on every call:** no part is paired twice in a plan, and no other plan has more uncut pairs, or as many and more pairs in all, or as many of both and less cutting. The search isn't proved. It's proved that an answer which passes the check is the best, and a request whose answer didn't would fail with 500.
+**Proved of a plan,** for any parts that it's given:
+- A fit is of a shaft and a sleeve that aren't worn out, and every reading of the shaft is within the clearance of every reading of the sleeve at the same point. [1]
+- A near miss's cut is needed, removes metal, passes no minimum and makes the pair fit, at both ends of its range. No cut of either part that works is shallower. [2, 5]
+- A part that's held, on the lathe, or not yet measured again is in no fit, near miss or purchase, and isn't a spare. [3, 4]
+- Each part that isn't held has exactly one place, under its own id and tag, as long as no two parts share an id. A shaft is in a pair, on the list to buy, or waiting. [4, 6]
+- A part of the listed sizes will fit. A shaft is only turned for a new sleeve if no round bore would fit it, and no deeper than it has to be. It's only replaced if it's worn out. [5, 6]
 
-**Kept by the database:** a part is in at most one pairing. No cut passes a minimum, and no part is measured while its cut is unfinished. An approval is of both parts' latest measurements, with no cut since, and its recorded gaps are within the job's clearance.
+**Proved of pairings, cuts and routes:**
+- A pairing that isn't approved shows `ready` exactly when both measurements are current, neither part is worn out, and the pair fits. A cut that it shows is as safe and as shallow as a near miss's. [1, 2, 3, 5]
+- The step that saves an approval is only reached for parts that would show `ready`, and all such parts pass its check. [1, 3]
+- The step that saves a cut's order is only reached if the part's measurement is current and the cut removes metal and passes no minimum. If the part is held, the pair also has to need a cut, and fit after this one. All such cuts pass those checks. [2, 5]
+- Every route that saves anything is for engineers only, apart from the four that enter a shaft or a sleeve, measure a part and finish a cut. [7]
 
-**Only tested:** who may call each route; reading parts from the database, including whether a measurement is current; which parts go into a plan, and how it's written as JSON; that a held part is only cut to suit its mate; that a shaft is only turned for a new sleeve if it has to be, and that spares are reused; and races and retries. Plans are also compared with a slow model, and test/largest_job.py runs the largest jobs through the built server.
+**Where the proofs stop.** They begin with the rows as they've been read, and end before a reply becomes JSON or a statement is sent. So they don't cover the SQL, or whether sign-in finds the right person and role. They're about calls that return, and don't show that a request never panics.
+
+**Checked on every call:** no other plan has more uncut pairs, or as many and more pairs in all, or as many of both and less cutting [5]. The search isn't proved. It's proved that an answer which passes its check is the best and pairs no part twice, and that the plan is made from that answer. A request whose answer didn't pass would fail with 500.
+
+**Checked by the database at each commit,** whichever route writes:
+- An approval is of both parts' latest measurements, with no cut since. Its recorded gaps are the ones that those readings give, and are within the job's clearance. [1, 3]
+- A cut removes metal by its part's own readings, and passes no minimum. [2]
+- No part is measured or removed while its cut is unfinished. [3]
+- A part is in at most one pairing. [4]
+- A cut or an approval is in an engineer's name. [7]
+
+**Only tested:**
+- Reading parts and pairings from the database, including whether a measurement is current, and writing the plan as JSON. src/workflow.tests sends drawn runs of requests, and compares each success or refusal, and the plan after it, with a slow model.
+- That held parts are listed in the plan's `pairings`, and that a new measurement or clearance withdraws no more approvals than it should.
+- That spares are reused for new shafts, and that the sizes to buy are as wide as they could be.
+- Signing in, and who may read what.
+- Races and retries. That only one part of a pair is cut when both are ordered at once rests on serializable transactions, and not on a rule of the database.
+- The largest jobs, which test/largest_job.py runs through the built server.
