@@ -58,7 +58,7 @@ The numbers in brackets are those of the rules in NOTES.md.
 - A fit is of a shaft and a sleeve that aren't worn out, and every reading of the shaft is within the clearance of every reading of the sleeve at the same point. [1]
 - A near miss's cut is needed, removes metal, passes no minimum and makes the pair fit, at both ends of its range. No cut of either part that works is shallower. [2, 5]
 - A part that's held, on the lathe, or not yet measured again is in no fit, near miss or purchase, and isn't a spare. [3, 4]
-- Each part that isn't held has exactly one place, under its own id and tag, as long as no two parts share an id. A shaft is in a pair, on the list to buy, or waiting. [4, 6]
+- Each part that isn't held has exactly one place, under its own id and tag, as long as no two parts share an id. A shaft is in a pair, on the list to buy, or waiting, and `worn_out` may name it as well. [4, 6]
 - A part of the listed sizes will fit. A shaft is only turned for a new sleeve if no round bore would fit it, and no deeper than it has to be. It's only replaced if it's worn out. [5, 6]
 
 **Proved of pairings, cuts and routes:**
