@@ -47,6 +47,21 @@ test "a plan lists each kind of purchase" {
   })
 }
 
+test "a sleeve goes to the shaft that would have to be turned for a new one" {
+  with_server(() => {
+    // Both shafts fit the sleeve, but no round bore would fit the tapered one.
+    shafts = [("straight", "[[499950],[499950]]"), ("tapered", "[[500090],[499810]]")]
+    for entered in [shafts[..], shafts.reversed()[..]] {
+      job = open_job()
+      for (tag, readings) in entered { _ = shop.measure(add_shaft(job, tag, 500_000), readings) }
+      _ = shop.measure(add_sleeve(job, "B1", 500_500), "[[500500],[500400]]")
+
+      plan = plan_of(job)
+      expect plan.text_at("fits.0.shaft.tag") == "tapered" and not plan.contains("turn_first")
+    }
+  })
+}
+
 test "a plan only uses its own job's parts" {
   with_server(() => {
     (job, other) = (open_job(), open_job())
