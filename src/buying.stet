@@ -87,16 +87,13 @@ fn sleeve_for(shaft: Shaft, stock: Stock) -> Need {
   claim if not shaft.is_worn_out() { will_fit(result, shaft, stock) }
   claim result is :sleeve(_, _)
 
-  (thinnest, thickest) = (smallest(shaft.profile), largest(shaft.profile))
-  to_um = min(thickest, thinnest + stock.clearance.max_um - stock.clearance.min_um)
-  bore = Sizes { min_um: to_um + stock.clearance.min_um, max_um: thinnest + stock.clearance.max_um }
-  if to_um == thickest { return :sleeve(bore, none) }
-  :sleeve(bore, Cut {
-    part: :shaft,
-    to_um,
-    no_further_than_um: thinnest,
-    depth_um: thickest - to_um,
-  })
+  turn_first = machining.turning_for_new_sleeve(shaft, stock.clearance)
+  bore = Sizes {
+    min_um: (turn_first?.to_um else largest(shaft.profile)) + stock.clearance.min_um,
+    max_um: smallest(shaft.profile) + stock.clearance.max_um,
+  }
+
+  :sleeve(bore, turn_first)
 }
 
 // The sizes of a new shaft that would replace a worn one, and fit this sleeve as it is.

@@ -143,6 +143,15 @@ pub fn least_boring(shaft: Profile, sleeve: Sleeve, clearance: Clearance) -> Cut
   Cut { part: :sleeve, to_um: to, no_further_than_um: furthest, depth_um: to - narrowest }
 }
 
+// The turning that a shaft needs before any round, straight bore will fit it. Returns none if one
+// already would, or if the shaft is worn out, and so is replaced.
+pub fn turning_for_new_sleeve(shaft: Shaft, clearance: Clearance) -> Cut? {
+  (thinnest, thickest) = (smallest(shaft.profile), largest(shaft.profile))
+  to_um = thinnest + clearance.max_um - clearance.min_um
+  if shaft.is_worn_out() or to_um >= thickest { return none }
+  Cut { part: :shaft, to_um, no_further_than_um: thinnest, depth_um: thickest - to_um }
+}
+
 // What it takes to use two parts together.
 pub type Remedy = as_is | cut(Cut)
 

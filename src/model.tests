@@ -99,6 +99,28 @@ pub fn working_cuts(piece: Piece, mate: Piece, wanted: Clearance) -> List<Int> {
   diameters
 }
 
+// ## New parts
+
+// The sizes of a new, round part that would fit `mate`.
+pub fn new_sizes(mate: Piece, limit: Int, wanted: Clearance) -> List<Int> {
+  var sizes = List<Int>()
+  for size in least_diameter..=greatest_diameter {
+    readings: Readings = mate.readings.map(_ => [size])
+    suits = match mate.kind {
+      :shaft => fits(mate, Piece { kind: :sleeve, readings, limit }, wanted)
+      :sleeve => fits(Piece { kind: :shaft, readings, limit }, mate, wanted)
+    }
+
+    if suits { sizes.push(size) }
+  }
+
+  sizes
+}
+
+pub fn new_bores(shaft: Piece, wanted: Clearance) -> List<Int> {
+  new_sizes(shaft, greatest_diameter, wanted)
+}
+
 // ## A whole job
 
 // Uncut pairs, cut pairs and minus the depth, so that the greatest is the best.
@@ -114,14 +136,31 @@ pub fn score(shaft: Piece, sleeve: Piece, wanted: Clearance) -> Score? {
   (0, 1, -(try (turnings + borings).min()))
 }
 
-pub fn best_score(shafts: [Piece], sleeves: [Piece], wanted: Clearance) -> Score {
-  best_of(shafts.map(shaft => sleeves.map(sleeve => score(shaft, sleeve, wanted))), [])
+// A sound shaft that's left without a sleeve is turned until a new one would fit it.
+pub fn score_alone(shaft: Piece, wanted: Clearance) -> Score {
+  if not shaft.is_sound() { return (0, 0, 0) }
+
+  var to = greatest_diameter
+  while new_bores(shaft.cut_to(to), wanted).is_empty() { to -= 1 }
+  (0, 0, -shaft.depth(to))
 }
 
-fn best_of(rows: [List<Score?>], taken: [Int]) -> Score {
+// What a shaft scores with each sleeve, and with none.
+data Options { paired: List<Score?>, alone: Score }
+
+pub fn best_score(shafts: [Piece], sleeves: [Piece], wanted: Clearance) -> Score {
+  rows = shafts.map(shaft => Options {
+    paired: sleeves.map(sleeve => score(shaft, sleeve, wanted)),
+    alone: score_alone(shaft, wanted),
+  })
+
+  best_of(rows, [])
+}
+
+fn best_of(rows: [Options], taken: [Int]) -> Score {
   row = rows.first() else return (0, 0, 0)
-  var best = best_of(rows[1..], taken)
-  for at, found in row {
+  var best = plus(row.alone, best_of(rows[1..], taken))
+  for at, found in row.paired {
     if taken.has(at) { continue }
     total = plus(found else continue, best_of(rows[1..], copy taken + [at]))
     if total > best { best = total }

@@ -90,7 +90,7 @@ pub fn check_plan(body: Str, entries: [Entry], wanted: Clearance) {
     spare = left.use(name, :sleeve)
     expect spare.is_sound() and plan.purchases.all(purchase => {
       not (purchase is :shaft_and_sleeve(order)
-        and new_sizes(spare, order.min_diameter_um, wanted).size > 0)
+        and model.new_sizes(spare, order.min_diameter_um, wanted).size > 0)
     })
   }
 
@@ -104,6 +104,7 @@ pub fn check_plan(body: Str, entries: [Entry], wanted: Clearance) {
   (shafts, sleeves) =
     (pieces.filter(it => it.kind == :shaft), pieces.filter(it => it.kind == :sleeve))
   depth = plan.near_misses.sum(pair => Int(pair.cut.depth_um))
+    + plan.purchases.sum(it => if it is :sleeve(new) { new.turn_first?.depth_um else 0 } else { 0 })
   score: Score = (plan.fits.size, plan.near_misses.size, -depth)
   expect score == model.best_score(shafts, sleeves, wanted)
 }
@@ -118,26 +119,6 @@ pub fn check_cut(cut: Cut, shaft: Piece, sleeve: Piece, wanted: Clearance) {
   expect model.score(shaft, sleeve, wanted) == (0, 1, -cut.depth_um)
 }
 
-// The sizes of a new, round part that would fit `mate`.
-fn new_sizes(mate: Piece, limit: Int, wanted: Clearance) -> List<Int> {
-  var sizes = List<Int>()
-  for size in model.least_diameter..=model.greatest_diameter {
-    readings: fit.Readings = mate.readings.map(_ => [size])
-    suits = match mate.kind {
-      :shaft => model.fits(mate, Piece { kind: :sleeve, readings, limit }, wanted)
-      :sleeve => model.fits(Piece { kind: :shaft, readings, limit }, mate, wanted)
-    }
-
-    if suits { sizes.push(size) }
-  }
-
-  sizes
-}
-
-fn new_bores(shaft: Piece, wanted: Clearance) -> List<Int> {
-  new_sizes(shaft, model.greatest_diameter, wanted)
-}
-
 fn Sizes.list(self) -> List<Int> { List.filled_by(@max_um - @min_um + 1, at => @min_um + at) }
 
 fn check_purchase(purchase: Purchase, edit left: Unplaced, wanted: Clearance) {
@@ -146,18 +127,18 @@ fn check_purchase(purchase: Purchase, edit left: Unplaced, wanted: Clearance) {
       shaft = left.use(order.for_shaft, :shaft)
       to_um = order.turn_first?.to_um else model.greatest_diameter
       expect order.bore.min_um <= order.bore.max_um
-      expect order.bore.list() == new_bores(shaft.cut_to(to_um), wanted)
+      expect order.bore.list() == model.new_bores(shaft.cut_to(to_um), wanted)
       if order.turn_first is some(cut) {
         expect cut.part == :shaft and cut.depth_um == shaft.depth(to_um)
-        expect new_bores(shaft.cut_to(to_um + 1), wanted).is_empty()
-        deepest = new_bores(shaft.cut_to(cut.no_further_than_um), wanted)
+        expect model.new_bores(shaft.cut_to(to_um + 1), wanted).is_empty()
+        deepest = model.new_bores(shaft.cut_to(cut.no_further_than_um), wanted)
         expect order.bore.list().all(bore => deepest.has(bore))
       }
     }
     :shaft(order) => {
       (worn, sleeve) = (left.use(order.replaces, :shaft), left.use(order.for_sleeve, :sleeve))
       expect not worn.is_sound() and order.diameter.min_um <= order.diameter.max_um
-      expect order.diameter.list() == new_sizes(sleeve, worn.limit, wanted)
+      expect order.diameter.list() == model.new_sizes(sleeve, worn.limit, wanted)
     }
     :shaft_and_sleeve(order) => {
       worn = left.use(order.replaces, :shaft)

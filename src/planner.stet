@@ -29,6 +29,16 @@ pub fn Stock.remedy(self, pair: Pair) -> Remedy? {
   machining.remedy(try @shafts.get(pair.row), try @sleeves.get(pair.column), @clearance)
 }
 
+// How deep the shaft in this row has to be turned if a new sleeve is bought for it.
+pub fn Stock.depth_if_unpaired(self, row: Int) -> Int {
+  claim never panics
+  claim terminates
+  claim 0 <= result <= fit.max_length
+
+  shaft = @shafts.get(row) else return 0
+  machining.turning_for_new_sleeve(shaft, @clearance)?.depth_um else 0
+}
+
 // No part is used twice, and each pair fits as it is or after a cut.
 pub spec fn is_workable(stock: Stock, pairs: [Pair]) -> Bool {
   matching.shares_nothing(pairs) and every pair in pairs { stock.remedy(pair) is not none }
@@ -51,8 +61,18 @@ pub spec fn uncut_count(stock: Stock, pairs: [Pair]) -> Int {
   pairs.count(pair => stock.remedy(pair) is some(:as_is))
 }
 
-pub spec fn total_depth(stock: Stock, pairs: [Pair]) -> Int {
+pub spec fn paired_depth(stock: Stock, pairs: [Pair]) -> Int {
   pairs.sum(pair => if stock.remedy(pair) is some(:cut(cut)) { cut.depth_um } else { 0 })
+}
+
+pub spec fn unpaired_depth(stock: Stock, pairs: [Pair]) -> Int {
+  range_list(0, stock.shafts.size)
+    .sum(row => if pairs.any(pair => pair.row == row) { 0 } else { stock.depth_if_unpaired(row) })
+}
+
+// All of the cutting that follows from these pairs, including that of the shafts they leave out.
+spec fn total_depth(stock: Stock, pairs: [Pair]) -> Int {
+  paired_depth(stock, pairs) + unpaired_depth(stock, pairs)
 }
 
 // The most uncut pairs come first, then the most pairs in all, and then the least cutting.
@@ -141,11 +161,11 @@ proof fn weight_follows_priorities(stock: Stock, weights: [List<Weight>], pairs:
   claim matching.is_matching(weights, pairs) == is_workable(stock, pairs)
   claim if is_workable(stock, pairs) {
     pairs.size <= max_parts
-      and 0 <= total_depth(stock, pairs) <= pairs.size * fit.max_length
+      and 0 <= paired_depth(stock, pairs) <= pairs.size * fit.max_length
       and matching.total_weight(weights, pairs)
         == uncut_count(stock, pairs) * uncut_weight
           + pairs.size * pair_weight
-          - total_depth(stock, pairs)
+          - paired_depth(stock, pairs)
   }
 
   if is_workable(stock, pairs) { pigeonhole_in_range(pairs, pair => pair.row, 0, max_parts) }

@@ -40,26 +40,32 @@ test "an uncut pair isn't given up for two cut ones" {
 
 test "the plan is as good as the best that the model finds" (seed: u64) {
   var rng = random.new(seed)
-  points = 1 + rng.below(3)
+  (points, clearance) = (1 + rng.below(3), model.draw_clearance(edit rng))
   shafts = List.filled_by(rng.below(6), _ => model.draw(edit rng, :shaft, points))
   sleeves = List.filled_by(rng.below(6), _ => model.draw(edit rng, :sleeve, points))
   stock = Stock {
-    clearance: model.usual,
+    clearance,
     points,
     shafts: shafts.map(it => shaft(it.readings, it.limit)),
     sleeves: sleeves.map(it => sleeve(it.readings, it.limit)),
   }
 
+  pairs = best_pairs(stock)
   var total: Score = (0, 0, 0)
-  for pair in best_pairs(stock) {
+  for pair in pairs {
     score: Score = match stock.remedy(pair) else panic("a chosen pair has a remedy") {
       :as_is => (1, 0, 0)
       :cut(cut) => (0, 1, -cut.depth_um)
     }
 
-    expect model.score(shafts[pair.row], sleeves[pair.column], model.usual) == score
+    expect model.score(shafts[pair.row], sleeves[pair.column], clearance) == score
     total = model.plus(total, score)
   }
 
-  expect total == model.best_score(shafts, sleeves, model.usual)
+  for row, piece in shafts {
+    if pairs.any(pair => pair.row == row) { continue }
+    total = model.plus(total, model.score_alone(piece, clearance))
+  }
+
+  expect total == model.best_score(shafts, sleeves, clearance)
 }

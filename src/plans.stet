@@ -101,6 +101,10 @@ spec fn shaft_of(order: Order) -> Label {
   }
 }
 
+spec fn turning_in(order: Order) -> Int {
+  if order is :sleeve(new) and new.turn_first is some(cut) { cut.depth_um } else { 0 }
+}
+
 // How many times the plan says what becomes of a part. A worn-out shaft's place is the purchase
 // that replaces it, and a worn-out sleeve's is the list of scrap.
 spec fn places(plan: Plan, part: Part) -> Int {
@@ -157,10 +161,11 @@ fn plan_for(job: Job, in_job: [Part], held: [PairingView]) -> Plan {
     }
   }
 
-  // No other way to pair the free parts is better.
+  // No other way to pair the free parts is better, counting every cut that the plan asks for.
   claim every rival: List<Pair> {
     stock = Bench(job, in_job).stock
     depth = result.near_misses.sum(pair => pair.cut.depth_um)
+      + result.purchases.sum(order => turning_in(order))
     if planner.is_workable(stock, rival) {
       planner.is_no_worse_than(
         stock,
@@ -307,7 +312,7 @@ fn Bench.describe(self, pairs: [Pair]) -> (List<Fit>, List<NearMiss>) {
 
   claim result.0.size == planner.uncut_count(@stock, pairs)
     and result.0.size + result.1.size == pairs.size
-  claim result.1.sum(pair => pair.cut.depth_um) == planner.total_depth(@stock, pairs)
+  claim result.1.sum(pair => pair.cut.depth_um) == planner.paired_depth(@stock, pairs)
   claim if @shafts.all_distinct(part => part.id) {
     every row, part in @shafts {
       result.0.count(pair => pair.shaft.id == part.id)
