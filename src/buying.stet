@@ -83,6 +83,10 @@ pub spec fn will_fit(need: Need, shaft: Shaft, stock: Stock) -> Bool {
   }
 }
 
+pub spec fn turning_in(need: Need) -> Int {
+  if need is :sleeve(_, some(cut)) { cut.depth_um } else { 0 }
+}
+
 fn sleeve_for(shaft: Shaft, stock: Stock) -> Need {
   claim if not shaft.is_worn_out() { will_fit(result, shaft, stock) }
   claim result is :sleeve(_, _)
@@ -135,6 +139,7 @@ fn reuse_spares(stock: Stock, pairs: [Pair]) -> List<Pair> {
 fn need_of(row: Size, stock: Stock, reuses: [Pair]) -> Need {
   require row < stock.shafts.size
   claim will_fit(result, stock.shafts[row], stock)
+  claim turning_in(result) == stock.depth_if_unpaired(row)
   claim if result is :shaft(_, spare) { reuses.has(Pair { row, column: spare }) }
 
   shaft = stock.shafts[row]
@@ -153,6 +158,7 @@ pub fn purchases(stock: Stock, pairs: [Pair]) -> List<Purchase> {
   }
 
   claim result.all_distinct(purchase => purchase.shaft)
+  claim result.sum(purchase => turning_in(purchase.need)) == planner.unpaired_depth(stock, pairs)
 
   claim every purchase in result {
     purchase.shaft < stock.shafts.size

@@ -29,11 +29,12 @@ pub fn Stock.remedy(self, pair: Pair) -> Remedy? {
   machining.remedy(try @shafts.get(pair.row), try @sleeves.get(pair.column), @clearance)
 }
 
+pub type Depth = Int where 0 <= it <= fit.max_length
+
 // How deep the shaft in this row has to be turned if a new sleeve is bought for it.
-pub fn Stock.depth_if_unpaired(self, row: Int) -> Int {
+pub fn Stock.depth_if_unpaired(self, row: Int) -> Depth {
   claim never panics
   claim terminates
-  claim 0 <= result <= fit.max_length
 
   shaft = @shafts.get(row) else return 0
   machining.turning_for_new_sleeve(shaft, @clearance)?.depth_um else 0
@@ -65,9 +66,12 @@ pub spec fn paired_depth(stock: Stock, pairs: [Pair]) -> Int {
   pairs.sum(pair => if stock.remedy(pair) is some(:cut(cut)) { cut.depth_um } else { 0 })
 }
 
+spec fn depth_left(stock: Stock, pairs: [Pair], row: Int) -> Int {
+  if pairs.any(pair => pair.row == row) { 0 } else { stock.depth_if_unpaired(row) }
+}
+
 pub spec fn unpaired_depth(stock: Stock, pairs: [Pair]) -> Int {
-  range_list(0, stock.shafts.size)
-    .sum(row => if pairs.any(pair => pair.row == row) { 0 } else { stock.depth_if_unpaired(row) })
+  range_list(0, stock.shafts.size).sum(row => depth_left(stock, pairs, row))
 }
 
 // All of the cutting that follows from these pairs, including that of the shafts they leave out.
@@ -99,14 +103,15 @@ spec fn is_no_worse(stock: Stock, pairs: [Pair], rival: [Pair]) -> Bool {
 // One more pair outweighs all the depth that a job could have, and one more uncut pair outweighs
 // all of its pairs. So a single matching meets the three priorities in order. Two in turn wouldn't,
 // since the first could use up a sleeve that the second needed, when another would have done.
-const pair_weight = (max_parts + 1) * fit.max_length
+const pair_weight = (2 * max_parts + 1) * fit.max_length
 const uncut_weight = (max_parts + 1) * pair_weight
 
-fn weigh(remedy: Remedy?) -> Weight {
+// A pair is charged for its own cut, and credited with the one that it saves its shaft.
+fn weigh(remedy: Remedy?, depth_saved: Depth) -> Weight {
   match remedy {
     none => 0
-    some(:as_is) => pair_weight + uncut_weight
-    some(:cut(cut)) => pair_weight - cut.depth_um
+    some(:as_is) => pair_weight + depth_saved + uncut_weight
+    some(:cut(cut)) => pair_weight + depth_saved - cut.depth_um
   }
 }
 
@@ -146,13 +151,15 @@ fn weights_of(stock: Stock) -> List<List<Weight>> {
   claim are_weights_of(stock, result)
 
   List.filled_by(stock.shafts.size, row => {
-    List.filled_by(stock.sleeves.size, column => weigh(stock.remedy(Pair { row, column })))
+    saved = stock.depth_if_unpaired(row)
+    List.filled_by(stock.sleeves.size, column => weigh(stock.remedy(Pair { row, column }), saved))
   })
 }
 
 spec fn are_weights_of(stock: Stock, weights: [List<Weight>]) -> Bool {
   every pair: Pair {
-    matching.weight_of(weights, pair) == weigh(stock.remedy(pair))
+    matching.weight_of(weights, pair)
+      == weigh(stock.remedy(pair), stock.depth_if_unpaired(pair.row))
   }
 }
 
@@ -162,11 +169,37 @@ proof fn weight_follows_priorities(stock: Stock, weights: [List<Weight>], pairs:
   claim if is_workable(stock, pairs) {
     pairs.size <= max_parts
       and 0 <= paired_depth(stock, pairs) <= pairs.size * fit.max_length
+      and 0 <= saved_depth(stock, pairs) <= pairs.size * fit.max_length
+      and saved_depth(stock, pairs) + unpaired_depth(stock, pairs) == unpaired_depth(stock, [])
       and matching.total_weight(weights, pairs)
         == uncut_count(stock, pairs) * uncut_weight
           + pairs.size * pair_weight
+          + saved_depth(stock, pairs)
           - paired_depth(stock, pairs)
   }
 
-  if is_workable(stock, pairs) { pigeonhole_in_range(pairs, pair => pair.row, 0, max_parts) }
+  if is_workable(stock, pairs) {
+    pigeonhole_in_range(pairs, pair => pair.row, 0, max_parts)
+    each_pair_saves_a_turning(stock, pairs)
+  }
+}
+
+spec fn saved_depth(stock: Stock, pairs: [Pair]) -> Int {
+  pairs.sum(pair => stock.depth_if_unpaired(pair.row))
+}
+
+proof fn each_pair_saves_a_turning(stock: Stock, pairs: [Pair]) {
+  require pairs.all_distinct(pair => pair.row), every pair in pairs { pair.row < stock.shafts.size }
+  claim saved_depth(stock, pairs) + unpaired_depth(stock, pairs) == unpaired_depth(stock, [])
+
+  if pairs.last() is some(last) {
+    rest = pairs[..pairs.size - 1]
+    each_pair_saves_a_turning(stock, rest)
+    sum_differs_at(
+      range_list(0, stock.shafts.size),
+      last.row,
+      row => depth_left(stock, rest, row),
+      row => depth_left(stock, pairs, row),
+    )
+  }
 }

@@ -362,6 +362,9 @@ fn Bench.orders(self, purchases: [Purchase]) -> List<Order> {
     any shaft in @shafts { is_right_order(order, shaft, @sleeves, @stock.clearance) }
   }
 
+  claim result.sum(order => turning_in(order))
+    == purchases.sum(purchase => buying.turning_in(purchase.need))
+
   claim if @shafts.all_distinct(part => part.id) {
     every row, part in @shafts {
       result.count(order => shaft_of(order).id == part.id)
