@@ -62,6 +62,23 @@ test "a sleeve goes to the shaft that would have to be turned for a new one" {
   })
 }
 
+test "of two sleeves that fit, the one that would suit a new shaft is kept for it" {
+  with_server(() => {
+    // R1 fits both sleeves, but a shaft that replaces R2 would bind in the narrow one.
+    sleeves = [("wide", 500_600), ("narrow", 500_400)]
+    for entered in [sleeves[..], sleeves.reversed()[..]] {
+      job = open_job()
+      _ = [add_shaft(job, "R1", 500_000), add_shaft(job, "R2", 499_000, min_diameter: 500_100)]
+      for (tag, bore) in entered { _ = add_sleeve(job, tag, bore) }
+
+      plan = plan_of(job)
+      expect plan.text_at("purchases.0.buy") == "shaft"
+      expect plan.text_at("purchases.0.for_sleeve.tag") == "wide"
+      expect plan.text_at("fits.0.sleeve.tag") == "narrow"
+    }
+  })
+}
+
 test "a plan only uses its own job's parts" {
   with_server(() => {
     (job, other) = (open_job(), open_job())
