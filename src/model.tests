@@ -19,14 +19,15 @@ pub fn draw_clearance(edit rng: random.Rng) -> Clearance {
   Clearance { min_um, max_um: min_um + rng.below(7) }
 }
 
-pub fn draw(edit rng: random.Rng, kind: Kind, points: Int) -> Piece {
+// The part's readings differ by up to `wear`.
+pub fn draw(edit rng: random.Rng, kind: Kind, points: Int, wear: Int = 2) -> Piece {
   (least, least_limit) = if kind == :shaft { (100, 90) } else { (102, 108) }
   size = least + rng.below(10)
   Piece {
     kind,
     readings: List.filled_by(
       points,
-      _ => List.filled_by(1 + rng.below(2), _ => size + rng.below(3)),
+      _ => List.filled_by(1 + rng.below(2), _ => size + rng.below(wear + 1)),
     ),
     limit: least_limit + rng.below(14),
   }
@@ -123,26 +124,33 @@ pub fn new_bores(shaft: Piece, wanted: Clearance) -> List<Int> {
 
 // ## A whole job
 
-// Uncut pairs, cut pairs and minus the depth, so that the greatest is the best.
-pub type Score = (Int, Int, Int)
+// Uncut pairs, cut pairs, minus the depth, and sleeves that are kept for new shafts, so that the
+// greatest is the best.
+pub type Score = (Int, Int, Int, Int)
 
-pub fn plus(a: Score, b: Score) -> Score { (a.0 + b.0, a.1 + b.1, a.2 + b.2) }
+pub fn plus(a: Score, b: Score) -> Score { (a.0 + b.0, a.1 + b.1, a.2 + b.2, a.3 + b.3) }
 
 pub fn score(shaft: Piece, sleeve: Piece, wanted: Clearance) -> Score? {
-  if fits(shaft, sleeve, wanted) { return (1, 0, 0) }
+  if fits(shaft, sleeve, wanted) { return (1, 0, 0, 0) }
 
   turnings = working_cuts(shaft, sleeve, wanted).map(to => shaft.depth(to))
   borings = working_cuts(sleeve, shaft, wanted).map(to => sleeve.depth(to))
-  (0, 1, -(try (turnings + borings).min()))
+  (0, 1, -(try (turnings + borings).min()), 0)
+}
+
+// A worn-out shaft is replaced, and the new one may be made to suit an old sleeve.
+pub fn score_if_kept(shaft: Piece, sleeve: Piece, wanted: Clearance) -> Score? {
+  if shaft.is_sound() or new_sizes(sleeve, shaft.limit, wanted).is_empty() { return none }
+  (0, 0, 0, 1)
 }
 
 // A sound shaft that's left without a sleeve is turned until a new one would fit it.
 pub fn score_alone(shaft: Piece, wanted: Clearance) -> Score {
-  if not shaft.is_sound() { return (0, 0, 0) }
+  if not shaft.is_sound() { return (0, 0, 0, 0) }
 
   var to = greatest_diameter
   while new_bores(shaft.cut_to(to), wanted).is_empty() { to -= 1 }
-  (0, 0, -shaft.depth(to))
+  (0, 0, -shaft.depth(to), 0)
 }
 
 // What a shaft scores with each sleeve, and with none.
@@ -150,7 +158,9 @@ data Options { paired: List<Score?>, alone: Score }
 
 pub fn best_score(shafts: [Piece], sleeves: [Piece], wanted: Clearance) -> Score {
   rows = shafts.map(shaft => Options {
-    paired: sleeves.map(sleeve => score(shaft, sleeve, wanted)),
+    paired: sleeves.map(sleeve => {
+      score(shaft, sleeve, wanted) else score_if_kept(shaft, sleeve, wanted)
+    }),
     alone: score_alone(shaft, wanted),
   })
 
@@ -158,7 +168,7 @@ pub fn best_score(shafts: [Piece], sleeves: [Piece], wanted: Clearance) -> Score
 }
 
 fn best_of(rows: [Options], taken: [Int]) -> Score {
-  row = rows.first() else return (0, 0, 0)
+  row = rows.first() else return (0, 0, 0, 0)
   var best = plus(row.alone, best_of(rows[1..], taken))
   for at, found in row.paired {
     if taken.has(at) { continue }

@@ -105,7 +105,8 @@ pub fn check_plan(body: Str, entries: [Entry], wanted: Clearance) {
     (pieces.filter(it => it.kind == :shaft), pieces.filter(it => it.kind == :sleeve))
   depth = plan.near_misses.sum(pair => Int(pair.cut.depth_um))
     + plan.purchases.sum(it => if it is :sleeve(new) { new.turn_first?.depth_um else 0 } else { 0 })
-  score: Score = (plan.fits.size, plan.near_misses.size, -depth)
+  kept = plan.purchases.count(it => it is :shaft(_))
+  score: Score = (plan.fits.size, plan.near_misses.size, -depth, kept)
   expect score == model.best_score(shafts, sleeves, wanted)
 }
 
@@ -116,7 +117,7 @@ pub fn check_cut(cut: Cut, shaft: Piece, sleeve: Piece, wanted: Clearance) {
   expect working.min_by(to => piece.depth(to)) == cut.to_um
   expect working.max_by(to => piece.depth(to)) == cut.no_further_than_um
   expect cut.depth_um == piece.depth(cut.to_um)
-  expect model.score(shaft, sleeve, wanted) == (0, 1, -cut.depth_um)
+  expect model.score(shaft, sleeve, wanted) == (0, 1, -cut.depth_um, 0)
 }
 
 fn Sizes.list(self) -> List<Int> { List.filled_by(@max_um - @min_um + 1, at => @min_um + at) }

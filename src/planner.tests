@@ -1,4 +1,5 @@
 import random
+import ./buying
 import ./model { Score }
 import ./samples { shaft, sleeve, usual }
 
@@ -38,10 +39,21 @@ test "an uncut pair isn't given up for two cut ones" {
   expect best_pairs(stock) == [Pair { row: 0, column: 0 }]
 }
 
+// Many of these are worn out or uneven, so that it matters which parts are left over.
+fn draw_shaft(edit rng: random.Rng, points: Int) -> model.Piece {
+  piece = model.draw(edit rng, :shaft, points, wear: rng.below(6))
+  if rng.below(4) > 0 { return piece }
+  model.Piece { ..piece, limit: piece.readings[0][0] + 1 }
+}
+
 test "the plan is as good as the best that the model finds" (seed: u64) {
   var rng = random.new(seed)
+  for _ in 0..100 { check_drawn_job(edit rng) }
+}
+
+fn check_drawn_job(edit rng: random.Rng) {
   (points, clearance) = (1 + rng.below(3), model.draw_clearance(edit rng))
-  shafts = List.filled_by(rng.below(6), _ => model.draw(edit rng, :shaft, points))
+  shafts = List.filled_by(rng.below(6), _ => draw_shaft(edit rng, points))
   sleeves = List.filled_by(rng.below(6), _ => model.draw(edit rng, :sleeve, points))
   stock = Stock {
     clearance,
@@ -51,20 +63,24 @@ test "the plan is as good as the best that the model finds" (seed: u64) {
   }
 
   pairs = best_pairs(stock)
-  var total: Score = (0, 0, 0)
+  var total: Score = (0, 0, 0, 0)
   for pair in pairs {
     score: Score = match stock.remedy(pair) else panic("a chosen pair has a remedy") {
-      :as_is => (1, 0, 0)
-      :cut(cut) => (0, 1, -cut.depth_um)
+      :as_is => (1, 0, 0, 0)
+      :cut(cut) => (0, 1, -cut.depth_um, 0)
     }
 
     expect model.score(shafts[pair.row], sleeves[pair.column], clearance) == score
     total = model.plus(total, score)
   }
 
-  for row, piece in shafts {
-    if pairs.any(pair => pair.row == row) { continue }
-    total = model.plus(total, model.score_alone(piece, clearance))
+  for purchase in buying.purchases(stock, pairs) {
+    piece = shafts[purchase.shaft]
+    total = model.plus(total, match purchase.need {
+      :shaft(_, spare) => model.score_if_kept(piece, sleeves[spare], clearance)
+        else panic("a kept sleeve suits a new shaft")
+      else => model.score_alone(piece, clearance)
+    })
   }
 
   expect total == model.best_score(shafts, sleeves, clearance)
