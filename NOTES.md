@@ -23,7 +23,7 @@ SPEC.md is silent on these. Each has the answer that the program gives today.
 - When turning and boring would be equally deep, the plan bores the sleeve.
 - The least cut leaves the pair at exactly the least clearance. `no_further_than_um` says how much room the machinist has.
 - The list to buy is only final when `waiting` is empty and no pairing is `no_fit`. A waiting sleeve isn't counted on, and a held shaft gets no purchase until it's released.
-- A spare sleeve is kept for a new shaft only if it would fit uncut. Spares are chosen after the pairs, and don't affect them.
+- A spare sleeve is kept for a new shaft only if it would fit uncut. Of the plans that tie on pairs and cutting, one that keeps the most spares is chosen.
 - A part's limits and a job's number of points can't be edited. To correct a part's, an engineer removes the part, which also deletes its measurements and cuts, and it's entered again.
 - A part can't be removed while it's on the lathe, or it could be entered again with readings from before its cut.
 - A new measurement is believed even if it shows more metal than the last, since it may correct a typing mistake.

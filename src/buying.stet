@@ -2,8 +2,8 @@
 import json { Json }
 import ./fit { Clearance, Shaft, Sleeve }
 import ./machining { Cut, largest, smallest }
-import ./matching { Pair, Weight }
-import ./planner { Stock }
+import ./matching { Pair }
+import ./planner { Choice, Stock }
 
 // The diameters that a new part may have, including both ends.
 pub data Sizes { min_um: Int, max_um: Int }
@@ -101,7 +101,7 @@ fn sleeve_for(shaft: Shaft, stock: Stock) -> Need {
 }
 
 // The sizes of a new shaft that would replace a worn one, and fit this sleeve as it is.
-fn replacement(worn: Shaft, sleeve: Sleeve, clearance: Clearance) -> Sizes? {
+pub fn replacement(worn: Shaft, sleeve: Sleeve, clearance: Clearance) -> Sizes? {
   claim if result is some(diameter) {
     not sleeve.is_worn_out()
       and diameter.min_um >= worn.min_diameter
@@ -111,29 +111,6 @@ fn replacement(worn: Shaft, sleeve: Sleeve, clearance: Clearance) -> Sizes? {
   min_um = max(worn.min_diameter, largest(sleeve.profile) - clearance.max_um)
   max_um = smallest(sleeve.profile) - clearance.min_um
   if sleeve.is_worn_out() or min_um > max_um { none } else { Sizes { min_um, max_um } }
-}
-
-// Keeps as many of the leftover sleeves as possible for the shafts that replace worn ones.
-fn reuse_spares(stock: Stock, pairs: [Pair]) -> List<Pair> {
-  claim matching.shares_nothing(result)
-  claim every reuse in result {
-    reuse.row < stock.shafts.size
-      and reuse.column < stock.sleeves.size
-      and every pair in pairs { pair.column != reuse.column }
-  }
-
-  is_spare = List.filled_by(stock.sleeves.size, at => pairs.all(pair => pair.column != at))
-  weights: List<List<Weight>> = stock.shafts.map(shaft => {
-    is_worn_out = shaft.is_worn_out()
-    List.filled_by(stock.sleeves.size, at => {
-      suits = is_worn_out
-        and is_spare[at]
-        and replacement(shaft, stock.sleeves[at], stock.clearance) is not none
-      if suits { 1 } else { 0 }
-    })
-  })
-
-  matching.heaviest(weights, stock.sleeves.size)
 }
 
 fn need_of(row: Size, stock: Stock, reuses: [Pair]) -> Need {
@@ -151,7 +128,10 @@ fn need_of(row: Size, stock: Stock, reuses: [Pair]) -> Need {
   :shaft(diameter, reuse.column)
 }
 
-pub fn purchases(stock: Stock, pairs: [Pair]) -> List<Purchase> {
+pub fn purchases(stock: Stock, choice: Choice) -> List<Purchase> {
+  proved require planner.reuses_only_spares(choice)
+  spec pairs = choice.pairs
+
   // Each shaft is either paired or on the list, once.
   claim every row in 0..stock.shafts.size {
     result.any(purchase => purchase.shaft == row) != pairs.any(pair => pair.row == row)
@@ -174,19 +154,18 @@ pub fn purchases(stock: Stock, pairs: [Pair]) -> List<Purchase> {
     }
   }
 
-  reuses = reuse_spares(stock, pairs)
   var list = List<Purchase>()
   for row in 0..stock.shafts.size {
     invariant every purchase in list {
       purchase.shaft < row
         and will_fit(purchase.need, stock.shafts[purchase.shaft], stock)
         and if purchase.need is :shaft(_, spare) {
-          reuses.has(Pair { row: purchase.shaft, column: spare })
+          choice.reuses.has(Pair { row: purchase.shaft, column: spare })
         }
     }
 
-    if not pairs.any(pair => pair.row == row) {
-      list.push(Purchase { shaft: row, need: need_of(row, stock, reuses) })
+    if not choice.pairs.any(pair => pair.row == row) {
+      list.push(Purchase { shaft: row, need: need_of(row, stock, choice.reuses) })
     }
   }
 

@@ -2,7 +2,7 @@ import ./samples { shaft, sleeve, usual }
 
 fn needs(shafts: [Shaft], sleeves: [Sleeve]) -> List<Need> {
   stock = Stock { clearance: usual, points: 1, shafts: copy shafts, sleeves: copy sleeves }
-  purchases(stock, planner.best_pairs(stock)).map(purchase => purchase.need)
+  purchases(stock, planner.choose(stock)).map(purchase => purchase.need)
 }
 
 fn sizes(min_um: Int, max_um: Int) -> Sizes { Sizes { min_um, max_um } }

@@ -4,10 +4,10 @@
 // No matching can then outweigh the sum of all the prices, so one that reaches it is the best. The
 // search isn't proved, but that test is, and it runs on every answer.
 //
-// The graph library's solvers take 32-bit costs, which are too small for a plan's three priorities.
+// The graph library's solvers take 32-bit costs, which are too small for a plan's priorities.
 
 // A weight of 0 means that the row and the column can't be paired.
-pub type Weight = Int where 0 <= it <= 1 << 48
+pub type Weight = Int where 0 <= it <= 1 << 51
 
 pub data Pair { row: Size, column: Size }
 

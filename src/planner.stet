@@ -1,4 +1,5 @@
 // Chooses which shaft goes with which sleeve.
+import ./buying
 import ./fit { Clearance, PointCount, Shaft, Sleeve }
 import ./machining { Remedy }
 import ./matching { Pair, Weight }
@@ -100,26 +101,46 @@ spec fn is_no_worse(stock: Stock, pairs: [Pair], rival: [Pair]) -> Bool {
   is_no_worse_than(stock, uncut_count(stock, pairs), pairs.size, total_depth(stock, pairs), rival)
 }
 
-// One more pair outweighs all the depth that a job could have, and one more uncut pair outweighs
-// all of its pairs. So a single matching meets the three priorities in order. Two in turn wouldn't,
-// since the first could use up a sleeve that the second needed, when another would have done.
-const pair_weight = (2 * max_parts + 1) * fit.max_length
-const uncut_weight = (max_parts + 1) * pair_weight
+// A reuse keeps a sleeve for the new shaft that will replace a worn-out one.
+pub data Choice { pairs: List<Pair>, reuses: List<Pair> }
 
-// A pair is charged for its own cut, and credited with the one that it saves its shaft.
-fn weigh(remedy: Remedy?, depth_saved: Depth) -> Weight {
-  match remedy {
-    none => 0
-    some(:as_is) => pair_weight + depth_saved + uncut_weight
-    some(:cut(cut)) => pair_weight + depth_saved - cut.depth_um
+pub spec fn reuses_only_spares(choice: Choice) -> Bool {
+  matching.shares_nothing(choice.reuses) and every reuse in choice.reuses {
+    every pair in choice.pairs { pair.column != reuse.column }
   }
 }
 
-pub fn best_pairs(stock: Stock) -> List<Pair> {
-  claim is_workable(stock, result)
+fn Stock.can_reuse(self, pair: Pair) -> Bool {
+  claim never panics
+  claim terminates
+
+  shaft = @shafts.get(pair.row) else return false
+  sleeve = @sleeves.get(pair.column) else return false
+  shaft.is_worn_out() and buying.replacement(shaft, sleeve, @clearance) is not none
+}
+
+// A micrometer of depth outweighs all the reuses that a job could have, one more pair outweighs all
+// of its depth, and one more uncut pair outweighs all of its pairs. So a single matching meets the
+// priorities in order. Several in turn wouldn't, since one could use up a sleeve that the next
+// needed, when another would have done.
+const depth_weight = max_parts + 1
+const pair_weight = (2 * max_parts + 1) * fit.max_length * depth_weight
+const uncut_weight = (max_parts + 1) * pair_weight
+
+// A pair is charged for its own cut, and credited with the one that it saves its shaft.
+fn Stock.weigh(self, pair: Pair, depth_saved: Depth) -> Weight {
+  match @remedy(pair) {
+    none => Int(@can_reuse(pair))
+    some(:as_is) => pair_weight + depth_saved * depth_weight + uncut_weight
+    some(:cut(cut)) => pair_weight + (depth_saved - cut.depth_um) * depth_weight
+  }
+}
+
+pub fn choose(stock: Stock) -> Choice {
+  claim is_workable(stock, result.pairs) and reuses_only_spares(result)
 
   // Whatever else is chosen, nobody is told to assemble a pair that would bind, rattle or break.
-  claim every pair in result {
+  claim every pair in result.pairs {
     pair.row < stock.shafts.size
       and pair.column < stock.sleeves.size
       and is_safe_to_follow(
@@ -131,11 +152,14 @@ pub fn best_pairs(stock: Stock) -> List<Pair> {
   }
 
   claim every rival: List<Pair> {
-    if is_workable(stock, rival) { is_no_worse(stock, result, rival) }
+    if is_workable(stock, rival) { is_no_worse(stock, result.pairs, rival) }
   }
 
   weights = weights_of(stock)
-  pairs = matching.heaviest(weights, stock.sleeves.size)
+  matched = matching.heaviest(weights, stock.sleeves.size)
+  pairs = matched.filter(pair => stock.remedy(pair) is not none)
+  reuses = matched.filter(pair => stock.remedy(pair) is none)
+  proof reuses_only_break_ties(stock, weights, matched)
   proof weight_follows_priorities(stock, weights, pairs)
   prove every rival: List<Pair> {
     if is_workable(stock, rival) { is_no_worse(stock, pairs, rival) }
@@ -143,7 +167,7 @@ pub fn best_pairs(stock: Stock) -> List<Pair> {
     weight_follows_priorities(stock, weights, rival)
   }
 
-  pairs
+  Choice { pairs, reuses }
 }
 
 fn weights_of(stock: Stock) -> List<List<Weight>> {
@@ -152,35 +176,51 @@ fn weights_of(stock: Stock) -> List<List<Weight>> {
 
   List.filled_by(stock.shafts.size, row => {
     saved = stock.depth_if_unpaired(row)
-    List.filled_by(stock.sleeves.size, column => weigh(stock.remedy(Pair { row, column }), saved))
+    List.filled_by(stock.sleeves.size, column => stock.weigh(Pair { row, column }, saved))
   })
 }
 
 spec fn are_weights_of(stock: Stock, weights: [List<Weight>]) -> Bool {
   every pair: Pair {
-    matching.weight_of(weights, pair)
-      == weigh(stock.remedy(pair), stock.depth_if_unpaired(pair.row))
+    matching.weight_of(weights, pair) == stock.weigh(pair, stock.depth_if_unpaired(pair.row))
   }
+}
+
+proof fn reuses_only_break_ties(stock: Stock, weights: [List<Weight>], matched: [Pair]) {
+  require are_weights_of(stock, weights), matching.is_matching(weights, matched)
+
+  spec pairs = matched.filter(pair => stock.remedy(pair) is not none)
+  claim matching.total_weight(weights, matched)
+    < matching.total_weight(weights, pairs) + depth_weight
+
+  pigeonhole_in_range(matched, pair => pair.row, 0, max_parts)
+  filter_sum(
+    matched,
+    pair => stock.remedy(pair) is not none,
+    pair => matching.weight_of(weights, pair),
+  )
 }
 
 proof fn weight_follows_priorities(stock: Stock, weights: [List<Weight>], pairs: [Pair]) {
   require are_weights_of(stock, weights)
-  claim matching.is_matching(weights, pairs) == is_workable(stock, pairs)
   claim if is_workable(stock, pairs) {
-    pairs.size <= max_parts
+    matching.is_matching(weights, pairs)
+      and pairs.size <= max_parts
       and 0 <= paired_depth(stock, pairs) <= pairs.size * fit.max_length
       and 0 <= saved_depth(stock, pairs) <= pairs.size * fit.max_length
       and saved_depth(stock, pairs) + unpaired_depth(stock, pairs) == unpaired_depth(stock, [])
       and matching.total_weight(weights, pairs)
         == uncut_count(stock, pairs) * uncut_weight
           + pairs.size * pair_weight
-          + saved_depth(stock, pairs)
-          - paired_depth(stock, pairs)
+          + (saved_depth(stock, pairs) - paired_depth(stock, pairs)) * depth_weight
   }
 
   if is_workable(stock, pairs) {
     pigeonhole_in_range(pairs, pair => pair.row, 0, max_parts)
     each_pair_saves_a_turning(stock, pairs)
+    if not pairs.is_empty() {
+      weight_follows_priorities(stock, weights, pairs[..pairs.size - 1])
+    }
   }
 }
 

@@ -14,7 +14,7 @@ fn stock_of(diameters: [Int], bores: [Int]) -> Stock {
 }
 
 fn paired(diameters: [Int], bores: [Int]) -> List<(Int, Int)> {
-  best_pairs(stock_of(diameters, bores)).map(pair => (diameters[pair.row], bores[pair.column]))
+  choose(stock_of(diameters, bores)).pairs.map(pair => (diameters[pair.row], bores[pair.column]))
 }
 
 test "a shaft that fits two sleeves leaves the one that another shaft needs" {
@@ -36,7 +36,7 @@ test "an uncut pair isn't given up for two cut ones" {
 
   expect stock.remedy(Pair { row: 0, column: 1 }) is some(:cut(_))
   expect stock.remedy(Pair { row: 1, column: 0 }) is some(:cut(_))
-  expect best_pairs(stock) == [Pair { row: 0, column: 0 }]
+  expect choose(stock).pairs == [Pair { row: 0, column: 0 }]
 }
 
 // Many of these are worn out or uneven, so that it matters which parts are left over.
@@ -62,9 +62,9 @@ fn check_drawn_job(edit rng: random.Rng) {
     sleeves: sleeves.map(it => sleeve(it.readings, it.limit)),
   }
 
-  pairs = best_pairs(stock)
+  choice = choose(stock)
   var total: Score = (0, 0, 0, 0)
-  for pair in pairs {
+  for pair in choice.pairs {
     score: Score = match stock.remedy(pair) else panic("a chosen pair has a remedy") {
       :as_is => (1, 0, 0, 0)
       :cut(cut) => (0, 1, -cut.depth_um, 0)
@@ -74,7 +74,7 @@ fn check_drawn_job(edit rng: random.Rng) {
     total = model.plus(total, score)
   }
 
-  for purchase in buying.purchases(stock, pairs) {
+  for purchase in buying.purchases(stock, choice) {
     piece = shafts[purchase.shaft]
     total = model.plus(total, match purchase.need {
       :shaft(_, spare) => model.score_if_kept(piece, sleeves[spare], clearance)

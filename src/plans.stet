@@ -178,16 +178,16 @@ fn plan_for(job: Job, in_job: [Part], held: [PairingView]) -> Plan {
   }
 
   bench = Bench(job, in_job)
-  pairs = planner.best_pairs(bench.stock)
-  purchases = buying.purchases(bench.stock, pairs)
-  (fits, near_misses) = bench.describe(pairs)
+  choice = planner.choose(bench.stock)
+  purchases = buying.purchases(bench.stock, choice)
+  (fits, near_misses) = bench.describe(choice.pairs)
   plan = Plan {
     clearance: job.clearance,
     pairings: copy held,
     fits,
     near_misses,
     purchases: bench.orders(purchases),
-    spare_sleeves: bench.spares(pairs, purchases),
+    spare_sleeves: bench.spares(choice.pairs, purchases),
     worn_out: worn_out_in(in_job),
     waiting: waiting_in(in_job),
   }
