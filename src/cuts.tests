@@ -73,7 +73,7 @@ test "a held part is only cut to fit its mate, and again if the first cut fell s
   })
 }
 
-test "a part on the lathe can't be removed, and entered again with its readings from before" {
+test "a machined part can't be removed, and entered again with its readings from before" {
   with_server(() => {
     job = open_job()
     sleeve = add_sleeve(job, "B1", 500_500)
@@ -82,6 +82,10 @@ test "a part on the lathe can't be removed, and entered again with its readings 
     expect removal.status() == 409 and removal.text_at("code") == "being_machined"
 
     _ = finish(cut)
+    unmeasured = engineer().delete("/parts/{sleeve}")
+    expect unmeasured.status() == 409 and unmeasured.text_at("code") == "awaiting_measurement"
+
+    _ = measure(sleeve, even(505_000))
     expect engineer().delete("/parts/{sleeve}").status() == 204
   })
 }
