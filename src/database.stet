@@ -208,5 +208,22 @@ pub Migrations is db.Schema {
       "exists (select 1 from account where id = new.approved_by and role = 'engineer')",
     ).ignorable(),
     db_rules.on_delete("not_removed_on_the_lathe", "cut", "old.finished_at is not null"),
+    // Nor may a finished cut go with its part until that's measured again. This is a trigger since
+    // db_rules would only look at the commit, when the part's measurements have gone too.
+    db.step(
+      "not_removed_until_measured",
+      """
+        create function not_removed_until_measured() returns trigger language plpgsql as $$
+        begin
+          if exists (select 1 from cut where finished_at is not null
+            and measurement_id = (select max(id) from measurement where part_id = old.id))
+          then raise check_violation using constraint = 'not_removed_until_measured';
+          end if;
+          return old;
+        end $$;
+        create trigger not_removed_until_measured before delete on part
+          for each row execute function not_removed_until_measured()
+        """,
+    ),
   ]
 }

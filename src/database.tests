@@ -50,6 +50,19 @@ test "the database keeps the rules by itself" {
   })
 }
 
+test "the database keeps a machined part until it's measured again" {
+  with_server(() => {
+    sleeve = add_sleeve(open_job(), "B1", 500_300)
+    for to_um in [500_400, 500_500] {
+      _ = shop.finish(shop.order(sleeve, to_um).int_at("id"))
+      expect objection("delete from part").contains("not_removed_until_measured")
+      _ = shop.measure(sleeve, shop.even(to_um))
+    }
+
+    expect objection("delete from part") == ""
+  })
+}
+
 test "the database checks an approval's gaps against the readings" {
   with_server(() => {
     expect shop.approve(shop.hold_uneven_pair(open_job())).status() == 200

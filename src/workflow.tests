@@ -65,8 +65,7 @@ fn Workshop.add(edit self, edit rng: Rng, kind: Kind, tag: Text) {
 }
 
 fn Workshop.remove(edit self, id: Int) {
-  refusal = unless(@part(id).pairing_id is none, "already_paired")
-    else unless(@part(id).state != :being_machined, "being_machined")
+  refusal = unless(@part(id).pairing_id is none, "already_paired") else stale([@part(id)])
   if @expects("remove", shop.engineer().delete("/parts/{id}"), refusal) {
     @parts.retain((other, _) => other != id)
   }
@@ -248,7 +247,10 @@ fn Workshop.step(edit self, edit rng: Rng, number: Int) {
     0 => @remove(id)
     1..=3 => @measure(edit rng, id)
     4..=5 => @order(edit rng, id)
-    6..=7 => @finish(id)
+    6..=7 => {
+      @finish(id)
+      if @part(id).state == :awaiting_measurement { @remove(id) }  // Chance would seldom try this.
+    }
     8..=11 => @hold(edit rng, id)
     12..=13 => @set_clearance(model.draw_clearance(edit rng))
     14 => @release(rng.below(@pairings.size))
@@ -284,7 +286,7 @@ test "the drawn runs get each kind of success and refusal" {
     unmeasured = "being_machined awaiting_measurement"
     for (action, endings) in [
       ("measure", "done being_machined"),
-      ("remove", "done already_paired being_machined"),
+      ("remove", "done {unmeasured} already_paired"),
       ("hold", "done {unmeasured} already_paired no_fit"),
       ("cut a free part", "done {unmeasured} past_minimum removes_nothing"),
       ("cut a held part", "done {unmeasured} past_minimum removes_nothing wrong_cut"),
