@@ -25,7 +25,7 @@ SPEC.md is silent on these. Each has the answer that the program gives today.
 - The list to buy is only final when `waiting` is empty and no pairing is `no_fit`. A waiting sleeve isn't counted on, and a held shaft gets no purchase until it's released.
 - A spare sleeve is kept for a new shaft only if it would fit uncut. Of the plans that tie on pairs and cutting, one that keeps the most spares is chosen.
 - A part's limits and a job's number of points can't be edited. To correct a part's, an engineer removes the part, which also deletes its measurements and cuts, and it's entered again.
-- A part can't be removed while it's on the lathe, or it could be entered again with readings from before its cut.
+- A part can't be removed from its cut's order until it's measured again, or it could be entered again with readings from before its cut.
 - A new measurement is believed even if it shows more metal than the last, since it may correct a typing mistake.
 - A bore as large as its sleeve's outer diameter is refused as a typing mistake. The wall is taken to be even all the way round.
 - Tags are compared exactly as they're typed. A shaft and a sleeve may have the same one.

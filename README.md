@@ -36,7 +36,7 @@ Every route but `GET /healthz` needs a bearer token. Those marked E are for engi
 | `PUT /jobs/:id/clearance` | E | Sets `min_um` and `max_um`, and withdraws the approvals that don't meet them |
 | `POST /jobs/:id/shafts`, `POST /jobs/:id/sleeves` | | Enters a part with its first measurement |
 | `GET /jobs/:id/parts`, `GET /parts/:id` | | Shows parts |
-| `DELETE /parts/:id` | E | Removes a part, unless a pairing holds it or it's on the lathe |
+| `DELETE /parts/:id` | E | Removes a part, unless a pairing holds it or it has been cut since it was measured |
 | `POST /parts/:id/measurements`, `GET /parts/:id/measurements` | | Measures a part again, which withdraws its pairing's approval, or lists its measurements |
 | `GET /jobs/:id/plan` | | Works out the plan, and changes nothing |
 | `POST /pairings`, `DELETE /pairings/:id` | E | Holds a shaft and a sleeve for each other, or releases them |
@@ -74,7 +74,7 @@ The numbers in brackets are those of the rules in NOTES.md.
 **Checked by the database at each commit,** whichever route writes:
 - An approval is of both parts' latest measurements, with no cut since. Its recorded gaps are the ones that those readings give, and are within the job's clearance. [1, 3]
 - A cut removes metal by its part's own readings, and passes no minimum. [2]
-- No part is measured or removed while its cut is unfinished. [3]
+- No part is measured while its cut is unfinished, or removed before it's measured again. [3]
 - A part is in at most one pairing. [4]
 - A cut or an approval is in an engineer's name. [7]
 

@@ -262,7 +262,7 @@ fn remove_part(engineer: Engineer, edit tx: Tx, id: Int) {
   part.check_is_free()
 
   // Otherwise it could be entered again with readings from before its cut, and count as measured.
-  part.check_is_off_the_lathe()
+  part.check_is_measured()
   tx.must_change("delete from {access.parts(worker)} where id = {id}")
 }
 
