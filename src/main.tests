@@ -22,6 +22,15 @@ test "only engineers hand out tokens, and a new token ends the last one" {
   })
 }
 
+test "the admin isn't given a token, since that wouldn't end ADMIN_TOKEN" {
+  with_server(() => {
+    for caller in [engineer(), hire("ana", "engineer")] {
+      reply = caller.post("/accounts/1/token", "")
+      expect reply.status() == 409 and reply.text_at("code") == "token_is_a_setting"
+    }
+  })
+}
+
 test "a retry doesn't order a cut twice, even if a reply is lost" {
   with_server(() => {
     job = open_job()
