@@ -225,5 +225,14 @@ pub Migrations is db.Schema {
           for each row execute function not_removed_until_measured()
         """,
     ),
+    // The admin signs in with ADMIN_TOKEN alone, so that changing it ends every way in as them.
+    db.step(
+      "admin_has_no_stored_token",
+      """
+        update account set token_hash = null where id = 1;
+        alter table account add constraint admin_has_no_stored_token
+          check (id <> 1 or token_hash is null)
+        """,
+    ),
   ]
 }

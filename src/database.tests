@@ -3,6 +3,7 @@ import keys { KeyChecks }
 import sql
 import server/scenarios
 import server/test_db
+import ./main
 import ./shop { add_shaft, add_sleeve, open_job, with_server }
 
 with scenarios, Keys, KeyChecks = shop.fake_keys()
@@ -118,5 +119,18 @@ test "the database refuses a cut or an approval in a machinist's name" {
       .contains("approval_is_by_an_engineer")
     expect objection("insert into cut values (9, 3, 3, 499999, 1)") == ""
     expect objection("insert into approval values (1, 1, 2, 500, 500, 1)") == ""
+  })
+}
+
+test "the admin has no stored token, even if an older build gave them one" {
+  older = Migrations.steps[..3]  // These go as far as create_account.
+  inserts: Sql = """
+    insert into account (name, role, token_hash) values ('ana', 'engineer', 'hers');
+    update account set token_hash = 'old' where id = 1
+    """
+  test_db.run(main.main, older, inserts: [inserts], () => {
+    expect test_db.rows("select name from account where token_hash is not null") == [["ana"]]
+    expect objection("update account set token_hash = 'new' where id = 1")
+      .contains("admin_has_no_stored_token")
   })
 }
