@@ -30,7 +30,7 @@ Every route but `GET /healthz` needs a bearer token. Those marked E are for engi
 | Route | | What it does |
 |-|-|-|
 | `POST /accounts`, `GET /accounts` | E | Adds a person, by `name` and `role` (`machinist` or `engineer`), or lists them |
-| `POST /accounts/:id/token` | E | Returns a new token, which ends that person's last one |
+| `POST /accounts/:id/token` | E | Returns a new token, which ends that person's last one. The admin's is only replaced by changing ADMIN_TOKEN |
 | `POST /jobs` | E | Opens a job, which is a set of parts that may be paired with each other |
 | `GET /jobs`, `GET /jobs/:id` | | Shows jobs |
 | `PUT /jobs/:id/clearance` | E | Sets `min_um` and `max_um`, and withdraws the approvals that don't meet them |
@@ -77,6 +77,7 @@ The numbers in brackets are those of the rules in NOTES.md.
 - No part is measured while its cut is unfinished, or removed before it's measured again. [3]
 - A part is in at most one pairing. [4]
 - A cut or an approval is in an engineer's name. [7]
+- The admin has no token but ADMIN_TOKEN.
 
 **Only tested:**
 - Reading parts and pairings from the database, including whether a measurement is current, and writing the plan as JSON. src/workflow.tests sends drawn runs of requests, and compares each success or refusal, and the plan after it, with a slow model.

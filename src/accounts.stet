@@ -1,4 +1,5 @@
 // Engineers add accounts, and hand out their tokens.
+import error
 import json { Json }
 import sql { Row }
 import server/auth
@@ -38,6 +39,10 @@ fn list_accounts(engineer: Engineer, paging: owned.Wanted<100>) -> Page<Account>
 
 // The account's last token stops working. `must_change` fails with 404 if no row matches.
 fn replace_token(engineer: Engineer, edit tx: Tx, id: Int) -> http.Response {
+  if id == access.admin_id {
+    fail error.conflict("To replace this token, change ADMIN_TOKEN.", code: "token_is_a_setting")
+  }
+
   token = auth.new_token()
   tx.must_change("update {access.accounts(engineer)} set token_hash = {token.hash} where id = {id}")
   http.json_with_token(201, "token", token)
