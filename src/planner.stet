@@ -194,11 +194,6 @@ proof fn reuses_only_break_ties(stock: Stock, weights: [List<Weight>], matched: 
     < matching.total_weight(weights, pairs) + depth_weight
 
   pigeonhole_in_range(matched, pair => pair.row, 0, max_parts)
-  filter_sum(
-    matched,
-    pair => stock.remedy(pair) is not none,
-    pair => matching.weight_of(weights, pair),
-  )
 }
 
 proof fn weight_follows_priorities(stock: Stock, weights: [List<Weight>], pairs: [Pair]) {
