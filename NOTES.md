@@ -3,12 +3,19 @@
 ## Open questions about the spec
 SPEC.md is silent on these. Each has the answer that the program gives today.
 
-1. **What is a measured point?** A place along the bearing, counted from the same end of both parts. A point may have several readings, taken around the part. Since the shaft turns, each of its readings has to clear each of the sleeve's at that point. Different points aren't compared, so a sleeve mustn't be fitted back to front.
+1. **What is a measured point?** A place along the bearing, counted from the same end of both parts. A point may have several readings, taken around the part. Since the shaft turns, each of its readings has to clear each of the sleeve's at that point. Different points aren't compared, so a sleeve mustn't be fitted back to front. Nor is it checked that one can be slid on, past a place where the shaft is thicker.
 2. **Is clearance measured on the diameter or the radius?** On the diameter: the bore minus the shaft. The engineer gives a least and a greatest, and both ends count as a fit.
 3. **What is the least machining?** A cut goes to one diameter along the whole part, and its size is its greatest depth on the diameter. A plan has as many uncut pairs as possible, then as many cut pairs as possible, then the least total depth, counting each shaft that's turned for a new sleeve. So it never gives up one uncut pair to gain two cut ones, even if that means buying a sleeve.
-4. **May both parts of a pair be cut?** The spec says "or", so a plan cuts only one. If neither has enough metal to spare by itself, the plan buys a sleeve.
+4. **May both parts of a pair be cut?** The spec says "or", so a plan cuts only one. If neither has enough metal to spare by itself, the plan buys a sleeve. If that shaft is to be turned first, a later plan may find a spare for it, so turn it before buying.
 5. **How many pairs does the mill need?** One for each shaft in the job. A sleeve that's left over is a spare.
 6. **May a part be used once it has worn past its minimum?** No. The spec only forbids machining past it, but such a part is just as weak.
+7. **Is any measurement believed?** Yes, even if it shows more metal than the last, since it may correct a typing mistake or follow a cut that was called off. So if the readings from before a cut are typed in again after it, the pairing can be approved on them. The alternative is to record whether a cut was made, and refuse readings that don't show it.
+8. **Does a cut's order stand if the clearance changes, or its pairing is released?** Yes, with no warning, even if the cut would now spoil the pair. To call it off, finish it, and measure the part again. The alternative is to refuse such a change while a cut is unfinished.
+9. **When is the list to buy final?** Only when `waiting` is empty and no pairing is `no_fit`, and the plan doesn't say so. A waiting sleeve isn't counted on, so it may list one too many. A held shaft gets no purchase until it's released, even if it's worn out, so it may list too few.
+10. **How hard should a plan try not to buy a sleeve for a new shaft?** It keeps a spare for one only if that would fit uncut, and only where that costs no pair and no extra cutting. The alternative is to cut a little more, and buy less.
+11. **How much room does a machinist or a supplier need?** None is added. The least cut leaves a pair at exactly the least clearance, and `no_further_than_um` says how much room there is. A shaft that's turned for a new sleeve is turned so little that just one bore, to the micrometer, is listed.
+12. **May a part that's spoiled on the lathe be removed without measuring it?** No. It could be entered again with readings from before its cut, and count as measured.
+13. **May one engineer act as another?** Yes. Any engineer can make anyone's token but the admin's, and then work in their name. Nobody can be removed or demoted, so to shut someone out, make them a token and throw it away.
 
 ## Rules that must always hold
 1. A pair that's called a fit, or is approved, has the required clearance at every measured point.
@@ -21,14 +28,8 @@ SPEC.md is silent on these. Each has the answer that the program gives today.
 
 ## Other rules that a user would notice
 - When turning and boring would be equally deep, the plan bores the sleeve.
-- The least cut leaves the pair at exactly the least clearance. `no_further_than_um` says how much room the machinist has.
-- The list to buy is only final when `waiting` is empty and no pairing is `no_fit`. A waiting sleeve isn't counted on, and a held shaft gets no purchase until it's released.
-- A spare sleeve is kept for a new shaft only if it would fit uncut. Of the plans that tie on pairs and cutting, one that keeps the most spares is chosen.
 - A part's limits and a job's number of points can't be edited. To correct a part's, an engineer removes the part, which also deletes its measurements and cuts, and it's entered again.
-- A part can't be removed from its cut's order until it's measured again, or it could be entered again with readings from before its cut.
-- A new measurement is believed even if it shows more metal than the last, since it may correct a typing mistake.
 - A bore as large as its sleeve's outer diameter is refused as a typing mistake. The wall is taken to be even all the way round.
 - Tags are compared exactly as they're typed. A shaft and a sleeve may have the same one.
 - A held part is only cut if its pairing needs a cut, and only to a diameter that makes it fit. A part that isn't held may be cut to any safe diameter.
-- A cut's order stands if the clearance changes or the pairing is released. To call it off, finish it, and measure the part again.
 - Approving a pairing twice keeps the first approval. One that's been withdrawn leaves no record, and doesn't come back by itself.

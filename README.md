@@ -47,9 +47,9 @@ Every route but `GET /healthz` needs a bearer token. Those marked E are for engi
 
 A plan has the `pairings` that are already held. For the other parts it has `fits`, `near_misses` with their cuts, `purchases` with their sizes, `spare_sleeves`, those that are `worn_out`, and those that are `waiting` to be measured again.
 
-A refusal is JSON, with an `error` and usually a `code`. Lists other than pairings come 100 at a time, so pass a page's `next` as `?after=`. A write that's repeated with the same `Idempotency-Key` header isn't done twice, apart from making a token.
+A refusal is JSON, with an `error` and usually a `code`. Lists other than pairings come 100 at a time, so pass a page's `next` as `?after=`. A write that's repeated with the same `Idempotency-Key` header within a day isn't done twice, apart from making a token. It gets the first reply, so a repeated approval says `approved` even if that has since been withdrawn.
 
-A job holds up to 500 shafts and 500 sleeves, with up to 20 points on each, 12 readings at a point, and lengths of 1 µm to 5 m. The hardest such job that we tried is planned in 0.6 s.
+A job holds up to 500 shafts and 500 sleeves, with up to 20 points on each, 12 readings at a point, and lengths of 1 µm to 5 m. The hardest such job that we tried is planned in 0.6 to 1.5 s, depending on the machine.
 
 ## How sure it is
 The numbers in brackets are those of the rules in NOTES.md.
@@ -67,9 +67,9 @@ The numbers in brackets are those of the rules in NOTES.md.
 - The step that saves a cut's order is only reached if the part's measurement is current and the cut removes metal and passes no minimum. If the part is held, the pair also has to need a cut, and fit after this one. All such cuts pass those checks. [2, 5]
 - Every route that saves anything is for engineers only, apart from the four that enter a shaft or a sleeve, measure a part and finish a cut. [7]
 
-**Where the proofs stop.** They begin with the rows as they've been read, and end before a reply becomes JSON or a statement is sent. So they don't cover the SQL, or whether sign-in finds the right person and role. They're about calls that return, and don't show that a request never panics.
+**Where the proofs stop.** They begin with the rows as they've been read, and end before a reply becomes JSON or a statement is sent. So they don't cover whether the readings are true of the part, the SQL, or whether sign-in finds the right person and role. They're about calls that return, and don't show that a request never panics.
 
-**Checked on every call:** no other plan has more uncut pairs, or as many and more pairs in all, or as many of both and less cutting [5]. The search isn't proved. It's proved that an answer which passes its check is the best and pairs no part twice, and that the plan is made from that answer. A request whose answer didn't pass would fail with 500.
+**Checked on every call:** no other plan has more uncut pairs, or as many and more pairs in all, or as many of both and less cutting [5]. That counts the shafts that are turned for new sleeves, and compares plans that cut one part of a pair. The search isn't proved. It's proved that an answer which passes its check is the best and pairs no part twice, and that the plan is made from that answer. A request whose answer didn't pass would fail with 500.
 
 **Checked by the database at each commit,** whichever route writes:
 - An approval is of both parts' latest measurements, with no cut since. Its recorded gaps are the ones that those readings give, and are within the job's clearance. [1, 3]
@@ -82,7 +82,7 @@ The numbers in brackets are those of the rules in NOTES.md.
 **Only tested:**
 - Reading parts and pairings from the database, including whether a measurement is current, and writing the plan as JSON. src/workflow.tests sends drawn runs of requests, and compares each success or refusal, and the plan after it, with a slow model.
 - That held parts are listed in the plan's `pairings`, and that a new measurement or clearance withdraws no more approvals than it should.
-- That spares are reused for new shafts, and that the sizes to buy are as wide as they could be.
+- That as many spares as possible are kept for new shafts, and that the sizes to buy are as wide as they could be.
 - Signing in, and who may read what.
 - Races and retries. That only one part of a pair is cut when both are ordered at once rests on serializable transactions, and not on a rule of the database.
 - The largest jobs, which test/largest_job.py runs through the built server.
