@@ -43,6 +43,7 @@ Every route but `GET /healthz` needs a bearer token. Those marked E are for engi
 | `GET /jobs/:id/pairings`, `GET /pairings/:id` | | Shows pairings, each `needs_cut`, `being_machined`, `awaiting_measurement`, `no_fit`, `ready` or `approved` |
 | `POST /parts/:id/cuts` | E | Orders a cut, before it's made |
 | `GET /jobs/:id/cuts`, `POST /cuts/:id/finish` | | Lists the orders, or says that a part is off the lathe |
+| `POST /cuts/:id/cancel` | E | Calls a cut off, even a finished one, until its part is measured again. The part still has to be measured |
 | `PUT /pairings/:id/approval` | E | Approves a pairing that's `ready` |
 
 A plan has the `pairings` that are already held. For the other parts it has `fits`, `near_misses` with their cuts, `purchases` with their sizes, `spare_sleeves`, those that are `worn_out`, and those that are `waiting` to be measured again.

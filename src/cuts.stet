@@ -20,6 +20,7 @@ import ./parts { Part }
 pub fn add_routes(edit router: http.Router<Text>) {
   router.change("POST /parts/:part_id/cuts", order_cut)
   router.change("POST /cuts/:id/finish", finish_cut)
+  router.change("POST /cuts/:id/cancel", cancel_cut)
   router.query("GET /jobs/:job_id/cuts", list_cuts)
 }
 
@@ -34,6 +35,8 @@ data WorkOrder is Json, Row {
   ordered_at: Moment,
   finished_by: Int?,
   finished_at: Moment?,
+  cancelled_by: Int?,
+  cancelled_at: Moment?,
 }
 
 fn rows(worker: Worker) -> sql.Rows<WorkOrder> {
@@ -140,12 +143,32 @@ fn save_order(engineer: Engineer, edit tx: Tx, part: Part, to_um: Length) -> Int
     """))
 }
 
-// This also calls a cut off. Nobody can be sure that it wasn't begun, so the part is measured again
-// either way.
 fn finish_cut(worker: Worker, edit tx: Tx, id: Int) -> WorkOrder {
+  if find(worker, edit tx, id).cancelled_at is not none {
+    fail error.conflict("That cut was cancelled.", code: "cut_cancelled")
+  }
+
   tx.execute("""
     update {access.cuts(worker)} set finished_by = {access.account_id(worker)}, finished_at = now()
     where id = {id} and finished_at is null
     """)
   find(worker, edit tx, id)
+}
+
+// Nobody can be sure that the cut wasn't begun, so the part still has to be measured again. If it's
+// already cancelled, the first cancellation stands.
+fn cancel_cut(engineer: Engineer, edit tx: Tx, id: Int) -> WorkOrder {
+  worker = http.caller_of_staff(engineer)
+  tx.execute("""
+    update {access.cuts(worker)}
+    set cancelled_by = {access.account_id(worker)}, cancelled_at = now()
+    where id = {id} and cancelled_at is null and measurement_id =
+      (select max(id) from {access.measurements(worker)} where part_id = cut.part_id)
+    """)
+  order = find(worker, edit tx, id)
+  if order.cancelled_at is none {
+    fail error.conflict("The part has been measured since that cut.", code: "already_measured")
+  }
+
+  order
 }

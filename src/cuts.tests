@@ -2,8 +2,8 @@ import keys { KeyChecks }
 import tasks
 import server/scenarios
 import ./shop {
-  add_shaft, add_sleeve, engineer, even, finish, measure, open_job, order, plan_of, status_of,
-  with_server,
+  add_shaft, add_sleeve, cancel, conflict_in, engineer, even, finish, measure, open_job, order,
+  plan_of, state_of, status_of, with_server,
 }
 
 with scenarios, Keys, KeyChecks = shop.fake_keys()
@@ -95,6 +95,67 @@ test "a machinist can't order a cut" {
     sleeve = add_sleeve(open_job(), "B1", 500_300)
     expect shop.hire("bia").post("/parts/{sleeve}/cuts", `{"to_um":500400}`).status() == 403
     expect engineer().get("/parts/{sleeve}").text_at("state") == "measured"
+  })
+}
+
+test "an engineer calls off a finished cut, and the part is measured as it was" {
+  with_server(() => {
+    job = open_job()
+    (shaft, sleeve) = (add_shaft(job, "R1", 500_000), add_sleeve(job, "B1", 500_500))
+    cut = finish(order(sleeve, 505_000).int_at("id")).int_at("id")
+    expect shop.hire("bia").post("/cuts/{cut}/cancel", "").status() == 403
+    first = cancel(cut)
+    expect first.status() == 200 and first.int_at("cancelled_by") == 1
+
+    scenarios.wait(1s)
+    second = shop.hire("ana", "engineer").post("/cuts/{cut}/cancel", "")
+    expect second.status() == 200 and second.body == first.body
+    expect second.text_at("cancelled_at") == first.text_at("cancelled_at")
+    expect conflict_in(finish(cut)) == "cut_cancelled"
+    expect conflict_in(shop.hold(shaft, sleeve)) == "awaiting_measurement"
+
+    expect measure(sleeve, even(500_500)).status() == 201
+    expect shop.approve(shop.hold(shaft, sleeve).int_at("id")).text_at("status") == "approved"
+    expect cancel(cut).body == first.body and conflict_in(finish(cut)) == "cut_cancelled"
+    expect engineer().get("/jobs/{job}/cuts").json_at("items.0") == first.body
+  })
+}
+
+test "a part whose cut is cancelled on the lathe still has to be measured again" {
+  with_server(() => {
+    sleeve = add_sleeve(open_job(), "B1", 500_500)
+    cancelled = cancel(order(sleeve, 505_000).int_at("id"))
+    expect cancelled.status() == 200 and not cancelled.contains("finished")
+    expect state_of(sleeve) == "awaiting_measurement"
+    expect conflict_in(engineer().delete("/parts/{sleeve}")) == "awaiting_measurement"
+    expect measure(sleeve, even(500_500)).text_at("state") == "measured"
+    expect engineer().delete("/parts/{sleeve}").status() == 204
+    expect cancel(cancelled.int_at("id")).status() == 404
+  })
+}
+
+test "a cut can't be cancelled once its part is measured, even while a later one can" {
+  with_server(() => {
+    sleeve = add_sleeve(open_job(), "B1", 500_500)
+    first = finish(order(sleeve, 505_000).int_at("id")).int_at("id")
+    _ = measure(sleeve, even(504_990))
+    second = order(sleeve, 505_000).int_at("id")
+    expect conflict_in(cancel(first)) == "already_measured" and state_of(sleeve) == "being_machined"
+    expect cancel(second).status() == 200
+  })
+}
+
+test "a cut that's finished and cancelled at once ends up cancelled" {
+  with_server(() => {
+    job = open_job()
+    cut = order(add_sleeve(job, "B1", 500_500), 505_000).int_at("id")
+    statuses = simulate(only: [], () => tasks.map_index(2, i => {
+      (if i == 0 { cancel(cut) } else { finish(cut) }).status()
+    }))
+
+    listed = engineer().get("/jobs/{job}/cuts")
+    expect statuses == [200, if listed.contains("finished_at") { 200 } else { 409 }]
+    expect listed.int_at("items.0.cancelled_by") == 1
   })
 }
 

@@ -234,5 +234,52 @@ pub Migrations is db.Schema {
           check (id <> 1 or token_hash is null)
         """,
     ),
+    db.step(
+      "cancel_cut",
+      """
+        alter table cut
+          add column cancelled_by bigint references account,
+          add column cancelled_at timestamptz,
+          add constraint cancelled_by_someone check ((cancelled_by is null) = (cancelled_at is null))
+        """,
+    ),
+    db_rules.on_update(
+      "cut_is_cancelled_by_an_engineer",
+      "cut",
+      """
+        new.cancelled_by is null
+        or exists (select 1 from account where id = new.cancelled_by and role = 'engineer')
+        """,
+    ),
+    // A cancelled cut is off the lathe, as a finished one is. These restate three rules to say so.
+    db_rules.always(
+      "not_measured_on_the_lathe_2",
+      "cut",
+      """
+        cut.finished_at is not null
+        or cut.cancelled_at is not null
+        or not exists (select 1 from measurement where part_id = cut.part_id and id > cut.measurement_id)
+        """,
+    ),
+    db_rules.drop("not_measured_on_the_lathe"),
+    db_rules.on_delete(
+      "not_removed_on_the_lathe_2",
+      "cut",
+      "old.finished_at is not null or old.cancelled_at is not null",
+    ),
+    db_rules.drop("not_removed_on_the_lathe"),
+    db.step(
+      "not_removed_until_measured_2",
+      """
+        create or replace function not_removed_until_measured() returns trigger language plpgsql as $$
+        begin
+          if exists (select 1 from cut where (finished_at is not null or cancelled_at is not null)
+            and measurement_id = (select max(id) from measurement where part_id = old.id))
+          then raise check_violation using constraint = 'not_removed_until_measured';
+          end if;
+          return old;
+        end $$
+        """,
+    ),
   ]
 }

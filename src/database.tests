@@ -60,6 +60,9 @@ test "the database keeps a machined part until it's measured again" {
       _ = shop.measure(sleeve, shop.even(to_um))
     }
 
+    _ = shop.cancel(shop.order(sleeve, 500_600).int_at("id"))
+    expect objection("delete from part").contains("not_removed_until_measured")
+    _ = shop.measure(sleeve, shop.even(500_500))
     expect objection("delete from part") == ""
   })
 }
@@ -106,7 +109,7 @@ test "the database checks a cut against its part's readings" {
   })
 }
 
-test "the database refuses a cut or an approval in a machinist's name" {
+test "the database refuses a cut, a cancellation or an approval in a machinist's name" {
   with_server(() => {
     // The machinist's account is 2. Parts 1 and 2 are held and fit, and 3 is free.
     (_, job) = (shop.hire("bia"), open_job())
@@ -119,6 +122,11 @@ test "the database refuses a cut or an approval in a machinist's name" {
       .contains("approval_is_by_an_engineer")
     expect objection("insert into cut values (9, 3, 3, 499999, 1)") == ""
     expect objection("insert into approval values (1, 1, 2, 500, 500, 1)") == ""
+
+    expect objection("update cut set cancelled_by = 2, cancelled_at = now()")
+      .contains("cut_is_cancelled_by_an_engineer")
+    expect objection("update cut set cancelled_at = now()").contains("cancelled_by_someone")
+    expect objection("update cut set cancelled_by = 1, cancelled_at = now()") == ""
   })
 }
 

@@ -74,11 +74,12 @@ fn set_up_shop(name: Str) -> Customer {
   _ = shop.order(on_lathe, 500_400)
   _ = shop.hold(add_shaft(job, "{name}3", 500_000), add_sleeve(job, "{name}3", 500_300))
 
-  // The search copies these requests. This cut falls short, so that its order can be sent again.
+  // The search copies these requests. This cut is called off, so that its order can be sent again.
   (diameters, bores) = ("[[500000,499990],[499980,499995]]", "[[500300,500310],[500320,500305]]")
   _ = lead.post("/jobs/{job}/shafts", shop.shaft_body("{name}4", diameters))
   free = lead.post("/jobs/{job}/sleeves", shop.sleeve_body("{name}4", bores)).int_at("id")
-  _ = shop.finish(lead.post("/parts/{free}/cuts", `{"to_um":500400}`).int_at("id"))
+  cut = shop.finish(lead.post("/parts/{free}/cuts", `{"to_um":500400}`).int_at("id")).int_at("id")
+  _ = lead.post("/cuts/{cut}/cancel", "")
   _ = machinist.post("/parts/{free}/measurements", "\{\"readings_um\":{bores}}")
   _ = add_sleeve(job, "{name}5", 500_500)
   for list in ["/jobs/{job}/parts", "/jobs/{job}/cuts"] {
@@ -92,12 +93,13 @@ fn set_up_shop(name: Str) -> Customer {
       (machinist, "POST /jobs"),
       (machinist, "POST /pairings"),
       (machinist, "POST /parts/:part_id/cuts"),
+      (machinist, "POST /cuts/:id/cancel"),
       (machinist, "PUT DELETE /*"),
     ],
     never_changes: [
       ([machinist], "select * from job"),
       ([machinist], "select * from pairing"),
-      ([machinist], "select id, part_id, to_um from cut"),
+      ([machinist], "select id, part_id, to_um, cancelled_at from cut"),
     ],
   }
 }

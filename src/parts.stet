@@ -125,7 +125,7 @@ fn rows(worker: Worker) -> sql.Rows<Part> {
   """
     select part.*, latest.id as measurement_id, latest.readings_um,
       case when cut.id is null then 'measured'
-        when cut.finished_at is null then 'being_machined'
+        when cut.finished_at is null and cut.cancelled_at is null then 'being_machined'
         else 'awaiting_measurement' end as state,
       (select id from {access.pairings(worker)}
         where shaft_id = part.id or sleeve_id = part.id) as pairing_id

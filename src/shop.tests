@@ -29,6 +29,12 @@ pub fn hire(name: Str, role: Str = "machinist") -> TestClient {
   with_token(name, engineer().post("/accounts/{id}/token", "").text_at("token"))
 }
 
+// The code of a reply that has to be a 409.
+pub fn conflict_in(reply: Reply) -> Text {
+  expect reply.status() == 409
+  reply.text_at("code")
+}
+
 pub fn clearance_body(min_um: Int, max_um: Int) -> Text {
   "\{\"min_um\":{min_um},\"max_um\":{max_um}}"
 }
@@ -82,11 +88,15 @@ pub fn hold(shaft: Int, sleeve: Int) -> Reply {
 
 pub fn status_of(pairing: Int) -> Text { engineer().get("/pairings/{pairing}").text_at("status") }
 
+pub fn state_of(part: Int) -> Text { engineer().get("/parts/{part}").text_at("state") }
+
 pub fn order(part: Int, to_um: Int) -> Reply {
   engineer().post("/parts/{part}/cuts", json.object().put("to_um", to_um).finish())
 }
 
 pub fn finish(cut: Int) -> Reply { engineer().post("/cuts/{cut}/finish", "") }
+
+pub fn cancel(cut: Int) -> Reply { engineer().post("/cuts/{cut}/cancel", "") }
 
 pub fn approve(pairing: Int) -> Reply { engineer().put("/pairings/{pairing}/approval", "") }
 

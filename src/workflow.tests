@@ -14,7 +14,7 @@ import ./shop
 with scenarios, Keys, KeyChecks = shop.fake_keys()
 
 data Held { id: Int, shaft_id: Int, sleeve_id: Int, is_approved: Bool = false }
-data Ordered { id: Int, to_um: Int }
+data Ordered { id: Int, to_um: Int, is_cancelled: Bool = false }
 
 // What the server should have saved about its one job.
 data Workshop {
@@ -129,7 +129,23 @@ fn Workshop.order(edit self, edit rng: Rng, id: Int) {
 // Finishing a cut again changes nothing.
 fn Workshop.finish(edit self, id: Int) {
   cut = @last_cuts.get(id) else return
-  _ = @expects("finish", @machinist.post("/cuts/{cut.id}/finish", ""), none)
+  reply = @machinist.post("/cuts/{cut.id}/finish", "")
+  if @expects("finish", reply, unless(not cut.is_cancelled, "cut_cancelled")) {
+    @take_off_the_lathe(id)
+  }
+}
+
+// Nor does cancelling one again.
+fn Workshop.cancel(edit self, id: Int) {
+  cut = @last_cuts.get(id) else return
+  refusal = unless(cut.is_cancelled or @part(id).state != :measured, "already_measured")
+  if @expects("cancel", shop.cancel(cut.id), refusal) {
+    @last_cuts[id] = Ordered { ..cut, is_cancelled: true }
+    @take_off_the_lathe(id)
+  }
+}
+
+fn Workshop.take_off_the_lathe(edit self, id: Int) {
   if @part(id).state == :being_machined {
     @parts[id] = Entry { ..@part(id), state: :awaiting_measurement }
   }
@@ -243,7 +259,7 @@ fn Workshop.step(edit self, edit rng: Rng, number: Int) {
   }
 
   id = @parts.keys()[rng.below(@parts.size)]
-  match rng.below(if @pairings.is_empty() { 14 } else { 28 }) {
+  match rng.below(if @pairings.is_empty() { 16 } else { 30 }) {
     0 => @remove(id)
     1..=3 => @measure(edit rng, id)
     4..=5 => @order(edit rng, id)
@@ -253,8 +269,9 @@ fn Workshop.step(edit self, edit rng: Rng, number: Int) {
     }
     8..=11 => @hold(edit rng, id)
     12..=13 => @set_clearance(model.draw_clearance(edit rng))
-    14 => @release(rng.below(@pairings.size))
-    15..=17 => @approve(rng.below(@pairings.size))
+    14..=15 => @cancel(id)
+    16 => @release(rng.below(@pairings.size))
+    17..=19 => @approve(rng.below(@pairings.size))
     else => @advance(edit rng, rng.below(@pairings.size))
   }
 }
@@ -290,6 +307,8 @@ test "the drawn runs get each kind of success and refusal" {
       ("hold", "done {unmeasured} already_paired no_fit"),
       ("cut a free part", "done {unmeasured} past_minimum removes_nothing"),
       ("cut a held part", "done {unmeasured} past_minimum removes_nothing wrong_cut"),
+      ("finish", "done cut_cancelled"),
+      ("cancel", "done already_measured"),
       ("approve", "done no_fit"),
       ("approve after a cut", "done {unmeasured} no_fit"),
       ("clearance", "keeps withdraws"),
