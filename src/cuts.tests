@@ -90,6 +90,33 @@ test "a machined part can't be removed, and entered again with its readings from
   })
 }
 
+test "a bored sleeve's readings from before its cut aren't believed" {
+  with_server(() => {
+    sleeve = add_sleeve(open_job(), "B1", 500_500)
+    cut = finish(order(sleeve, 505_000).int_at("id")).int_at("id")
+    for readings in [even(500_500), "[[505000],[500500]]"] {
+      expect conflict_in(measure(sleeve, readings)) == "cut_not_shown"
+    }
+
+    expect state_of(sleeve) == "awaiting_measurement"
+    expect engineer().get("/parts/{sleeve}/measurements").int_at("items.size") == 1
+    expect measure(sleeve, even(504_990)).status() == 201
+    expect conflict_in(cancel(cut)) == "already_measured"
+  })
+}
+
+test "a turned shaft's largest reading has to be smaller, but only the first time" {
+  with_server(() => {
+    body = shop.shaft_body("R1", "[[500300],[500100]]")
+    shaft = engineer().post("/jobs/{open_job()}/shafts", body).int_at("id")
+    _ = finish(order(shaft, 500_200).int_at("id"))
+    expect measure(shaft, "[[500300]]").text_at("code") == "wrong_points"
+    expect conflict_in(measure(shaft, "[[500300],[500000]]")) == "cut_not_shown"
+    expect measure(shaft, "[[500299],[500100]]").status() == 201
+    expect measure(shaft, "[[500300],[500100]]").status() == 201
+  })
+}
+
 test "a machinist can't order a cut" {
   with_server(() => {
     sleeve = add_sleeve(open_job(), "B1", 500_300)
