@@ -281,5 +281,25 @@ pub Migrations is db.Schema {
         end $$
         """,
     ),
+    // This is only about new measurements, since stored ones may follow a cut that was called off
+    // by finishing it.
+    db_rules.on_insert(
+      "measurement_shows_the_cut",
+      "measurement",
+      """
+        not exists (select 1 from cut, part, measurement uncut
+          where part.id = new.part_id
+            and uncut.id = (select max(id) from measurement where part_id = new.part_id and id < new.id)
+            and cut.measurement_id = uncut.id
+            and cut.finished_at is not null
+            and cut.cancelled_at is null
+            and (select case part.kind
+                when 'shaft' then latest.high >= earlier.high else latest.low <= earlier.low end
+              from (select min(reading.um::bigint) as low, max(reading.um::bigint) as high
+                  from jsonb_path_query(new.readings_um, '$[*][*]') reading (um)) latest,
+                (select min(reading.um::bigint) as low, max(reading.um::bigint) as high
+                  from jsonb_path_query(uncut.readings_um, '$[*][*]') reading (um)) earlier))
+        """,
+    ),
   ]
 }

@@ -67,6 +67,24 @@ test "the database keeps a machined part until it's measured again" {
   })
 }
 
+test "the database refuses a first measurement that doesn't show the cut that was made" {
+  with_server(() => {
+    job = open_job()
+    _ = shop.engineer().post("/jobs/{job}/shafts", shop.shaft_body("R1", "[[499990],[500000]]"))
+    _ = shop.engineer().post("/jobs/{job}/sleeves", shop.sleeve_body("B1", "[[500310],[500300]]"))
+    _ = [shop.order(1, 499_900), shop.order(2, 500_400)].map(it => shop.finish(it.int_at("id")))
+
+    rule = "measurement_shows_the_cut"
+    expect objection("insert into measurement values (7, 1, '[[499900,500000],[499900]]', 1)")
+      .contains(rule)
+    expect objection("insert into measurement values (7, 2, '[[500400,500300],[500400]]', 1)")
+      .contains(rule)
+    expect objection("insert into measurement values (7, 1, '[[499999],[499999]]', 1)") == ""
+    expect objection("insert into measurement values (8, 2, '[[500301],[500301]]', 1)") == ""
+    expect objection("insert into measurement values (9, 2, '[[500300],[500300]]', 1)") == ""
+  })
+}
+
 test "the database checks an approval's gaps against the readings" {
   with_server(() => {
     expect shop.approve(shop.hold_uneven_pair(open_job())).status() == 200

@@ -63,6 +63,14 @@ pub fn Piece.depth(self, to: Int) -> Int {
   most
 }
 
+// Some reading from before stands proud of all of these.
+pub fn Piece.has_less_metal_than(self, before: Piece) -> Bool {
+  now = @readings.flat_map(around => around)
+  before.readings.flat_map(around => around).any(was => {
+    now.all(it => if @kind == :shaft { it < was } else { it > was })
+  })
+}
+
 // ## Two parts
 
 pub fn gaps(shaft: Piece, sleeve: Piece) -> Gaps {

@@ -71,14 +71,25 @@ fn Workshop.remove(edit self, id: Int) {
   }
 }
 
-// A machined part usually comes out as it was ordered.
+fn Workshop.refusal_to_measure(self, entry: Entry, piece: Piece) -> Text? {
+  if entry.state == :being_machined { return "being_machined" }
+
+  was_cut = entry.state == :awaiting_measurement
+    and @last_cuts.get(entry.id) is some(cut)
+    and not cut.is_cancelled
+  unless(not was_cut or piece.has_less_metal_than(entry.piece), "cut_not_shown")
+}
+
+// A machined part usually comes out as it was ordered, but its old sheet may be typed in again.
 fn Workshop.measure(edit self, edit rng: Rng, id: Int) {
   entry = @part(id)
   var piece = Piece { ..model.draw(edit rng, entry.piece.kind, 2), limit: entry.piece.limit }
-  if @last_cuts.get(id) is some(cut) and rng.below(4) > 0 { piece = entry.piece.cut_to(cut.to_um) }
+  if @last_cuts.get(id) is some(cut) and rng.below(4) > 0 {
+    piece = if rng.below(4) > 0 { entry.piece.cut_to(cut.to_um) } else { entry.piece }
+  }
 
   reply = shop.measure(id, json.encode(piece.readings))
-  if @expects("measure", reply, unless(entry.state != :being_machined, "being_machined")) {
+  if @expects("measure", reply, @refusal_to_measure(entry, piece)) {
     @parts[id] = Entry { ..entry, piece, state: :measured }
     for edit held in @pairings {
       if entry.pairing_id == held.id { held.is_approved = false }
@@ -302,7 +313,7 @@ test "the drawn runs get each kind of success and refusal" {
 
     unmeasured = "being_machined awaiting_measurement"
     for (action, endings) in [
-      ("measure", "done being_machined"),
+      ("measure", "done being_machined cut_not_shown"),
       ("remove", "done {unmeasured} already_paired"),
       ("hold", "done {unmeasured} already_paired no_fit"),
       ("cut a free part", "done {unmeasured} past_minimum removes_nothing"),
