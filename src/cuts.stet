@@ -143,6 +143,7 @@ fn save_order(engineer: Engineer, edit tx: Tx, part: Part, to_um: Length) -> Int
     """))
 }
 
+// This says that the cut was made, so the part's next measurement has to show it.
 fn finish_cut(worker: Worker, edit tx: Tx, id: Int) -> WorkOrder {
   if find(worker, edit tx, id).cancelled_at is not none {
     fail error.conflict("That cut was cancelled.", code: "cut_cancelled")

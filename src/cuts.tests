@@ -186,6 +186,23 @@ test "a cut that's finished and cancelled at once ends up cancelled" {
   })
 }
 
+test "an old sheet that races a cancellation and a true measurement doesn't pass for the cut's" {
+  with_server(() => {
+    job = open_job()
+    sleeve = add_sleeve(job, "B1", 500_500)
+    cut = finish(order(sleeve, 505_000).int_at("id")).int_at("id")
+    statuses = simulate(only: [], () => tasks.map_index(3, i => {
+      (if i == 0 { cancel(cut) } else { measure(sleeve, even([500_500, 505_000][i - 1])) }).status()
+    }))
+
+    // Unless the cut was cancelled, the old sheet isn't the first measurement after it.
+    history = engineer().get("/parts/{sleeve}/measurements")
+    expect statuses[0] is 200 | 409 and statuses[1] is 201 | 409 and statuses[2] == 201
+    expect statuses[0] == 200 or history.json_at("items.1.readings_um") == even(505_000)
+    expect history.int_at("items.size") == 1 + statuses.count(status => status == 201)
+  })
+}
+
 // No rule of the database covers these two. They rely on transactions being serializable.
 test "when both parts of a pair are ordered cut at once, only one is" {
   with_server(() => {

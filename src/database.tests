@@ -160,3 +160,24 @@ test "the admin has no stored token, even if an older build gave them one" {
       .contains("admin_has_no_stored_token")
   })
 }
+
+// These are the migrations from before a cut could be cancelled.
+const before_cancelling = 21
+
+test "cuts that an older build finished count as made, and what it believed is kept" {
+  // Both sleeves' cuts are finished, and the first has since been given its old readings.
+  inserts: Sql = """
+    insert into job values (1, 'Mill 1', 2, 400, 600);
+    insert into part values
+      (1, 1, 'sleeve', 'B1', null, 590000, 40000), (2, 1, 'sleeve', 'B2', null, 590000, 40000);
+    insert into measurement (part_id, readings_um, measured_by)
+      select part_id, '[[500500],[500500]]', 1 from unnest(array[1, 2, 1]) part_id;
+    insert into cut values
+      (1, 1, 1, 505000, 1, now(), 1, now()), (2, 2, 2, 505000, 1, now(), 1, now())
+    """
+  test_db.run(main.main, Migrations.steps[..before_cancelling], inserts: [inserts], () => {
+    expect shop.state_of(1) == "measured"
+    expect shop.conflict_in(shop.measure(2, shop.even(500_500))) == "cut_not_shown"
+    expect shop.cancel(2).status() == 200 and shop.measure(2, shop.even(500_500)).status() == 201
+  })
+}

@@ -43,6 +43,7 @@ pub data Part is Row {
   measurement_id: Int,
   readings_um: json.AsText<Readings>,
   state: State,
+  was_cut: Bool,  // Since that measurement, a cut has been finished, and not cancelled.
   pairing_id: Int?,
 }
 
@@ -127,6 +128,7 @@ fn rows(worker: Worker) -> sql.Rows<Part> {
       case when cut.id is null then 'measured'
         when cut.finished_at is null and cut.cancelled_at is null then 'being_machined'
         else 'awaiting_measurement' end as state,
+      cut.finished_at is not null and cut.cancelled_at is null as was_cut,
       (select id from {access.pairings(worker)}
         where shaft_id = part.id or sleeve_id = part.id) as pairing_id
     from {access.parts(worker)} cross join lateral (
@@ -274,6 +276,7 @@ fn measure(worker: Worker, edit tx: Tx, id: Int, new: NewMeasurement) -> Created
   part = find(worker, edit tx, id)
   part.check_is_off_the_lathe()
   check_readings(new.readings_um, jobs.find(worker, edit tx, part.job_id), part.outer_diameter_um)
+  check_shows_its_cut(part, new.readings_um)
   save_measurement(worker, edit tx, id, new.readings_um)
   if part.pairing_id is some(pairing_id) {
     tx.execute("delete from {access.approvals(worker)} where pairing_id = {pairing_id}")
@@ -289,6 +292,39 @@ fn check_readings(readings: Readings, job: jobs.Job, outer_diameter: Length?) {
 
   if outer_diameter is some(outer) and machining.largest(fit.profile_of(readings)) >= outer {
     fail error.bad_request("A bore must be under the sleeve's outer diameter.", code: "no_wall")
+  }
+}
+
+// One of the part's last readings has more metal than any of the new ones.
+spec fn shows_less_metal(part: Part, readings: Readings) -> Bool {
+  any before in part.readings_um.value {
+    any was in before {
+      every around in readings {
+        every reading in around {
+          if part.kind == :shaft { reading < was } else { reading > was }
+        }
+      }
+    }
+  }
+}
+
+// A cut may fall short of its order, but readings that show none of it are from an old sheet.
+fn check_shows_its_cut(part: Part, readings: Readings) {
+  claim succeeds == (not part.was_cut or shows_less_metal(part, readings))
+
+  if not part.was_cut { return }
+
+  (before, after) = (fit.profile_of(part.readings_um.value), fit.profile_of(readings))
+  is_shown = match part.kind {
+    :shaft => machining.largest(after) < machining.largest(before)
+    :sleeve => machining.smallest(after) > machining.smallest(before)
+  }
+
+  if not is_shown {
+    fail error.conflict(
+      "These readings don't show the part's cut. If it wasn't made, an engineer can cancel it.",
+      code: "cut_not_shown",
+    )
   }
 }
 
