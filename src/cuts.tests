@@ -1,9 +1,9 @@
 import keys { KeyChecks }
 import tasks
-import server/scenarios
+import server/scenarios { Reply }
 import ./shop {
   add_shaft, add_sleeve, cancel, conflict_in, engineer, even, finish, measure, open_job, order,
-  plan_of, state_of, status_of, with_server,
+  plan_of, set_clearance, state_of, status_of, with_server,
 }
 
 with scenarios, Keys, KeyChecks = shop.fake_keys()
@@ -231,5 +231,47 @@ test "a part isn't both held and given a cut that would spoil it for its mate" {
     expect statuses.sorted() == [201, 409]
     expect plan_of(job).int_at("pairings.size") == Int(statuses[0] == 201)
     expect plan_of(job).int_at("waiting.size") == Int(statuses[1] == 201)
+  })
+}
+
+// ## While a held part is on the lathe
+
+data Boring { job: Int, shaft: Int, sleeve: Int, pairing: Int, cut: Int }
+
+// Holds a 500000 shaft with a 500200 sleeve, and orders that bored to 500400.
+fn start_boring(tag: Str = "B1") -> Boring {
+  job = open_job()
+  (shaft, sleeve) = (add_shaft(job, "R1", 500_000), add_sleeve(job, tag, 500_200))
+  pairing = shop.hold(shaft, sleeve).int_at("id")
+  Boring { job, shaft, sleeve, pairing, cut: order(sleeve, 500_400).int_at("id") }
+}
+
+fn is_blocked_by(reply: Reply, tag: Str) -> Bool {
+  conflict_in(reply) == "cut_in_progress" and reply.text_at("error").contains(tag)
+}
+
+test "a new clearance is refused if an open order would be needless, or wouldn't make a fit" {
+  with_server(() => {
+    Boring { job, pairing, cut, .. } = start_boring()
+    for (min_um, max_um) in [(150, 300), (150, 600), (450, 600)] {
+      expect is_blocked_by(set_clearance(job, min_um, max_um), "B1")
+      expect engineer().get("/jobs/{job}").json_at("clearance") == shop.clearance_body(400, 600)
+    }
+
+    expect set_clearance(job, 350, 500).status() == 200
+    expect is_blocked_by(shop.release(pairing), "B1") and status_of(pairing) == "being_machined"
+
+    _ = cancel(cut)
+    expect set_clearance(job, 150, 300).status() == 200 and shop.release(pairing).status() == 204
+  })
+}
+
+test "a mate's measurement is refused if the open order would no longer suit it" {
+  with_server(() => {
+    Boring { shaft, .. } = start_boring()
+    expect is_blocked_by(measure(shaft, even(499_700)), "B1")
+    expect engineer().get("/parts/{shaft}").json_at("readings_um") == even(500_000)
+    expect engineer().get("/parts/{shaft}/measurements").int_at("items.size") == 1
+    expect measure(shaft, even(499_950)).status() == 201
   })
 }

@@ -86,6 +86,8 @@ pub fn hold(shaft: Int, sleeve: Int) -> Reply {
     .post("/pairings", json.object().put("shaft_id", shaft).put("sleeve_id", sleeve).finish())
 }
 
+pub fn release(pairing: Int) -> Reply { engineer().delete("/pairings/{pairing}") }
+
 pub fn status_of(pairing: Int) -> Text { engineer().get("/pairings/{pairing}").text_at("status") }
 
 pub fn state_of(part: Int) -> Text { engineer().get("/parts/{part}").text_at("state") }
