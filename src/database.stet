@@ -301,5 +301,56 @@ pub Migrations is db.Schema {
                   from jsonb_path_query(uncut.readings_um, '$[*][*]') reading (um)) earlier))
         """,
     ),
+    // An older build let an order stand after it stopped suiting its pair. Only an engineer can
+    // cancel one, so the next rule leaves out that build's orders.
+    db.step(
+      "mark_older_orders",
+      """
+        alter table cut add column may_not_suit_its_pair boolean not null default true;
+        alter table cut alter column may_not_suit_its_pair set default false
+        """,
+    ),
+    // While a held part is on the lathe, the pair doesn't fit as it is, and will once it's cut.
+    // `least` and `greatest` ignore the null of the part that has no order.
+    db_rules.always(
+      "open_order_suits_its_pair",
+      "pairing",
+      """
+        not exists (select 1 from job
+          join part shaft on shaft.id = pairing.shaft_id
+          join part sleeve on sleeve.id = pairing.sleeve_id
+          join measurement diameters on diameters.part_id = pairing.shaft_id
+          join measurement bores on bores.part_id = pairing.sleeve_id
+          left join cut turning on turning.part_id = pairing.shaft_id
+            and turning.finished_at is null and turning.cancelled_at is null
+          left join cut boring on boring.part_id = pairing.sleeve_id
+            and boring.finished_at is null and boring.cancelled_at is null
+          where job.id = pairing.job_id
+            and diameters.id = (select max(id) from measurement where part_id = pairing.shaft_id)
+            and bores.id = (select max(id) from measurement where part_id = pairing.sleeve_id)
+            and (not turning.may_not_suit_its_pair or not boring.may_not_suit_its_pair)
+            and not (select (min(bore.low - diameter.high) < job.min_clearance_um
+                  or max(bore.high - diameter.low) > job.max_clearance_um)
+                and min(greatest(bore.low, boring.to_um) - least(diameter.high, turning.to_um))
+                  >= job.min_clearance_um
+                and max(greatest(bore.high, boring.to_um) - least(diameter.low, turning.to_um))
+                  <= job.max_clearance_um
+                and min(diameter.low) >= shaft.min_diameter_um
+                and sleeve.outer_diameter_um - max(bore.high) >= 2 * sleeve.min_wall_um
+              from generate_series(0, job.points::int - 1) point (n),
+                lateral (select min(reading.um::bigint) as low, max(reading.um::bigint) as high
+                  from jsonb_array_elements(diameters.readings_um -> point.n) reading (um)) diameter,
+                lateral (select min(reading.um::bigint) as low, max(reading.um::bigint) as high
+                  from jsonb_array_elements(bores.readings_um -> point.n) reading (um)) bore))
+        """,
+    ),
+    db_rules.on_delete(
+      "not_released_on_the_lathe",
+      "pairing",
+      """
+        not exists (select 1 from cut where part_id in (old.shaft_id, old.sleeve_id)
+          and finished_at is null and cancelled_at is null)
+        """,
+    ),
   ]
 }

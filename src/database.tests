@@ -127,6 +127,54 @@ test "the database checks a cut against its part's readings" {
   })
 }
 
+test "the database keeps an open order one that its pair needs, and that makes it fit" {
+  with_server(() => {
+    // Each pair binds at 300, and has gaps of 400 to 450 once cut. Parts 1 and 4 are at their
+    // limits. spare.
+    job = open_job()
+    _ = shop.engineer()
+      .post("/jobs/{job}/shafts", shop.shaft_body("R1", "[[500000],[499990,499950]]", 499_950))
+    _ = shop.engineer()
+      .post("/jobs/{job}/sleeves", shop.sleeve_body("B1", "[[500300],[500310,500340]]"))
+    _ = shop.engineer()
+      .post("/jobs/{job}/shafts", shop.shaft_body("R2", "[[500000],[499990,499950]]"))
+    _ = shop.engineer()
+      .post("/jobs/{job}/sleeves", shop.sleeve_body("B2", "[[500300],[500310,500350]]", 500_350))
+    _ = [shop.hold(1, 2), shop.hold(3, 4)]
+
+    rule = "open_order_suits_its_pair"
+    expect objection("insert into cut values (9, 2, 2, 500399, 1)").contains(rule)
+    expect objection("insert into cut values (9, 3, 3, 499901, 1)").contains(rule)
+    for (part, to_um) in [(2, 500_400), (3, 499_900)] {
+      cut = shop.order(part, to_um).int_at("id")
+      expect objection("update job set min_clearance_um = 401").contains(rule)
+      expect objection("update job set min_clearance_um = 300").contains(rule)
+      expect objection("update job set max_clearance_um = 449").contains(rule)
+      expect objection("update job set min_clearance_um = 301, max_clearance_um = 450") == ""
+      expect objection("update job set min_clearance_um = 400, max_clearance_um = 600") == ""
+      expect objection("delete from pairing").contains("not_released_on_the_lathe")
+
+      // The mate would be worn out, or would still bind.
+      if part == 2 {
+        expect objection("insert into measurement values (9, 1, '[[500000],[499949]]', 1)")
+          .contains(rule)
+        expect objection("insert into measurement values (9, 1, '[[500001],[500000]]', 1)")
+          .contains(rule)
+        _ = shop.finish(cut)
+      } else {
+        expect objection("insert into measurement values (9, 4, '[[500300],[500351]]', 1)")
+          .contains(rule)
+        expect objection("insert into measurement values (9, 4, '[[500299],[500300]]', 1)")
+          .contains(rule)
+        _ = shop.cancel(cut)
+      }
+    }
+
+    expect objection("update job set min_clearance_um = 1") == ""
+    expect objection("delete from pairing") == ""
+  })
+}
+
 test "the database refuses a cut, a cancellation or an approval in a machinist's name" {
   with_server(() => {
     // The machinist's account is 2. Parts 1 and 2 are held and fit, and 3 is free.

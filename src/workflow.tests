@@ -77,7 +77,10 @@ fn Workshop.refusal_to_measure(self, entry: Entry, piece: Piece) -> Text? {
   was_cut = entry.state == :awaiting_measurement
     and @last_cuts.get(entry.id) is some(cut)
     and not cut.is_cancelled
-  unless(not was_cut or piece.has_less_metal_than(entry.piece), "cut_not_shown")
+  if was_cut and not piece.has_less_metal_than(entry.piece) { return "cut_not_shown" }
+
+  mate = try @mate_of(entry)
+  unless(not @would_spoil(mate, piece, @clearance), "cut_in_progress")
 }
 
 // A machined part usually comes out as it was ordered, but its old sheet may be typed in again.
@@ -89,7 +92,9 @@ fn Workshop.measure(edit self, edit rng: Rng, id: Int) {
   }
 
   reply = shop.measure(id, json.encode(piece.readings))
-  if @expects("measure", reply, @refusal_to_measure(entry, piece)) {
+  is_cutting = @mate_of(entry) is some(mate) and mate.state == :being_machined
+  action = if is_cutting { "measure during a cut" } else { "measure" }
+  if @expects(action, reply, @refusal_to_measure(entry, piece)) {
     @parts[id] = Entry { ..entry, piece, state: :measured }
     for edit held in @pairings {
       if entry.pairing_id == held.id { held.is_approved = false }
@@ -112,10 +117,19 @@ fn Workshop.refusal_to_cut(self, entry: Entry, to_um: Int) -> Text? {
   mate = try @mate_of(entry)
   if stale([mate]) is some(code) { return code }
 
-  (shaft, sleeve) = if mate.piece.kind == :sleeve { (entry, mate) } else { (mate, entry) }
-  is_called_for = not model.fits(shaft.piece, sleeve.piece, @clearance)
-    and model.working_cuts(entry.piece, mate.piece, @clearance).has(to_um)
-  unless(is_called_for, "wrong_cut")
+  unless(is_called_for(entry.piece, to_um, mate.piece, @clearance), "wrong_cut")
+}
+
+fn is_called_for(piece: Piece, to_um: Int, mate: Piece, wanted: Clearance) -> Bool {
+  (shaft, sleeve) = if mate.kind == :sleeve { (piece, mate) } else { (mate, piece) }
+  not model.fits(shaft, sleeve, wanted) and model.working_cuts(piece, mate, wanted).has(to_um)
+}
+
+// Whether the part is on the lathe, for a cut that this mate and clearance don't call for.
+fn Workshop.would_spoil(self, entry: Entry, mate: Piece, wanted: Clearance) -> Bool {
+  entry.state == :being_machined
+    and @last_cuts.get(entry.id) is some(cut)
+    and not is_called_for(entry.piece, cut.to_um, mate, wanted)
 }
 
 // The diameter is near a reading, near the part's limit, or one that would suit its mate.
@@ -186,9 +200,9 @@ fn Workshop.hold(edit self, edit rng: Rng, id: Int) {
 }
 
 fn Workshop.release(edit self, at: Int) {
-  held = @pairings.remove(at)
-  _ = @expects("release", shop.engineer().delete("/pairings/{held.id}"), none)
-  @set_holder(held, none)
+  held = @pairings[at]
+  refusal = unless(@status(held) != "being_machined", "cut_in_progress")
+  if @expects("release", shop.release(held.id), refusal) { @set_holder(@pairings.remove(at), none) }
 }
 
 fn Workshop.fits(self, held: Held) -> Bool {
@@ -209,9 +223,20 @@ fn Workshop.approve(edit self, at: Int) {
 }
 
 fn Workshop.set_clearance(edit self, clearance: Clearance) {
+  spoiled = @parts.values().filter(entry => {
+    @mate_of(entry) is some(mate) and @would_spoil(entry, mate.piece, clearance)
+  })
+
+  reply = shop.set_clearance(@job, clearance.min_um, clearance.max_um)
+  is_cutting = @pairings.any(held => @status(held) == "being_machined")
+  action = if is_cutting { "clearance during a cut" } else { "clearance" }
+  if not @expects(action, reply, unless(spoiled.is_empty(), "cut_in_progress")) {
+    expect spoiled.any(entry => reply.text_at("error").contains(entry.tag))
+    return
+  }
+
   @clearance = clearance
   withdrawn = @pairings.filter(held => held.is_approved and not @fits(held)).map(held => held.id)
-  reply = shop.set_clearance(@job, clearance.min_um, clearance.max_um)
   expect reply.json_at("withdrawn_approvals") == json.encode(withdrawn)
 
   for edit held in @pairings {
@@ -252,12 +277,18 @@ fn Workshop.check(self) {
 
 data Shown is json.Json { id: Int, status: Text, gaps: fit.Gaps?, cut: machining.Cut? }
 
-// Chance alone would seldom take a pairing through its cut and its measurement to an approval.
+// Chance alone would seldom take a pairing through its cut and its measurement to an approval, or
+// disturb it on the way.
 fn Workshop.advance(edit self, edit rng: Rng, at: Int) {
   held = @pairings[at]
   id = if rng.below(2) == 0 { held.shaft_id } else { held.sleeve_id }
   match @part(id).state {
-    :being_machined => @finish(id)
+    :being_machined => match rng.below(6) {
+      0 => @release(at)
+      1 => @set_clearance(model.draw_clearance(edit rng))
+      2 => @measure(edit rng, held.shaft_id + held.sleeve_id - id)
+      else => @finish(id)
+    }
     :awaiting_measurement => @measure(edit rng, id)
     :measured => if @status(held) == "ready" { @approve(at) } else { @order(edit rng, id) }
   }
@@ -323,7 +354,9 @@ test "the drawn runs get each kind of success and refusal" {
       ("approve", "done no_fit"),
       ("approve after a cut", "done {unmeasured} no_fit"),
       ("clearance", "keeps withdraws"),
-      ("release", "done"),
+      ("clearance during a cut", "done cut_in_progress"),
+      ("measure during a cut", "done cut_in_progress"),
+      ("release", "done cut_in_progress"),
     ] {
       expect endings.words().map(ending => "{action}: {ending}").filter(it => not outcomes.has(it))
         == []
