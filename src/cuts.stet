@@ -109,26 +109,41 @@ fn check_is_safe(part: Part, to_um: Length) {
   }
 }
 
-spec fn suits_its_mate(couple: Couple, kind: Kind, to_um: Length) -> Bool {
+// By their latest readings, the parts are sound and don't fit, and would after this cut.
+spec fn is_called_for(couple: Couple, kind: Kind, to_um: Length) -> Bool {
   (shaft, sleeve) = (couple.shaft.as_shaft(), couple.sleeve.as_sleeve())
-  pairings.is_current_and_sound(couple)
+  not shaft.is_worn_out()
+    and not sleeve.is_worn_out()
     and not fit.clears(shaft.profile, sleeve.profile, couple.clearance)
     and machining.cut_works(shaft, sleeve, couple.clearance, kind, to_um)
 }
 
-// A held part is only cut to suit its mate, since a cut from an old plan can't be taken back. It
-// needn't be the part that the plan would have cut.
-fn check_makes_a_fit(couple: Couple, kind: Kind, to_um: Length) {
-  claim succeeds == suits_its_mate(couple, kind, to_um)
+// It needn't be the part that the plan would have cut.
+fn calls_for(couple: Couple, kind: Kind, to_um: Length) -> Bool {
+  claim result == is_called_for(couple, kind, to_um)
 
-  couple.check_is_measured()
   (shaft, sleeve) = (couple.shaft.as_shaft(), couple.sleeve.as_sleeve())
   cut = match kind {
     :shaft => machining.least_turning(shaft, sleeve.profile, couple.clearance)
     :sleeve => machining.least_boring(shaft.profile, sleeve, couple.clearance)
   }
 
-  if couple.status() != :needs_cut or not (cut is some(found) and found.allows(to_um)) {
+  not shaft.is_worn_out()
+    and not sleeve.is_worn_out()
+    and cut is some(found)
+    and found.allows(to_um)
+}
+
+spec fn suits_its_mate(couple: Couple, kind: Kind, to_um: Length) -> Bool {
+  pairings.is_current_and_sound(couple) and is_called_for(couple, kind, to_um)
+}
+
+// A held part is only cut to suit its mate, since a cut from an old plan can't be taken back.
+fn check_makes_a_fit(couple: Couple, kind: Kind, to_um: Length) {
+  claim succeeds == suits_its_mate(couple, kind, to_um)
+
+  couple.check_is_measured()
+  if not calls_for(couple, kind, to_um) {
     fail error.conflict("The part's pairing doesn't call for that cut.", code: "wrong_cut")
   }
 }
@@ -172,4 +187,34 @@ fn cancel_cut(engineer: Engineer, edit tx: Tx, id: Int) -> WorkOrder {
   }
 
   order
+}
+
+// ## While a held part is on the lathe
+
+// Call this with the pair as a change has left it. Failing undoes the change.
+pub fn check_orders_suit(couple: Couple) {
+  claim succeeds
+    == ((if couple.shaft.open_order_um is some(to_um) { is_called_for(couple, :shaft, to_um) })
+      and if couple.sleeve.open_order_um is some(to_um) { is_called_for(couple, :sleeve, to_um) })
+
+  if couple.shaft.open_order_um is some(to_um) and not calls_for(couple, :shaft, to_um) {
+    fail cut_in_progress(couple.shaft)
+  }
+
+  if couple.sleeve.open_order_um is some(to_um) and not calls_for(couple, :sleeve, to_um) {
+    fail cut_in_progress(couple.sleeve)
+  }
+}
+
+pub fn check_has_no_open_order(couple: Couple) {
+  if couple.shaft.state == :being_machined { fail cut_in_progress(couple.shaft) }
+  if couple.sleeve.state == :being_machined { fail cut_in_progress(couple.sleeve) }
+}
+
+fn cut_in_progress(part: Part) -> error.Error {
+  error.with_sentence(
+    error.conflict(code: "cut_in_progress"),
+    `The {kind} {tag} is on the lathe for its pairing. Finish or cancel its cut first.`,
+    [("kind", "{part.kind}"), ("tag", part.tag)],
+  )
 }

@@ -1,3 +1,4 @@
+import json
 import keys { KeyChecks }
 import tasks
 import server/scenarios { Reply }
@@ -203,7 +204,6 @@ test "an old sheet that races a cancellation and a true measurement doesn't pass
   })
 }
 
-// No rule of the database covers these two. They rely on transactions being serializable.
 test "when both parts of a pair are ordered cut at once, only one is" {
   with_server(() => {
     job = open_job()
@@ -239,9 +239,9 @@ test "a part isn't both held and given a cut that would spoil it for its mate" {
 data Boring { job: Int, shaft: Int, sleeve: Int, pairing: Int, cut: Int }
 
 // Holds a 500000 shaft with a 500200 sleeve, and orders that bored to 500400.
-fn start_boring(tag: Str = "B1") -> Boring {
+fn start_boring() -> Boring {
   job = open_job()
-  (shaft, sleeve) = (add_shaft(job, "R1", 500_000), add_sleeve(job, tag, 500_200))
+  (shaft, sleeve) = (add_shaft(job, "R1", 500_000), add_sleeve(job, "B1", 500_200))
   pairing = shop.hold(shaft, sleeve).int_at("id")
   Boring { job, shaft, sleeve, pairing, cut: order(sleeve, 500_400).int_at("id") }
 }
@@ -273,5 +273,84 @@ test "a mate's measurement is refused if the open order would no longer suit it"
     expect engineer().get("/parts/{shaft}").json_at("readings_um") == even(500_000)
     expect engineer().get("/parts/{shaft}/measurements").int_at("items.size") == 1
     expect measure(shaft, even(499_950)).status() == 201
+  })
+}
+
+test "a shaft on the lathe blocks the same changes, and is the part that's named" {
+  with_server(() => {
+    // The first pair is approved, and the second's order would suit the new clearance.
+    job = open_job()
+    approved = shop.approve(shop.hold_uneven_pair(job)).int_at("id")
+    other = add_sleeve(job, "B1", 500_200)
+    _ = shop.hold(add_shaft(job, "R1", 500_000), other)
+    _ = order(other, 500_500)
+    (shaft, sleeve) = (add_shaft(job, "R2", 500_000), add_sleeve(job, "B2", 500_200, 500_300))
+    pairing = shop.hold(shaft, sleeve).int_at("id")
+    cut = order(shaft, 499_800).int_at("id")
+
+    expect is_blocked_by(set_clearance(job, 450, 550), "R2") and status_of(approved) == "approved"
+    expect is_blocked_by(shop.release(pairing), "R2")
+    expect is_blocked_by(measure(sleeve, even(500_199)), "R2")
+    expect is_blocked_by(measure(sleeve, even(500_301)), "R2")  // It would fit, but is worn out.
+    expect set_clearance(open_job(), 450, 550).status() == 200
+
+    _ = finish(cut)
+    expect set_clearance(job, 450, 550).status() == 200
+    expect measure(sleeve, even(500_199)).status() == 201 and shop.release(pairing).status() == 204
+  })
+}
+
+test "other refusals come before cut_in_progress" {
+  with_server(() => {
+    Boring { job, shaft, sleeve, pairing, .. } = start_boring()
+    expect measure(shaft, "[[499700]]").text_at("code") == "wrong_points"
+    expect conflict_in(measure(sleeve, even(500_400))) == "being_machined"
+    expect set_clearance(job, 300, 150).status() == 400
+    expect shop.hire("bia").delete("/pairings/{pairing}").status() == 403
+    expect shop.release(pairing + 1).status() == 404
+  })
+}
+
+test "the refusal has the tag as it was typed" {
+  with_server(() => {
+    for tag in [`{kind} {tag}`, "mancal nº 3 <ç>", `6" \ 2`] {
+      job = open_job()
+      body = shop.sleeve_body("B1", even(500_200)).replace(`"B1"`, json.quote(tag))
+      sleeve = engineer().post("/jobs/{job}/sleeves", body).int_at("id")
+      pairing = shop.hold(add_shaft(job, "R1", 500_000), sleeve).int_at("id")
+      _ = order(sleeve, 500_400)
+      expect shop.release(pairing).text_at("error")
+        == "The sleeve {tag} is on the lathe for its pairing. Finish or cancel its cut first."
+    }
+  })
+}
+
+test "a cut on a part that isn't held blocks nothing" {
+  with_server(() => {
+    job = open_job()
+    shaft = add_shaft(job, "R1", 500_000)
+    pairing = shop.hold(shaft, add_sleeve(job, "B1", 500_200)).int_at("id")
+    _ = order(add_sleeve(job, "B2", 500_200), 500_400)
+    expect set_clearance(job, 150, 300).status() == 200
+    expect measure(shaft, even(499_700)).status() == 201 and shop.release(pairing).status() == 204
+  })
+}
+
+test "an order and a change that it wouldn't suit don't both succeed when they race" {
+  with_server(() => {
+    job = open_job()
+    (shaft, sleeve) = (add_shaft(job, "R1", 500_000), add_sleeve(job, "B1", 500_200))
+    _ = shop.hold(shaft, sleeve)
+    statuses = simulate(only: [], () => tasks.map_index(3, i => {
+      reply = match i {
+        0 => order(sleeve, 500_400)
+        1 => set_clearance(job, 450, 600)
+        else => measure(shaft, even(499_700))
+      }
+
+      reply.status()
+    }))
+
+    expect statuses == [201, 409, 409] or statuses == [409, 200, 201]
   })
 }

@@ -229,3 +229,23 @@ test "cuts that an older build finished count as made, and what it believed is k
     expect shop.cancel(2).status() == 200 and shop.measure(2, shop.even(500_500)).status() == 201
   })
 }
+
+test "an older build's order that no longer suits its pair doesn't stop the server" {
+  // The clearance has changed, so that the pair fits uncut.
+  inserts: Sql = """
+    insert into job values (1, 'Mill 1', 2, 150, 300);
+    insert into part values
+      (1, 1, 'shaft', 'R1', 490000, null, null), (2, 1, 'sleeve', 'B1', null, 590000, 40000);
+    insert into measurement (part_id, readings_um, measured_by)
+      values (1, '[[500000],[500000]]', 1), (2, '[[500200],[500200]]', 1);
+    insert into pairing values (1, 1, 1, 2);
+    insert into cut values (1, 2, 2, 500400, 1)
+    """
+  test_db.run(main.main, Migrations.steps[..before_cancelling], inserts: [inserts], () => {
+    expect shop.conflict_in(shop.set_clearance(1, 150, 301)) == "cut_in_progress"
+    expect shop.conflict_in(shop.release(1)) == "cut_in_progress"
+    expect shop.set_clearance(1, 400, 600).status() == 200
+    expect shop.conflict_in(shop.set_clearance(1, 150, 300)) == "cut_in_progress"
+    expect shop.cancel(1).status() == 200 and shop.set_clearance(1, 150, 300).status() == 200
+  })
+}

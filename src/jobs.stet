@@ -9,7 +9,9 @@ import server/row
 import server/row_ids { Id }
 import server/verbs { Verbs }
 import ./access { Engineer, Jobs, Worker }
+import ./cuts
 import ./fit { Clearance, PointCount }
+import ./pairings
 
 pub fn add_routes(edit router: http.Router<Text>) {
   router.change("POST /jobs", add_job)
@@ -48,6 +50,9 @@ fn set_clearance(engineer: Engineer, edit tx: Tx, id: Int, clearance: Clearance)
     update {access.jobs_to_change(engineer)}
     set min_clearance_um = {clearance.min_um}, max_clearance_um = {clearance.max_um} where id = {id}
     """)
+  job = find(worker, edit tx, id)
+  for couple in pairings.being_machined(worker, edit tx, job) { cuts.check_orders_suit(couple) }
+
   withdrawn = tx.execute_all<Int>("""
     delete from {access.approvals(worker)}
     where pairing_id in (select id from {access.pairings(worker)} where job_id = {id})

@@ -7,6 +7,7 @@ import server/http { Created }
 import server/row
 import server/verbs { Verbs }
 import ./access { Engineer, Worker }
+import ./cuts
 import ./fit { Clearance, Gaps }
 import ./jobs { Job }
 import ./machining { Cut, Remedy }
@@ -141,15 +142,33 @@ pub fn show_pairing(worker: Worker, edit tx: Tx, id: Int) -> PairingView {
   pairing.view(couple)
 }
 
+fn Pairing.couple(self, by_id: Map<Int, Part>, clearance: Clearance) -> Couple {
+  Couple {
+    shaft: by_id.get(@shaft_id) else panic("a pairing's shaft is read with it"),
+    sleeve: by_id.get(@sleeve_id) else panic("a pairing's sleeve is read with it"),
+    clearance,
+  }
+}
+
 // `in_job` is all of the job's parts.
 pub fn all_in(worker: Worker, edit tx: Tx, job: Job, in_job: [Part]) -> List<PairingView> {
   by_id = Map.of(in_job, part => (part.id.value, copy part))
   tx.all<Pairing>("select * from {rows(worker)} as held where job_id = {job.id} order by id")
-    .map(pairing => pairing.view(Couple {
-      shaft: by_id.get(pairing.shaft_id) else panic("a pairing's shaft is in its job"),
-      sleeve: by_id.get(pairing.sleeve_id) else panic("a pairing's sleeve is in its job"),
-      clearance: job.clearance,
-    }))
+    .map(pairing => pairing.view(pairing.couple(by_id, job.clearance)))
+}
+
+// The job's held pairs that have a part on the lathe.
+pub fn being_machined(worker: Worker, edit tx: Tx, job: Job) -> List<Couple> {
+  held = tx.all<Pairing>("""
+    select * from {rows(worker)} as held where job_id = {job.id}
+      and exists (select 1 from {access.cuts(worker)}
+        where cut.part_id in (held.shaft_id, held.sleeve_id)
+          and cut.finished_at is null and cut.cancelled_at is null)
+    order by id
+    """)
+  ids = held.flat_map(pairing => [pairing.shaft_id, pairing.sleeve_id])
+  by_id = Map.of(parts.with_ids(worker, edit tx, ids), part => (part.id.value, copy part))
+  held.map(pairing => pairing.couple(by_id, job.clearance))
 }
 
 data Pairings is Json { items: List<PairingView> }
@@ -191,5 +210,7 @@ fn hold(engineer: Engineer, edit tx: Tx, new: NewPairing) -> Created<PairingView
 }
 
 fn release(engineer: Engineer, edit tx: Tx, id: Int) {
+  (_, couple) = find(http.caller_of_staff(engineer), edit tx, id)
+  cuts.check_has_no_open_order(couple)
   tx.must_change("delete from {access.pairings_to_change(engineer)} where id = {id}")
 }

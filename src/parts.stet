@@ -9,9 +9,11 @@ import server/row
 import server/row_ids { Id }
 import server/verbs { Verbs }
 import ./access { Engineer, Parts, Worker }
+import ./cuts
 import ./fit { Length, Profile, Readings, Shaft, Sleeve }
 import ./jobs
 import ./machining { Kind }
+import ./pairings
 import ./planner
 
 pub fn add_routes(edit router: http.Router<Text>) {
@@ -43,7 +45,8 @@ pub data Part is Row {
   measurement_id: Int,
   readings_um: json.AsText<Readings>,
   state: State,
-  was_cut: Bool,  // Since that measurement, a cut has been finished, and not cancelled.
+  open_order_um: Length?,  // While it's on the lathe, the diameter that it's being cut to.
+  was_cut: Bool,           // Since that measurement, a cut has been finished, and not cancelled.
   pairing_id: Int?,
 }
 
@@ -128,6 +131,7 @@ fn rows(worker: Worker) -> sql.Rows<Part> {
       case when cut.id is null then 'measured'
         when cut.finished_at is null and cut.cancelled_at is null then 'being_machined'
         else 'awaiting_measurement' end as state,
+      case when cut.finished_at is null and cut.cancelled_at is null then cut.to_um end as open_order_um,
       cut.finished_at is not null and cut.cancelled_at is null as was_cut,
       (select id from {access.pairings(worker)}
         where shaft_id = part.id or sleeve_id = part.id) as pairing_id
@@ -144,6 +148,10 @@ pub fn find(worker: Worker, edit tx: Tx, id: Int) -> Part {
 
 pub fn all_in(worker: Worker, edit tx: Tx, job: jobs.Job) -> List<Part> {
   tx.all<Part>("select * from {rows(worker)} as measured where job_id = {job.id} order by id")
+}
+
+pub fn with_ids(worker: Worker, edit tx: Tx, ids: [Int]) -> List<Part> {
+  tx.all<Part>("select * from {rows(worker)} as measured where id = any({ids})")
 }
 
 data PartView is Json {
@@ -280,6 +288,7 @@ fn measure(worker: Worker, edit tx: Tx, id: Int, new: NewMeasurement) -> Created
   save_measurement(worker, edit tx, id, new.readings_um)
   if part.pairing_id is some(pairing_id) {
     tx.execute("delete from {access.approvals(worker)} where pairing_id = {pairing_id}")
+    cuts.check_orders_suit(pairings.find(worker, edit tx, pairing_id).1)
   }
 
   Created(show_part(worker, edit tx, id))

@@ -125,6 +125,7 @@ fn part_of(entry: Entry) -> Part {
     measurement_id: entry.id,
     readings_um: json.AsText(piece.readings),
     state: entry.state,
+    open_order_um: none,
     was_cut: entry.state == :awaiting_measurement,
     pairing_id: entry.pairing_id,
   }
