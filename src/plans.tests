@@ -110,6 +110,59 @@ test "a part that's off the lathe stays out of the plan until it's measured agai
   })
 }
 
+// ## Before buying
+
+fn only_step(id: Int, tag: Str, step: Str) -> Text {
+  "[\{\"part\":\{\"id\":{id},\"tag\":\"{tag}\"},\"step\":\"{step}\"}]"
+}
+
+test "a held shaft that's worn out is to be released before buying" {
+  with_server(() => {
+    job = open_job()
+    shaft = add_shaft(job, "R1", 500_000, min_diameter: 499_900)
+    pairing = shop.hold(shaft, add_sleeve(job, "B1", 500_500)).int_at("id")
+    expect plan_of(job).json_at("before_buying") == "[]"
+
+    _ = shop.measure(shaft, shop.even(499_850))
+    expect plan_of(job).json_at("before_buying") == only_step(shaft, "R1", "release")
+
+    _ = shop.release(pairing)
+    plan = plan_of(job)
+    expect plan.json_at("before_buying") == "[]" and plan.text_at("purchases.0.buy") == "shaft"
+    expect plan.text_at("purchases.0.for_sleeve.tag") == "B1"
+    expect plan.json_at("purchases.0.diameter") == `{"min_um":499900,"max_um":500100}`
+  })
+}
+
+test "a held part that's on the lathe is to be measured before buying" {
+  with_server(() => {
+    job = open_job()
+    (shaft, sleeve) = (add_shaft(job, "R1", 500_000), add_sleeve(job, "B1", 500_200))
+    _ = [shop.hold(shaft, sleeve), shop.order(sleeve, 500_400)]
+    expect shop.measure(shaft, shop.even(499_950)).status() == 201
+    expect plan_of(job).json_at("before_buying") == only_step(sleeve, "B1", "measure")
+  })
+}
+
+test "a shaft is turned and measured before its new sleeve is bought" {
+  with_server(() => {
+    job = open_job()
+    body = shop.shaft_body("R1", "[[500090],[499810]]")
+    shaft = engineer().post("/jobs/{job}/shafts", body).int_at("id")
+    expect plan_of(job).text_at("purchases.0.buy") == "sleeve"
+    expect plan_of(job).int_at("purchases.0.turn_first.to_um") == 500_010
+    expect plan_of(job).json_at("before_buying") == only_step(shaft, "R1", "turn")
+
+    cut = shop.order(shaft, 500_010).int_at("id")
+    expect plan_of(job).json_at("before_buying") == only_step(shaft, "R1", "measure")
+    expect shop.set_clearance(job, 400, 601).status() == 200
+
+    _ = [shop.finish(cut), shop.measure(shaft, "[[500010],[499810]]")]
+    expect plan_of(job).json_at("before_buying") == "[]"
+    expect plan_of(job).json_at("purchases.0.bore") == `{"min_um":500410,"max_um":500411}`
+  })
+}
+
 // ## Drawn jobs
 
 fn part_of(entry: Entry) -> Part {
