@@ -29,10 +29,12 @@ data Plan is Json {
   spare_sleeves: List<Name>,
   worn_out: List<Name>,
   waiting: List<Name>,
+  before_buying: List<Task> = [],
 }
 
 data Held { id: Int, shaft: Name, sleeve: Name }
 data Fit { shaft: Name, sleeve: Name, gaps: Gaps }
+data Task { part: Name, step: Text }
 data NearMiss { shaft: Name, sleeve: Name, cut: Cut }
 
 type Purchase = sleeve(NewSleeve) | shaft(NewShaft) | shaft_and_sleeve(NewSet)
@@ -108,6 +110,50 @@ pub fn check_plan(body: Str, entries: [Entry], wanted: Clearance) {
   kept = plan.purchases.count(it => it is :shaft(_))
   score: Score = (plan.fits.size, plan.near_misses.size, -depth, kept)
   expect score == model.best_score(shafts, sleeves, wanted)
+
+  if plan.before_buying.is_empty() {
+    for entry in entries {
+      expect entry.state == :measured
+      if entry.piece.kind == :shaft { expect is_provided_for(entry, plan, entries, wanted) }
+    }
+  }
+
+  expect plan.before_buying == entries.sorted_by(entry => entry.id).filter_map(entry => {
+    Task { part: entry.name(), step: try step_for(entry, plan, entries, wanted) }
+  })
+}
+
+fn Plan.sleeve_of(self, shaft: Entry, entries: [Entry]) -> Entry? {
+  name = @pairings.first_where(pair => pair.shaft == shaft.name())?.sleeve
+    else @fits.first_where(pair => pair.shaft == shaft.name())?.sleeve
+    else @near_misses.first_where(pair => pair.shaft == shaft.name())?.sleeve
+  entries.first_where(entry => entry.name() == name)
+}
+
+// The shaft has a purchase, or a sleeve that fits it as it is or after one cut.
+fn is_provided_for(shaft: Entry, plan: Plan, entries: [Entry], wanted: Clearance) -> Bool {
+  if plan.sleeve_of(shaft, entries) is some(sleeve) {
+    return model.score(shaft.piece, sleeve.piece, wanted) is not none
+  }
+
+  plan.purchases.any(purchase => match purchase {
+    :sleeve(order) => order.for_shaft == shaft.name()
+    :shaft(order) => order.replaces == shaft.name()
+    :shaft_and_sleeve(order) => order.replaces == shaft.name()
+  })
+}
+
+fn step_for(entry: Entry, plan: Plan, entries: [Entry], wanted: Clearance) -> Text? {
+  if entry.state != :measured { return "measure" }
+  if entry.piece.kind == :sleeve { return none }
+
+  if plan.sleeve_of(entry, entries) is some(sleeve) {
+    is_hopeless = sleeve.state == :measured and model.score(entry.piece, sleeve.piece, wanted) is none
+    return if is_hopeless { "release" } else { none }
+  }
+
+  is_too_uneven = entry.piece.is_sound() and model.new_bores(entry.piece, wanted).is_empty()
+  if is_too_uneven { "turn" } else { none }
 }
 
 // The cut is needed and is the shallowest, and its range is just the diameters that would work.

@@ -207,11 +207,17 @@ test "each part has one place in the plan, among held, waiting and worn-out ones
       entries.find_last_where(it => it.piece.kind == :sleeve and it.pairing_id is none) else break
     entries[shaft].pairing_id = id
     entries[sleeve].pairing_id = id
+    couple = pairings.Couple {
+      shaft: part_of(entries[shaft]),
+      sleeve: part_of(entries[sleeve]),
+      clearance,
+    }
+
     held.push(PairingView {
       id,
-      shaft: part_of(entries[shaft]).label(),
-      sleeve: part_of(entries[sleeve]).label(),
-      status: :no_fit,
+      shaft: couple.shaft.label(),
+      sleeve: couple.sleeve.label(),
+      status: couple.status(),
       gaps: none,
       cut: none,
       approved_by: none,
