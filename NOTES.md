@@ -11,7 +11,7 @@ SPEC.md is silent on these. Each has the answer that the program gives today.
 6. **May a part be used once it has worn past its minimum?** No. The spec only forbids machining past it, but such a part is just as weak.
 7. **Is any measurement believed?** All but the first after a cut that was made, which has to show less metal: a sleeve's smallest reading is larger than before, or a shaft's largest is smaller. It needn't reach the ordered size. Finishing a cut says that it was made, unless an engineer cancels it. Any other measurement may show more metal than the last, since it may correct a typing mistake.
 8. **Does a cut's order stand if the clearance changes, or its pairing is released?** While a held part's cut is neither finished nor cancelled, its pairing can't be released. Nor is a new clearance or a measurement of its mate taken, if that cut couldn't then be ordered for the pair. A cut on a part that isn't held blocks none of these.
-9. **When is the list to buy final?** Only when `waiting` is empty and no pairing is `no_fit`, and the plan doesn't say so. A waiting sleeve isn't counted on, so it may list one too many. A held shaft gets no purchase until it's released, even if it's worn out, so it may list too few.
+9. **When is the list to buy final?** When the plan's `before_buying` is empty. Until then it may list too many, since a waiting sleeve isn't counted on, or too few, since a held shaft gets no purchase until it's released.
 10. **How hard should a plan try not to buy a sleeve for a new shaft?** It keeps a spare for one only if that would fit uncut, and only where that costs no pair and no extra cutting. The alternative is to cut a little more, and buy less.
 11. **How much room does a machinist or a supplier need?** None is added. The least cut leaves a pair at exactly the least clearance, and `no_further_than_um` says how much room there is. A shaft that's turned for a new sleeve is turned so little that just one bore, to the micrometer, is listed.
 12. **May a part that's spoiled on the lathe be removed without measuring it?** No. It could be entered again with readings from before its cut, and count as measured.
@@ -27,6 +27,7 @@ SPEC.md is silent on these. Each has the answer that the program gives today.
 7. Only an engineer sets the clearance, orders or cancels a cut, or approves a pairing.
 8. After a cut is made, the part stays unmeasured until its readings show less metal, or an engineer cancels the cut.
 9. An open order on a held part is always one that its pair needs, and that makes it fit.
+10. When `before_buying` is empty, every shaft has a purchase, or a sleeve that fits it as it is or after one cut.
 
 ## Other rules that a user would notice
 - When turning and boring would be equally deep, the plan bores the sleeve.

@@ -48,6 +48,11 @@ Every route but `GET /healthz` needs a bearer token. Those marked E are for engi
 
 A plan has the `pairings` that are already held. For the other parts it has `fits`, `near_misses` with their cuts, `purchases` with their sizes, `spare_sleeves`, those that are `worn_out`, and those that are `waiting` to be measured again.
 
+Its `before_buying` lists what could still change the purchases, so the shop can buy once that's empty. Each entry has a `part` and a `step`, in order of the part's id:
+- `measure` a part, held or not, that's on the lathe or awaiting measurement.
+- `release` the shaft of a `no_fit` pairing.
+- `turn` a shaft whose purchase has `turn_first`.
+
 A refusal is JSON, with an `error` and usually a `code`. Lists other than pairings come 100 at a time, so pass a page's `next` as `?after=`. A write that's repeated with the same `Idempotency-Key` header within a day isn't done twice, apart from making a token. It gets the first reply, so a repeated approval says `approved` even if that has since been withdrawn.
 
 A job holds up to 500 shafts and 500 sleeves, with up to 20 points on each, 12 readings at a point, and lengths of 1 µm to 5 m. The hardest such job that we tried is planned in 0.6 to 1.5 s, depending on the machine.

@@ -103,6 +103,18 @@ fn Pairing.view(self, couple: Couple) -> PairingView {
   claim (result.status == :approved) == (@approved_at is not none)
   claim (result.status == :ready) == (@approved_at is none and is_fit_for_service(couple))
   claim (result.status == :needs_cut) == (result.cut is not none)
+  claim (result.status == :no_fit)
+    == (@approved_at is none
+      and couple.shaft.state == :measured
+      and couple.sleeve.state == :measured
+      and couple.remedy() is none)
+
+  claim if @approved_at is none
+      and couple.shaft.state == :measured
+      and couple.sleeve.state == :measured {
+    result.status is :ready | :needs_cut | :no_fit
+  }
+
   claim if result.cut is some(cut) {
     is_current_and_sound(couple)
       and machining.is_least_cut(

@@ -29,7 +29,7 @@ data Plan is Json {
   spare_sleeves: List<Name>,
   worn_out: List<Name>,
   waiting: List<Name>,
-  before_buying: List<Task> = [],
+  before_buying: List<Task>,
 }
 
 data Held { id: Int, shaft: Name, sleeve: Name }
@@ -148,7 +148,8 @@ fn step_for(entry: Entry, plan: Plan, entries: [Entry], wanted: Clearance) -> Te
   if entry.piece.kind == :sleeve { return none }
 
   if plan.sleeve_of(entry, entries) is some(sleeve) {
-    is_hopeless = sleeve.state == :measured and model.score(entry.piece, sleeve.piece, wanted) is none
+    is_hopeless =
+      sleeve.state == :measured and model.score(entry.piece, sleeve.piece, wanted) is none
     return if is_hopeless { "release" } else { none }
   }
 

@@ -26,7 +26,8 @@ data Plan is Json {
   purchases: List<Order> = [],
   spare_sleeves: List<Label> = [],
   worn_out: List<Label> = [],
-  waiting: List<Label> = [],  // These are left out until they're measured again.
+  waiting: List<Label> = [],       // These are left out until they're measured again.
+  before_buying: List<Task> = [],  // Until this is empty, the purchases could still change.
 }
 
 data Fit { shaft: Label, sleeve: Label, gaps: Gaps }
@@ -38,6 +39,9 @@ Order is Json { tag = :member("buy") }
 data SleeveOrder { for_shaft: Label, bore: Sizes, turn_first: Cut? }
 data ShaftOrder { replaces: Label, for_sleeve: Label, diameter: Sizes }
 data SetOrder { replaces: Label, min_diameter_um: Length }
+
+type Step = measure | release | turn
+data Task { part: Label, step: Step }
 
 // The search runs after the snapshot has ended, so that a large job doesn't hold a connection.
 fn show_plan(worker: Worker, request: http.Request, job_id: Int) -> Plan {
@@ -120,6 +124,44 @@ spec fn places(plan: Plan, part: Part) -> Int {
   }
 }
 
+spec fn is_due(step: Step, part: Part, held: [PairingView], orders: [Order]) -> Bool {
+  match step {
+    :measure => part.state != :measured
+    :release => any pairing in held { pairing.shaft.id == part.id and pairing.status == :no_fit }
+    :turn => any order in orders {
+      order is :sleeve(new) and new.for_shaft.id == part.id and new.turn_first is not none
+    }
+  }
+}
+
+// Each task is due, and each part that has one due is listed.
+spec fn are_right_tasks(
+  tasks: [Task],
+  in_job: [Part],
+  held: [PairingView],
+  orders: [Order],
+) -> Bool {
+  (every task in tasks {
+    any part in in_job {
+      names(task.part, part) and is_due(task.step, part, held, orders)
+    }
+  })
+    and every part in in_job {
+      every step: Step {
+        if is_due(step, part, held, orders) {
+          any task in tasks { names(task.part, part) }
+        }
+      }
+    }
+}
+
+// A shaft that no pairing holds has a sleeve in the plan, or a purchase that can be made now.
+spec fn is_provided_for(plan: Plan, shaft: Part) -> Bool {
+  plan.fits.any(pair => pair.shaft.id == shaft.id)
+    or plan.near_misses.any(pair => pair.shaft.id == shaft.id)
+    or plan.purchases.any(order => shaft_of(order).id == shaft.id and turning_in(order) == 0)
+}
+
 // ## Working it out
 
 fn plan_for(job: Job, in_job: [Part], held: [PairingView]) -> Plan {
@@ -161,6 +203,19 @@ fn plan_for(job: Job, in_job: [Part], held: [PairingView]) -> Plan {
     }
   }
 
+  claim are_right_tasks(result.before_buying, in_job, held, result.purchases)
+
+  // When the shop is told that it can buy, no shaft is left without a sleeve.
+  claim if result.before_buying.is_empty() and in_job.all_distinct(part => part.id) {
+    every part in in_job {
+      part.state == :measured
+        and (if part.kind == :shaft and part.pairing_id is none { is_provided_for(result, part) })
+        and every pairing in held {
+          if pairing.shaft.id == part.id { pairing.status != :no_fit }
+        }
+    }
+  }
+
   // No other way to pair the free parts is better, counting every cut that the plan asks for.
   claim every rival: List<Pair> {
     stock = Bench(job, in_job).stock
@@ -181,15 +236,18 @@ fn plan_for(job: Job, in_job: [Part], held: [PairingView]) -> Plan {
   choice = planner.choose(bench.stock)
   purchases = buying.purchases(bench.stock, choice)
   (fits, near_misses) = bench.describe(choice.pairs)
+  orders = bench.orders(purchases)
+  before_buying = tasks_before_buying(in_job, held, orders)
   plan = Plan {
     clearance: job.clearance,
     pairings: copy held,
     fits,
     near_misses,
-    purchases: bench.orders(purchases),
+    purchases: orders,
     spare_sleeves: bench.spares(choice.pairs, purchases),
     worn_out: worn_out_in(in_job),
     waiting: waiting_in(in_job),
+    before_buying,
   }
 
   spec are_distinct = in_job.all_distinct(part => part.id)
@@ -258,6 +316,32 @@ fn waiting_in(in_job: [Part]) -> List<Label> {
   in_job
     .filter(part => part.pairing_id is none and part.state != :measured)
     .map(part => part.label())
+}
+
+// These are in the order of `in_job`. No part has two, since a pairing is only `no_fit` while its
+// parts are measured, and a purchase is only for a shaft that's measured and isn't held.
+fn tasks_before_buying(in_job: [Part], held: [PairingView], orders: [Order]) -> List<Task> {
+  claim are_right_tasks(result, in_job, held, orders)
+
+  var tasks = List<Task>()
+  for part in in_job {
+    if step_for(part, held, orders) is some(step) { tasks.push(Task { part: part.label(), step }) }
+  }
+
+  tasks
+}
+
+fn step_for(part: Part, held: [PairingView], orders: [Order]) -> Step? {
+  if part.state != :measured { return :measure }
+  if held.any(pairing => pairing.shaft.id == part.id and pairing.status == :no_fit) {
+    return :release
+  }
+
+  is_turned_first = orders.any(order => {
+    order is :sleeve(new) and new.for_shaft.id == part.id and new.turn_first is not none
+  })
+
+  if is_turned_first { :turn } else { none }
 }
 
 // ## From positions in the stock to labels
