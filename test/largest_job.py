@@ -99,14 +99,23 @@ def checked_plan(name, path, parts):
     return plan
 
 
-def carry_out(pair, parts):
+def start(pair):
+    """Returns the pair's pairing, and the order of its cut if it needs one."""
     ids = {"shaft_id": pair["shaft"]["id"], "sleeve_id": pair["sleeve"]["id"]}
-    pairing = call("POST", "/pairings", ids)
-    if cut := pair.get("cut"):
-        part = parts[pair[cut["part"]]["id"]]
-        order = call("POST", f"/parts/{part['id']}/cuts", {"to_um": cut["to_um"]})
+    pairing, cut = call("POST", "/pairings", ids), pair.get("cut")
+    if cut is None:
+        return pairing, None
+    return pairing, call("POST", f"/parts/{pair[cut['part']]['id']}/cuts", {"to_um": cut["to_um"]})
+
+
+def carry_out(pair, parts):
+    pairing, order = start(pair)
+    if order:
+        part = parts[order["part_id"]]
+        path = f"/parts/{part['id']}/measurements"
         call("POST", f"/cuts/{order['id']}/finish")
-        call("POST", f"/parts/{part['id']}/measurements", {"readings_um": after_cut(part, cut)})
+        assert call("POST", path, {"readings_um": part["readings_um"]}, 409)["code"] == "cut_not_shown"
+        call("POST", path, {"readings_um": after_cut(part, pair["cut"])})
     call("PUT", f"/pairings/{pairing['id']}/approval")
 
 
@@ -133,8 +142,34 @@ def hardest_job():
     diameters = [600_000 + 100 * i for i in range(PARTS)]
     bores = [500_000 + 100 * i for i in range(PARTS)]
     path, parts = fill_job("hardest", diameters, bores, spare_metal=200_000)
-    assert len(checked_plan("hardest", path, parts)["near_misses"]) == PARTS
+    near_misses = checked_plan("hardest", path, parts)["near_misses"]
+    assert len(near_misses) == PARTS
     timed("hardest, 8 plans at once", lambda: at_once(lambda _: call("GET", f"{path}/plan"), range(8)))
+    all_on_the_lathe(path, near_misses, parts)
+
+
+def all_on_the_lathe(path, near_misses, parts):
+    """Every pair is held and has an open order, which each new clearance has to be tried on."""
+    started = timed("on the lathe, ordering", lambda: at_once(start, near_misses))
+    plan = timed("on the lathe, planning", lambda: call("GET", f"{path}/plan"))
+    assert plan["before_buying"] == [
+        {"part": {"id": order["part_id"], "tag": order["tag"]}, "step": "measure"}
+        for order in sorted((order for _, order in started), key=lambda order: order["part_id"])
+    ]
+
+    for least, status in ((401, 409), (399, 200)):
+        timed(f"on the lathe, a clearance that gets {status}", lambda: call(
+            "PUT", f"{path}/clearance", {"min_um": least, "max_um": 600}, status))
+
+    def call_off(work):
+        pairing, order = work
+        mate = pairing["shaft" if order["kind"] == "sleeve" else "sleeve"]["id"]
+        call("POST", f"/parts/{mate}/measurements", {"readings_um": parts[mate]["readings_um"]})
+        assert order["tag"] in call("DELETE", f"/pairings/{pairing['id']}", status=409)["error"]
+        call("POST", f"/cuts/{order['id']}/cancel")
+        call("DELETE", f"/pairings/{pairing['id']}")
+
+    timed("on the lathe, calling off", lambda: at_once(call_off, started))
 
 
 random.seed(1)
