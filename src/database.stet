@@ -282,23 +282,30 @@ pub Migrations is db.Schema {
         """,
     ),
     // This is only about new measurements, since stored ones may follow a cut that was called off
-    // by finishing it.
-    db_rules.on_insert(
+    // by finishing it. It and the next rule are triggers, which stop early if there's no cut. As
+    // steps from db_rules, they'd make entering a part a third slower.
+    db.step(
       "measurement_shows_the_cut",
-      "measurement",
       """
-        not exists (select 1 from cut, part, measurement uncut
-          where part.id = new.part_id
-            and uncut.id = (select max(id) from measurement where part_id = new.part_id and id < new.id)
-            and cut.measurement_id = uncut.id
-            and cut.finished_at is not null
-            and cut.cancelled_at is null
-            and (select case part.kind
-                when 'shaft' then latest.high >= earlier.high else latest.low <= earlier.low end
-              from (select min(reading.um::bigint) as low, max(reading.um::bigint) as high
-                  from jsonb_path_query(new.readings_um, '$[*][*]') reading (um)) latest,
-                (select min(reading.um::bigint) as low, max(reading.um::bigint) as high
-                  from jsonb_path_query(uncut.readings_um, '$[*][*]') reading (um)) earlier))
+        create function measurement_shows_the_cut() returns trigger language plpgsql as $$
+        declare uncut jsonb := (select readings_um from measurement
+          join cut on cut.measurement_id = measurement.id
+          where measurement.id = (select max(id) from measurement where part_id = new.part_id)
+            and cut.finished_at is not null and cut.cancelled_at is null);
+        begin
+          if uncut is null then return new; end if;
+          if (select case (select kind from part where id = new.part_id)
+              when 'shaft' then latest.high >= earlier.high else latest.low <= earlier.low end
+            from (select min(reading.um::bigint) as low, max(reading.um::bigint) as high
+                from jsonb_path_query(new.readings_um, '$[*][*]') reading (um)) latest,
+              (select min(reading.um::bigint) as low, max(reading.um::bigint) as high
+                from jsonb_path_query(uncut, '$[*][*]') reading (um)) earlier)
+          then raise check_violation using constraint = 'measurement_shows_the_cut';
+          end if;
+          return new;
+        end $$;
+        create trigger measurement_shows_the_cut before insert on measurement
+          for each row execute function measurement_shows_the_cut()
         """,
     ),
     // An older build let an order stand after it stopped suiting its pair. Only an engineer can
@@ -312,36 +319,57 @@ pub Migrations is db.Schema {
     ),
     // While a held part is on the lathe, the pair doesn't fit as it is, and will once it's cut.
     // `least` and `greatest` ignore the null of the part that has no order.
-    db_rules.always(
+    db.step(
       "open_order_suits_its_pair",
-      "pairing",
       """
-        not exists (select 1 from job
-          join part shaft on shaft.id = pairing.shaft_id
-          join part sleeve on sleeve.id = pairing.sleeve_id
-          join measurement diameters on diameters.part_id = pairing.shaft_id
-          join measurement bores on bores.part_id = pairing.sleeve_id
-          left join cut turning on turning.part_id = pairing.shaft_id
-            and turning.finished_at is null and turning.cancelled_at is null
-          left join cut boring on boring.part_id = pairing.sleeve_id
-            and boring.finished_at is null and boring.cancelled_at is null
-          where job.id = pairing.job_id
-            and diameters.id = (select max(id) from measurement where part_id = pairing.shaft_id)
-            and bores.id = (select max(id) from measurement where part_id = pairing.sleeve_id)
-            and (not turning.may_not_suit_its_pair or not boring.may_not_suit_its_pair)
-            and not (select (min(bore.low - diameter.high) < job.min_clearance_um
-                  or max(bore.high - diameter.low) > job.max_clearance_um)
-                and min(greatest(bore.low, boring.to_um) - least(diameter.high, turning.to_um))
-                  >= job.min_clearance_um
-                and max(greatest(bore.high, boring.to_um) - least(diameter.low, turning.to_um))
-                  <= job.max_clearance_um
-                and min(diameter.low) >= shaft.min_diameter_um
-                and sleeve.outer_diameter_um - max(bore.high) >= 2 * sleeve.min_wall_um
-              from generate_series(0, job.points::int - 1) point (n),
-                lateral (select min(reading.um::bigint) as low, max(reading.um::bigint) as high
-                  from jsonb_array_elements(diameters.readings_um -> point.n) reading (um)) diameter,
-                lateral (select min(reading.um::bigint) as low, max(reading.um::bigint) as high
-                  from jsonb_array_elements(bores.readings_um -> point.n) reading (um)) bore))
+        create function open_order_suits_its_pair() returns trigger language plpgsql
+        set jit = off as $$
+        declare pairing_ids bigint[]; held pairing; turned_to bigint; bored_to bigint;
+        begin
+          case tg_table_name
+            when 'pairing' then pairing_ids := array[new.id];
+            when 'job' then pairing_ids := array(select id from pairing where job_id = new.id);
+            else pairing_ids := array(select id from pairing where new.part_id in (shaft_id, sleeve_id));
+          end case;
+          if cardinality(pairing_ids) = 0 then return null; end if;
+          for held in select * from pairing where id = any(pairing_ids) loop
+            select min(to_um) filter (where part_id = held.shaft_id),
+              min(to_um) filter (where part_id = held.sleeve_id) into turned_to, bored_to
+            from cut where part_id in (held.shaft_id, held.sleeve_id)
+              and finished_at is null and cancelled_at is null and not may_not_suit_its_pair;
+            continue when turned_to is null and bored_to is null;
+            if exists (select 1 from job, part shaft, part sleeve
+              where job.id = held.job_id and shaft.id = held.shaft_id and sleeve.id = held.sleeve_id
+                and not (select (min(bore.low - diameter.high) < job.min_clearance_um
+                      or max(bore.high - diameter.low) > job.max_clearance_um)
+                    and min(greatest(bore.low, bored_to) - least(diameter.high, turned_to))
+                      >= job.min_clearance_um
+                    and max(greatest(bore.high, bored_to) - least(diameter.low, turned_to))
+                      <= job.max_clearance_um
+                    and min(diameter.low) >= shaft.min_diameter_um
+                    and sleeve.outer_diameter_um - max(bore.high) >= 2 * sleeve.min_wall_um
+                  from (select readings_um from measurement
+                      where part_id = shaft.id order by id desc limit 1) diameters,
+                    (select readings_um from measurement
+                      where part_id = sleeve.id order by id desc limit 1) bores,
+                    generate_series(0, job.points::int - 1) point (n),
+                    lateral (select min(reading.um::bigint) as low, max(reading.um::bigint) as high
+                      from jsonb_array_elements(diameters.readings_um -> point.n) reading (um)) diameter,
+                    lateral (select min(reading.um::bigint) as low, max(reading.um::bigint) as high
+                      from jsonb_array_elements(bores.readings_um -> point.n) reading (um)) bore))
+            then raise check_violation using constraint = 'open_order_suits_its_pair';
+            end if;
+          end loop;
+          return null;
+        end $$;
+        create constraint trigger suits_open_orders after insert or update on job
+          initially deferred for each row execute function open_order_suits_its_pair();
+        create constraint trigger suits_open_orders after insert or update on pairing
+          initially deferred for each row execute function open_order_suits_its_pair();
+        create constraint trigger suits_open_orders after insert or update on measurement
+          initially deferred for each row execute function open_order_suits_its_pair();
+        create constraint trigger suits_open_orders after insert or update on cut
+          initially deferred for each row execute function open_order_suits_its_pair()
         """,
     ),
     db_rules.on_delete(
