@@ -1,21 +1,7 @@
 # Notes
 
 ## Open questions about the spec
-SPEC.md is silent on these. Each has the answer that the program gives today.
-
-1. **What is a measured point?** A place along the bearing, counted from the same end of both parts. A point may have several readings, taken around the part. Since the shaft turns, each of its readings has to clear each of the sleeve's at that point. Different points aren't compared, so a sleeve mustn't be fitted back to front. Nor is it checked that one can be slid on, past a place where the shaft is thicker.
-2. **Is clearance measured on the diameter or the radius?** On the diameter: the bore minus the shaft. The engineer gives a least and a greatest, and both ends count as a fit.
-3. **What is the least machining?** A cut goes to one diameter along the whole part, and its size is its greatest depth on the diameter. A plan has as many uncut pairs as possible, then as many cut pairs as possible, then the least total depth, counting each shaft that's turned for a new sleeve. So it never gives up one uncut pair to gain two cut ones, even if that means buying a sleeve.
-4. **May both parts of a pair be cut?** The spec says "or", so a plan cuts only one. If neither has enough metal to spare by itself, the plan buys a sleeve. If that shaft is to be turned first, a later plan may find a spare for it, so turn it before buying.
-5. **How many pairs does the mill need?** One for each shaft in the job. A sleeve that's left over is a spare.
-6. **May a part be used once it has worn past its minimum?** No. The spec only forbids machining past it, but such a part is just as weak.
-7. **Is any measurement believed?** All but the first after a cut that was made, which has to show less metal: a sleeve's smallest reading is larger than before, or a shaft's largest is smaller. It needn't reach the ordered size. Finishing a cut says that it was made, unless an engineer cancels it. Any other measurement may show more metal than the last, since it may correct a typing mistake.
-8. **Does a cut's order stand if the clearance changes, or its pairing is released?** While a held part's cut is neither finished nor cancelled, its pairing can't be released. Nor is a new clearance or a measurement of its mate taken, if that cut couldn't then be ordered for the pair. A cut on a part that isn't held blocks none of these.
-9. **When is the list to buy final?** When the plan's `before_buying` is empty. Until then it may list too many, since a waiting sleeve isn't counted on, or too few, since a held shaft gets no purchase until it's released.
-10. **How hard should a plan try not to buy a sleeve for a new shaft?** It keeps a spare for one only if that would fit uncut, and only where that costs no pair and no extra cutting. The alternative is to cut a little more, and buy less.
-11. **How much room does a machinist or a supplier need?** None is added. The least cut leaves a pair at exactly the least clearance, and `no_further_than_um` says how much room there is. A shaft that's turned for a new sleeve is turned so little that just one bore, to the micrometer, is listed.
-12. **May a part that's spoiled on the lathe be removed without measuring it?** No. It could be entered again with readings from before its cut, and count as measured.
-13. **May one engineer act as another?** Yes. Any engineer can make anyone's token but the admin's, and then work in their name. Nobody can be removed or demoted, so to shut someone out, make them a token and throw it away.
+**What becomes of an order that had already stopped suiting its pair, before rule 9 was kept?** It stands, with no warning, since only an engineer can cancel a cut. So look over the open orders on held parts once, after upgrading. Until such an order is finished or cancelled, its pairing can't be released, and only a clearance or a measurement of its mate that it would suit is taken. The alternative is to cancel them all in a migration, in the admin's name.
 
 ## Rules that must always hold
 1. A pair that's called a fit, or is approved, has the required clearance at every measured point.
@@ -36,3 +22,22 @@ SPEC.md is silent on these. Each has the answer that the program gives today.
 - Tags are compared exactly as they're typed. A shaft and a sleeve may have the same one.
 - A held part is only cut if its pairing needs a cut, and only to a diameter that makes it fit. A part that isn't held may be cut to any safe diameter.
 - Approving a pairing twice keeps the first approval. One that's been withdrawn leaves no record, and doesn't come back by itself.
+- Repeating a cancellation returns the first, even after the part has been measured again. A finished cut that's cancelled keeps its `finished_by` and `finished_at`.
+- A cut that was finished before cuts could be cancelled counts as made. If it was really called off, cancel it.
+
+### Settled by the owner
+SPEC.md is silent on these thirteen, and each answer stands.
+
+1. **What is a measured point?** A place along the bearing, counted from the same end of both parts. A point may have several readings, taken around the part. Since the shaft turns, each of its readings has to clear each of the sleeve's at that point. Different points aren't compared, so a sleeve mustn't be fitted back to front. Nor is it checked that one can be slid on, past a place where the shaft is thicker.
+2. **Is clearance measured on the diameter or the radius?** On the diameter: the bore minus the shaft. The engineer gives a least and a greatest, and both ends count as a fit.
+3. **What is the least machining?** A cut goes to one diameter along the whole part, and its size is its greatest depth on the diameter. A plan has as many uncut pairs as possible, then as many cut pairs as possible, then the least total depth, counting each shaft that's turned for a new sleeve. So it never gives up one uncut pair to gain two cut ones, even if that means buying a sleeve.
+4. **May both parts of a pair be cut?** The spec says "or", so a plan cuts only one. If neither has enough metal to spare by itself, the plan buys a sleeve. If that shaft is to be turned first, a later plan may find a spare for it, so turn it before buying.
+5. **How many pairs does the mill need?** One for each shaft in the job. A sleeve that's left over is a spare.
+6. **May a part be used once it has worn past its minimum?** No. The spec only forbids machining past it, but such a part is just as weak.
+7. **Is any measurement believed?** All but the first after a cut that was made, which has to show less metal: a sleeve's smallest reading is larger than before, or a shaft's largest is smaller. It needn't reach the ordered size. Finishing a cut says that it was made, unless an engineer cancels it. Any other measurement may show more metal than the last, since it may correct a typing mistake.
+8. **Does a cut's order stand if the clearance changes, or its pairing is released?** While a held part's cut is neither finished nor cancelled, its pairing can't be released. Nor is a new clearance or a measurement of its mate taken, if that cut couldn't then be ordered for the pair. A cut on a part that isn't held blocks none of these.
+9. **When is the list to buy final?** When the plan's `before_buying` is empty. Until then it may list too many, since a waiting sleeve isn't counted on, or too few, since a held shaft gets no purchase until it's released.
+10. **How hard should a plan try not to buy a sleeve for a new shaft?** It keeps a spare for one only if that would fit uncut, and only where that costs no pair and no extra cutting.
+11. **How much room does a machinist or a supplier need?** None is added. The least cut leaves a pair at exactly the least clearance, and `no_further_than_um` says how much room there is. A shaft that's turned for a new sleeve is turned so little that just one bore, to the micrometer, is listed.
+12. **May a part that's spoiled on the lathe be removed without measuring it?** No. It could be entered again with readings from before its cut, and count as measured.
+13. **May one engineer act as another?** Yes. Any engineer can make anyone's token but the admin's, and then work in their name. Nobody can be removed or demoted, so to shut someone out, make them a token and throw it away.

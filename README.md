@@ -42,7 +42,7 @@ Every route but `GET /healthz` needs a bearer token. Those marked E are for engi
 | `POST /pairings`, `DELETE /pairings/:id` | E | Holds a shaft and a sleeve for each other, or releases them |
 | `GET /jobs/:id/pairings`, `GET /pairings/:id` | | Shows pairings, each `needs_cut`, `being_machined`, `awaiting_measurement`, `no_fit`, `ready` or `approved` |
 | `POST /parts/:id/cuts` | E | Orders a cut, before it's made |
-| `GET /jobs/:id/cuts`, `POST /cuts/:id/finish` | | Lists the orders, or says that a part is off the lathe |
+| `GET /jobs/:id/cuts`, `POST /cuts/:id/finish` | | Lists the orders, or says that a cut was made and its part is off the lathe |
 | `POST /cuts/:id/cancel` | E | Calls a cut off, even a finished one, until its part is measured again. The part still has to be measured |
 | `PUT /pairings/:id/approval` | E | Approves a pairing that's `ready` |
 
@@ -52,6 +52,14 @@ Its `before_buying` lists what could still change the purchases, so the shop can
 - `measure` a part, held or not, that's on the lathe or awaiting measurement.
 - `release` the shaft of a `no_fit` pairing.
 - `turn` a shaft whose purchase has `turn_first`.
+
+The first measurement after a finished cut has to show less metal, or it gets 409 `cut_not_shown`. A cancelled cut needn't be shown, and finishing one gets 409 `cut_cancelled`. Cancelling a cut after its part is measured again gets 409 `already_measured`.
+
+While a held part is on the lathe, releasing its pairing gets 409 `cut_in_progress`, with the part's tag in the `error`. So does a new clearance, or a measurement of its mate, after which that cut couldn't be ordered.
+
+Two limits remain:
+- **Later measurements are believed.** Only the first after a cut has to show it, and by as little as a micrometer. An old sheet that's typed in after that is taken as true.
+- **A cut on a part that isn't held is checked against no mate.** It only has to be safe, and it stands whatever else changes.
 
 A refusal is JSON, with an `error` and usually a `code`. Lists other than pairings come 100 at a time, so pass a page's `next` as `?after=`. A write that's repeated with the same `Idempotency-Key` header within a day isn't done twice, apart from making a token. It gets the first reply, so a repeated approval says `approved` even if that has since been withdrawn.
 
@@ -66,29 +74,36 @@ The numbers in brackets are those of the rules in NOTES.md.
 - A part that's held, on the lathe, or not yet measured again is in no fit, near miss or purchase, and isn't a spare. [3, 4]
 - Each part that isn't held has exactly one place, under its own id and tag, as long as no two parts share an id. A shaft is in a pair, on the list to buy, or waiting, and `worn_out` may name it as well. [4, 6]
 - A part of the listed sizes will fit. A shaft is only turned for a new sleeve if no round bore would fit it, and no deeper than it has to be. It's only replaced if it's worn out. [5, 6]
+- `before_buying` has just the parts that have a step due, each with a step that's due. When it's empty, every part is measured, no shaft's pairing shows `no_fit`, and each shaft that isn't held has a fit, a near miss or a purchase that needs no turning, as long as no two parts share an id. [10]
 
 **Proved of pairings, cuts and routes:**
 - A pairing that isn't approved shows `ready` exactly when both measurements are current, neither part is worn out, and the pair fits. A cut that it shows is as safe and as shallow as a near miss's. [1, 2, 3, 5]
+- A pairing that isn't approved, and whose measurements are current, shows `ready`, `needs_cut` or `no_fit`. It's `no_fit` exactly when a part is worn out, or the pair doesn't fit and no one cut would make it. [10]
 - The step that saves an approval is only reached for parts that would show `ready`, and all such parts pass its check. [1, 3]
 - The step that saves a cut's order is only reached if the part's measurement is current and the cut removes metal and passes no minimum. If the part is held, the pair also has to need a cut, and fit after this one. All such cuts pass those checks. [2, 5]
+- The check of a measurement after a cut that was made passes just the readings that show less metal. The check of a held part's open order passes just when both parts are sound, and the pair doesn't fit and would after that cut. That the routes make these two checks is only tested, and the database checks again. [8, 9]
 - Every route that saves anything is for engineers only, apart from the four that enter a shaft or a sleeve, measure a part and finish a cut. [7]
 
 **Where the proofs stop.** They begin with the rows as they've been read, and end before a reply becomes JSON or a statement is sent. So they don't cover whether the readings are true of the part, the SQL, or whether sign-in finds the right person and role. They're about calls that return, and don't show that a request never panics.
 
 **Checked on every call:** no other plan has more uncut pairs, or as many and more pairs in all, or as many of both and less cutting [5]. That counts the shafts that are turned for new sleeves, and compares plans that cut one part of a pair. The search isn't proved. It's proved that an answer which passes its check is the best and pairs no part twice, and that the plan is made from that answer. A request whose answer didn't pass would fail with 500.
 
-**Checked by the database at each commit,** whichever route writes:
+**Checked by the database before each commit,** whichever route writes:
 - An approval is of both parts' latest measurements, with no cut since. Its recorded gaps are the ones that those readings give, and are within the job's clearance. [1, 3]
 - A cut removes metal by its part's own readings, and passes no minimum. [2]
-- No part is measured while its cut is unfinished, or removed before it's measured again. [3]
+- No part is measured while it's on the lathe, or removed before it's measured again. [3]
+- The first measurement after a cut that was made shows less metal. [8]
+- A pairing isn't released while one of its parts is on the lathe, and that part's order is one that the pair needs and that makes it fit. The second half leaves out orders from before this rule, which NOTES.md asks about. [9]
 - A part is in at most one pairing. [4]
-- A cut or an approval is in an engineer's name. [7]
+- A cut, a cancellation or an approval is in an engineer's name. [7]
 - The admin has no token but ADMIN_TOKEN.
 
 **Only tested:**
 - Reading parts and pairings from the database, including whether a measurement is current, and writing the plan as JSON. src/workflow.tests sends drawn runs of requests, and compares each success or refusal, and the plan after it, with a slow model.
 - That held parts are listed in the plan's `pairings`, and that a new measurement or clearance withdraws no more approvals than it should.
+- The order of `before_buying`, and that it has no part twice.
+- When a cut may be finished or cancelled, and the tag in a `cut_in_progress`.
 - That as many spares as possible are kept for new shafts, and that the sizes to buy are as wide as they could be.
 - Signing in, and who may read what.
-- Races and retries. That only one part of a pair is cut when both are ordered at once rests on serializable transactions, and not on a rule of the database.
+- Races and retries. That only one part of a pair is cut when both are ordered at once, and that rules 8 and 9 hold in a race, rest on serializable transactions.
 - The largest jobs, which test/largest_job.py runs through the built server.

@@ -1,6 +1,7 @@
-// An engineer orders a cut before it's made, and a machinist says when the part is off the lathe.
-// From the order on, the part's measurement is out of date. It can't be measured again while it's
-// on the lathe, or a measurement from before the cut could pass for one from after it.
+// An engineer orders a cut before it's made. The order is open, and its part is on the lathe, until
+// a machinist finishes it or an engineer cancels it. From the order on, the part's measurement is
+// out of date. It can't be measured again while it's on the lathe, or a measurement from before the
+// cut could pass for one from after it.
 import error
 import json { Json }
 import sql { Row }

@@ -110,7 +110,7 @@ test "no route lets a machinist do an engineer's work" {
   access_test.run(with_server, set_up_shop, [:shared("/*")], read_rows: test_db.rows)
 }
 
-// A request that broke one of the database's rules would get a 500.
+// A request that broke one of the rules from db_rules would get a 500.
 test "no run of requests breaks a rule" (seed: sim.Seed) {
   set_time_limit(5m)
   request_search.run(with_server, seed, set_up_shop)
