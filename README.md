@@ -93,7 +93,7 @@ The numbers in brackets are those of the rules in NOTES.md.
 - A cut removes metal by its part's own readings, and passes no minimum. [2]
 - No part is measured while it's on the lathe, or removed before it's measured again. [3]
 - The first measurement after a cut that was made shows less metal. [8]
-- A pairing isn't released while one of its parts is on the lathe, and that part's order is one that the pair needs and that makes it fit. The second half leaves out orders from before this rule, which NOTES.md asks about. [9]
+- A pairing isn't released while one of its parts is on the lathe, and that part's order is one that the pair needs and that makes it fit. The second half leaves out orders from before this rule, which stand as they are. [9]
 - A part is in at most one pairing. [4]
 - A cut, a cancellation or an approval is in an engineer's name. [7]
 - The admin has no token but ADMIN_TOKEN.
