@@ -380,5 +380,16 @@ pub Migrations is db.Schema {
           and finished_at is null and cancelled_at is null)
         """,
     ),
+    db.step(
+      "job_tolerance",
+      """
+        alter table job
+          add column cut_tolerance_um bigint not null default 0,
+          add column purchase_tolerance_um bigint not null default 0,
+          add constraint clearance_has_room_for_tolerance check (
+            cut_tolerance_um between 0 and (max_clearance_um - min_clearance_um) / 4
+            and purchase_tolerance_um between 0 and (max_clearance_um - min_clearance_um) / 4)
+        """,
+    ),
   ]
 }

@@ -196,6 +196,20 @@ test "the database refuses a cut, a cancellation or an approval in a machinist's
   })
 }
 
+test "the database keeps each tolerance within a quarter of the clearance's range" {
+  with_server(() => {
+    _ = shop.open_tolerant_job()
+
+    rule = "clearance_has_room_for_tolerance"
+    expect objection("update job set cut_tolerance_um = -1").contains(rule)
+    expect objection("update job set cut_tolerance_um = 51").contains(rule)
+    expect objection("update job set purchase_tolerance_um = -1").contains(rule)
+    expect objection("update job set purchase_tolerance_um = 51").contains(rule)
+    expect objection("update job set max_clearance_um = 519").contains(rule)
+    expect objection("update job set cut_tolerance_um = 50, purchase_tolerance_um = 50") == ""
+  })
+}
+
 test "the admin has no stored token, even if an older build gave them one" {
   older = Migrations.steps[..3]  // These go as far as create_account.
   inserts: Sql = """

@@ -17,6 +17,29 @@ pub Clearance is Row {
   max_um as "max_clearance_um"
 }
 
+// How far a size may be missed, on either side.
+pub type Leeway = Int where it >= 0
+
+// The leeway that a job gives the lathe, and the supplier of a new part.
+pub data Tolerance { cut_um: Leeway, purchase_um: Leeway }
+pub Tolerance is Json
+
+pub Tolerance is Row {
+  cut_um as "cut_tolerance_um"
+  purchase_um as "purchase_tolerance_um"
+}
+
+pub const exact = Tolerance { cut_um: 0, purchase_um: 0 }
+
+// A quarter each leaves room for a turned shaft and its new sleeve both to miss, either way.
+pub fn Clearance.has_room_for(self, tolerance: Tolerance) -> Bool {
+  claim result
+    == (4 * tolerance.cut_um <= @max_um - @min_um
+      and 4 * tolerance.purchase_um <= @max_um - @min_um)
+
+  max(tolerance.cut_um, tolerance.purchase_um) <= (@max_um - @min_um) / 4
+}
+
 // The smallest and largest diameter at one point. They differ where a part has worn oval.
 pub data Span { low: Length, high: Length } where low <= high
 

@@ -10,7 +10,7 @@ import server/row_ids { Id }
 import server/verbs { Verbs }
 import ./access { Engineer, Jobs, Worker }
 import ./cuts
-import ./fit { Clearance, PointCount }
+import ./fit { Clearance, PointCount, Tolerance }
 import ./pairings
 
 pub fn add_routes(edit router: http.Router<Text>) {
@@ -18,17 +18,44 @@ pub fn add_routes(edit router: http.Router<Text>) {
   router.read("GET /jobs", list_jobs)
   router.query("GET /jobs/:id", find)
   router.change("PUT /jobs/:id/clearance", set_clearance)
+  router.change("PUT /jobs/:id/tolerance", set_tolerance)
 }
 
-pub data Job is Json, Row { id: Id<Jobs>, name: Text, points: PointCount, clearance: Clearance }
+pub data Job is Json, Row {
+  id: Id<Jobs>,
+  name: Text,
+  points: PointCount,
+  clearance: Clearance,
+  tolerance: Tolerance,
+}
 
 type JobName = Text where 1 <= it.char_count() <= 200
-data NewJob is Json { name: JobName, points: PointCount, clearance: Clearance }
+
+data NewJob is Json {
+  name: JobName,
+  points: PointCount,
+  clearance: Clearance,
+  tolerance: Tolerance = fit.exact,
+}
+
+fn check_has_room(clearance: Clearance, tolerance: Tolerance) {
+  claim succeeds == clearance.has_room_for(tolerance)
+
+  if not clearance.has_room_for(tolerance) {
+    fail error.bad_request(
+      "Neither tolerance may be over a quarter of the clearance's range.",
+      code: "tolerance_too_wide",
+    )
+  }
+}
 
 fn add_job(engineer: Engineer, edit tx: Tx, new: NewJob) -> Created<Job> {
+  check_has_room(new.clearance, new.tolerance)
   Created(row.required(tx.execute_one<Job>("""
-    insert into {access.jobs_to_change(engineer)} (name, points, min_clearance_um, max_clearance_um)
-    values ({new.name}, {new.points}, {new.clearance.min_um}, {new.clearance.max_um})
+    insert into {access.jobs_to_change(engineer)}
+      (name, points, min_clearance_um, max_clearance_um, cut_tolerance_um, purchase_tolerance_um)
+    values ({new.name}, {new.points}, {new.clearance.min_um}, {new.clearance.max_um},
+      {new.tolerance.cut_um}, {new.tolerance.purchase_um})
     returning *
     """)))
 }
@@ -46,11 +73,12 @@ data NewClearance is Json { clearance: Clearance, withdrawn_approvals: List<Int>
 
 fn set_clearance(engineer: Engineer, edit tx: Tx, id: Int, clearance: Clearance) -> NewClearance {
   worker = http.caller_of_staff(engineer)
+  job = Job { ..find(worker, edit tx, id), clearance }
+  check_has_room(clearance, job.tolerance)
   tx.must_change("""
     update {access.jobs_to_change(engineer)}
     set min_clearance_um = {clearance.min_um}, max_clearance_um = {clearance.max_um} where id = {id}
     """)
-  job = find(worker, edit tx, id)
   for couple in pairings.being_machined(worker, edit tx, job) { cuts.check_orders_suit(couple) }
 
   withdrawn = tx.execute_all<Int>("""
@@ -60,4 +88,16 @@ fn set_clearance(engineer: Engineer, edit tx: Tx, id: Int, clearance: Clearance)
     returning pairing_id
     """)
   NewClearance { clearance, withdrawn_approvals: withdrawn.sorted() }
+}
+
+// An open order keeps its own tolerance and an approval goes by readings, so neither is looked at.
+fn set_tolerance(engineer: Engineer, edit tx: Tx, id: Int, tolerance: Tolerance) -> Job {
+  job = Job { ..find(http.caller_of_staff(engineer), edit tx, id), tolerance }
+  check_has_room(job.clearance, tolerance)
+  tx.must_change("""
+    update {access.jobs_to_change(engineer)}
+    set cut_tolerance_um = {tolerance.cut_um}, purchase_tolerance_um = {tolerance.purchase_um}
+    where id = {id}
+    """)
+  job
 }

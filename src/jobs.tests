@@ -1,6 +1,7 @@
 import keys { KeyChecks }
-import server/scenarios
-import ./shop { engineer, hire, job_body, with_server }
+import tasks
+import server/scenarios { Reply }
+import ./shop { engineer, hire, job_body, tolerance_body, with_server, with_tolerance }
 
 with scenarios, Keys, KeyChecks = shop.fake_keys()
 
@@ -8,7 +9,8 @@ test "an engineer opens a job, and a machinist can't" {
   with_server(() => {
     expect hire("bia").post("/jobs", job_body()).status() == 403
     expect engineer().post("/jobs", job_body()).body
-      == `{"id":1,"name":"Mill 1","points":2,"clearance":{"min_um":400,"max_um":600}}`
+      == `{"id":1,"name":"Mill 1","points":2,"clearance":{"min_um":400,"max_um":600},`
+        + `"tolerance":{"cut_um":0,"purchase_um":0}}`
     expect hire("caio").get("/jobs").json_at("items.0") == engineer().get("/jobs/1").body
     expect engineer().get("/jobs/2").status() == 404
   })
@@ -72,5 +74,77 @@ test "only an engineer sets the clearance, of a job that exists, to a range" {
     expect shop.set_clearance(job, 2, 1).status() == 400
     expect shop.set_clearance(job + 1, 1, 2).status() == 404
     expect shop.plan_of(job).json_at("clearance") == shop.clearance_body(400, 600)
+  })
+}
+
+// ## Tolerance
+
+fn is_too_wide(reply: Reply) -> Bool {
+  reply.status() == 400 and reply.text_at("code") == "tolerance_too_wide"
+}
+
+test "only an engineer sets the tolerance, of a job that exists, to two whole numbers" {
+  with_server(() => {
+    job = shop.open_tolerant_job()
+    expect hire("bia").put("/jobs/{job}/tolerance", tolerance_body(1, 2)).status() == 403
+    expect shop.set_tolerance(job + 1, 51, 0).status() == 404
+    for body in [
+      tolerance_body(-1, 0),
+      tolerance_body(0, -1),
+      `{"cut_um":1}`,
+      `{"purchase_um":1}`,
+      `{"cut_um":1.5,"purchase_um":1}`,
+    ] {
+      expect engineer().put("/jobs/{job}/tolerance", body).status() == 400
+      expect engineer().post("/jobs", with_tolerance(job_body(), body)).status() == 400
+    }
+
+    expect shop.plan_of(job).json_at("tolerance") == tolerance_body(20, 30)
+
+    other = shop.open_job()
+    changed = shop.set_tolerance(job, 1, 2)
+    expect changed.status() == 200 and changed.json_at("tolerance") == tolerance_body(1, 2)
+    expect changed.body == engineer().get("/jobs/{job}").body
+    expect shop.plan_of(other).json_at("tolerance") == tolerance_body(0, 0)
+  })
+}
+
+test "neither tolerance may exceed a quarter of the clearance's range" {
+  with_server(() => {
+    job = shop.open_tolerant_job()
+    for (cut_um, purchase_um) in [(51, 0), (0, 51), (Int.max_value(), Int.max_value())] {
+      expect is_too_wide(shop.set_tolerance(job, cut_um, purchase_um))
+      expect engineer().get("/jobs/{job}").json_at("tolerance") == tolerance_body(20, 30)
+    }
+
+    expect shop.set_tolerance(job, 50, 50).status() == 200
+    expect is_too_wide(shop.set_clearance(job, 400, 599))
+    expect engineer().get("/jobs/{job}").json_at("clearance") == shop.clearance_body(400, 600)
+
+    narrow = with_tolerance(job_body(max_um: 599), tolerance_body(50, 50))
+    expect is_too_wide(engineer().post("/jobs", narrow))
+    expect engineer().get("/jobs").int_at("items.size") == 1
+  })
+}
+
+test "a clearance that's too narrow for the tolerance is refused ahead of an open order" {
+  with_server(() => {
+    job = shop.open_tolerant_job()
+    sleeve = shop.add_sleeve(job, "B1", 500_200)
+    _ = [shop.hold(shop.add_shaft(job, "R1", 500_000), sleeve), shop.order(sleeve, 500_420)]
+    expect is_too_wide(shop.set_clearance(job, 481, 600))
+    expect shop.conflict_in(shop.set_clearance(job, 480, 600)) == "cut_in_progress"
+  })
+}
+
+test "a wider tolerance and a narrower clearance don't both succeed when they race" {
+  with_server(() => {
+    job = shop.open_job()
+    replies = simulate(only: [], () => tasks.map_index(2, i => {
+      if i == 0 { shop.set_tolerance(job, 50, 0) } else { shop.set_clearance(job, 400, 599) }
+    }))
+
+    expect replies.count(reply => reply.status() == 200) == 1
+    expect replies.count(reply => is_too_wide(reply)) == 1
   })
 }

@@ -5,7 +5,7 @@ import server/http
 import server/verbs { Verbs }
 import ./access { Worker }
 import ./buying { Purchase, Sizes }
-import ./fit { Clearance, Gaps, Length }
+import ./fit { Clearance, Gaps, Length, Tolerance }
 import ./jobs { Job }
 import ./machining { Cut, Kind }
 import ./matching { Pair }
@@ -20,6 +20,7 @@ pub fn add_routes(edit router: http.Router<Text>) {
 
 data Plan is Json {
   clearance: Clearance,
+  tolerance: Tolerance,
   pairings: List<PairingView>,  // The rest of the plan is about the parts that these don't hold.
   fits: List<Fit> = [],
   near_misses: List<NearMiss> = [],
@@ -165,7 +166,8 @@ spec fn is_provided_for(plan: Plan, shaft: Part) -> Bool {
 // ## Working it out
 
 fn plan_for(job: Job, in_job: [Part], held: [PairingView]) -> Plan {
-  claim result.clearance == job.clearance and result.pairings == held
+  claim result.clearance == job.clearance and result.tolerance == job.tolerance
+  claim result.pairings == held
 
   // Each line is about parts of this job, under their own labels, and is true of their readings.
   claim every pair in result.fits {
@@ -240,6 +242,7 @@ fn plan_for(job: Job, in_job: [Part], held: [PairingView]) -> Plan {
   before_buying = tasks_before_buying(in_job, held, orders)
   plan = Plan {
     clearance: job.clearance,
+    tolerance: job.tolerance,
     pairings: copy held,
     fits,
     near_misses,

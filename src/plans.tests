@@ -2,6 +2,7 @@ import keys { KeyChecks }
 import random
 import server/row_ids { Id }
 import server/scenarios
+import ./fit
 import ./model
 import ./plan_check { Entry }
 import ./shop { add_shaft, add_sleeve, engineer, open_job, plan_of, with_server }
@@ -225,7 +226,7 @@ test "each part has one place in the plan, among held, waiting and worn-out ones
     })
   }
 
-  job = Job { id: Id(1), name: "Mill 1", points, clearance }
+  job = Job { id: Id(1), name: "Mill 1", points, clearance, tolerance: fit.exact }
   plan = plan_for(job, entries.map(entry => part_of(entry)), held)
   plan_check.check_plan(json.encode(plan), entries, clearance)
 }

@@ -46,6 +46,20 @@ pub fn job_body(points: Int = 2, min_um: Int = 400, max_um: Int = 600) -> Text {
 // Opens a job whose parts are measured at two points, and need a clearance of 400 to 600.
 pub fn open_job() -> Int { engineer().post("/jobs", job_body()).int_at("id") }
 
+pub fn tolerance_body(cut_um: Int, purchase_um: Int) -> Text {
+  "\{\"cut_um\":{cut_um},\"purchase_um\":{purchase_um}}"
+}
+
+// Adds a tolerance to the body of a new job.
+pub fn with_tolerance(job: Str, tolerance: Str) -> Text {
+  "{job[..job.size - 1]},\"tolerance\":{tolerance}}"
+}
+
+// Opens a job like `open_job`'s, where a cut may miss by 20 and a new part by 30.
+pub fn open_tolerant_job() -> Int {
+  engineer().post("/jobs", with_tolerance(job_body(), tolerance_body(20, 30))).int_at("id")
+}
+
 pub fn shaft_body(tag: Str, readings: Str, min_diameter: Int = 490_000) -> Text {
   "\{\"tag\":\"{tag}\",\"min_diameter_um\":{min_diameter},\"readings_um\":{readings}}"
 }
@@ -104,4 +118,8 @@ pub fn approve(pairing: Int) -> Reply { engineer().put("/pairings/{pairing}/appr
 
 pub fn set_clearance(job: Int, min_um: Int, max_um: Int) -> Reply {
   engineer().put("/jobs/{job}/clearance", clearance_body(min_um, max_um))
+}
+
+pub fn set_tolerance(job: Int, cut_um: Int, purchase_um: Int) -> Reply {
+  engineer().put("/jobs/{job}/tolerance", tolerance_body(cut_um, purchase_um))
 }
