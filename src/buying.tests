@@ -1,7 +1,14 @@
 import ./samples { shaft, sleeve, usual }
 
 fn needs(shafts: [Shaft], sleeves: [Sleeve]) -> List<Need> {
-  stock = Stock { clearance: usual, points: 1, shafts: copy shafts, sleeves: copy sleeves }
+  stock = Stock {
+    clearance: usual,
+    tolerance: fit.exact,
+    points: 1,
+    shafts: copy shafts,
+    sleeves: copy sleeves,
+  }
+
   purchases(stock, planner.choose(stock)).map(purchase => purchase.need)
 }
 

@@ -116,7 +116,7 @@ spec fn is_called_for(couple: Couple, kind: Kind, to_um: Length) -> Bool {
   not shaft.is_worn_out()
     and not sleeve.is_worn_out()
     and not fit.clears(shaft.profile, sleeve.profile, couple.clearance)
-    and machining.cut_works(shaft, sleeve, couple.clearance, kind, to_um)
+    and machining.cut_works(shaft, sleeve, couple.clearance, kind, to_um, 0)
 }
 
 // It needn't be the part that the plan would have cut.

@@ -1,15 +1,16 @@
 // The least cut that makes a pair fit. A cut goes to one diameter along the whole part, and leaves
-// alone any place that has already worn past that diameter.
+// alone any place that has already worn past that diameter. It may land anywhere within its leeway
+// of the size that it aims at.
 import json { Json }
 import sql { Row }
-import ./fit { Clearance, Length, Profile, Shaft, Sleeve, Span, clears }
+import ./fit { Clearance, Leeway, Length, Profile, Shaft, Sleeve, Span, clears }
 
 pub type Kind = shaft | sleeve
 pub Kind is Json
 pub Kind is Row
 
-// `to_um` is the diameter that takes the least metal, and `depth_um` is the most that this takes
-// off the diameter anywhere. Going on as far as `no_further_than_um` would also work.
+// `to_um` is the size to aim at that takes the least metal, and `depth_um` is the most that this
+// takes off the diameter anywhere. Aiming as far as `no_further_than_um` would also work.
 pub data Cut { part: Kind, to_um: Length, no_further_than_um: Length, depth_um: Length }
 pub Cut is Json
 
@@ -17,6 +18,20 @@ pub fn Cut.allows(self, diameter: Int) -> Bool {
   match @part {
     :shaft => @no_further_than_um <= diameter <= @to_um
     :sleeve => @to_um <= diameter <= @no_further_than_um
+  }
+}
+
+// The sizes to aim at, so that the cut lands in this one's range. Returns none if that's too
+// narrow.
+pub fn Cut.narrowed_by(self, leeway: Leeway) -> Cut? {
+  if (@to_um - @no_further_than_um).abs() / 2 < leeway { return none }
+
+  deeper = if @part == :shaft { -leeway } else { leeway }
+  Cut {
+    part: @part,
+    to_um: @to_um + deeper,
+    no_further_than_um: @no_further_than_um - deeper,
+    depth_um: @depth_um + leeway,
   }
 }
 
@@ -81,6 +96,7 @@ pub fn refusal_to_bore(sleeve: Sleeve, bore: Length) -> Refusal? {
 
 // ## Finding the cut
 
+// This and `least_boring` find where a cut may land, and so leave no leeway.
 // Returns none if the pair already fits, or if no safe turning would make it fit.
 pub fn least_turning(shaft: Shaft, sleeve: Profile, clearance: Clearance) -> Cut? {
   require shaft.profile.size == sleeve.size
@@ -152,29 +168,61 @@ pub fn turning_for_new_sleeve(shaft: Shaft, clearance: Clearance) -> Cut? {
   Cut { part: :shaft, to_um, no_further_than_um: thinnest, depth_um: thickest - to_um }
 }
 
+// The sizes that this part of the pair could be cut to. Returns none if the pair already fits, or
+// if no size would work wherever it landed.
+pub fn least_cut(
+  shaft: Shaft,
+  sleeve: Sleeve,
+  wanted: Clearance,
+  part: Kind,
+  leeway: Leeway,
+) -> Cut? {
+  require shaft.profile.size == sleeve.profile.size
+  claim if result is some(cut) {
+    cut.part == part
+      and cut.allows(cut.to_um)
+      and cut.depth_um == depth(shaft, sleeve, part, cut.to_um)
+  }
+
+  claim every to: Int {
+    (result is some(cut) and cut.allows(to))
+      == (not clears(shaft.profile, sleeve.profile, wanted)
+        and cut_works(shaft, sleeve, wanted, part, to, leeway))
+  }
+
+  landings = try match part {
+    :shaft => least_turning(shaft, sleeve.profile, wanted)
+    :sleeve => least_boring(shaft.profile, sleeve, wanted)
+  }
+
+  landings.narrowed_by(leeway)
+}
+
 // What it takes to use two parts together.
 pub type Remedy = as_is | cut(Cut)
 
-// Returns none if either part is worn out, or if no cut of one part would make them fit.
-pub fn remedy(shaft: Shaft, sleeve: Sleeve, clearance: Clearance) -> Remedy? {
+// Returns none if either part is worn out, or if no cut of one part is sure to make them fit.
+pub fn remedy(shaft: Shaft, sleeve: Sleeve, clearance: Clearance, leeway: Leeway) -> Remedy? {
   require shaft.profile.size == sleeve.profile.size
   spec are_sound = not shaft.is_worn_out() and not sleeve.is_worn_out()
   spec is_fit = clears(shaft.profile, sleeve.profile, clearance)
 
   claim (result is some(:as_is)) == (are_sound and is_fit)
 
-  // Every diameter that a cut allows is safe, and makes the pair fit.
+  // Every diameter that a cut allows is safe, and makes the pair fit, wherever it lands.
   claim if result is some(:cut(cut)) {
     are_sound and cut.allows(cut.to_um) and every diameter: Int {
-      if cut.allows(diameter) { cut_works(shaft, sleeve, clearance, cut.part, diameter) }
+      if cut.allows(diameter) {
+        cut_works(shaft, sleeve, clearance, cut.part, diameter, leeway)
+      }
     }
   }
 
-  claim if result is some(:cut(cut)) { is_least_cut(shaft, sleeve, clearance, cut) }
+  claim if result is some(:cut(cut)) { is_least_cut(shaft, sleeve, clearance, cut, leeway) }
 
   // If any cut would work, one is found, and it's no deeper.
   claim every part: Kind, diameter: Int {
-    if are_sound and not is_fit and cut_works(shaft, sleeve, clearance, part, diameter) {
+    if are_sound and not is_fit and cut_works(shaft, sleeve, clearance, part, diameter, leeway) {
       result is some(:cut(cut))
         and cut.depth_um == depth(shaft, sleeve, cut.part, cut.to_um)
         and cut.depth_um <= depth(shaft, sleeve, part, diameter)
@@ -185,12 +233,12 @@ pub fn remedy(shaft: Shaft, sleeve: Sleeve, clearance: Clearance) -> Remedy? {
   if fit.fits(shaft.profile, sleeve.profile, clearance) { return :as_is }
 
   // A tie goes to the sleeve, which is the cheaper part to replace.
-  boring = least_boring(shaft.profile, sleeve, clearance)
-  turning = least_turning(shaft, sleeve.profile, clearance) else return :cut(try boring)
+  boring = least_cut(shaft, sleeve, clearance, :sleeve, leeway)
+  turning = least_cut(shaft, sleeve, clearance, :shaft, leeway) else return :cut(try boring)
   :cut(if boring is some(cut) and cut.depth_um <= turning.depth_um { cut } else { turning })
 }
 
-pub spec fn cut_works(
+spec fn landing_works(
   shaft: Shaft,
   sleeve: Sleeve,
   wanted: Clearance,
@@ -205,15 +253,33 @@ pub spec fn cut_works(
   }
 }
 
+// Wherever the cut lands, it removes metal, passes no minimum and makes the pair fit.
+pub spec fn cut_works(
+  shaft: Shaft,
+  sleeve: Sleeve,
+  wanted: Clearance,
+  part: Kind,
+  to: Int,
+  leeway: Leeway,
+) -> Bool {
+  every landing in to - leeway..=to + leeway { landing_works(shaft, sleeve, wanted, part, landing) }
+}
+
 // All that a machinist relies on in a cut that's proposed. It's needed, both ends of its range
 // work, and no cut of either part that works is shallower.
-pub spec fn is_least_cut(shaft: Shaft, sleeve: Sleeve, wanted: Clearance, cut: Cut) -> Bool {
+pub spec fn is_least_cut(
+  shaft: Shaft,
+  sleeve: Sleeve,
+  wanted: Clearance,
+  cut: Cut,
+  leeway: Leeway,
+) -> Bool {
   not clears(shaft.profile, sleeve.profile, wanted)
-    and cut_works(shaft, sleeve, wanted, cut.part, cut.to_um)
-    and cut_works(shaft, sleeve, wanted, cut.part, cut.no_further_than_um)
+    and cut_works(shaft, sleeve, wanted, cut.part, cut.to_um, leeway)
+    and cut_works(shaft, sleeve, wanted, cut.part, cut.no_further_than_um, leeway)
     and cut.depth_um == depth(shaft, sleeve, cut.part, cut.to_um)
     and every part: Kind, to: Int {
-      if cut_works(shaft, sleeve, wanted, part, to) {
+      if cut_works(shaft, sleeve, wanted, part, to, leeway) {
         cut.depth_um <= depth(shaft, sleeve, part, to)
       }
     }

@@ -8,7 +8,7 @@ import server/row
 import server/verbs { Verbs }
 import ./access { Engineer, Worker }
 import ./cuts
-import ./fit { Clearance, Gaps }
+import ./fit { Clearance, Gaps, Tolerance }
 import ./jobs { Job }
 import ./machining { Cut, Remedy }
 import ./parts { Label, Part }
@@ -37,11 +37,11 @@ fn rows(worker: Worker) -> sql.Rows<Pairing> {
     """
 }
 
-// Two parts as they're now measured, and the clearance that they now need.
-pub data Couple { shaft: Part, sleeve: Part, clearance: Clearance }
+// Two parts as they're now measured, and their job's settings as they now are.
+pub data Couple { shaft: Part, sleeve: Part, clearance: Clearance, tolerance: Tolerance }
 
 pub fn Couple.remedy(self) -> Remedy? {
-  machining.remedy(@shaft.as_shaft(), @sleeve.as_sleeve(), @clearance)
+  machining.remedy(@shaft.as_shaft(), @sleeve.as_sleeve(), @clearance, @tolerance.cut_um)
 }
 
 pub fn Couple.gaps(self) -> Gaps {
@@ -122,6 +122,7 @@ fn Pairing.view(self, couple: Couple) -> PairingView {
         couple.sleeve.as_sleeve(),
         couple.clearance,
         cut,
+        couple.tolerance.cut_um,
       )
   }
 
@@ -140,10 +141,12 @@ fn Pairing.view(self, couple: Couple) -> PairingView {
 
 pub fn find(worker: Worker, edit tx: Tx, id: Int) -> (Pairing, Couple) {
   pairing = error.found(tx.find<Pairing>(rows(worker), id))
+  job = jobs.find(worker, edit tx, pairing.job_id)
   couple = Couple {
     shaft: parts.find(worker, edit tx, pairing.shaft_id),
     sleeve: parts.find(worker, edit tx, pairing.sleeve_id),
-    clearance: jobs.find(worker, edit tx, pairing.job_id).clearance,
+    clearance: job.clearance,
+    tolerance: job.tolerance,
   }
 
   (pairing, couple)
@@ -154,11 +157,12 @@ pub fn show_pairing(worker: Worker, edit tx: Tx, id: Int) -> PairingView {
   pairing.view(couple)
 }
 
-fn Pairing.couple(self, by_id: Map<Int, Part>, clearance: Clearance) -> Couple {
+fn Pairing.couple(self, by_id: Map<Int, Part>, job: Job) -> Couple {
   Couple {
     shaft: by_id.get(@shaft_id) else panic("a pairing's shaft is read with it"),
     sleeve: by_id.get(@sleeve_id) else panic("a pairing's sleeve is read with it"),
-    clearance,
+    clearance: job.clearance,
+    tolerance: job.tolerance,
   }
 }
 
@@ -166,7 +170,7 @@ fn Pairing.couple(self, by_id: Map<Int, Part>, clearance: Clearance) -> Couple {
 pub fn all_in(worker: Worker, edit tx: Tx, job: Job, in_job: [Part]) -> List<PairingView> {
   by_id = Map.of(in_job, part => (part.id.value, copy part))
   tx.all<Pairing>("select * from {rows(worker)} as held where job_id = {job.id} order by id")
-    .map(pairing => pairing.view(pairing.couple(by_id, job.clearance)))
+    .map(pairing => pairing.view(pairing.couple(by_id, job)))
 }
 
 // The job's held pairs that have a part on the lathe.
@@ -180,7 +184,7 @@ pub fn being_machined(worker: Worker, edit tx: Tx, job: Job) -> List<Couple> {
     """)
   ids = held.flat_map(pairing => [pairing.shaft_id, pairing.sleeve_id])
   by_id = Map.of(parts.with_ids(worker, edit tx, ids), part => (part.id.value, copy part))
-  held.map(pairing => pairing.couple(by_id, job.clearance))
+  held.map(pairing => pairing.couple(by_id, job))
 }
 
 data Pairings is Json { items: List<PairingView> }
@@ -208,7 +212,7 @@ fn hold(engineer: Engineer, edit tx: Tx, new: NewPairing) -> Created<PairingView
   sleeve.check_is_free()
 
   job = jobs.find(worker, edit tx, shaft.job_id)
-  couple = Couple { shaft, sleeve, clearance: job.clearance }
+  couple = Couple { shaft, sleeve, clearance: job.clearance, tolerance: job.tolerance }
   couple.check_is_measured()
   if couple.status() == :no_fit {
     fail error.conflict("These parts don't fit, and no cut would make them.", code: "no_fit")

@@ -34,6 +34,25 @@ test "a pairing's status follows its latest measurements" {
   })
 }
 
+test "a pairing's cut follows the job's tolerance, and an approval doesn't" {
+  with_server(() => {
+    job = open_job()
+    shaft = add_shaft(job, "R1", 500_000, min_diameter: 500_000)
+    tight = shop.hold(shaft, add_sleeve(job, "B1", 500_200, max_bore: 500_430)).int_at("id")
+    done = shop.hold(add_shaft(job, "R2", 495_000), add_sleeve(job, "B2", 495_400)).int_at("id")
+    expect status_of(tight) == "needs_cut" and shop.approve(done).status() == 200
+
+    expect shop.set_tolerance(job, 20, 30).status() == 200
+    expect status_of(tight) == "no_fit" and status_of(done) == "approved"
+    expect plan_of(job).json_at("before_buying")
+      == `[{"part":{"id":1,"tag":"R1"},"step":"release"}]`
+
+    expect shop.set_tolerance(job, 0, 0).status() == 200 and status_of(tight) == "needs_cut"
+    expect engineer().get("/pairings/{tight}").json_at("cut")
+      == `{"part":"sleeve","to_um":500400,"no_further_than_um":500430,"depth_um":200}`
+  })
+}
+
 test "only a shaft and a sleeve from one job, which can be made to fit, are held" {
   with_server(() => {
     job = open_job()

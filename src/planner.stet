@@ -1,6 +1,6 @@
 // Chooses which shaft goes with which sleeve.
 import ./buying
-import ./fit { Clearance, PointCount, Shaft, Sleeve }
+import ./fit { Clearance, Leeway, PointCount, Shaft, Sleeve, Tolerance }
 import ./machining { Remedy }
 import ./matching { Pair, Weight }
 
@@ -9,11 +9,13 @@ pub const max_parts = 500  // The most shafts in a job, and the most sleeves.
 // The parts that are free to be paired. In a Pair, the row is a shaft and the column is a sleeve.
 pub data Stock {
   clearance: Clearance,
+  tolerance: Tolerance,
   points: PointCount,
   shafts: List<Shaft>,
   sleeves: List<Sleeve>,
 }
-  where shafts.size <= max_parts,
+  where clearance.has_room_for(tolerance),
+    shafts.size <= max_parts,
     sleeves.size <= max_parts,
     shafts.all(shaft => shaft.profile.size == points),
     sleeves.all(sleeve => sleeve.profile.size == points)
@@ -22,12 +24,18 @@ pub fn Stock.remedy(self, pair: Pair) -> Remedy? {
   claim never panics
   claim terminates
   claim if pair.row < @shafts.size and pair.column < @sleeves.size {
-    result == machining.remedy(@shafts[pair.row], @sleeves[pair.column], @clearance)
+    result
+      == machining.remedy(@shafts[pair.row], @sleeves[pair.column], @clearance, @tolerance.cut_um)
   } else {
     result is none
   }
 
-  machining.remedy(try @shafts.get(pair.row), try @sleeves.get(pair.column), @clearance)
+  machining.remedy(
+    try @shafts.get(pair.row),
+    try @sleeves.get(pair.column),
+    @clearance,
+    @tolerance.cut_um,
+  )
 }
 
 pub type Depth = Int where 0 <= it <= fit.max_length
@@ -50,11 +58,12 @@ spec fn is_safe_to_follow(
   shaft: Shaft,
   sleeve: Sleeve,
   wanted: Clearance,
+  leeway: Leeway,
   advice: Remedy?,
 ) -> Bool {
   not shaft.is_worn_out() and not sleeve.is_worn_out() and match advice {
     some(:as_is) => fit.clears(shaft.profile, sleeve.profile, wanted)
-    some(:cut(cut)) => machining.cut_works(shaft, sleeve, wanted, cut.part, cut.to_um)
+    some(:cut(cut)) => machining.cut_works(shaft, sleeve, wanted, cut.part, cut.to_um, leeway)
     none => false
   }
 }
@@ -147,6 +156,7 @@ pub fn choose(stock: Stock) -> Choice {
         stock.shafts[pair.row],
         stock.sleeves[pair.column],
         stock.clearance,
+        stock.tolerance.cut_um,
         stock.remedy(pair),
       )
   }

@@ -7,6 +7,7 @@ import ./samples { shaft, sleeve, usual }
 fn stock_of(diameters: [Int], bores: [Int]) -> Stock {
   Stock {
     clearance: usual,
+    tolerance: fit.exact,
     points: 1,
     shafts: diameters.map(diameter => shaft([[diameter]])),
     sleeves: bores.map(bore => sleeve([[bore]])),
@@ -29,6 +30,7 @@ test "an uncut pair isn't given up for two cut ones" {
   // Neither the second shaft nor the second sleeve has the metal to suit the other.
   stock = Stock {
     clearance: usual,
+    tolerance: fit.exact,
     points: 1,
     shafts: [shaft([[500_000]]), shaft([[500_200]], min_diameter: 500_200)],
     sleeves: [sleeve([[500_500]]), sleeve([[500_300]], max_bore: 500_400)],
@@ -57,6 +59,7 @@ fn check_drawn_job(edit rng: random.Rng) {
   sleeves = List.filled_by(rng.below(6), _ => model.draw(edit rng, :sleeve, points))
   stock = Stock {
     clearance,
+    tolerance: fit.exact,
     points,
     shafts: shafts.map(it => shaft(it.readings, it.limit)),
     sleeves: sleeves.map(it => sleeve(it.readings, it.limit)),

@@ -76,12 +76,24 @@ spec fn is_right_fit(pair: Fit, shaft: Part, sleeve: Part, wanted: Clearance) ->
     and pair.gaps == fit.gaps_between(shaft.as_shaft().profile, sleeve.as_sleeve().profile)
 }
 
-spec fn is_right_near_miss(pair: NearMiss, shaft: Part, sleeve: Part, wanted: Clearance) -> Bool {
+spec fn is_right_near_miss(
+  pair: NearMiss,
+  shaft: Part,
+  sleeve: Part,
+  wanted: Clearance,
+  tolerance: Tolerance,
+) -> Bool {
   names_free(pair.shaft, shaft, :shaft)
     and names_free(pair.sleeve, sleeve, :sleeve)
     and not shaft.is_worn_out()
     and not sleeve.is_worn_out()
-    and machining.is_least_cut(shaft.as_shaft(), sleeve.as_sleeve(), wanted, pair.cut)
+    and machining.is_least_cut(
+      shaft.as_shaft(),
+      sleeve.as_sleeve(),
+      wanted,
+      pair.cut,
+      tolerance.cut_um,
+    )
 }
 
 spec fn is_right_order(order: Order, shaft: Part, in_job: [Part], wanted: Clearance) -> Bool {
@@ -178,7 +190,9 @@ fn plan_for(job: Job, in_job: [Part], held: [PairingView]) -> Plan {
 
   claim every pair in result.near_misses {
     any shaft in in_job {
-      any sleeve in in_job { is_right_near_miss(pair, shaft, sleeve, job.clearance) }
+      any sleeve in in_job {
+        is_right_near_miss(pair, shaft, sleeve, job.clearance, job.tolerance)
+      }
     }
   }
 
@@ -367,7 +381,7 @@ type Bench { shafts: List<Part>, sleeves: List<Part>, stock: Stock }
   }
 
 fn Bench.new(job: Job, in_job: [Part]) -> Bench {
-  claim result.stock.clearance == job.clearance
+  claim result.stock.clearance == job.clearance and result.stock.tolerance == job.tolerance
   claim identical(result.shafts, in_job.filter(part => is_free(part) and part.kind == :shaft))
   claim identical(result.sleeves, in_job.filter(part => is_free(part) and part.kind == :sleeve))
 
@@ -375,6 +389,7 @@ fn Bench.new(job: Job, in_job: [Part]) -> Bench {
   sleeves = in_job.filter(part => can_be_planned(part) and part.kind == :sleeve)
   stock = Stock {
     clearance: job.clearance,
+    tolerance: job.tolerance,
     points: job.points,
     shafts: shafts.map(part => part.as_shaft()),
     sleeves: sleeves.map(part => part.as_sleeve()),
@@ -393,7 +408,9 @@ fn Bench.describe(self, pairs: [Pair]) -> (List<Fit>, List<NearMiss>) {
 
   claim every pair in result.1 {
     any shaft in @shafts {
-      any sleeve in @sleeves { is_right_near_miss(pair, shaft, sleeve, @stock.clearance) }
+      any sleeve in @sleeves {
+        is_right_near_miss(pair, shaft, sleeve, @stock.clearance, @stock.tolerance)
+      }
     }
   }
 

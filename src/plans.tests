@@ -111,6 +111,39 @@ test "a part that's off the lathe stays out of the plan until it's measured agai
   })
 }
 
+// ## With a tolerance
+
+// The plan's only near miss, for a 500000 shaft and a 500200 sleeve with these limits.
+fn near_miss_in(min_diameter: Int, max_bore: Int) -> Text {
+  job = shop.open_tolerant_job()
+  _ = [add_shaft(job, "R1", 500_000, min_diameter), add_sleeve(job, "B1", 500_200, max_bore)]
+  plan_of(job).json_at("near_misses.0.cut")
+}
+
+test "a planned cut leaves the lathe room to miss, even if that means cutting the other part" {
+  with_server(() => {
+    expect near_miss_in(490_000, 510_000)
+      == `{"part":"sleeve","to_um":500420,"no_further_than_um":500580,"depth_um":220}`
+    expect near_miss_in(490_000, 500_440)
+      == `{"part":"sleeve","to_um":500420,"no_further_than_um":500420,"depth_um":220}`
+    expect near_miss_in(490_000, 500_439)
+      == `{"part":"shaft","to_um":499780,"no_further_than_um":499620,"depth_um":220}`
+  })
+}
+
+test "a sleeve is bought if neither part leaves the lathe room to miss" {
+  with_server(() => {
+    job = shop.open_tolerant_job()
+    shaft = add_shaft(job, "R1", 500_000, min_diameter: 499_761)
+    sleeve = add_sleeve(job, "B1", 500_200, max_bore: 500_439)
+
+    plan = plan_of(job)
+    expect plan.json_at("near_misses") == "[]" and plan.int_at("spare_sleeves.0.id") == sleeve
+    expect plan.json_at("purchases.0.bore") == `{"min_um":500400,"max_um":500600}`
+    expect shop.conflict_in(shop.hold(shaft, sleeve)) == "no_fit"
+  })
+}
+
 // ## Before buying
 
 fn only_step(id: Int, tag: Str, step: Str) -> Text {
@@ -212,6 +245,7 @@ test "each part has one place in the plan, among held, waiting and worn-out ones
       shaft: part_of(entries[shaft]),
       sleeve: part_of(entries[sleeve]),
       clearance,
+      tolerance: fit.exact,
     }
 
     held.push(PairingView {
