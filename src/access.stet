@@ -110,7 +110,7 @@ pub type Cuts {}
 
 Cuts is tables.Shared {
   name = "cut"
-  fixed = ["part_id", "measurement_id", "to_um"]
+  fixed = ["part_id", "measurement_id", "to_um", "tolerance_um"]
 }
 
 pub Cuts is row_ids.Table {

@@ -12,9 +12,9 @@ import server/row
 import server/row_ids { Id }
 import server/verbs { Verbs }
 import ./access { Cuts, Engineer, Worker }
-import ./fit { Length }
+import ./fit { Leeway, Length }
 import ./jobs
-import ./machining { Kind }
+import ./machining { Aim, Kind }
 import ./pairings { Couple }
 import ./parts { Part }
 
@@ -32,6 +32,7 @@ data WorkOrder is Json, Row {
   kind: Kind,
   tag: Text,
   to_um: Length,
+  tolerance_um: Leeway,  // The job's `cut_um` when the order was given.
   ordered_by: Int,
   ordered_at: Moment,
   finished_by: Int?,
@@ -64,41 +65,53 @@ fn list_cuts(
 data NewCut is Json { to_um: Length }
 
 fn order_cut(engineer: Engineer, edit tx: Tx, part_id: Int, new: NewCut) -> Created<WorkOrder> {
+  // The order is for the size that was asked for, with the tolerance of its part's job.
+  claim before save_order(_, _, cut_part, saved) {
+    saved.to_um == new.to_um and any jobs.find(_, _, job_id) returned job {
+      job_id == cut_part.job_id and saved.tolerance_um == job.tolerance.cut_um
+    }
+  }
+
   // A held part's cut is checked against the pairing that holds it.
-  claim before save_order(_, _, cut_part, to_um) {
+  claim before save_order(_, _, cut_part, saved) {
     if cut_part.pairing_id is some(held_by) {
       any pairings.find(_, _, found_id) returned found {
-        found_id == held_by and suits_its_mate(found.1, cut_part.kind, to_um)
+        found_id == held_by and suits_its_mate(found.1, cut_part.kind, saved)
       }
     }
   }
 
   worker = http.caller_of_staff(engineer)
   part = parts.find(worker, edit tx, part_id)
-  check_is_safe(part, new.to_um)
+  tolerance = jobs.find(worker, edit tx, part.job_id).tolerance
+  aim = Aim { to_um: new.to_um, tolerance_um: tolerance.cut_um }
+  check_is_safe(part, aim)
   if part.pairing_id is some(pairing_id) {
     (_, couple) = pairings.find(worker, edit tx, pairing_id)
-    check_makes_a_fit(couple, part.kind, new.to_um)
+    check_makes_a_fit(couple, part.kind, aim)
   }
 
-  id = save_order(engineer, edit tx, part, new.to_um)
+  id = save_order(engineer, edit tx, part, aim)
   Created(find(worker, edit tx, id))
 }
 
-spec fn is_safe(part: Part, to_um: Length) -> Bool {
+spec fn is_safe(part: Part, aim: Aim) -> Bool {
+  (least, most) = (aim.to_um - aim.tolerance_um, aim.to_um + aim.tolerance_um)
   part.state == :measured and match part.kind {
-    :shaft => machining.is_safe_to_turn(part.as_shaft(), to_um)
-    :sleeve => machining.is_safe_to_bore(part.as_sleeve(), to_um)
+    :shaft => every landing in least..=most { machining.is_safe_to_turn(part.as_shaft(), landing) }
+    :sleeve => every landing in least..=most {
+      machining.is_safe_to_bore(part.as_sleeve(), landing)
+    }
   }
 }
 
-fn check_is_safe(part: Part, to_um: Length) {
-  claim succeeds == is_safe(part, to_um)
+fn check_is_safe(part: Part, aim: Aim) {
+  claim succeeds == is_safe(part, aim)
 
   part.check_is_measured()
   refusal = match part.kind {
-    :shaft => machining.refusal_to_turn(part.as_shaft(), to_um)
-    :sleeve => machining.refusal_to_bore(part.as_sleeve(), to_um)
+    :shaft => machining.refusal_to_turn(part.as_shaft(), aim.to_um, aim.tolerance_um)
+    :sleeve => machining.refusal_to_bore(part.as_sleeve(), aim.to_um, aim.tolerance_um)
   }
 
   match refusal else return {
@@ -110,52 +123,49 @@ fn check_is_safe(part: Part, to_um: Length) {
   }
 }
 
-// By their latest readings, the parts are sound and don't fit, and would after this cut.
-spec fn is_called_for(couple: Couple, kind: Kind, to_um: Length) -> Bool {
+// By their latest readings, the parts are sound and don't fit, and would wherever this cut landed.
+spec fn is_called_for(couple: Couple, kind: Kind, aim: Aim) -> Bool {
   (shaft, sleeve) = (couple.shaft.as_shaft(), couple.sleeve.as_sleeve())
   not shaft.is_worn_out()
     and not sleeve.is_worn_out()
     and not fit.clears(shaft.profile, sleeve.profile, couple.clearance)
-    and machining.cut_works(shaft, sleeve, couple.clearance, kind, to_um, 0)
+    and machining.cut_works(shaft, sleeve, couple.clearance, kind, aim.to_um, aim.tolerance_um)
 }
 
 // It needn't be the part that the plan would have cut.
-fn calls_for(couple: Couple, kind: Kind, to_um: Length) -> Bool {
-  claim result == is_called_for(couple, kind, to_um)
+fn calls_for(couple: Couple, kind: Kind, aim: Aim) -> Bool {
+  claim result == is_called_for(couple, kind, aim)
 
   (shaft, sleeve) = (couple.shaft.as_shaft(), couple.sleeve.as_sleeve())
-  cut = match kind {
-    :shaft => machining.least_turning(shaft, sleeve.profile, couple.clearance)
-    :sleeve => machining.least_boring(shaft.profile, sleeve, couple.clearance)
-  }
-
+  cut = machining.least_cut(shaft, sleeve, couple.clearance, kind, aim.tolerance_um)
   not shaft.is_worn_out()
     and not sleeve.is_worn_out()
     and cut is some(found)
-    and found.allows(to_um)
+    and found.allows(aim.to_um)
 }
 
-spec fn suits_its_mate(couple: Couple, kind: Kind, to_um: Length) -> Bool {
-  pairings.is_current_and_sound(couple) and is_called_for(couple, kind, to_um)
+spec fn suits_its_mate(couple: Couple, kind: Kind, aim: Aim) -> Bool {
+  pairings.is_current_and_sound(couple) and is_called_for(couple, kind, aim)
 }
 
 // A held part is only cut to suit its mate, since a cut from an old plan can't be taken back.
-fn check_makes_a_fit(couple: Couple, kind: Kind, to_um: Length) {
-  claim succeeds == suits_its_mate(couple, kind, to_um)
+fn check_makes_a_fit(couple: Couple, kind: Kind, aim: Aim) {
+  claim succeeds == suits_its_mate(couple, kind, aim)
 
   couple.check_is_measured()
-  if not calls_for(couple, kind, to_um) {
+  if not calls_for(couple, kind, aim) {
     fail error.conflict("The part's pairing doesn't call for that cut.", code: "wrong_cut")
   }
 }
 
-fn save_order(engineer: Engineer, edit tx: Tx, part: Part, to_um: Length) -> Int {
-  proved require is_safe(part, to_um)
+fn save_order(engineer: Engineer, edit tx: Tx, part: Part, aim: Aim) -> Int {
+  proved require is_safe(part, aim)
 
   worker = http.caller_of_staff(engineer)
   row.required(tx.execute_one<Int>("""
-    insert into {access.cuts(worker)} (part_id, measurement_id, to_um, ordered_by)
-    values ({part.id}, {part.measurement_id}, {to_um}, {access.account_id(worker)}) returning id
+    insert into {access.cuts(worker)} (part_id, measurement_id, to_um, tolerance_um, ordered_by)
+    values ({part.id}, {part.measurement_id}, {aim.to_um}, {aim.tolerance_um},
+      {access.account_id(worker)}) returning id
     """))
 }
 
@@ -192,17 +202,18 @@ fn cancel_cut(engineer: Engineer, edit tx: Tx, id: Int) -> WorkOrder {
 
 // ## While a held part is on the lathe
 
-// Call this with the pair as a change has left it. Failing undoes the change.
+// Call this with the pair as a change has left it. Failing undoes the change. An order is judged by
+// its own tolerance, whatever the job's is now.
 pub fn check_orders_suit(couple: Couple) {
   claim succeeds
-    == ((if couple.shaft.open_order_um is some(to_um) { is_called_for(couple, :shaft, to_um) })
-      and if couple.sleeve.open_order_um is some(to_um) { is_called_for(couple, :sleeve, to_um) })
+    == ((if couple.shaft.open_order() is some(aim) { is_called_for(couple, :shaft, aim) })
+      and if couple.sleeve.open_order() is some(aim) { is_called_for(couple, :sleeve, aim) })
 
-  if couple.shaft.open_order_um is some(to_um) and not calls_for(couple, :shaft, to_um) {
+  if couple.shaft.open_order() is some(aim) and not calls_for(couple, :shaft, aim) {
     fail cut_in_progress(couple.shaft)
   }
 
-  if couple.sleeve.open_order_um is some(to_um) and not calls_for(couple, :sleeve, to_um) {
+  if couple.sleeve.open_order() is some(aim) and not calls_for(couple, :sleeve, aim) {
     fail cut_in_progress(couple.sleeve)
   }
 }

@@ -354,3 +354,93 @@ test "an order and a change that it wouldn't suit don't both succeed when they r
     expect statuses == [201, 409, 409] or statuses == [409, 200, 201]
   })
 }
+
+// ## With a tolerance
+
+test "an order has to be safe wherever it lands" {
+  with_server(() => {
+    job = shop.open_tolerant_job()
+    sleeve = add_sleeve(job, "B1", 500_500)
+    expect conflict_in(order(sleeve, 509_981)) == "past_minimum"
+    expect conflict_in(order(sleeve, 500_520)) == "removes_nothing"
+    expect order(sleeve, 500_521).status() == 201
+    expect order(add_sleeve(job, "B2", 500_500), 509_980).status() == 201
+
+    shaft = add_shaft(job, "R1", 500_000)
+    expect conflict_in(order(shaft, 490_019)) == "past_minimum"
+    expect conflict_in(order(shaft, 499_980)) == "removes_nothing"
+    expect order(shaft, 490_020).status() == 201
+    expect order(add_shaft(job, "R2", 500_000), 499_979).status() == 201
+
+    // One landing would pass the minimum, and another would remove nothing.
+    expect conflict_in(order(add_shaft(job, "R3", 490_010), 490_005)) == "past_minimum"
+    expect conflict_in(order(add_sleeve(job, "B3", 509_990), 509_995)) == "past_minimum"
+  })
+}
+
+// Holds a 500000 shaft with a 500200 sleeve, and orders that bored to 500420, give or take 20.
+fn start_tolerant_boring() -> Boring {
+  job = shop.open_tolerant_job()
+  (shaft, sleeve) = (add_shaft(job, "R1", 500_000), add_sleeve(job, "B1", 500_200))
+  pairing = shop.hold(shaft, sleeve).int_at("id")
+  for (part, to_um) in [(sleeve, 500_419), (sleeve, 500_581), (shaft, 499_781), (shaft, 499_619)] {
+    expect conflict_in(order(part, to_um)) == "wrong_cut"
+  }
+
+  given = order(sleeve, 500_420)
+  expect given.status() == 201 and given.int_at("tolerance_um") == 20
+  Boring { job, shaft, sleeve, pairing, cut: given.int_at("id") }
+}
+
+test "a held part's cut makes a fit at both ends of its tolerance" {
+  with_server(() => {
+    Boring { sleeve, pairing, cut, .. } = start_tolerant_boring()
+    expect finish(cut).int_at("tolerance_um") == 20
+    expect measure(sleeve, "[[500400],[500440]]").status() == 201
+    expect shop.approve(pairing).text_at("status") == "approved"
+  })
+}
+
+test "a cut that lands outside its tolerance is measured, and judged by its readings" {
+  with_server(() => {
+    for (bore, status) in [(500_399, "needs_cut"), (500_600, "ready"), (500_601, "no_fit")] {
+      Boring { sleeve, pairing, cut, .. } = start_tolerant_boring()
+      _ = finish(cut)
+      expect measure(sleeve, even(bore)).status() == 201 and status_of(pairing) == status
+    }
+  })
+}
+
+test "an open order keeps its own tolerance, and changes are checked by that" {
+  with_server(() => {
+    Boring { job, shaft, .. } = start_tolerant_boring()
+    expect shop.set_tolerance(job, 50, 30).status() == 200
+    expect engineer().get("/jobs/{job}/cuts").int_at("items.0.tolerance_um") == 20
+    expect set_clearance(job, 400, 601).status() == 200
+    expect measure(shaft, even(499_839)).status() == 201
+
+    expect shop.set_tolerance(job, 0, 0).status() == 200
+    expect is_blocked_by(measure(shaft, even(499_838)), "B1")
+    expect measure(shaft, even(500_000)).status() == 201
+    expect is_blocked_by(set_clearance(job, 401, 601), "B1")
+    expect is_blocked_by(measure(shaft, even(500_001)), "B1")
+  })
+}
+
+test "an order that races a new tolerance is checked by the one that it shows" {
+  with_server(() => {
+    job = open_job()
+    sleeve = add_sleeve(job, "B1", 500_200)
+    _ = shop.hold(add_shaft(job, "R1", 500_000), sleeve)
+    replies = simulate(only: [], () => tasks.map_index(2, i => {
+      if i == 0 { order(sleeve, 500_400) } else { shop.set_tolerance(job, 20, 30) }
+    }))
+
+    expect replies[1].status() == 200
+    if replies[0].status() == 201 {
+      expect replies[0].int_at("tolerance_um") == 0
+    } else {
+      expect conflict_in(replies[0]) == "wrong_cut"
+    }
+  })
+}

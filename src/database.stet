@@ -391,5 +391,93 @@ pub Migrations is db.Schema {
             and purchase_tolerance_um between 0 and (max_clearance_um - min_clearance_um) / 4)
         """,
     ),
+    db.step(
+      "order_tolerance",
+      "alter table cut add column tolerance_um bigint not null default 0 check (tolerance_um >= 0)",
+    ),
+    db_rules.on_insert(
+      "cut_is_given_its_jobs_tolerance",
+      "cut",
+      """
+        exists (select 1 from part join job on job.id = part.job_id
+          where part.id = new.part_id and job.cut_tolerance_um = new.tolerance_um)
+        """,
+    ),
+    // A cut may land anywhere within its order's tolerance. These restate three rules to say so.
+    db_rules.always(
+      "cut_stops_at_the_minimum_2",
+      "cut",
+      """
+        exists (select 1 from part where id = cut.part_id and case kind
+          when 'shaft' then cut.to_um - cut.tolerance_um >= min_diameter_um
+          else outer_diameter_um - (cut.to_um + cut.tolerance_um) >= 2 * min_wall_um end)
+        """,
+    ),
+    db_rules.drop("cut_stops_at_the_minimum"),
+    db_rules.always(
+      "cut_removes_metal_from_a_sound_part_2",
+      "cut",
+      """
+        exists (select 1 from part, measurement
+          where part.id = cut.part_id
+            and measurement.id = cut.measurement_id
+            and measurement.part_id = cut.part_id
+            and (select case part.kind
+                when 'shaft' then cut.to_um + cut.tolerance_um < max(reading.um::bigint)
+                  and min(reading.um::bigint) >= part.min_diameter_um
+                else cut.to_um - cut.tolerance_um > min(reading.um::bigint)
+                  and part.outer_diameter_um - max(reading.um::bigint) >= 2 * part.min_wall_um end
+              from jsonb_path_query(measurement.readings_um, '$[*][*]') reading (um)))
+        """,
+    ),
+    db_rules.drop("cut_removes_metal_from_a_sound_part"),
+    // The pair is tightest at the shallowest landing, and loosest at the deepest.
+    db.step(
+      "open_order_suits_its_pair_2",
+      """
+        create or replace function open_order_suits_its_pair() returns trigger language plpgsql
+        set jit = off as $$
+        declare pairing_ids bigint[]; held pairing; turned_to bigint; bored_to bigint;
+          leeway bigint;
+        begin
+          case tg_table_name
+            when 'pairing' then pairing_ids := array[new.id];
+            when 'job' then pairing_ids := array(select id from pairing where job_id = new.id);
+            else pairing_ids := array(select id from pairing where new.part_id in (shaft_id, sleeve_id));
+          end case;
+          if cardinality(pairing_ids) = 0 then return null; end if;
+          for held in select * from pairing where id = any(pairing_ids) loop
+            select min(to_um) filter (where part_id = held.shaft_id),
+              min(to_um) filter (where part_id = held.sleeve_id), max(tolerance_um)
+              into turned_to, bored_to, leeway
+            from cut where part_id in (held.shaft_id, held.sleeve_id)
+              and finished_at is null and cancelled_at is null and not may_not_suit_its_pair;
+            continue when turned_to is null and bored_to is null;
+            if exists (select 1 from job, part shaft, part sleeve
+              where job.id = held.job_id and shaft.id = held.shaft_id and sleeve.id = held.sleeve_id
+                and not (select (min(bore.low - diameter.high) < job.min_clearance_um
+                      or max(bore.high - diameter.low) > job.max_clearance_um)
+                    and min(greatest(bore.low, bored_to - leeway)
+                      - least(diameter.high, turned_to + leeway)) >= job.min_clearance_um
+                    and max(greatest(bore.high, bored_to + leeway)
+                      - least(diameter.low, turned_to - leeway)) <= job.max_clearance_um
+                    and min(diameter.low) >= shaft.min_diameter_um
+                    and sleeve.outer_diameter_um - max(bore.high) >= 2 * sleeve.min_wall_um
+                  from (select readings_um from measurement
+                      where part_id = shaft.id order by id desc limit 1) diameters,
+                    (select readings_um from measurement
+                      where part_id = sleeve.id order by id desc limit 1) bores,
+                    generate_series(0, job.points::int - 1) point (n),
+                    lateral (select min(reading.um::bigint) as low, max(reading.um::bigint) as high
+                      from jsonb_array_elements(diameters.readings_um -> point.n) reading (um)) diameter,
+                    lateral (select min(reading.um::bigint) as low, max(reading.um::bigint) as high
+                      from jsonb_array_elements(bores.readings_um -> point.n) reading (um)) bore))
+            then raise check_violation using constraint = 'open_order_suits_its_pair';
+            end if;
+          end loop;
+          return null;
+        end $$
+        """,
+    ),
   ]
 }

@@ -210,6 +210,41 @@ test "the database keeps each tolerance within a quarter of the clearance's rang
   })
 }
 
+test "the database checks an order wherever it lands, by the tolerance that it was given" {
+  with_server(() => {
+    // Parts 1 and 2 are free. 3 and 4 are held, as are 5 and 6, and each pair binds at 200.
+    job = shop.open_tolerant_job()
+    for tag in ["a", "b", "c"] {
+      _ = [add_shaft(job, tag, 500_000), add_sleeve(job, tag, 500_200)]
+    }
+
+    _ = [shop.hold(3, 4), shop.hold(5, 6)]
+    expect objection("insert into cut values (9, 1, 1, 495000, 1)")
+      .contains("cut_is_given_its_jobs_tolerance")
+
+    _ = [
+      shop.order(1, 495_000),
+      shop.order(2, 505_000),
+      shop.order(3, 499_700),
+      shop.order(6, 500_500),
+    ]
+    expect objection("update job set cut_tolerance_um = 0") == ""
+    for (part, allowed, refused, rule) in [
+      (1, 490_020, 490_019, "cut_stops_at_the_minimum"),
+      (2, 509_980, 509_981, "cut_stops_at_the_minimum"),
+      (1, 499_979, 499_980, "cut_removes_metal_from_a_sound_part"),
+      (2, 500_221, 500_220, "cut_removes_metal_from_a_sound_part"),
+      (3, 499_780, 499_781, "open_order_suits_its_pair"),
+      (3, 499_620, 499_619, "open_order_suits_its_pair"),
+      (6, 500_420, 500_419, "open_order_suits_its_pair"),
+      (6, 500_580, 500_581, "open_order_suits_its_pair"),
+    ] {
+      expect objection("update cut set to_um = {refused} where part_id = {part}").contains(rule)
+      expect objection("update cut set to_um = {allowed} where part_id = {part}") == ""
+    }
+  })
+}
+
 test "the admin has no stored token, even if an older build gave them one" {
   older = Migrations.steps[..3]  // These go as far as create_account.
   inserts: Sql = """
@@ -256,10 +291,32 @@ test "an older build's order that no longer suits its pair doesn't stop the serv
     insert into cut values (1, 2, 2, 500400, 1)
     """
   test_db.run(main.main, Migrations.steps[..before_cancelling], inserts: [inserts], () => {
+    expect shop.set_tolerance(1, 20, 30).status() == 200
     expect shop.conflict_in(shop.set_clearance(1, 150, 301)) == "cut_in_progress"
     expect shop.conflict_in(shop.release(1)) == "cut_in_progress"
     expect shop.set_clearance(1, 400, 600).status() == 200
     expect shop.conflict_in(shop.set_clearance(1, 150, 300)) == "cut_in_progress"
     expect shop.cancel(1).status() == 200 and shop.set_clearance(1, 150, 300).status() == 200
+  })
+}
+
+// These are the migrations from before a job had a tolerance.
+const before_tolerance = 32
+
+test "an older build's jobs and orders have no tolerance, and its orders keep to that" {
+  inserts: Sql = """
+    insert into job values (1, 'Mill 1', 2, 400, 600);
+    insert into part values
+      (1, 1, 'shaft', 'R1', 490000, null, null), (2, 1, 'sleeve', 'B1', null, 580400, 40000);
+    insert into measurement (part_id, readings_um, measured_by)
+      values (1, '[[500000],[500000]]', 1), (2, '[[500200],[500200]]', 1);
+    insert into pairing values (1, 1, 1, 2);
+    insert into cut values (1, 2, 2, 500400, 1)
+    """
+  test_db.run(main.main, Migrations.steps[..before_tolerance], inserts: [inserts], () => {
+    expect shop.engineer().get("/jobs/1").json_at("tolerance") == shop.tolerance_body(0, 0)
+    expect shop.set_tolerance(1, 20, 30).status() == 200
+    expect shop.set_clearance(1, 400, 601).status() == 200
+    expect shop.finish(1).int_at("tolerance_um") == 0
   })
 }

@@ -35,6 +35,9 @@ pub fn Cut.narrowed_by(self, leeway: Leeway) -> Cut? {
   }
 }
 
+// What a machinist is told to cut to, and how far they may miss it.
+pub data Aim { to_um: Length, tolerance_um: Leeway }
+
 pub fn largest(profile: Profile) -> Length {
   claim every span in profile { span.high <= result }
   claim any span in profile { span.high == result }
@@ -80,18 +83,20 @@ pub spec fn clears_if_bored(shaft: [Span], sleeve: [Span], clearance: Clearance,
 
 pub type Refusal = past_minimum | removes_nothing
 
-pub fn refusal_to_turn(shaft: Shaft, diameter: Length) -> Refusal? {
-  claim (result is none) == is_safe_to_turn(shaft, diameter)
+pub fn refusal_to_turn(shaft: Shaft, to: Length, leeway: Leeway) -> Refusal? {
+  claim (result is none)
+    == every landing in to - leeway..=to + leeway { is_safe_to_turn(shaft, landing) }
 
-  if shaft.is_worn_out() or diameter < shaft.min_diameter { return :past_minimum }
-  if diameter >= largest(shaft.profile) { :removes_nothing } else { none }
+  if shaft.is_worn_out() or to - leeway < shaft.min_diameter { return :past_minimum }
+  if to + leeway >= largest(shaft.profile) { :removes_nothing } else { none }
 }
 
-pub fn refusal_to_bore(sleeve: Sleeve, bore: Length) -> Refusal? {
-  claim (result is none) == is_safe_to_bore(sleeve, bore)
+pub fn refusal_to_bore(sleeve: Sleeve, to: Length, leeway: Leeway) -> Refusal? {
+  claim (result is none)
+    == every landing in to - leeway..=to + leeway { is_safe_to_bore(sleeve, landing) }
 
-  if sleeve.is_worn_out() or bore > sleeve.max_bore() { return :past_minimum }
-  if bore <= smallest(sleeve.profile) { :removes_nothing } else { none }
+  if sleeve.is_worn_out() or to + leeway > sleeve.max_bore() { return :past_minimum }
+  if to - leeway <= smallest(sleeve.profile) { :removes_nothing } else { none }
 }
 
 // ## Finding the cut

@@ -10,9 +10,9 @@ import server/row_ids { Id }
 import server/verbs { Verbs }
 import ./access { Engineer, Parts, Worker }
 import ./cuts
-import ./fit { Length, Profile, Readings, Shaft, Sleeve }
+import ./fit { Leeway, Length, Profile, Readings, Shaft, Sleeve }
 import ./jobs
-import ./machining { Kind }
+import ./machining { Aim, Kind }
 import ./pairings
 import ./planner
 
@@ -46,7 +46,8 @@ pub data Part is Row {
   readings_um: json.AsText<Readings>,
   state: State,
   open_order_um: Length?,  // While it's on the lathe, the diameter that it's being cut to.
-  was_cut: Bool,           // Since that measurement, a cut has been finished, and not cancelled.
+  order_tolerance_um: Leeway?,  // That of the cut that was ordered since that measurement.
+  was_cut: Bool,  // Since that measurement, a cut has been finished, and not cancelled.
   pairing_id: Int?,
 }
 
@@ -98,6 +99,13 @@ spec fn is_past_minimum(part: Part, reading: Int) -> Bool {
   }
 }
 
+pub fn Part.open_order(self) -> Aim? {
+  Aim {
+    to_um: try @open_order_um,
+    tolerance_um: @order_tolerance_um else panic("an order has a tolerance"),
+  }
+}
+
 fn Part.check_is_off_the_lathe(self) {
   if @state == :being_machined {
     fail error.conflict("A part has a cut that isn't finished.", code: "being_machined")
@@ -132,6 +140,7 @@ fn rows(worker: Worker) -> sql.Rows<Part> {
         when cut.finished_at is null and cut.cancelled_at is null then 'being_machined'
         else 'awaiting_measurement' end as state,
       case when cut.finished_at is null and cut.cancelled_at is null then cut.to_um end as open_order_um,
+      cut.tolerance_um as order_tolerance_um,
       cut.finished_at is not null and cut.cancelled_at is null as was_cut,
       (select id from {access.pairings(worker)}
         where shaft_id = part.id or sleeve_id = part.id) as pairing_id

@@ -213,6 +213,7 @@ fn part_of(entry: Entry) -> Part {
     readings_um: json.AsText(piece.readings),
     state: entry.state,
     open_order_um: none,
+    order_tolerance_um: none,
     was_cut: entry.state == :awaiting_measurement,
     pairing_id: entry.pairing_id,
   }
