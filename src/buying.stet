@@ -1,6 +1,6 @@
 // What to buy for the shafts that couldn't be paired. A new part is taken to be round and straight.
 import json { Json }
-import ./fit { Clearance, Shaft, Sleeve }
+import ./fit { Clearance, Leeway, Shaft, Sleeve, Tolerance }
 import ./machining { Cut, largest, smallest }
 import ./matching { Pair }
 import ./planner { Choice, Stock }
@@ -10,7 +10,7 @@ pub data Sizes { min_um: Int, max_um: Int }
 pub Sizes is Json
 
 pub type Need =
-  // If the shaft is too oval or tapered for any round bore, it has to be turned first.
+  // If the shaft is too oval or tapered for enough round bores, it has to be turned first.
   | sleeve(bore: Sizes, turn_first: Cut?)
   // These two replace a shaft that's worn out. `spare` is the position of a sleeve in the stock.
   | shaft(diameter: Sizes, spare: Size)
@@ -37,37 +37,61 @@ spec fn diameters_suit(diameter: Sizes, sleeve: Sleeve, clearance: Clearance) ->
   }
 }
 
-// A new sleeve of these sizes fits the shaft. That's only turned first if no round bore would fit
-// it otherwise, and no deeper than it has to be.
+// A supplier who aims at the middle of these sizes may miss by the leeway, on either side.
+spec fn leaves_room(sizes: Sizes, leeway: Leeway) -> Bool {
+  sizes.max_um - sizes.min_um >= 2 * leeway
+}
+
+// Wherever the turning lands, it's safe, and all of these bores fit.
+spec fn turning_works(
+  bore: Sizes,
+  shaft: Shaft,
+  to: Int,
+  wanted: Clearance,
+  leeway: Leeway,
+) -> Bool {
+  every landing in to - leeway..=to + leeway {
+    machining.is_safe_to_turn(shaft, landing) and bores_suit(bore, shaft, landing, wanted)
+  }
+}
+
+// A new sleeve of these sizes can be supplied, and fits the shaft. That's only turned first if too
+// few round bores would fit it otherwise, and no deeper than it has to be.
 pub spec fn is_right_sleeve(
   bore: Sizes,
   turn_first: Cut?,
   shaft: Shaft,
   wanted: Clearance,
+  tolerance: Tolerance,
 ) -> Bool {
+  if not leaves_room(bore, tolerance.purchase_um) { return false }
+
   cut = turn_first
     else return not shaft.is_worn_out() and bores_suit(bore, shaft, fit.max_length, wanted)
   cut.part == :shaft
     and cut.allows(cut.to_um)
     and cut.depth_um == largest(shaft.profile) - cut.to_um
     and (every to: Int {
-      if cut.allows(to) {
-        machining.is_safe_to_turn(shaft, to) and bores_suit(bore, shaft, to, wanted)
-      }
+      cut.allows(to) == turning_works(bore, shaft, to, wanted, tolerance.cut_um)
     })
-    and every other: Sizes, to: Int {
-      if bores_suit(other, shaft, to, wanted) { to <= cut.to_um }
+    and every other: Sizes, landing: Int {
+      if leaves_room(other, tolerance.purchase_um) and bores_suit(other, shaft, landing, wanted) {
+        landing <= cut.to_um + tolerance.cut_um and landing < largest(shaft.profile)
+      }
     }
 }
 
-// A new shaft of these sizes is needed, is sound, and fits a sleeve that's sound too.
+// A new shaft of these sizes is needed, can be supplied, is sound, and fits a sleeve that's sound
+// too.
 pub spec fn is_right_shaft(
   diameter: Sizes,
   worn: Shaft,
   sleeve: Sleeve,
   wanted: Clearance,
+  leeway: Leeway,
 ) -> Bool {
   worn.is_worn_out()
+    and leaves_room(diameter, leeway)
     and diameter.min_um >= worn.min_diameter
     and not sleeve.is_worn_out()
     and diameters_suit(diameter, sleeve, wanted)
@@ -76,9 +100,16 @@ pub spec fn is_right_shaft(
 // Buying this gives the shaft's roller a pair that fits, and neither part of it is worn out.
 pub spec fn will_fit(need: Need, shaft: Shaft, stock: Stock) -> Bool {
   match need {
-    :sleeve(bore, turn_first) => is_right_sleeve(bore, turn_first, shaft, stock.clearance)
+    :sleeve(bore, turn_first) =>
+      is_right_sleeve(bore, turn_first, shaft, stock.clearance, stock.tolerance)
     :shaft(diameter, spare) => spare < stock.sleeves.size
-      and is_right_shaft(diameter, shaft, stock.sleeves[spare], stock.clearance)
+      and is_right_shaft(
+        diameter,
+        shaft,
+        stock.sleeves[spare],
+        stock.clearance,
+        stock.tolerance.purchase_um,
+      )
     :shaft_and_sleeve => shaft.is_worn_out()
   }
 }
@@ -91,26 +122,34 @@ fn sleeve_for(shaft: Shaft, stock: Stock) -> Need {
   claim if not shaft.is_worn_out() { will_fit(result, shaft, stock) }
   claim result is :sleeve(_, _)
 
-  turn_first = machining.turning_for_new_sleeve(shaft, stock.clearance)
+  turn_first = machining.turning_for_new_sleeve(shaft, stock.clearance, stock.tolerance)
+  thickest = if turn_first is some(cut) {
+    cut.to_um + stock.tolerance.cut_um
+  } else {
+    largest(shaft.profile)
+  }
+
   bore = Sizes {
-    min_um: (turn_first?.to_um else largest(shaft.profile)) + stock.clearance.min_um,
+    min_um: thickest + stock.clearance.min_um,
     max_um: smallest(shaft.profile) + stock.clearance.max_um,
   }
 
   :sleeve(bore, turn_first)
 }
 
-// The sizes of a new shaft that would replace a worn one, and fit this sleeve as it is.
-pub fn replacement(worn: Shaft, sleeve: Sleeve, clearance: Clearance) -> Sizes? {
+// The sizes of a new shaft that would replace a worn one, and fit this sleeve as it is. Returns
+// none if there are too few for a supplier to hit one.
+pub fn replacement(worn: Shaft, sleeve: Sleeve, clearance: Clearance, leeway: Leeway) -> Sizes? {
   claim if result is some(diameter) {
     not sleeve.is_worn_out()
+      and leaves_room(diameter, leeway)
       and diameter.min_um >= worn.min_diameter
       and diameters_suit(diameter, sleeve, clearance)
   }
 
   min_um = max(worn.min_diameter, largest(sleeve.profile) - clearance.max_um)
   max_um = smallest(sleeve.profile) - clearance.min_um
-  if sleeve.is_worn_out() or min_um > max_um { none } else { Sizes { min_um, max_um } }
+  if sleeve.is_worn_out() or max_um - min_um < 2 * leeway { none } else { Sizes { min_um, max_um } }
 }
 
 fn need_of(row: Size, stock: Stock, reuses: [Pair]) -> Need {
@@ -123,8 +162,12 @@ fn need_of(row: Size, stock: Stock, reuses: [Pair]) -> Need {
   if not shaft.is_worn_out() { return sleeve_for(shaft, stock) }
 
   reuse = reuses.first_where(reuse => reuse.row == row) else return :shaft_and_sleeve
-  diameter = replacement(shaft, stock.sleeves[reuse.column], stock.clearance)
-    else panic("a sleeve is only kept for a shaft that it suits")
+  diameter = replacement(
+    shaft,
+    stock.sleeves[reuse.column],
+    stock.clearance,
+    stock.tolerance.purchase_um,
+  ) else panic("a sleeve is only kept for a shaft that it suits")
   :shaft(diameter, reuse.column)
 }
 

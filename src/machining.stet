@@ -3,7 +3,7 @@
 // of the size that it aims at.
 import json { Json }
 import sql { Row }
-import ./fit { Clearance, Leeway, Length, Profile, Shaft, Sleeve, Span, clears }
+import ./fit { Clearance, Leeway, Length, Profile, Shaft, Sleeve, Span, Tolerance, clears }
 
 pub type Kind = shaft | sleeve
 pub Kind is Json
@@ -164,13 +164,17 @@ pub fn least_boring(shaft: Profile, sleeve: Sleeve, clearance: Clearance) -> Cut
   Cut { part: :sleeve, to_um: to, no_further_than_um: furthest, depth_um: to - narrowest }
 }
 
-// The turning that a shaft needs before any round, straight bore will fit it. Returns none if one
-// already would, or if the shaft is worn out, and so is replaced.
-pub fn turning_for_new_sleeve(shaft: Shaft, clearance: Clearance) -> Cut? {
+// The turning that a shaft needs before enough round, straight bores will fit it for a supplier to
+// hit one. Returns none if enough already would, or if the shaft is worn out, and so is replaced.
+pub fn turning_for_new_sleeve(shaft: Shaft, clearance: Clearance, tolerance: Tolerance) -> Cut? {
+  require clearance.has_room_for(tolerance)
+
   (thinnest, thickest) = (smallest(shaft.profile), largest(shaft.profile))
-  to_um = thinnest + clearance.max_um - clearance.min_um
+  to_um = thinnest + clearance.max_um - clearance.min_um - 2 * tolerance.purchase_um
   if shaft.is_worn_out() or to_um >= thickest { return none }
-  Cut { part: :shaft, to_um, no_further_than_um: thinnest, depth_um: thickest - to_um }
+
+  landings = Cut { part: :shaft, to_um, no_further_than_um: thinnest, depth_um: thickest - to_um }
+  landings.narrowed_by(tolerance.cut_um) else panic("the clearance has room for both tolerances")
 }
 
 // The sizes that this part of the pair could be cut to. Returns none if the pair already fits, or

@@ -46,7 +46,7 @@ pub fn Stock.depth_if_unpaired(self, row: Int) -> Depth {
   claim terminates
 
   shaft = @shafts.get(row) else return 0
-  machining.turning_for_new_sleeve(shaft, @clearance)?.depth_um else 0
+  machining.turning_for_new_sleeve(shaft, @clearance, @tolerance)?.depth_um else 0
 }
 
 // No part is used twice, and each pair fits as it is or after a cut.
@@ -125,7 +125,8 @@ fn Stock.can_reuse(self, pair: Pair) -> Bool {
 
   shaft = @shafts.get(pair.row) else return false
   sleeve = @sleeves.get(pair.column) else return false
-  shaft.is_worn_out() and buying.replacement(shaft, sleeve, @clearance) is not none
+  shaft.is_worn_out()
+    and buying.replacement(shaft, sleeve, @clearance, @tolerance.purchase_um) is not none
 }
 
 // A micrometer of depth outweighs all the reuses that a job could have, one more pair outweighs all

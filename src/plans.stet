@@ -96,13 +96,25 @@ spec fn is_right_near_miss(
     )
 }
 
-spec fn is_right_order(order: Order, shaft: Part, in_job: [Part], wanted: Clearance) -> Bool {
+spec fn is_right_order(
+  order: Order,
+  shaft: Part,
+  in_job: [Part],
+  wanted: Clearance,
+  tolerance: Tolerance,
+) -> Bool {
   match order {
     :sleeve(new) => names_free(new.for_shaft, shaft, :shaft)
-      and buying.is_right_sleeve(new.bore, new.turn_first, shaft.as_shaft(), wanted)
+      and buying.is_right_sleeve(new.bore, new.turn_first, shaft.as_shaft(), wanted, tolerance)
     :shaft(new) => names_free(new.replaces, shaft, :shaft) and any sleeve in in_job {
       names_free(new.for_sleeve, sleeve, :sleeve)
-        and buying.is_right_shaft(new.diameter, shaft.as_shaft(), sleeve.as_sleeve(), wanted)
+        and buying.is_right_shaft(
+          new.diameter,
+          shaft.as_shaft(),
+          sleeve.as_sleeve(),
+          wanted,
+          tolerance.purchase_um,
+        )
     }
     :shaft_and_sleeve(new) => names_free(new.replaces, shaft, :shaft)
       and shaft.is_worn_out()
@@ -197,7 +209,9 @@ fn plan_for(job: Job, in_job: [Part], held: [PairingView]) -> Plan {
   }
 
   claim every order in result.purchases {
-    any shaft in in_job { is_right_order(order, shaft, in_job, job.clearance) }
+    any shaft in in_job {
+      is_right_order(order, shaft, in_job, job.clearance, job.tolerance)
+    }
   }
 
   claim every label in result.spare_sleeves {
@@ -463,7 +477,9 @@ fn Bench.orders(self, purchases: [Purchase]) -> List<Order> {
   }
 
   claim every order in result {
-    any shaft in @shafts { is_right_order(order, shaft, @sleeves, @stock.clearance) }
+    any shaft in @shafts {
+      is_right_order(order, shaft, @sleeves, @stock.clearance, @stock.tolerance)
+    }
   }
 
   claim result.sum(order => turning_in(order))

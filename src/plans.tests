@@ -144,6 +144,65 @@ test "a sleeve is bought if neither part leaves the lathe room to miss" {
   })
 }
 
+fn add_uneven_shaft(job: Int, tag: Str, readings: Str) -> Int {
+  engineer().post("/jobs/{job}/shafts", shop.shaft_body(tag, readings)).int_at("id")
+}
+
+test "a shaft is turned first if it would leave the supplier too little room" {
+  with_server(() => {
+    job = shop.open_tolerant_job()
+    _ = add_uneven_shaft(job, "R1", "[[500140],[500000]]")
+    uneven = add_uneven_shaft(job, "R2", "[[500141],[500000]]")
+
+    bore = `"bore":{"min_um":500540,"max_um":500600}`
+    plan = plan_of(job)
+    expect plan.json_at("purchases.0")
+      == `{"buy":"sleeve","for_shaft":{"id":1,"tag":"R1"},` + bore + "}"
+    expect plan.json_at("purchases.1")
+      == `{"buy":"sleeve","for_shaft":{"id":2,"tag":"R2"},`
+        + bore
+        + `,"turn_first":{"part":"shaft","to_um":500120,"no_further_than_um":500020,"depth_um":21}}`
+    expect plan.json_at("before_buying") == only_step(uneven, "R2", "turn")
+
+    // The shallowest landing is enough.
+    _ = shop.finish(shop.order(uneven, 500_120).int_at("id"))
+    _ = shop.measure(uneven, "[[500140],[500000]]")
+    expect plan_of(job).json_at("purchases.1.bore") == plan.json_at("purchases.1.bore")
+    expect plan_of(job).json_at("before_buying") == "[]"
+  })
+}
+
+test "at the widest tolerance, a shaft at its minimum can still be turned for a new sleeve" {
+  with_server(() => {
+    job = open_job()
+    _ = add_uneven_shaft(job, "R1", "[[490101],[490000]]")
+    _ = shop.set_tolerance(job, 50, 50)
+    expect plan_of(job).json_at("purchases.0.bore") == `{"min_um":490500,"max_um":490600}`
+    expect plan_of(job).json_at("purchases.0.turn_first")
+      == `{"part":"shaft","to_um":490050,"no_further_than_um":490050,"depth_um":51}`
+  })
+}
+
+// The plan for a worn-out shaft, and a sleeve with these readings.
+fn plan_to_replace_shaft(bores: Str) -> scenarios.Reply {
+  job = shop.open_tolerant_job()
+  _ = add_shaft(job, "R1", 489_000)
+  _ = engineer().post("/jobs/{job}/sleeves", shop.sleeve_body("B1", bores))
+  plan_of(job)
+}
+
+test "a spare sleeve is only kept for a new shaft if it leaves the supplier room" {
+  with_server(() => {
+    kept = plan_to_replace_shaft("[[500640],[500500]]")
+    expect kept.text_at("purchases.0.for_sleeve.tag") == "B1"
+    expect kept.json_at("purchases.0.diameter") == `{"min_um":500040,"max_um":500100}`
+
+    passed_over = plan_to_replace_shaft("[[500641],[500500]]")
+    expect passed_over.text_at("purchases.0.buy") == "shaft_and_sleeve"
+    expect passed_over.text_at("spare_sleeves.0.tag") == "B1"
+  })
+}
+
 // ## Before buying
 
 fn only_step(id: Int, tag: Str, step: Str) -> Text {
