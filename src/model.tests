@@ -1,7 +1,7 @@
 // A slow model of the rules, written from NOTES.md. It compares each reading with each other, cuts
 // to every diameter in turn, and tries every way to pair the parts. It calls none of the real code.
 import random
-import ./fit { Clearance, Gaps, Readings }
+import ./fit { Clearance, Gaps, Readings, Tolerance }
 import ./machining { Kind }
 
 // `limit` is a shaft's least diameter, or a sleeve's greatest bore.
@@ -9,14 +9,25 @@ pub data Piece { kind: Kind, readings: Readings, limit: Int }
 
 // Every drawn reading and limit is well inside these.
 pub const least_diameter = 85
-pub const greatest_diameter = 125
+pub const greatest_diameter = 128
 
 pub const usual = Clearance { min_um: 3, max_um: 7 }
 
 // Some are so narrow that an oval shaft has to be turned before any sleeve will fit it.
 pub fn draw_clearance(edit rng: random.Rng) -> Clearance {
   min_um = 2 + rng.below(3)
-  Clearance { min_um, max_um: min_um + rng.below(7) }
+  Clearance { min_um, max_um: min_um + rng.below(10) }
+}
+
+// Each number is at most a quarter of the clearance's range.
+pub fn draw_tolerance(edit rng: random.Rng, wanted: Clearance) -> Tolerance {
+  choices = (wanted.max_um - wanted.min_um) / 4 + 1
+  Tolerance { cut_um: rng.below(choices), purchase_um: rng.below(choices) }
+}
+
+// Every size that a cut to `to` could come out at.
+pub fn landings(to: Int, leeway: Int) -> List<Int> {
+  List.filled_by(2 * leeway + 1, at => to - leeway + at)
 }
 
 // The part's readings differ by up to `wear`.
@@ -95,8 +106,8 @@ pub fn fits(shaft: Piece, sleeve: Piece, wanted: Clearance) -> Bool {
     and loosest_um <= wanted.max_um
 }
 
-// Each diameter that `piece` could be cut to, after which it would fit `mate`.
-pub fn working_cuts(piece: Piece, mate: Piece, wanted: Clearance) -> List<Int> {
+// Each diameter that `piece` could be cut to, after which it would fit `mate` wherever it landed.
+pub fn working_cuts(piece: Piece, mate: Piece, wanted: Clearance, leeway: Int) -> List<Int> {
   var diameters = List<Int>()
   for to in least_diameter..=greatest_diameter {
     if piece.depth(to) == 0 { continue }
@@ -105,7 +116,7 @@ pub fn working_cuts(piece: Piece, mate: Piece, wanted: Clearance) -> List<Int> {
     if works { diameters.push(to) }
   }
 
-  diameters
+  diameters.filter(to => landings(to, leeway).all(landing => diameters.has(landing)))
 }
 
 // ## New parts
@@ -130,6 +141,30 @@ pub fn new_bores(shaft: Piece, wanted: Clearance) -> List<Int> {
   new_sizes(shaft, greatest_diameter, wanted)
 }
 
+pub fn are_enough(sizes: [Int], tolerance: Tolerance) -> Bool {
+  sizes.size > 2 * tolerance.purchase_um
+}
+
+// The new bores that would fit wherever a turning landed. There are none if it might remove
+// nothing, or pass the minimum.
+pub fn bores_after(shaft: Piece, to: Int, wanted: Clearance, leeway: Int) -> List<Int> {
+  if landings(to, leeway).any(landing => shaft.depth(landing) == 0) { return [] }
+
+  by_landing = landings(to, leeway).map(landing => new_bores(shaft.cut_to(landing), wanted))
+  by_landing[0].filter(bore => by_landing.all(bores => bores.has(bore)))
+}
+
+// The shallowest turning that leaves a sound shaft enough new bores, unless it has those already.
+pub fn first_turning(shaft: Piece, wanted: Clearance, tolerance: Tolerance) -> Int? {
+  if not shaft.is_sound() or are_enough(new_bores(shaft, wanted), tolerance) { return none }
+
+  for to in reverse least_diameter..greatest_diameter {
+    if are_enough(bores_after(shaft, to, wanted, tolerance.cut_um), tolerance) { return to }
+  }
+
+  panic("some turning leaves enough bores")
+}
+
 // ## A whole job
 
 // Uncut pairs, cut pairs, minus the depth, and sleeves that are kept for new shafts, so that the
@@ -138,38 +173,48 @@ pub type Score = (Int, Int, Int, Int)
 
 pub fn plus(a: Score, b: Score) -> Score { (a.0 + b.0, a.1 + b.1, a.2 + b.2, a.3 + b.3) }
 
-pub fn score(shaft: Piece, sleeve: Piece, wanted: Clearance) -> Score? {
+pub fn score(shaft: Piece, sleeve: Piece, wanted: Clearance, tolerance: Tolerance) -> Score? {
   if fits(shaft, sleeve, wanted) { return (1, 0, 0, 0) }
 
-  turnings = working_cuts(shaft, sleeve, wanted).map(to => shaft.depth(to))
-  borings = working_cuts(sleeve, shaft, wanted).map(to => sleeve.depth(to))
+  turnings = working_cuts(shaft, sleeve, wanted, tolerance.cut_um).map(to => shaft.depth(to))
+  borings = working_cuts(sleeve, shaft, wanted, tolerance.cut_um).map(to => sleeve.depth(to))
   (0, 1, -(try (turnings + borings).min()), 0)
 }
 
 // A worn-out shaft is replaced, and the new one may be made to suit an old sleeve.
-pub fn score_if_kept(shaft: Piece, sleeve: Piece, wanted: Clearance) -> Score? {
-  if shaft.is_sound() or new_sizes(sleeve, shaft.limit, wanted).is_empty() { return none }
+pub fn score_if_kept(
+  shaft: Piece,
+  sleeve: Piece,
+  wanted: Clearance,
+  tolerance: Tolerance,
+) -> Score? {
+  if shaft.is_sound() or not are_enough(new_sizes(sleeve, shaft.limit, wanted), tolerance) {
+    return none
+  }
+
   (0, 0, 0, 1)
 }
 
-// A sound shaft that's left without a sleeve is turned until a new one would fit it.
-pub fn score_alone(shaft: Piece, wanted: Clearance) -> Score {
-  if not shaft.is_sound() { return (0, 0, 0, 0) }
-
-  var to = greatest_diameter
-  while new_bores(shaft.cut_to(to), wanted).is_empty() { to -= 1 }
+// A sound shaft that's left without a sleeve is turned until enough new ones would fit it.
+pub fn score_alone(shaft: Piece, wanted: Clearance, tolerance: Tolerance) -> Score {
+  to = first_turning(shaft, wanted, tolerance) else return (0, 0, 0, 0)
   (0, 0, -shaft.depth(to), 0)
 }
 
 // What a shaft scores with each sleeve, and with none.
 data Options { paired: List<Score?>, alone: Score }
 
-pub fn best_score(shafts: [Piece], sleeves: [Piece], wanted: Clearance) -> Score {
+pub fn best_score(
+  shafts: [Piece],
+  sleeves: [Piece],
+  wanted: Clearance,
+  tolerance: Tolerance,
+) -> Score {
   rows = shafts.map(shaft => Options {
     paired: sleeves.map(sleeve => {
-      score(shaft, sleeve, wanted) else score_if_kept(shaft, sleeve, wanted)
+      score(shaft, sleeve, wanted, tolerance) else score_if_kept(shaft, sleeve, wanted, tolerance)
     }),
-    alone: score_alone(shaft, wanted),
+    alone: score_alone(shaft, wanted, tolerance),
   })
 
   best_of(rows, [])

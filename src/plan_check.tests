@@ -1,7 +1,7 @@
 // Checks a plan against the model. It reads the plan's JSON into types of its own, as a client
 // would.
 import json { Json }
-import ./fit { Clearance, Gaps }
+import ./fit { Clearance, Gaps, Tolerance }
 import ./machining { Cut }
 import ./model { Piece, Score }
 import ./parts { State }
@@ -22,6 +22,7 @@ pub fn Entry.name(self) -> Name { Name { id: @id, tag: @tag } }
 
 data Plan is Json {
   clearance: Clearance,
+  tolerance: Tolerance,
   pairings: List<Held>,
   fits: List<Fit>,
   near_misses: List<NearMiss>,
@@ -62,11 +63,11 @@ fn Unplaced.use(edit self, name: Name, kind: machining.Kind) -> Piece {
   entry.piece
 }
 
-pub fn check_plan(body: Str, entries: [Entry], wanted: Clearance) {
+pub fn check_plan(body: Str, entries: [Entry], wanted: Clearance, tolerance: Tolerance) {
   plan = json.decode<Plan>(body)
   unheld = entries.filter(entry => entry.pairing_id is none)
   free = unheld.filter(entry => entry.state == :measured)
-  expect plan.clearance == wanted
+  expect plan.clearance == wanted and plan.tolerance == tolerance
   expect plan.waiting == unheld.filter(entry => entry.state != :measured).map(entry => entry.name())
   expect plan.worn_out
     == free.filter(entry => not entry.piece.is_sound()).map(entry => entry.name())
@@ -82,17 +83,23 @@ pub fn check_plan(body: Str, entries: [Entry], wanted: Clearance) {
   }
 
   for pair in plan.near_misses {
-    check_cut(pair.cut, left.use(pair.shaft, :shaft), left.use(pair.sleeve, :sleeve), wanted)
+    check_cut(
+      pair.cut,
+      left.use(pair.shaft, :shaft),
+      left.use(pair.sleeve, :sleeve),
+      wanted,
+      tolerance,
+    )
   }
 
-  for purchase in plan.purchases { check_purchase(purchase, edit left, wanted) }
+  for purchase in plan.purchases { check_purchase(purchase, edit left, wanted, tolerance) }
 
   // No sleeve is bought for a new shaft while a spare would suit it.
   for name in plan.spare_sleeves {
     spare = left.use(name, :sleeve)
     expect spare.is_sound() and plan.purchases.all(purchase => {
       not (purchase is :shaft_and_sleeve(order)
-        and model.new_sizes(spare, order.min_diameter_um, wanted).size > 0)
+        and model.are_enough(model.new_sizes(spare, order.min_diameter_um, wanted), tolerance))
     })
   }
 
@@ -109,17 +116,19 @@ pub fn check_plan(body: Str, entries: [Entry], wanted: Clearance) {
     + plan.purchases.sum(it => if it is :sleeve(new) { new.turn_first?.depth_um else 0 } else { 0 })
   kept = plan.purchases.count(it => it is :shaft(_))
   score: Score = (plan.fits.size, plan.near_misses.size, -depth, kept)
-  expect score == model.best_score(shafts, sleeves, wanted)
+  expect score == model.best_score(shafts, sleeves, wanted, tolerance)
 
   if plan.before_buying.is_empty() {
     for entry in entries {
       expect entry.state == :measured
-      if entry.piece.kind == :shaft { expect is_provided_for(entry, plan, entries, wanted) }
+      if entry.piece.kind == :shaft {
+        expect is_provided_for(entry, plan, entries, wanted, tolerance)
+      }
     }
   }
 
   expect plan.before_buying == entries.sorted_by(entry => entry.id).filter_map(entry => {
-    Task { part: entry.name(), step: try step_for(entry, plan, entries, wanted) }
+    Task { part: entry.name(), step: try step_for(entry, plan, entries, wanted, tolerance) }
   })
 }
 
@@ -131,9 +140,15 @@ fn Plan.sleeve_of(self, shaft: Entry, entries: [Entry]) -> Entry? {
 }
 
 // The shaft has a purchase, or a sleeve that fits it as it is or after one cut.
-fn is_provided_for(shaft: Entry, plan: Plan, entries: [Entry], wanted: Clearance) -> Bool {
+fn is_provided_for(
+  shaft: Entry,
+  plan: Plan,
+  entries: [Entry],
+  wanted: Clearance,
+  tolerance: Tolerance,
+) -> Bool {
   if plan.sleeve_of(shaft, entries) is some(sleeve) {
-    return model.score(shaft.piece, sleeve.piece, wanted) is not none
+    return model.score(shaft.piece, sleeve.piece, wanted, tolerance) is not none
   }
 
   plan.purchases.any(purchase => match purchase {
@@ -143,49 +158,69 @@ fn is_provided_for(shaft: Entry, plan: Plan, entries: [Entry], wanted: Clearance
   })
 }
 
-fn step_for(entry: Entry, plan: Plan, entries: [Entry], wanted: Clearance) -> Text? {
+fn step_for(
+  entry: Entry,
+  plan: Plan,
+  entries: [Entry],
+  wanted: Clearance,
+  tolerance: Tolerance,
+) -> Text? {
   if entry.state != :measured { return "measure" }
   if entry.piece.kind == :sleeve { return none }
 
   if plan.sleeve_of(entry, entries) is some(sleeve) {
-    is_hopeless =
-      sleeve.state == :measured and model.score(entry.piece, sleeve.piece, wanted) is none
+    is_hopeless = sleeve.state == :measured
+      and model.score(entry.piece, sleeve.piece, wanted, tolerance) is none
     return if is_hopeless { "release" } else { none }
   }
 
-  is_too_uneven = entry.piece.is_sound() and model.new_bores(entry.piece, wanted).is_empty()
+  is_too_uneven = model.first_turning(entry.piece, wanted, tolerance) is not none
   if is_too_uneven { "turn" } else { none }
 }
 
 // The cut is needed and is the shallowest, and its range is just the diameters that would work.
-pub fn check_cut(cut: Cut, shaft: Piece, sleeve: Piece, wanted: Clearance) {
+pub fn check_cut(cut: Cut, shaft: Piece, sleeve: Piece, wanted: Clearance, tolerance: Tolerance) {
   (piece, mate) = if cut.part == :shaft { (shaft, sleeve) } else { (sleeve, shaft) }
-  working = model.working_cuts(piece, mate, wanted)
+  working = model.working_cuts(piece, mate, wanted, tolerance.cut_um)
   expect working.min_by(to => piece.depth(to)) == cut.to_um
   expect working.max_by(to => piece.depth(to)) == cut.no_further_than_um
   expect cut.depth_um == piece.depth(cut.to_um)
-  expect model.score(shaft, sleeve, wanted) == (0, 1, -cut.depth_um, 0)
+  expect model.score(shaft, sleeve, wanted, tolerance) == (0, 1, -cut.depth_um, 0)
 }
 
 fn Sizes.list(self) -> List<Int> { List.filled_by(@max_um - @min_um + 1, at => @min_um + at) }
 
-fn check_purchase(purchase: Purchase, edit left: Unplaced, wanted: Clearance) {
+// The bores are all those that fit wherever the turning lands, and its range is just the sizes at
+// which they'd all still fit.
+fn check_turning(cut: Cut, bore: Sizes, shaft: Piece, wanted: Clearance, leeway: Int) {
+  expect cut.part == :shaft and cut.depth_um == shaft.depth(cut.to_um)
+  expect bore.list() == model.bores_after(shaft, cut.to_um, wanted, leeway)
+  expect cut.no_further_than_um <= cut.to_um
+  for to in cut.no_further_than_um - 1..=cut.to_um {
+    fitting = model.bores_after(shaft, to, wanted, leeway)
+    expect bore.list().all(size => fitting.has(size)) == (to >= cut.no_further_than_um)
+  }
+}
+
+fn check_purchase(
+  purchase: Purchase,
+  edit left: Unplaced,
+  wanted: Clearance,
+  tolerance: Tolerance,
+) {
   match purchase {
     :sleeve(order) => {
       shaft = left.use(order.for_shaft, :shaft)
-      to_um = order.turn_first?.to_um else model.greatest_diameter
-      expect order.bore.min_um <= order.bore.max_um
-      expect order.bore.list() == model.new_bores(shaft.cut_to(to_um), wanted)
-      if order.turn_first is some(cut) {
-        expect cut.part == :shaft and cut.depth_um == shaft.depth(to_um)
-        expect model.new_bores(shaft.cut_to(to_um + 1), wanted).is_empty()
-        deepest = model.new_bores(shaft.cut_to(cut.no_further_than_um), wanted)
-        expect order.bore.list().all(bore => deepest.has(bore))
+      expect model.are_enough(order.bore.list(), tolerance)
+      expect order.turn_first?.to_um == model.first_turning(shaft, wanted, tolerance)
+      match order.turn_first {
+        none => { expect order.bore.list() == model.new_bores(shaft, wanted) }
+        some(cut) => check_turning(cut, order.bore, shaft, wanted, tolerance.cut_um)
       }
     }
     :shaft(order) => {
       (worn, sleeve) = (left.use(order.replaces, :shaft), left.use(order.for_sleeve, :sleeve))
-      expect not worn.is_sound() and order.diameter.min_um <= order.diameter.max_um
+      expect not worn.is_sound() and model.are_enough(order.diameter.list(), tolerance)
       expect order.diameter.list() == model.new_sizes(sleeve, worn.limit, wanted)
     }
     :shaft_and_sleeve(order) => {

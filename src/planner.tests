@@ -55,11 +55,12 @@ test "the plan is as good as the best that the model finds" (seed: u64) {
 
 fn check_drawn_job(edit rng: random.Rng) {
   (points, clearance) = (1 + rng.below(3), model.draw_clearance(edit rng))
+  tolerance = model.draw_tolerance(edit rng, clearance)
   shafts = List.filled_by(rng.below(6), _ => draw_shaft(edit rng, points))
   sleeves = List.filled_by(rng.below(6), _ => model.draw(edit rng, :sleeve, points))
   stock = Stock {
     clearance,
-    tolerance: fit.exact,
+    tolerance,
     points,
     shafts: shafts.map(it => shaft(it.readings, it.limit)),
     sleeves: sleeves.map(it => sleeve(it.readings, it.limit)),
@@ -73,18 +74,18 @@ fn check_drawn_job(edit rng: random.Rng) {
       :cut(cut) => (0, 1, -cut.depth_um, 0)
     }
 
-    expect model.score(shafts[pair.row], sleeves[pair.column], clearance) == score
+    expect model.score(shafts[pair.row], sleeves[pair.column], clearance, tolerance) == score
     total = model.plus(total, score)
   }
 
   for purchase in buying.purchases(stock, choice) {
     piece = shafts[purchase.shaft]
     total = model.plus(total, match purchase.need {
-      :shaft(_, spare) => model.score_if_kept(piece, sleeves[spare], clearance)
+      :shaft(_, spare) => model.score_if_kept(piece, sleeves[spare], clearance, tolerance)
         else panic("a kept sleeve suits a new shaft")
-      else => model.score_alone(piece, clearance)
+      else => model.score_alone(piece, clearance, tolerance)
     })
   }
 
-  expect total == model.best_score(shafts, sleeves, clearance)
+  expect total == model.best_score(shafts, sleeves, clearance, tolerance)
 }

@@ -2,7 +2,6 @@ import keys { KeyChecks }
 import random
 import server/row_ids { Id }
 import server/scenarios
-import ./fit
 import ./model
 import ./plan_check { Entry }
 import ./shop { add_shaft, add_sleeve, engineer, open_job, plan_of, with_server }
@@ -281,6 +280,7 @@ fn part_of(entry: Entry) -> Part {
 test "each part has one place in the plan, among held, waiting and worn-out ones" (seed: u64) {
   var rng = random.new(seed)
   (points, clearance) = (1 + rng.below(3), model.draw_clearance(edit rng))
+  tolerance = model.draw_tolerance(edit rng, clearance)
 
   // Shafts and sleeves are mixed, and share their tags, so that only its id tells a part apart.
   var entries = List.filled_by(rng.below(15), at => Entry {
@@ -305,7 +305,7 @@ test "each part has one place in the plan, among held, waiting and worn-out ones
       shaft: part_of(entries[shaft]),
       sleeve: part_of(entries[sleeve]),
       clearance,
-      tolerance: fit.exact,
+      tolerance,
     }
 
     held.push(PairingView {
@@ -320,7 +320,7 @@ test "each part has one place in the plan, among held, waiting and worn-out ones
     })
   }
 
-  job = Job { id: Id(1), name: "Mill 1", points, clearance, tolerance: fit.exact }
+  job = Job { id: Id(1), name: "Mill 1", points, clearance, tolerance }
   plan = plan_for(job, entries.map(entry => part_of(entry)), held)
-  plan_check.check_plan(json.encode(plan), entries, clearance)
+  plan_check.check_plan(json.encode(plan), entries, clearance, tolerance)
 }

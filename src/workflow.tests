@@ -5,7 +5,7 @@ import json
 import keys { KeyChecks }
 import random { Rng }
 import server/scenarios { Reply, TestClient }
-import ./fit { Clearance }
+import ./fit { Clearance, Tolerance }
 import ./machining { Kind }
 import ./model { Piece }
 import ./plan_check { Entry }
@@ -14,13 +14,14 @@ import ./shop
 with scenarios, Keys, KeyChecks = shop.fake_keys()
 
 data Held { id: Int, shaft_id: Int, sleeve_id: Int, is_approved: Bool = false }
-data Ordered { id: Int, to_um: Int, is_cancelled: Bool = false }
+data Ordered { id: Int, to_um: Int, tolerance_um: Int, is_cancelled: Bool = false }
 
 // What the server should have saved about its one job.
 data Workshop {
   job: Int,
   machinist: TestClient,
   clearance: Clearance = model.usual,
+  tolerance: Tolerance = fit.exact,
   parts: Map<Int, Entry> = Map(),
   pairings: List<Held> = [],
   last_cuts: Map<Int, Ordered> = Map(),  // By the id of the part.
@@ -34,7 +35,8 @@ fn Workshop.expects(edit self, action: Str, reply: Reply, refusal: Str?) -> Bool
   @outcomes.add("{action}: {refusal else "done"}")
   match refusal {
     some(code) => {
-      expect reply.status() == 409 and reply.text_at("code") == code
+      expect reply.status() == if code == "tolerance_too_wide" { 400 } else { 409 }
+      expect reply.text_at("code") == code
     }
     none => { expect reply.status() is 200..=204 }
   }
@@ -83,12 +85,13 @@ fn Workshop.refusal_to_measure(self, entry: Entry, piece: Piece) -> Text? {
   unless(not @would_spoil(mate, piece, @clearance), "cut_in_progress")
 }
 
-// A machined part usually comes out as it was ordered, but its old sheet may be typed in again.
+// A machined part usually comes out within its tolerance, but its old sheet may be typed in again.
 fn Workshop.measure(edit self, edit rng: Rng, id: Int) {
   entry = @part(id)
   var piece = Piece { ..model.draw(edit rng, entry.piece.kind, 2), limit: entry.piece.limit }
   if @last_cuts.get(id) is some(cut) and rng.below(4) > 0 {
-    piece = if rng.below(4) > 0 { entry.piece.cut_to(cut.to_um) } else { entry.piece }
+    landing = cut.to_um - cut.tolerance_um + rng.below(2 * cut.tolerance_um + 1)
+    piece = if rng.below(4) > 0 { entry.piece.cut_to(landing) } else { entry.piece }
   }
 
   reply = shop.measure(id, json.encode(piece.readings))
@@ -111,43 +114,53 @@ fn Workshop.mate_of(self, entry: Entry) -> Entry? {
 
 fn Workshop.refusal_to_cut(self, entry: Entry, to_um: Int) -> Text? {
   if stale([entry]) is some(code) { return code }
-  if not entry.piece.cut_to(to_um).is_sound() { return "past_minimum" }
-  if entry.piece.depth(to_um) == 0 { return "removes_nothing" }
+
+  landings = model.landings(to_um, @tolerance.cut_um)
+  if landings.any(landing => not entry.piece.cut_to(landing).is_sound()) { return "past_minimum" }
+  if landings.any(landing => entry.piece.depth(landing) == 0) { return "removes_nothing" }
 
   mate = try @mate_of(entry)
   if stale([mate]) is some(code) { return code }
 
-  unless(is_called_for(entry.piece, to_um, mate.piece, @clearance), "wrong_cut")
+  unless(is_called_for(entry.piece, to_um, @tolerance.cut_um, mate.piece, @clearance), "wrong_cut")
 }
 
-fn is_called_for(piece: Piece, to_um: Int, mate: Piece, wanted: Clearance) -> Bool {
+fn is_called_for(piece: Piece, to_um: Int, leeway: Int, mate: Piece, wanted: Clearance) -> Bool {
   (shaft, sleeve) = if mate.kind == :sleeve { (piece, mate) } else { (mate, piece) }
-  not model.fits(shaft, sleeve, wanted) and model.working_cuts(piece, mate, wanted).has(to_um)
+  not model.fits(shaft, sleeve, wanted)
+    and model.working_cuts(piece, mate, wanted, leeway).has(to_um)
 }
 
 // Whether the part is on the lathe, for a cut that this mate and clearance don't call for.
 fn Workshop.would_spoil(self, entry: Entry, mate: Piece, wanted: Clearance) -> Bool {
   entry.state == :being_machined
     and @last_cuts.get(entry.id) is some(cut)
-    and not is_called_for(entry.piece, cut.to_um, mate, wanted)
+    and not is_called_for(entry.piece, cut.to_um, cut.tolerance_um, mate, wanted)
 }
 
-// The diameter is near a reading, near the part's limit, or one that would suit its mate.
+// The diameter is near a reading, near the part's limit, or one that would suit its mate if the
+// cut didn't miss.
 fn Workshop.order(edit self, edit rng: Rng, id: Int) {
   entry = @part(id)
   var choices: List<Int> =
     [entry.piece.readings[0][0], entry.piece.limit].map(near => near - 2 + rng.below(5))
   if @mate_of(entry) is some(mate) {
-    choices += model.working_cuts(entry.piece, mate.piece, @clearance)
+    choices += model.working_cuts(entry.piece, mate.piece, @clearance, 0)
   }
 
   to_um = choices[rng.below(choices.size)]
   reply = shop.order(id, to_um)
   action = if entry.pairing_id is none { "cut a free part" } else { "cut a held part" }
-  if @expects(action, reply, @refusal_to_cut(entry, to_um)) {
+  refusal = @refusal_to_cut(entry, to_um)
+  if @tolerance.cut_um > 0 {
+    @outcomes.add("{action} with a tolerance: {refusal else "done"}")
+  }
+
+  if @expects(action, reply, refusal) {
     expect reply.int_at("part_id") == id and reply.int_at("to_um") == to_um
+    expect reply.int_at("tolerance_um") == @tolerance.cut_um
     @parts[id] = Entry { ..entry, state: :being_machined }
-    @last_cuts[id] = Ordered { id: reply.int_at("id"), to_um }
+    @last_cuts[id] = Ordered { id: reply.int_at("id"), to_um, tolerance_um: @tolerance.cut_um }
   }
 }
 
@@ -189,7 +202,10 @@ fn Workshop.hold(edit self, edit rng: Rng, id: Int) {
   (shaft, sleeve) = if entry.piece.kind == :shaft { (entry, mate) } else { (mate, entry) }
   refusal = unless(shaft.pairing_id is none and sleeve.pairing_id is none, "already_paired")
     else stale([shaft, sleeve])
-    else unless(model.score(shaft.piece, sleeve.piece, @clearance) is not none, "no_fit")
+    else unless(
+      model.score(shaft.piece, sleeve.piece, @clearance, @tolerance) is not none,
+      "no_fit",
+    )
 
   reply = shop.hold(shaft.id, sleeve.id)
   if @expects("hold", reply, refusal) {
@@ -222,6 +238,21 @@ fn Workshop.approve(edit self, at: Int) {
   }
 }
 
+fn refusal_for_room(clearance: Clearance, tolerance: Tolerance) -> Text? {
+  range = clearance.max_um - clearance.min_um
+  unless([tolerance.cut_um, tolerance.purchase_um].all(it => 4 * it <= range), "tolerance_too_wide")
+}
+
+// It's drawn for a range that's a little wider than the job's, so some are refused.
+fn Workshop.set_tolerance(edit self, edit rng: Rng) {
+  tolerance =
+    model.draw_tolerance(edit rng, Clearance { ..@clearance, max_um: @clearance.max_um + 1 })
+  reply = shop.set_tolerance(@job, tolerance.cut_um, tolerance.purchase_um)
+  is_cutting = @pairings.any(held => @status(held) == "being_machined")
+  action = if is_cutting { "tolerance during a cut" } else { "tolerance" }
+  if @expects(action, reply, refusal_for_room(@clearance, tolerance)) { @tolerance = tolerance }
+}
+
 fn Workshop.set_clearance(edit self, clearance: Clearance) {
   spoiled = @parts.values().filter(entry => {
     @mate_of(entry) is some(mate) and @would_spoil(entry, mate.piece, clearance)
@@ -230,8 +261,13 @@ fn Workshop.set_clearance(edit self, clearance: Clearance) {
   reply = shop.set_clearance(@job, clearance.min_um, clearance.max_um)
   is_cutting = @pairings.any(held => @status(held) == "being_machined")
   action = if is_cutting { "clearance during a cut" } else { "clearance" }
-  if not @expects(action, reply, unless(spoiled.is_empty(), "cut_in_progress")) {
-    expect spoiled.any(entry => reply.text_at("error").contains(entry.tag))
+  refusal =
+    refusal_for_room(clearance, @tolerance) else unless(spoiled.is_empty(), "cut_in_progress")
+  if not @expects(action, reply, refusal) {
+    if refusal == "cut_in_progress" {
+      expect spoiled.any(entry => reply.text_at("error").contains(entry.tag))
+    }
+
     return
   }
 
@@ -256,12 +292,16 @@ fn Workshop.status(self, held: Held) -> Str {
     return if held.is_approved { "approved" } else { "ready" }
   }
 
-  if model.score(shaft.piece, sleeve.piece, @clearance) is none { "no_fit" } else { "needs_cut" }
+  if model.score(shaft.piece, sleeve.piece, @clearance, @tolerance) is none {
+    "no_fit"
+  } else {
+    "needs_cut"
+  }
 }
 
 fn Workshop.check(self) {
   plan = shop.plan_of(@job)
-  plan_check.check_plan(plan.body, @parts.values(), @clearance)
+  plan_check.check_plan(plan.body, @parts.values(), @clearance, @tolerance)
   for at, held in @pairings {
     (shaft, sleeve) = (@part(held.shaft_id), @part(held.sleeve_id))
     shown = json.decode<Shown>(plan.json_at("pairings.{at}"))
@@ -270,7 +310,7 @@ fn Workshop.check(self) {
     expect shown.gaps == if is_current { model.gaps(shaft.piece, sleeve.piece) } else { none }
     expect (shown.cut is not none) == (shown.status == "needs_cut")
     if shown.cut is some(cut) {
-      plan_check.check_cut(cut, shaft.piece, sleeve.piece, @clearance)
+      plan_check.check_cut(cut, shaft.piece, sleeve.piece, @clearance, @tolerance)
     }
   }
 }
@@ -283,10 +323,11 @@ fn Workshop.advance(edit self, edit rng: Rng, at: Int) {
   held = @pairings[at]
   id = if rng.below(2) == 0 { held.shaft_id } else { held.sleeve_id }
   match @part(id).state {
-    :being_machined => match rng.below(6) {
+    :being_machined => match rng.below(7) {
       0 => @release(at)
       1 => @set_clearance(model.draw_clearance(edit rng))
       2 => @measure(edit rng, held.shaft_id + held.sleeve_id - id)
+      3 => @set_tolerance(edit rng)
       else => @finish(id)
     }
     :awaiting_measurement => @measure(edit rng, id)
@@ -301,7 +342,7 @@ fn Workshop.step(edit self, edit rng: Rng, number: Int) {
   }
 
   id = @parts.keys()[rng.below(@parts.size)]
-  match rng.below(if @pairings.is_empty() { 16 } else { 30 }) {
+  match rng.below(if @pairings.is_empty() { 18 } else { 32 }) {
     0 => @remove(id)
     1..=3 => @measure(edit rng, id)
     4..=5 => @order(edit rng, id)
@@ -312,8 +353,9 @@ fn Workshop.step(edit self, edit rng: Rng, number: Int) {
     8..=11 => @hold(edit rng, id)
     12..=13 => @set_clearance(model.draw_clearance(edit rng))
     14..=15 => @cancel(id)
-    16 => @release(rng.below(@pairings.size))
-    17..=19 => @approve(rng.below(@pairings.size))
+    16..=17 => @set_tolerance(edit rng)
+    18 => @release(rng.below(@pairings.size))
+    19..=21 => @approve(rng.below(@pairings.size))
     else => @advance(edit rng, rng.below(@pairings.size))
   }
 }
@@ -340,7 +382,7 @@ test "the drawn runs get each kind of success and refusal" {
   set_time_limit(5m)
   shop.with_server(() => {
     var outcomes = Set<Text>()
-    for seed in 0..8 { outcomes.add_all(run(u64(seed), 100)) }
+    for seed in 0..16 { outcomes.add_all(run(u64(seed), 100)) }
 
     unmeasured = "being_machined awaiting_measurement"
     for (action, endings) in [
@@ -349,11 +391,15 @@ test "the drawn runs get each kind of success and refusal" {
       ("hold", "done {unmeasured} already_paired no_fit"),
       ("cut a free part", "done {unmeasured} past_minimum removes_nothing"),
       ("cut a held part", "done {unmeasured} past_minimum removes_nothing wrong_cut"),
+      ("cut a free part with a tolerance", "done past_minimum removes_nothing"),
+      ("cut a held part with a tolerance", "done past_minimum removes_nothing wrong_cut"),
       ("finish", "done cut_cancelled"),
       ("cancel", "done already_measured"),
       ("approve", "done no_fit"),
       ("approve after a cut", "done {unmeasured} no_fit"),
-      ("clearance", "keeps withdraws"),
+      ("clearance", "keeps withdraws tolerance_too_wide"),
+      ("tolerance", "done tolerance_too_wide"),
+      ("tolerance during a cut", "done"),
       ("clearance during a cut", "done cut_in_progress"),
       ("measure during a cut", "done cut_in_progress"),
       ("release", "done cut_in_progress"),
