@@ -13,6 +13,7 @@ import urllib.request
 from concurrent.futures import ThreadPoolExecutor
 
 PARTS, POINTS, READINGS = 500, 20, 12
+CUT, PURCHASE = 20, 30
 TOKEN = "a token that is only for this test"
 
 
@@ -50,17 +51,20 @@ def timed(what, work):
     return result
 
 
-def near(size):
-    return [[size + random.randrange(20) for _ in range(READINGS)] for _ in range(POINTS)]
+def near(size, wear=20):
+    return [[size + random.randrange(wear) for _ in range(READINGS)] for _ in range(POINTS)]
 
 
-def fill_job(name, diameters, bores, spare_metal):
+def fill_job(name, diameters, bores, spare_metal, shaft_wear=20):
     """Returns the job's path, and its parts by id."""
     clearance = {"min_um": 400, "max_um": 600}
-    job = call("POST", "/jobs", {"name": name, "points": POINTS, "clearance": clearance})
+    tolerance = {"cut_um": CUT, "purchase_um": PURCHASE}
+    job = call("POST", "/jobs",
+               {"name": name, "points": POINTS, "clearance": clearance, "tolerance": tolerance})
     path = f"/jobs/{job['id']}"
     new = [
-        ("shafts", {"tag": f"R{i}", "min_diameter_um": size - spare_metal, "readings_um": near(size)})
+        ("shafts", {"tag": f"R{i}", "min_diameter_um": size - spare_metal,
+                    "readings_um": near(size, shaft_wear)})
         for i, size in enumerate(diameters)
     ] + [
         ("sleeves", {"tag": f"B{i}", "outer_diameter_um": size + 20 + spare_metal + 80_000,
@@ -74,15 +78,21 @@ def fill_job(name, diameters, bores, spare_metal):
     return path, {part["id"]: part for part in added}
 
 
-def after_cut(part, cut):
+def after_cut(part, cut, miss):
     if cut is None or cut["part"] != part["kind"]:
         return part["readings_um"]
+    landing = cut["to_um"] + miss
     if part["kind"] == "shaft":
-        assert cut["to_um"] >= part["min_diameter_um"]
+        assert landing >= part["min_diameter_um"]
     else:
-        assert part["outer_diameter_um"] - cut["to_um"] >= 2 * part["min_wall_um"]
+        assert part["outer_diameter_um"] - landing >= 2 * part["min_wall_um"]
     keep = min if part["kind"] == "shaft" else max
-    return [[keep(reading, cut["to_um"]) for reading in point] for point in part["readings_um"]]
+    return [[keep(reading, landing) for reading in point] for point in part["readings_um"]]
+
+
+def check_fit(shaft, sleeve):
+    for diameters, bores in zip(shaft, sleeve):
+        assert all(400 <= bore - diameter <= 600 for diameter in diameters for bore in bores)
 
 
 def checked_plan(name, path, parts):
@@ -93,8 +103,13 @@ def checked_plan(name, path, parts):
         shaft, sleeve = parts[pair["shaft"]["id"]], parts[pair["sleeve"]["id"]]
         seen += [shaft["id"], sleeve["id"]]
         cut = pair.get("cut")
-        for diameters, bores in zip(after_cut(shaft, cut), after_cut(sleeve, cut)):
-            assert all(400 <= bore - diameter <= 600 for diameter in diameters for bore in bores)
+        for miss in (-CUT, 0, CUT):
+            check_fit(after_cut(shaft, cut, miss), after_cut(sleeve, cut, miss))
+    for order in plan["purchases"]:
+        shaft, bore = parts[order["for_shaft"]["id"]], order["bore"]
+        assert bore["max_um"] - bore["min_um"] >= 2 * PURCHASE
+        for miss in (-CUT, 0, CUT):
+            check_fit(after_cut(shaft, order.get("turn_first"), miss), [list(bore.values())] * POINTS)
     assert sorted(seen) == sorted(parts), "each part is in the plan once"
     return plan
 
@@ -115,7 +130,8 @@ def carry_out(pair, parts):
         path = f"/parts/{part['id']}/measurements"
         call("POST", f"/cuts/{order['id']}/finish")
         assert call("POST", path, {"readings_um": part["readings_um"]}, 409)["code"] == "cut_not_shown"
-        call("POST", path, {"readings_um": after_cut(part, pair["cut"])})
+        miss = order["tolerance_um"] * (1 if order["id"] % 2 else -1)
+        call("POST", path, {"readings_um": after_cut(part, pair["cut"], miss)})
     call("PUT", f"/pairings/{pairing['id']}/approval")
 
 
@@ -133,8 +149,18 @@ def mixed_job():
     assert len(call("GET", f"{path}/pairings")["items"]) == len(pairs)
     assert len(call("GET", f"{path}/parts")["items"]) == 100
 
-    changed = call("PUT", f"{path}/clearance", {"min_um": 1, "max_um": 2})
+    narrow = {"min_um": 1, "max_um": 2}
+    assert call("PUT", f"{path}/clearance", narrow, 400)["code"] == "tolerance_too_wide"
+    call("PUT", f"{path}/tolerance", {"cut_um": 0, "purchase_um": 0})
+    changed = call("PUT", f"{path}/clearance", narrow)
     assert len(changed["withdrawn_approvals"]) == len(pairs)
+
+
+def uneven_job():
+    """No sleeve is of any use, and every shaft has to be turned for a new one."""
+    path, parts = fill_job("uneven", [500_000] * PARTS, [600_000] * PARTS, spare_metal=0, shaft_wear=180)
+    plan = checked_plan("uneven", path, parts)
+    assert [task["step"] for task in plan["before_buying"]] == ["turn"] * PARTS
 
 
 def hardest_job():
@@ -157,6 +183,11 @@ def all_on_the_lathe(path, near_misses, parts):
         for order in sorted((order for _, order in started), key=lambda order: order["part_id"])
     ]
 
+    # The orders keep their own tolerance, so it's by that that each clearance is judged.
+    for cut_um in (50, 0):
+        timed(f"on the lathe, a tolerance of {cut_um}", lambda: call(
+            "PUT", f"{path}/tolerance", {"cut_um": cut_um, "purchase_um": 0}))
+
     for least, status in ((401, 409), (399, 200)):
         timed(f"on the lathe, a clearance that gets {status}", lambda: call(
             "PUT", f"{path}/clearance", {"min_um": least, "max_um": 600}, status))
@@ -177,6 +208,7 @@ server = subprocess.Popen([os.environ["PROGRAM"]], env={**os.environ, "ADMIN_TOK
 try:
     wait_for_server()
     mixed_job()
+    uneven_job()
     hardest_job()
 finally:
     server.terminate()
