@@ -274,6 +274,36 @@ pub spec fn cut_works(
   every landing in to - leeway..=to + leeway { landing_works(shaft, sleeve, wanted, part, landing) }
 }
 
+// A real cut wanders, so each reading may land somewhere else. As long as they're all within the
+// leeway, the part isn't spoiled: it isn't worn out, and the pair doesn't bind or rattle.
+pub proof fn uneven_cut_spoils_nothing(
+  shaft: Shaft,
+  sleeve: Sleeve,
+  wanted: Clearance,
+  part: Kind,
+  to: Int,
+  leeway: Leeway,
+  after: Profile,
+) {
+  require cut_works(shaft, sleeve, wanted, part, to, leeway), after.size == shaft.profile.size
+  require every point, span in after {
+    match part {
+      :shaft => min(shaft.profile[point].low, to - leeway) <= span.low
+        and span.high <= min(shaft.profile[point].high, to + leeway)
+      :sleeve => point < sleeve.profile.size
+        and max(sleeve.profile[point].low, to - leeway) <= span.low
+        and span.high <= max(sleeve.profile[point].high, to + leeway)
+    }
+  }
+
+  claim match part {
+    :shaft => clears(after, sleeve.profile, wanted)
+      and every span in after { span.low >= shaft.min_diameter }
+    :sleeve => clears(shaft.profile, after, wanted)
+      and every span in after { sleeve.outer_diameter - span.high >= 2 * sleeve.min_wall }
+  }
+}
+
 // All that a machinist relies on in a cut that's proposed. It's needed, both ends of its range
 // work, and no cut of either part that works is shallower.
 pub spec fn is_least_cut(

@@ -100,6 +100,9 @@ spec fn is_past_minimum(part: Part, reading: Int) -> Bool {
 }
 
 pub fn Part.open_order(self) -> Aim? {
+  claim result?.to_um == @open_order_um
+  claim if result is some(aim) { aim.tolerance_um == @order_tolerance_um }
+
   Aim {
     to_um: try @open_order_um,
     tolerance_um: @order_tolerance_um else panic("an order has a tolerance"),
