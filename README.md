@@ -24,6 +24,19 @@ This takes a near miss through to approval. `readings_um` has a list for each po
     api POST /parts/2/measurements '{"readings_um": [[500410], [500405]]}'
     api PUT /pairings/1/approval                  # approved
 
+That cut aimed at the very edge of the clearance, which no lathe can hit. This lets a cut miss by 20 on either side, and a new part by 30.
+
+    api PUT /jobs/1/tolerance '{"cut_um": 20, "purchase_um": 30}'
+    api POST /jobs/1/shafts '{"tag": "R2", "min_diameter_um": 490000, "readings_um": [[500000], [500000]]}'
+    api POST /jobs/1/sleeves '{"tag": "B2", "outer_diameter_um": 590000, "min_wall_um": 40000, "readings_um": [[500200], [500200]]}'
+    api GET /jobs/1/plan                          # bore B2 to 500420, and no further than 500580
+    api POST /pairings '{"shaft_id": 3, "sleeve_id": 4}'
+    api POST /parts/4/cuts '{"to_um": 500400}'    # refused, since it might land at 500380
+    api POST /parts/4/cuts '{"to_um": 500420}'    # ordered, with a tolerance_um of 20
+    api POST /cuts/2/finish
+    api POST /parts/4/measurements '{"readings_um": [[500400], [500440]]}'
+    api PUT /pairings/2/approval                  # approved
+
 ## Routes
 Every route but `GET /healthz` needs a bearer token. Those marked E are for engineers only.
 
@@ -31,9 +44,10 @@ Every route but `GET /healthz` needs a bearer token. Those marked E are for engi
 |-|-|-|
 | `POST /accounts`, `GET /accounts` | E | Adds a person, by `name` and `role` (`machinist` or `engineer`), or lists them |
 | `POST /accounts/:id/token` | E | Returns a new token, which ends that person's last one. The admin's is only replaced by changing ADMIN_TOKEN |
-| `POST /jobs` | E | Opens a job, which is a set of parts that may be paired with each other |
+| `POST /jobs` | E | Opens a job, which is a set of parts that may be paired with each other. It may have a `tolerance` |
 | `GET /jobs`, `GET /jobs/:id` | | Shows jobs |
 | `PUT /jobs/:id/clearance` | E | Sets `min_um` and `max_um`, and withdraws the approvals that don't meet them |
+| `PUT /jobs/:id/tolerance` | E | Sets `cut_um` and `purchase_um`, and returns the job |
 | `POST /jobs/:id/shafts`, `POST /jobs/:id/sleeves` | | Enters a part with its first measurement |
 | `GET /jobs/:id/parts`, `GET /parts/:id` | | Shows parts |
 | `DELETE /parts/:id` | E | Removes a part, unless a pairing holds it or it has been cut since it was measured |
@@ -46,16 +60,22 @@ Every route but `GET /healthz` needs a bearer token. Those marked E are for engi
 | `POST /cuts/:id/cancel` | E | Calls a cut off, even a finished one, until its part is measured again. The part still has to be measured |
 | `PUT /pairings/:id/approval` | E | Approves a pairing that's `ready` |
 
-A plan has the `pairings` that are already held. For the other parts it has `fits`, `near_misses` with their cuts, `purchases` with their sizes, `spare_sleeves`, those that are `worn_out`, and those that are `waiting` to be measured again.
+A plan has its job's `clearance` and `tolerance`, and the `pairings` that are already held. For the other parts it has `fits`, `near_misses` with their cuts, `purchases` with their sizes, `spare_sleeves`, those that are `worn_out`, and those that are `waiting` to be measured again.
 
 Its `before_buying` lists what could still change the purchases, so the shop can buy once that's empty. Each entry has a `part` and a `step`, in order of the part's id:
 - `measure` a part, held or not, that's on the lathe or awaiting measurement.
 - `release` the shaft of a `no_fit` pairing.
 - `turn` a shaft whose purchase has `turn_first`.
 
+A job's `tolerance` says how far a cut, or a new part, may miss on either side. Both numbers are 0 unless they're set. A job, tolerance or clearance that would put either over a quarter of `max_um` minus `min_um` gets 400 `tolerance_too_wide`.
+- **A cut** only works if it removes metal, passes no minimum and makes its pair fit, wherever it lands within `cut_um`. `to_um` is the shallowest size to order, `no_further_than_um` is the deepest, and `depth_um` is the depth at `to_um`.
+- **An order** gets 409 `past_minimum`, else `removes_nothing`, else `wrong_cut`, if any landing would. It keeps the job's `cut_um` as its `tolerance_um`, so a new tolerance is never refused for it.
+- **A range to buy** is at least twice `purchase_um` wide. A spare is only kept for a new shaft if it leaves that much, and a shaft that doesn't gets `turn_first`.
+- **A measured part** is judged by its readings alone, even if its cut landed outside the tolerance.
+
 The first measurement after a finished cut has to show less metal, or it gets 409 `cut_not_shown`. A cancelled cut needn't be shown, and finishing one gets 409 `cut_cancelled`. Cancelling a cut after its part is measured again gets 409 `already_measured`.
 
-While a held part is on the lathe, releasing its pairing gets 409 `cut_in_progress`, with the part's tag in the `error`. So does a new clearance, or a measurement of its mate, after which that cut couldn't be ordered.
+While a held part is on the lathe, releasing its pairing gets 409 `cut_in_progress`, with the part's tag in the `error`. So does a new clearance, or a measurement of its mate, after which that cut couldn't be ordered with its own tolerance.
 
 Two limits remain:
 - **Later measurements are believed.** Only the first after a cut has to show it, and by as little as a micrometer. An old sheet that's typed in after that is taken as true.
@@ -63,25 +83,25 @@ Two limits remain:
 
 A refusal is JSON, with an `error` and usually a `code`. Lists other than pairings come 100 at a time, so pass a page's `next` as `?after=`. A write that's repeated with the same `Idempotency-Key` header within a day isn't done twice, apart from making a token. It gets the first reply, so a repeated approval says `approved` even if that has since been withdrawn.
 
-A job holds up to 500 shafts and 500 sleeves, with up to 20 points on each, 12 readings at a point, and lengths of 1 µm to 5 m. The hardest such job that we tried is planned in 0.6 to 1.5 s, depending on the machine.
+A job holds up to 500 shafts and 500 sleeves, with up to 20 points on each, 12 readings at a point, and lengths of 1 µm to 5 m. The hardest such job that we tried is planned in 0.4 to 1.5 s, depending on the machine.
 
 ## How sure it is
 The numbers in brackets are those of the rules in NOTES.md.
 
 **Proved of a plan,** for any parts that it's given:
 - A fit is of a shaft and a sleeve that aren't worn out, and every reading of the shaft is within the clearance of every reading of the sleeve at the same point. [1]
-- A near miss's cut is needed, removes metal, passes no minimum and makes the pair fit, at both ends of its range. No cut of either part that works is shallower. [2, 5]
+- A near miss's cut is needed, removes metal, passes no minimum and makes the pair fit, at both ends of its range and wherever it lands within `cut_um`. No cut of either part that works is shallower. The part is sound and the pair fits even if each reading lands at a different size within the tolerance. [2, 5, 11]
 - A part that's held, on the lathe, or not yet measured again is in no fit, near miss or purchase, and isn't a spare. [3, 4]
 - Each part that isn't held has exactly one place, under its own id and tag, as long as no two parts share an id. A shaft is in a pair, on the list to buy, or waiting, and `worn_out` may name it as well. [4, 6]
-- A part of the listed sizes will fit. A shaft is only turned for a new sleeve if no round bore would fit it, and no deeper than it has to be. It's only replaced if it's worn out. [5, 6]
+- Each range to buy is at least twice `purchase_um` wide, and a part of any size in it will fit, wherever a `turn_first` lands. That turning's range is just the sizes that are safe and leave all of those bores fitting. A shaft is only turned for a new sleeve if too few round bores would fit it, and no deeper than it has to be. It's only replaced if it's worn out. [5, 6, 11, 12]
 - `before_buying` has just the parts that have a step due, each with a step that's due. When it's empty, every part is measured, no shaft's pairing shows `no_fit`, and each shaft that isn't held has a fit, a near miss or a purchase that needs no turning, as long as no two parts share an id. [10]
 
 **Proved of pairings, cuts and routes:**
 - A pairing that isn't approved shows `ready` exactly when both measurements are current, neither part is worn out, and the pair fits. A cut that it shows is as safe and as shallow as a near miss's. [1, 2, 3, 5]
-- A pairing that isn't approved, and whose measurements are current, shows `ready`, `needs_cut` or `no_fit`. It's `no_fit` exactly when a part is worn out, or the pair doesn't fit and no one cut would make it. [10]
+- A pairing that isn't approved, and whose measurements are current, shows `ready`, `needs_cut` or `no_fit`. It's `no_fit` exactly when a part is worn out, or the pair doesn't fit and no one cut would work. [10, 11]
 - The step that saves an approval is only reached for parts that would show `ready`, and all such parts pass its check. [1, 3]
-- The step that saves a cut's order is only reached if the part's measurement is current and the cut removes metal and passes no minimum. If the part is held, the pair also has to need a cut, and fit after this one. All such cuts pass those checks. [2, 5]
-- The check of a measurement after a cut that was made passes just the readings that show less metal. The check of a held part's open order passes just when both parts are sound, and the pair doesn't fit and would after that cut. That the routes make these two checks is only tested, and the database checks again. [8, 9]
+- The step that saves a cut's order is only reached if the part's measurement is current and the cut removes metal and passes no minimum, wherever it lands within the job's `cut_um`. If the part is held, the pair also has to need a cut, and fit wherever this one lands. All such cuts pass those checks. [2, 5, 11]
+- The check of a measurement after a cut that was made passes just the readings that show less metal. The check of a held part's open order passes just when both parts are sound, and the pair doesn't fit and would wherever that cut landed within the order's own tolerance. The check of a tolerance passes just when both numbers are within a quarter of the clearance's range. That the routes make these three checks is only tested, and the database checks again. [8, 9, 13]
 - Every route that saves anything is for engineers only, apart from the four that enter a shaft or a sleeve, measure a part and finish a cut. [7]
 
 **Where the proofs stop.** They begin with the rows as they've been read, and end before a reply becomes JSON or a statement is sent. So they don't cover whether the readings are true of the part, the SQL, or whether sign-in finds the right person and role. They're about calls that return, and don't show that a request never panics.
@@ -90,20 +110,21 @@ The numbers in brackets are those of the rules in NOTES.md.
 
 **Checked by the database before each commit,** whichever route writes:
 - An approval is of both parts' latest measurements, with no cut since. Its recorded gaps are the ones that those readings give, and are within the job's clearance. [1, 3]
-- A cut removes metal by its part's own readings, and passes no minimum. [2]
+- A cut removes metal by its part's own readings, and passes no minimum, wherever it lands within its `tolerance_um`. That's the job's `cut_um` when it's ordered. [2, 11]
+- A job's tolerance is within a quarter of its clearance's range. [13]
 - No part is measured while it's on the lathe, or removed before it's measured again. [3]
 - The first measurement after a cut that was made shows less metal. [8]
-- A pairing isn't released while one of its parts is on the lathe, and that part's order is one that the pair needs and that makes it fit. The second half leaves out orders from before this rule, which stand as they are. [9]
+- A pairing isn't released while one of its parts is on the lathe, and that part's order is one that the pair needs and that makes it fit wherever it lands. The second half leaves out orders from before this rule, which stand as they are. [9, 11]
 - A part is in at most one pairing. [4]
 - A cut, a cancellation or an approval is in an engineer's name. [7]
 - The admin has no token but ADMIN_TOKEN.
 
 **Only tested:**
 - Reading parts and pairings from the database, including whether a measurement is current, and writing the plan as JSON. src/workflow.tests sends drawn runs of requests, and compares each success or refusal, and the plan after it, with a slow model.
-- That held parts are listed in the plan's `pairings`, and that a new measurement or clearance withdraws no more approvals than it should.
+- That held parts are listed in the plan's `pairings`, and that a new measurement, clearance or tolerance withdraws no more approvals than it should.
 - The order of `before_buying`, and that it has no part twice.
-- When a cut may be finished or cancelled, and the tag in a `cut_in_progress`.
+- Which refusal an order gets, when a cut may be finished or cancelled, and the tag in a `cut_in_progress`.
 - That as many spares as possible are kept for new shafts, and that the sizes to buy are as wide as they could be.
 - Signing in, and who may read what.
-- Races and retries. That only one part of a pair is cut when both are ordered at once, and that rules 8 and 9 hold in a race, rest on serializable transactions.
+- Races and retries. That only one part of a pair is cut when both are ordered at once, and that rules 8, 9 and 11 hold in a race, rest on serializable transactions.
 - The largest jobs, which test/largest_job.py runs through the built server.
