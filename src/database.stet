@@ -479,5 +479,12 @@ pub Migrations is db.Schema {
         end $$
         """,
     ),
+    db.step(
+      "job_min_depth",
+      """
+        alter table job
+          add column min_depth_um bigint not null default 0 check (min_depth_um between 0 and 5000000)
+        """,
+    ),
   ]
 }

@@ -320,3 +320,14 @@ test "an older build's jobs and orders have no tolerance, and its orders keep to
     expect shop.finish(1).int_at("tolerance_um") == 0
   })
 }
+
+// These are the migrations from before a job had a minimum depth.
+const before_min_depth = 40
+
+test "an older build's job has a minimum depth of 0" {
+  inserts: Sql = "insert into job values (1, 'Mill 1', 2, 400, 600, 20, 30)"
+  test_db.run(main.main, Migrations.steps[..before_min_depth], inserts: [inserts], () => {
+    expect shop.engineer().get("/jobs/1").int_at("min_depth_um") == 0
+    expect shop.set_min_depth(1, 100).json_at("tolerance") == shop.tolerance_body(20, 30)
+  })
+}

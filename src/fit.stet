@@ -6,6 +6,7 @@ pub const max_length = 5_000_000  // Five meters, which is far more than any mil
 pub const max_points = 20
 
 pub type Length = Int where 1 <= it <= max_length
+pub type Depth = Int where 0 <= it <= max_length
 pub type PointCount = Int where 1 <= it <= max_points
 
 // The range allowed for a sleeve's bore minus its shaft's diameter, including both ends.

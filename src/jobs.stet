@@ -10,7 +10,7 @@ import server/row_ids { Id }
 import server/verbs { Verbs }
 import ./access { Engineer, Jobs, Worker }
 import ./cuts
-import ./fit { Clearance, PointCount, Tolerance }
+import ./fit { Clearance, Depth, PointCount, Tolerance }
 import ./pairings
 
 pub fn add_routes(edit router: http.Router<Text>) {
@@ -19,6 +19,7 @@ pub fn add_routes(edit router: http.Router<Text>) {
   router.query("GET /jobs/:id", find)
   router.change("PUT /jobs/:id/clearance", set_clearance)
   router.change("PUT /jobs/:id/tolerance", set_tolerance)
+  router.change("PUT /jobs/:id/min-depth", set_min_depth)
 }
 
 pub data Job is Json, Row {
@@ -27,6 +28,7 @@ pub data Job is Json, Row {
   points: PointCount,
   clearance: Clearance,
   tolerance: Tolerance,
+  min_depth_um: Depth,  // On a lighter cut, the tool rubs instead of cutting.
 }
 
 type JobName = Text where 1 <= it.char_count() <= 200
@@ -36,6 +38,7 @@ data NewJob is Json {
   points: PointCount,
   clearance: Clearance,
   tolerance: Tolerance = fit.exact,
+  min_depth_um: Depth = 0,
 }
 
 fn check_has_room(clearance: Clearance, tolerance: Tolerance) {
@@ -53,9 +56,10 @@ fn add_job(engineer: Engineer, edit tx: Tx, new: NewJob) -> Created<Job> {
   check_has_room(new.clearance, new.tolerance)
   Created(row.required(tx.execute_one<Job>("""
     insert into {access.jobs_to_change(engineer)}
-      (name, points, min_clearance_um, max_clearance_um, cut_tolerance_um, purchase_tolerance_um)
+      (name, points, min_clearance_um, max_clearance_um, cut_tolerance_um, purchase_tolerance_um,
+        min_depth_um)
     values ({new.name}, {new.points}, {new.clearance.min_um}, {new.clearance.max_um},
-      {new.tolerance.cut_um}, {new.tolerance.purchase_um})
+      {new.tolerance.cut_um}, {new.tolerance.purchase_um}, {new.min_depth_um})
     returning *
     """)))
 }
@@ -100,4 +104,14 @@ fn set_tolerance(engineer: Engineer, edit tx: Tx, id: Int, tolerance: Tolerance)
     where id = {id}
     """)
   job
+}
+
+data NewMinDepth is Json { min_depth_um: Depth }
+
+// This only changes which cuts are proposed, so no order or approval is looked at.
+fn set_min_depth(engineer: Engineer, edit tx: Tx, id: Int, new: NewMinDepth) -> Job {
+  error.found(tx.execute_one<Job>("""
+    update {access.jobs_to_change(engineer)} set min_depth_um = {new.min_depth_um} where id = {id}
+    returning *
+    """))
 }

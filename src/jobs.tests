@@ -10,7 +10,7 @@ test "an engineer opens a job, and a machinist can't" {
     expect hire("bia").post("/jobs", job_body()).status() == 403
     expect engineer().post("/jobs", job_body()).body
       == `{"id":1,"name":"Mill 1","points":2,"clearance":{"min_um":400,"max_um":600},`
-        + `"tolerance":{"cut_um":0,"purchase_um":0}}`
+        + `"tolerance":{"cut_um":0,"purchase_um":0},"min_depth_um":0}`
     expect hire("caio").get("/jobs").json_at("items.0") == engineer().get("/jobs/1").body
     expect engineer().get("/jobs/2").status() == 404
   })
@@ -146,5 +146,50 @@ test "a wider tolerance and a narrower clearance don't both succeed when they ra
 
     expect replies.count(reply => reply.status() == 200) == 1
     expect replies.count(reply => is_too_wide(reply)) == 1
+  })
+}
+
+// ## Minimum depth
+
+test "only an engineer sets the minimum depth, of a job that exists, from 0 to 5000000" {
+  with_server(() => {
+    job = shop.open_job_with_min_depth(100)
+    path = "/jobs/{job}/min-depth"
+    expect hire("bia").put(path, `{"min_depth_um":150}`).status() == 403
+    expect shop.set_min_depth(job + 1, 150).status() == 404
+    expect engineer().put(path, `{}`).status() == 400
+    for wrong in ["-1", "5000001", "1.5", "null"] {
+      expect engineer().put(path, "\{\"min_depth_um\":{wrong}}").status() == 400
+      expect engineer().post("/jobs", shop.with_min_depth(job_body(), wrong)).status() == 400
+    }
+
+    expect engineer().get("/jobs/{job}").int_at("min_depth_um") == 100
+
+    other = shop.open_job()
+    for min_depth_um in [0, 5_000_000] {
+      changed = shop.set_min_depth(job, min_depth_um)
+      expect changed.status() == 200 and changed.int_at("min_depth_um") == min_depth_um
+      expect changed.body == engineer().get("/jobs/{job}").body
+      expect shop.plan_of(job).int_at("min_depth_um") == min_depth_um
+    }
+
+    expect engineer().get("/jobs/{other}").int_at("min_depth_um") == 0
+    expect shop.plan_of(other).int_at("min_depth_um") == 0
+  })
+}
+
+test "a minimum depth, a tolerance and a clearance that are set at once are all kept" {
+  with_server(() => {
+    job = shop.open_job()
+    replies = simulate(only: [], () => tasks.map_index(3, i => match i {
+      0 => shop.set_min_depth(job, 100)
+      1 => shop.set_tolerance(job, 20, 30)
+      else => shop.set_clearance(job, 400, 601)
+    }))
+
+    saved = engineer().get("/jobs/{job}")
+    expect replies.all(reply => reply.status() == 200) and saved.int_at("min_depth_um") == 100
+    expect saved.json_at("tolerance") == tolerance_body(20, 30)
+    expect saved.json_at("clearance") == shop.clearance_body(400, 601)
   })
 }

@@ -62,7 +62,11 @@ test "a measurement that races a cut's order doesn't count as one from after the
 // its cut, and some free parts.
 fn set_up_shop(name: Str) -> Customer {
   (lead, machinist, job) = (hire("{name} lead", "engineer"), hire(name), open_job())
-  _ = [shop.set_clearance(job, 400, 601), shop.set_tolerance(job, 0, 1)]
+  _ = [
+    shop.set_clearance(job, 400, 601),
+    shop.set_tolerance(job, 0, 1),
+    shop.set_min_depth(job, 150),
+  ]
   (shaft, sleeve) = (add_shaft(job, "{name}1", 500_000), add_sleeve(job, "{name}1", 500_300))
   pairing = shop.hold(shaft, sleeve).int_at("id")
   _ = shop.finish(shop.order(sleeve, 500_400).int_at("id"))

@@ -1,6 +1,6 @@
 // Chooses which shaft goes with which sleeve.
 import ./buying
-import ./fit { Clearance, Leeway, PointCount, Shaft, Sleeve, Tolerance }
+import ./fit { Clearance, Depth, Leeway, PointCount, Shaft, Sleeve, Tolerance }
 import ./machining { Remedy }
 import ./matching { Pair, Weight }
 
@@ -37,8 +37,6 @@ pub fn Stock.remedy(self, pair: Pair) -> Remedy? {
     @tolerance.cut_um,
   )
 }
-
-pub type Depth = Int where 0 <= it <= fit.max_length
 
 // How deep the shaft in this row has to be turned if a new sleeve is bought for it.
 pub fn Stock.depth_if_unpaired(self, row: Int) -> Depth {

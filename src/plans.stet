@@ -5,7 +5,7 @@ import server/http
 import server/verbs { Verbs }
 import ./access { Worker }
 import ./buying { Purchase, Sizes }
-import ./fit { Clearance, Gaps, Length, Tolerance }
+import ./fit { Clearance, Depth, Gaps, Length, Tolerance }
 import ./jobs { Job }
 import ./machining { Cut, Kind }
 import ./matching { Pair }
@@ -21,6 +21,7 @@ pub fn add_routes(edit router: http.Router<Text>) {
 data Plan is Json {
   clearance: Clearance,
   tolerance: Tolerance,
+  min_depth_um: Depth,
   pairings: List<PairingView>,  // The rest of the plan is about the parts that these don't hold.
   fits: List<Fit> = [],
   near_misses: List<NearMiss> = [],
@@ -191,6 +192,7 @@ spec fn is_provided_for(plan: Plan, shaft: Part) -> Bool {
 
 fn plan_for(job: Job, in_job: [Part], held: [PairingView]) -> Plan {
   claim result.clearance == job.clearance and result.tolerance == job.tolerance
+  claim result.min_depth_um == job.min_depth_um
   claim result.pairings == held
 
   // Each line is about parts of this job, under their own labels, and is true of their readings.
@@ -271,6 +273,7 @@ fn plan_for(job: Job, in_job: [Part], held: [PairingView]) -> Plan {
   plan = Plan {
     clearance: job.clearance,
     tolerance: job.tolerance,
+    min_depth_um: job.min_depth_um,
     pairings: copy held,
     fits,
     near_misses,

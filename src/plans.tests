@@ -320,7 +320,7 @@ test "each part has one place in the plan, among held, waiting and worn-out ones
     })
   }
 
-  job = Job { id: Id(1), name: "Mill 1", points, clearance, tolerance }
+  job = Job { id: Id(1), name: "Mill 1", points, clearance, tolerance, min_depth_um: 0 }
   plan = plan_for(job, entries.map(entry => part_of(entry)), held)
   plan_check.check_plan(json.encode(plan), entries, clearance, tolerance)
 }

@@ -60,6 +60,17 @@ pub fn open_tolerant_job() -> Int {
   engineer().post("/jobs", with_tolerance(job_body(), tolerance_body(20, 30))).int_at("id")
 }
 
+// Adds a minimum depth to the body of a new job.
+pub fn with_min_depth(job: Str, min_depth_um: Str) -> Text {
+  "{job[..job.size - 1]},\"min_depth_um\":{min_depth_um}}"
+}
+
+// Opens a job like `open_tolerant_job`'s, with a minimum depth.
+pub fn open_job_with_min_depth(min_depth_um: Int = 100) -> Int {
+  body = with_min_depth(with_tolerance(job_body(), tolerance_body(20, 30)), "{min_depth_um}")
+  engineer().post("/jobs", body).int_at("id")
+}
+
 pub fn shaft_body(tag: Str, readings: Str, min_diameter: Int = 490_000) -> Text {
   "\{\"tag\":\"{tag}\",\"min_diameter_um\":{min_diameter},\"readings_um\":{readings}}"
 }
@@ -122,4 +133,8 @@ pub fn set_clearance(job: Int, min_um: Int, max_um: Int) -> Reply {
 
 pub fn set_tolerance(job: Int, cut_um: Int, purchase_um: Int) -> Reply {
   engineer().put("/jobs/{job}/tolerance", tolerance_body(cut_um, purchase_um))
+}
+
+pub fn set_min_depth(job: Int, min_depth_um: Int) -> Reply {
+  engineer().put("/jobs/{job}/min-depth", json.object().put("min_depth_um", min_depth_um).finish())
 }
