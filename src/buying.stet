@@ -114,8 +114,8 @@ pub spec fn will_fit(need: Need, shaft: Shaft, stock: Stock) -> Bool {
   }
 }
 
-pub spec fn turning_in(need: Need) -> Int {
-  if need is :sleeve(_, some(cut)) { cut.depth_um } else { 0 }
+pub spec fn turning_cost(need: Need, stock: Stock) -> Int {
+  if need is :sleeve(_, some(cut)) { cut.cost(stock.min_depth) } else { 0 }
 }
 
 fn sleeve_for(shaft: Shaft, stock: Stock) -> Need {
@@ -155,7 +155,7 @@ pub fn replacement(worn: Shaft, sleeve: Sleeve, clearance: Clearance, leeway: Le
 fn need_of(row: Size, stock: Stock, reuses: [Pair]) -> Need {
   require row < stock.shafts.size
   claim will_fit(result, stock.shafts[row], stock)
-  claim turning_in(result) == stock.depth_if_unpaired(row)
+  claim turning_cost(result, stock) == stock.cost_if_unpaired(row)
   claim if result is :shaft(_, spare) { reuses.has(Pair { row, column: spare }) }
 
   shaft = stock.shafts[row]
@@ -181,7 +181,8 @@ pub fn purchases(stock: Stock, choice: Choice) -> List<Purchase> {
   }
 
   claim result.all_distinct(purchase => purchase.shaft)
-  claim result.sum(purchase => turning_in(purchase.need)) == planner.unpaired_depth(stock, pairs)
+  claim result.sum(purchase => turning_cost(purchase.need, stock))
+    == planner.unpaired_cost(stock, pairs)
 
   claim every purchase in result {
     purchase.shaft < stock.shafts.size

@@ -4,6 +4,7 @@ fn needs(shafts: [Shaft], sleeves: [Sleeve]) -> List<Need> {
   stock = Stock {
     clearance: usual,
     tolerance: fit.exact,
+    min_depth: 0,
     points: 1,
     shafts: copy shafts,
     sleeves: copy sleeves,

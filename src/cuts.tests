@@ -444,3 +444,41 @@ test "an order that races a new tolerance is checked by the one that it shows" {
     }
   })
 }
+
+// ## With a minimum depth
+
+// Holds a 500000 shaft with a 500390 sleeve, and orders that bored to `to_um`.
+fn start_light_boring(job: Int, to_um: Int) -> Boring {
+  (shaft, sleeve) = (add_shaft(job, "R1", 500_000), add_sleeve(job, "B1", 500_390))
+  planned = plan_of(job).json_at("near_misses.0.cut")
+  held = shop.hold(shaft, sleeve)
+  expect held.json_at("cut") == planned
+
+  given = order(sleeve, to_um)
+  expect given.status() == 201
+  Boring { job, shaft, sleeve, pairing: held.int_at("id"), cut: given.int_at("id") }
+}
+
+test "a deepened cut is ordered, measured and approved, and a new minimum depth leaves that be" {
+  with_server(() => {
+    Boring { job, sleeve, pairing, cut, .. } =
+      start_light_boring(shop.open_job_with_min_depth(100), 500_490)
+    expect finish(cut).status() == 200 and measure(sleeve, even(500_490)).status() == 201
+    expect shop.approve(pairing).text_at("status") == "approved"
+    expect shop.set_min_depth(job, 5_000_000).status() == 200 and status_of(pairing) == "approved"
+  })
+}
+
+test "an engineer may order a lighter cut, and that doesn't block a new minimum depth" {
+  with_server(() => {
+    Boring { job, shaft, sleeve, pairing, cut } =
+      start_light_boring(shop.open_job_with_min_depth(100), 500_420)
+    expect shop.set_min_depth(job, 150).status() == 200
+    expect set_clearance(job, 400, 600).status() == 200
+    expect measure(shaft, even(500_000)).status() == 201
+
+    expect cancel(cut).status() == 200 and measure(sleeve, even(500_390)).status() == 201
+    expect engineer().get("/pairings/{pairing}").json_at("cut")
+      == `{"part":"sleeve","to_um":500540,"no_further_than_um":500580,"depth_um":150}`
+  })
+}

@@ -1,16 +1,16 @@
 // The least cut that makes a pair fit. A cut goes to one diameter along the whole part, and leaves
 // alone any place that has already worn past that diameter. It may land anywhere within its leeway
-// of the size that it aims at.
+// of the size that it aims at. One that's too light for the tool to bite is deepened.
 import json { Json }
 import sql { Row }
-import ./fit { Clearance, Leeway, Length, Profile, Shaft, Sleeve, Span, Tolerance, clears }
+import ./fit { Clearance, Depth, Leeway, Length, Profile, Shaft, Sleeve, Span, Tolerance, clears }
 
 pub type Kind = shaft | sleeve
 pub Kind is Json
 pub Kind is Row
 
-// `to_um` is the size to aim at that takes the least metal, and `depth_um` is the most that this
-// takes off the diameter anywhere. Aiming as far as `no_further_than_um` would also work.
+// `to_um` is the size to aim at, and `depth_um` is the most that this takes off the diameter
+// anywhere. Aiming as far as `no_further_than_um` would also work.
 pub data Cut { part: Kind, to_um: Length, no_further_than_um: Length, depth_um: Length }
 pub Cut is Json
 
@@ -33,6 +33,31 @@ pub fn Cut.narrowed_by(self, leeway: Leeway) -> Cut? {
     no_further_than_um: @no_further_than_um - deeper,
     depth_um: @depth_um + leeway,
   }
+}
+
+// Takes a lighter cut on to `min_depth`, but stops at the end of its range, since any further would
+// spoil the part or the fit.
+fn Cut.deepened_to(self, min_depth: Depth) -> Cut {
+  if @depth_um >= min_depth { return self }
+
+  extra = min(min_depth - @depth_um, (@to_um - @no_further_than_um).abs())
+  deeper = if @part == :shaft { -extra } else { extra }
+  Cut { ..self, to_um: @to_um + deeper, depth_um: @depth_um + extra }
+}
+
+pub const max_cost = 2 * fit.max_length + 1
+pub type Cost = Int where 0 <= it <= max_cost
+
+// What cuts are compared by, which is their depth in half micrometers. One that couldn't reach
+// `min_depth` counts as just over that, or the cuts that rub would be the first to be chosen.
+pub fn Cut.cost(self, min_depth: Depth) -> Cost {
+  claim if @depth_um >= min_depth {
+    result == 2 * @depth_um
+  } else {
+    2 * min_depth < result < 2 * (min_depth + 1)
+  }
+
+  2 * max(@depth_um, min_depth) + Int(@depth_um < min_depth)
 }
 
 // What a machinist is told to cut to, and how far they may miss it.
@@ -211,7 +236,13 @@ pub fn least_cut(
 pub type Remedy = as_is | cut(Cut)
 
 // Returns none if either part is worn out, or if no cut of one part is sure to make them fit.
-pub fn remedy(shaft: Shaft, sleeve: Sleeve, clearance: Clearance, leeway: Leeway) -> Remedy? {
+pub fn remedy(
+  shaft: Shaft,
+  sleeve: Sleeve,
+  clearance: Clearance,
+  leeway: Leeway,
+  min_depth: Depth,
+) -> Remedy? {
   require shaft.profile.size == sleeve.profile.size
   spec are_sound = not shaft.is_worn_out() and not sleeve.is_worn_out()
   spec is_fit = clears(shaft.profile, sleeve.profile, clearance)
@@ -227,14 +258,16 @@ pub fn remedy(shaft: Shaft, sleeve: Sleeve, clearance: Clearance, leeway: Leeway
     }
   }
 
-  claim if result is some(:cut(cut)) { is_least_cut(shaft, sleeve, clearance, cut, leeway) }
+  claim if result is some(:cut(cut)) {
+    is_right_cut(shaft, sleeve, clearance, cut, leeway, min_depth)
+  }
 
-  // If any cut would work, one is found, and it's no deeper.
+  // If any cut would work, one is found, and only the minimum depth makes it any deeper.
   claim every part: Kind, diameter: Int {
     if are_sound and not is_fit and cut_works(shaft, sleeve, clearance, part, diameter, leeway) {
       result is some(:cut(cut))
         and cut.depth_um == depth(shaft, sleeve, cut.part, cut.to_um)
-        and cut.depth_um <= depth(shaft, sleeve, part, diameter)
+        and cut.depth_um <= max(depth(shaft, sleeve, part, diameter), min_depth)
     }
   }
 
@@ -242,9 +275,11 @@ pub fn remedy(shaft: Shaft, sleeve: Sleeve, clearance: Clearance, leeway: Leeway
   if fit.fits(shaft.profile, sleeve.profile, clearance) { return :as_is }
 
   // A tie goes to the sleeve, which is the cheaper part to replace.
-  boring = least_cut(shaft, sleeve, clearance, :sleeve, leeway)
-  turning = least_cut(shaft, sleeve, clearance, :shaft, leeway) else return :cut(try boring)
-  :cut(if boring is some(cut) and cut.depth_um <= turning.depth_um { cut } else { turning })
+  boring = least_cut(shaft, sleeve, clearance, :sleeve, leeway)?.deepened_to(min_depth)
+  turning = least_cut(shaft, sleeve, clearance, :shaft, leeway)?.deepened_to(min_depth)
+    else return :cut(try boring)
+  if boring is some(cut) and cut.cost(min_depth) <= turning.cost(min_depth) { return :cut(cut) }
+  :cut(turning)
 }
 
 spec fn landing_works(
@@ -304,14 +339,16 @@ pub proof fn uneven_cut_spoils_nothing(
   }
 }
 
-// All that a machinist relies on in a cut that's proposed. It's needed, both ends of its range
-// work, and no cut of either part that works is shallower.
-pub spec fn is_least_cut(
+// All that a machinist relies on in a cut that's proposed. It's needed, and both ends of its range
+// work. If it's over the minimum depth, no cut of either part that works is shallower. If it's
+// under, no deeper cut of its part works, and nor does one of the other that's just that minimum.
+pub spec fn is_right_cut(
   shaft: Shaft,
   sleeve: Sleeve,
   wanted: Clearance,
   cut: Cut,
   leeway: Leeway,
+  min_depth: Depth,
 ) -> Bool {
   not clears(shaft.profile, sleeve.profile, wanted)
     and cut_works(shaft, sleeve, wanted, cut.part, cut.to_um, leeway)
@@ -319,7 +356,11 @@ pub spec fn is_least_cut(
     and cut.depth_um == depth(shaft, sleeve, cut.part, cut.to_um)
     and every part: Kind, to: Int {
       if cut_works(shaft, sleeve, wanted, part, to, leeway) {
-        cut.depth_um <= depth(shaft, sleeve, part, to)
+        other = depth(shaft, sleeve, part, to)
+        cut.depth_um <= max(other, min_depth)
+          and if cut.depth_um < min_depth {
+            if part == cut.part { other <= cut.depth_um } else { other != min_depth }
+          }
       }
     }
 }

@@ -7,7 +7,7 @@
 // The graph library's solvers take 32-bit costs, which are too small for a plan's priorities.
 
 // A weight of 0 means that the row and the column can't be paired.
-pub type Weight = Int where 0 <= it <= 1 << 51
+pub type Weight = Int where 0 <= it <= 1 << 52
 
 pub data Pair { row: Size, column: Size }
 

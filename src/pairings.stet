@@ -8,7 +8,7 @@ import server/row
 import server/verbs { Verbs }
 import ./access { Engineer, Worker }
 import ./cuts
-import ./fit { Clearance, Gaps, Tolerance }
+import ./fit { Clearance, Depth, Gaps, Tolerance }
 import ./jobs { Job }
 import ./machining { Cut, Remedy }
 import ./parts { Label, Part }
@@ -38,10 +38,22 @@ fn rows(worker: Worker) -> sql.Rows<Pairing> {
 }
 
 // Two parts as they're now measured, and their job's settings as they now are.
-pub data Couple { shaft: Part, sleeve: Part, clearance: Clearance, tolerance: Tolerance }
+pub data Couple {
+  shaft: Part,
+  sleeve: Part,
+  clearance: Clearance,
+  tolerance: Tolerance,
+  min_depth: Depth,
+}
 
 pub fn Couple.remedy(self) -> Remedy? {
-  machining.remedy(@shaft.as_shaft(), @sleeve.as_sleeve(), @clearance, @tolerance.cut_um)
+  machining.remedy(
+    @shaft.as_shaft(),
+    @sleeve.as_sleeve(),
+    @clearance,
+    @tolerance.cut_um,
+    @min_depth,
+  )
 }
 
 pub fn Couple.gaps(self) -> Gaps {
@@ -117,12 +129,13 @@ fn Pairing.view(self, couple: Couple) -> PairingView {
 
   claim if result.cut is some(cut) {
     is_current_and_sound(couple)
-      and machining.is_least_cut(
+      and machining.is_right_cut(
         couple.shaft.as_shaft(),
         couple.sleeve.as_sleeve(),
         couple.clearance,
         cut,
         couple.tolerance.cut_um,
+        couple.min_depth,
       )
   }
 
@@ -147,6 +160,7 @@ pub fn find(worker: Worker, edit tx: Tx, id: Int) -> (Pairing, Couple) {
     sleeve: parts.find(worker, edit tx, pairing.sleeve_id),
     clearance: job.clearance,
     tolerance: job.tolerance,
+    min_depth: job.min_depth_um,
   }
 
   (pairing, couple)
@@ -163,6 +177,7 @@ fn Pairing.couple(self, by_id: Map<Int, Part>, job: Job) -> Couple {
     sleeve: by_id.get(@sleeve_id) else panic("a pairing's sleeve is read with it"),
     clearance: job.clearance,
     tolerance: job.tolerance,
+    min_depth: job.min_depth_um,
   }
 }
 
@@ -212,7 +227,14 @@ fn hold(engineer: Engineer, edit tx: Tx, new: NewPairing) -> Created<PairingView
   sleeve.check_is_free()
 
   job = jobs.find(worker, edit tx, shaft.job_id)
-  couple = Couple { shaft, sleeve, clearance: job.clearance, tolerance: job.tolerance }
+  couple = Couple {
+    shaft,
+    sleeve,
+    clearance: job.clearance,
+    tolerance: job.tolerance,
+    min_depth: job.min_depth_um,
+  }
+
   couple.check_is_measured()
   if couple.status() == :no_fit {
     fail error.conflict("These parts don't fit, and no cut would make them.", code: "no_fit")

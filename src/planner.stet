@@ -1,7 +1,7 @@
 // Chooses which shaft goes with which sleeve.
 import ./buying
 import ./fit { Clearance, Depth, Leeway, PointCount, Shaft, Sleeve, Tolerance }
-import ./machining { Remedy }
+import ./machining { Cost, Remedy, max_cost }
 import ./matching { Pair, Weight }
 
 pub const max_parts = 500  // The most shafts in a job, and the most sleeves.
@@ -10,6 +10,7 @@ pub const max_parts = 500  // The most shafts in a job, and the most sleeves.
 pub data Stock {
   clearance: Clearance,
   tolerance: Tolerance,
+  min_depth: Depth,
   points: PointCount,
   shafts: List<Shaft>,
   sleeves: List<Sleeve>,
@@ -24,8 +25,13 @@ pub fn Stock.remedy(self, pair: Pair) -> Remedy? {
   claim never panics
   claim terminates
   claim if pair.row < @shafts.size and pair.column < @sleeves.size {
-    result
-      == machining.remedy(@shafts[pair.row], @sleeves[pair.column], @clearance, @tolerance.cut_um)
+    result == machining.remedy(
+      @shafts[pair.row],
+      @sleeves[pair.column],
+      @clearance,
+      @tolerance.cut_um,
+      @min_depth,
+    )
   } else {
     result is none
   }
@@ -35,16 +41,17 @@ pub fn Stock.remedy(self, pair: Pair) -> Remedy? {
     try @sleeves.get(pair.column),
     @clearance,
     @tolerance.cut_um,
+    @min_depth,
   )
 }
 
-// How deep the shaft in this row has to be turned if a new sleeve is bought for it.
-pub fn Stock.depth_if_unpaired(self, row: Int) -> Depth {
+// The cost of the turning that the shaft in this row needs if a new sleeve is bought for it.
+pub fn Stock.cost_if_unpaired(self, row: Int) -> Cost {
   claim never panics
   claim terminates
 
   shaft = @shafts.get(row) else return 0
-  machining.turning_for_new_sleeve(shaft, @clearance, @tolerance)?.depth_um else 0
+  machining.turning_for_new_sleeve(shaft, @clearance, @tolerance)?.cost(@min_depth) else 0
 }
 
 // No part is used twice, and each pair fits as it is or after a cut.
@@ -70,21 +77,25 @@ pub spec fn uncut_count(stock: Stock, pairs: [Pair]) -> Int {
   pairs.count(pair => stock.remedy(pair) is some(:as_is))
 }
 
-pub spec fn paired_depth(stock: Stock, pairs: [Pair]) -> Int {
-  pairs.sum(pair => if stock.remedy(pair) is some(:cut(cut)) { cut.depth_um } else { 0 })
+pub spec fn paired_cost(stock: Stock, pairs: [Pair]) -> Int {
+  pairs.sum(pair => if stock.remedy(pair) is some(:cut(cut)) {
+    cut.cost(stock.min_depth)
+  } else {
+    0
+  })
 }
 
-spec fn depth_left(stock: Stock, pairs: [Pair], row: Int) -> Int {
-  if pairs.any(pair => pair.row == row) { 0 } else { stock.depth_if_unpaired(row) }
+spec fn cost_left(stock: Stock, pairs: [Pair], row: Int) -> Int {
+  if pairs.any(pair => pair.row == row) { 0 } else { stock.cost_if_unpaired(row) }
 }
 
-pub spec fn unpaired_depth(stock: Stock, pairs: [Pair]) -> Int {
-  range_list(0, stock.shafts.size).sum(row => depth_left(stock, pairs, row))
+pub spec fn unpaired_cost(stock: Stock, pairs: [Pair]) -> Int {
+  range_list(0, stock.shafts.size).sum(row => cost_left(stock, pairs, row))
 }
 
 // All of the cutting that follows from these pairs, including that of the shafts they leave out.
-spec fn total_depth(stock: Stock, pairs: [Pair]) -> Int {
-  paired_depth(stock, pairs) + unpaired_depth(stock, pairs)
+spec fn total_cost(stock: Stock, pairs: [Pair]) -> Int {
+  paired_cost(stock, pairs) + unpaired_cost(stock, pairs)
 }
 
 // The most uncut pairs come first, then the most pairs in all, and then the least cutting.
@@ -92,7 +103,7 @@ pub spec fn is_no_worse_than(
   stock: Stock,
   uncut: Int,
   paired: Int,
-  depth: Int,
+  cost: Int,
   rival: [Pair],
 ) -> Bool {
   if uncut != uncut_count(stock, rival) {
@@ -100,12 +111,12 @@ pub spec fn is_no_worse_than(
   } else if paired != rival.size {
     paired > rival.size
   } else {
-    depth <= total_depth(stock, rival)
+    cost <= total_cost(stock, rival)
   }
 }
 
 spec fn is_no_worse(stock: Stock, pairs: [Pair], rival: [Pair]) -> Bool {
-  is_no_worse_than(stock, uncut_count(stock, pairs), pairs.size, total_depth(stock, pairs), rival)
+  is_no_worse_than(stock, uncut_count(stock, pairs), pairs.size, total_cost(stock, pairs), rival)
 }
 
 // A reuse keeps a sleeve for the new shaft that will replace a worn-out one.
@@ -127,20 +138,20 @@ fn Stock.can_reuse(self, pair: Pair) -> Bool {
     and buying.replacement(shaft, sleeve, @clearance, @tolerance.purchase_um) is not none
 }
 
-// A micrometer of depth outweighs all the reuses that a job could have, one more pair outweighs all
-// of its depth, and one more uncut pair outweighs all of its pairs. So a single matching meets the
-// priorities in order. Several in turn wouldn't, since one could use up a sleeve that the next
+// One unit of cost outweighs all the reuses that a job could have, one more pair outweighs all
+// of its cutting, and one more uncut pair outweighs all of its pairs. So a single matching meets
+// the priorities in order. Several in turn wouldn't, since one could use up a sleeve that the next
 // needed, when another would have done.
-const depth_weight = max_parts + 1
-const pair_weight = (2 * max_parts + 1) * fit.max_length * depth_weight
+const cost_weight = max_parts + 1
+const pair_weight = (2 * max_parts + 1) * max_cost * cost_weight
 const uncut_weight = (max_parts + 1) * pair_weight
 
 // A pair is charged for its own cut, and credited with the one that it saves its shaft.
-fn Stock.weigh(self, pair: Pair, depth_saved: Depth) -> Weight {
+fn Stock.weigh(self, pair: Pair, cost_saved: Cost) -> Weight {
   match @remedy(pair) {
     none => Int(@can_reuse(pair))
-    some(:as_is) => pair_weight + depth_saved * depth_weight + uncut_weight
-    some(:cut(cut)) => pair_weight + (depth_saved - cut.depth_um) * depth_weight
+    some(:as_is) => pair_weight + cost_saved * cost_weight + uncut_weight
+    some(:cut(cut)) => pair_weight + (cost_saved - cut.cost(@min_depth)) * cost_weight
   }
 }
 
@@ -184,14 +195,14 @@ fn weights_of(stock: Stock) -> List<List<Weight>> {
   claim are_weights_of(stock, result)
 
   List.filled_by(stock.shafts.size, row => {
-    saved = stock.depth_if_unpaired(row)
+    saved = stock.cost_if_unpaired(row)
     List.filled_by(stock.sleeves.size, column => stock.weigh(Pair { row, column }, saved))
   })
 }
 
 spec fn are_weights_of(stock: Stock, weights: [List<Weight>]) -> Bool {
   every pair: Pair {
-    matching.weight_of(weights, pair) == stock.weigh(pair, stock.depth_if_unpaired(pair.row))
+    matching.weight_of(weights, pair) == stock.weigh(pair, stock.cost_if_unpaired(pair.row))
   }
 }
 
@@ -200,7 +211,7 @@ proof fn reuses_only_break_ties(stock: Stock, weights: [List<Weight>], matched: 
 
   spec pairs = matched.filter(pair => stock.remedy(pair) is not none)
   claim matching.total_weight(weights, matched)
-    < matching.total_weight(weights, pairs) + depth_weight
+    < matching.total_weight(weights, pairs) + cost_weight
 
   pigeonhole_in_range(matched, pair => pair.row, 0, max_parts)
 }
@@ -210,13 +221,13 @@ proof fn weight_follows_priorities(stock: Stock, weights: [List<Weight>], pairs:
   claim if is_workable(stock, pairs) {
     matching.is_matching(weights, pairs)
       and pairs.size <= max_parts
-      and 0 <= paired_depth(stock, pairs) <= pairs.size * fit.max_length
-      and 0 <= saved_depth(stock, pairs) <= pairs.size * fit.max_length
-      and saved_depth(stock, pairs) + unpaired_depth(stock, pairs) == unpaired_depth(stock, [])
+      and 0 <= paired_cost(stock, pairs) <= pairs.size * max_cost
+      and 0 <= saved_cost(stock, pairs) <= pairs.size * max_cost
+      and saved_cost(stock, pairs) + unpaired_cost(stock, pairs) == unpaired_cost(stock, [])
       and matching.total_weight(weights, pairs)
         == uncut_count(stock, pairs) * uncut_weight
           + pairs.size * pair_weight
-          + (saved_depth(stock, pairs) - paired_depth(stock, pairs)) * depth_weight
+          + (saved_cost(stock, pairs) - paired_cost(stock, pairs)) * cost_weight
   }
 
   if is_workable(stock, pairs) {
@@ -228,13 +239,13 @@ proof fn weight_follows_priorities(stock: Stock, weights: [List<Weight>], pairs:
   }
 }
 
-spec fn saved_depth(stock: Stock, pairs: [Pair]) -> Int {
-  pairs.sum(pair => stock.depth_if_unpaired(pair.row))
+spec fn saved_cost(stock: Stock, pairs: [Pair]) -> Int {
+  pairs.sum(pair => stock.cost_if_unpaired(pair.row))
 }
 
 proof fn each_pair_saves_a_turning(stock: Stock, pairs: [Pair]) {
   require pairs.all_distinct(pair => pair.row), every pair in pairs { pair.row < stock.shafts.size }
-  claim saved_depth(stock, pairs) + unpaired_depth(stock, pairs) == unpaired_depth(stock, [])
+  claim saved_cost(stock, pairs) + unpaired_cost(stock, pairs) == unpaired_cost(stock, [])
 
   if pairs.last() is some(last) {
     rest = pairs[..pairs.size - 1]
@@ -242,8 +253,8 @@ proof fn each_pair_saves_a_turning(stock: Stock, pairs: [Pair]) {
     sum_differs_at(
       range_list(0, stock.shafts.size),
       last.row,
-      row => depth_left(stock, rest, row),
-      row => depth_left(stock, pairs, row),
+      row => cost_left(stock, rest, row),
+      row => cost_left(stock, pairs, row),
     )
   }
 }

@@ -8,6 +8,7 @@ fn stock_of(diameters: [Int], bores: [Int]) -> Stock {
   Stock {
     clearance: usual,
     tolerance: fit.exact,
+    min_depth: 0,
     points: 1,
     shafts: diameters.map(diameter => shaft([[diameter]])),
     sleeves: bores.map(bore => sleeve([[bore]])),
@@ -31,6 +32,7 @@ test "an uncut pair isn't given up for two cut ones" {
   stock = Stock {
     clearance: usual,
     tolerance: fit.exact,
+    min_depth: 0,
     points: 1,
     shafts: [shaft([[500_000]]), shaft([[500_200]], min_diameter: 500_200)],
     sleeves: [sleeve([[500_500]]), sleeve([[500_300]], max_bore: 500_400)],
@@ -61,6 +63,7 @@ fn check_drawn_job(edit rng: random.Rng) {
   stock = Stock {
     clearance,
     tolerance,
+    min_depth: 0,
     points,
     shafts: shafts.map(it => shaft(it.readings, it.limit)),
     sleeves: sleeves.map(it => sleeve(it.readings, it.limit)),

@@ -83,17 +83,19 @@ spec fn is_right_near_miss(
   sleeve: Part,
   wanted: Clearance,
   tolerance: Tolerance,
+  min_depth: Depth,
 ) -> Bool {
   names_free(pair.shaft, shaft, :shaft)
     and names_free(pair.sleeve, sleeve, :sleeve)
     and not shaft.is_worn_out()
     and not sleeve.is_worn_out()
-    and machining.is_least_cut(
+    and machining.is_right_cut(
       shaft.as_shaft(),
       sleeve.as_sleeve(),
       wanted,
       pair.cut,
       tolerance.cut_um,
+      min_depth,
     )
 }
 
@@ -131,8 +133,10 @@ spec fn shaft_of(order: Order) -> Label {
   }
 }
 
-spec fn turning_in(order: Order) -> Int {
-  if order is :sleeve(new) and new.turn_first is some(cut) { cut.depth_um } else { 0 }
+spec fn needs_turning(order: Order) -> Bool { order is :sleeve(new) and new.turn_first is not none }
+
+spec fn turning_cost(order: Order, min_depth: Depth) -> Int {
+  if order is :sleeve(new) and new.turn_first is some(cut) { cut.cost(min_depth) } else { 0 }
 }
 
 // How many times the plan says what becomes of a part. A worn-out shaft's place is the purchase
@@ -185,7 +189,7 @@ spec fn are_right_tasks(
 spec fn is_provided_for(plan: Plan, shaft: Part) -> Bool {
   plan.fits.any(pair => pair.shaft.id == shaft.id)
     or plan.near_misses.any(pair => pair.shaft.id == shaft.id)
-    or plan.purchases.any(order => shaft_of(order).id == shaft.id and turning_in(order) == 0)
+    or plan.purchases.any(order => shaft_of(order).id == shaft.id and not needs_turning(order))
 }
 
 // ## Working it out
@@ -205,7 +209,7 @@ fn plan_for(job: Job, in_job: [Part], held: [PairingView]) -> Plan {
   claim every pair in result.near_misses {
     any shaft in in_job {
       any sleeve in in_job {
-        is_right_near_miss(pair, shaft, sleeve, job.clearance, job.tolerance)
+        is_right_near_miss(pair, shaft, sleeve, job.clearance, job.tolerance, job.min_depth_um)
       }
     }
   }
@@ -251,14 +255,14 @@ fn plan_for(job: Job, in_job: [Part], held: [PairingView]) -> Plan {
   // No other way to pair the free parts is better, counting every cut that the plan asks for.
   claim every rival: List<Pair> {
     stock = Bench(job, in_job).stock
-    depth = result.near_misses.sum(pair => pair.cut.depth_um)
-      + result.purchases.sum(order => turning_in(order))
+    cost = result.near_misses.sum(pair => pair.cut.cost(job.min_depth_um))
+      + result.purchases.sum(order => turning_cost(order, job.min_depth_um))
     if planner.is_workable(stock, rival) {
       planner.is_no_worse_than(
         stock,
         result.fits.size,
         result.fits.size + result.near_misses.size,
-        depth,
+        cost,
         rival,
       )
     }
@@ -399,6 +403,7 @@ type Bench { shafts: List<Part>, sleeves: List<Part>, stock: Stock }
 
 fn Bench.new(job: Job, in_job: [Part]) -> Bench {
   claim result.stock.clearance == job.clearance and result.stock.tolerance == job.tolerance
+  claim result.stock.min_depth == job.min_depth_um
   claim identical(result.shafts, in_job.filter(part => is_free(part) and part.kind == :shaft))
   claim identical(result.sleeves, in_job.filter(part => is_free(part) and part.kind == :sleeve))
 
@@ -407,6 +412,7 @@ fn Bench.new(job: Job, in_job: [Part]) -> Bench {
   stock = Stock {
     clearance: job.clearance,
     tolerance: job.tolerance,
+    min_depth: job.min_depth_um,
     points: job.points,
     shafts: shafts.map(part => part.as_shaft()),
     sleeves: sleeves.map(part => part.as_sleeve()),
@@ -426,14 +432,16 @@ fn Bench.describe(self, pairs: [Pair]) -> (List<Fit>, List<NearMiss>) {
   claim every pair in result.1 {
     any shaft in @shafts {
       any sleeve in @sleeves {
-        is_right_near_miss(pair, shaft, sleeve, @stock.clearance, @stock.tolerance)
+        is_right_near_miss(
+          pair, shaft, sleeve, @stock.clearance, @stock.tolerance, @stock.min_depth,
+        )
       }
     }
   }
 
   claim result.0.size == planner.uncut_count(@stock, pairs)
     and result.0.size + result.1.size == pairs.size
-  claim result.1.sum(pair => pair.cut.depth_um) == planner.paired_depth(@stock, pairs)
+  claim result.1.sum(pair => pair.cut.cost(@stock.min_depth)) == planner.paired_cost(@stock, pairs)
   claim if @shafts.all_distinct(part => part.id) {
     every row, part in @shafts {
       result.0.count(pair => pair.shaft.id == part.id)
@@ -485,8 +493,8 @@ fn Bench.orders(self, purchases: [Purchase]) -> List<Order> {
     }
   }
 
-  claim result.sum(order => turning_in(order))
-    == purchases.sum(purchase => buying.turning_in(purchase.need))
+  claim result.sum(order => turning_cost(order, @stock.min_depth))
+    == purchases.sum(purchase => buying.turning_cost(purchase.need, @stock))
 
   claim if @shafts.all_distinct(part => part.id) {
     every row, part in @shafts {

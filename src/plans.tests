@@ -202,6 +202,80 @@ test "a spare sleeve is only kept for a new shaft if it leaves the supplier room
   })
 }
 
+// ## With a minimum depth
+
+fn boring(to_um: Int, no_further_than_um: Int, depth_um: Int) -> Text {
+  json.encode(Cut { part: :sleeve, to_um, no_further_than_um, depth_um })
+}
+
+// The plan for a 500000 shaft and a sleeve of this size, with a minimum depth of 100.
+fn plan_with_sleeve(bore: Int) -> scenarios.Reply {
+  job = shop.open_job_with_min_depth(100)
+  _ = [add_shaft(job, "R1", 500_000), add_sleeve(job, "B1", bore)]
+  plan_of(job)
+}
+
+test "only a light cut is deepened, and only to the minimum depth" {
+  with_server(() => {
+    expect plan_with_sleeve(500_390).json_at("near_misses.0.cut") == boring(500_490, 500_580, 100)
+    expect plan_with_sleeve(500_321).json_at("near_misses.0.cut") == boring(500_421, 500_580, 100)
+    expect plan_with_sleeve(500_320).json_at("near_misses.0.cut") == boring(500_420, 500_580, 100)
+    expect plan_with_sleeve(500_200).json_at("near_misses.0.cut") == boring(500_420, 500_580, 220)
+
+    uncut = plan_with_sleeve(500_400)
+    expect uncut.int_at("fits.size") == 1 and uncut.json_at("near_misses") == "[]"
+  })
+}
+
+test "the part to cut is chosen by the new depths" {
+  with_server(() => {
+    job = shop.open_job_with_min_depth(100)
+    _ = add_uneven_shaft(job, "R1", "[[500030],[500000]]")
+    _ = engineer().post("/jobs/{job}/sleeves", shop.sleeve_body("B1", "[[500420],[500400]]"))
+    expect plan_of(job).json_at("near_misses.0.cut") == boring(500_500, 500_580, 100)
+
+    _ = shop.set_min_depth(job, 0)
+    expect plan_of(job).json_at("near_misses.0.cut")
+      == `{"part":"shaft","to_um":500000,"no_further_than_um":499840,"depth_um":30}`
+  })
+}
+
+test "the pairs are chosen by the new depths" {
+  with_server(() => {
+    job = shop.open_job_with_min_depth(100)
+    _ = [add_shaft(job, "R1", 500_000), add_shaft(job, "R2", 500_060)]
+    _ = [add_sleeve(job, "B1", 500_380), add_sleeve(job, "B2", 500_320)]
+
+    plan = plan_of(job)
+    for at, (shaft, sleeve, cut) in [
+      ("R1", "B2", boring(500_420, 500_580, 100)),
+      ("R2", "B1", boring(500_480, 500_640, 100)),
+    ] {
+      expect plan.text_at("near_misses.{at}.shaft.tag") == shaft
+      expect plan.text_at("near_misses.{at}.sleeve.tag") == sleeve
+      expect plan.json_at("near_misses.{at}.cut") == cut
+    }
+  })
+}
+
+test "a sleeve that's too thin for the minimum depth gives way to one of just that depth" {
+  with_server(() => {
+    for (bore, cut) in [
+      (500_320, boring(500_420, 500_580, 100)),
+      (500_319, boring(500_440, 500_440, 50)),
+    ] {
+      sleeves = [("thin", 500_390, 500_460), ("thick", bore, 510_000)]
+      for entered in [sleeves[..], sleeves.reversed()[..]] {
+        job = shop.open_job_with_min_depth(100)
+        _ = add_shaft(job, "R1", 500_000, min_diameter: 500_000)
+        for (tag, size, max_bore) in entered { _ = add_sleeve(job, tag, size, max_bore) }
+
+        expect plan_of(job).json_at("near_misses.0.cut") == cut
+      }
+    }
+  })
+}
+
 // ## Before buying
 
 fn only_step(id: Int, tag: Str, step: Str) -> Text {
@@ -306,6 +380,7 @@ test "each part has one place in the plan, among held, waiting and worn-out ones
       sleeve: part_of(entries[sleeve]),
       clearance,
       tolerance,
+      min_depth: 0,
     }
 
     held.push(PairingView {
