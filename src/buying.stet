@@ -1,6 +1,6 @@
 // What to buy for the shafts that couldn't be paired. A new part is taken to be round and straight.
 import json { Json }
-import ./fit { Clearance, Leeway, Shaft, Sleeve, Tolerance }
+import ./fit { Clearance, Depth, Leeway, Shaft, Sleeve, Tolerance }
 import ./machining { Cut, largest, smallest }
 import ./matching { Pair }
 import ./planner { Choice, Stock }
@@ -56,13 +56,15 @@ spec fn turning_works(
 }
 
 // A new sleeve of these sizes can be supplied, and fits the shaft. That's only turned first if too
-// few round bores would fit it otherwise, and no deeper than it has to be.
+// few round bores would fit it otherwise, and no deeper than it has to be or than the minimum
+// depth. It's only turned less than that where any more could take it under its minimum diameter.
 pub spec fn is_right_sleeve(
   bore: Sizes,
   turn_first: Cut?,
   shaft: Shaft,
   wanted: Clearance,
   tolerance: Tolerance,
+  min_depth: Depth,
 ) -> Bool {
   if not leaves_room(bore, tolerance.purchase_um) { return false }
 
@@ -71,12 +73,14 @@ pub spec fn is_right_sleeve(
   cut.part == :shaft
     and cut.allows(cut.to_um)
     and cut.depth_um == largest(shaft.profile) - cut.to_um
+    and (cut.depth_um >= min_depth or cut.to_um - tolerance.cut_um == shaft.min_diameter)
     and (every to: Int {
       cut.allows(to) == turning_works(bore, shaft, to, wanted, tolerance.cut_um)
     })
     and every other: Sizes, landing: Int {
       if leaves_room(other, tolerance.purchase_um) and bores_suit(other, shaft, landing, wanted) {
-        landing <= cut.to_um + tolerance.cut_um and landing < largest(shaft.profile)
+        landing < largest(shaft.profile)
+          and (landing <= cut.to_um + tolerance.cut_um or cut.depth_um <= min_depth)
       }
     }
 }
@@ -101,7 +105,7 @@ pub spec fn is_right_shaft(
 pub spec fn will_fit(need: Need, shaft: Shaft, stock: Stock) -> Bool {
   match need {
     :sleeve(bore, turn_first) =>
-      is_right_sleeve(bore, turn_first, shaft, stock.clearance, stock.tolerance)
+      is_right_sleeve(bore, turn_first, shaft, stock.clearance, stock.tolerance, stock.min_depth)
     :shaft(diameter, spare) => spare < stock.sleeves.size
       and is_right_shaft(
         diameter,
@@ -122,16 +126,17 @@ fn sleeve_for(shaft: Shaft, stock: Stock) -> Need {
   claim if not shaft.is_worn_out() { will_fit(result, shaft, stock) }
   claim result is :sleeve(_, _)
 
-  turn_first = machining.turning_for_new_sleeve(shaft, stock.clearance, stock.tolerance)
-  thickest = if turn_first is some(cut) {
-    cut.to_um + stock.tolerance.cut_um
-  } else {
-    largest(shaft.profile)
+  turn_first =
+    machining.turning_for_new_sleeve(shaft, stock.clearance, stock.tolerance, stock.min_depth)
+  var thinnest: Int = smallest(shaft.profile), thickest: Int = largest(shaft.profile)
+  if turn_first is some(cut) {
+    thinnest = min(thinnest, cut.to_um - stock.tolerance.cut_um)
+    thickest = cut.to_um + stock.tolerance.cut_um
   }
 
   bore = Sizes {
     min_um: thickest + stock.clearance.min_um,
-    max_um: smallest(shaft.profile) + stock.clearance.max_um,
+    max_um: thinnest + stock.clearance.max_um,
   }
 
   :sleeve(bore, turn_first)

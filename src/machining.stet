@@ -191,15 +191,32 @@ pub fn least_boring(shaft: Profile, sleeve: Sleeve, clearance: Clearance) -> Cut
 
 // The turning that a shaft needs before enough round, straight bores will fit it for a supplier to
 // hit one. Returns none if enough already would, or if the shaft is worn out, and so is replaced.
-pub fn turning_for_new_sleeve(shaft: Shaft, clearance: Clearance, tolerance: Tolerance) -> Cut? {
+pub fn turning_for_new_sleeve(
+  shaft: Shaft,
+  clearance: Clearance,
+  tolerance: Tolerance,
+  min_depth: Depth,
+) -> Cut? {
   require clearance.has_room_for(tolerance)
 
   (thinnest, thickest) = (smallest(shaft.profile), largest(shaft.profile))
   to_um = thinnest + clearance.max_um - clearance.min_um - 2 * tolerance.purchase_um
   if shaft.is_worn_out() or to_um >= thickest { return none }
 
-  landings = Cut { part: :shaft, to_um, no_further_than_um: thinnest, depth_um: thickest - to_um }
-  landings.narrowed_by(tolerance.cut_um) else panic("the clearance has room for both tolerances")
+  // The sleeve is bought to suit the cut, so only the shaft's minimum limits how far it's deepened.
+  landings = Cut {
+    part: :shaft,
+    to_um,
+    no_further_than_um: shaft.min_diameter,
+    depth_um: thickest - to_um,
+  }
+
+  least =
+    landings.narrowed_by(tolerance.cut_um) else panic("the clearance has room for both tolerances")
+  cut = least.deepened_to(min_depth)
+
+  // Aiming any further could leave the shaft thinner than its bores allow for.
+  Cut { ..cut, no_further_than_um: min(cut.to_um, thinnest + tolerance.cut_um) }
 }
 
 // The sizes that this part of the pair could be cut to. Returns none if the pair already fits, or

@@ -51,7 +51,8 @@ pub fn Stock.cost_if_unpaired(self, row: Int) -> Cost {
   claim terminates
 
   shaft = @shafts.get(row) else return 0
-  machining.turning_for_new_sleeve(shaft, @clearance, @tolerance)?.cost(@min_depth) else 0
+  machining.turning_for_new_sleeve(shaft, @clearance, @tolerance, @min_depth)?.cost(@min_depth)
+    else 0
 }
 
 // No part is used twice, and each pair fits as it is or after a cut.

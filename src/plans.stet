@@ -105,10 +105,18 @@ spec fn is_right_order(
   in_job: [Part],
   wanted: Clearance,
   tolerance: Tolerance,
+  min_depth: Depth,
 ) -> Bool {
   match order {
     :sleeve(new) => names_free(new.for_shaft, shaft, :shaft)
-      and buying.is_right_sleeve(new.bore, new.turn_first, shaft.as_shaft(), wanted, tolerance)
+      and buying.is_right_sleeve(
+        new.bore,
+        new.turn_first,
+        shaft.as_shaft(),
+        wanted,
+        tolerance,
+        min_depth,
+      )
     :shaft(new) => names_free(new.replaces, shaft, :shaft) and any sleeve in in_job {
       names_free(new.for_sleeve, sleeve, :sleeve)
         and buying.is_right_shaft(
@@ -216,7 +224,7 @@ fn plan_for(job: Job, in_job: [Part], held: [PairingView]) -> Plan {
 
   claim every order in result.purchases {
     any shaft in in_job {
-      is_right_order(order, shaft, in_job, job.clearance, job.tolerance)
+      is_right_order(order, shaft, in_job, job.clearance, job.tolerance, job.min_depth_um)
     }
   }
 
@@ -489,7 +497,7 @@ fn Bench.orders(self, purchases: [Purchase]) -> List<Order> {
 
   claim every order in result {
     any shaft in @shafts {
-      is_right_order(order, shaft, @sleeves, @stock.clearance, @stock.tolerance)
+      is_right_order(order, shaft, @sleeves, @stock.clearance, @stock.tolerance, @stock.min_depth)
     }
   }
 

@@ -276,6 +276,49 @@ test "a sleeve that's too thin for the minimum depth gives way to one of just th
   })
 }
 
+// The plan's purchase has these bores, once its shaft is turned like this.
+fn expect_turning(job: Int, bore: (Int, Int), to_um: Int, no_further_than_um: Int, depth_um: Int) {
+  plan = plan_of(job)
+  expect plan.json_at("purchases.0.bore") == json.encode(Sizes { min_um: bore.0, max_um: bore.1 })
+  expect plan.json_at("purchases.0.turn_first")
+    == json.encode(Cut { part: :shaft, to_um, no_further_than_um, depth_um })
+}
+
+test "a light turning for a new sleeve is deepened, and a shaft that needs none gets none" {
+  with_server(() => {
+    job = shop.open_job_with_min_depth(100)
+    _ = add_uneven_shaft(job, "R1", "[[500141],[500000]]")
+    _ = add_uneven_shaft(job, "R2", "[[500140],[500000]]")
+    expect_turning(job, (500_461, 500_600), 500_041, 500_020, 100)
+    expect plan_of(job).json_at("purchases.1")
+      == `{"buy":"sleeve","for_shaft":{"id":2,"tag":"R2"},"bore":{"min_um":500540,"max_um":500600}}`
+  })
+}
+
+test "a turning that may land under the shaft's thinnest place gets a smaller sleeve" {
+  with_server(() => {
+    job = shop.open_job_with_min_depth(121)
+    _ = add_uneven_shaft(job, "R1", "[[500141],[500000]]")
+    expect_turning(job, (500_440, 500_600), 500_020, 500_020, 121)
+
+    _ = shop.set_min_depth(job, 122)
+    expect_turning(job, (500_439, 500_599), 500_019, 500_019, 122)
+  })
+}
+
+test "a turning for a new sleeve stops short of the minimum depth at the shaft's minimum" {
+  with_server(() => {
+    job = shop.open_job_with_min_depth(5_000_000)
+    shaft = add_uneven_shaft(job, "R1", "[[490151],[490010]]")
+    expect_turning(job, (490_440, 490_600), 490_020, 490_020, 131)
+
+    _ = shop.finish(shop.order(shaft, 490_020).int_at("id"))
+    _ = shop.measure(shaft, "[[490040],[490000]]")
+    expect plan_of(job).json_at("purchases.0.bore") == `{"min_um":490440,"max_um":490600}`
+    expect plan_of(job).json_at("before_buying") == "[]"
+  })
+}
+
 // ## Before buying
 
 fn only_step(id: Int, tag: Str, step: Str) -> Text {
