@@ -25,6 +25,9 @@ pub fn draw_tolerance(edit rng: random.Rng, wanted: Clearance) -> Tolerance {
   Tolerance { cut_um: rng.below(choices), purchase_um: rng.below(choices) }
 }
 
+// It's often 0, and often more than some parts can be cut.
+pub fn draw_min_depth(edit rng: random.Rng) -> Int { max(rng.below(16) - 4, 0) }
+
 // Every size that a cut to `to` could come out at.
 pub fn landings(to: Int, leeway: Int) -> List<Int> {
   List.filled_by(2 * leeway + 1, at => to - leeway + at)
@@ -74,6 +77,21 @@ pub fn Piece.depth(self, to: Int) -> Int {
   most
 }
 
+// Of the diameters that would work, the shallowest is moved deeper until it's `min_depth` deep, or
+// the next wouldn't work.
+pub fn Piece.proposed(self, working: [Int], min_depth: Int) -> Int? {
+  var to = try working.min_by(it => @depth(it))
+  step = if @kind == :shaft { -1 } else { 1 }
+  while @depth(to) < min_depth and working.has(to + step) { to += step }
+
+  to
+}
+
+// In half micrometers. A cut that stays light counts as one more than `min_depth`.
+pub fn cost(depth: Int, min_depth: Int) -> Int {
+  if depth < min_depth { 2 * min_depth + 1 } else { 2 * depth }
+}
+
 // Some reading from before stands proud of all of these.
 pub fn Piece.has_less_metal_than(self, before: Piece) -> Bool {
   now = @readings.flat_map(around => around)
@@ -119,6 +137,18 @@ pub fn working_cuts(piece: Piece, mate: Piece, wanted: Clearance, leeway: Int) -
   diameters.filter(to => landings(to, leeway).all(landing => diameters.has(landing)))
 }
 
+// The cost of the cut that would be proposed, if it had to be of `piece`.
+pub fn cost_to_cut(
+  piece: Piece,
+  mate: Piece,
+  wanted: Clearance,
+  leeway: Int,
+  min_depth: Int,
+) -> Int? {
+  to = try piece.proposed(working_cuts(piece, mate, wanted, leeway), min_depth)
+  cost(piece.depth(to), min_depth)
+}
+
 // ## New parts
 
 // The sizes of a new, round part that would fit `mate`.
@@ -154,31 +184,43 @@ pub fn bores_after(shaft: Piece, to: Int, wanted: Clearance, leeway: Int) -> Lis
   by_landing[0].filter(bore => by_landing.all(bores => bores.has(bore)))
 }
 
-// The shallowest turning that leaves a sound shaft enough new bores, unless it has those already.
-pub fn first_turning(shaft: Piece, wanted: Clearance, tolerance: Tolerance) -> Int? {
+// The turning that leaves a sound shaft enough new bores, unless it has those already.
+pub fn first_turning(
+  shaft: Piece,
+  wanted: Clearance,
+  tolerance: Tolerance,
+  min_depth: Int,
+) -> Int? {
   if not shaft.is_sound() or are_enough(new_bores(shaft, wanted), tolerance) { return none }
 
-  for to in reverse least_diameter..greatest_diameter {
-    if are_enough(bores_after(shaft, to, wanted, tolerance.cut_um), tolerance) { return to }
+  var working = List<Int>()
+  for to in least_diameter..greatest_diameter {
+    if are_enough(bores_after(shaft, to, wanted, tolerance.cut_um), tolerance) { working.push(to) }
   }
 
-  panic("some turning leaves enough bores")
+  shaft.proposed(working, min_depth) else panic("some turning leaves enough bores")
 }
 
 // ## A whole job
 
-// Uncut pairs, cut pairs, minus the depth, and sleeves that are kept for new shafts, so that the
+// Uncut pairs, cut pairs, minus the cost, and sleeves that are kept for new shafts, so that the
 // greatest is the best.
 pub type Score = (Int, Int, Int, Int)
 
 pub fn plus(a: Score, b: Score) -> Score { (a.0 + b.0, a.1 + b.1, a.2 + b.2, a.3 + b.3) }
 
-pub fn score(shaft: Piece, sleeve: Piece, wanted: Clearance, tolerance: Tolerance) -> Score? {
+pub fn score(
+  shaft: Piece,
+  sleeve: Piece,
+  wanted: Clearance,
+  tolerance: Tolerance,
+  min_depth: Int,
+) -> Score? {
   if fits(shaft, sleeve, wanted) { return (1, 0, 0, 0) }
 
-  turnings = working_cuts(shaft, sleeve, wanted, tolerance.cut_um).map(to => shaft.depth(to))
-  borings = working_cuts(sleeve, shaft, wanted, tolerance.cut_um).map(to => sleeve.depth(to))
-  (0, 1, -(try (turnings + borings).min()), 0)
+  turning = cost_to_cut(shaft, sleeve, wanted, tolerance.cut_um, min_depth)
+  boring = cost_to_cut(sleeve, shaft, wanted, tolerance.cut_um, min_depth)
+  (0, 1, -(try [turning, boring].filter_map(it => it).min()), 0)
 }
 
 // A worn-out shaft is replaced, and the new one may be made to suit an old sleeve.
@@ -196,9 +238,9 @@ pub fn score_if_kept(
 }
 
 // A sound shaft that's left without a sleeve is turned until enough new ones would fit it.
-pub fn score_alone(shaft: Piece, wanted: Clearance, tolerance: Tolerance) -> Score {
-  to = first_turning(shaft, wanted, tolerance) else return (0, 0, 0, 0)
-  (0, 0, -shaft.depth(to), 0)
+pub fn score_alone(shaft: Piece, wanted: Clearance, tolerance: Tolerance, min_depth: Int) -> Score {
+  to = first_turning(shaft, wanted, tolerance, min_depth) else return (0, 0, 0, 0)
+  (0, 0, -cost(shaft.depth(to), min_depth), 0)
 }
 
 // What a shaft scores with each sleeve, and with none.
@@ -209,12 +251,14 @@ pub fn best_score(
   sleeves: [Piece],
   wanted: Clearance,
   tolerance: Tolerance,
+  min_depth: Int,
 ) -> Score {
   rows = shafts.map(shaft => Options {
     paired: sleeves.map(sleeve => {
-      score(shaft, sleeve, wanted, tolerance) else score_if_kept(shaft, sleeve, wanted, tolerance)
+      score(shaft, sleeve, wanted, tolerance, min_depth)
+        else score_if_kept(shaft, sleeve, wanted, tolerance)
     }),
-    alone: score_alone(shaft, wanted, tolerance),
+    alone: score_alone(shaft, wanted, tolerance, min_depth),
   })
 
   best_of(rows, [])

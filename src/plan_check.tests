@@ -23,6 +23,7 @@ pub fn Entry.name(self) -> Name { Name { id: @id, tag: @tag } }
 data Plan is Json {
   clearance: Clearance,
   tolerance: Tolerance,
+  min_depth_um: Int,
   pairings: List<Held>,
   fits: List<Fit>,
   near_misses: List<NearMiss>,
@@ -63,11 +64,17 @@ fn Unplaced.use(edit self, name: Name, kind: machining.Kind) -> Piece {
   entry.piece
 }
 
-pub fn check_plan(body: Str, entries: [Entry], wanted: Clearance, tolerance: Tolerance) {
+pub fn check_plan(
+  body: Str,
+  entries: [Entry],
+  wanted: Clearance,
+  tolerance: Tolerance,
+  min_depth: Int,
+) {
   plan = json.decode<Plan>(body)
   unheld = entries.filter(entry => entry.pairing_id is none)
   free = unheld.filter(entry => entry.state == :measured)
-  expect plan.clearance == wanted and plan.tolerance == tolerance
+  expect plan.clearance == wanted and plan.tolerance == tolerance and plan.min_depth_um == min_depth
   expect plan.waiting == unheld.filter(entry => entry.state != :measured).map(entry => entry.name())
   expect plan.worn_out
     == free.filter(entry => not entry.piece.is_sound()).map(entry => entry.name())
@@ -89,10 +96,13 @@ pub fn check_plan(body: Str, entries: [Entry], wanted: Clearance, tolerance: Tol
       left.use(pair.sleeve, :sleeve),
       wanted,
       tolerance,
+      min_depth,
     )
   }
 
-  for purchase in plan.purchases { check_purchase(purchase, edit left, wanted, tolerance) }
+  for purchase in plan.purchases {
+    check_purchase(purchase, edit left, wanted, tolerance, min_depth)
+  }
 
   // No sleeve is bought for a new shaft while a spare would suit it.
   for name in plan.spare_sleeves {
@@ -112,23 +122,27 @@ pub fn check_plan(body: Str, entries: [Entry], wanted: Clearance, tolerance: Tol
   pieces = free.map(entry => entry.piece)
   (shafts, sleeves) =
     (pieces.filter(it => it.kind == :shaft), pieces.filter(it => it.kind == :sleeve))
-  depth = plan.near_misses.sum(pair => Int(pair.cut.depth_um))
-    + plan.purchases.sum(it => if it is :sleeve(new) { new.turn_first?.depth_um else 0 } else { 0 })
+  cuts = plan.near_misses.map(pair => pair.cut)
+    + plan.purchases.filter_map(it => if it is :sleeve(new) { new.turn_first } else { none })
+  cost = cuts.sum(cut => model.cost(cut.depth_um, min_depth))
   kept = plan.purchases.count(it => it is :shaft(_))
-  score: Score = (plan.fits.size, plan.near_misses.size, -depth, kept)
-  expect score == model.best_score(shafts, sleeves, wanted, tolerance)
+  score: Score = (plan.fits.size, plan.near_misses.size, -cost, kept)
+  expect score == model.best_score(shafts, sleeves, wanted, tolerance, min_depth)
 
   if plan.before_buying.is_empty() {
     for entry in entries {
       expect entry.state == :measured
       if entry.piece.kind == :shaft {
-        expect is_provided_for(entry, plan, entries, wanted, tolerance)
+        expect is_provided_for(entry, plan, entries, wanted, tolerance, min_depth)
       }
     }
   }
 
   expect plan.before_buying == entries.sorted_by(entry => entry.id).filter_map(entry => {
-    Task { part: entry.name(), step: try step_for(entry, plan, entries, wanted, tolerance) }
+    Task {
+      part: entry.name(),
+      step: try step_for(entry, plan, entries, wanted, tolerance, min_depth),
+    }
   })
 }
 
@@ -146,9 +160,10 @@ fn is_provided_for(
   entries: [Entry],
   wanted: Clearance,
   tolerance: Tolerance,
+  min_depth: Int,
 ) -> Bool {
   if plan.sleeve_of(shaft, entries) is some(sleeve) {
-    return model.score(shaft.piece, sleeve.piece, wanted, tolerance) is not none
+    return model.score(shaft.piece, sleeve.piece, wanted, tolerance, min_depth) is not none
   }
 
   plan.purchases.any(purchase => match purchase {
@@ -164,28 +179,40 @@ fn step_for(
   entries: [Entry],
   wanted: Clearance,
   tolerance: Tolerance,
+  min_depth: Int,
 ) -> Text? {
   if entry.state != :measured { return "measure" }
   if entry.piece.kind == :sleeve { return none }
 
   if plan.sleeve_of(entry, entries) is some(sleeve) {
     is_hopeless = sleeve.state == :measured
-      and model.score(entry.piece, sleeve.piece, wanted, tolerance) is none
+      and model.score(entry.piece, sleeve.piece, wanted, tolerance, min_depth) is none
     return if is_hopeless { "release" } else { none }
   }
 
-  is_too_uneven = model.first_turning(entry.piece, wanted, tolerance) is not none
+  is_too_uneven = model.first_turning(entry.piece, wanted, tolerance, min_depth) is not none
   if is_too_uneven { "turn" } else { none }
 }
 
-// The cut is needed and is the shallowest, and its range is just the diameters that would work.
-pub fn check_cut(cut: Cut, shaft: Piece, sleeve: Piece, wanted: Clearance, tolerance: Tolerance) {
+// The cut is needed and is the one to propose, and its range goes on as far as would work.
+pub fn check_cut(
+  cut: Cut,
+  shaft: Piece,
+  sleeve: Piece,
+  wanted: Clearance,
+  tolerance: Tolerance,
+  min_depth: Int,
+) {
   (piece, mate) = if cut.part == :shaft { (shaft, sleeve) } else { (sleeve, shaft) }
   working = model.working_cuts(piece, mate, wanted, tolerance.cut_um)
-  expect working.min_by(to => piece.depth(to)) == cut.to_um
+  expect piece.proposed(working, min_depth) == cut.to_um
   expect working.max_by(to => piece.depth(to)) == cut.no_further_than_um
   expect cut.depth_um == piece.depth(cut.to_um)
-  expect model.score(shaft, sleeve, wanted, tolerance) == (0, 1, -cut.depth_um, 0)
+
+  cost = model.cost(cut.depth_um, min_depth)
+  expect model.score(shaft, sleeve, wanted, tolerance, min_depth) == (0, 1, -cost, 0)
+  expect (cut.part == :sleeve)
+    == (model.cost_to_cut(sleeve, shaft, wanted, tolerance.cut_um, min_depth) == cost)
 }
 
 fn Sizes.list(self) -> List<Int> { List.filled_by(@max_um - @min_um + 1, at => @min_um + at) }
@@ -207,12 +234,13 @@ fn check_purchase(
   edit left: Unplaced,
   wanted: Clearance,
   tolerance: Tolerance,
+  min_depth: Int,
 ) {
   match purchase {
     :sleeve(order) => {
       shaft = left.use(order.for_shaft, :shaft)
       expect model.are_enough(order.bore.list(), tolerance)
-      expect order.turn_first?.to_um == model.first_turning(shaft, wanted, tolerance)
+      expect order.turn_first?.to_um == model.first_turning(shaft, wanted, tolerance, min_depth)
       match order.turn_first {
         none => { expect order.bore.list() == model.new_bores(shaft, wanted) }
         some(cut) => check_turning(cut, order.bore, shaft, wanted, tolerance.cut_um)

@@ -58,12 +58,13 @@ test "the plan is as good as the best that the model finds" (seed: u64) {
 fn check_drawn_job(edit rng: random.Rng) {
   (points, clearance) = (1 + rng.below(3), model.draw_clearance(edit rng))
   tolerance = model.draw_tolerance(edit rng, clearance)
+  min_depth = model.draw_min_depth(edit rng)
   shafts = List.filled_by(rng.below(6), _ => draw_shaft(edit rng, points))
   sleeves = List.filled_by(rng.below(6), _ => model.draw(edit rng, :sleeve, points))
   stock = Stock {
     clearance,
     tolerance,
-    min_depth: 0,
+    min_depth,
     points,
     shafts: shafts.map(it => shaft(it.readings, it.limit)),
     sleeves: sleeves.map(it => sleeve(it.readings, it.limit)),
@@ -74,10 +75,11 @@ fn check_drawn_job(edit rng: random.Rng) {
   for pair in choice.pairs {
     score: Score = match stock.remedy(pair) else panic("a chosen pair has a remedy") {
       :as_is => (1, 0, 0, 0)
-      :cut(cut) => (0, 1, -cut.depth_um, 0)
+      :cut(cut) => (0, 1, -model.cost(cut.depth_um, min_depth), 0)
     }
 
-    expect model.score(shafts[pair.row], sleeves[pair.column], clearance, tolerance) == score
+    expect model.score(shafts[pair.row], sleeves[pair.column], clearance, tolerance, min_depth)
+      == score
     total = model.plus(total, score)
   }
 
@@ -86,9 +88,9 @@ fn check_drawn_job(edit rng: random.Rng) {
     total = model.plus(total, match purchase.need {
       :shaft(_, spare) => model.score_if_kept(piece, sleeves[spare], clearance, tolerance)
         else panic("a kept sleeve suits a new shaft")
-      else => model.score_alone(piece, clearance, tolerance)
+      else => model.score_alone(piece, clearance, tolerance, min_depth)
     })
   }
 
-  expect total == model.best_score(shafts, sleeves, clearance, tolerance)
+  expect total == model.best_score(shafts, sleeves, clearance, tolerance, min_depth)
 }

@@ -398,6 +398,7 @@ test "each part has one place in the plan, among held, waiting and worn-out ones
   var rng = random.new(seed)
   (points, clearance) = (1 + rng.below(3), model.draw_clearance(edit rng))
   tolerance = model.draw_tolerance(edit rng, clearance)
+  min_depth = model.draw_min_depth(edit rng)
 
   // Shafts and sleeves are mixed, and share their tags, so that only its id tells a part apart.
   var entries = List.filled_by(rng.below(15), at => Entry {
@@ -423,7 +424,7 @@ test "each part has one place in the plan, among held, waiting and worn-out ones
       sleeve: part_of(entries[sleeve]),
       clearance,
       tolerance,
-      min_depth: 0,
+      min_depth,
     }
 
     held.push(PairingView {
@@ -438,7 +439,7 @@ test "each part has one place in the plan, among held, waiting and worn-out ones
     })
   }
 
-  job = Job { id: Id(1), name: "Mill 1", points, clearance, tolerance, min_depth_um: 0 }
+  job = Job { id: Id(1), name: "Mill 1", points, clearance, tolerance, min_depth_um: min_depth }
   plan = plan_for(job, entries.map(entry => part_of(entry)), held)
-  plan_check.check_plan(json.encode(plan), entries, clearance, tolerance)
+  plan_check.check_plan(json.encode(plan), entries, clearance, tolerance, min_depth)
 }

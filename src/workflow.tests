@@ -22,6 +22,7 @@ data Workshop {
   machinist: TestClient,
   clearance: Clearance = model.usual,
   tolerance: Tolerance = fit.exact,
+  min_depth: Int = 0,
   parts: Map<Int, Entry> = Map(),
   pairings: List<Held> = [],
   last_cuts: Map<Int, Ordered> = Map(),  // By the id of the part.
@@ -203,7 +204,7 @@ fn Workshop.hold(edit self, edit rng: Rng, id: Int) {
   refusal = unless(shaft.pairing_id is none and sleeve.pairing_id is none, "already_paired")
     else stale([shaft, sleeve])
     else unless(
-      model.score(shaft.piece, sleeve.piece, @clearance, @tolerance) is not none,
+      model.score(shaft.piece, sleeve.piece, @clearance, @tolerance, @min_depth) is not none,
       "no_fit",
     )
 
@@ -253,6 +254,13 @@ fn Workshop.set_tolerance(edit self, edit rng: Rng) {
   if @expects(action, reply, refusal_for_room(@clearance, tolerance)) { @tolerance = tolerance }
 }
 
+fn Workshop.set_min_depth(edit self, edit rng: Rng) {
+  @min_depth = model.draw_min_depth(edit rng)
+  is_cutting = @pairings.any(held => @status(held) == "being_machined")
+  action = if is_cutting { "minimum depth during a cut" } else { "minimum depth" }
+  _ = @expects(action, shop.set_min_depth(@job, @min_depth), none)
+}
+
 fn Workshop.set_clearance(edit self, clearance: Clearance) {
   spoiled = @parts.values().filter(entry => {
     @mate_of(entry) is some(mate) and @would_spoil(entry, mate.piece, clearance)
@@ -292,7 +300,7 @@ fn Workshop.status(self, held: Held) -> Str {
     return if held.is_approved { "approved" } else { "ready" }
   }
 
-  if model.score(shaft.piece, sleeve.piece, @clearance, @tolerance) is none {
+  if model.score(shaft.piece, sleeve.piece, @clearance, @tolerance, @min_depth) is none {
     "no_fit"
   } else {
     "needs_cut"
@@ -301,7 +309,7 @@ fn Workshop.status(self, held: Held) -> Str {
 
 fn Workshop.check(self) {
   plan = shop.plan_of(@job)
-  plan_check.check_plan(plan.body, @parts.values(), @clearance, @tolerance)
+  plan_check.check_plan(plan.body, @parts.values(), @clearance, @tolerance, @min_depth)
   for at, held in @pairings {
     (shaft, sleeve) = (@part(held.shaft_id), @part(held.sleeve_id))
     shown = json.decode<Shown>(plan.json_at("pairings.{at}"))
@@ -310,7 +318,7 @@ fn Workshop.check(self) {
     expect shown.gaps == if is_current { model.gaps(shaft.piece, sleeve.piece) } else { none }
     expect (shown.cut is not none) == (shown.status == "needs_cut")
     if shown.cut is some(cut) {
-      plan_check.check_cut(cut, shaft.piece, sleeve.piece, @clearance, @tolerance)
+      plan_check.check_cut(cut, shaft.piece, sleeve.piece, @clearance, @tolerance, @min_depth)
     }
   }
 }
@@ -323,11 +331,12 @@ fn Workshop.advance(edit self, edit rng: Rng, at: Int) {
   held = @pairings[at]
   id = if rng.below(2) == 0 { held.shaft_id } else { held.sleeve_id }
   match @part(id).state {
-    :being_machined => match rng.below(7) {
+    :being_machined => match rng.below(8) {
       0 => @release(at)
       1 => @set_clearance(model.draw_clearance(edit rng))
       2 => @measure(edit rng, held.shaft_id + held.sleeve_id - id)
       3 => @set_tolerance(edit rng)
+      4 => @set_min_depth(edit rng)
       else => @finish(id)
     }
     :awaiting_measurement => @measure(edit rng, id)
@@ -342,7 +351,7 @@ fn Workshop.step(edit self, edit rng: Rng, number: Int) {
   }
 
   id = @parts.keys()[rng.below(@parts.size)]
-  match rng.below(if @pairings.is_empty() { 18 } else { 32 }) {
+  match rng.below(if @pairings.is_empty() { 19 } else { 33 }) {
     0 => @remove(id)
     1..=3 => @measure(edit rng, id)
     4..=5 => @order(edit rng, id)
@@ -354,8 +363,9 @@ fn Workshop.step(edit self, edit rng: Rng, number: Int) {
     12..=13 => @set_clearance(model.draw_clearance(edit rng))
     14..=15 => @cancel(id)
     16..=17 => @set_tolerance(edit rng)
-    18 => @release(rng.below(@pairings.size))
-    19..=21 => @approve(rng.below(@pairings.size))
+    18 => @set_min_depth(edit rng)
+    19 => @release(rng.below(@pairings.size))
+    20..=22 => @approve(rng.below(@pairings.size))
     else => @advance(edit rng, rng.below(@pairings.size))
   }
 }
@@ -400,6 +410,8 @@ test "the drawn runs get each kind of success and refusal" {
       ("clearance", "keeps withdraws tolerance_too_wide"),
       ("tolerance", "done tolerance_too_wide"),
       ("tolerance during a cut", "done"),
+      ("minimum depth", "done"),
+      ("minimum depth during a cut", "done"),
       ("clearance during a cut", "done cut_in_progress"),
       ("measure during a cut", "done cut_in_progress"),
       ("release", "done cut_in_progress"),
