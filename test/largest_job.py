@@ -95,6 +95,11 @@ def check_fit(shaft, sleeve):
         assert all(400 <= bore - diameter <= 600 for diameter in diameters for bore in bores)
 
 
+def check_depth(cut, min_depth):
+    """A cut only stays light if it has no further to go."""
+    assert cut is None or cut["depth_um"] >= min_depth or cut["to_um"] == cut["no_further_than_um"]
+
+
 def checked_plan(name, path, parts):
     plan = timed(f"{name}, planning", lambda: call("GET", f"{path}/plan"))
     seen = [order["for_shaft"]["id"] for order in plan["purchases"]]
@@ -103,14 +108,23 @@ def checked_plan(name, path, parts):
         shaft, sleeve = parts[pair["shaft"]["id"]], parts[pair["sleeve"]["id"]]
         seen += [shaft["id"], sleeve["id"]]
         cut = pair.get("cut")
+        check_depth(cut, plan["min_depth_um"])
         for miss in (-CUT, 0, CUT):
             check_fit(after_cut(shaft, cut, miss), after_cut(sleeve, cut, miss))
     for order in plan["purchases"]:
         shaft, bore = parts[order["for_shaft"]["id"]], order["bore"]
         assert bore["max_um"] - bore["min_um"] >= 2 * PURCHASE
+        check_depth(order.get("turn_first"), plan["min_depth_um"])
         for miss in (-CUT, 0, CUT):
             check_fit(after_cut(shaft, order.get("turn_first"), miss), [list(bore.values())] * POINTS)
     assert sorted(seen) == sorted(parts), "each part is in the plan once"
+    return plan
+
+
+def deepened_plan(name, path, parts, min_depth):
+    call("PUT", f"{path}/min-depth", {"min_depth_um": min_depth})
+    plan = checked_plan(f"{name} at a depth of {min_depth}", path, parts)
+    assert plan["min_depth_um"] == min_depth
     return plan
 
 
@@ -141,6 +155,11 @@ def mixed_job():
     plan = checked_plan("mixed", path, parts)
     assert plan["fits"] and plan["near_misses"] and plan["purchases"]
 
+    counts = [len(plan[kind]) for kind in ("fits", "near_misses")]
+    for min_depth in (5_000_000, 100):
+        plan = deepened_plan("mixed", path, parts, min_depth)
+        assert [len(plan[kind]) for kind in ("fits", "near_misses")] == counts
+
     pairs = plan["fits"] + plan["near_misses"]
     timed("mixed, carrying out", lambda: at_once(lambda pair: carry_out(pair, parts), pairs))
     done = timed("mixed, planning again", lambda: call("GET", f"{path}/plan"))
@@ -161,6 +180,8 @@ def uneven_job():
     path, parts = fill_job("uneven", [500_000] * PARTS, [600_000] * PARTS, spare_metal=0, shaft_wear=180)
     plan = checked_plan("uneven", path, parts)
     assert [task["step"] for task in plan["before_buying"]] == ["turn"] * PARTS
+    for min_depth in (100, 5_000_000):
+        assert deepened_plan("uneven", path, parts, min_depth)["before_buying"] == plan["before_buying"]
 
 
 def hardest_job():
@@ -171,6 +192,8 @@ def hardest_job():
     near_misses = checked_plan("hardest", path, parts)["near_misses"]
     assert len(near_misses) == PARTS
     timed("hardest, 8 plans at once", lambda: at_once(lambda _: call("GET", f"{path}/plan"), range(8)))
+    for min_depth in (100_000, 5_000_000):
+        assert len(deepened_plan("hardest", path, parts, min_depth)["near_misses"]) == PARTS
     all_on_the_lathe(path, near_misses, parts)
 
 
@@ -187,6 +210,9 @@ def all_on_the_lathe(path, near_misses, parts):
     for cut_um in (50, 0):
         timed(f"on the lathe, a tolerance of {cut_um}", lambda: call(
             "PUT", f"{path}/tolerance", {"cut_um": cut_um, "purchase_um": 0}))
+
+    timed("on the lathe, a minimum depth", lambda: call(
+        "PUT", f"{path}/min-depth", {"min_depth_um": 100}))
 
     for least, status in ((401, 409), (399, 200)):
         timed(f"on the lathe, a clearance that gets {status}", lambda: call(
