@@ -181,11 +181,11 @@ pub fn choose(stock: Stock) -> Choice {
   pairs = matched.filter(pair => stock.remedy(pair) is not none)
   reuses = matched.filter(pair => stock.remedy(pair) is none)
   proof reuses_only_break_ties(stock, weights, matched)
-  proof weight_follows_priorities(stock, weights, pairs)
+  prove is_workable(stock, pairs)
   prove every rival: List<Pair> {
     if is_workable(stock, rival) { is_no_worse(stock, pairs, rival) }
   } by {
-    weight_follows_priorities(stock, weights, rival)
+    heavier_is_no_worse(stock, weights, pairs, rival)
   }
 
   Choice { pairs, reuses }
@@ -215,6 +215,20 @@ proof fn reuses_only_break_ties(stock: Stock, weights: [List<Weight>], matched: 
     < matching.total_weight(weights, pairs) + cost_weight
 
   pigeonhole_in_range(matched, pair => pair.row, 0, max_parts)
+}
+
+proof fn heavier_is_no_worse(stock: Stock, weights: [List<Weight>], pairs: [Pair], rival: [Pair]) {
+  require are_weights_of(stock, weights), is_workable(stock, pairs)
+  claim if is_workable(stock, rival) {
+    matching.is_matching(weights, rival)
+      and if matching.total_weight(weights, rival)
+          < matching.total_weight(weights, pairs) + cost_weight {
+            is_no_worse(stock, pairs, rival)
+          }
+  }
+
+  weight_follows_priorities(stock, weights, pairs)
+  weight_follows_priorities(stock, weights, rival)
 }
 
 proof fn weight_follows_priorities(stock: Stock, weights: [List<Weight>], pairs: [Pair]) {
