@@ -37,6 +37,13 @@ That cut aimed at the very edge of the clearance, which no lathe can hit. This l
     api POST /parts/4/measurements '{"readings_um": [[500400], [500440]]}'
     api PUT /pairings/2/approval                  # approved
 
+On a very light cut, the tool rubs instead of cutting. This has the plan propose cuts of at least 100.
+
+    api PUT /jobs/1/min-depth '{"min_depth_um": 100}'
+    api POST /jobs/1/shafts '{"tag": "R3", "min_diameter_um": 490000, "readings_um": [[500000], [500000]]}'
+    api POST /jobs/1/sleeves '{"tag": "B3", "outer_diameter_um": 590000, "min_wall_um": 40000, "readings_um": [[500390], [500390]]}'
+    api GET /jobs/1/plan                          # bore B3 to 500490, though 500420 would do
+
 ## Routes
 Every route but `GET /healthz` needs a bearer token. Those marked E are for engineers only.
 
@@ -44,10 +51,11 @@ Every route but `GET /healthz` needs a bearer token. Those marked E are for engi
 |-|-|-|
 | `POST /accounts`, `GET /accounts` | E | Adds a person, by `name` and `role` (`machinist` or `engineer`), or lists them |
 | `POST /accounts/:id/token` | E | Returns a new token, which ends that person's last one. The admin's is only replaced by changing ADMIN_TOKEN |
-| `POST /jobs` | E | Opens a job, which is a set of parts that may be paired with each other. It may have a `tolerance` |
+| `POST /jobs` | E | Opens a job, which is a set of parts that may be paired with each other. It may have a `tolerance` and a `min_depth_um` |
 | `GET /jobs`, `GET /jobs/:id` | | Shows jobs |
 | `PUT /jobs/:id/clearance` | E | Sets `min_um` and `max_um`, and withdraws the approvals that don't meet them |
 | `PUT /jobs/:id/tolerance` | E | Sets `cut_um` and `purchase_um`, and returns the job |
+| `PUT /jobs/:id/min-depth` | E | Sets `min_depth_um`, and returns the job |
 | `POST /jobs/:id/shafts`, `POST /jobs/:id/sleeves` | | Enters a part with its first measurement |
 | `GET /jobs/:id/parts`, `GET /parts/:id` | | Shows parts |
 | `DELETE /parts/:id` | E | Removes a part, unless a pairing holds it or it has been cut since it was measured |
@@ -60,7 +68,7 @@ Every route but `GET /healthz` needs a bearer token. Those marked E are for engi
 | `POST /cuts/:id/cancel` | E | Calls a cut off, even a finished one, until its part is measured again. The part still has to be measured |
 | `PUT /pairings/:id/approval` | E | Approves a pairing that's `ready` |
 
-A plan has its job's `clearance` and `tolerance`, and the `pairings` that are already held. For the other parts it has `fits`, `near_misses` with their cuts, `purchases` with their sizes, `spare_sleeves`, those that are `worn_out`, and those that are `waiting` to be measured again.
+A plan has its job's `clearance`, `tolerance` and `min_depth_um`, and the `pairings` that are already held. For the other parts it has `fits`, `near_misses` with their cuts, `purchases` with their sizes, `spare_sleeves`, those that are `worn_out`, and those that are `waiting` to be measured again.
 
 Its `before_buying` lists what could still change the purchases, so the shop can buy once that's empty. Each entry has a `part` and a `step`, in order of the part's id:
 - `measure` a part, held or not, that's on the lathe or awaiting measurement.
@@ -68,10 +76,16 @@ Its `before_buying` lists what could still change the purchases, so the shop can
 - `turn` a shaft whose purchase has `turn_first`.
 
 A job's `tolerance` says how far a cut, or a new part, may miss on either side. Both numbers are 0 unless they're set. A job, tolerance or clearance that would put either over a quarter of `max_um` minus `min_um` gets 400 `tolerance_too_wide`.
-- **A cut** only works if it removes metal, passes no minimum and makes its pair fit, wherever it lands within `cut_um`. `to_um` is the shallowest size to order, `no_further_than_um` is the deepest, and `depth_um` is the depth at `to_um`.
+- **A cut** only works if it removes metal, passes no minimum and makes its pair fit, wherever it lands within `cut_um`. `to_um` is the shallowest size that works, unless it's deepened as below. `no_further_than_um` is the deepest, and `depth_um` is the depth at `to_um`.
 - **An order** gets 409 `past_minimum`, else `removes_nothing`, else `wrong_cut`, if any landing would. It keeps the job's `cut_um` as its `tolerance_um`, so a new tolerance is never refused for it.
 - **A range to buy** is at least twice `purchase_um` wide. A spare is only kept for a new shaft if it leaves that much, and a shaft that doesn't gets `turn_first`.
 - **A measured part** is judged by its readings alone, even if its cut landed outside the tolerance.
+
+A job's `min_depth_um` is the least depth at which the tool bites, from 0 to 5000000. It's 0 unless it's set.
+- **A lighter cut** in a plan or a pairing has its `to_um` moved deeper, until its `depth_um` is exactly that. Parts and pairs are chosen by the new depths. What needs no cut gets none.
+- **A `turn_first`** is deepened too, and its `bore` and `no_further_than_um` follow from the new size.
+- **A cut stays light** if that depth could pass its part's minimum or leave its pair too loose. It then goes as deep as still works, so look for a `depth_um` under `min_depth_um`. A cut of exactly `min_depth_um`, of the other part or with another mate, is preferred to it (see NOTES.md).
+- **An order** may be lighter. A new `min_depth_um` is never refused for an open order, and withdraws no approval.
 
 The first measurement after a finished cut has to show less metal, or it gets 409 `cut_not_shown`. A cancelled cut needn't be shown, and finishing one gets 409 `cut_cancelled`. Cancelling a cut after its part is measured again gets 409 `already_measured`.
 
@@ -90,14 +104,14 @@ The numbers in brackets are those of the rules in NOTES.md.
 
 **Proved of a plan,** for any parts that it's given:
 - A fit is of a shaft and a sleeve that aren't worn out, and every reading of the shaft is within the clearance of every reading of the sleeve at the same point. [1]
-- A near miss's cut is needed, removes metal, passes no minimum and makes the pair fit, at both ends of its range and wherever it lands within `cut_um`. No cut of either part that works is shallower. The part is sound and the pair fits even if each reading lands at a different size within the tolerance. [2, 5, 11]
+- A near miss's cut is needed, removes metal, passes no minimum and makes the pair fit, at both ends of its range and wherever it lands within `cut_um`. If it's deeper than `min_depth_um`, no cut of either part that works is shallower. If it's lighter, no deeper cut of its part works, and nor does a cut of the other that's exactly `min_depth_um` deep. The part is sound and the pair fits even if each reading lands at a different size within the tolerance. [2, 5, 11]
 - A part that's held, on the lathe, or not yet measured again is in no fit, near miss or purchase, and isn't a spare. [3, 4]
 - Each part that isn't held has exactly one place, under its own id and tag, as long as no two parts share an id. A shaft is in a pair, on the list to buy, or waiting, and `worn_out` may name it as well. [4, 6]
-- Each range to buy is at least twice `purchase_um` wide, and a part of any size in it will fit, wherever a `turn_first` lands. That turning's range is just the sizes that are safe and leave all of those bores fitting. A shaft is only turned for a new sleeve if too few round bores would fit it, and no deeper than it has to be. It's only replaced if it's worn out. [5, 6, 11, 12]
+- Each range to buy is at least twice `purchase_um` wide, and a part of any size in it will fit, wherever a `turn_first` lands. That turning's range is just the sizes that are safe and leave all of those bores fitting. A shaft is only turned for a new sleeve if too few round bores would fit it, and no deeper than it has to be or than `min_depth_um`. It's only turned less than `min_depth_um` if any more could pass its minimum. It's only replaced if it's worn out. [5, 6, 11, 12]
 - `before_buying` has just the parts that have a step due, each with a step that's due. When it's empty, every part is measured, no shaft's pairing shows `no_fit`, and each shaft that isn't held has a fit, a near miss or a purchase that needs no turning, as long as no two parts share an id. [10]
 
 **Proved of pairings, cuts and routes:**
-- A pairing that isn't approved shows `ready` exactly when both measurements are current, neither part is worn out, and the pair fits. A cut that it shows is as safe and as shallow as a near miss's. [1, 2, 3, 5]
+- A pairing that isn't approved shows `ready` exactly when both measurements are current, neither part is worn out, and the pair fits. A cut that it shows is as safe as a near miss's, and its depth keeps the same rules. [1, 2, 3, 5]
 - A pairing that isn't approved, and whose measurements are current, shows `ready`, `needs_cut` or `no_fit`. It's `no_fit` exactly when a part is worn out, or the pair doesn't fit and no one cut would work. [10, 11]
 - The step that saves an approval is only reached for parts that would show `ready`, and all such parts pass its check. [1, 3]
 - The step that saves a cut's order is only reached if the part's measurement is current and the cut removes metal and passes no minimum, wherever it lands within the job's `cut_um`. If the part is held, the pair also has to need a cut, and fit wherever this one lands. All such cuts pass those checks. [2, 5, 11]
@@ -106,7 +120,7 @@ The numbers in brackets are those of the rules in NOTES.md.
 
 **Where the proofs stop.** They begin with the rows as they've been read, and end before a reply becomes JSON or a statement is sent. So they don't cover whether the readings are true of the part, the SQL, or whether sign-in finds the right person and role. They're about calls that return, and don't show that a request never panics.
 
-**Checked on every call:** no other plan has more uncut pairs, or as many and more pairs in all, or as many of both and less cutting [5]. That counts the shafts that are turned for new sleeves, and compares plans that cut one part of a pair. The search isn't proved. It's proved that an answer which passes its check is the best and pairs no part twice, and that the plan is made from that answer. A request whose answer didn't pass would fail with 500.
+**Checked on every call:** no other plan has more uncut pairs, or as many and more pairs in all, or as many of both and less cutting [5]. That counts the shafts that are turned for new sleeves, and compares plans that cut one part of a pair, with their light cuts deepened. One that stays light counts as half a micrometer over `min_depth_um`. The search isn't proved. It's proved that an answer which passes its check is the best and pairs no part twice, and that the plan is made from that answer. A request whose answer didn't pass would fail with 500.
 
 **Checked by the database before each commit,** whichever route writes:
 - An approval is of both parts' latest measurements, with no cut since. Its recorded gaps are the ones that those readings give, and are within the job's clearance. [1, 3]
@@ -121,7 +135,8 @@ The numbers in brackets are those of the rules in NOTES.md.
 
 **Only tested:**
 - Reading parts and pairings from the database, including whether a measurement is current, and writing the plan as JSON. src/workflow.tests sends drawn runs of requests, and compares each success or refusal, and the plan after it, with a slow model.
-- That held parts are listed in the plan's `pairings`, and that a new measurement, clearance or tolerance withdraws no more approvals than it should.
+- That held parts are listed in the plan's `pairings`, and that a new measurement, clearance, tolerance or `min_depth_um` withdraws no more approvals than it should.
+- That the sleeve is the part that's cut when the two tie.
 - The order of `before_buying`, and that it has no part twice.
 - Which refusal an order gets, when a cut may be finished or cancelled, and the tag in a `cut_in_progress`.
 - That as many spares as possible are kept for new shafts, and that the sizes to buy are as wide as they could be.
