@@ -100,27 +100,34 @@ A refusal is JSON, with an `error` and usually a `code`. Lists other than pairin
 A job holds up to 500 shafts and 500 sleeves, with up to 20 points on each, 12 readings at a point, and lengths of 1 µm to 5 m. The hardest such job that we tried is planned in 0.4 to 1.5 s, depending on the machine.
 
 ## How sure it is
-The numbers in brackets are those of the rules in NOTES.md.
+The numbers in brackets are those of the rules in NOTES.md. A cut *works* if it removes metal, passes no minimum and makes its pair fit, wherever it lands within its tolerance. It's *light* if it's under `min_depth_um`.
 
-**Proved of a plan,** for any parts that it's given:
+**Proved of a plan,** for any parts that it's given, as long as no two share an id:
 - A fit is of a shaft and a sleeve that aren't worn out, and every reading of the shaft is within the clearance of every reading of the sleeve at the same point. [1]
-- A near miss's cut is needed, removes metal, passes no minimum and makes the pair fit, at both ends of its range and wherever it lands within `cut_um`. If it's deeper than `min_depth_um`, no cut of either part that works is shallower. If it's lighter, no deeper cut of its part works, and nor does a cut of the other that's exactly `min_depth_um` deep. The part is sound and the pair fits even if each reading lands at a different size within the tolerance. [2, 5, 11]
+- A near miss's cut is needed, and works at both ends of its range. The part stays sound and the pair fits even if each reading lands at a different size within `cut_um`. [2, 11]
+- If that cut is deeper than `min_depth_um`, no shallower cut of either part works. If it's light, no deeper cut of its part works, and nor does a cut of the other part that's exactly `min_depth_um` deep. A deeper cut of the other part may still work, so a light cut isn't always the only choice. [5]
 - A part that's held, on the lathe, or not yet measured again is in no fit, near miss or purchase, and isn't a spare. [3, 4]
-- Each part that isn't held has exactly one place, under its own id and tag, as long as no two parts share an id. A shaft is in a pair, on the list to buy, or waiting, and `worn_out` may name it as well. [4, 6]
-- Each range to buy is at least twice `purchase_um` wide, and a part of any size in it will fit, wherever a `turn_first` lands. That turning's range is just the sizes that are safe and leave all of those bores fitting. A shaft is only turned for a new sleeve if too few round bores would fit it, and no deeper than it has to be or than `min_depth_um`. It's only turned less than `min_depth_um` if any more could pass its minimum. It's only replaced if it's worn out. [5, 6, 11, 12]
-- `before_buying` has just the parts that have a step due, each with a step that's due. When it's empty, every part is measured, no shaft's pairing shows `no_fit`, and each shaft that isn't held has a fit, a near miss or a purchase that needs no turning, as long as no two parts share an id. [10]
+- Each part that isn't held has exactly one place, under its own id and tag. A shaft is in a pair, on the list to buy, or waiting, and `worn_out` may name it as well. [4, 6]
+- Each range to buy is at least twice `purchase_um` wide, and a part of any size in it will fit, wherever a `turn_first` lands. A shaft is only replaced if it's worn out. A `shaft_and_sleeve` purchase has no range, so the buyer has to see that those two fit. [6, 12]
+- A shaft only gets a `turn_first` if too few round bores would fit it as it is. That cut's range is just the sizes that are safe and leave all of the bores to buy fitting. If it's deeper than `min_depth_um`, no shallower cut would do. It's only light if any more could pass the shaft's minimum. [5, 11]
+- `before_buying` has just the parts that have a step due, each with a step that's due. When it's empty, every part is measured and no shaft's pairing shows `no_fit`. Each shaft that isn't held then has a fit, a near miss or a purchase that needs no turning. [10]
 
 **Proved of pairings, cuts and routes:**
 - A pairing that isn't approved shows `ready` exactly when both measurements are current, neither part is worn out, and the pair fits. A cut that it shows is as safe as a near miss's, and its depth keeps the same rules. [1, 2, 3, 5]
-- A pairing that isn't approved, and whose measurements are current, shows `ready`, `needs_cut` or `no_fit`. It's `no_fit` exactly when a part is worn out, or the pair doesn't fit and no one cut would work. [10, 11]
-- The step that saves an approval is only reached for parts that would show `ready`, and all such parts pass its check. [1, 3]
-- The step that saves a cut's order is only reached if the part's measurement is current and the cut removes metal and passes no minimum, wherever it lands within the job's `cut_um`. If the part is held, the pair also has to need a cut, and fit wherever this one lands. All such cuts pass those checks. [2, 5, 11]
-- The check of a measurement after a cut that was made passes just the readings that show less metal. The check of a held part's open order passes just when both parts are sound, and the pair doesn't fit and would wherever that cut landed within the order's own tolerance. The check of a tolerance passes just when both numbers are within a quarter of the clearance's range. That the routes make these three checks is only tested, and the database checks again. [8, 9, 13]
+- A pairing that isn't approved, and whose measurements are current, shows `ready`, `needs_cut` or `no_fit`. It should be `no_fit` only when a part is worn out or no one cut would work. It's proved that the search for a cut misses none, but only tested that a pairing shows every cut that's found. [10, 11]
+- Approving a pairing only goes ahead for parts that would show `ready`, and all such parts pass its check. [1, 3]
+- Ordering a cut only goes ahead if the part's measurement is current, and the cut removes metal and passes no minimum wherever it lands within the job's `cut_um`. If the part is held, its mate also has to be measured and sound, and the cut has to be needed and to work. All such cuts pass those checks. [2, 5, 11]
+- Three checks pass exactly what they should. That the routes make them is only tested, and the database checks again.
+  - The first measurement after a cut that was made shows less metal. [8]
+  - A held part's open order suits its pair: both parts are sound, and the cut is needed and works by the order's own tolerance. [9]
+  - Both numbers of a tolerance are within a quarter of the clearance's range. [13]
 - Every route that saves anything is for engineers only, apart from the four that enter a shaft or a sleeve, measure a part and finish a cut. [7]
 
-**Where the proofs stop.** They begin with the rows as they've been read, and end before a reply becomes JSON or a statement is sent. So they don't cover whether the readings are true of the part, the SQL, or whether sign-in finds the right person and role. They're about calls that return, and don't show that a request never panics.
+**Where the proofs stop.** They begin once the rows have been read, and each pairing has been put with its two parts and its job's settings. They end before a reply becomes JSON or a statement is sent. So they don't cover whether the readings are true of the part, the SQL, or whether sign-in finds the right person and role. They're about calls that return, and don't show that a request never panics.
 
-**Checked on every call:** no other plan has more uncut pairs, or as many and more pairs in all, or as many of both and less cutting [5]. That counts the shafts that are turned for new sleeves, and compares plans that cut one part of a pair, with their light cuts deepened. One that stays light counts as half a micrometer over `min_depth_um`. The search isn't proved. It's proved that an answer which passes its check is the best and pairs no part twice, and that the plan is made from that answer. A request whose answer didn't pass would fail with 500.
+**Checked on every call:** no other plan has more uncut pairs, or as many and more pairs in all, or as many of both and less cutting [5]. The plans that are compared cut one part of a pair and deepen their light cuts, and a `turn_first` counts as cutting. A cut that stays light counts as half a micrometer over `min_depth_um`, so it can be chosen over a deeper one that would bite.
+
+The search for the best plan isn't proved. It's proved that an answer which passes its check is the best and pairs no part twice, and that the plan is made from that answer. A request whose answer didn't pass would fail with 500.
 
 **Checked by the database before each commit,** whichever route writes:
 - An approval is of both parts' latest measurements, with no cut since. Its recorded gaps are the ones that those readings give, and are within the job's clearance. [1, 3]
@@ -136,7 +143,7 @@ The numbers in brackets are those of the rules in NOTES.md.
 **Only tested:**
 - Reading parts and pairings from the database, including whether a measurement is current, and writing the plan as JSON. src/workflow.tests sends drawn runs of requests, and compares each success or refusal, and the plan after it, with a slow model.
 - That held parts are listed in the plan's `pairings`, and that a new measurement, clearance, tolerance or `min_depth_um` withdraws no more approvals than it should.
-- That the sleeve is the part that's cut when the two tie.
+- That the sleeve is the part that's cut when the two tie, and that a near miss's or a pairing's `no_further_than_um` is the very deepest size that works.
 - The order of `before_buying`, and that it has no part twice.
 - Which refusal an order gets, when a cut may be finished or cancelled, and the tag in a `cut_in_progress`.
 - That as many spares as possible are kept for new shafts, and that the sizes to buy are as wide as they could be.
