@@ -26,3 +26,48 @@ I saw each of these, and none breaks a written rule. The first two go with the o
 7. **Some purchases lack sizes.** A lone 489000 shaft gets `shaft_and_sleeve` with only `min_diameter_um`. A sleeve to buy has a bore, but no outer diameter or wall, so nothing says that it suits the housing.
 
 I also saw two things that the owner has settled: a pair is called a fit though its sleeve couldn't be slid on, and a sleeve is bought where cutting both parts would do.
+
+## 2027-01-07, of 699106d
+**One bug found.** I looked where the review above didn't, against the built server on Postgres.
+
+### Bug: the list to buy changes after `before_buying` is empty
+README.md says that `before_buying` "lists what could still change the purchases, so the shop can buy once that's empty", and NOTES.md's settled question 9 says that the list is then final. But just following the plan changes it, with no warning. A shop that has already bought then has the wrong sleeve.
+
+These jobs have two points and a clearance of 400–600. Shafts have a minimum diameter of 490000, and sleeves an outer diameter of 590000 and a minimum wall of 40000. A lone diameter is the reading at both points. Enter the parts in the order given.
+
+**a. Holding one proposed pair changes what's bought for another shaft.** The shafts are R1 500200, R2 500400 and R3 500100, and the sleeves are B1 500450 and B2 500800.
+1. The plan fits R2 with B2, bores B1 for R3, and buys a bore of **500600 to 500800 for R1**. `before_buying` is empty, so the shop orders one of 500700.
+2. Hold R3 with B1, as the plan says, and read the plan again.
+
+- **The right answer** is the same purchase. No measurement or setting has changed, and the pair that was held is the plan's own.
+- **The program** now fits R1 with B2, and buys a bore of **500800 to 501000 for R2**. `before_buying` is still empty. Hold that fit too, and enter the 500700 sleeve when it comes. The plan bores the new sleeve to 500800, a cut that the first plan didn't need.
+
+It does the same with a tolerance of 20/30 and a `min_depth_um` of 100. With those settings, I drew 200 jobs of 24 shafts and 20 sleeves, spread over 1 mm, and held each plan's pairs one at a time in a drawn order, reading the plan between. **The purchases changed in 63 of the 200.** In 13, a cut was needed once the sleeves of the first list had been entered.
+
+**b. Entering one bought sleeve changes what's left to buy.** The shafts are R1 500500, R2 500600 and R3 500200, and the sleeve is B1 500550.
+1. The plan buys 500900 to 501100 for R1, and 501000 to 501200 for R2. `before_buying` is empty, so the shop orders both.
+2. R1's comes first. Enter it, at 501000.
+
+- **The right answer** is that R2's sleeve is the one that's left to buy.
+- **The program** gives the new sleeve to R2, and asks for R1's again. Hold that fit, and enter R2's sleeve at 501150, which is within its range. It's listed as a spare, and the plan buys **a third sleeve**, though the two that were bought fit R1 and R2.
+
+In the same 200 jobs, entering the first sleeve on the list, at the middle of its range, changed the rest of the list in 79.
+
+In both cases each plan is a best one, taken by itself. An engineer who keeps the first plan can still hold its pairs, or release the later ones, but nothing tells them to.
+
+### What else I tried, and found right
+- **Upgrades** from four older builds (3e79e4c, 9b5a758, 898dc2a and 2c61049), each with 60 jobs left partway through drawn work. Jobs, parts, measurements, cuts, pairings and plans read the same, a token and an `Idempotency-Key` still worked, and further work got no 500.
+- **Several copies of the server.** Three started at once on an empty database, five times. Eight callers on two copies then took 11,500 drawn steps in 120 jobs, and no rule that I checked after each job was broken (1, 3, 4 and 9). One key sent to both copies at once saved once, and a replaced token ended on both.
+- **Outages.** I cut about 350 database connections among 960 writes, 154 of them just as a commit was answered. Each write that got 201 was saved once, as was each that was retried with its key. Without a key, each refused write was either unsaved or said that it may have been done. The server recovered at once from a database that was unreachable, and from one that was silent.
+- **A dump and restore** of 121 jobs, with a new ADMIN_TOKEN. All read the same, work went on, and the old token was refused.
+- **Load.** I tried the largest job with stale table statistics, a new clearance with 500 cuts open and four machinists measuring (2.8 s at worst), seven awkward shapes of the largest job (0.6 s at worst), 64 of those plans at once, and 3,000 measurements of one part.
+
+I didn't kill Postgres itself, or try a pooler or a failover.
+
+### For the owner to decide
+I saw each of these, and none breaks a written rule. The jobs are as above.
+
+1. **A worn-out shaft is bought for twice unless it's removed.** For a 489000 shaft and a 500500 sleeve, the plan buys a shaft. Enter the new one at 500000. It fits the sleeve, and the plan now buys a `shaft_and_sleeve` for the old one, with `before_buying` empty. That follows from settled question 5, but neither README.md nor the plan says to remove the old shaft, and doing so deletes its measurements. Should a new shaft be able to name the one that it replaces?
+2. **A new shaft is sized to any spare, however unsuitable.** With a tolerance of 20/30, a 489000 shaft and a 490460 sleeve, the plan buys a shaft of 490000 to 490060. That's at most 60 µm from being worn out. With a 900500 sleeve whose outer diameter is 1000000, it buys one of 900 mm to replace one of 489 mm. Should a shaft have a nominal size?
+3. **A dropped digit is taken without a warning.** A 500000 shaft read as [[500000], [50000]] is worn out, and a new one is on the list to buy. A sleeve read as [[500500], [50050]] is a near miss for a 500000 shaft, with a cut 450 mm deep. Should readings that far apart be refused?
+4. **`GET /healthz` says `ok` while the database is unreachable,** and the other routes get 503. A monitor that watches it won't notice an outage. Should it ask the database?
