@@ -372,6 +372,106 @@ test "a shaft is turned and measured before its new sleeve is bought" {
   })
 }
 
+// ## Following a plan
+
+// A line for each fit, near miss, purchase and spare.
+fn outline(job: Int) -> List<Text> {
+  plan = json.decode<Plan>(plan_of(job).body)
+  plan.fits.map(pair => "{pair.shaft.tag} fits {pair.sleeve.tag}")
+    + plan.near_misses.map(pair => {
+      "{pair.shaft.tag} with {pair.sleeve.tag}: cut the {pair.cut.part.name} to {pair.cut.to_um}"
+    })
+    + plan.purchases.map(order => match order {
+      :sleeve(new) => "{new.for_shaft.tag}: buy a bore of {new.bore.min_um} to {new.bore.max_um}"
+      :shaft(new) => "{new.replaces.tag} with {new.for_sleeve.tag}: "
+        + "buy a shaft of {new.diameter.min_um} to {new.diameter.max_um}"
+      :shaft_and_sleeve(new) =>
+        "{new.replaces.tag}: buy both, for a minimum of {new.min_diameter_um}"
+    })
+    + plan.spare_sleeves.map(sleeve => "{sleeve.tag} is spare")
+}
+
+// These tag the parts R1, R2 and so on, and B1, B2 and so on. They return the parts' ids.
+fn add_shafts(job: Int, diameters: [Int]) -> List<Int> {
+  List.filled_by(diameters.size, at => add_shaft(job, "R{at + 1}", diameters[at]))
+}
+
+fn add_sleeves(job: Int, bores: [Int]) -> List<Int> {
+  List.filled_by(bores.size, at => add_sleeve(job, "B{at + 1}", bores[at]))
+}
+
+test "holding a proposed pair doesn't change what's bought" {
+  with_server(() => {
+    job = open_job()
+    shafts = add_shafts(job, [500_200, 500_400, 500_100])
+    sleeves = add_sleeves(job, [500_450, 500_800])
+    purchase = "R2: buy a bore of 500800 to 501000"
+    expect outline(job) == ["R1 fits B2", "R3 with B1: cut the sleeve to 500500", purchase]
+
+    expect shop.hold(shafts[2], sleeves[0]).status() == 201
+    expect outline(job) == ["R1 fits B2", purchase]
+
+    expect shop.hold(shafts[0], sleeves[1]).status() == 201
+    expect outline(job) == [purchase]
+  })
+}
+
+test "shafts that are alike get their sleeves in the order entered" {
+  with_server(() => {
+    job = open_job()
+    shafts = add_shafts(job, [500_000, 500_000])
+    sleeves = add_sleeves(job, [500_550, 500_500, 500_450])
+    expect outline(job) == ["R1 fits B1", "R2 fits B2", "B3 is spare"]
+
+    expect shop.hold(shafts[1], sleeves[1]).status() == 201
+    expect outline(job) == ["R1 fits B1", "B3 is spare"]
+  })
+}
+
+test "a delivery that fits two shafts goes to the earlier, and the other's is left to buy" {
+  with_server(() => {
+    job = open_job()
+    shafts = add_shafts(job, [500_500, 500_600, 500_200])
+    _ = add_sleeve(job, "B1", 500_550)
+    cut = "R3 with B1: cut the sleeve to 500600"
+    (first, second) = ("R1: buy a bore of 500900 to 501100", "R2: buy a bore of 501000 to 501200")
+    expect outline(job) == [cut, first, second]
+
+    delivered = add_sleeve(job, "B2", 501_000)
+    expect outline(job) == ["R1 fits B2", cut, second]
+
+    expect shop.hold(shafts[0], delivered).status() == 201
+    _ = add_sleeve(job, "B3", 501_150)
+    expect outline(job) == ["R2 fits B3", cut]
+  })
+}
+
+test "a delivery that's held with the later shaft leaves the earlier one's to buy" {
+  with_server(() => {
+    job = open_job()
+    shafts = add_shafts(job, [500_500, 500_600, 500_200])
+    _ = add_sleeve(job, "B1", 500_550)
+    expect shop.hold(shafts[1], add_sleeve(job, "B2", 501_050)).status() == 201
+    expect outline(job)
+      == ["R3 with B1: cut the sleeve to 500600", "R1: buy a bore of 500900 to 501100"]
+  })
+}
+
+test "a worn-out shaft is bought for until it's removed" {
+  with_server(() => {
+    job = open_job()
+    worn = add_shaft(job, "R1", 489_000)
+    _ = add_sleeve(job, "B1", 500_500)
+    expect outline(job) == ["R1 with B1: buy a shaft of 499900 to 500100"]
+
+    _ = add_shaft(job, "R2", 500_000)
+    expect outline(job) == ["R2 fits B1", "R1: buy both, for a minimum of 490000"]
+
+    expect engineer().delete("/parts/{worn}").status() == 204
+    expect outline(job) == ["R2 fits B1"]
+  })
+}
+
 // ## Drawn jobs
 
 fn part_of(entry: Entry) -> Part {
