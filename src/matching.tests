@@ -17,6 +17,24 @@ fn most_by_trial(weights: [List<Weight>], taken: [Int]) -> Int {
   most
 }
 
+// Gives each row in turn the first column that still lets the pairs weigh the most.
+fn earliest_by_trial(weights: [List<Weight>]) -> List<Pair> {
+  var pairs = List<Pair>()
+  for row, line in weights {
+    taken: List<Int> = pairs.map(pair => pair.column)
+    most = most_by_trial(weights[row..], taken)
+    for column, weight in line {
+      if weight == 0 or taken.has(column) { continue }
+      if weight + most_by_trial(weights[row + 1..], copy taken + [column]) == most {
+        pairs.push(Pair { row, column })
+        break
+      }
+    }
+  }
+
+  pairs
+}
+
 test "an earlier row gives way when that makes room for a later one" {
   expect heaviest([[1, 1], [1, 0]], 2) == [Pair { row: 0, column: 1 }, Pair { row: 1, column: 0 }]
 }
@@ -35,6 +53,17 @@ test "it finds what trying every matching finds" (seed: u64) {
   (rows, columns, levels) = (rng.below(6), rng.below(6), 2 + rng.below(8))
   weights = List<List<Weight>>.filled_by(rows, _ => List.filled_by(columns, _ => rng.below(levels)))
   expect weigh(weights, heaviest(weights, columns)) == most_by_trial(weights, [])
+}
+
+test "a tie goes to the earliest columns, a row at a time" (seed: u64) {
+  var rng = random.new(seed)
+  for _ in 0..20 {
+    // Few levels make many ties.
+    (rows, columns, levels) = (rng.below(7), rng.below(7), 2 + rng.below(3))
+    weights =
+      List<List<Weight>>.filled_by(rows, _ => List.filled_by(columns, _ => rng.below(levels)))
+    expect heaviest(weights, columns) == earliest_by_trial(weights)
+  }
 }
 
 test "the check refuses a light matching, a shared column and prices that are too low" {

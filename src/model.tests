@@ -246,13 +246,17 @@ pub fn score_alone(shaft: Piece, wanted: Clearance, tolerance: Tolerance, min_de
 // What a shaft scores with each sleeve, and with none.
 data Options { paired: List<Score?>, alone: Score }
 
-pub fn best_score(
+// `sleeves` has the position of each shaft's sleeve, or of the spare that's kept to replace it.
+pub data Best { score: Score, sleeves: List<Int?> }
+
+// Each shaft in turn gets the earliest sleeve that still allows a plan with the best score.
+pub fn best_plan(
   shafts: [Piece],
   sleeves: [Piece],
   wanted: Clearance,
   tolerance: Tolerance,
   min_depth: Int,
-) -> Score {
+) -> Best {
   rows = shafts.map(shaft => Options {
     paired: sleeves.map(sleeve => {
       score(shaft, sleeve, wanted, tolerance, min_depth)
@@ -261,7 +265,23 @@ pub fn best_score(
     alone: score_alone(shaft, wanted, tolerance, min_depth),
   })
 
-  best_of(rows, [])
+  var given = List<Int?>()
+  for at in 0..rows.size {
+    given.push(earliest_for(rows[at..], given.filter_map(it => it)))
+  }
+
+  Best { score: best_of(rows, []), sleeves: given }
+}
+
+// The sleeve for the first of these shafts.
+fn earliest_for(rows: [Options], taken: [Int]) -> Int? {
+  best = best_of(rows, taken)
+  for at, found in rows[0].paired {
+    if taken.has(at) { continue }
+    if plus(found else continue, best_of(rows[1..], copy taken + [at])) == best { return at }
+  }
+
+  none
 }
 
 fn best_of(rows: [Options], taken: [Int]) -> Score {

@@ -119,15 +119,26 @@ pub fn check_plan(
       or (entry.piece.kind == :sleeve and plan.worn_out.has(entry.name()))
   })
 
-  pieces = free.map(entry => entry.piece)
+  entered = free.sorted_by(entry => entry.id)
   (shafts, sleeves) =
-    (pieces.filter(it => it.kind == :shaft), pieces.filter(it => it.kind == :sleeve))
+    (entered.filter(it => it.piece.kind == :shaft), entered.filter(it => it.piece.kind == :sleeve))
+  best = model.best_plan(
+    shafts.map(it => it.piece),
+    sleeves.map(it => it.piece),
+    wanted,
+    tolerance,
+    min_depth,
+  )
   cuts = plan.near_misses.map(pair => pair.cut)
     + plan.purchases.filter_map(it => if it is :sleeve(new) { new.turn_first } else { none })
   cost = cuts.sum(cut => model.cost(cut.depth_um, min_depth))
   kept = plan.purchases.count(it => it is :shaft(_))
   score: Score = (plan.fits.size, plan.near_misses.size, -cost, kept)
-  expect score == model.best_score(shafts, sleeves, wanted, tolerance, min_depth)
+  expect score == best.score
+  for at, shaft in shafts {
+    expect (plan.sleeve_of(shaft, entries)?.name() else plan.spare_kept_for(shaft))
+      == best.sleeves[at].map(sleeve => sleeves[sleeve].name())
+  }
 
   if plan.before_buying.is_empty() {
     for entry in entries {
@@ -151,6 +162,14 @@ fn Plan.sleeve_of(self, shaft: Entry, entries: [Entry]) -> Entry? {
     else @fits.first_where(pair => pair.shaft == shaft.name())?.sleeve
     else @near_misses.first_where(pair => pair.shaft == shaft.name())?.sleeve
   entries.first_where(entry => entry.name() == name)
+}
+
+fn Plan.spare_kept_for(self, shaft: Entry) -> Name? {
+  for purchase in @purchases {
+    if purchase is :shaft(order) and order.replaces == shaft.name() { return order.for_sleeve }
+  }
+
+  none
 }
 
 // The shaft has a purchase, or a sleeve that fits it as it is or after one cut.

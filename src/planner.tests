@@ -50,7 +50,7 @@ fn draw_shaft(edit rng: random.Rng, points: Int) -> model.Piece {
   model.Piece { ..piece, limit: piece.readings[0][0] + 1 }
 }
 
-test "the plan is as good as the best that the model finds" (seed: u64) {
+test "the plan is the best that the model finds, with its ties settled the same way" (seed: u64) {
   var rng = random.new(seed)
   for _ in 0..100 { check_drawn_job(edit rng) }
 }
@@ -92,5 +92,11 @@ fn check_drawn_job(edit rng: random.Rng) {
     })
   }
 
-  expect total == model.best_score(shafts, sleeves, clearance, tolerance, min_depth)
+  best = model.best_plan(shafts, sleeves, clearance, tolerance, min_depth)
+  expect total == best.score
+
+  chosen = choice.pairs + choice.reuses
+  for row, column in best.sleeves {
+    expect chosen.first_where(pair => pair.row == row)?.column == column
+  }
 }

@@ -543,3 +543,74 @@ test "each part has one place in the plan, among held, waiting and worn-out ones
   plan = plan_for(job, entries.map(entry => part_of(entry)), held)
   plan_check.check_plan(json.encode(plan), entries, clearance, tolerance, min_depth)
 }
+
+fn hold_in(edit entries: List<Entry>, ids: [Int]) {
+  for edit entry in entries {
+    if ids.has(entry.id) { entry.pairing_id = ids[0] }
+  }
+}
+
+// Enters a round part of one of these sizes, and returns its id.
+fn deliver(edit rng: random.Rng, edit entries: List<Entry>, kind: Kind, sizes: Sizes) -> Int {
+  (last, size) =
+    (entries[entries.size - 1], sizes.min_um + rng.below(sizes.max_um - sizes.min_um + 1))
+  piece = model.Piece {
+    kind,
+    readings: last.piece.readings.map(_ => [size]),
+    limit: if kind == :shaft { model.least_diameter } else { model.greatest_diameter },
+  }
+
+  entries.push(Entry { id: last.id + 1, tag: "new", piece })
+  last.id + 1
+}
+
+// Carries out one line of the plan as README.md says to, and crosses it off.
+fn follow_a_line(edit rng: random.Rng, edit plan: Plan, edit entries: List<Entry>) {
+  match rng.below(3) {
+    0 if not plan.fits.is_empty() => {
+      pair = plan.fits.remove(rng.below(plan.fits.size))
+      hold_in(edit entries, [pair.shaft.id.value, pair.sleeve.id.value])
+    }
+    1 if not plan.near_misses.is_empty() => {
+      pair = plan.near_misses.remove(rng.below(plan.near_misses.size))
+      hold_in(edit entries, [pair.shaft.id.value, pair.sleeve.id.value])
+    }
+    2 if not plan.purchases.is_empty() => match plan.purchases.remove(
+      rng.below(plan.purchases.size)
+    ) {
+      :sleeve(new) => {
+        sleeve = deliver(edit rng, edit entries, :sleeve, new.bore)
+        hold_in(edit entries, [new.for_shaft.id.value, sleeve])
+      }
+      :shaft(new) => {
+        shaft = deliver(edit rng, edit entries, :shaft, new.diameter)
+        hold_in(edit entries, [shaft, new.for_sleeve.id.value])
+        entries.retain(entry => entry.id != new.replaces.id.value)
+      }
+      :shaft_and_sleeve(new) => entries.retain(entry => entry.id != new.replaces.id.value)
+    }
+    else => follow_a_line(edit rng, edit plan, edit entries)
+  }
+}
+
+// This needs no model, so its jobs can be larger than those above.
+test "following a plan in any order leaves the rest of it as it was" (seed: u64) {
+  var rng = random.new(seed)
+  (points, clearance) = (1 + rng.below(3), model.draw_clearance(edit rng))
+  tolerance = model.draw_tolerance(edit rng, clearance)
+  min_depth_um = model.draw_min_depth(edit rng)
+  job = Job { id: Id(1), name: "Mill 1", points, clearance, tolerance, min_depth_um }
+  var entries = List.filled_by(rng.below(50), id => Entry {
+    id,
+    tag: "T{id}",
+    piece: model.draw(edit rng, if rng.below(2) == 0 { :shaft } else { :sleeve }, points),
+  })
+
+  var left = plan_for(job, entries.map(entry => part_of(entry)), [])
+  while left.fits.size + left.near_misses.size + left.purchases.size > 0 {
+    follow_a_line(edit rng, edit left, edit entries)
+    plan = plan_for(job, entries.map(entry => part_of(entry)), [])
+    expect plan.fits == left.fits and plan.near_misses == left.near_misses
+    expect plan.purchases == left.purchases and plan.spare_sleeves == left.spare_sleeves
+  }
+}
