@@ -75,6 +75,12 @@ Its `before_buying` lists what could still change the purchases, so the shop can
 - `release` the shaft of a `no_fit` pairing.
 - `turn` a shaft whose purchase has `turn_first`.
 
+Among plans that are equally good, the shafts are taken in the order entered. Each gets the earliest-entered sleeve that still allows such a plan, and goes without only if none does. A spare that's kept for a new shaft counts as the old shaft's sleeve. So holding a proposed pair leaves the rest of the plan as it was.
+
+**The service can't know what a part was bought for.** It plans a delivery like any other part, and may give it to another shaft. So when a purchase comes:
+- **Hold a bought sleeve with its shaft** before following a later plan. The rest of the list to buy then stays as it was. Hold a new shaft with its sleeve in the same way.
+- **Remove a worn-out shaft once its replacement is entered,** or it's bought for again. That deletes its measurements.
+
 A job's `tolerance` says how far a cut, or a new part, may miss on either side. Both numbers are 0 unless they're set. A job, tolerance or clearance that would put either over a quarter of `max_um` minus `min_um` gets 400 `tolerance_too_wide`.
 - **A cut** only works if it removes metal, passes no minimum and makes its pair fit, wherever it lands within `cut_um`. `to_um` is the shallowest size that works, unless it's deepened as below. `no_further_than_um` is the deepest, and `depth_um` is the depth at `to_um`.
 - **An order** gets 409 `past_minimum`, else `removes_nothing`, else `wrong_cut`, if any landing would. It keeps the job's `cut_um` as its `tolerance_um`, so a new tolerance is never refused for it.
@@ -142,6 +148,7 @@ The search for the best plan isn't proved. It's proved that an answer which pass
 
 **Only tested:**
 - Reading parts and pairings from the database, including whether a measurement is current, and writing the plan as JSON. src/workflow.tests sends drawn runs of requests, and compares each success or refusal, and the plan after it, with a slow model.
+- How ties are settled, and that holding a proposed pair or a delivery leaves the rest of the plan as it was. Drawn plans are compared with a model that tries every pairing, and are followed a line at a time. [14]
 - That held parts are listed in the plan's `pairings`, and that a new measurement, clearance, tolerance or `min_depth_um` withdraws no more approvals than it should.
 - That the sleeve is the part that's cut when the two tie, and that a near miss's or a pairing's `no_further_than_um` is the very deepest size that works.
 - The order of `before_buying`, and that it has no part twice.

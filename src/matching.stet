@@ -37,7 +37,9 @@ pub spec fn is_heaviest(weights: [List<Weight>], pairs: [Pair]) -> Bool {
   }
 }
 
-// Returns the pairs in order of their rows. It takes at most rows² × columns steps.
+// Returns the pairs in order of their rows. If several matchings are heaviest, each row in turn
+// gets the first column that still allows one, and goes without only if none does. So taking away a
+// pair, or a row that has none, leaves the other pairs as they were. The time is at most cubic.
 pub fn heaviest(weights: [List<Weight>], column_count: Size) -> List<Pair> {
   require weights.all(row => row.size == column_count)
   claim is_heaviest(weights, result)
@@ -50,11 +52,7 @@ pub fn heaviest(weights: [List<Weight>], column_count: Size) -> List<Pair> {
 
   for row in 0..weights.size { search.add_row(weights, row) }
 
-  var pairs = List<Pair>()
-  for row, paired in search.column_of {
-    if paired is some(column) { pairs.push(Pair { row, column }) }
-  }
-
+  pairs = settle_ties(weights, search)
   if not is_justified(weights, pairs, search.prices) { panic("the matching isn't the heaviest") }
   pairs
 }
@@ -127,6 +125,86 @@ fn Search.hand_over(edit self, first: Size?, offers: [Offer]) {
     row = offers[column].from_row
     @row_of[column] = row
     freed = replace(edit @column_of[row], column)
+  }
+}
+
+// ## Settling ties
+
+// The weights are padded with zeros to a square, so that every row has a column, and one that goes
+// without has a column of weight 0. The heaviest matchings are then just those in which every pair
+// is tight, which means that it weighs as much as its two prices.
+type Square { column_of: List<Size>, is_tight: List<List<Bool>> }  // That's by column, then row.
+
+data Move { row: Size, to: Size }
+
+fn Square.new(weights: [List<Weight>], search: Search) -> Square {
+  size = max(search.column_of.size, search.row_of.size)
+  var free = List<Size>()
+  for column in 0..size {
+    if search.row_of.get(column) is not some(some(_)) { free.push(column) }
+  }
+
+  Square {
+    column_of: List.filled_by(size, row => match search.column_of.get(row) {
+      some(some(column)) => column
+      else => free.pop() else panic("a square has a column for each row")
+    }),
+    is_tight: List.filled_by(size, column => List.filled_by(size, row => {
+      price = (search.prices.rows.get(row) else 0) + (search.prices.columns.get(column) else 0)
+      price == (weights.get(row)?.get(column) else 0)
+    })),
+  }
+}
+
+fn settle_ties(weights: [List<Weight>], search: Search) -> List<Pair> {
+  var square = Square(weights, search), pairs = List<Pair>()
+
+  // A row that goes without stays in this, since any column of weight 0 will do for it. It can't
+  // come by a better one, or it would have had that in its turn.
+  var movable = List<Size>.filled_by(square.column_of.size, row => row)
+  for row, line in weights {
+    (own, others) = (square.column_of[row], movable.filter(other => other != row))
+    moves = square.moves_to_free(own, others)
+    for column, weight in line {
+      can_be_freed = column == own or moves[column] is not none
+      if weight > 0 and square.is_tight[column][row] and can_be_freed {
+        square.make_moves(Move { row, to: column }, moves)
+        pairs.push(Pair { row, column })
+        movable = others
+        break
+      }
+    }
+  }
+
+  pairs
+}
+
+// For each column that one of these rows could leave, where that row would go. It goes to the
+// vacant column, or to one whose own row can be moved in the same way.
+fn Square.moves_to_free(self, vacant: Size, rows: [Size]) -> List<Move?> {
+  var moves = List<Move?>.filled(@column_of.size, none)
+  var freed: List<Size> = [vacant], unmoved = copy rows
+  while freed.pop() is some(to) {
+    is_tight = @is_tight[to]
+    for row in unmoved {
+      if is_tight[row] {
+        moves[@column_of[row]] = Move { row, to }
+        freed.push(@column_of[row])
+      }
+    }
+
+    unmoved.retain(row => not is_tight[row])
+  }
+
+  moves
+}
+
+// Each move displaces the row of the next, until one goes to the vacant column.
+fn Square.make_moves(edit self, first: Move, moves: [Move?]) {
+  var next: Move? = first
+  while next is some(move) {
+    @column_of[move.row] = move.to
+    next = moves[move.to]
   }
 }
 

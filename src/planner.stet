@@ -6,7 +6,8 @@ import ./matching { Pair, Weight }
 
 pub const max_parts = 500  // The most shafts in a job, and the most sleeves.
 
-// The parts that are free to be paired. In a Pair, the row is a shaft and the column is a sleeve.
+// The parts that are free to be paired, in the order entered, which settles ties. In a Pair, the
+// row is a shaft and the column is a sleeve.
 pub data Stock {
   clearance: Clearance,
   tolerance: Tolerance,
@@ -142,7 +143,7 @@ fn Stock.can_reuse(self, pair: Pair) -> Bool {
 // One unit of cost outweighs all the reuses that a job could have, one more pair outweighs all
 // of its cutting, and one more uncut pair outweighs all of its pairs. So a single matching meets
 // the priorities in order. Several in turn wouldn't, since one could use up a sleeve that the next
-// needed, when another would have done.
+// needed, when another would have done. Plans that are equally good weigh exactly the same.
 const cost_weight = max_parts + 1
 const pair_weight = (2 * max_parts + 1) * max_cost * cost_weight
 const uncut_weight = (max_parts + 1) * pair_weight
