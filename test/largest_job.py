@@ -128,10 +128,13 @@ def deepened_plan(name, path, parts, min_depth):
     return plan
 
 
+def hold(shaft, sleeve):
+    return call("POST", "/pairings", {"shaft_id": shaft["id"], "sleeve_id": sleeve["id"]})
+
+
 def start(pair):
     """Returns the pair's pairing, and the order of its cut if it needs one."""
-    ids = {"shaft_id": pair["shaft"]["id"], "sleeve_id": pair["sleeve"]["id"]}
-    pairing, cut = call("POST", "/pairings", ids), pair.get("cut")
+    pairing, cut = hold(pair["shaft"], pair["sleeve"]), pair.get("cut")
     if cut is None:
         return pairing, None
     return pairing, call("POST", f"/parts/{pair[cut['part']]['id']}/cuts", {"to_um": cut["to_um"]})
@@ -182,6 +185,33 @@ def uneven_job():
     assert [task["step"] for task in plan["before_buying"]] == ["turn"] * PARTS
     for min_depth in (100, 5_000_000):
         assert deepened_plan("uneven", path, parts, min_depth)["before_buying"] == plan["before_buying"]
+
+
+def tied_job():
+    """Each shaft fits a few sleeves of about its size, so settling a tie can move a long chain."""
+    diameters = random.sample(range(500_000, 500_000 + 30 * PARTS, 30), PARTS)
+    bores = [size + 500 for size in random.sample(diameters, PARTS - 10)] + [600_000] * 10
+    path, parts = fill_job("tied", diameters, bores, spare_metal=100)
+    plan = checked_plan("tied", path, parts)
+    assert plan["purchases"]
+
+    # The job is full, so a spare makes room for each delivery.
+    def deliver(order, spare):
+        call("DELETE", f"/parts/{spare['id']}")
+        hold(order["for_shaft"], call("POST", f"{path}/sleeves", {
+            "tag": f"for {order['for_shaft']['tag']}", "outer_diameter_um": 900_000,
+            "min_wall_um": 40_000, "readings_um": near(order["bore"]["min_um"])}))
+
+    while plan["fits"]:
+        random.shuffle(plan["fits"])
+        half = len(plan["fits"]) // 2
+        at_once(lambda pair: hold(pair["shaft"], pair["sleeve"]), plan["fits"][half:])
+        plan["fits"] = sorted(plan["fits"][:half], key=lambda pair: pair["shaft"]["id"])
+        if plan["purchases"]:
+            deliver(plan["purchases"].pop(), plan["spare_sleeves"].pop())
+        later = call("GET", f"{path}/plan")
+        for kind in ("fits", "near_misses", "purchases", "spare_sleeves"):
+            assert later[kind] == plan[kind], kind
 
 
 def hardest_job():
@@ -235,6 +265,7 @@ try:
     wait_for_server()
     mixed_job()
     uneven_job()
+    tied_job()
     hardest_job()
 finally:
     server.terminate()
