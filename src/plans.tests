@@ -472,6 +472,33 @@ test "a worn-out shaft is bought for until it's removed" {
   })
 }
 
+// ## A new shaft's life
+
+// The plan for a worn-out shaft with this minimum diameter, and these sleeves.
+fn outline_to_replace(min_diameter: Int, bores: [Int]) -> List<Text> {
+  job = shop.open_tolerant_job()
+  _ = add_shaft(job, "R1", 489_000, min_diameter)
+  _ = add_sleeves(job, bores)
+  outline(job)
+}
+
+test "a spare isn't kept for a new shaft that would be almost worn out" {
+  with_server(() => {
+    both = "R1: buy both, for a minimum of 490000"
+    expect outline_to_replace(490_000, [490_460]) == [both, "B1 is spare"]
+    expect outline_to_replace(490_000, [495_359]) == [both, "B1 is spare"]
+    expect outline_to_replace(490_000, [495_360]) == ["R1 with B1: buy a shaft of 494900 to 494960"]
+    expect outline_to_replace(490_000, [490_460, 500_500])
+      == ["R1 with B2: buy a shaft of 499900 to 500100", "B1 is spare"]
+  })
+}
+
+test "the 1% above a shaft's minimum is rounded up" {
+  with_server(() => {
+    expect outline_to_replace(490_001, [495_400]) == ["R1 with B1: buy a shaft of 494902 to 495000"]
+  })
+}
+
 // ## Drawn jobs
 
 fn part_of(entry: Entry) -> Part {
