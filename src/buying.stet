@@ -85,8 +85,13 @@ pub spec fn is_right_sleeve(
     }
 }
 
-// A new shaft of these sizes is needed, can be supplied, is sound, and fits a sleeve that's sound
-// too.
+// Even the thinnest of these new shafts is 1% over the minimum diameter.
+spec fn leaves_life(diameter: Sizes, worn: Shaft) -> Bool {
+  100 * (diameter.min_um - worn.min_diameter) >= worn.min_diameter
+}
+
+// A new shaft of these sizes is needed, can be supplied, has life in it, and fits a sleeve that's
+// sound.
 pub spec fn is_right_shaft(
   diameter: Sizes,
   worn: Shaft,
@@ -96,7 +101,7 @@ pub spec fn is_right_shaft(
 ) -> Bool {
   worn.is_worn_out()
     and leaves_room(diameter, leeway)
-    and diameter.min_um >= worn.min_diameter
+    and leaves_life(diameter, worn)
     and not sleeve.is_worn_out()
     and diameters_suit(diameter, sleeve, wanted)
 }
@@ -148,7 +153,7 @@ pub fn replacement(worn: Shaft, sleeve: Sleeve, clearance: Clearance, leeway: Le
   claim if result is some(diameter) {
     not sleeve.is_worn_out()
       and leaves_room(diameter, leeway)
-      and diameter.min_um >= worn.min_diameter
+      and leaves_life(diameter, worn)
       and diameters_suit(diameter, sleeve, clearance)
   }
 

@@ -152,7 +152,7 @@ pub fn cost_to_cut(
 // ## New parts
 
 // The sizes of a new, round part that would fit `mate`.
-pub fn new_sizes(mate: Piece, limit: Int, wanted: Clearance) -> List<Int> {
+fn new_sizes(mate: Piece, limit: Int, wanted: Clearance) -> List<Int> {
   var sizes = List<Int>()
   for size in least_diameter..=greatest_diameter {
     readings: Readings = mate.readings.map(_ => [size])
@@ -169,6 +169,11 @@ pub fn new_sizes(mate: Piece, limit: Int, wanted: Clearance) -> List<Int> {
 
 pub fn new_bores(shaft: Piece, wanted: Clearance) -> List<Int> {
   new_sizes(shaft, greatest_diameter, wanted)
+}
+
+// The sizes of a new shaft that would fit this sleeve, and be at least 1% over its minimum.
+pub fn new_diameters(sleeve: Piece, limit: Int, wanted: Clearance) -> List<Int> {
+  new_sizes(sleeve, limit, wanted).filter(size => 100 * size >= 101 * limit)
 }
 
 pub fn are_enough(sizes: [Int], tolerance: Tolerance) -> Bool {
@@ -230,7 +235,7 @@ pub fn score_if_kept(
   wanted: Clearance,
   tolerance: Tolerance,
 ) -> Score? {
-  if shaft.is_sound() or not are_enough(new_sizes(sleeve, shaft.limit, wanted), tolerance) {
+  if shaft.is_sound() or not are_enough(new_diameters(sleeve, shaft.limit, wanted), tolerance) {
     return none
   }
 

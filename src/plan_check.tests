@@ -109,7 +109,7 @@ pub fn check_plan(
     spare = left.use(name, :sleeve)
     expect spare.is_sound() and plan.purchases.all(purchase => {
       not (purchase is :shaft_and_sleeve(order)
-        and model.are_enough(model.new_sizes(spare, order.min_diameter_um, wanted), tolerance))
+        and model.are_enough(model.new_diameters(spare, order.min_diameter_um, wanted), tolerance))
     })
   }
 
@@ -268,7 +268,7 @@ fn check_purchase(
     :shaft(order) => {
       (worn, sleeve) = (left.use(order.replaces, :shaft), left.use(order.for_sleeve, :sleeve))
       expect not worn.is_sound() and model.are_enough(order.diameter.list(), tolerance)
-      expect order.diameter.list() == model.new_sizes(sleeve, worn.limit, wanted)
+      expect order.diameter.list() == model.new_diameters(sleeve, worn.limit, wanted)
     }
     :shaft_and_sleeve(order) => {
       worn = left.use(order.replaces, :shaft)
