@@ -81,6 +81,8 @@ Among plans that are equally good, the shafts are taken in the order entered. Ea
 - **Hold a bought sleeve with its shaft** before following a later plan. The rest of the list to buy then stays as it was. Hold a new shaft with its sleeve in the same way.
 - **Remove a worn-out shaft once its replacement is entered,** or it's bought for again. That deletes its measurements.
 
+A new shaft's range starts at least 1% above the old one's minimum diameter, rounded up to a whole micrometer. If no spare leaves enough of such a range, the purchase is a `shaft_and_sleeve`, whose `min_diameter_um` is the old minimum itself. **The service doesn't know a shaft's drawing size,** so the buyer has to check a new shaft against that.
+
 A job's `tolerance` says how far a cut, or a new part, may miss on either side. Both numbers are 0 unless they're set. A job, tolerance or clearance that would put either over a quarter of `max_um` minus `min_um` gets 400 `tolerance_too_wide`.
 - **A cut** only works if it removes metal, passes no minimum and makes its pair fit, wherever it lands within `cut_um`. `to_um` is the shallowest size that works, unless it's deepened as below. `no_further_than_um` is the deepest, and `depth_um` is the depth at `to_um`.
 - **An order** gets 409 `past_minimum`, else `removes_nothing`, else `wrong_cut`, if any landing would. It keeps the job's `cut_um` as its `tolerance_um`, so a new tolerance is never refused for it.
@@ -115,6 +117,7 @@ The numbers in brackets are those of the rules in NOTES.md. A cut *works* if it 
 - A part that's held, on the lathe, or not yet measured again is in no fit, near miss or purchase, and isn't a spare. [3, 4]
 - Each part that isn't held has exactly one place, under its own id and tag. A shaft is in a pair, on the list to buy, or waiting, and `worn_out` may name it as well. [4, 6]
 - Each range to buy is at least twice `purchase_um` wide, and a part of any size in it will fit, wherever a `turn_first` lands. A shaft is only replaced if it's worn out. A `shaft_and_sleeve` purchase has no range, so the buyer has to see that those two fit. [6, 12]
+- Each range for a new shaft starts at least 1% above the old one's minimum diameter. [15]
 - A shaft only gets a `turn_first` if too few round bores would fit it as it is. That cut's range is just the sizes that are safe and leave all of the bores to buy fitting. If it's deeper than `min_depth_um`, no shallower cut would do. It's only light if any more could pass the shaft's minimum. [5, 11]
 - `before_buying` has just the parts that have a step due, each with a step that's due. When it's empty, every part is measured and no shaft's pairing shows `no_fit`. Each shaft that isn't held then has a fit, a near miss or a purchase that needs no turning. [10]
 

@@ -147,8 +147,8 @@ fn sleeve_for(shaft: Shaft, stock: Stock) -> Need {
   :sleeve(bore, turn_first)
 }
 
-// The sizes of a new shaft that would replace a worn one, and fit this sleeve as it is. Returns
-// none if there are too few for a supplier to hit one.
+// The sizes of a new shaft that would replace a worn one, have some metal to wear, and fit this
+// sleeve as it is. Returns none if there are too few for a supplier to hit one.
 pub fn replacement(worn: Shaft, sleeve: Sleeve, clearance: Clearance, leeway: Leeway) -> Sizes? {
   claim if result is some(diameter) {
     not sleeve.is_worn_out()
@@ -157,7 +157,8 @@ pub fn replacement(worn: Shaft, sleeve: Sleeve, clearance: Clearance, leeway: Le
       and diameters_suit(diameter, sleeve, clearance)
   }
 
-  min_um = max(worn.min_diameter, largest(sleeve.profile) - clearance.max_um)
+  with_life = worn.min_diameter + worn.min_diameter.ceil_div(100)
+  min_um = max(with_life, largest(sleeve.profile) - clearance.max_um)
   max_um = smallest(sleeve.profile) - clearance.min_um
   if sleeve.is_worn_out() or max_um - min_um < 2 * leeway { none } else { Sizes { min_um, max_um } }
 }

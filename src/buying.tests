@@ -42,7 +42,7 @@ test "a sleeve isn't kept if it's paired, worn out or too small for a sound shaf
 }
 
 test "the larger spare sleeve is kept for the shaft that needs it" {
-  worn = [shaft([[489_000]]), shaft([[489_000]], min_diameter: 500_000)]
+  worn = [shaft([[489_000]]), shaft([[489_000]], min_diameter: 495_049)]
   expect needs(worn, [sleeve([[500_500]]), sleeve([[495_500]])])
     == [:shaft(sizes(494_900, 495_100), 1), :shaft(sizes(500_000, 500_100), 0)]
 }

@@ -68,7 +68,7 @@ test "of two sleeves that fit, the one that would suit a new shaft is kept for i
     sleeves = [("wide", 500_600), ("narrow", 500_400)]
     for entered in [sleeves[..], sleeves.reversed()[..]] {
       job = open_job()
-      _ = [add_shaft(job, "R1", 500_000), add_shaft(job, "R2", 499_000, min_diameter: 500_100)]
+      _ = [add_shaft(job, "R1", 500_000), add_shaft(job, "R2", 489_000, min_diameter: 495_148)]
       for (tag, bore) in entered { _ = add_sleeve(job, tag, bore) }
 
       plan = plan_of(job)
@@ -328,11 +328,11 @@ fn only_step(id: Int, tag: Str, step: Str) -> Text {
 test "a held shaft that's worn out is to be released before buying" {
   with_server(() => {
     job = open_job()
-    shaft = add_shaft(job, "R1", 500_000, min_diameter: 499_900)
+    shaft = add_shaft(job, "R1", 500_000)
     pairing = shop.hold(shaft, add_sleeve(job, "B1", 500_500)).int_at("id")
     expect plan_of(job).json_at("before_buying") == "[]"
 
-    _ = shop.measure(shaft, shop.even(499_850))
+    _ = shop.measure(shaft, shop.even(489_950))
     expect plan_of(job).json_at("before_buying") == only_step(shaft, "R1", "release")
 
     _ = shop.release(pairing)
