@@ -57,3 +57,37 @@ test "a tag is taken until an engineer removes its part" {
     expect engineer().post("/jobs/{job}/shafts", again).status() == 201
   })
 }
+
+fn is_too_far_apart(reply: scenarios.Reply) -> Bool {
+  reply.status() == 400 and reply.text_at("code") == "readings_too_far_apart"
+}
+
+test "a part with a dropped digit isn't entered" {
+  with_server(() => {
+    job = open_job()
+    for (kind, body) in [
+      ("shafts", shaft_body("R1", "[[500000],[50000]]")),
+      ("sleeves", sleeve_body("B1", "[[500500],[50050]]")),
+      ("shafts", shaft_body("R1", "[[500001,250000],[500000]]")),
+    ] {
+      expect is_too_far_apart(engineer().post("/jobs/{job}/{kind}", body))
+    }
+
+    expect engineer().get("/jobs/{job}/parts").int_at("items.size") == 0
+    expect engineer().post("/jobs/{job}/shafts", shaft_body("R1", "[[500000],[250000]]")).status()
+      == 201
+  })
+}
+
+test "a measurement with a dropped digit isn't saved, and withdraws no approval" {
+  with_server(() => {
+    job = open_job()
+    (shaft, sleeve) = (shop.add_shaft(job, "R1", 500_000), shop.add_sleeve(job, "B1", 500_500))
+    pairing = shop.hold(shaft, sleeve).int_at("id")
+    _ = shop.approve(pairing)
+
+    expect is_too_far_apart(shop.measure(sleeve, "[[500500],[50050]]"))
+    expect engineer().get("/parts/{sleeve}/measurements").int_at("items.size") == 1
+    expect shop.status_of(pairing) == "approved"
+  })
+}
