@@ -306,6 +306,17 @@ fn measure(worker: Worker, edit tx: Tx, id: Int, new: NewMeasurement) -> Created
   Created(show_part(worker, edit tx, id))
 }
 
+// No reading is more than twice another, as it would be if one had lost a digit.
+spec fn are_close(readings: Readings) -> Bool {
+  every here in readings {
+    every there in readings {
+      every reading in here {
+        every other in there { reading <= 2 * other }
+      }
+    }
+  }
+}
+
 fn check_readings(readings: Readings, job: jobs.Job, outer_diameter: Length?) {
   if readings.size != job.points {
     fail error.bad_request("Give readings for each of the job's points.", code: "wrong_points")
@@ -350,6 +361,9 @@ fn check_shows_its_cut(part: Part, readings: Readings) {
 }
 
 fn save_measurement(worker: Worker, edit tx: Tx, part_id: Int, readings: Readings) {
+  // This isn't part of the type, since stored measurements from before the rule still have to open.
+  proved require are_close(readings)
+
   tx.execute("""
     insert into {access.measurements(worker)} (part_id, readings_um, measured_by)
     values ({part_id}, {json.AsText(readings)}, {access.account_id(worker)})
