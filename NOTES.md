@@ -19,12 +19,13 @@
 13. Neither number of a job's tolerance exceeds a quarter of its clearance's `max_um` minus `min_um`.
 14. Holding a proposed pair, or entering a bought sleeve and holding it with its shaft, leaves every other fit, near miss, purchase and spare as it was.
 15. No range for a new shaft starts less than 1% above the old one's minimum diameter.
+16. No new measurement has a reading that's more than twice another, and a refused measurement changes nothing.
 
 ## Other rules that a user would notice
 - When turning and boring would be equally deep, or neither can reach `min_depth_um`, the plan bores the sleeve.
 - A `turn_first` that's deepened may cut the shaft's thinnest place too, as far as its minimum diameter allows. The bores to buy are then smaller at both ends, and its `no_further_than_um` is its `to_um`.
 - A part's limits and a job's number of points can't be edited. To correct a part's, an engineer removes the part, which also deletes its measurements and cuts, and it's entered again.
-- A bore as large as its sleeve's outer diameter is refused as a typing mistake. The wall is taken to be even all the way round.
+- A bore as large as its sleeve's outer diameter is refused as a typing mistake, with `no_wall` unless its readings are also too far apart. The wall is taken to be even all the way round.
 - Tags are compared exactly as they're typed. A shaft and a sleeve may have the same one.
 - A held part is only cut if its pairing needs a cut, and only to a diameter that works, which needn't be the shallowest. A part that isn't held may be cut to any diameter that's safe wherever it lands.
 - A tolerance that's sent has to have both numbers, in a new job too.
@@ -42,7 +43,7 @@ SPEC.md is silent on these fourteen, and each answer stands.
 4. **May both parts of a pair be cut?** The spec says "or", so a plan cuts only one. If neither has enough metal to spare by itself, the plan buys a sleeve. If that shaft is to be turned first, a later plan may find a spare for it, so turn it before buying.
 5. **How many pairs does the mill need?** One for each shaft in the job. A sleeve that's left over is a spare.
 6. **May a part be used once it has worn past its minimum?** No. The spec only forbids machining past it, but such a part is just as weak.
-7. **Is any measurement believed?** All but the first after a cut that was made, which has to show less metal: a sleeve's smallest reading is larger than before, or a shaft's largest is smaller. It needn't reach the ordered size, or be within the order's tolerance. Finishing a cut says that it was made, unless an engineer cancels it. Any other measurement may show more metal than the last, since it may correct a typing mistake.
+7. **Is any measurement believed?** Not a new one whose largest reading is more than twice its smallest. And the first after a cut that was made has to show less metal: a sleeve's smallest reading is larger than before, or a shaft's largest is smaller. It needn't reach the ordered size, or be within the order's tolerance. Finishing a cut says that it was made, unless an engineer cancels it. Any other measurement may show more metal than the last, since it may correct a typing mistake.
 8. **Does a cut's order stand if the clearance changes, or its pairing is released?** While a held part's cut is neither finished nor cancelled, its pairing can't be released. Nor is a new clearance or a measurement of its mate taken, if that cut couldn't then be ordered for the pair, with the tolerance that it was given. A cut on a part that isn't held blocks none of these, and no cut blocks a new tolerance.
 9. **When is the list to buy final?** When the plan's `before_buying` is empty. Until then it may list too many, since a waiting sleeve isn't counted on, or too few, since a held shaft gets no purchase until it's released. It then stays as it is while the plan is followed, as long as each part that comes is held as README.md says.
 10. **How hard should a plan try not to buy a sleeve for a new shaft?** It keeps a spare for one only if that would fit uncut, with room for the supplier to miss, a shaft that's at least 1% above the old one's minimum diameter, and only where that costs no pair and no extra cutting.

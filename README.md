@@ -95,11 +95,14 @@ A job's `min_depth_um` is the least depth at which the tool bites, from 0 to 500
 - **A cut stays light** if that depth could pass its part's minimum or leave its pair too loose. It then goes as deep as still works, so look for a `depth_um` under `min_depth_um`. A cut of exactly `min_depth_um`, of the other part or with another mate, is preferred to it (see NOTES.md).
 - **An order** may be lighter. A new `min_depth_um` is never refused for an open order, and withdraws no approval.
 
+A measurement whose largest reading is more than twice its smallest gets 400 `readings_too_far_apart`, and saves nothing. That covers entering a part and measuring it again. Measurements that were stored before this rule stand.
+
 The first measurement after a finished cut has to show less metal, or it gets 409 `cut_not_shown`. A cancelled cut needn't be shown, and finishing one gets 409 `cut_cancelled`. Cancelling a cut after its part is measured again gets 409 `already_measured`.
 
 While a held part is on the lathe, releasing its pairing gets 409 `cut_in_progress`, with the part's tag in the `error`. So does a new clearance, or a measurement of its mate, after which that cut couldn't be ordered with its own tolerance.
 
-Two limits remain:
+Three limits remain:
+- **The same slip in every reading isn't caught.** Readings are only compared with each other, so a 500000 shaft that's typed as 50000 throughout is called worn out.
 - **Later measurements are believed.** Only the first after a cut has to show it, and by as little as a micrometer. An old sheet that's typed in after that is taken as true.
 - **A cut on a part that isn't held is checked against no mate.** It only has to be safe, and it stands whatever else changes.
 
@@ -126,6 +129,7 @@ The numbers in brackets are those of the rules in NOTES.md. A cut *works* if it 
 - A pairing that isn't approved, and whose measurements are current, shows `ready`, `needs_cut` or `no_fit`. It should be `no_fit` only when a part is worn out or no one cut would work. It's proved that the search for a cut misses none, but only tested that a pairing shows every cut that's found. [10, 11]
 - Approving a pairing only goes ahead for parts that would show `ready`, and all such parts pass its check. [1, 3]
 - Ordering a cut only goes ahead if the part's measurement is current, and the cut removes metal and passes no minimum wherever it lands within the job's `cut_um`. If the part is held, its mate also has to be measured and sound, and the cut has to be needed and to work. All such cuts pass those checks. [2, 5, 11]
+- Entering or measuring a part only saves readings of which none is more than twice another. All such readings pass that check. [16]
 - Three checks pass exactly what they should. That the routes make them is only tested, and the database checks again.
   - The first measurement after a cut that was made shows less metal. [8]
   - A held part's open order suits its pair: both parts are sound, and the cut is needed and works by the order's own tolerance. [9]
@@ -155,6 +159,7 @@ The search for the best plan isn't proved. It's proved that an answer which pass
 - That held parts are listed in the plan's `pairings`, and that a new measurement, clearance, tolerance or `min_depth_um` withdraws no more approvals than it should.
 - That the sleeve is the part that's cut when the two tie, and that a near miss's or a pairing's `no_further_than_um` is the very deepest size that works.
 - The order of `before_buying`, and that it has no part twice.
+- That a refused measurement changes nothing. [16]
 - Which refusal an order gets, when a cut may be finished or cancelled, and the tag in a `cut_in_progress`.
 - That as many spares as possible are kept for new shafts, and that the sizes to buy are as wide as they could be.
 - Signing in, and who may read what.

@@ -331,3 +331,18 @@ test "an older build's job has a minimum depth of 0" {
     expect shop.set_min_depth(1, 100).json_at("tolerance") == shop.tolerance_body(20, 30)
   })
 }
+
+test "a stored measurement with a dropped digit stands until its part is measured again" {
+  inserts: Sql = """
+    insert into job (name, points, min_clearance_um, max_clearance_um) values ('Mill 1', 2, 400, 600);
+    insert into part (job_id, kind, tag, min_diameter_um) values (1, 'shaft', 'R1', 490000);
+    insert into measurement (part_id, readings_um, measured_by) values (1, '[[500000],[50000]]', 1)
+    """
+  test_db.run(main.main, Migrations.steps, inserts: [inserts], () => {
+    expect shop.plan_of(1).text_at("worn_out.0.tag") == "R1"
+    expect shop.measure(1, shop.even(500_000)).status() == 201
+    expect shop.plan_of(1).json_at("worn_out") == "[]"
+    expect shop.engineer().get("/parts/1/measurements").json_at("items.0.readings_um")
+      == "[[500000],[50000]]"
+  })
+}

@@ -318,11 +318,28 @@ spec fn are_close(readings: Readings) -> Bool {
 }
 
 fn check_readings(readings: Readings, job: jobs.Job, outer_diameter: Length?) {
+  claim succeeds
+    == (readings.size == job.points
+      and are_close(readings)
+      and if outer_diameter is some(outer) {
+        every around in readings {
+          every bore in around { bore < outer }
+        }
+      })
+
   if readings.size != job.points {
     fail error.bad_request("Give readings for each of the job's points.", code: "wrong_points")
   }
 
-  if outer_diameter is some(outer) and machining.largest(fit.profile_of(readings)) >= outer {
+  profile = fit.profile_of(readings)
+  if machining.largest(profile) > 2 * machining.smallest(profile) {
+    fail error.bad_request(
+      "One reading is more than twice another. Look for a missing or extra digit.",
+      code: "readings_too_far_apart",
+    )
+  }
+
+  if outer_diameter is some(outer) and machining.largest(profile) >= outer {
     fail error.bad_request("A bore must be under the sleeve's outer diameter.", code: "no_wall")
   }
 }

@@ -91,3 +91,10 @@ test "a measurement with a dropped digit isn't saved, and withdraws no approval"
     expect shop.status_of(pairing) == "approved"
   })
 }
+
+test "an extra digit is called that, even if it also leaves a sleeve no wall" {
+  with_server(() => {
+    body = sleeve_body("B1", "[[100500],[1005000]]")
+    expect is_too_far_apart(engineer().post("/jobs/{open_job()}/sleeves", body))
+  })
+}
