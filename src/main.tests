@@ -3,7 +3,7 @@ import sim
 import tasks
 import server/access_test { Customer }
 import server/request_search
-import server/scenarios { anonymous }
+import server/scenarios { anonymous, becomes_true, set_peer }
 import server/test_db
 import ./shop { add_shaft, add_sleeve, engineer, even, hire, job_body, open_job, with_server }
 
@@ -55,6 +55,21 @@ test "a measurement that races a cut's order doesn't count as one from after the
 
     expect statuses == [201, 201] or statuses == [201, 409]
     expect engineer().get("/parts/{sleeve}").text_at("state") == "being_machined"
+  })
+}
+
+fn health() -> Int { anonymous().get("/healthz").status() }
+
+test "the health check fails while the database is down, and needs no token" {
+  with_server(() => {
+    expect health() == 200
+
+    set_peer("sql", :down)
+    expect engineer().get("/jobs").status() == 503
+    expect becomes_true(10s, () => health() == 503)
+
+    set_peer("sql", :ok)
+    expect becomes_true(10s, () => health() == 200)
   })
 }
 
