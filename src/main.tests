@@ -3,7 +3,7 @@ import sim
 import tasks
 import server/access_test { Customer }
 import server/request_search
-import server/scenarios { anonymous, becomes_true, set_peer }
+import server/scenarios { anonymous, becomes_true, consistently, set_peer, silence_connections }
 import server/test_db
 import ./shop { add_shaft, add_sleeve, engineer, even, hire, job_body, open_job, with_server }
 
@@ -70,6 +70,40 @@ test "the health check fails while the database is down, and needs no token" {
 
     set_peer("sql", :ok)
     expect becomes_true(10s, () => health() == 200)
+  })
+}
+
+// The time that a slow reply takes counts too. Each core reuses its last answer for a moment, so
+// they may disagree at first.
+fn expect_health_soon(status: Int) {
+  began = Clock.monotonic()
+  expect becomes_true(10s, () => health() == status)
+  expect Clock.monotonic() - began <= 10s
+
+  scenarios.wait(began + 10s - Clock.monotonic())
+  expect consistently(10s, () => health() == status)
+}
+
+// This leaves the pool with idle connections, each of which an outage makes useless.
+fn keep_busy() { _ = tasks.map_index(16, _ => open_job()) }
+
+test "the health check follows each kind of outage within 10 s" {
+  with_server(() => {
+    keep_busy()
+    set_peer("sql", each(:down, :drop, :stall))
+    expect_health_soon(503)
+
+    set_peer("sql", :ok)
+    expect_health_soon(200)
+    expect engineer().get("/jobs").status() == 200
+  })
+}
+
+test "the health check recovers within 10 s of a failover that leaves the old connections silent" {
+  with_server(() => {
+    keep_busy()
+    silence_connections("sql")
+    expect_health_soon(200)
   })
 }
 
