@@ -33,6 +33,7 @@
 - Approving a pairing twice keeps the first approval. One that's been withdrawn leaves no record, and doesn't come back by itself.
 - Repeating a cancellation returns the first, even after the part has been measured again. A finished cut that's cancelled keeps its `finished_by` and `finished_at`.
 - A cut that was finished before cuts could be cancelled counts as made. If it was really called off, cancel it.
+- `GET /healthz` counts a database that takes over 2.5 s to answer as unreachable.
 
 ### Settled by the owner
 SPEC.md is silent on these fourteen, and each answer stands.

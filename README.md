@@ -49,6 +49,7 @@ Every route but `GET /healthz` needs a bearer token. Those marked E are for engi
 
 | Route | | What it does |
 |-|-|-|
+| `GET /healthz` | | Says `ok` while the database answers, and otherwise gets 503. It follows an outage or a recovery within 10 s |
 | `POST /accounts`, `GET /accounts` | E | Adds a person, by `name` and `role` (`machinist` or `engineer`), or lists them |
 | `POST /accounts/:id/token` | E | Returns a new token, which ends that person's last one. The admin's is only replaced by changing ADMIN_TOKEN |
 | `POST /jobs` | E | Opens a job, which is a set of parts that may be paired with each other. It may have a `tolerance` and a `min_depth_um` |
@@ -163,5 +164,6 @@ The search for the best plan isn't proved. It's proved that an answer which pass
 - Which refusal an order gets, when a cut may be finished or cancelled, and the tag in a `cut_in_progress`.
 - That as many spares as possible are kept for new shafts, and that the sizes to buy are as wide as they could be.
 - Signing in, and who may read what.
+- That `GET /healthz` follows an outage and a recovery.
 - Races and retries. That only one part of a pair is cut when both are ordered at once, and that rules 8, 9 and 11 hold in a race, rest on serializable transactions.
 - The largest jobs, which test/largest_job.py runs through the built server.

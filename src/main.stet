@@ -8,6 +8,7 @@ import json
 import keys
 import settings
 import system
+import tasks
 import server/config
 import server/db { Db }
 import server/http
@@ -44,7 +45,14 @@ fn add_routes(edit router: http.Router<Text>) {
   pairings.add_routes(edit router)
   cuts.add_routes(edit router)
   approvals.add_routes(edit router)
-  router.health("/healthz", () => true)
+  router.health("/healthz", database_answers)
+}
+
+// An outage and a recovery both have to show within 10 s, even if connections have gone silent. The
+// pool was measured to take 2 s to find that out and replace them, so the limit is a little longer.
+fn database_answers() -> Bool {
+  _ = tasks.limit_waits(2.5s, () => db.one<Int>("select 1")) catch _ { return false }
+  true
 }
 
 // An error's message is logged, so it can't hold what someone typed. A refusal that names a part's
