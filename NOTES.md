@@ -1,7 +1,7 @@
 # Notes
 
 ## Open questions about the spec
-**What if a cut can't be made `min_depth_um` deep?** The ticket deepens every light cut, but that can pass a part's minimum or leave the pair too loose, which rules 2 and 11 forbid. They win. Such a cut goes as deep as still works, and is proposed with a `depth_um` under `min_depth_um`, so the tool may still rub. In choosing parts and pairs, it counts as half a micrometer deeper than `min_depth_um`. So it gives way to a cut of exactly `min_depth_um`, but not to a deeper one or to a purchase. Would the shop rather buy a sleeve than make such a cut?
+None.
 
 ## Rules that must always hold
 1. A pair that's called a fit, or is approved, has the required clearance at every measured point.
@@ -36,7 +36,7 @@
 - `GET /healthz` counts a database that takes over 2.5 s to answer as unreachable.
 
 ### Settled by the owner
-SPEC.md is silent on these fourteen, and each answer stands.
+SPEC.md is silent on these fifteen, and each answer stands.
 
 1. **What is a measured point?** A place along the bearing, counted from the same end of both parts. A point may have several readings, taken around the part. Since the shaft turns, each of its readings has to clear each of the sleeve's at that point. Different points aren't compared, so a sleeve mustn't be fitted back to front. Nor is it checked that one can be slid on, past a place where the shaft is thicker.
 2. **Is clearance measured on the diameter or the radius?** On the diameter: the bore minus the shaft. The engineer gives a least and a greatest, and both ends count as a fit.
@@ -52,3 +52,4 @@ SPEC.md is silent on these fourteen, and each answer stands.
 12. **May a part that's spoiled on the lathe be removed without measuring it?** No. It could be entered again with readings from before its cut, and count as measured.
 13. **May one engineer act as another?** Yes. Any engineer can make anyone's token but the admin's, and then work in their name. Nobody can be removed or demoted, so to shut someone out, make them a token and throw it away.
 14. **What becomes of an order that had already stopped suiting its pair, before rule 9 was kept?** It stands, with no warning, since only an engineer can cancel a cut. Until it's finished or cancelled, its pairing can't be released, and only a clearance or a measurement of its mate that it would suit is taken. Rules 9 and 11 don't promise that such a pair will fit.
+15. **What if a cut can't be made `min_depth_um` deep?** That depth could pass a part's minimum or leave the pair too loose, which rules 2 and 11 forbid. The shop would rather make a lighter cut than buy a sleeve. So it goes as deep as still works, and is proposed with a `depth_um` under `min_depth_um`, though the tool may rub. In choosing parts and pairs, it counts as half a micrometer deeper than `min_depth_um`. So it gives way to a cut of exactly `min_depth_um`, but not to a deeper one or to a purchase.
