@@ -47,7 +47,7 @@ SPEC.md is silent on these fifteen, and each answer stands.
 7. **Is any measurement believed?** Not a new one whose largest reading is more than twice its smallest. And the first after a cut that was made has to show less metal: a sleeve's smallest reading is larger than before, or a shaft's largest is smaller. It needn't reach the ordered size, or be within the order's tolerance. Finishing a cut says that it was made, unless an engineer cancels it. Any other measurement may show more metal than the last, since it may correct a typing mistake.
 8. **Does a cut's order stand if the clearance changes, or its pairing is released?** While a held part's cut is neither finished nor cancelled, its pairing can't be released. Nor is a new clearance or a measurement of its mate taken, if that cut couldn't then be ordered for the pair, with the tolerance that it was given. A cut on a part that isn't held blocks none of these, and no cut blocks a new tolerance.
 9. **When is the list to buy final?** When the plan's `before_buying` is empty. Until then it may list too many, since a waiting sleeve isn't counted on, or too few, since a held shaft gets no purchase until it's released. It then stays as it is while the plan is followed, as long as each part that comes is held as README.md says.
-10. **How hard should a plan try not to buy a sleeve for a new shaft?** It keeps a spare for one only if that would fit uncut, with room for the supplier to miss, a shaft that's at least 1% above the old one's minimum diameter, and only where that costs no pair and no extra cutting.
+10. **How hard should a plan try not to buy a sleeve for a new shaft?** It keeps a spare for one only if that would fit uncut with room for the supplier to miss, and only where that costs no pair and no extra cutting. Sizes that are less than 1% above the old shaft's minimum diameter don't count toward that room.
 11. **How much room does a machinist or a supplier need?** As much as the job's `tolerance` says, on either side: `cut_um` for a cut, and `purchase_um` for a new part. Both are 0 unless an engineer sets them, and no more is added. So unless it's deepened for `min_depth_um`, the least cut leaves a pair at exactly the least clearance if it lands as shallow as it may, and a shaft that's turned for a new sleeve is turned so little that its bores span just twice `purchase_um`. An order keeps the `cut_um` that it was given with, which is 0 for one from before jobs had a tolerance.
 12. **May a part that's spoiled on the lathe be removed without measuring it?** No. It could be entered again with readings from before its cut, and count as measured.
 13. **May one engineer act as another?** Yes. Any engineer can make anyone's token but the admin's, and then work in their name. Nobody can be removed or demoted, so to shut someone out, make them a token and throw it away.

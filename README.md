@@ -141,7 +141,7 @@ The numbers in brackets are those of the rules in NOTES.md. A cut *works* if it 
 
 **Checked on every call:** no other plan has more uncut pairs, or as many and more pairs in all, or as many of both and less cutting [5]. The plans that are compared cut one part of a pair and deepen their light cuts, and a `turn_first` counts as cutting. A cut that stays light counts as half a micrometer over `min_depth_um`, so it can be chosen over a deeper one that would bite.
 
-The search for the best plan isn't proved. It's proved that an answer which passes its check is the best and pairs no part twice, and that the plan is made from that answer. A request whose answer didn't pass would fail with 500.
+The search for the best plan isn't proved, and its check doesn't look at how a tie is settled. It's proved that an answer which passes its check is the best and pairs no part twice, and that the plan is made from that answer. A request whose answer didn't pass would fail with 500.
 
 **Checked by the database before each commit,** whichever route writes:
 - An approval is of both parts' latest measurements, with no cut since. Its recorded gaps are the ones that those readings give, and are within the job's clearance. [1, 3]
