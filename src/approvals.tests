@@ -63,6 +63,38 @@ test "measuring either part again withdraws its approval, and no other" {
   })
 }
 
+test "an approval doesn't outlast its pairing" {
+  with_server(() => {
+    job = open_job()
+    (shaft, sleeve) = (add_shaft(job, "R1", 500_000), add_sleeve(job, "B1", 500_500))
+    pairing = shop.hold(shaft, sleeve).int_at("id")
+    expect approve(pairing).text_at("status") == "approved"
+    expect shop.release(pairing).status() == 204
+    expect engineer().get("/pairings/{pairing}").status() == 404
+
+    plan = shop.plan_of(job)
+    expect plan.int_at("fits.0.shaft.id") == shaft and plan.int_at("fits.0.sleeve.id") == sleeve
+
+    again = shop.hold(shaft, sleeve)
+    expect again.text_at("status") == "ready" and not again.contains("approved_by")
+  })
+}
+
+test "a repeated approval gets its first reply, and doesn't approve the pairing again" {
+  with_server(() => {
+    job = open_job()
+    (shaft, sleeve) = (add_shaft(job, "R1", 500_000), add_sleeve(job, "B1", 500_500))
+    pairing = shop.hold(shaft, sleeve).int_at("id")
+    client = engineer().with_header("idempotency-key", "k")
+    first = client.put("/pairings/{pairing}/approval", "")
+    expect first.text_at("status") == "approved"
+
+    expect measure(sleeve, even(500_510)).status() == 201
+    expect client.put("/pairings/{pairing}/approval", "").body == first.body
+    expect status_of(pairing) == "ready"
+  })
+}
+
 test "an approval that races a bad measurement doesn't survive it" {
   with_server(() => {
     job = open_job()

@@ -91,6 +91,19 @@ test "a machined part can't be removed, and entered again with its readings from
   })
 }
 
+test "a removed part takes its own cuts and measurements with it, and no others" {
+  with_server(() => {
+    job = open_job()
+    (removed, kept) = (add_sleeve(job, "B1", 500_500), add_sleeve(job, "B2", 500_500))
+    (finished, open) = (order(removed, 505_000), order(kept, 505_000))
+    _ = [finish(finished.int_at("id")), measure(removed, even(505_000))]
+    expect engineer().delete("/parts/{removed}").status() == 204
+
+    expect engineer().get("/jobs/{job}/cuts").json_at("items") == "[{open.body}]"
+    expect engineer().get("/parts/{removed}/measurements").status() == 404
+  })
+}
+
 test "a bored sleeve's readings from before its cut aren't believed" {
   with_server(() => {
     sleeve = add_sleeve(open_job(), "B1", 500_500)
@@ -115,6 +128,27 @@ test "a turned shaft's largest reading has to be smaller, but only the first tim
     expect conflict_in(measure(shaft, "[[500300],[500000]]")) == "cut_not_shown"
     expect measure(shaft, "[[500299],[500100]]").status() == 201
     expect measure(shaft, "[[500300],[500100]]").status() == 201
+  })
+}
+
+test "a cut part's readings are refused for the lathe, then for typing, then for not showing it" {
+  with_server(() => {
+    sleeve = add_sleeve(open_job(), "B1", 500_500)
+    cut = order(sleeve, 505_000).int_at("id")
+    expect conflict_in(measure(sleeve, "[[505000],[50500]]")) == "being_machined"
+
+    _ = finish(cut)
+    for (readings, code) in [
+      ("[[505000],[50500]]", "readings_too_far_apart"),
+      ("[[505000,50500]]", "wrong_points"),
+    ] {
+      reply = measure(sleeve, readings)
+      expect reply.status() == 400 and reply.text_at("code") == code
+    }
+
+    expect state_of(sleeve) == "awaiting_measurement"
+    expect conflict_in(measure(sleeve, even(500_500))) == "cut_not_shown"
+    expect measure(sleeve, even(505_000)).status() == 201
   })
 }
 

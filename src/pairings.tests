@@ -53,6 +53,32 @@ test "a pairing's cut follows the job's tolerance, and an approval doesn't" {
   })
 }
 
+// The pairing as it's shown by itself, which has to be how its job's list and plan show it too.
+fn shown_everywhere(job: Int, pairing: Int) -> scenarios.Reply {
+  shown = engineer().get("/pairings/{pairing}")
+  expect engineer().get("/jobs/{job}/pairings").json_at("items") == "[{shown.body}]"
+  expect plan_of(job).json_at("pairings") == "[{shown.body}]"
+  shown
+}
+
+test "a pairing's cut follows all of its job's settings, wherever it's shown" {
+  with_server(() => {
+    job = shop.open_job_with_min_depth(100)
+    (shaft, sleeve) = (add_shaft(job, "R1", 500_000), add_sleeve(job, "B1", 500_390))
+    cut = `{"part":"sleeve","to_um":500490,"no_further_than_um":500580,"depth_um":100}`
+    expect plan_of(job).json_at("near_misses.0.cut") == cut
+
+    held = shop.hold(shaft, sleeve)
+    expect held.json_at("cut") == cut and shown_everywhere(job, held.int_at("id")).body == held.body
+
+    expect shop.set_clearance(job, 450, 650).status() == 200
+    expect shop.set_tolerance(job, 10, 40).status() == 200
+    expect shop.set_min_depth(job, 50).status() == 200
+    expect shown_everywhere(job, held.int_at("id")).json_at("cut")
+      == `{"part":"sleeve","to_um":500460,"no_further_than_um":500640,"depth_um":70}`
+  })
+}
+
 test "only a shaft and a sleeve from one job, which can be made to fit, are held" {
   with_server(() => {
     job = open_job()

@@ -58,6 +58,54 @@ test "a tag is taken until an engineer removes its part" {
   })
 }
 
+test "tags are compared as they're typed, and have 1 to 100 characters" {
+  with_server(() => {
+    path = "/jobs/{open_job()}/shafts"
+    for tag in ["R1", "r1", "R1 ", "ç".repeat(100)[..]] {
+      expect engineer().post(path, shaft_body(tag, even(500_000))).status() == 201
+    }
+
+    for tag in ["ç".repeat(101)[..], ""] {
+      expect engineer().post(path, shaft_body(tag, even(500_000))).status() == 400
+    }
+  })
+}
+
+test "a part has up to 12 readings at a point, of up to 5 m, and a sleeve needs a wall" {
+  with_server(() => {
+    job = open_job()
+    for (tag, readings, status) in [
+      ("R1", "[[500000{",500000".repeat(11)}],[500000]]", 201),
+      ("R2", "[[500000{",500000".repeat(12)}],[500000]]", 400),
+      ("R3", even(5_000_000), 201),
+      ("R4", even(5_000_001), 400),
+    ] {
+      expect engineer().post("/jobs/{job}/shafts", shaft_body(tag, readings)).status() == status
+    }
+
+    no_wall = engineer().post("/jobs/{job}/sleeves", sleeve_body("B1", even(590_000)))
+    expect no_wall.status() == 400 and no_wall.text_at("code") == "no_wall"
+
+    thin = engineer().post("/jobs/{job}/sleeves", sleeve_body("B1", even(589_999)))
+    expect thin.status() == 201 and thin.json_at("is_worn_out") == "true"
+  })
+}
+
+test "a job's parts come 100 at a time, in the order entered" {
+  with_server(() => {
+    job = open_job()
+    for number in 1..=101 { _ = shop.add_shaft(job, "R{number}", 500_000) }
+
+    first = engineer().get("/jobs/{job}/parts")
+    expect first.int_at("items.size") == 100
+    for at in 0..100 { expect first.text_at("items.{at}.tag") == "R{at + 1}" }
+
+    rest = engineer().get("/jobs/{job}/parts?after={first.text_at("next")}")
+    expect rest.int_at("items.size") == 1 and rest.text_at("items.0.tag") == "R101"
+    expect not rest.body.contains("next")
+  })
+}
+
 fn is_too_far_apart(reply: scenarios.Reply) -> Bool {
   reply.status() == 400 and reply.text_at("code") == "readings_too_far_apart"
 }
