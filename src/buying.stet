@@ -1,6 +1,6 @@
 // What to buy for the shafts that couldn't be paired. A new part is taken to be round and straight.
 import json { Json }
-import ./fit { Clearance, Depth, Leeway, Shaft, Sleeve, Tolerance }
+import ./fit { Clearance, Leeway, Settings, Shaft, Sleeve }
 import ./machining { Cut, largest, smallest }
 import ./matching { Pair }
 import ./planner { Choice, Stock }
@@ -43,15 +43,11 @@ spec fn leaves_room(sizes: Sizes, leeway: Leeway) -> Bool {
 }
 
 // Wherever the turning lands, it's safe, and all of these bores fit.
-spec fn turning_works(
-  bore: Sizes,
-  shaft: Shaft,
-  to: Int,
-  wanted: Clearance,
-  leeway: Leeway,
-) -> Bool {
+spec fn turning_works(bore: Sizes, shaft: Shaft, to: Int, settings: Settings) -> Bool {
+  leeway = settings.tolerance.cut_um
   every landing in to - leeway..=to + leeway {
-    machining.is_safe_to_turn(shaft, landing) and bores_suit(bore, shaft, landing, wanted)
+    machining.is_safe_to_turn(shaft, landing)
+      and bores_suit(bore, shaft, landing, settings.clearance)
   }
 }
 
@@ -62,25 +58,23 @@ pub spec fn is_right_sleeve(
   bore: Sizes,
   turn_first: Cut?,
   shaft: Shaft,
-  wanted: Clearance,
-  tolerance: Tolerance,
-  min_depth: Depth,
+  settings: Settings,
 ) -> Bool {
+  Settings { clearance, tolerance, min_depth_um } = settings
   if not leaves_room(bore, tolerance.purchase_um) { return false }
 
   cut = turn_first
-    else return not shaft.is_worn_out() and bores_suit(bore, shaft, fit.max_length, wanted)
+    else return not shaft.is_worn_out() and bores_suit(bore, shaft, fit.max_length, clearance)
   cut.part == :shaft
     and cut.allows(cut.to_um)
     and cut.depth_um == largest(shaft.profile) - cut.to_um
-    and (cut.depth_um >= min_depth or cut.to_um - tolerance.cut_um == shaft.min_diameter)
-    and (every to: Int {
-      cut.allows(to) == turning_works(bore, shaft, to, wanted, tolerance.cut_um)
-    })
+    and (cut.depth_um >= min_depth_um or cut.to_um - tolerance.cut_um == shaft.min_diameter)
+    and (every to: Int { cut.allows(to) == turning_works(bore, shaft, to, settings) })
     and every other: Sizes, landing: Int {
-      if leaves_room(other, tolerance.purchase_um) and bores_suit(other, shaft, landing, wanted) {
+      if leaves_room(other, tolerance.purchase_um)
+          and bores_suit(other, shaft, landing, clearance) {
         landing < largest(shaft.profile)
-          and (landing <= cut.to_um + tolerance.cut_um or cut.depth_um <= min_depth)
+          and (landing <= cut.to_um + tolerance.cut_um or cut.depth_um <= min_depth_um)
       }
     }
 }
@@ -96,67 +90,56 @@ pub spec fn is_right_shaft(
   diameter: Sizes,
   worn: Shaft,
   sleeve: Sleeve,
-  wanted: Clearance,
-  leeway: Leeway,
+  settings: Settings,
 ) -> Bool {
   worn.is_worn_out()
-    and leaves_room(diameter, leeway)
+    and leaves_room(diameter, settings.tolerance.purchase_um)
     and leaves_life(diameter, worn)
     and not sleeve.is_worn_out()
-    and diameters_suit(diameter, sleeve, wanted)
+    and diameters_suit(diameter, sleeve, settings.clearance)
 }
 
 // Buying this gives the shaft's roller a pair that fits, and neither part of it is worn out.
 pub spec fn will_fit(need: Need, shaft: Shaft, stock: Stock) -> Bool {
   match need {
-    :sleeve(bore, turn_first) =>
-      is_right_sleeve(bore, turn_first, shaft, stock.clearance, stock.tolerance, stock.min_depth)
+    :sleeve(bore, turn_first) => is_right_sleeve(bore, turn_first, shaft, stock.settings)
     :shaft(diameter, spare) => spare < stock.sleeves.size
-      and is_right_shaft(
-        diameter,
-        shaft,
-        stock.sleeves[spare],
-        stock.clearance,
-        stock.tolerance.purchase_um,
-      )
+      and is_right_shaft(diameter, shaft, stock.sleeves[spare], stock.settings)
     :shaft_and_sleeve => shaft.is_worn_out()
   }
 }
 
 pub spec fn turning_cost(need: Need, stock: Stock) -> Int {
-  if need is :sleeve(_, some(cut)) { cut.cost(stock.min_depth) } else { 0 }
+  if need is :sleeve(_, some(cut)) { cut.cost(stock.settings.min_depth_um) } else { 0 }
 }
 
 fn sleeve_for(shaft: Shaft, stock: Stock) -> Need {
   claim if not shaft.is_worn_out() { will_fit(result, shaft, stock) }
   claim result is :sleeve(_, _)
 
-  turn_first =
-    machining.turning_for_new_sleeve(shaft, stock.clearance, stock.tolerance, stock.min_depth)
+  Settings { clearance, tolerance, .. } = stock.settings
+  turn_first = machining.turning_for_new_sleeve(shaft, stock.settings)
   var thinnest: Int = smallest(shaft.profile), thickest: Int = largest(shaft.profile)
   if turn_first is some(cut) {
-    thinnest = min(thinnest, cut.to_um - stock.tolerance.cut_um)
-    thickest = cut.to_um + stock.tolerance.cut_um
+    thinnest = min(thinnest, cut.to_um - tolerance.cut_um)
+    thickest = cut.to_um + tolerance.cut_um
   }
 
-  bore = Sizes {
-    min_um: thickest + stock.clearance.min_um,
-    max_um: thinnest + stock.clearance.max_um,
-  }
-
+  bore = Sizes { min_um: thickest + clearance.min_um, max_um: thinnest + clearance.max_um }
   :sleeve(bore, turn_first)
 }
 
 // The sizes of a new shaft that would replace a worn one, have some metal to wear, and fit this
 // sleeve as it is. Returns none if there are too few for a supplier to hit one.
-pub fn replacement(worn: Shaft, sleeve: Sleeve, clearance: Clearance, leeway: Leeway) -> Sizes? {
+pub fn replacement(worn: Shaft, sleeve: Sleeve, settings: Settings) -> Sizes? {
   claim if result is some(diameter) {
     not sleeve.is_worn_out()
-      and leaves_room(diameter, leeway)
+      and leaves_room(diameter, settings.tolerance.purchase_um)
       and leaves_life(diameter, worn)
-      and diameters_suit(diameter, sleeve, clearance)
+      and diameters_suit(diameter, sleeve, settings.clearance)
   }
 
+  (clearance, leeway) = (settings.clearance, settings.tolerance.purchase_um)
   with_life = worn.min_diameter + worn.min_diameter.ceil_div(100)
   min_um = max(with_life, largest(sleeve.profile) - clearance.max_um)
   max_um = smallest(sleeve.profile) - clearance.min_um
@@ -173,12 +156,8 @@ fn need_of(row: Size, stock: Stock, reuses: [Pair]) -> Need {
   if not shaft.is_worn_out() { return sleeve_for(shaft, stock) }
 
   reuse = reuses.first_where(reuse => reuse.row == row) else return :shaft_and_sleeve
-  diameter = replacement(
-    shaft,
-    stock.sleeves[reuse.column],
-    stock.clearance,
-    stock.tolerance.purchase_um,
-  ) else panic("a sleeve is only kept for a shaft that it suits")
+  diameter = replacement(shaft, stock.sleeves[reuse.column], stock.settings)
+    else panic("a sleeve is only kept for a shaft that it suits")
   :shaft(diameter, reuse.column)
 }
 

@@ -1,10 +1,8 @@
-import ./samples { shaft, sleeve, usual }
+import ./samples { shaft, sleeve }
 
 fn needs(shafts: [Shaft], sleeves: [Sleeve]) -> List<Need> {
   stock = Stock {
-    clearance: usual,
-    tolerance: fit.exact,
-    min_depth: 0,
+    settings: samples.settings(),
     points: 1,
     shafts: copy shafts,
     sleeves: copy sleeves,

@@ -68,7 +68,7 @@ fn order_cut(engineer: Engineer, edit tx: Tx, part_id: Int, new: NewCut) -> Crea
   // The order is for the size that was asked for, with the tolerance of its part's job.
   claim before save_order(_, _, cut_part, saved) {
     saved.to_um == new.to_um and any jobs.find(_, _, job_id) returned job {
-      job_id == cut_part.job_id and saved.tolerance_um == job.tolerance.cut_um
+      job_id == cut_part.job_id and saved.tolerance_um == job.settings.value.tolerance.cut_um
     }
   }
 
@@ -83,7 +83,7 @@ fn order_cut(engineer: Engineer, edit tx: Tx, part_id: Int, new: NewCut) -> Crea
 
   worker = http.caller_of_staff(engineer)
   part = parts.find(worker, edit tx, part_id)
-  tolerance = jobs.find(worker, edit tx, part.job_id).tolerance
+  tolerance = jobs.find(worker, edit tx, part.job_id).settings.value.tolerance
   aim = Aim { to_um: new.to_um, tolerance_um: tolerance.cut_um }
   check_is_safe(part, aim)
   if part.pairing_id is some(pairing_id) {
@@ -126,10 +126,11 @@ fn check_is_safe(part: Part, aim: Aim) {
 // By their latest readings, the parts are sound and don't fit, and would wherever this cut landed.
 spec fn is_called_for(couple: Couple, kind: Kind, aim: Aim) -> Bool {
   (shaft, sleeve) = (couple.shaft.as_shaft(), couple.sleeve.as_sleeve())
+  clearance = couple.settings.clearance
   not shaft.is_worn_out()
     and not sleeve.is_worn_out()
-    and not fit.clears(shaft.profile, sleeve.profile, couple.clearance)
-    and machining.cut_works(shaft, sleeve, couple.clearance, kind, aim.to_um, aim.tolerance_um)
+    and not fit.clears(shaft.profile, sleeve.profile, clearance)
+    and machining.cut_works(shaft, sleeve, clearance, kind, aim.to_um, aim.tolerance_um)
 }
 
 // It needn't be the part that the plan would have cut.
@@ -137,7 +138,7 @@ fn calls_for(couple: Couple, kind: Kind, aim: Aim) -> Bool {
   claim result == is_called_for(couple, kind, aim)
 
   (shaft, sleeve) = (couple.shaft.as_shaft(), couple.sleeve.as_sleeve())
-  cut = machining.least_cut(shaft, sleeve, couple.clearance, kind, aim.tolerance_um)
+  cut = machining.least_cut(shaft, sleeve, couple.settings.clearance, kind, aim.tolerance_um)
   not shaft.is_worn_out()
     and not sleeve.is_worn_out()
     and cut is some(found)

@@ -32,6 +32,13 @@ pub Tolerance is Row {
 
 pub const exact = Tolerance { cut_um: 0, purchase_um: 0 }
 
+// All that an engineer sets for a job.
+pub data Settings is Json, Row {
+  clearance: Clearance,
+  tolerance: Tolerance,
+  min_depth_um: Depth,  // On a lighter cut, the tool rubs instead of cutting.
+}
+
 // A quarter each leaves room for a turned shaft and its new sleeve both to miss, either way.
 pub fn Clearance.has_room_for(self, tolerance: Tolerance) -> Bool {
   claim result

@@ -1,5 +1,6 @@
-// A job is a set of shafts and sleeves that may be paired with each other, under one clearance.
+// A job is a set of shafts and sleeves that may be paired with each other, under the same settings.
 import error
+import format { Flat }
 import json { Json }
 import sql { Row }
 import server/db { Page, Tx }
@@ -10,7 +11,7 @@ import server/row_ids { Id }
 import server/verbs { Verbs }
 import ./access { Engineer, Jobs, Worker }
 import ./cuts
-import ./fit { Clearance, Depth, PointCount, Tolerance }
+import ./fit { Clearance, Depth, PointCount, Settings, Tolerance }
 import ./pairings
 
 pub fn add_routes(edit router: http.Router<Text>) {
@@ -22,17 +23,13 @@ pub fn add_routes(edit router: http.Router<Text>) {
   router.change("PUT /jobs/:id/min-depth", set_min_depth)
 }
 
-pub data Job is Json, Row {
-  id: Id<Jobs>,
-  name: Text,
-  points: PointCount,
-  clearance: Clearance,
-  tolerance: Tolerance,
-  min_depth_um: Depth,  // On a lighter cut, the tool rubs instead of cutting.
-}
+// In JSON, each setting is a member of the job itself.
+pub data Job is Json, Row { id: Id<Jobs>, name: Text, points: PointCount, settings: Flat<Settings> }
 
 type JobName = Text where 1 <= it.char_count() <= 200
 
+// The settings are written out here so that a refusal names the first bad field that was sent. A
+// `Flat` is read apart from the other fields.
 data NewJob is Json {
   name: JobName,
   points: PointCount,
@@ -77,8 +74,9 @@ data NewClearance is Json { clearance: Clearance, withdrawn_approvals: List<Int>
 
 fn set_clearance(engineer: Engineer, edit tx: Tx, id: Int, clearance: Clearance) -> NewClearance {
   worker = http.caller_of_staff(engineer)
-  job = Job { ..find(worker, edit tx, id), clearance }
-  check_has_room(clearance, job.tolerance)
+  var job = find(worker, edit tx, id)
+  job.settings.value.clearance = clearance
+  check_has_room(clearance, job.settings.value.tolerance)
   tx.must_change("""
     update {access.jobs_to_change(engineer)}
     set min_clearance_um = {clearance.min_um}, max_clearance_um = {clearance.max_um} where id = {id}
@@ -96,8 +94,9 @@ fn set_clearance(engineer: Engineer, edit tx: Tx, id: Int, clearance: Clearance)
 
 // An open order keeps its own tolerance and an approval goes by readings, so neither is looked at.
 fn set_tolerance(engineer: Engineer, edit tx: Tx, id: Int, tolerance: Tolerance) -> Job {
-  job = Job { ..find(http.caller_of_staff(engineer), edit tx, id), tolerance }
-  check_has_room(job.clearance, tolerance)
+  var job = find(http.caller_of_staff(engineer), edit tx, id)
+  job.settings.value.tolerance = tolerance
+  check_has_room(job.settings.value.clearance, tolerance)
   tx.must_change("""
     update {access.jobs_to_change(engineer)}
     set cut_tolerance_um = {tolerance.cut_um}, purchase_tolerance_um = {tolerance.purchase_um}

@@ -32,6 +32,14 @@ test "a job needs a point to measure, and a clearance in whole micrometers" {
   })
 }
 
+test "a job with several bad fields is refused for the first that was sent" {
+  with_server(() => {
+    expect engineer().post("/jobs", `{"min_depth_um":-1,"name":5}`).text_at("field")
+      == "min_depth_um"
+    expect engineer().post("/jobs", `{"name":5,"min_depth_um":-1}`).text_at("field") == "name"
+  })
+}
+
 fn approved_pair(job: Int, bore: Int) -> Int {
   held = shop.hold(shop.add_shaft(job, "{bore}", 500_000), shop.add_sleeve(job, "{bore}", bore))
   shop.approve(held.int_at("id")).int_at("id")

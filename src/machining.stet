@@ -3,7 +3,7 @@
 // of the size that it aims at. One that's too light for the tool to bite is deepened.
 import json { Json }
 import sql { Row }
-import ./fit { Clearance, Depth, Leeway, Length, Profile, Shaft, Sleeve, Span, Tolerance, clears }
+import ./fit { Clearance, Depth, Leeway, Length, Profile, Settings, Shaft, Sleeve, Span, clears }
 
 pub type Kind = shaft | sleeve
 pub Kind is Json
@@ -191,14 +191,10 @@ pub fn least_boring(shaft: Profile, sleeve: Sleeve, clearance: Clearance) -> Cut
 
 // The turning that a shaft needs before enough round, straight bores will fit it for a supplier to
 // hit one. Returns none if enough already would, or if the shaft is worn out, and so is replaced.
-pub fn turning_for_new_sleeve(
-  shaft: Shaft,
-  clearance: Clearance,
-  tolerance: Tolerance,
-  min_depth: Depth,
-) -> Cut? {
-  require clearance.has_room_for(tolerance)
+pub fn turning_for_new_sleeve(shaft: Shaft, settings: Settings) -> Cut? {
+  require settings.clearance.has_room_for(settings.tolerance)
 
+  Settings { clearance, tolerance, min_depth_um } = settings
   (thinnest, thickest) = (smallest(shaft.profile), largest(shaft.profile))
   to_um = thinnest + clearance.max_um - clearance.min_um - 2 * tolerance.purchase_um
   if shaft.is_worn_out() or to_um >= thickest { return none }
@@ -213,7 +209,7 @@ pub fn turning_for_new_sleeve(
 
   least =
     landings.narrowed_by(tolerance.cut_um) else panic("the clearance has room for both tolerances")
-  cut = least.deepened_to(min_depth)
+  cut = least.deepened_to(min_depth_um)
 
   // Aiming any further could leave the shaft thinner than its bores allow for.
   Cut { ..cut, no_further_than_um: min(cut.to_um, thinnest + tolerance.cut_um) }
@@ -224,7 +220,7 @@ pub fn turning_for_new_sleeve(
 pub fn least_cut(
   shaft: Shaft,
   sleeve: Sleeve,
-  wanted: Clearance,
+  clearance: Clearance,
   part: Kind,
   leeway: Leeway,
 ) -> Cut? {
@@ -237,13 +233,13 @@ pub fn least_cut(
 
   claim every to: Int {
     (result is some(cut) and cut.allows(to))
-      == (not clears(shaft.profile, sleeve.profile, wanted)
-        and cut_works(shaft, sleeve, wanted, part, to, leeway))
+      == (not clears(shaft.profile, sleeve.profile, clearance)
+        and cut_works(shaft, sleeve, clearance, part, to, leeway))
   }
 
   landings = try match part {
-    :shaft => least_turning(shaft, sleeve.profile, wanted)
-    :sleeve => least_boring(shaft.profile, sleeve, wanted)
+    :shaft => least_turning(shaft, sleeve.profile, clearance)
+    :sleeve => least_boring(shaft.profile, sleeve, clearance)
   }
 
   landings.narrowed_by(leeway)
@@ -253,16 +249,11 @@ pub fn least_cut(
 pub type Remedy = as_is | cut(Cut)
 
 // Returns none if either part is worn out, or if no cut of one part is sure to make them fit.
-pub fn remedy(
-  shaft: Shaft,
-  sleeve: Sleeve,
-  clearance: Clearance,
-  leeway: Leeway,
-  min_depth: Depth,
-) -> Remedy? {
+pub fn remedy(shaft: Shaft, sleeve: Sleeve, settings: Settings) -> Remedy? {
   require shaft.profile.size == sleeve.profile.size
   spec are_sound = not shaft.is_worn_out() and not sleeve.is_worn_out()
-  spec is_fit = clears(shaft.profile, sleeve.profile, clearance)
+  spec is_fit = clears(shaft.profile, sleeve.profile, settings.clearance)
+  spec leeway = settings.tolerance.cut_um
 
   claim (result is some(:as_is)) == (are_sound and is_fit)
 
@@ -270,47 +261,51 @@ pub fn remedy(
   claim if result is some(:cut(cut)) {
     are_sound and cut.allows(cut.to_um) and every diameter: Int {
       if cut.allows(diameter) {
-        cut_works(shaft, sleeve, clearance, cut.part, diameter, leeway)
+        cut_works(shaft, sleeve, settings.clearance, cut.part, diameter, leeway)
       }
     }
   }
 
-  claim if result is some(:cut(cut)) {
-    is_right_cut(shaft, sleeve, clearance, cut, leeway, min_depth)
-  }
+  claim if result is some(:cut(cut)) { is_right_cut(shaft, sleeve, cut, settings) }
 
   // If any cut would work, one is found, and only the minimum depth makes it any deeper.
   claim every part: Kind, diameter: Int {
-    if are_sound and not is_fit and cut_works(shaft, sleeve, clearance, part, diameter, leeway) {
+    if are_sound
+        and not is_fit
+        and cut_works(shaft, sleeve, settings.clearance, part, diameter, leeway) {
       result is some(:cut(cut))
         and cut.depth_um == depth(shaft, sleeve, cut.part, cut.to_um)
-        and cut.depth_um <= max(depth(shaft, sleeve, part, diameter), min_depth)
+        and cut.depth_um <= max(depth(shaft, sleeve, part, diameter), settings.min_depth_um)
     }
   }
 
+  Settings { clearance, tolerance, min_depth_um } = settings
   if shaft.is_worn_out() or sleeve.is_worn_out() { return none }
   if fit.fits(shaft.profile, sleeve.profile, clearance) { return :as_is }
 
   // A tie goes to the sleeve, which is the cheaper part to replace.
-  boring = least_cut(shaft, sleeve, clearance, :sleeve, leeway)?.deepened_to(min_depth)
-  turning = least_cut(shaft, sleeve, clearance, :shaft, leeway)?.deepened_to(min_depth)
+  boring = least_cut(shaft, sleeve, clearance, :sleeve, tolerance.cut_um)?.deepened_to(min_depth_um)
+  turning = least_cut(shaft, sleeve, clearance, :shaft, tolerance.cut_um)?.deepened_to(min_depth_um)
     else return :cut(try boring)
-  if boring is some(cut) and cut.cost(min_depth) <= turning.cost(min_depth) { return :cut(cut) }
+  if boring is some(cut) and cut.cost(min_depth_um) <= turning.cost(min_depth_um) {
+    return :cut(cut)
+  }
+
   :cut(turning)
 }
 
 spec fn landing_works(
   shaft: Shaft,
   sleeve: Sleeve,
-  wanted: Clearance,
+  clearance: Clearance,
   part: Kind,
   to: Int,
 ) -> Bool {
   match part {
     :shaft =>
-      is_safe_to_turn(shaft, to) and clears_if_turned(shaft.profile, sleeve.profile, wanted, to)
+      is_safe_to_turn(shaft, to) and clears_if_turned(shaft.profile, sleeve.profile, clearance, to)
     :sleeve =>
-      is_safe_to_bore(sleeve, to) and clears_if_bored(shaft.profile, sleeve.profile, wanted, to)
+      is_safe_to_bore(sleeve, to) and clears_if_bored(shaft.profile, sleeve.profile, clearance, to)
   }
 }
 
@@ -318,12 +313,14 @@ spec fn landing_works(
 pub spec fn cut_works(
   shaft: Shaft,
   sleeve: Sleeve,
-  wanted: Clearance,
+  clearance: Clearance,
   part: Kind,
   to: Int,
   leeway: Leeway,
 ) -> Bool {
-  every landing in to - leeway..=to + leeway { landing_works(shaft, sleeve, wanted, part, landing) }
+  every landing in to - leeway..=to + leeway {
+    landing_works(shaft, sleeve, clearance, part, landing)
+  }
 }
 
 // A real cut wanders, so each reading may land somewhere else. As long as they're all within the
@@ -331,13 +328,13 @@ pub spec fn cut_works(
 pub proof fn uneven_cut_spoils_nothing(
   shaft: Shaft,
   sleeve: Sleeve,
-  wanted: Clearance,
+  clearance: Clearance,
   part: Kind,
   to: Int,
   leeway: Leeway,
   after: Profile,
 ) {
-  require cut_works(shaft, sleeve, wanted, part, to, leeway), after.size == shaft.profile.size
+  require cut_works(shaft, sleeve, clearance, part, to, leeway), after.size == shaft.profile.size
   require every point, span in after {
     match part {
       :shaft => min(shaft.profile[point].low, to - leeway) <= span.low
@@ -349,9 +346,9 @@ pub proof fn uneven_cut_spoils_nothing(
   }
 
   claim match part {
-    :shaft => clears(after, sleeve.profile, wanted)
+    :shaft => clears(after, sleeve.profile, clearance)
       and every span in after { span.low >= shaft.min_diameter }
-    :sleeve => clears(shaft.profile, after, wanted)
+    :sleeve => clears(shaft.profile, after, clearance)
       and every span in after { sleeve.outer_diameter - span.high >= 2 * sleeve.min_wall }
   }
 }
@@ -359,20 +356,15 @@ pub proof fn uneven_cut_spoils_nothing(
 // All that a machinist relies on in a cut that's proposed. It's needed, and both ends of its range
 // work. If it's over the minimum depth, no cut of either part that works is shallower. If it's
 // under, no deeper cut of its part works, and nor does one of the other that's just that minimum.
-pub spec fn is_right_cut(
-  shaft: Shaft,
-  sleeve: Sleeve,
-  wanted: Clearance,
-  cut: Cut,
-  leeway: Leeway,
-  min_depth: Depth,
-) -> Bool {
-  not clears(shaft.profile, sleeve.profile, wanted)
-    and cut_works(shaft, sleeve, wanted, cut.part, cut.to_um, leeway)
-    and cut_works(shaft, sleeve, wanted, cut.part, cut.no_further_than_um, leeway)
+pub spec fn is_right_cut(shaft: Shaft, sleeve: Sleeve, cut: Cut, settings: Settings) -> Bool {
+  (clearance, leeway, min_depth) =
+    (settings.clearance, settings.tolerance.cut_um, settings.min_depth_um)
+  not clears(shaft.profile, sleeve.profile, clearance)
+    and cut_works(shaft, sleeve, clearance, cut.part, cut.to_um, leeway)
+    and cut_works(shaft, sleeve, clearance, cut.part, cut.no_further_than_um, leeway)
     and cut.depth_um == depth(shaft, sleeve, cut.part, cut.to_um)
     and every part: Kind, to: Int {
-      if cut_works(shaft, sleeve, wanted, part, to, leeway) {
+      if cut_works(shaft, sleeve, clearance, part, to, leeway) {
         other = depth(shaft, sleeve, part, to)
         cut.depth_um <= max(other, min_depth)
           and if cut.depth_um < min_depth {

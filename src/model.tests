@@ -1,7 +1,7 @@
 // A slow model of the rules, written from NOTES.md. It compares each reading with each other, cuts
 // to every diameter in turn, and tries every way to pair the parts. It calls none of the real code.
 import random
-import ./fit { Clearance, Gaps, Readings, Tolerance }
+import ./fit { Clearance, Gaps, Readings, Settings, Tolerance }
 import ./machining { Kind }
 
 // `limit` is a shaft's least diameter, or a sleeve's greatest bore.
@@ -20,13 +20,19 @@ pub fn draw_clearance(edit rng: random.Rng) -> Clearance {
 }
 
 // Each number is at most a quarter of the clearance's range.
-pub fn draw_tolerance(edit rng: random.Rng, wanted: Clearance) -> Tolerance {
-  choices = (wanted.max_um - wanted.min_um) / 4 + 1
+pub fn draw_tolerance(edit rng: random.Rng, clearance: Clearance) -> Tolerance {
+  choices = (clearance.max_um - clearance.min_um) / 4 + 1
   Tolerance { cut_um: rng.below(choices), purchase_um: rng.below(choices) }
 }
 
 // It's often 0, and often more than some parts can be cut.
 pub fn draw_min_depth(edit rng: random.Rng) -> Int { max(rng.below(16) - 4, 0) }
+
+pub fn draw_settings(edit rng: random.Rng) -> Settings {
+  clearance = draw_clearance(edit rng)
+  tolerance = draw_tolerance(edit rng, clearance)
+  Settings { clearance, tolerance, min_depth_um: draw_min_depth(edit rng) }
+}
 
 // Every size that a cut to `to` could come out at.
 pub fn landings(to: Int, leeway: Int) -> List<Int> {
@@ -116,21 +122,26 @@ pub fn gaps(shaft: Piece, sleeve: Piece) -> Gaps {
   Gaps { tightest_um, loosest_um }
 }
 
-pub fn fits(shaft: Piece, sleeve: Piece, wanted: Clearance) -> Bool {
+pub fn fits(shaft: Piece, sleeve: Piece, clearance: Clearance) -> Bool {
   Gaps { tightest_um, loosest_um } = gaps(shaft, sleeve)
   shaft.is_sound()
     and sleeve.is_sound()
-    and tightest_um >= wanted.min_um
-    and loosest_um <= wanted.max_um
+    and tightest_um >= clearance.min_um
+    and loosest_um <= clearance.max_um
 }
 
 // Each diameter that `piece` could be cut to, after which it would fit `mate` wherever it landed.
-pub fn working_cuts(piece: Piece, mate: Piece, wanted: Clearance, leeway: Int) -> List<Int> {
+pub fn working_cuts(piece: Piece, mate: Piece, clearance: Clearance, leeway: Int) -> List<Int> {
   var diameters = List<Int>()
   for to in least_diameter..=greatest_diameter {
     if piece.depth(to) == 0 { continue }
     cut = piece.cut_to(to)
-    works = if piece.kind == :shaft { fits(cut, mate, wanted) } else { fits(mate, cut, wanted) }
+    works = if piece.kind == :shaft {
+      fits(cut, mate, clearance)
+    } else {
+      fits(mate, cut, clearance)
+    }
+
     if works { diameters.push(to) }
   }
 
@@ -138,27 +149,22 @@ pub fn working_cuts(piece: Piece, mate: Piece, wanted: Clearance, leeway: Int) -
 }
 
 // The cost of the cut that would be proposed, if it had to be of `piece`.
-pub fn cost_to_cut(
-  piece: Piece,
-  mate: Piece,
-  wanted: Clearance,
-  leeway: Int,
-  min_depth: Int,
-) -> Int? {
-  to = try piece.proposed(working_cuts(piece, mate, wanted, leeway), min_depth)
-  cost(piece.depth(to), min_depth)
+pub fn cost_to_cut(piece: Piece, mate: Piece, settings: Settings) -> Int? {
+  working = working_cuts(piece, mate, settings.clearance, settings.tolerance.cut_um)
+  to = try piece.proposed(working, settings.min_depth_um)
+  cost(piece.depth(to), settings.min_depth_um)
 }
 
 // ## New parts
 
 // The sizes of a new, round part that would fit `mate`.
-fn new_sizes(mate: Piece, limit: Int, wanted: Clearance) -> List<Int> {
+fn new_sizes(mate: Piece, limit: Int, clearance: Clearance) -> List<Int> {
   var sizes = List<Int>()
   for size in least_diameter..=greatest_diameter {
     readings: Readings = mate.readings.map(_ => [size])
     suits = match mate.kind {
-      :shaft => fits(mate, Piece { kind: :sleeve, readings, limit }, wanted)
-      :sleeve => fits(Piece { kind: :shaft, readings, limit }, mate, wanted)
+      :shaft => fits(mate, Piece { kind: :sleeve, readings, limit }, clearance)
+      :sleeve => fits(Piece { kind: :shaft, readings, limit }, mate, clearance)
     }
 
     if suits { sizes.push(size) }
@@ -167,13 +173,13 @@ fn new_sizes(mate: Piece, limit: Int, wanted: Clearance) -> List<Int> {
   sizes
 }
 
-pub fn new_bores(shaft: Piece, wanted: Clearance) -> List<Int> {
-  new_sizes(shaft, greatest_diameter, wanted)
+pub fn new_bores(shaft: Piece, clearance: Clearance) -> List<Int> {
+  new_sizes(shaft, greatest_diameter, clearance)
 }
 
 // The sizes of a new shaft that would fit this sleeve, and be at least 1% over its minimum.
-pub fn new_diameters(sleeve: Piece, limit: Int, wanted: Clearance) -> List<Int> {
-  new_sizes(sleeve, limit, wanted).filter(size => 100 * size >= 101 * limit)
+pub fn new_diameters(sleeve: Piece, limit: Int, clearance: Clearance) -> List<Int> {
+  new_sizes(sleeve, limit, clearance).filter(size => 100 * size >= 101 * limit)
 }
 
 pub fn are_enough(sizes: [Int], tolerance: Tolerance) -> Bool {
@@ -182,28 +188,26 @@ pub fn are_enough(sizes: [Int], tolerance: Tolerance) -> Bool {
 
 // The new bores that would fit wherever a turning landed. There are none if it might remove
 // nothing, or pass the minimum.
-pub fn bores_after(shaft: Piece, to: Int, wanted: Clearance, leeway: Int) -> List<Int> {
+pub fn bores_after(shaft: Piece, to: Int, clearance: Clearance, leeway: Int) -> List<Int> {
   if landings(to, leeway).any(landing => shaft.depth(landing) == 0) { return [] }
 
-  by_landing = landings(to, leeway).map(landing => new_bores(shaft.cut_to(landing), wanted))
+  by_landing = landings(to, leeway).map(landing => new_bores(shaft.cut_to(landing), clearance))
   by_landing[0].filter(bore => by_landing.all(bores => bores.has(bore)))
 }
 
 // The turning that leaves a sound shaft enough new bores, unless it has those already.
-pub fn first_turning(
-  shaft: Piece,
-  wanted: Clearance,
-  tolerance: Tolerance,
-  min_depth: Int,
-) -> Int? {
-  if not shaft.is_sound() or are_enough(new_bores(shaft, wanted), tolerance) { return none }
+pub fn first_turning(shaft: Piece, settings: Settings) -> Int? {
+  Settings { clearance, tolerance, min_depth_um } = settings
+  if not shaft.is_sound() or are_enough(new_bores(shaft, clearance), tolerance) { return none }
 
   var working = List<Int>()
   for to in least_diameter..greatest_diameter {
-    if are_enough(bores_after(shaft, to, wanted, tolerance.cut_um), tolerance) { working.push(to) }
+    if are_enough(bores_after(shaft, to, clearance, tolerance.cut_um), tolerance) {
+      working.push(to)
+    }
   }
 
-  shaft.proposed(working, min_depth) else panic("some turning leaves enough bores")
+  shaft.proposed(working, min_depth_um) else panic("some turning leaves enough bores")
 }
 
 // ## A whole job
@@ -214,38 +218,26 @@ pub type Score = (Int, Int, Int, Int)
 
 pub fn plus(a: Score, b: Score) -> Score { (a.0 + b.0, a.1 + b.1, a.2 + b.2, a.3 + b.3) }
 
-pub fn score(
-  shaft: Piece,
-  sleeve: Piece,
-  wanted: Clearance,
-  tolerance: Tolerance,
-  min_depth: Int,
-) -> Score? {
-  if fits(shaft, sleeve, wanted) { return (1, 0, 0, 0) }
+pub fn score(shaft: Piece, sleeve: Piece, settings: Settings) -> Score? {
+  if fits(shaft, sleeve, settings.clearance) { return (1, 0, 0, 0) }
 
-  turning = cost_to_cut(shaft, sleeve, wanted, tolerance.cut_um, min_depth)
-  boring = cost_to_cut(sleeve, shaft, wanted, tolerance.cut_um, min_depth)
+  turning = cost_to_cut(shaft, sleeve, settings)
+  boring = cost_to_cut(sleeve, shaft, settings)
   (0, 1, -(try [turning, boring].filter_map(it => it).min()), 0)
 }
 
 // A worn-out shaft is replaced, and the new one may be made to suit an old sleeve.
-pub fn score_if_kept(
-  shaft: Piece,
-  sleeve: Piece,
-  wanted: Clearance,
-  tolerance: Tolerance,
-) -> Score? {
-  if shaft.is_sound() or not are_enough(new_diameters(sleeve, shaft.limit, wanted), tolerance) {
-    return none
-  }
+pub fn score_if_kept(shaft: Piece, sleeve: Piece, settings: Settings) -> Score? {
+  diameters = new_diameters(sleeve, shaft.limit, settings.clearance)
+  if shaft.is_sound() or not are_enough(diameters, settings.tolerance) { return none }
 
   (0, 0, 0, 1)
 }
 
 // A sound shaft that's left without a sleeve is turned until enough new ones would fit it.
-pub fn score_alone(shaft: Piece, wanted: Clearance, tolerance: Tolerance, min_depth: Int) -> Score {
-  to = first_turning(shaft, wanted, tolerance, min_depth) else return (0, 0, 0, 0)
-  (0, 0, -cost(shaft.depth(to), min_depth), 0)
+pub fn score_alone(shaft: Piece, settings: Settings) -> Score {
+  to = first_turning(shaft, settings) else return (0, 0, 0, 0)
+  (0, 0, -cost(shaft.depth(to), settings.min_depth_um), 0)
 }
 
 // What a shaft scores with each sleeve, and with none.
@@ -255,19 +247,12 @@ data Options { paired: List<Score?>, alone: Score }
 pub data Best { score: Score, sleeves: List<Int?> }
 
 // Each shaft in turn gets the earliest sleeve that still allows a plan with the best score.
-pub fn best_plan(
-  shafts: [Piece],
-  sleeves: [Piece],
-  wanted: Clearance,
-  tolerance: Tolerance,
-  min_depth: Int,
-) -> Best {
+pub fn best_plan(shafts: [Piece], sleeves: [Piece], settings: Settings) -> Best {
   rows = shafts.map(shaft => Options {
     paired: sleeves.map(sleeve => {
-      score(shaft, sleeve, wanted, tolerance, min_depth)
-        else score_if_kept(shaft, sleeve, wanted, tolerance)
+      score(shaft, sleeve, settings) else score_if_kept(shaft, sleeve, settings)
     }),
-    alone: score_alone(shaft, wanted, tolerance, min_depth),
+    alone: score_alone(shaft, settings),
   })
 
   var given = List<Int?>()

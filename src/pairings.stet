@@ -8,7 +8,7 @@ import server/row
 import server/verbs { Verbs }
 import ./access { Engineer, Worker }
 import ./cuts
-import ./fit { Clearance, Depth, Gaps, Tolerance }
+import ./fit { Gaps, Settings }
 import ./jobs { Job }
 import ./machining { Cut, Remedy }
 import ./parts { Label, Part }
@@ -38,22 +38,10 @@ fn rows(worker: Worker) -> sql.Rows<Pairing> {
 }
 
 // Two parts as they're now measured, and their job's settings as they now are.
-pub data Couple {
-  shaft: Part,
-  sleeve: Part,
-  clearance: Clearance,
-  tolerance: Tolerance,
-  min_depth: Depth,
-}
+pub data Couple { shaft: Part, sleeve: Part, settings: Settings }
 
 pub fn Couple.remedy(self) -> Remedy? {
-  machining.remedy(
-    @shaft.as_shaft(),
-    @sleeve.as_sleeve(),
-    @clearance,
-    @tolerance.cut_um,
-    @min_depth,
-  )
+  machining.remedy(@shaft.as_shaft(), @sleeve.as_sleeve(), @settings)
 }
 
 pub fn Couple.gaps(self) -> Gaps {
@@ -78,7 +66,7 @@ pub spec fn is_fit_for_service(couple: Couple) -> Bool {
     and fit.clears(
       couple.shaft.as_shaft().profile,
       couple.sleeve.as_sleeve().profile,
-      couple.clearance,
+      couple.settings.clearance,
     )
 }
 
@@ -132,10 +120,8 @@ fn Pairing.view(self, couple: Couple) -> PairingView {
       and machining.is_right_cut(
         couple.shaft.as_shaft(),
         couple.sleeve.as_sleeve(),
-        couple.clearance,
         cut,
-        couple.tolerance.cut_um,
-        couple.min_depth,
+        couple.settings,
       )
   }
 
@@ -158,9 +144,7 @@ pub fn find(worker: Worker, edit tx: Tx, id: Int) -> (Pairing, Couple) {
   couple = Couple {
     shaft: parts.find(worker, edit tx, pairing.shaft_id),
     sleeve: parts.find(worker, edit tx, pairing.sleeve_id),
-    clearance: job.clearance,
-    tolerance: job.tolerance,
-    min_depth: job.min_depth_um,
+    settings: job.settings.value,
   }
 
   (pairing, couple)
@@ -175,9 +159,7 @@ fn Pairing.couple(self, by_id: Map<Int, Part>, job: Job) -> Couple {
   Couple {
     shaft: by_id.get(@shaft_id) else panic("a pairing's shaft is read with it"),
     sleeve: by_id.get(@sleeve_id) else panic("a pairing's sleeve is read with it"),
-    clearance: job.clearance,
-    tolerance: job.tolerance,
-    min_depth: job.min_depth_um,
+    settings: job.settings.value,
   }
 }
 
@@ -227,13 +209,7 @@ fn hold(engineer: Engineer, edit tx: Tx, new: NewPairing) -> Created<PairingView
   sleeve.check_is_free()
 
   job = jobs.find(worker, edit tx, shaft.job_id)
-  couple = Couple {
-    shaft,
-    sleeve,
-    clearance: job.clearance,
-    tolerance: job.tolerance,
-    min_depth: job.min_depth_um,
-  }
+  couple = Couple { shaft, sleeve, settings: job.settings.value }
 
   couple.check_is_measured()
   if couple.status() == :no_fit {

@@ -1,7 +1,7 @@
 // Checks a plan against the model. It reads the plan's JSON into types of its own, as a client
 // would.
 import json { Json }
-import ./fit { Clearance, Gaps, Tolerance }
+import ./fit { Clearance, Gaps, Settings, Tolerance }
 import ./machining { Cut }
 import ./model { Piece, Score }
 import ./parts { State }
@@ -64,17 +64,13 @@ fn Unplaced.use(edit self, name: Name, kind: machining.Kind) -> Piece {
   entry.piece
 }
 
-pub fn check_plan(
-  body: Str,
-  entries: [Entry],
-  wanted: Clearance,
-  tolerance: Tolerance,
-  min_depth: Int,
-) {
+pub fn check_plan(body: Str, entries: [Entry], settings: Settings) {
   plan = json.decode<Plan>(body)
   unheld = entries.filter(entry => entry.pairing_id is none)
   free = unheld.filter(entry => entry.state == :measured)
-  expect plan.clearance == wanted and plan.tolerance == tolerance and plan.min_depth_um == min_depth
+  Settings { clearance, tolerance, min_depth_um } = settings
+  expect plan.clearance == clearance and plan.tolerance == tolerance
+  expect plan.min_depth_um == min_depth_um
   expect plan.waiting == unheld.filter(entry => entry.state != :measured).map(entry => entry.name())
   expect plan.worn_out
     == free.filter(entry => not entry.piece.is_sound()).map(entry => entry.name())
@@ -86,30 +82,24 @@ pub fn check_plan(
 
   for pair in plan.fits {
     (shaft, sleeve) = (left.use(pair.shaft, :shaft), left.use(pair.sleeve, :sleeve))
-    expect model.fits(shaft, sleeve, wanted) and pair.gaps == model.gaps(shaft, sleeve)
+    expect model.fits(shaft, sleeve, clearance) and pair.gaps == model.gaps(shaft, sleeve)
   }
 
   for pair in plan.near_misses {
-    check_cut(
-      pair.cut,
-      left.use(pair.shaft, :shaft),
-      left.use(pair.sleeve, :sleeve),
-      wanted,
-      tolerance,
-      min_depth,
-    )
+    check_cut(pair.cut, left.use(pair.shaft, :shaft), left.use(pair.sleeve, :sleeve), settings)
   }
 
-  for purchase in plan.purchases {
-    check_purchase(purchase, edit left, wanted, tolerance, min_depth)
-  }
+  for purchase in plan.purchases { check_purchase(purchase, edit left, settings) }
 
   // No sleeve is bought for a new shaft while a spare would suit it.
   for name in plan.spare_sleeves {
     spare = left.use(name, :sleeve)
     expect spare.is_sound() and plan.purchases.all(purchase => {
       not (purchase is :shaft_and_sleeve(order)
-        and model.are_enough(model.new_diameters(spare, order.min_diameter_um, wanted), tolerance))
+        and model.are_enough(
+          model.new_diameters(spare, order.min_diameter_um, clearance),
+          tolerance,
+        ))
     })
   }
 
@@ -122,16 +112,10 @@ pub fn check_plan(
   entered = free.sorted_by(entry => entry.id)
   (shafts, sleeves) =
     (entered.filter(it => it.piece.kind == :shaft), entered.filter(it => it.piece.kind == :sleeve))
-  best = model.best_plan(
-    shafts.map(it => it.piece),
-    sleeves.map(it => it.piece),
-    wanted,
-    tolerance,
-    min_depth,
-  )
+  best = model.best_plan(shafts.map(it => it.piece), sleeves.map(it => it.piece), settings)
   cuts = plan.near_misses.map(pair => pair.cut)
     + plan.purchases.filter_map(it => if it is :sleeve(new) { new.turn_first } else { none })
-  cost = cuts.sum(cut => model.cost(cut.depth_um, min_depth))
+  cost = cuts.sum(cut => model.cost(cut.depth_um, min_depth_um))
   kept = plan.purchases.count(it => it is :shaft(_))
   score: Score = (plan.fits.size, plan.near_misses.size, -cost, kept)
   expect score == best.score
@@ -143,17 +127,12 @@ pub fn check_plan(
   if plan.before_buying.is_empty() {
     for entry in entries {
       expect entry.state == :measured
-      if entry.piece.kind == :shaft {
-        expect is_provided_for(entry, plan, entries, wanted, tolerance, min_depth)
-      }
+      if entry.piece.kind == :shaft { expect is_provided_for(entry, plan, entries, settings) }
     }
   }
 
   expect plan.before_buying == entries.sorted_by(entry => entry.id).filter_map(entry => {
-    Task {
-      part: entry.name(),
-      step: try step_for(entry, plan, entries, wanted, tolerance, min_depth),
-    }
+    Task { part: entry.name(), step: try step_for(entry, plan, entries, settings) }
   })
 }
 
@@ -173,16 +152,9 @@ fn Plan.spare_kept_for(self, shaft: Entry) -> Name? {
 }
 
 // The shaft has a purchase, or a sleeve that fits it as it is or after one cut.
-fn is_provided_for(
-  shaft: Entry,
-  plan: Plan,
-  entries: [Entry],
-  wanted: Clearance,
-  tolerance: Tolerance,
-  min_depth: Int,
-) -> Bool {
+fn is_provided_for(shaft: Entry, plan: Plan, entries: [Entry], settings: Settings) -> Bool {
   if plan.sleeve_of(shaft, entries) is some(sleeve) {
-    return model.score(shaft.piece, sleeve.piece, wanted, tolerance, min_depth) is not none
+    return model.score(shaft.piece, sleeve.piece, settings) is not none
   }
 
   plan.purchases.any(purchase => match purchase {
@@ -192,83 +164,66 @@ fn is_provided_for(
   })
 }
 
-fn step_for(
-  entry: Entry,
-  plan: Plan,
-  entries: [Entry],
-  wanted: Clearance,
-  tolerance: Tolerance,
-  min_depth: Int,
-) -> Text? {
+fn step_for(entry: Entry, plan: Plan, entries: [Entry], settings: Settings) -> Text? {
   if entry.state != :measured { return "measure" }
   if entry.piece.kind == :sleeve { return none }
 
   if plan.sleeve_of(entry, entries) is some(sleeve) {
-    is_hopeless = sleeve.state == :measured
-      and model.score(entry.piece, sleeve.piece, wanted, tolerance, min_depth) is none
+    is_hopeless =
+      sleeve.state == :measured and model.score(entry.piece, sleeve.piece, settings) is none
     return if is_hopeless { "release" } else { none }
   }
 
-  is_too_uneven = model.first_turning(entry.piece, wanted, tolerance, min_depth) is not none
+  is_too_uneven = model.first_turning(entry.piece, settings) is not none
   if is_too_uneven { "turn" } else { none }
 }
 
 // The cut is needed and is the one to propose, and its range goes on as far as would work.
-pub fn check_cut(
-  cut: Cut,
-  shaft: Piece,
-  sleeve: Piece,
-  wanted: Clearance,
-  tolerance: Tolerance,
-  min_depth: Int,
-) {
+pub fn check_cut(cut: Cut, shaft: Piece, sleeve: Piece, settings: Settings) {
   (piece, mate) = if cut.part == :shaft { (shaft, sleeve) } else { (sleeve, shaft) }
-  working = model.working_cuts(piece, mate, wanted, tolerance.cut_um)
-  expect piece.proposed(working, min_depth) == cut.to_um
+  working = model.working_cuts(piece, mate, settings.clearance, settings.tolerance.cut_um)
+  expect piece.proposed(working, settings.min_depth_um) == cut.to_um
   expect working.max_by(to => piece.depth(to)) == cut.no_further_than_um
   expect cut.depth_um == piece.depth(cut.to_um)
 
-  cost = model.cost(cut.depth_um, min_depth)
-  expect model.score(shaft, sleeve, wanted, tolerance, min_depth) == (0, 1, -cost, 0)
-  expect (cut.part == :sleeve)
-    == (model.cost_to_cut(sleeve, shaft, wanted, tolerance.cut_um, min_depth) == cost)
+  cost = model.cost(cut.depth_um, settings.min_depth_um)
+  expect model.score(shaft, sleeve, settings) == (0, 1, -cost, 0)
+  expect (cut.part == :sleeve) == (model.cost_to_cut(sleeve, shaft, settings) == cost)
 }
 
 fn Sizes.list(self) -> List<Int> { List.filled_by(@max_um - @min_um + 1, at => @min_um + at) }
 
 // The bores are all those that fit wherever the turning lands, and its range is just the sizes at
 // which they'd all still fit.
-fn check_turning(cut: Cut, bore: Sizes, shaft: Piece, wanted: Clearance, leeway: Int) {
+fn check_turning(cut: Cut, bore: Sizes, shaft: Piece, settings: Settings) {
+  (clearance, leeway) = (settings.clearance, settings.tolerance.cut_um)
   expect cut.part == :shaft and cut.depth_um == shaft.depth(cut.to_um)
-  expect bore.list() == model.bores_after(shaft, cut.to_um, wanted, leeway)
+  expect bore.list() == model.bores_after(shaft, cut.to_um, clearance, leeway)
   expect cut.no_further_than_um <= cut.to_um
   for to in cut.no_further_than_um - 1..=cut.to_um {
-    fitting = model.bores_after(shaft, to, wanted, leeway)
+    fitting = model.bores_after(shaft, to, clearance, leeway)
     expect bore.list().all(size => fitting.has(size)) == (to >= cut.no_further_than_um)
   }
 }
 
-fn check_purchase(
-  purchase: Purchase,
-  edit left: Unplaced,
-  wanted: Clearance,
-  tolerance: Tolerance,
-  min_depth: Int,
-) {
+fn check_purchase(purchase: Purchase, edit left: Unplaced, settings: Settings) {
+  Settings { clearance, tolerance, .. } = settings
   match purchase {
     :sleeve(order) => {
       shaft = left.use(order.for_shaft, :shaft)
       expect model.are_enough(order.bore.list(), tolerance)
-      expect order.turn_first?.to_um == model.first_turning(shaft, wanted, tolerance, min_depth)
+      expect order.turn_first?.to_um == model.first_turning(shaft, settings)
       match order.turn_first {
-        none => { expect order.bore.list() == model.new_bores(shaft, wanted) }
-        some(cut) => check_turning(cut, order.bore, shaft, wanted, tolerance.cut_um)
+        none => {
+          expect order.bore.list() == model.new_bores(shaft, clearance)
+        }
+        some(cut) => check_turning(cut, order.bore, shaft, settings)
       }
     }
     :shaft(order) => {
       (worn, sleeve) = (left.use(order.replaces, :shaft), left.use(order.for_sleeve, :sleeve))
       expect not worn.is_sound() and model.are_enough(order.diameter.list(), tolerance)
-      expect order.diameter.list() == model.new_diameters(sleeve, worn.limit, wanted)
+      expect order.diameter.list() == model.new_diameters(sleeve, worn.limit, clearance)
     }
     :shaft_and_sleeve(order) => {
       worn = left.use(order.replaces, :shaft)

@@ -1,6 +1,6 @@
 // Chooses which shaft goes with which sleeve.
 import ./buying
-import ./fit { Clearance, Depth, Leeway, PointCount, Shaft, Sleeve, Tolerance }
+import ./fit { Clearance, Leeway, PointCount, Settings, Shaft, Sleeve }
 import ./machining { Cost, Remedy, max_cost }
 import ./matching { Pair, Weight }
 
@@ -9,14 +9,12 @@ pub const max_parts = 500  // The most shafts in a job, and the most sleeves.
 // The parts that are free to be paired, in the order entered, which settles ties. In a Pair, the
 // row is a shaft and the column is a sleeve.
 pub data Stock {
-  clearance: Clearance,
-  tolerance: Tolerance,
-  min_depth: Depth,
+  settings: Settings,
   points: PointCount,
   shafts: List<Shaft>,
   sleeves: List<Sleeve>,
 }
-  where clearance.has_room_for(tolerance),
+  where settings.clearance.has_room_for(settings.tolerance),
     shafts.size <= max_parts,
     sleeves.size <= max_parts,
     shafts.all(shaft => shaft.profile.size == points),
@@ -26,24 +24,12 @@ pub fn Stock.remedy(self, pair: Pair) -> Remedy? {
   claim never panics
   claim terminates
   claim if pair.row < @shafts.size and pair.column < @sleeves.size {
-    result == machining.remedy(
-      @shafts[pair.row],
-      @sleeves[pair.column],
-      @clearance,
-      @tolerance.cut_um,
-      @min_depth,
-    )
+    result == machining.remedy(@shafts[pair.row], @sleeves[pair.column], @settings)
   } else {
     result is none
   }
 
-  machining.remedy(
-    try @shafts.get(pair.row),
-    try @sleeves.get(pair.column),
-    @clearance,
-    @tolerance.cut_um,
-    @min_depth,
-  )
+  machining.remedy(try @shafts.get(pair.row), try @sleeves.get(pair.column), @settings)
 }
 
 // The cost of the turning that the shaft in this row needs if a new sleeve is bought for it.
@@ -52,8 +38,7 @@ pub fn Stock.cost_if_unpaired(self, row: Int) -> Cost {
   claim terminates
 
   shaft = @shafts.get(row) else return 0
-  machining.turning_for_new_sleeve(shaft, @clearance, @tolerance, @min_depth)?.cost(@min_depth)
-    else 0
+  machining.turning_for_new_sleeve(shaft, @settings)?.cost(@settings.min_depth_um) else 0
 }
 
 // No part is used twice, and each pair fits as it is or after a cut.
@@ -64,13 +49,13 @@ pub spec fn is_workable(stock: Stock, pairs: [Pair]) -> Bool {
 spec fn is_safe_to_follow(
   shaft: Shaft,
   sleeve: Sleeve,
-  wanted: Clearance,
+  clearance: Clearance,
   leeway: Leeway,
   advice: Remedy?,
 ) -> Bool {
   not shaft.is_worn_out() and not sleeve.is_worn_out() and match advice {
-    some(:as_is) => fit.clears(shaft.profile, sleeve.profile, wanted)
-    some(:cut(cut)) => machining.cut_works(shaft, sleeve, wanted, cut.part, cut.to_um, leeway)
+    some(:as_is) => fit.clears(shaft.profile, sleeve.profile, clearance)
+    some(:cut(cut)) => machining.cut_works(shaft, sleeve, clearance, cut.part, cut.to_um, leeway)
     none => false
   }
 }
@@ -81,7 +66,7 @@ pub spec fn uncut_count(stock: Stock, pairs: [Pair]) -> Int {
 
 pub spec fn paired_cost(stock: Stock, pairs: [Pair]) -> Int {
   pairs.sum(pair => if stock.remedy(pair) is some(:cut(cut)) {
-    cut.cost(stock.min_depth)
+    cut.cost(stock.settings.min_depth_um)
   } else {
     0
   })
@@ -136,8 +121,7 @@ fn Stock.can_reuse(self, pair: Pair) -> Bool {
 
   shaft = @shafts.get(pair.row) else return false
   sleeve = @sleeves.get(pair.column) else return false
-  shaft.is_worn_out()
-    and buying.replacement(shaft, sleeve, @clearance, @tolerance.purchase_um) is not none
+  shaft.is_worn_out() and buying.replacement(shaft, sleeve, @settings) is not none
 }
 
 // One unit of cost outweighs all the reuses that a job could have, one more pair outweighs all
@@ -153,7 +137,7 @@ fn Stock.weigh(self, pair: Pair, cost_saved: Cost) -> Weight {
   match @remedy(pair) {
     none => Int(@can_reuse(pair))
     some(:as_is) => pair_weight + cost_saved * cost_weight + uncut_weight
-    some(:cut(cut)) => pair_weight + (cost_saved - cut.cost(@min_depth)) * cost_weight
+    some(:cut(cut)) => pair_weight + (cost_saved - cut.cost(@settings.min_depth_um)) * cost_weight
   }
 }
 
@@ -167,8 +151,8 @@ pub fn choose(stock: Stock) -> Choice {
       and is_safe_to_follow(
         stock.shafts[pair.row],
         stock.sleeves[pair.column],
-        stock.clearance,
-        stock.tolerance.cut_um,
+        stock.settings.clearance,
+        stock.settings.tolerance.cut_um,
         stock.remedy(pair),
       )
   }

@@ -1,14 +1,12 @@
 import random
 import ./buying
 import ./model { Score }
-import ./samples { shaft, sleeve, usual }
+import ./samples { shaft, sleeve }
 
 // Round parts that were measured at one point.
 fn stock_of(diameters: [Int], bores: [Int]) -> Stock {
   Stock {
-    clearance: usual,
-    tolerance: fit.exact,
-    min_depth: 0,
+    settings: samples.settings(),
     points: 1,
     shafts: diameters.map(diameter => shaft([[diameter]])),
     sleeves: bores.map(bore => sleeve([[bore]])),
@@ -30,9 +28,7 @@ test "of two sleeves that fit, the one that's nearer to another shaft is kept fo
 test "an uncut pair isn't given up for two cut ones" {
   // Neither the second shaft nor the second sleeve has the metal to suit the other.
   stock = Stock {
-    clearance: usual,
-    tolerance: fit.exact,
-    min_depth: 0,
+    settings: samples.settings(),
     points: 1,
     shafts: [shaft([[500_000]]), shaft([[500_200]], min_diameter: 500_200)],
     sleeves: [sleeve([[500_500]]), sleeve([[500_300]], max_bore: 500_400)],
@@ -56,15 +52,11 @@ test "the plan is the best that the model finds, with its ties settled the same 
 }
 
 fn check_drawn_job(edit rng: random.Rng) {
-  (points, clearance) = (1 + rng.below(3), model.draw_clearance(edit rng))
-  tolerance = model.draw_tolerance(edit rng, clearance)
-  min_depth = model.draw_min_depth(edit rng)
+  (points, settings) = (1 + rng.below(3), model.draw_settings(edit rng))
   shafts = List.filled_by(rng.below(6), _ => draw_shaft(edit rng, points))
   sleeves = List.filled_by(rng.below(6), _ => model.draw(edit rng, :sleeve, points))
   stock = Stock {
-    clearance,
-    tolerance,
-    min_depth,
+    settings,
     points,
     shafts: shafts.map(it => shaft(it.readings, it.limit)),
     sleeves: sleeves.map(it => sleeve(it.readings, it.limit)),
@@ -75,24 +67,23 @@ fn check_drawn_job(edit rng: random.Rng) {
   for pair in choice.pairs {
     score: Score = match stock.remedy(pair) else panic("a chosen pair has a remedy") {
       :as_is => (1, 0, 0, 0)
-      :cut(cut) => (0, 1, -model.cost(cut.depth_um, min_depth), 0)
+      :cut(cut) => (0, 1, -model.cost(cut.depth_um, settings.min_depth_um), 0)
     }
 
-    expect model.score(shafts[pair.row], sleeves[pair.column], clearance, tolerance, min_depth)
-      == score
+    expect model.score(shafts[pair.row], sleeves[pair.column], settings) == score
     total = model.plus(total, score)
   }
 
   for purchase in buying.purchases(stock, choice) {
     piece = shafts[purchase.shaft]
     total = model.plus(total, match purchase.need {
-      :shaft(_, spare) => model.score_if_kept(piece, sleeves[spare], clearance, tolerance)
+      :shaft(_, spare) => model.score_if_kept(piece, sleeves[spare], settings)
         else panic("a kept sleeve suits a new shaft")
-      else => model.score_alone(piece, clearance, tolerance, min_depth)
+      else => model.score_alone(piece, settings)
     })
   }
 
-  best = model.best_plan(shafts, sleeves, clearance, tolerance, min_depth)
+  best = model.best_plan(shafts, sleeves, settings)
   expect total == best.score
 
   chosen = choice.pairs + choice.reuses

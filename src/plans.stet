@@ -1,11 +1,12 @@
 // A job's plan. It's worked out from the latest measurements each time, and never stored.
+import format { Flat }
 import json { Json }
 import server/db
 import server/http
 import server/verbs { Verbs }
 import ./access { Worker }
 import ./buying { Purchase, Sizes }
-import ./fit { Clearance, Depth, Gaps, Length, Tolerance }
+import ./fit { Clearance, Depth, Gaps, Length, Settings }
 import ./jobs { Job }
 import ./machining { Cut, Kind }
 import ./matching { Pair }
@@ -19,9 +20,7 @@ pub fn add_routes(edit router: http.Router<Text>) {
 }
 
 data Plan is Json {
-  clearance: Clearance,
-  tolerance: Tolerance,
-  min_depth_um: Depth,
+  settings: Flat<Settings>,
   pairings: List<PairingView>,  // The rest of the plan is about the parts that these don't hold.
   fits: List<Fit> = [],
   near_misses: List<NearMiss> = [],
@@ -68,64 +67,30 @@ spec fn names_free(label: Label, part: Part, kind: Kind) -> Bool {
   names(label, part) and part.kind == kind and is_free(part)
 }
 
-spec fn is_right_fit(pair: Fit, shaft: Part, sleeve: Part, wanted: Clearance) -> Bool {
+spec fn is_right_fit(pair: Fit, shaft: Part, sleeve: Part, clearance: Clearance) -> Bool {
   names_free(pair.shaft, shaft, :shaft)
     and names_free(pair.sleeve, sleeve, :sleeve)
     and not shaft.is_worn_out()
     and not sleeve.is_worn_out()
-    and fit.clears(shaft.as_shaft().profile, sleeve.as_sleeve().profile, wanted)
+    and fit.clears(shaft.as_shaft().profile, sleeve.as_sleeve().profile, clearance)
     and pair.gaps == fit.gaps_between(shaft.as_shaft().profile, sleeve.as_sleeve().profile)
 }
 
-spec fn is_right_near_miss(
-  pair: NearMiss,
-  shaft: Part,
-  sleeve: Part,
-  wanted: Clearance,
-  tolerance: Tolerance,
-  min_depth: Depth,
-) -> Bool {
+spec fn is_right_near_miss(pair: NearMiss, shaft: Part, sleeve: Part, settings: Settings) -> Bool {
   names_free(pair.shaft, shaft, :shaft)
     and names_free(pair.sleeve, sleeve, :sleeve)
     and not shaft.is_worn_out()
     and not sleeve.is_worn_out()
-    and machining.is_right_cut(
-      shaft.as_shaft(),
-      sleeve.as_sleeve(),
-      wanted,
-      pair.cut,
-      tolerance.cut_um,
-      min_depth,
-    )
+    and machining.is_right_cut(shaft.as_shaft(), sleeve.as_sleeve(), pair.cut, settings)
 }
 
-spec fn is_right_order(
-  order: Order,
-  shaft: Part,
-  in_job: [Part],
-  wanted: Clearance,
-  tolerance: Tolerance,
-  min_depth: Depth,
-) -> Bool {
+spec fn is_right_order(order: Order, shaft: Part, in_job: [Part], settings: Settings) -> Bool {
   match order {
     :sleeve(new) => names_free(new.for_shaft, shaft, :shaft)
-      and buying.is_right_sleeve(
-        new.bore,
-        new.turn_first,
-        shaft.as_shaft(),
-        wanted,
-        tolerance,
-        min_depth,
-      )
+      and buying.is_right_sleeve(new.bore, new.turn_first, shaft.as_shaft(), settings)
     :shaft(new) => names_free(new.replaces, shaft, :shaft) and any sleeve in in_job {
       names_free(new.for_sleeve, sleeve, :sleeve)
-        and buying.is_right_shaft(
-          new.diameter,
-          shaft.as_shaft(),
-          sleeve.as_sleeve(),
-          wanted,
-          tolerance.purchase_um,
-        )
+        and buying.is_right_shaft(new.diameter, shaft.as_shaft(), sleeve.as_sleeve(), settings)
     }
     :shaft_and_sleeve(new) => names_free(new.replaces, shaft, :shaft)
       and shaft.is_worn_out()
@@ -203,29 +168,24 @@ spec fn is_provided_for(plan: Plan, shaft: Part) -> Bool {
 // ## Working it out
 
 fn plan_for(job: Job, in_job: [Part], held: [PairingView]) -> Plan {
-  claim result.clearance == job.clearance and result.tolerance == job.tolerance
-  claim result.min_depth_um == job.min_depth_um
-  claim result.pairings == held
+  spec settings = job.settings.value
+  claim result.settings == job.settings and result.pairings == held
 
   // Each line is about parts of this job, under their own labels, and is true of their readings.
   claim every pair in result.fits {
     any shaft in in_job {
-      any sleeve in in_job { is_right_fit(pair, shaft, sleeve, job.clearance) }
+      any sleeve in in_job { is_right_fit(pair, shaft, sleeve, settings.clearance) }
     }
   }
 
   claim every pair in result.near_misses {
     any shaft in in_job {
-      any sleeve in in_job {
-        is_right_near_miss(pair, shaft, sleeve, job.clearance, job.tolerance, job.min_depth_um)
-      }
+      any sleeve in in_job { is_right_near_miss(pair, shaft, sleeve, settings) }
     }
   }
 
   claim every order in result.purchases {
-    any shaft in in_job {
-      is_right_order(order, shaft, in_job, job.clearance, job.tolerance, job.min_depth_um)
-    }
+    any shaft in in_job { is_right_order(order, shaft, in_job, settings) }
   }
 
   claim every label in result.spare_sleeves {
@@ -263,8 +223,8 @@ fn plan_for(job: Job, in_job: [Part], held: [PairingView]) -> Plan {
   // No other way to pair the free parts is better, counting every cut that the plan asks for.
   claim every rival: List<Pair> {
     stock = Bench(job, in_job).stock
-    cost = result.near_misses.sum(pair => pair.cut.cost(job.min_depth_um))
-      + result.purchases.sum(order => turning_cost(order, job.min_depth_um))
+    cost = result.near_misses.sum(pair => pair.cut.cost(settings.min_depth_um))
+      + result.purchases.sum(order => turning_cost(order, settings.min_depth_um))
     if planner.is_workable(stock, rival) {
       planner.is_no_worse_than(
         stock,
@@ -283,9 +243,7 @@ fn plan_for(job: Job, in_job: [Part], held: [PairingView]) -> Plan {
   orders = bench.orders(purchases)
   before_buying = tasks_before_buying(in_job, held, orders)
   plan = Plan {
-    clearance: job.clearance,
-    tolerance: job.tolerance,
-    min_depth_um: job.min_depth_um,
+    settings: job.settings,
     pairings: copy held,
     fits,
     near_misses,
@@ -410,17 +368,14 @@ type Bench { shafts: List<Part>, sleeves: List<Part>, stock: Stock }
   }
 
 fn Bench.new(job: Job, in_job: [Part]) -> Bench {
-  claim result.stock.clearance == job.clearance and result.stock.tolerance == job.tolerance
-  claim result.stock.min_depth == job.min_depth_um
+  claim result.stock.settings == job.settings.value
   claim identical(result.shafts, in_job.filter(part => is_free(part) and part.kind == :shaft))
   claim identical(result.sleeves, in_job.filter(part => is_free(part) and part.kind == :sleeve))
 
   shafts = in_job.filter(part => can_be_planned(part) and part.kind == :shaft)
   sleeves = in_job.filter(part => can_be_planned(part) and part.kind == :sleeve)
   stock = Stock {
-    clearance: job.clearance,
-    tolerance: job.tolerance,
-    min_depth: job.min_depth_um,
+    settings: job.settings.value,
     points: job.points,
     shafts: shafts.map(part => part.as_shaft()),
     sleeves: sleeves.map(part => part.as_sleeve()),
@@ -433,23 +388,20 @@ fn Bench.describe(self, pairs: [Pair]) -> (List<Fit>, List<NearMiss>) {
   proved require planner.is_workable(@stock, pairs)
   claim every pair in result.0 {
     any shaft in @shafts {
-      any sleeve in @sleeves { is_right_fit(pair, shaft, sleeve, @stock.clearance) }
+      any sleeve in @sleeves { is_right_fit(pair, shaft, sleeve, @stock.settings.clearance) }
     }
   }
 
   claim every pair in result.1 {
     any shaft in @shafts {
-      any sleeve in @sleeves {
-        is_right_near_miss(
-          pair, shaft, sleeve, @stock.clearance, @stock.tolerance, @stock.min_depth,
-        )
-      }
+      any sleeve in @sleeves { is_right_near_miss(pair, shaft, sleeve, @stock.settings) }
     }
   }
 
   claim result.0.size == planner.uncut_count(@stock, pairs)
     and result.0.size + result.1.size == pairs.size
-  claim result.1.sum(pair => pair.cut.cost(@stock.min_depth)) == planner.paired_cost(@stock, pairs)
+  claim result.1.sum(pair => pair.cut.cost(@stock.settings.min_depth_um))
+    == planner.paired_cost(@stock, pairs)
   claim if @shafts.all_distinct(part => part.id) {
     every row, part in @shafts {
       result.0.count(pair => pair.shaft.id == part.id)
@@ -496,12 +448,10 @@ fn Bench.orders(self, purchases: [Purchase]) -> List<Order> {
   }
 
   claim every order in result {
-    any shaft in @shafts {
-      is_right_order(order, shaft, @sleeves, @stock.clearance, @stock.tolerance, @stock.min_depth)
-    }
+    any shaft in @shafts { is_right_order(order, shaft, @sleeves, @stock.settings) }
   }
 
-  claim result.sum(order => turning_cost(order, @stock.min_depth))
+  claim result.sum(order => turning_cost(order, @stock.settings.min_depth_um))
     == purchases.sum(purchase => buying.turning_cost(purchase.need, @stock))
 
   claim if @shafts.all_distinct(part => part.id) {

@@ -523,9 +523,7 @@ fn part_of(entry: Entry) -> Part {
 
 test "each part has one place in the plan, among held, waiting and worn-out ones" (seed: u64) {
   var rng = random.new(seed)
-  (points, clearance) = (1 + rng.below(3), model.draw_clearance(edit rng))
-  tolerance = model.draw_tolerance(edit rng, clearance)
-  min_depth = model.draw_min_depth(edit rng)
+  (points, settings) = (1 + rng.below(3), model.draw_settings(edit rng))
 
   // Shafts and sleeves are mixed, and share their tags, so that only its id tells a part apart.
   var entries = List.filled_by(rng.below(15), at => Entry {
@@ -549,9 +547,7 @@ test "each part has one place in the plan, among held, waiting and worn-out ones
     couple = pairings.Couple {
       shaft: part_of(entries[shaft]),
       sleeve: part_of(entries[sleeve]),
-      clearance,
-      tolerance,
-      min_depth,
+      settings,
     }
 
     held.push(PairingView {
@@ -566,9 +562,9 @@ test "each part has one place in the plan, among held, waiting and worn-out ones
     })
   }
 
-  job = Job { id: Id(1), name: "Mill 1", points, clearance, tolerance, min_depth_um: min_depth }
+  job = Job { id: Id(1), name: "Mill 1", points, settings: Flat(settings) }
   plan = plan_for(job, entries.map(entry => part_of(entry)), held)
-  plan_check.check_plan(json.encode(plan), entries, clearance, tolerance, min_depth)
+  plan_check.check_plan(json.encode(plan), entries, settings)
 }
 
 fn hold_in(edit entries: List<Entry>, ids: [Int]) {
@@ -623,10 +619,8 @@ fn follow_a_line(edit rng: random.Rng, edit plan: Plan, edit entries: List<Entry
 // This needs no model, so its jobs can be larger than those above.
 test "following a plan in any order leaves the rest of it as it was" (seed: u64) {
   var rng = random.new(seed)
-  (points, clearance) = (1 + rng.below(3), model.draw_clearance(edit rng))
-  tolerance = model.draw_tolerance(edit rng, clearance)
-  min_depth_um = model.draw_min_depth(edit rng)
-  job = Job { id: Id(1), name: "Mill 1", points, clearance, tolerance, min_depth_um }
+  (points, settings) = (1 + rng.below(3), model.draw_settings(edit rng))
+  job = Job { id: Id(1), name: "Mill 1", points, settings: Flat(settings) }
   var entries = List.filled_by(rng.below(50), id => Entry {
     id,
     tag: "T{id}",

@@ -1,7 +1,12 @@
 // Parts for the tests of the rules.
-import ./fit { Clearance, Readings, Shaft, Sleeve }
+import ./fit { Clearance, Depth, Leeway, Readings, Settings, Shaft, Sleeve, Tolerance }
 
 pub const usual = Clearance { min_um: 400, max_um: 600 }
+
+// The usual clearance, with no tolerance or minimum depth unless they're given.
+pub fn settings(cut_um: Leeway = 0, min_depth_um: Depth = 0) -> Settings {
+  Settings { clearance: usual, tolerance: Tolerance { cut_um, purchase_um: 0 }, min_depth_um }
+}
 
 pub fn shaft(readings: Readings, min_diameter: Int = 490_000) -> Shaft {
   Shaft { profile: fit.profile_of(readings), min_diameter }

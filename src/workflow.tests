@@ -5,7 +5,7 @@ import json
 import keys { KeyChecks }
 import random { Rng }
 import server/scenarios { Reply, TestClient }
-import ./fit { Clearance, Tolerance }
+import ./fit { Clearance, Settings, Tolerance }
 import ./machining { Kind }
 import ./model { Piece }
 import ./plan_check { Entry }
@@ -20,9 +20,7 @@ data Ordered { id: Int, to_um: Int, tolerance_um: Int, is_cancelled: Bool = fals
 data Workshop {
   job: Int,
   machinist: TestClient,
-  clearance: Clearance = model.usual,
-  tolerance: Tolerance = fit.exact,
-  min_depth: Int = 0,
+  settings: Settings = Settings { clearance: model.usual, tolerance: fit.exact, min_depth_um: 0 },
   parts: Map<Int, Entry> = Map(),
   pairings: List<Held> = [],
   last_cuts: Map<Int, Ordered> = Map(),  // By the id of the part.
@@ -83,7 +81,7 @@ fn Workshop.refusal_to_measure(self, entry: Entry, piece: Piece) -> Text? {
   if was_cut and not piece.has_less_metal_than(entry.piece) { return "cut_not_shown" }
 
   mate = try @mate_of(entry)
-  unless(not @would_spoil(mate, piece, @clearance), "cut_in_progress")
+  unless(not @would_spoil(mate, piece, @settings.clearance), "cut_in_progress")
 }
 
 // A machined part usually comes out within its tolerance, but its old sheet may be typed in again.
@@ -116,27 +114,28 @@ fn Workshop.mate_of(self, entry: Entry) -> Entry? {
 fn Workshop.refusal_to_cut(self, entry: Entry, to_um: Int) -> Text? {
   if stale([entry]) is some(code) { return code }
 
-  landings = model.landings(to_um, @tolerance.cut_um)
+  leeway = @settings.tolerance.cut_um
+  landings = model.landings(to_um, leeway)
   if landings.any(landing => not entry.piece.cut_to(landing).is_sound()) { return "past_minimum" }
   if landings.any(landing => entry.piece.depth(landing) == 0) { return "removes_nothing" }
 
   mate = try @mate_of(entry)
   if stale([mate]) is some(code) { return code }
 
-  unless(is_called_for(entry.piece, to_um, @tolerance.cut_um, mate.piece, @clearance), "wrong_cut")
+  unless(is_called_for(entry.piece, to_um, leeway, mate.piece, @settings.clearance), "wrong_cut")
 }
 
-fn is_called_for(piece: Piece, to_um: Int, leeway: Int, mate: Piece, wanted: Clearance) -> Bool {
+fn is_called_for(piece: Piece, to_um: Int, leeway: Int, mate: Piece, clearance: Clearance) -> Bool {
   (shaft, sleeve) = if mate.kind == :sleeve { (piece, mate) } else { (mate, piece) }
-  not model.fits(shaft, sleeve, wanted)
-    and model.working_cuts(piece, mate, wanted, leeway).has(to_um)
+  not model.fits(shaft, sleeve, clearance)
+    and model.working_cuts(piece, mate, clearance, leeway).has(to_um)
 }
 
 // Whether the part is on the lathe, for a cut that this mate and clearance don't call for.
-fn Workshop.would_spoil(self, entry: Entry, mate: Piece, wanted: Clearance) -> Bool {
+fn Workshop.would_spoil(self, entry: Entry, mate: Piece, clearance: Clearance) -> Bool {
   entry.state == :being_machined
     and @last_cuts.get(entry.id) is some(cut)
-    and not is_called_for(entry.piece, cut.to_um, cut.tolerance_um, mate, wanted)
+    and not is_called_for(entry.piece, cut.to_um, cut.tolerance_um, mate, clearance)
 }
 
 // The diameter is near a reading, near the part's limit, or one that would suit its mate if the
@@ -146,22 +145,26 @@ fn Workshop.order(edit self, edit rng: Rng, id: Int) {
   var choices: List<Int> =
     [entry.piece.readings[0][0], entry.piece.limit].map(near => near - 2 + rng.below(5))
   if @mate_of(entry) is some(mate) {
-    choices += model.working_cuts(entry.piece, mate.piece, @clearance, 0)
+    choices += model.working_cuts(entry.piece, mate.piece, @settings.clearance, 0)
   }
 
   to_um = choices[rng.below(choices.size)]
   reply = shop.order(id, to_um)
   action = if entry.pairing_id is none { "cut a free part" } else { "cut a held part" }
   refusal = @refusal_to_cut(entry, to_um)
-  if @tolerance.cut_um > 0 {
+  if @settings.tolerance.cut_um > 0 {
     @outcomes.add("{action} with a tolerance: {refusal else "done"}")
   }
 
   if @expects(action, reply, refusal) {
     expect reply.int_at("part_id") == id and reply.int_at("to_um") == to_um
-    expect reply.int_at("tolerance_um") == @tolerance.cut_um
+    expect reply.int_at("tolerance_um") == @settings.tolerance.cut_um
     @parts[id] = Entry { ..entry, state: :being_machined }
-    @last_cuts[id] = Ordered { id: reply.int_at("id"), to_um, tolerance_um: @tolerance.cut_um }
+    @last_cuts[id] = Ordered {
+      id: reply.int_at("id"),
+      to_um,
+      tolerance_um: @settings.tolerance.cut_um,
+    }
   }
 }
 
@@ -203,10 +206,7 @@ fn Workshop.hold(edit self, edit rng: Rng, id: Int) {
   (shaft, sleeve) = if entry.piece.kind == :shaft { (entry, mate) } else { (mate, entry) }
   refusal = unless(shaft.pairing_id is none and sleeve.pairing_id is none, "already_paired")
     else stale([shaft, sleeve])
-    else unless(
-      model.score(shaft.piece, sleeve.piece, @clearance, @tolerance, @min_depth) is not none,
-      "no_fit",
-    )
+    else unless(model.score(shaft.piece, sleeve.piece, @settings) is not none, "no_fit")
 
   reply = shop.hold(shaft.id, sleeve.id)
   if @expects("hold", reply, refusal) {
@@ -223,7 +223,7 @@ fn Workshop.release(edit self, at: Int) {
 }
 
 fn Workshop.fits(self, held: Held) -> Bool {
-  model.fits(@part(held.shaft_id).piece, @part(held.sleeve_id).piece, @clearance)
+  model.fits(@part(held.shaft_id).piece, @part(held.sleeve_id).piece, @settings.clearance)
 }
 
 fn Workshop.approve(edit self, at: Int) {
@@ -246,19 +246,22 @@ fn refusal_for_room(clearance: Clearance, tolerance: Tolerance) -> Text? {
 
 // It's drawn for a range that's a little wider than the job's, so some are refused.
 fn Workshop.set_tolerance(edit self, edit rng: Rng) {
+  clearance = @settings.clearance
   tolerance =
-    model.draw_tolerance(edit rng, Clearance { ..@clearance, max_um: @clearance.max_um + 1 })
+    model.draw_tolerance(edit rng, Clearance { ..clearance, max_um: clearance.max_um + 1 })
   reply = shop.set_tolerance(@job, tolerance.cut_um, tolerance.purchase_um)
   is_cutting = @pairings.any(held => @status(held) == "being_machined")
   action = if is_cutting { "tolerance during a cut" } else { "tolerance" }
-  if @expects(action, reply, refusal_for_room(@clearance, tolerance)) { @tolerance = tolerance }
+  if @expects(action, reply, refusal_for_room(clearance, tolerance)) {
+    @settings.tolerance = tolerance
+  }
 }
 
 fn Workshop.set_min_depth(edit self, edit rng: Rng) {
-  @min_depth = model.draw_min_depth(edit rng)
+  @settings.min_depth_um = model.draw_min_depth(edit rng)
   is_cutting = @pairings.any(held => @status(held) == "being_machined")
   action = if is_cutting { "minimum depth during a cut" } else { "minimum depth" }
-  _ = @expects(action, shop.set_min_depth(@job, @min_depth), none)
+  _ = @expects(action, shop.set_min_depth(@job, @settings.min_depth_um), none)
 }
 
 fn Workshop.set_clearance(edit self, clearance: Clearance) {
@@ -269,8 +272,8 @@ fn Workshop.set_clearance(edit self, clearance: Clearance) {
   reply = shop.set_clearance(@job, clearance.min_um, clearance.max_um)
   is_cutting = @pairings.any(held => @status(held) == "being_machined")
   action = if is_cutting { "clearance during a cut" } else { "clearance" }
-  refusal =
-    refusal_for_room(clearance, @tolerance) else unless(spoiled.is_empty(), "cut_in_progress")
+  refusal = refusal_for_room(clearance, @settings.tolerance)
+    else unless(spoiled.is_empty(), "cut_in_progress")
   if not @expects(action, reply, refusal) {
     if refusal == "cut_in_progress" {
       expect spoiled.any(entry => reply.text_at("error").contains(entry.tag))
@@ -279,7 +282,7 @@ fn Workshop.set_clearance(edit self, clearance: Clearance) {
     return
   }
 
-  @clearance = clearance
+  @settings.clearance = clearance
   withdrawn = @pairings.filter(held => held.is_approved and not @fits(held)).map(held => held.id)
   expect reply.json_at("withdrawn_approvals") == json.encode(withdrawn)
 
@@ -300,16 +303,12 @@ fn Workshop.status(self, held: Held) -> Str {
     return if held.is_approved { "approved" } else { "ready" }
   }
 
-  if model.score(shaft.piece, sleeve.piece, @clearance, @tolerance, @min_depth) is none {
-    "no_fit"
-  } else {
-    "needs_cut"
-  }
+  if model.score(shaft.piece, sleeve.piece, @settings) is none { "no_fit" } else { "needs_cut" }
 }
 
 fn Workshop.check(self) {
   plan = shop.plan_of(@job)
-  plan_check.check_plan(plan.body, @parts.values(), @clearance, @tolerance, @min_depth)
+  plan_check.check_plan(plan.body, @parts.values(), @settings)
   for at, held in @pairings {
     (shaft, sleeve) = (@part(held.shaft_id), @part(held.sleeve_id))
     shown = json.decode<Shown>(plan.json_at("pairings.{at}"))
@@ -318,7 +317,7 @@ fn Workshop.check(self) {
     expect shown.gaps == if is_current { model.gaps(shaft.piece, sleeve.piece) } else { none }
     expect (shown.cut is not none) == (shown.status == "needs_cut")
     if shown.cut is some(cut) {
-      plan_check.check_cut(cut, shaft.piece, sleeve.piece, @clearance, @tolerance, @min_depth)
+      plan_check.check_cut(cut, shaft.piece, sleeve.piece, @settings)
     }
   }
 }
