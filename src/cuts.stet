@@ -25,6 +25,48 @@ pub fn add_routes(edit router: http.Router<Text>) {
   router.query("GET /jobs/:job_id/cuts", list_cuts)
 }
 
+// ## The cut since a part's last measurement
+
+// An order that was finished and then cancelled is `cancelled`.
+pub type CutSince = not_ordered | open(Aim) | finished | cancelled
+
+// The order's part is on the lathe. Filter by this, and not by a `progress` that's worked out from
+// it, since Postgres can't estimate how many rows a `case` will match.
+pub const is_open: Sql = "cut.finished_at is null and cut.cancelled_at is null"
+
+pub type Progress = open | finished | cancelled
+pub Progress is Row
+
+// How `parts.rows` reads a CutSince. These are all null if no cut has been ordered.
+pub data CutColumns is Row {
+  progress: Progress? = none,
+  to_um: Length? = none,
+  tolerance_um: Leeway? = none,
+}
+
+pub CutSince is StandIn {
+  As = CutColumns
+
+  fn from_stand_in(take columns: CutColumns) -> CutSince? {
+    match columns.progress else return :not_ordered {
+      :open => :open(Aim { to_um: try columns.to_um, tolerance_um: try columns.tolerance_um })
+      :finished => :finished
+      :cancelled => :cancelled
+    }
+  }
+
+  fn stand_in(self) -> CutColumns {
+    match self {
+      :not_ordered => CutColumns {}
+      :open(aim) => CutColumns { progress: :open, to_um: aim.to_um, tolerance_um: aim.tolerance_um }
+      :finished => CutColumns { progress: :finished }
+      :cancelled => CutColumns { progress: :cancelled }
+    }
+  }
+}
+
+// ## Ordering, finishing and cancelling
+
 data WorkOrder is Json, Row {
   id: Id<Cuts>,
   job_id: Int,
@@ -97,7 +139,7 @@ fn order_cut(engineer: Engineer, edit tx: Tx, part_id: Int, new: NewCut) -> Crea
 
 spec fn is_safe(part: Part, aim: Aim) -> Bool {
   (least, most) = (aim.to_um - aim.tolerance_um, aim.to_um + aim.tolerance_um)
-  part.state == :measured and match part.kind {
+  part.state() == :measured and match part.kind {
     :shaft => every landing in least..=most { machining.is_safe_to_turn(part.as_shaft(), landing) }
     :sleeve => every landing in least..=most {
       machining.is_safe_to_bore(part.as_sleeve(), landing)
@@ -207,21 +249,21 @@ fn cancel_cut(engineer: Engineer, edit tx: Tx, id: Int) -> WorkOrder {
 // its own tolerance, whatever the job's is now.
 pub fn check_orders_suit(couple: Couple) {
   claim succeeds
-    == ((if couple.shaft.open_order() is some(aim) { is_called_for(couple, :shaft, aim) })
-      and if couple.sleeve.open_order() is some(aim) { is_called_for(couple, :sleeve, aim) })
+    == ((if couple.shaft.cut is :open(aim) { is_called_for(couple, :shaft, aim) })
+      and if couple.sleeve.cut is :open(aim) { is_called_for(couple, :sleeve, aim) })
 
-  if couple.shaft.open_order() is some(aim) and not calls_for(couple, :shaft, aim) {
+  if couple.shaft.cut is :open(aim) and not calls_for(couple, :shaft, aim) {
     fail cut_in_progress(couple.shaft)
   }
 
-  if couple.sleeve.open_order() is some(aim) and not calls_for(couple, :sleeve, aim) {
+  if couple.sleeve.cut is :open(aim) and not calls_for(couple, :sleeve, aim) {
     fail cut_in_progress(couple.sleeve)
   }
 }
 
 pub fn check_has_no_open_order(couple: Couple) {
-  if couple.shaft.state == :being_machined { fail cut_in_progress(couple.shaft) }
-  if couple.sleeve.state == :being_machined { fail cut_in_progress(couple.sleeve) }
+  if couple.shaft.cut is :open(_) { fail cut_in_progress(couple.shaft) }
+  if couple.sleeve.cut is :open(_) { fail cut_in_progress(couple.sleeve) }
 }
 
 fn cut_in_progress(part: Part) -> error.Error {

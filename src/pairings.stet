@@ -55,8 +55,8 @@ pub fn Couple.check_is_measured(self) {
 
 // Neither part has been cut since it was measured, or is worn past its minimum.
 pub spec fn is_current_and_sound(couple: Couple) -> Bool {
-  couple.shaft.state == :measured
-    and couple.sleeve.state == :measured
+  couple.shaft.state() == :measured
+    and couple.sleeve.state() == :measured
     and not couple.shaft.as_shaft().is_worn_out()
     and not couple.sleeve.as_sleeve().is_worn_out()
 }
@@ -74,7 +74,7 @@ pub type Status = being_machined | awaiting_measurement | needs_cut | no_fit | r
 
 // The status that these parts would have in a pairing that isn't approved.
 pub fn Couple.status(self) -> Status {
-  states = [@shaft.state, @sleeve.state]
+  states = [@shaft.state(), @sleeve.state()]
   if states.has(:being_machined) { return :being_machined }
   if states.has(:awaiting_measurement) { return :awaiting_measurement }
 
@@ -105,13 +105,13 @@ fn Pairing.view(self, couple: Couple) -> PairingView {
   claim (result.status == :needs_cut) == (result.cut is not none)
   claim (result.status == :no_fit)
     == (@approved_at is none
-      and couple.shaft.state == :measured
-      and couple.sleeve.state == :measured
+      and couple.shaft.state() == :measured
+      and couple.sleeve.state() == :measured
       and couple.remedy() is none)
 
   claim if @approved_at is none
-      and couple.shaft.state == :measured
-      and couple.sleeve.state == :measured {
+      and couple.shaft.state() == :measured
+      and couple.sleeve.state() == :measured {
     result.status is :ready | :needs_cut | :no_fit
   }
 
@@ -175,8 +175,7 @@ pub fn being_machined(worker: Worker, edit tx: Tx, job: Job) -> List<Couple> {
   held = tx.all<Pairing>("""
     select * from {rows(worker)} as held where job_id = {job.id}
       and exists (select 1 from {access.cuts(worker)}
-        where cut.part_id in (held.shaft_id, held.sleeve_id)
-          and cut.finished_at is null and cut.cancelled_at is null)
+        where cut.part_id in (held.shaft_id, held.sleeve_id) and {cuts.is_open})
     order by id
     """)
   ids = held.flat_map(pairing => [pairing.shaft_id, pairing.sleeve_id])

@@ -9,10 +9,10 @@ import server/row
 import server/row_ids { Id }
 import server/verbs { Verbs }
 import ./access { Engineer, Parts, Worker }
-import ./cuts
-import ./fit { Leeway, Length, Profile, Readings, Shaft, Sleeve }
+import ./cuts { CutSince }
+import ./fit { Length, Profile, Readings, Shaft, Sleeve }
 import ./jobs
-import ./machining { Aim, Kind }
+import ./machining { Kind }
 import ./pairings
 import ./planner
 
@@ -31,7 +31,6 @@ pub fn add_routes(edit router: http.Router<Text>) {
 // Whether a part's latest measurement still describes it.
 pub type State = measured | being_machined | awaiting_measurement
 pub State is Json
-pub State is Row
 
 // A part with its latest measurement. It only has the limits of its own kind.
 pub data Part is Row {
@@ -44,10 +43,7 @@ pub data Part is Row {
   min_wall_um: Length?,
   measurement_id: Int,
   readings_um: json.AsText<Readings>,
-  state: State,
-  open_order_um: Length?,  // While it's on the lathe, the diameter that it's being cut to.
-  order_tolerance_um: Leeway?,  // That of the cut that was ordered since that measurement.
-  was_cut: Bool,  // Since that measurement, a cut has been finished, and not cancelled.
+  cut: CutSince,
   pairing_id: Int?,
 }
 
@@ -99,27 +95,28 @@ spec fn is_past_minimum(part: Part, reading: Int) -> Bool {
   }
 }
 
-pub fn Part.open_order(self) -> Aim? {
-  claim result?.to_um == @open_order_um
-  claim if result is some(aim) { aim.tolerance_um == @order_tolerance_um }
+pub fn Part.state(self) -> State {
+  claim (result == :measured) == (@cut is :not_ordered)
+  claim (result == :being_machined) == (@cut is :open(_))
 
-  Aim {
-    to_um: try @open_order_um,
-    tolerance_um: @order_tolerance_um else panic("an order has a tolerance"),
+  match @cut {
+    :not_ordered => :measured
+    :open(_) => :being_machined
+    :finished | :cancelled => :awaiting_measurement
   }
 }
 
 fn Part.check_is_off_the_lathe(self) {
-  if @state == :being_machined {
+  if @state() == :being_machined {
     fail error.conflict("A part has a cut that isn't finished.", code: "being_machined")
   }
 }
 
 pub fn Part.check_is_measured(self) {
-  claim succeeds == (@state == :measured)
+  claim succeeds == (@state() == :measured)
 
   @check_is_off_the_lathe()
-  if @state == :awaiting_measurement {
+  if @state() == :awaiting_measurement {
     fail error.conflict("A machined part has to be measured again.", code: "awaiting_measurement")
   }
 }
@@ -139,12 +136,9 @@ pub fn Part.label(self) -> Label { Label { id: @id, tag: @tag } }
 fn rows(worker: Worker) -> sql.Rows<Part> {
   """
     select part.*, latest.id as measurement_id, latest.readings_um,
-      case when cut.id is null then 'measured'
-        when cut.finished_at is null and cut.cancelled_at is null then 'being_machined'
-        else 'awaiting_measurement' end as state,
-      case when cut.finished_at is null and cut.cancelled_at is null then cut.to_um end as open_order_um,
-      cut.tolerance_um as order_tolerance_um,
-      cut.finished_at is not null and cut.cancelled_at is null as was_cut,
+      case when cut.id is null then null when {cuts.is_open} then 'open'
+        when cut.cancelled_at is null then 'finished' else 'cancelled' end as progress,
+      cut.to_um, cut.tolerance_um,
       (select id from {access.pairings(worker)}
         where shaft_id = part.id or sleeve_id = part.id) as pairing_id
     from {access.parts(worker)} cross join lateral (
@@ -191,7 +185,7 @@ fn Part.view(self) -> PartView {
     min_wall_um: @min_wall_um,
     readings_um: @readings_um.value,
     is_worn_out: @is_worn_out(),
-    state: @state,
+    state: @state(),
     pairing_id: @pairing_id,
   }
 }
@@ -359,9 +353,9 @@ spec fn shows_less_metal(part: Part, readings: Readings) -> Bool {
 
 // A cut may fall short of its order, but readings that show none of it are from an old sheet.
 fn check_shows_its_cut(part: Part, readings: Readings) {
-  claim succeeds == (not part.was_cut or shows_less_metal(part, readings))
+  claim succeeds == (part.cut is not :finished or shows_less_metal(part, readings))
 
-  if not part.was_cut { return }
+  if part.cut is not :finished { return }
 
   (before, after) = (fit.profile_of(part.readings_um.value), fit.profile_of(readings))
   is_shown = match part.kind {

@@ -59,7 +59,7 @@ fn show_plan(worker: Worker, request: http.Request, job_id: Int) -> Plan {
 // ## What a plan has to say
 
 // No pairing holds the part, and it hasn't been cut since it was measured.
-spec fn is_free(part: Part) -> Bool { part.pairing_id is none and part.state == :measured }
+spec fn is_free(part: Part) -> Bool { part.pairing_id is none and part.state() == :measured }
 
 spec fn names(label: Label, part: Part) -> Bool { label.id == part.id and label.tag == part.tag }
 
@@ -129,7 +129,7 @@ spec fn places(plan: Plan, part: Part) -> Int {
 
 spec fn is_due(step: Step, part: Part, held: [PairingView], orders: [Order]) -> Bool {
   match step {
-    :measure => part.state != :measured
+    :measure => part.state() != :measured
     :release => any pairing in held { pairing.shaft.id == part.id and pairing.status == :no_fit }
     :turn => any order in orders {
       order is :sleeve(new) and new.for_shaft.id == part.id and new.turn_first is not none
@@ -197,7 +197,7 @@ fn plan_for(job: Job, in_job: [Part], held: [PairingView]) -> Plan {
   }
 
   claim every label in result.waiting {
-    any part in in_job { names(label, part) and part.state != :measured }
+    any part in in_job { names(label, part) and part.state() != :measured }
   }
 
   // Each part that no pairing holds has one place in the plan, and a held part has no other.
@@ -212,7 +212,7 @@ fn plan_for(job: Job, in_job: [Part], held: [PairingView]) -> Plan {
   // When the shop is told that it can buy, no shaft is left without a sleeve.
   claim if result.before_buying.is_empty() and in_job.all_distinct(part => part.id) {
     every part in in_job {
-      part.state == :measured
+      part.state() == :measured
         and (if part.kind == :shaft and part.pairing_id is none { is_provided_for(result, part) })
         and every pairing in held {
           if pairing.shaft.id == part.id { pairing.status != :no_fit }
@@ -284,7 +284,7 @@ fn plan_for(job: Job, in_job: [Part], held: [PairingView]) -> Plan {
 }
 
 // This is kept apart from `is_free`, so that one slip can't change both the plan and its claims.
-fn can_be_planned(part: Part) -> Bool { part.pairing_id is none and part.state == :measured }
+fn can_be_planned(part: Part) -> Bool { part.pairing_id is none and part.state() == :measured }
 
 fn worn_out_in(in_job: [Part]) -> List<Label> {
   claim every label in result {
@@ -307,18 +307,18 @@ fn worn_out_in(in_job: [Part]) -> List<Label> {
 
 fn waiting_in(in_job: [Part]) -> List<Label> {
   claim every label in result {
-    any part in in_job { names(label, part) and part.state != :measured }
+    any part in in_job { names(label, part) and part.state() != :measured }
   }
 
   claim if in_job.all_distinct(part => part.id) {
     every part in in_job {
       result.count(label => label.id == part.id)
-        == Int(part.pairing_id is none and part.state != :measured)
+        == Int(part.pairing_id is none and part.state() != :measured)
     }
   }
 
   in_job
-    .filter(part => part.pairing_id is none and part.state != :measured)
+    .filter(part => part.pairing_id is none and part.state() != :measured)
     .map(part => part.label())
 }
 
@@ -336,7 +336,7 @@ fn tasks_before_buying(in_job: [Part], held: [PairingView], orders: [Order]) -> 
 }
 
 fn step_for(part: Part, held: [PairingView], orders: [Order]) -> Step? {
-  if part.state != :measured { return :measure }
+  if part.state() != :measured { return :measure }
   if held.any(pairing => pairing.shaft.id == part.id and pairing.status == :no_fit) {
     return :release
   }

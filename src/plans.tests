@@ -513,10 +513,11 @@ fn part_of(entry: Entry) -> Part {
     min_wall_um: if is_shaft { none } else { 10 },
     measurement_id: entry.id,
     readings_um: json.AsText(piece.readings),
-    state: entry.state,
-    open_order_um: none,
-    order_tolerance_um: none,
-    was_cut: entry.state == :awaiting_measurement,
+    cut: match entry.state {
+      :measured => :not_ordered
+      :being_machined => :open(machining.Aim { to_um: piece.limit, tolerance_um: 0 })
+      :awaiting_measurement => :finished
+    },
     pairing_id: entry.pairing_id,
   }
 }
