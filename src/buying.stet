@@ -16,10 +16,12 @@ pub type Need =
   | shaft(diameter: Sizes, spare: Size)
   | shaft_and_sleeve
 
-pub data Purchase { shaft: Size, need: Need }
+// A shaft that's left without a pair, by its position in the stock. A plan lists a purchase for
+// each.
+pub data Shortage { shaft: Size, need: Need }
 
 // Whether this is a new shaft for the sleeve at that position in the stock.
-pub fn Purchase.keeps(self, sleeve: Size) -> Bool { @need is :shaft(_, spare) and spare == sleeve }
+pub fn Shortage.keeps(self, sleeve: Size) -> Bool { @need is :shaft(_, spare) and spare == sleeve }
 
 // The clearance holds between all of a new sleeve's sizes and all of the shaft, once that has been
 // turned to `turned_to`.
@@ -161,45 +163,45 @@ fn need_of(row: Size, stock: Stock, reuses: [Pair]) -> Need {
   :shaft(diameter, reuse.column)
 }
 
-pub fn purchases(stock: Stock, choice: Choice) -> List<Purchase> {
+pub fn shortages(stock: Stock, choice: Choice) -> List<Shortage> {
   proved require planner.reuses_only_spares(choice)
   spec pairs = choice.pairs
 
   // Each shaft is either paired or on the list, once.
   claim every row in 0..stock.shafts.size {
-    result.any(purchase => purchase.shaft == row) != pairs.any(pair => pair.row == row)
+    result.any(shortage => shortage.shaft == row) != pairs.any(pair => pair.row == row)
   }
 
-  claim result.all_distinct(purchase => purchase.shaft)
-  claim result.sum(purchase => turning_cost(purchase.need, stock))
+  claim result.all_distinct(shortage => shortage.shaft)
+  claim result.sum(shortage => turning_cost(shortage.need, stock))
     == planner.unpaired_cost(stock, pairs)
 
-  claim every purchase in result {
-    purchase.shaft < stock.shafts.size
-      and will_fit(purchase.need, stock.shafts[purchase.shaft], stock)
+  claim every shortage in result {
+    shortage.shaft < stock.shafts.size
+      and will_fit(shortage.need, stock.shafts[shortage.shaft], stock)
   }
 
   // A sleeve that's kept for a new shaft isn't promised to any other.
-  claim every purchase in result {
-    if purchase.need is :shaft(_, spare) {
+  claim every shortage in result {
+    if shortage.need is :shaft(_, spare) {
       pairs.all(pair => pair.column != spare) and every other in result {
-        if other.need is :shaft(_, same) and same == spare { other.shaft == purchase.shaft }
+        if other.need is :shaft(_, same) and same == spare { other.shaft == shortage.shaft }
       }
     }
   }
 
-  var list = List<Purchase>()
+  var list = List<Shortage>()
   for row in 0..stock.shafts.size {
-    invariant every purchase in list {
-      purchase.shaft < row
-        and will_fit(purchase.need, stock.shafts[purchase.shaft], stock)
-        and if purchase.need is :shaft(_, spare) {
-          choice.reuses.has(Pair { row: purchase.shaft, column: spare })
+    invariant every shortage in list {
+      shortage.shaft < row
+        and will_fit(shortage.need, stock.shafts[shortage.shaft], stock)
+        and if shortage.need is :shaft(_, spare) {
+          choice.reuses.has(Pair { row: shortage.shaft, column: spare })
         }
     }
 
     if not choice.pairs.any(pair => pair.row == row) {
-      list.push(Purchase { shaft: row, need: need_of(row, stock, choice.reuses) })
+      list.push(Shortage { shaft: row, need: need_of(row, stock, choice.reuses) })
     }
   }
 

@@ -8,7 +8,7 @@ fn needs(shafts: [Shaft], sleeves: [Sleeve]) -> List<Need> {
     sleeves: copy sleeves,
   }
 
-  purchases(stock, planner.choose(stock)).map(purchase => purchase.need)
+  shortages(stock, planner.choose(stock)).map(shortage => shortage.need)
 }
 
 fn sizes(min_um: Int, max_um: Int) -> Sizes { Sizes { min_um, max_um } }

@@ -70,9 +70,14 @@ pub fn find(worker: Worker, edit tx: Tx, id: Int) -> Job {
 }
 
 // `withdrawn_approvals` has the ids of the pairings that were approved, and no longer fit.
-data NewClearance is Json { clearance: Clearance, withdrawn_approvals: List<Int> }
+data ClearanceChange is Json { clearance: Clearance, withdrawn_approvals: List<Int> }
 
-fn set_clearance(engineer: Engineer, edit tx: Tx, id: Int, clearance: Clearance) -> NewClearance {
+fn set_clearance(
+  engineer: Engineer,
+  edit tx: Tx,
+  id: Int,
+  clearance: Clearance,
+) -> ClearanceChange {
   worker = http.caller_of_staff(engineer)
   var job = find(worker, edit tx, id)
   job.settings.value.clearance = clearance
@@ -89,7 +94,7 @@ fn set_clearance(engineer: Engineer, edit tx: Tx, id: Int, clearance: Clearance)
       and (tightest_um < {clearance.min_um} or loosest_um > {clearance.max_um})
     returning pairing_id
     """)
-  NewClearance { clearance, withdrawn_approvals: withdrawn.sorted() }
+  ClearanceChange { clearance, withdrawn_approvals: withdrawn.sorted() }
 }
 
 // An open order keeps its own tolerance and an approval goes by readings, so neither is looked at.

@@ -39,13 +39,13 @@ data Fit { shaft: Name, sleeve: Name, gaps: Gaps }
 data Task { part: Name, step: Text }
 data NearMiss { shaft: Name, sleeve: Name, cut: Cut }
 
-type Purchase = sleeve(NewSleeve) | shaft(NewShaft) | shaft_and_sleeve(NewSet)
+type Purchase = sleeve(SleevePurchase) | shaft(ShaftPurchase) | shaft_and_sleeve(SetPurchase)
 Purchase is Json { tag = :member("buy") }
 
 data Sizes { min_um: Int, max_um: Int }
-data NewSleeve { for_shaft: Name, bore: Sizes, turn_first: Cut? }
-data NewShaft { replaces: Name, for_sleeve: Name, diameter: Sizes }
-data NewSet { replaces: Name, min_diameter_um: Int }
+data SleevePurchase { for_shaft: Name, bore: Sizes, turn_first: Cut? }
+data ShaftPurchase { replaces: Name, for_sleeve: Name, diameter: Sizes }
+data SetPurchase { replaces: Name, min_diameter_um: Int }
 
 // The parts that the plan has yet to place. Each can only be taken once, and only by its own name.
 data Unplaced { entries: List<Entry> }
@@ -95,11 +95,8 @@ pub fn check_plan(body: Str, entries: [Entry], settings: Settings) {
   for name in plan.spare_sleeves {
     spare = left.use(name, :sleeve)
     expect spare.is_sound() and plan.purchases.all(purchase => {
-      not (purchase is :shaft_and_sleeve(order)
-        and model.are_enough(
-          model.new_diameters(spare, order.min_diameter_um, clearance),
-          tolerance,
-        ))
+      not (purchase is :shaft_and_sleeve(new)
+        and model.are_enough(model.new_diameters(spare, new.min_diameter_um, clearance), tolerance))
     })
   }
 
@@ -145,7 +142,7 @@ fn Plan.sleeve_of(self, shaft: Entry, entries: [Entry]) -> Entry? {
 
 fn Plan.spare_kept_for(self, shaft: Entry) -> Name? {
   for purchase in @purchases {
-    if purchase is :shaft(order) and order.replaces == shaft.name() { return order.for_sleeve }
+    if purchase is :shaft(new) and new.replaces == shaft.name() { return new.for_sleeve }
   }
 
   none
@@ -158,9 +155,9 @@ fn is_provided_for(shaft: Entry, plan: Plan, entries: [Entry], settings: Setting
   }
 
   plan.purchases.any(purchase => match purchase {
-    :sleeve(order) => order.for_shaft == shaft.name()
-    :shaft(order) => order.replaces == shaft.name()
-    :shaft_and_sleeve(order) => order.replaces == shaft.name()
+    :sleeve(new) => new.for_shaft == shaft.name()
+    :shaft(new) => new.replaces == shaft.name()
+    :shaft_and_sleeve(new) => new.replaces == shaft.name()
   })
 }
 
@@ -209,25 +206,23 @@ fn check_turning(cut: Cut, bore: Sizes, shaft: Piece, settings: Settings) {
 fn check_purchase(purchase: Purchase, edit left: Unplaced, settings: Settings) {
   Settings { clearance, tolerance, .. } = settings
   match purchase {
-    :sleeve(order) => {
-      shaft = left.use(order.for_shaft, :shaft)
-      expect model.are_enough(order.bore.list(), tolerance)
-      expect order.turn_first?.to_um == model.first_turning(shaft, settings)
-      match order.turn_first {
-        none => {
-          expect order.bore.list() == model.new_bores(shaft, clearance)
-        }
-        some(cut) => check_turning(cut, order.bore, shaft, settings)
+    :sleeve(new) => {
+      shaft = left.use(new.for_shaft, :shaft)
+      expect model.are_enough(new.bore.list(), tolerance)
+      expect new.turn_first?.to_um == model.first_turning(shaft, settings)
+      match new.turn_first {
+        none => { expect new.bore.list() == model.new_bores(shaft, clearance) }
+        some(cut) => check_turning(cut, new.bore, shaft, settings)
       }
     }
-    :shaft(order) => {
-      (worn, sleeve) = (left.use(order.replaces, :shaft), left.use(order.for_sleeve, :sleeve))
-      expect not worn.is_sound() and model.are_enough(order.diameter.list(), tolerance)
-      expect order.diameter.list() == model.new_diameters(sleeve, worn.limit, clearance)
+    :shaft(new) => {
+      (worn, sleeve) = (left.use(new.replaces, :shaft), left.use(new.for_sleeve, :sleeve))
+      expect not worn.is_sound() and model.are_enough(new.diameter.list(), tolerance)
+      expect new.diameter.list() == model.new_diameters(sleeve, worn.limit, clearance)
     }
-    :shaft_and_sleeve(order) => {
-      worn = left.use(order.replaces, :shaft)
-      expect not worn.is_sound() and order.min_diameter_um == worn.limit
+    :shaft_and_sleeve(new) => {
+      worn = left.use(new.replaces, :shaft)
+      expect not worn.is_sound() and new.min_diameter_um == worn.limit
     }
   }
 }

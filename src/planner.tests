@@ -74,9 +74,9 @@ fn check_drawn_job(edit rng: random.Rng) {
     total = model.plus(total, score)
   }
 
-  for purchase in buying.purchases(stock, choice) {
-    piece = shafts[purchase.shaft]
-    total = model.plus(total, match purchase.need {
+  for shortage in buying.shortages(stock, choice) {
+    piece = shafts[shortage.shaft]
+    total = model.plus(total, match shortage.need {
       :shaft(_, spare) => model.score_if_kept(piece, sleeves[spare], settings)
         else panic("a kept sleeve suits a new shaft")
       else => model.score_alone(piece, settings)

@@ -5,7 +5,7 @@ import server/db
 import server/http
 import server/verbs { Verbs }
 import ./access { Worker }
-import ./buying { Purchase, Sizes }
+import ./buying { Shortage, Sizes }
 import ./fit { Clearance, Depth, Gaps, Length, Settings }
 import ./jobs { Job }
 import ./machining { Cut, Kind }
@@ -24,7 +24,7 @@ data Plan is Json {
   pairings: List<PairingView>,  // The rest of the plan is about the parts that these don't hold.
   fits: List<Fit> = [],
   near_misses: List<NearMiss> = [],
-  purchases: List<Order> = [],
+  purchases: List<Purchase> = [],
   spare_sleeves: List<Label> = [],
   worn_out: List<Label> = [],
   waiting: List<Label> = [],       // These are left out until they're measured again.
@@ -34,12 +34,12 @@ data Plan is Json {
 data Fit { shaft: Label, sleeve: Label, gaps: Gaps }
 data NearMiss { shaft: Label, sleeve: Label, cut: Cut }
 
-type Order = sleeve(SleeveOrder) | shaft(ShaftOrder) | shaft_and_sleeve(SetOrder)
-Order is Json { tag = :member("buy") }
+type Purchase = sleeve(SleevePurchase) | shaft(ShaftPurchase) | shaft_and_sleeve(SetPurchase)
+Purchase is Json { tag = :member("buy") }
 
-data SleeveOrder { for_shaft: Label, bore: Sizes, turn_first: Cut? }
-data ShaftOrder { replaces: Label, for_sleeve: Label, diameter: Sizes }
-data SetOrder { replaces: Label, min_diameter_um: Length }
+data SleevePurchase { for_shaft: Label, bore: Sizes, turn_first: Cut? }
+data ShaftPurchase { replaces: Label, for_sleeve: Label, diameter: Sizes }
+data SetPurchase { replaces: Label, min_diameter_um: Length }
 
 type Step = measure | release | turn
 data Task { part: Label, step: Step }
@@ -84,8 +84,13 @@ spec fn is_right_near_miss(pair: NearMiss, shaft: Part, sleeve: Part, settings: 
     and machining.is_right_cut(shaft.as_shaft(), sleeve.as_sleeve(), pair.cut, settings)
 }
 
-spec fn is_right_order(order: Order, shaft: Part, in_job: [Part], settings: Settings) -> Bool {
-  match order {
+spec fn is_right_purchase(
+  purchase: Purchase,
+  shaft: Part,
+  in_job: [Part],
+  settings: Settings,
+) -> Bool {
+  match purchase {
     :sleeve(new) => names_free(new.for_shaft, shaft, :shaft)
       and buying.is_right_sleeve(new.bore, new.turn_first, shaft.as_shaft(), settings)
     :shaft(new) => names_free(new.replaces, shaft, :shaft) and any sleeve in in_job {
@@ -98,18 +103,20 @@ spec fn is_right_order(order: Order, shaft: Part, in_job: [Part], settings: Sett
   }
 }
 
-spec fn shaft_of(order: Order) -> Label {
-  match order {
+spec fn shaft_of(purchase: Purchase) -> Label {
+  match purchase {
     :sleeve(new) => new.for_shaft
     :shaft(new) => new.replaces
     :shaft_and_sleeve(new) => new.replaces
   }
 }
 
-spec fn needs_turning(order: Order) -> Bool { order is :sleeve(new) and new.turn_first is not none }
+spec fn needs_turning(purchase: Purchase) -> Bool {
+  purchase is :sleeve(new) and new.turn_first is not none
+}
 
-spec fn turning_cost(order: Order, min_depth: Depth) -> Int {
-  if order is :sleeve(new) and new.turn_first is some(cut) { cut.cost(min_depth) } else { 0 }
+spec fn turning_cost(purchase: Purchase, min_depth: Depth) -> Int {
+  if purchase is :sleeve(new) and new.turn_first is some(cut) { cut.cost(min_depth) } else { 0 }
 }
 
 // How many times the plan says what becomes of a part. A worn-out shaft's place is the purchase
@@ -118,21 +125,21 @@ spec fn places(plan: Plan, part: Part) -> Int {
   plan.waiting.count(label => label.id == part.id) + match part.kind {
     :shaft => plan.fits.count(pair => pair.shaft.id == part.id)
       + plan.near_misses.count(pair => pair.shaft.id == part.id)
-      + plan.purchases.count(order => shaft_of(order).id == part.id)
+      + plan.purchases.count(purchase => shaft_of(purchase).id == part.id)
     :sleeve => plan.fits.count(pair => pair.sleeve.id == part.id)
       + plan.near_misses.count(pair => pair.sleeve.id == part.id)
-      + plan.purchases.count(order => order is :shaft(new) and new.for_sleeve.id == part.id)
+      + plan.purchases.count(purchase => purchase is :shaft(new) and new.for_sleeve.id == part.id)
       + plan.spare_sleeves.count(label => label.id == part.id)
       + plan.worn_out.count(label => label.id == part.id)
   }
 }
 
-spec fn is_due(step: Step, part: Part, held: [PairingView], orders: [Order]) -> Bool {
+spec fn is_due(step: Step, part: Part, held: [PairingView], purchases: [Purchase]) -> Bool {
   match step {
     :measure => part.state() != :measured
     :release => any pairing in held { pairing.shaft.id == part.id and pairing.status == :no_fit }
-    :turn => any order in orders {
-      order is :sleeve(new) and new.for_shaft.id == part.id and new.turn_first is not none
+    :turn => any purchase in purchases {
+      purchase is :sleeve(new) and new.for_shaft.id == part.id and new.turn_first is not none
     }
   }
 }
@@ -142,16 +149,16 @@ spec fn are_right_tasks(
   tasks: [Task],
   in_job: [Part],
   held: [PairingView],
-  orders: [Order],
+  purchases: [Purchase],
 ) -> Bool {
   (every task in tasks {
     any part in in_job {
-      names(task.part, part) and is_due(task.step, part, held, orders)
+      names(task.part, part) and is_due(task.step, part, held, purchases)
     }
   })
     and every part in in_job {
       every step: Step {
-        if is_due(step, part, held, orders) {
+        if is_due(step, part, held, purchases) {
           any task in tasks { names(task.part, part) }
         }
       }
@@ -162,7 +169,9 @@ spec fn are_right_tasks(
 spec fn is_provided_for(plan: Plan, shaft: Part) -> Bool {
   plan.fits.any(pair => pair.shaft.id == shaft.id)
     or plan.near_misses.any(pair => pair.shaft.id == shaft.id)
-    or plan.purchases.any(order => shaft_of(order).id == shaft.id and not needs_turning(order))
+    or plan.purchases.any(
+      purchase => shaft_of(purchase).id == shaft.id and not needs_turning(purchase)
+    )
 }
 
 // ## Working it out
@@ -184,8 +193,8 @@ fn plan_for(job: Job, in_job: [Part], held: [PairingView]) -> Plan {
     }
   }
 
-  claim every order in result.purchases {
-    any shaft in in_job { is_right_order(order, shaft, in_job, settings) }
+  claim every purchase in result.purchases {
+    any shaft in in_job { is_right_purchase(purchase, shaft, in_job, settings) }
   }
 
   claim every label in result.spare_sleeves {
@@ -224,7 +233,7 @@ fn plan_for(job: Job, in_job: [Part], held: [PairingView]) -> Plan {
   claim every rival: List<Pair> {
     stock = Bench(job, in_job).stock
     cost = result.near_misses.sum(pair => pair.cut.cost(settings.min_depth_um))
-      + result.purchases.sum(order => turning_cost(order, settings.min_depth_um))
+      + result.purchases.sum(purchase => turning_cost(purchase, settings.min_depth_um))
     if planner.is_workable(stock, rival) {
       planner.is_no_worse_than(
         stock,
@@ -238,17 +247,17 @@ fn plan_for(job: Job, in_job: [Part], held: [PairingView]) -> Plan {
 
   bench = Bench(job, in_job)
   choice = planner.choose(bench.stock)
-  purchases = buying.purchases(bench.stock, choice)
+  shortages = buying.shortages(bench.stock, choice)
   (fits, near_misses) = bench.describe(choice.pairs)
-  orders = bench.orders(purchases)
-  before_buying = tasks_before_buying(in_job, held, orders)
+  purchases = bench.purchases(shortages)
+  before_buying = tasks_before_buying(in_job, held, purchases)
   plan = Plan {
     settings: job.settings,
     pairings: copy held,
     fits,
     near_misses,
-    purchases: orders,
-    spare_sleeves: bench.spares(choice.pairs, purchases),
+    purchases,
+    spare_sleeves: bench.spares(choice.pairs, shortages),
     worn_out: worn_out_in(in_job),
     waiting: waiting_in(in_job),
     before_buying,
@@ -272,9 +281,9 @@ fn plan_for(job: Job, in_job: [Part], held: [PairingView]) -> Plan {
     prove every other in bench.sleeves { other.id != part.id }
     prove every pair in plan.fits { pair.shaft.id != part.id and pair.sleeve.id != part.id }
     prove every pair in plan.near_misses { pair.shaft.id != part.id and pair.sleeve.id != part.id }
-    prove every order in plan.purchases { shaft_of(order).id != part.id }
-    prove every order in plan.purchases {
-      if order is :shaft(new) { new.for_sleeve.id != part.id }
+    prove every purchase in plan.purchases { shaft_of(purchase).id != part.id }
+    prove every purchase in plan.purchases {
+      if purchase is :shaft(new) { new.for_sleeve.id != part.id }
     }
 
     prove every label in plan.spare_sleeves { label.id != part.id }
@@ -324,25 +333,27 @@ fn waiting_in(in_job: [Part]) -> List<Label> {
 
 // These are in the order of `in_job`. No part has two, since a pairing is only `no_fit` while its
 // parts are measured, and a purchase is only for a shaft that's measured and isn't held.
-fn tasks_before_buying(in_job: [Part], held: [PairingView], orders: [Order]) -> List<Task> {
-  claim are_right_tasks(result, in_job, held, orders)
+fn tasks_before_buying(in_job: [Part], held: [PairingView], purchases: [Purchase]) -> List<Task> {
+  claim are_right_tasks(result, in_job, held, purchases)
 
   var tasks = List<Task>()
   for part in in_job {
-    if step_for(part, held, orders) is some(step) { tasks.push(Task { part: part.label(), step }) }
+    if step_for(part, held, purchases) is some(step) {
+      tasks.push(Task { part: part.label(), step })
+    }
   }
 
   tasks
 }
 
-fn step_for(part: Part, held: [PairingView], orders: [Order]) -> Step? {
+fn step_for(part: Part, held: [PairingView], purchases: [Purchase]) -> Step? {
   if part.state() != :measured { return :measure }
   if held.any(pairing => pairing.shaft.id == part.id and pairing.status == :no_fit) {
     return :release
   }
 
-  is_turned_first = orders.any(order => {
-    order is :sleeve(new) and new.for_shaft.id == part.id and new.turn_first is not none
+  is_turned_first = purchases.any(purchase => {
+    purchase is :sleeve(new) and new.for_shaft.id == part.id and new.turn_first is not none
   })
 
   if is_turned_first { :turn } else { none }
@@ -434,44 +445,46 @@ fn Bench.describe(self, pairs: [Pair]) -> (List<Fit>, List<NearMiss>) {
   (fits, near_misses)
 }
 
-fn Bench.orders(self, purchases: [Purchase]) -> List<Order> {
-  proved require purchases.all_distinct(purchase => purchase.shaft)
-  proved require every purchase in purchases {
-    every other in purchases {
-      if purchase.need is :shaft(_, spare) and other.keeps(spare) { other.shaft == purchase.shaft }
+fn Bench.purchases(self, shortages: [Shortage]) -> List<Purchase> {
+  proved require shortages.all_distinct(shortage => shortage.shaft)
+  proved require every shortage in shortages {
+    every other in shortages {
+      if shortage.need is :shaft(_, spare) and other.keeps(spare) { other.shaft == shortage.shaft }
     }
   }
 
-  proved require every purchase in purchases {
-    purchase.shaft < @shafts.size
-      and buying.will_fit(purchase.need, @stock.shafts[purchase.shaft], @stock)
+  proved require every shortage in shortages {
+    shortage.shaft < @shafts.size
+      and buying.will_fit(shortage.need, @stock.shafts[shortage.shaft], @stock)
   }
 
-  claim every order in result {
-    any shaft in @shafts { is_right_order(order, shaft, @sleeves, @stock.settings) }
+  claim every purchase in result {
+    any shaft in @shafts {
+      is_right_purchase(purchase, shaft, @sleeves, @stock.settings)
+    }
   }
 
-  claim result.sum(order => turning_cost(order, @stock.settings.min_depth_um))
-    == purchases.sum(purchase => buying.turning_cost(purchase.need, @stock))
+  claim result.sum(purchase => turning_cost(purchase, @stock.settings.min_depth_um))
+    == shortages.sum(shortage => buying.turning_cost(shortage.need, @stock))
 
   claim if @shafts.all_distinct(part => part.id) {
     every row, part in @shafts {
-      result.count(order => shaft_of(order).id == part.id)
-        == Int(purchases.any(purchase => purchase.shaft == row))
+      result.count(purchase => shaft_of(purchase).id == part.id)
+        == Int(shortages.any(shortage => shortage.shaft == row))
     }
   }
 
   claim if @sleeves.all_distinct(part => part.id) {
     every column, part in @sleeves {
-      result.count(order => order is :shaft(new) and new.for_sleeve.id == part.id)
-        == Int(purchases.any(purchase => purchase.keeps(column)))
+      result.count(purchase => purchase is :shaft(new) and new.for_sleeve.id == part.id)
+        == Int(shortages.any(shortage => shortage.keeps(column)))
     }
   }
 
-  purchases.map(purchase => order_for(purchase, @shafts[purchase.shaft], @sleeves))
+  shortages.map(shortage => purchase_for(shortage, @shafts[shortage.shaft], @sleeves))
 }
 
-fn Bench.spares(self, pairs: [Pair], purchases: [Purchase]) -> List<Label> {
+fn Bench.spares(self, pairs: [Pair], shortages: [Shortage]) -> List<Label> {
   claim every label in result {
     any part in @sleeves { names(label, part) and not part.is_worn_out() }
   }
@@ -481,7 +494,7 @@ fn Bench.spares(self, pairs: [Pair], purchases: [Purchase]) -> List<Label> {
       result.count(label => label.id == part.id) == Int(
         not part.is_worn_out()
           and not pairs.any(pair => pair.column == column)
-          and not purchases.any(purchase => purchase.keeps(column))
+          and not shortages.any(shortage => shortage.keeps(column))
       )
     }
   }
@@ -489,19 +502,23 @@ fn Bench.spares(self, pairs: [Pair], purchases: [Purchase]) -> List<Label> {
   var spares = List<Label>()
   for column, sleeve in @sleeves {
     is_used =
-      pairs.any(pair => pair.column == column) or purchases.any(purchase => purchase.keeps(column))
+      pairs.any(pair => pair.column == column) or shortages.any(shortage => shortage.keeps(column))
     if not is_used and not sleeve.is_worn_out() { spares.push(sleeve.label()) }
   }
 
   spares
 }
 
-fn order_for(purchase: Purchase, shaft: Part, sleeves: [Part]) -> Order {
-  match purchase.need {
-    :sleeve(bore, turn_first) => :sleeve(SleeveOrder { for_shaft: shaft.label(), bore, turn_first })
-    :shaft(diameter, spare) =>
-      :shaft(ShaftOrder { replaces: shaft.label(), for_sleeve: sleeves[spare].label(), diameter })
-    :shaft_and_sleeve => :shaft_and_sleeve(SetOrder {
+fn purchase_for(shortage: Shortage, shaft: Part, sleeves: [Part]) -> Purchase {
+  match shortage.need {
+    :sleeve(bore, turn_first) =>
+      :sleeve(SleevePurchase { for_shaft: shaft.label(), bore, turn_first })
+    :shaft(diameter, spare) => :shaft(ShaftPurchase {
+      replaces: shaft.label(),
+      for_sleeve: sleeves[spare].label(),
+      diameter,
+    })
+    :shaft_and_sleeve => :shaft_and_sleeve(SetPurchase {
       replaces: shaft.label(),
       min_diameter_um: shaft.as_shaft().min_diameter,
     })

@@ -381,7 +381,7 @@ fn outline(job: Int) -> List<Text> {
     + plan.near_misses.map(pair => {
       "{pair.shaft.tag} with {pair.sleeve.tag}: cut the {pair.cut.part.name} to {pair.cut.to_um}"
     })
-    + plan.purchases.map(order => match order {
+    + plan.purchases.map(purchase => match purchase {
       :sleeve(new) => "{new.for_shaft.tag}: buy a bore of {new.bore.min_um} to {new.bore.max_um}"
       :shaft(new) => "{new.replaces.tag} with {new.for_sleeve.tag}: "
         + "buy a shaft of {new.diameter.min_um} to {new.diameter.max_um}"

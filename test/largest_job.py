@@ -102,7 +102,7 @@ def check_depth(cut, min_depth):
 
 def checked_plan(name, path, parts):
     plan = timed(f"{name}, planning", lambda: call("GET", f"{path}/plan"))
-    seen = [order["for_shaft"]["id"] for order in plan["purchases"]]
+    seen = [purchase["for_shaft"]["id"] for purchase in plan["purchases"]]
     seen += [sleeve["id"] for sleeve in plan["spare_sleeves"]]
     for pair in plan["fits"] + plan["near_misses"]:
         shaft, sleeve = parts[pair["shaft"]["id"]], parts[pair["sleeve"]["id"]]
@@ -111,12 +111,13 @@ def checked_plan(name, path, parts):
         check_depth(cut, plan["min_depth_um"])
         for miss in (-CUT, 0, CUT):
             check_fit(after_cut(shaft, cut, miss), after_cut(sleeve, cut, miss))
-    for order in plan["purchases"]:
-        shaft, bore = parts[order["for_shaft"]["id"]], order["bore"]
+    for purchase in plan["purchases"]:
+        shaft, bore = parts[purchase["for_shaft"]["id"]], purchase["bore"]
         assert bore["max_um"] - bore["min_um"] >= 2 * PURCHASE
-        check_depth(order.get("turn_first"), plan["min_depth_um"])
+        check_depth(purchase.get("turn_first"), plan["min_depth_um"])
         for miss in (-CUT, 0, CUT):
-            check_fit(after_cut(shaft, order.get("turn_first"), miss), [list(bore.values())] * POINTS)
+            turned = after_cut(shaft, purchase.get("turn_first"), miss)
+            check_fit(turned, [list(bore.values())] * POINTS)
     assert sorted(seen) == sorted(parts), "each part is in the plan once"
     return plan
 
@@ -196,11 +197,11 @@ def tied_job():
     assert plan["purchases"]
 
     # The job is full, so a spare makes room for each delivery.
-    def deliver(order, spare):
+    def deliver(purchase, spare):
         call("DELETE", f"/parts/{spare['id']}")
-        hold(order["for_shaft"], call("POST", f"{path}/sleeves", {
-            "tag": f"for {order['for_shaft']['tag']}", "outer_diameter_um": 900_000,
-            "min_wall_um": 40_000, "readings_um": near(order["bore"]["min_um"])}))
+        hold(purchase["for_shaft"], call("POST", f"{path}/sleeves", {
+            "tag": f"for {purchase['for_shaft']['tag']}", "outer_diameter_um": 900_000,
+            "min_wall_um": 40_000, "readings_um": near(purchase["bore"]["min_um"])}))
 
     while plan["fits"]:
         random.shuffle(plan["fits"])
