@@ -16,19 +16,23 @@ pub type Need =
   | shaft(diameter: Sizes, spare: Size)
   | shaft_and_sleeve
 
-// A shaft that's left without a pair, by its position in the stock. A plan lists a purchase for
-// each.
+// A shaft that's left without a pair, by its position in the stock. A plan has a purchase for it.
 pub data Shortage { shaft: Size, need: Need }
 
 // Whether this is a new shaft for the sleeve at that position in the stock.
 pub fn Shortage.keeps(self, sleeve: Size) -> Bool { @need is :shaft(_, spare) and spare == sleeve }
 
-// The clearance holds between all of a new sleeve's sizes and all of the shaft, once that has been
-// turned to `turned_to`.
-spec fn bores_suit(bore: Sizes, shaft: Shaft, turned_to: Int, clearance: Clearance) -> Bool {
+// The clearance holds between all of a new sleeve's sizes and all of the shaft.
+spec fn bores_suit(bore: Sizes, shaft: Shaft, clearance: Clearance) -> Bool {
   bore.min_um <= bore.max_um and every span in shaft.profile {
-    bore.min_um - min(span.high, turned_to) >= clearance.min_um
-      and bore.max_um - min(span.low, turned_to) <= clearance.max_um
+    bore.min_um - span.high >= clearance.min_um and bore.max_um - span.low <= clearance.max_um
+  }
+}
+
+spec fn bores_suit_if_turned(bore: Sizes, shaft: Shaft, to: Int, clearance: Clearance) -> Bool {
+  bore.min_um <= bore.max_um and every span in shaft.profile {
+    bore.min_um - min(span.high, to) >= clearance.min_um
+      and bore.max_um - min(span.low, to) <= clearance.max_um
   }
 }
 
@@ -49,7 +53,7 @@ spec fn turning_works(bore: Sizes, shaft: Shaft, to: Int, settings: Settings) ->
   leeway = settings.tolerance.cut_um
   every landing in to - leeway..=to + leeway {
     machining.is_safe_to_turn(shaft, landing)
-      and bores_suit(bore, shaft, landing, settings.clearance)
+      and bores_suit_if_turned(bore, shaft, landing, settings.clearance)
   }
 }
 
@@ -65,8 +69,7 @@ pub spec fn is_right_sleeve(
   Settings { clearance, tolerance, min_depth_um } = settings
   if not leaves_room(bore, tolerance.purchase_um) { return false }
 
-  cut = turn_first
-    else return not shaft.is_worn_out() and bores_suit(bore, shaft, fit.max_length, clearance)
+  cut = turn_first else return not shaft.is_worn_out() and bores_suit(bore, shaft, clearance)
   cut.part == :shaft
     and cut.allows(cut.to_um)
     and cut.depth_um == largest(shaft.profile) - cut.to_um
@@ -74,7 +77,7 @@ pub spec fn is_right_sleeve(
     and (every to: Int { cut.allows(to) == turning_works(bore, shaft, to, settings) })
     and every other: Sizes, landing: Int {
       if leaves_room(other, tolerance.purchase_um)
-          and bores_suit(other, shaft, landing, clearance) {
+          and bores_suit_if_turned(other, shaft, landing, clearance) {
         landing < largest(shaft.profile)
           and (landing <= cut.to_um + tolerance.cut_um or cut.depth_um <= min_depth_um)
       }

@@ -21,20 +21,6 @@ pub fn Cut.allows(self, diameter: Int) -> Bool {
   }
 }
 
-// The sizes to aim at, so that the cut lands in this one's range. Returns none if that's too
-// narrow.
-pub fn Cut.narrowed_by(self, leeway: Leeway) -> Cut? {
-  if (@to_um - @no_further_than_um).abs() / 2 < leeway { return none }
-
-  deeper = if @part == :shaft { -leeway } else { leeway }
-  Cut {
-    part: @part,
-    to_um: @to_um + deeper,
-    no_further_than_um: @no_further_than_um - deeper,
-    depth_um: @depth_um + leeway,
-  }
-}
-
 // Takes a lighter cut on to `min_depth`, but stops at the end of its range, since any further would
 // spoil the part or the fit.
 fn Cut.deepened_to(self, min_depth: Depth) -> Cut {
@@ -58,6 +44,29 @@ pub fn Cut.cost(self, min_depth: Depth) -> Cost {
   }
 
   2 * max(@depth_um, min_depth) + Int(@depth_um < min_depth)
+}
+
+// The sizes that a cut may come out at. They leave no room to miss, so they aren't sizes to aim at.
+data Landings { part: Kind, shallowest_um: Length, deepest_um: Length, least_depth_um: Length }
+
+spec fn Landings.has(self, diameter: Int) -> Bool {
+  match @part {
+    :shaft => @deepest_um <= diameter <= @shallowest_um
+    :sleeve => @shallowest_um <= diameter <= @deepest_um
+  }
+}
+
+// The cut that's sure to land on one of these. Returns none if they're too close together.
+fn Landings.cut(self, leeway: Leeway) -> Cut? {
+  if (@shallowest_um - @deepest_um).abs() / 2 < leeway { return none }
+
+  deeper = if @part == :shaft { -leeway } else { leeway }
+  Cut {
+    part: @part,
+    to_um: @shallowest_um + deeper,
+    no_further_than_um: @deepest_um - deeper,
+    depth_um: @least_depth_um + leeway,
+  }
 }
 
 // What a machinist is told to cut to, and how far they may miss it.
@@ -126,18 +135,17 @@ pub fn refusal_to_bore(sleeve: Sleeve, to: Length, leeway: Leeway) -> Refusal? {
 
 // ## Finding the cut
 
-// This and `least_boring` find where a cut may land, and so leave no leeway.
 // Returns none if the pair already fits, or if no safe turning would make it fit.
-pub fn least_turning(shaft: Shaft, sleeve: Profile, clearance: Clearance) -> Cut? {
+fn turning_landings(shaft: Shaft, sleeve: Profile, clearance: Clearance) -> Landings? {
   require shaft.profile.size == sleeve.size
-  claim if result is some(cut) {
-    cut.part == :shaft
-      and cut.allows(cut.to_um)
-      and cut.depth_um == largest(shaft.profile) - cut.to_um
+  claim if result is some(landings) {
+    landings.part == :shaft
+      and landings.has(landings.shallowest_um)
+      and landings.least_depth_um == largest(shaft.profile) - landings.shallowest_um
   }
 
   claim every diameter: Int {
-    (result is some(cut) and cut.allows(diameter))
+    (result is some(landings) and landings.has(diameter))
       == (not clears(shaft.profile, sleeve, clearance)
         and is_safe_to_turn(shaft, diameter)
         and clears_if_turned(shaft.profile, sleeve, clearance, diameter))
@@ -148,6 +156,20 @@ pub fn least_turning(shaft: Shaft, sleeve: Profile, clearance: Clearance) -> Cut
   thickest = largest(shaft.profile)
   var to: Int = thickest, furthest: Int = shaft.min_diameter
   for point, span in shaft.profile {
+    // The range suits every point so far.
+    invariant to <= thickest and furthest >= shaft.min_diameter and every at in 0..point {
+      sleeve[at].low - min(shaft.profile[at].high, to) >= clearance.min_um
+        and sleeve[at].high - min(shaft.profile[at].low, furthest) <= clearance.max_um
+    }
+
+    // Once an end of it has moved, some point rules out any size past that end.
+    invariant to == thickest or any at in 0..point {
+      to == sleeve[at].low - clearance.min_um and to < shaft.profile[at].high
+    }
+
+    invariant furthest == shaft.min_diameter
+      or any at in 0..point { furthest == sleeve[at].high - clearance.max_um }
+
     bore = sleeve[point]
     if bore.high - span.low > clearance.max_um { return none }  // Cutting only loosens it more.
     if bore.low - span.high < clearance.min_um { to = min(to, bore.low - clearance.min_um) }
@@ -155,20 +177,20 @@ pub fn least_turning(shaft: Shaft, sleeve: Profile, clearance: Clearance) -> Cut
   }
 
   if to == thickest or to < furthest { return none }
-  Cut { part: :shaft, to_um: to, no_further_than_um: furthest, depth_um: thickest - to }
+  Landings { part: :shaft, shallowest_um: to, deepest_um: furthest, least_depth_um: thickest - to }
 }
 
 // Returns none if the pair already fits, or if no safe boring would make it fit.
-pub fn least_boring(shaft: Profile, sleeve: Sleeve, clearance: Clearance) -> Cut? {
+fn boring_landings(shaft: Profile, sleeve: Sleeve, clearance: Clearance) -> Landings? {
   require shaft.size == sleeve.profile.size
-  claim if result is some(cut) {
-    cut.part == :sleeve
-      and cut.allows(cut.to_um)
-      and cut.depth_um == cut.to_um - smallest(sleeve.profile)
+  claim if result is some(landings) {
+    landings.part == :sleeve
+      and landings.has(landings.shallowest_um)
+      and landings.least_depth_um == landings.shallowest_um - smallest(sleeve.profile)
   }
 
   claim every diameter: Int {
-    (result is some(cut) and cut.allows(diameter))
+    (result is some(landings) and landings.has(diameter))
       == (not clears(shaft, sleeve.profile, clearance)
         and is_safe_to_bore(sleeve, diameter)
         and clears_if_bored(shaft, sleeve.profile, clearance, diameter))
@@ -179,6 +201,19 @@ pub fn least_boring(shaft: Profile, sleeve: Sleeve, clearance: Clearance) -> Cut
   narrowest = smallest(sleeve.profile)
   var to: Int = narrowest, furthest = sleeve.max_bore()
   for point, span in shaft {
+    // These mirror the invariants in `turning_landings`.
+    invariant to >= narrowest and furthest <= sleeve.max_bore() and every at in 0..point {
+      max(sleeve.profile[at].low, to) - shaft[at].high >= clearance.min_um
+        and max(sleeve.profile[at].high, furthest) - shaft[at].low <= clearance.max_um
+    }
+
+    invariant to == narrowest or any at in 0..point {
+      to == shaft[at].high + clearance.min_um and to > sleeve.profile[at].low
+    }
+
+    invariant furthest == sleeve.max_bore()
+      or any at in 0..point { furthest == shaft[at].low + clearance.max_um }
+
     bore = sleeve.profile[point]
     if bore.high - span.low > clearance.max_um { return none }  // Cutting only loosens it more.
     if bore.low - span.high < clearance.min_um { to = max(to, span.high + clearance.min_um) }
@@ -186,7 +221,12 @@ pub fn least_boring(shaft: Profile, sleeve: Sleeve, clearance: Clearance) -> Cut
   }
 
   if to == narrowest or to > furthest { return none }
-  Cut { part: :sleeve, to_um: to, no_further_than_um: furthest, depth_um: to - narrowest }
+  Landings {
+    part: :sleeve,
+    shallowest_um: to,
+    deepest_um: furthest,
+    least_depth_um: to - narrowest,
+  }
 }
 
 // The turning that a shaft needs before enough round, straight bores will fit it for a supplier to
@@ -196,19 +236,18 @@ pub fn turning_for_new_sleeve(shaft: Shaft, settings: Settings) -> Cut? {
 
   Settings { clearance, tolerance, min_depth_um } = settings
   (thinnest, thickest) = (smallest(shaft.profile), largest(shaft.profile))
-  to_um = thinnest + clearance.max_um - clearance.min_um - 2 * tolerance.purchase_um
-  if shaft.is_worn_out() or to_um >= thickest { return none }
+  shallowest_um = thinnest + clearance.max_um - clearance.min_um - 2 * tolerance.purchase_um
+  if shaft.is_worn_out() or shallowest_um >= thickest { return none }
 
   // The sleeve is bought to suit the cut, so only the shaft's minimum limits how far it's deepened.
-  landings = Cut {
+  landings = Landings {
     part: :shaft,
-    to_um,
-    no_further_than_um: shaft.min_diameter,
-    depth_um: thickest - to_um,
+    shallowest_um,
+    deepest_um: shaft.min_diameter,
+    least_depth_um: thickest - shallowest_um,
   }
 
-  least =
-    landings.narrowed_by(tolerance.cut_um) else panic("the clearance has room for both tolerances")
+  least = landings.cut(tolerance.cut_um) else panic("the clearance has room for both tolerances")
   cut = least.deepened_to(min_depth_um)
 
   // Aiming any further could leave the shaft thinner than its bores allow for.
@@ -238,11 +277,11 @@ pub fn least_cut(
   }
 
   landings = try match part {
-    :shaft => least_turning(shaft, sleeve.profile, clearance)
-    :sleeve => least_boring(shaft.profile, sleeve, clearance)
+    :shaft => turning_landings(shaft, sleeve.profile, clearance)
+    :sleeve => boring_landings(shaft.profile, sleeve, clearance)
   }
 
-  landings.narrowed_by(leeway)
+  landings.cut(leeway)
 }
 
 // What it takes to use two parts together.
