@@ -1,6 +1,6 @@
 // Chooses which shaft goes with which sleeve.
 import ./buying
-import ./fit { Clearance, Leeway, PointCount, Settings, Shaft, Sleeve }
+import ./fit { PointCount, Settings, Shaft, Sleeve }
 import ./machining { Cost, Remedy, max_cost }
 import ./matching { Pair, Weight }
 
@@ -44,20 +44,6 @@ pub fn Stock.cost_if_unpaired(self, row: Int) -> Cost {
 // No part is used twice, and each pair fits as it is or after a cut.
 pub spec fn is_workable(stock: Stock, pairs: [Pair]) -> Bool {
   matching.shares_nothing(pairs) and every pair in pairs { stock.remedy(pair) is not none }
-}
-
-spec fn is_safe_to_follow(
-  shaft: Shaft,
-  sleeve: Sleeve,
-  clearance: Clearance,
-  leeway: Leeway,
-  advice: Remedy?,
-) -> Bool {
-  not shaft.is_worn_out() and not sleeve.is_worn_out() and match advice {
-    some(:as_is) => fit.clears(shaft.profile, sleeve.profile, clearance)
-    some(:cut(cut)) => machining.cut_works(shaft, sleeve, clearance, cut.part, cut.to_um, leeway)
-    none => false
-  }
 }
 
 pub spec fn uncut_count(stock: Stock, pairs: [Pair]) -> Int {
@@ -143,19 +129,6 @@ fn Stock.weigh(self, pair: Pair, cost_saved: Cost) -> Weight {
 
 pub fn choose(stock: Stock) -> Choice {
   claim is_workable(stock, result.pairs) and reuses_only_spares(result)
-
-  // Whatever else is chosen, nobody is told to assemble a pair that would bind, rattle or break.
-  claim every pair in result.pairs {
-    pair.row < stock.shafts.size
-      and pair.column < stock.sleeves.size
-      and is_safe_to_follow(
-        stock.shafts[pair.row],
-        stock.sleeves[pair.column],
-        stock.settings.clearance,
-        stock.settings.tolerance.cut_um,
-        stock.remedy(pair),
-      )
-  }
 
   claim every rival: List<Pair> {
     if is_workable(stock, rival) { is_no_worse(stock, result.pairs, rival) }

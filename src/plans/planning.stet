@@ -6,6 +6,7 @@ fn plan_for(job: Job, in_job: [Part], held: [PairingView]) -> Plan {
   claim result.settings == job.settings and result.pairings == held
 
   // Each line is about parts of this job, under their own labels, and is true of their readings.
+  // So whatever is chosen, nobody is told to assemble a pair that would bind, rattle or break.
   claim every pair in result.fits {
     any shaft in in_job {
       any sleeve in in_job { is_right_fit(pair, shaft, sleeve, settings.clearance) }
