@@ -2,8 +2,8 @@ import keys { KeyChecks }
 import tasks
 import server/scenarios
 import ./shop {
-  add_shaft, add_sleeve, approve, engineer, even, finish, measure, open_job, order, status_of,
-  with_server,
+  add_shaft, add_sleeve, approve, engineer, even, finish, measure, open_job, order, refusal_in,
+  status_of, with_server,
 }
 
 with scenarios, Keys, KeyChecks = shop.fake_keys()
@@ -13,14 +13,14 @@ test "a machined part is measured again before its pairing is approved" {
     job = open_job()
     (shaft, sleeve) = (add_shaft(job, "R1", 500_000), add_sleeve(job, "B1", 500_300))
     pairing = shop.hold(shaft, sleeve).int_at("id")
-    expect approve(pairing).text_at("code") == "no_fit"
+    expect refusal_in(approve(pairing)) == "409 no_fit"
 
     cut = order(sleeve, 500_400).int_at("id")
-    expect approve(pairing).text_at("code") == "being_machined"
+    expect refusal_in(approve(pairing)) == "409 being_machined"
     _ = finish(cut)
-    expect approve(pairing).text_at("code") == "awaiting_measurement"
+    expect refusal_in(approve(pairing)) == "409 awaiting_measurement"
     _ = measure(sleeve, "[[500400],[500399]]")
-    expect approve(pairing).text_at("code") == "no_fit"
+    expect refusal_in(approve(pairing)) == "409 no_fit"
     _ = measure(sleeve, even(500_405))
 
     expect shop.hire("bia").put("/pairings/{pairing}/approval", "").status() == 403
@@ -29,7 +29,7 @@ test "a machined part is measured again before its pairing is approved" {
         .put("/pairings/{pairing}/approval", "")
         .int_at("approved_by")
       == 1
-    expect order(sleeve, 500_500).text_at("code") == "wrong_cut"
+    expect refusal_in(order(sleeve, 500_500)) == "409 wrong_cut"
   })
 }
 
@@ -40,8 +40,8 @@ test "a part that's machined and then released still has to be measured again" {
     pairing = shop.hold(shaft, sleeve).int_at("id")
     _ = finish(order(sleeve, 500_400).int_at("id"))
     _ = engineer().delete("/pairings/{pairing}")
-    expect shop.hold(add_shaft(job, "R2", 499_900), sleeve).text_at("code")
-      == "awaiting_measurement"
+    expect refusal_in(shop.hold(add_shaft(job, "R2", 499_900), sleeve))
+      == "409 awaiting_measurement"
   })
 }
 

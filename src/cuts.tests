@@ -3,8 +3,8 @@ import keys { KeyChecks }
 import tasks
 import server/scenarios { Reply }
 import ./shop {
-  add_shaft, add_sleeve, cancel, conflict_in, engineer, even, finish, measure, open_job, order,
-  plan_of, set_clearance, state_of, status_of, with_server,
+  add_shaft, add_sleeve, cancel, engineer, even, finish, measure, open_job, order, plan_of,
+  refusal_in, set_clearance, state_of, status_of, usual_tolerance, with_server,
 }
 
 with scenarios, Keys, KeyChecks = shop.fake_keys()
@@ -13,10 +13,10 @@ test "a cut removes metal, and stops at the part's minimum" {
   with_server(() => {
     job = open_job()
     (shaft, sleeve) = (add_shaft(job, "R1", 500_000), add_sleeve(job, "B1", 500_300))
-    expect order(shaft, 500_000).text_at("code") == "removes_nothing"
-    expect order(sleeve, 500_300).text_at("code") == "removes_nothing"
-    expect order(shaft, 489_999).text_at("code") == "past_minimum"
-    expect order(sleeve, 510_001).text_at("code") == "past_minimum"
+    expect refusal_in(order(shaft, 500_000)) == "409 removes_nothing"
+    expect refusal_in(order(sleeve, 500_300)) == "409 removes_nothing"
+    expect refusal_in(order(shaft, 489_999)) == "409 past_minimum"
+    expect refusal_in(order(sleeve, 510_001)) == "409 past_minimum"
     expect order(shaft, 490_000).status() == 201 and order(sleeve, 510_000).status() == 201
   })
 }
@@ -28,13 +28,13 @@ test "a part is out of the plan from its cut's order until it's measured again" 
     cut = order(sleeve, 500_450).int_at("id")
     expect plan_of(job).json_at("waiting") == `[{"id":2,"tag":"B1"}]`
     expect plan_of(job).json_at("near_misses") == "[]"
-    expect measure(sleeve, even(500_450)).text_at("code") == "being_machined"
-    expect order(sleeve, 500_500).text_at("code") == "being_machined"
+    expect refusal_in(measure(sleeve, even(500_450))) == "409 being_machined"
+    expect refusal_in(order(sleeve, 500_500)) == "409 being_machined"
 
     expect bia.post("/cuts/{cut}/finish", "").int_at("finished_by") == 2
     expect engineer().get("/parts/{sleeve}").text_at("state") == "awaiting_measurement"
-    expect order(sleeve, 500_500).text_at("code") == "awaiting_measurement"
-    expect shop.hold(shaft, sleeve).text_at("code") == "awaiting_measurement"
+    expect refusal_in(order(sleeve, 500_500)) == "409 awaiting_measurement"
+    expect refusal_in(shop.hold(shaft, sleeve)) == "409 awaiting_measurement"
 
     expect measure(sleeve, even(500_450)).text_at("state") == "measured"
     expect plan_of(job).int_at("fits.size") == 1 and plan_of(job).json_at("waiting") == "[]"
@@ -56,12 +56,12 @@ test "a held part is only cut to fit its mate, and again if the first cut fell s
       (shaft, 499_901),
       (shaft, 499_699),
     ] {
-      expect order(part, to_um).text_at("code") == "wrong_cut"
+      expect refusal_in(order(part, to_um)) == "409 wrong_cut"
     }
 
     cut = order(shaft, 499_900).int_at("id")
     expect status_of(pairing) == "being_machined"
-    expect order(sleeve, 500_400).text_at("code") == "being_machined"
+    expect refusal_in(order(sleeve, 500_400)) == "409 being_machined"
     _ = finish(cut)
     expect status_of(pairing) == "awaiting_measurement"
     expect not engineer().get("/pairings/{pairing}").contains("_um")
@@ -70,7 +70,7 @@ test "a held part is only cut to fit its mate, and again if the first cut fell s
     expect engineer().get("/pairings/{pairing}").int_at("cut.depth_um") == 5
     _ = finish(order(sleeve, 500_350).int_at("id"))
     _ = measure(sleeve, even(500_350))
-    expect status_of(pairing) == "ready" and order(sleeve, 500_400).text_at("code") == "wrong_cut"
+    expect status_of(pairing) == "ready" and refusal_in(order(sleeve, 500_400)) == "409 wrong_cut"
   })
 }
 
@@ -79,12 +79,10 @@ test "a machined part can't be removed, and entered again with its readings from
     job = open_job()
     sleeve = add_sleeve(job, "B1", 500_500)
     cut = order(sleeve, 505_000).int_at("id")
-    removal = engineer().delete("/parts/{sleeve}")
-    expect removal.status() == 409 and removal.text_at("code") == "being_machined"
+    expect refusal_in(engineer().delete("/parts/{sleeve}")) == "409 being_machined"
 
     _ = finish(cut)
-    unmeasured = engineer().delete("/parts/{sleeve}")
-    expect unmeasured.status() == 409 and unmeasured.text_at("code") == "awaiting_measurement"
+    expect refusal_in(engineer().delete("/parts/{sleeve}")) == "409 awaiting_measurement"
 
     _ = measure(sleeve, even(505_000))
     expect engineer().delete("/parts/{sleeve}").status() == 204
@@ -109,13 +107,13 @@ test "a bored sleeve's readings from before its cut aren't believed" {
     sleeve = add_sleeve(open_job(), "B1", 500_500)
     cut = finish(order(sleeve, 505_000).int_at("id")).int_at("id")
     for readings in [even(500_500), "[[505000],[500500]]"] {
-      expect conflict_in(measure(sleeve, readings)) == "cut_not_shown"
+      expect refusal_in(measure(sleeve, readings)) == "409 cut_not_shown"
     }
 
     expect state_of(sleeve) == "awaiting_measurement"
     expect engineer().get("/parts/{sleeve}/measurements").int_at("items.size") == 1
     expect measure(sleeve, even(504_990)).status() == 201
-    expect conflict_in(cancel(cut)) == "already_measured"
+    expect refusal_in(cancel(cut)) == "409 already_measured"
   })
 }
 
@@ -124,8 +122,8 @@ test "a turned shaft's largest reading has to be smaller, but only the first tim
     body = shop.shaft_body("R1", "[[500300],[500100]]")
     shaft = engineer().post("/jobs/{open_job()}/shafts", body).int_at("id")
     _ = finish(order(shaft, 500_200).int_at("id"))
-    expect measure(shaft, "[[500300]]").text_at("code") == "wrong_points"
-    expect conflict_in(measure(shaft, "[[500300],[500000]]")) == "cut_not_shown"
+    expect refusal_in(measure(shaft, "[[500300]]")) == "400 wrong_points"
+    expect refusal_in(measure(shaft, "[[500300],[500000]]")) == "409 cut_not_shown"
     expect measure(shaft, "[[500299],[500100]]").status() == 201
     expect measure(shaft, "[[500300],[500100]]").status() == 201
   })
@@ -135,19 +133,13 @@ test "a cut part's readings are refused for the lathe, then for typing, then for
   with_server(() => {
     sleeve = add_sleeve(open_job(), "B1", 500_500)
     cut = order(sleeve, 505_000).int_at("id")
-    expect conflict_in(measure(sleeve, "[[505000],[50500]]")) == "being_machined"
+    expect refusal_in(measure(sleeve, "[[505000],[50500]]")) == "409 being_machined"
 
     _ = finish(cut)
-    for (readings, code) in [
-      ("[[505000],[50500]]", "readings_too_far_apart"),
-      ("[[505000,50500]]", "wrong_points"),
-    ] {
-      reply = measure(sleeve, readings)
-      expect reply.status() == 400 and reply.text_at("code") == code
-    }
-
+    expect refusal_in(measure(sleeve, "[[505000],[50500]]")) == "400 readings_too_far_apart"
+    expect refusal_in(measure(sleeve, "[[505000,50500]]")) == "400 wrong_points"
     expect state_of(sleeve) == "awaiting_measurement"
-    expect conflict_in(measure(sleeve, even(500_500))) == "cut_not_shown"
+    expect refusal_in(measure(sleeve, even(500_500))) == "409 cut_not_shown"
     expect measure(sleeve, even(505_000)).status() == 201
   })
 }
@@ -173,12 +165,12 @@ test "an engineer calls off a finished cut, and the part is measured as it was" 
     second = shop.hire("ana", "engineer").post("/cuts/{cut}/cancel", "")
     expect second.status() == 200 and second.body == first.body
     expect second.text_at("cancelled_at") == first.text_at("cancelled_at")
-    expect conflict_in(finish(cut)) == "cut_cancelled"
-    expect conflict_in(shop.hold(shaft, sleeve)) == "awaiting_measurement"
+    expect refusal_in(finish(cut)) == "409 cut_cancelled"
+    expect refusal_in(shop.hold(shaft, sleeve)) == "409 awaiting_measurement"
 
     expect measure(sleeve, even(500_500)).status() == 201
     expect shop.approve(shop.hold(shaft, sleeve).int_at("id")).text_at("status") == "approved"
-    expect cancel(cut).body == first.body and conflict_in(finish(cut)) == "cut_cancelled"
+    expect cancel(cut).body == first.body and refusal_in(finish(cut)) == "409 cut_cancelled"
     expect engineer().get("/jobs/{job}/cuts").json_at("items.0") == first.body
   })
 }
@@ -189,7 +181,7 @@ test "a part whose cut is cancelled on the lathe still has to be measured again"
     cancelled = cancel(order(sleeve, 505_000).int_at("id"))
     expect cancelled.status() == 200 and not cancelled.contains("finished")
     expect state_of(sleeve) == "awaiting_measurement"
-    expect conflict_in(engineer().delete("/parts/{sleeve}")) == "awaiting_measurement"
+    expect refusal_in(engineer().delete("/parts/{sleeve}")) == "409 awaiting_measurement"
     expect measure(sleeve, even(500_500)).text_at("state") == "measured"
     expect engineer().delete("/parts/{sleeve}").status() == 204
     expect cancel(cancelled.int_at("id")).status() == 404
@@ -202,7 +194,8 @@ test "a cut can't be cancelled once its part is measured, even while a later one
     first = finish(order(sleeve, 505_000).int_at("id")).int_at("id")
     _ = measure(sleeve, even(504_990))
     second = order(sleeve, 505_000).int_at("id")
-    expect conflict_in(cancel(first)) == "already_measured" and state_of(sleeve) == "being_machined"
+    expect refusal_in(cancel(first)) == "409 already_measured"
+      and state_of(sleeve) == "being_machined"
     expect cancel(second).status() == 200
   })
 }
@@ -281,7 +274,7 @@ fn start_boring() -> Boring {
 }
 
 fn is_blocked_by(reply: Reply, tag: Str) -> Bool {
-  conflict_in(reply) == "cut_in_progress" and reply.text_at("error").contains(tag)
+  refusal_in(reply) == "409 cut_in_progress" and reply.text_at("error").contains(tag)
 }
 
 test "a new clearance is refused if an open order would be needless, or wouldn't make a fit" {
@@ -337,8 +330,8 @@ test "a shaft on the lathe blocks the same changes, and is the part that's named
 test "other refusals come before cut_in_progress" {
   with_server(() => {
     Boring { job, shaft, sleeve, pairing, .. } = start_boring()
-    expect measure(shaft, "[[499700]]").text_at("code") == "wrong_points"
-    expect conflict_in(measure(sleeve, even(500_400))) == "being_machined"
+    expect refusal_in(measure(shaft, "[[499700]]")) == "400 wrong_points"
+    expect refusal_in(measure(sleeve, even(500_400))) == "409 being_machined"
     expect set_clearance(job, 300, 150).status() == 400
     expect shop.hire("bia").delete("/pairings/{pairing}").status() == 403
     expect shop.release(pairing + 1).status() == 404
@@ -393,32 +386,32 @@ test "an order and a change that it wouldn't suit don't both succeed when they r
 
 test "an order has to be safe wherever it lands" {
   with_server(() => {
-    job = shop.open_tolerant_job()
+    job = open_job(usual_tolerance)
     sleeve = add_sleeve(job, "B1", 500_500)
-    expect conflict_in(order(sleeve, 509_981)) == "past_minimum"
-    expect conflict_in(order(sleeve, 500_520)) == "removes_nothing"
+    expect refusal_in(order(sleeve, 509_981)) == "409 past_minimum"
+    expect refusal_in(order(sleeve, 500_520)) == "409 removes_nothing"
     expect order(sleeve, 500_521).status() == 201
     expect order(add_sleeve(job, "B2", 500_500), 509_980).status() == 201
 
     shaft = add_shaft(job, "R1", 500_000)
-    expect conflict_in(order(shaft, 490_019)) == "past_minimum"
-    expect conflict_in(order(shaft, 499_980)) == "removes_nothing"
+    expect refusal_in(order(shaft, 490_019)) == "409 past_minimum"
+    expect refusal_in(order(shaft, 499_980)) == "409 removes_nothing"
     expect order(shaft, 490_020).status() == 201
     expect order(add_shaft(job, "R2", 500_000), 499_979).status() == 201
 
     // One landing would pass the minimum, and another would remove nothing.
-    expect conflict_in(order(add_shaft(job, "R3", 490_010), 490_005)) == "past_minimum"
-    expect conflict_in(order(add_sleeve(job, "B3", 509_990), 509_995)) == "past_minimum"
+    expect refusal_in(order(add_shaft(job, "R3", 490_010), 490_005)) == "409 past_minimum"
+    expect refusal_in(order(add_sleeve(job, "B3", 509_990), 509_995)) == "409 past_minimum"
   })
 }
 
 // Holds a 500000 shaft with a 500200 sleeve, and orders that bored to 500420, give or take 20.
 fn start_tolerant_boring() -> Boring {
-  job = shop.open_tolerant_job()
+  job = open_job(usual_tolerance)
   (shaft, sleeve) = (add_shaft(job, "R1", 500_000), add_sleeve(job, "B1", 500_200))
   pairing = shop.hold(shaft, sleeve).int_at("id")
   for (part, to_um) in [(sleeve, 500_419), (sleeve, 500_581), (shaft, 499_781), (shaft, 499_619)] {
-    expect conflict_in(order(part, to_um)) == "wrong_cut"
+    expect refusal_in(order(part, to_um)) == "409 wrong_cut"
   }
 
   given = order(sleeve, 500_420)
@@ -474,7 +467,7 @@ test "an order that races a new tolerance is checked by the one that it shows" {
     if replies[0].status() == 201 {
       expect replies[0].int_at("tolerance_um") == 0
     } else {
-      expect conflict_in(replies[0]) == "wrong_cut"
+      expect refusal_in(replies[0]) == "409 wrong_cut"
     }
   })
 }
@@ -496,7 +489,7 @@ fn start_light_boring(job: Int, to_um: Int) -> Boring {
 test "a deepened cut is ordered, measured and approved, and a new minimum depth leaves that be" {
   with_server(() => {
     Boring { job, sleeve, pairing, cut, .. } =
-      start_light_boring(shop.open_job_with_min_depth(100), 500_490)
+      start_light_boring(open_job(usual_tolerance, min_depth_um: 100), 500_490)
     expect finish(cut).status() == 200 and measure(sleeve, even(500_490)).status() == 201
     expect shop.approve(pairing).text_at("status") == "approved"
     expect shop.set_min_depth(job, 5_000_000).status() == 200 and status_of(pairing) == "approved"
@@ -506,7 +499,7 @@ test "a deepened cut is ordered, measured and approved, and a new minimum depth 
 test "an engineer may order a lighter cut, and that doesn't block a new minimum depth" {
   with_server(() => {
     Boring { job, shaft, sleeve, pairing, cut } =
-      start_light_boring(shop.open_job_with_min_depth(100), 500_420)
+      start_light_boring(open_job(usual_tolerance, min_depth_um: 100), 500_420)
     expect shop.set_min_depth(job, 150).status() == 200
     expect set_clearance(job, 400, 600).status() == 200
     expect measure(shaft, even(500_000)).status() == 201

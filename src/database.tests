@@ -4,7 +4,7 @@ import sql
 import server/scenarios
 import server/test_db
 import ./main
-import ./shop { add_shaft, add_sleeve, open_job, with_server }
+import ./shop { add_shaft, add_sleeve, open_job, refusal_in, usual_tolerance, with_server }
 
 with scenarios, Keys, KeyChecks = shop.fake_keys()
 
@@ -198,7 +198,7 @@ test "the database refuses a cut, a cancellation or an approval in a machinist's
 
 test "the database keeps each tolerance within a quarter of the clearance's range" {
   with_server(() => {
-    _ = shop.open_tolerant_job()
+    _ = open_job(usual_tolerance)
 
     rule = "clearance_has_room_for_tolerance"
     expect objection("update job set cut_tolerance_um = -1").contains(rule)
@@ -213,7 +213,7 @@ test "the database keeps each tolerance within a quarter of the clearance's rang
 test "the database checks an order wherever it lands, by the tolerance that it was given" {
   with_server(() => {
     // Parts 1 and 2 are free. 3 and 4 are held, as are 5 and 6, and each pair binds at 200.
-    job = shop.open_tolerant_job()
+    job = open_job(usual_tolerance)
     for tag in ["a", "b", "c"] {
       _ = [add_shaft(job, tag, 500_000), add_sleeve(job, tag, 500_200)]
     }
@@ -274,7 +274,7 @@ test "cuts that an older build finished count as made, and what it believed is k
     """
   test_db.run(main.main, Migrations.steps[..before_cancelling], inserts: [inserts], () => {
     expect shop.state_of(1) == "measured"
-    expect shop.conflict_in(shop.measure(2, shop.even(500_500))) == "cut_not_shown"
+    expect refusal_in(shop.measure(2, shop.even(500_500))) == "409 cut_not_shown"
     expect shop.cancel(2).status() == 200 and shop.measure(2, shop.even(500_500)).status() == 201
   })
 }
@@ -292,10 +292,10 @@ test "an older build's order that no longer suits its pair doesn't stop the serv
     """
   test_db.run(main.main, Migrations.steps[..before_cancelling], inserts: [inserts], () => {
     expect shop.set_tolerance(1, 20, 30).status() == 200
-    expect shop.conflict_in(shop.set_clearance(1, 150, 301)) == "cut_in_progress"
-    expect shop.conflict_in(shop.release(1)) == "cut_in_progress"
+    expect refusal_in(shop.set_clearance(1, 150, 301)) == "409 cut_in_progress"
+    expect refusal_in(shop.release(1)) == "409 cut_in_progress"
     expect shop.set_clearance(1, 400, 600).status() == 200
-    expect shop.conflict_in(shop.set_clearance(1, 150, 300)) == "cut_in_progress"
+    expect refusal_in(shop.set_clearance(1, 150, 300)) == "409 cut_in_progress"
     expect shop.cancel(1).status() == 200 and shop.set_clearance(1, 150, 300).status() == 200
   })
 }

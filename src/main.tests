@@ -5,7 +5,9 @@ import server/access_test { Customer }
 import server/request_search
 import server/scenarios { anonymous, becomes_true, consistently, set_peer, silence_connections }
 import server/test_db
-import ./shop { add_shaft, add_sleeve, engineer, even, hire, job_body, open_job, with_server }
+import ./shop {
+  add_shaft, add_sleeve, engineer, even, hire, job_body, open_job, refusal_in, with_server,
+}
 
 with scenarios, Keys, KeyChecks = shop.fake_keys()
 
@@ -25,8 +27,7 @@ test "only engineers hand out tokens, and a new token ends the last one" {
 test "the admin isn't given a token, since that wouldn't end ADMIN_TOKEN" {
   with_server(() => {
     for caller in [engineer(), hire("ana", "engineer")] {
-      reply = caller.post("/accounts/1/token", "")
-      expect reply.status() == 409 and reply.text_at("code") == "token_is_a_setting"
+      expect refusal_in(caller.post("/accounts/1/token", "")) == "409 token_is_a_setting"
     }
   })
 }

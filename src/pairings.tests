@@ -1,7 +1,10 @@
 import keys { KeyChecks }
 import tasks
 import server/scenarios
-import ./shop { add_shaft, add_sleeve, engineer, open_job, plan_of, status_of, with_server }
+import ./shop {
+  add_shaft, add_sleeve, engineer, open_job, plan_of, refusal_in, status_of, usual_tolerance,
+  with_server,
+}
 
 with scenarios, Keys, KeyChecks = shop.fake_keys()
 
@@ -15,7 +18,7 @@ test "held parts stay out of the plan until they're released" {
     _ = add_shaft(job, "R2", 499_900)  // This one would fit the sleeve as it is.
     expect plan_of(job).json_at("fits") == "[]" and plan_of(job).json_at("pairings.0") == held.body
     expect engineer().get("/jobs/{job}/pairings").json_at("items.0") == held.body
-    expect engineer().delete("/parts/{sleeve}").text_at("code") == "already_paired"
+    expect refusal_in(engineer().delete("/parts/{sleeve}")) == "409 already_paired"
 
     expect engineer().delete("/pairings/{held.int_at("id")}").status() == 204
     expect plan_of(job).text_at("fits.0.shaft.tag") == "R2"
@@ -63,7 +66,7 @@ fn shown_everywhere(job: Int, pairing: Int) -> scenarios.Reply {
 
 test "a pairing's cut follows all of its job's settings, wherever it's shown" {
   with_server(() => {
-    job = shop.open_job_with_min_depth(100)
+    job = open_job(usual_tolerance, min_depth_um: 100)
     (shaft, sleeve) = (add_shaft(job, "R1", 500_000), add_sleeve(job, "B1", 500_390))
     cut = `{"part":"sleeve","to_um":500490,"no_further_than_um":500580,"depth_um":100}`
     expect plan_of(job).json_at("near_misses.0.cut") == cut
@@ -83,10 +86,10 @@ test "only a shaft and a sleeve from one job, which can be made to fit, are held
   with_server(() => {
     job = open_job()
     (shaft, sleeve) = (add_shaft(job, "R1", 500_000), add_sleeve(job, "B1", 500_601))
-    expect shop.hold(shaft, sleeve).text_at("code") == "no_fit"
-    expect shop.hold(sleeve, shaft).text_at("code") == "not_a_pair"
-    expect shop.hold(shaft, shaft).text_at("code") == "not_a_pair"
-    expect shop.hold(shaft, add_sleeve(open_job(), "B1", 500_500)).text_at("code") == "not_a_pair"
+    expect refusal_in(shop.hold(shaft, sleeve)) == "409 no_fit"
+    expect refusal_in(shop.hold(sleeve, shaft)) == "400 not_a_pair"
+    expect refusal_in(shop.hold(shaft, shaft)) == "400 not_a_pair"
+    expect refusal_in(shop.hold(shaft, add_sleeve(open_job(), "B1", 500_500))) == "400 not_a_pair"
     expect shop.hold(shaft, 99).status() == 404
   })
 }

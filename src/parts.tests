@@ -1,6 +1,6 @@
 import keys { KeyChecks }
 import server/scenarios
-import ./shop { engineer, even, hire, open_job, shaft_body, sleeve_body, with_server }
+import ./shop { engineer, even, hire, open_job, refusal_in, shaft_body, sleeve_body, with_server }
 
 with scenarios, Keys, KeyChecks = shop.fake_keys()
 
@@ -28,7 +28,7 @@ test "readings have to cover the job's points, in whole micrometers" {
       expect shop.measure(sleeve, readings).status() == 400
     }
 
-    expect shop.measure(sleeve, even(590_000)).text_at("code") == "no_wall"
+    expect refusal_in(shop.measure(sleeve, even(590_000))) == "400 no_wall"
     expect engineer().get("/jobs/{job}/parts").int_at("items.size") == 1
   })
 }
@@ -51,7 +51,7 @@ test "a tag is taken until an engineer removes its part" {
     job = open_job()
     shaft = shop.add_shaft(job, "R1", 500_000)
     again = shaft_body("R1", even(500_000))
-    expect engineer().post("/jobs/{job}/shafts", again).text_at("code") == "tag_taken"
+    expect refusal_in(engineer().post("/jobs/{job}/shafts", again)) == "409 tag_taken"
     expect hire("bia").delete("/parts/{shaft}").status() == 403
     expect engineer().delete("/parts/{shaft}").status() == 204
     expect engineer().post("/jobs/{job}/shafts", again).status() == 201
@@ -84,7 +84,7 @@ test "a part has up to 12 readings at a point, of up to 5 m, and a sleeve needs 
     }
 
     no_wall = engineer().post("/jobs/{job}/sleeves", sleeve_body("B1", even(590_000)))
-    expect no_wall.status() == 400 and no_wall.text_at("code") == "no_wall"
+    expect refusal_in(no_wall) == "400 no_wall"
 
     thin = engineer().post("/jobs/{job}/sleeves", sleeve_body("B1", even(589_999)))
     expect thin.status() == 201 and thin.json_at("is_worn_out") == "true"
@@ -106,10 +106,6 @@ test "a job's parts come 100 at a time, in the order entered" {
   })
 }
 
-fn is_too_far_apart(reply: scenarios.Reply) -> Bool {
-  reply.status() == 400 and reply.text_at("code") == "readings_too_far_apart"
-}
-
 test "a part with a dropped digit isn't entered" {
   with_server(() => {
     job = open_job()
@@ -118,7 +114,7 @@ test "a part with a dropped digit isn't entered" {
       ("sleeves", sleeve_body("B1", "[[500500],[50050]]")),
       ("shafts", shaft_body("R1", "[[500001,250000],[500000]]")),
     ] {
-      expect is_too_far_apart(engineer().post("/jobs/{job}/{kind}", body))
+      expect refusal_in(engineer().post("/jobs/{job}/{kind}", body)) == "400 readings_too_far_apart"
     }
 
     expect engineer().get("/jobs/{job}/parts").int_at("items.size") == 0
@@ -134,7 +130,7 @@ test "a measurement with a dropped digit isn't saved, and withdraws no approval"
     pairing = shop.hold(shaft, sleeve).int_at("id")
     _ = shop.approve(pairing)
 
-    expect is_too_far_apart(shop.measure(sleeve, "[[500500],[50050]]"))
+    expect refusal_in(shop.measure(sleeve, "[[500500],[50050]]")) == "400 readings_too_far_apart"
     expect engineer().get("/parts/{sleeve}/measurements").int_at("items.size") == 1
     expect shop.status_of(pairing) == "approved"
   })
@@ -143,6 +139,7 @@ test "a measurement with a dropped digit isn't saved, and withdraws no approval"
 test "an extra digit is called that, even if it also leaves a sleeve no wall" {
   with_server(() => {
     body = sleeve_body("B1", "[[100500],[1005000]]")
-    expect is_too_far_apart(engineer().post("/jobs/{open_job()}/sleeves", body))
+    expect refusal_in(engineer().post("/jobs/{open_job()}/sleeves", body))
+      == "400 readings_too_far_apart"
   })
 }

@@ -4,7 +4,9 @@ import server/row_ids { Id }
 import server/scenarios
 import ./model
 import ./plan_check { Entry }
-import ./shop { add_shaft, add_sleeve, engineer, open_job, plan_of, with_server }
+import ./shop {
+  add_shaft, add_sleeve, engineer, open_job, plan_of, refusal_in, usual_tolerance, with_server,
+}
 
 with scenarios, Keys, KeyChecks = shop.fake_keys()
 
@@ -114,7 +116,7 @@ test "a part that's off the lathe stays out of the plan until it's measured agai
 
 // The plan's only near miss, for a 500000 shaft and a 500200 sleeve with these limits.
 fn near_miss_in(min_diameter: Int, max_bore: Int) -> Text {
-  job = shop.open_tolerant_job()
+  job = open_job(usual_tolerance)
   _ = [add_shaft(job, "R1", 500_000, min_diameter), add_sleeve(job, "B1", 500_200, max_bore)]
   plan_of(job).json_at("near_misses.0.cut")
 }
@@ -132,14 +134,14 @@ test "a planned cut leaves the lathe room to miss, even if that means cutting th
 
 test "a sleeve is bought if neither part leaves the lathe room to miss" {
   with_server(() => {
-    job = shop.open_tolerant_job()
+    job = open_job(usual_tolerance)
     shaft = add_shaft(job, "R1", 500_000, min_diameter: 499_761)
     sleeve = add_sleeve(job, "B1", 500_200, max_bore: 500_439)
 
     plan = plan_of(job)
     expect plan.json_at("near_misses") == "[]" and plan.int_at("spare_sleeves.0.id") == sleeve
     expect plan.json_at("purchases.0.bore") == `{"min_um":500400,"max_um":500600}`
-    expect shop.conflict_in(shop.hold(shaft, sleeve)) == "no_fit"
+    expect refusal_in(shop.hold(shaft, sleeve)) == "409 no_fit"
   })
 }
 
@@ -149,7 +151,7 @@ fn add_uneven_shaft(job: Int, tag: Str, readings: Str) -> Int {
 
 test "a shaft is turned first if it would leave the supplier too little room" {
   with_server(() => {
-    job = shop.open_tolerant_job()
+    job = open_job(usual_tolerance)
     _ = add_uneven_shaft(job, "R1", "[[500140],[500000]]")
     uneven = add_uneven_shaft(job, "R2", "[[500141],[500000]]")
 
@@ -184,7 +186,7 @@ test "at the widest tolerance, a shaft at its minimum can still be turned for a 
 
 // The plan for a worn-out shaft, and a sleeve with these readings.
 fn plan_to_replace_shaft(bores: Str) -> scenarios.Reply {
-  job = shop.open_tolerant_job()
+  job = open_job(usual_tolerance)
   _ = add_shaft(job, "R1", 489_000)
   _ = engineer().post("/jobs/{job}/sleeves", shop.sleeve_body("B1", bores))
   plan_of(job)
@@ -210,7 +212,7 @@ fn boring(to_um: Int, no_further_than_um: Int, depth_um: Int) -> Text {
 
 // The plan for a 500000 shaft and a sleeve of this size, with a minimum depth of 100.
 fn plan_with_sleeve(bore: Int) -> scenarios.Reply {
-  job = shop.open_job_with_min_depth(100)
+  job = open_job(usual_tolerance, min_depth_um: 100)
   _ = [add_shaft(job, "R1", 500_000), add_sleeve(job, "B1", bore)]
   plan_of(job)
 }
@@ -229,7 +231,7 @@ test "only a light cut is deepened, and only to the minimum depth" {
 
 test "the part to cut is chosen by the new depths" {
   with_server(() => {
-    job = shop.open_job_with_min_depth(100)
+    job = open_job(usual_tolerance, min_depth_um: 100)
     _ = add_uneven_shaft(job, "R1", "[[500030],[500000]]")
     _ = engineer().post("/jobs/{job}/sleeves", shop.sleeve_body("B1", "[[500420],[500400]]"))
     expect plan_of(job).json_at("near_misses.0.cut") == boring(500_500, 500_580, 100)
@@ -242,7 +244,7 @@ test "the part to cut is chosen by the new depths" {
 
 test "the pairs are chosen by the new depths" {
   with_server(() => {
-    job = shop.open_job_with_min_depth(100)
+    job = open_job(usual_tolerance, min_depth_um: 100)
     _ = [add_shaft(job, "R1", 500_000), add_shaft(job, "R2", 500_060)]
     _ = [add_sleeve(job, "B1", 500_380), add_sleeve(job, "B2", 500_320)]
 
@@ -266,7 +268,7 @@ test "a sleeve that's too thin for the minimum depth gives way to one of just th
     ] {
       sleeves = [("thin", 500_390, 500_460), ("thick", bore, 510_000)]
       for entered in [sleeves[..], sleeves.reversed()[..]] {
-        job = shop.open_job_with_min_depth(100)
+        job = open_job(usual_tolerance, min_depth_um: 100)
         _ = add_shaft(job, "R1", 500_000, min_diameter: 500_000)
         for (tag, size, max_bore) in entered { _ = add_sleeve(job, tag, size, max_bore) }
 
@@ -286,7 +288,7 @@ fn expect_turning(job: Int, bore: (Int, Int), to_um: Int, no_further_than_um: In
 
 test "a light turning for a new sleeve is deepened, and a shaft that needs none gets none" {
   with_server(() => {
-    job = shop.open_job_with_min_depth(100)
+    job = open_job(usual_tolerance, min_depth_um: 100)
     _ = add_uneven_shaft(job, "R1", "[[500141],[500000]]")
     _ = add_uneven_shaft(job, "R2", "[[500140],[500000]]")
     expect_turning(job, (500_461, 500_600), 500_041, 500_020, 100)
@@ -297,7 +299,7 @@ test "a light turning for a new sleeve is deepened, and a shaft that needs none 
 
 test "a turning that may land under the shaft's thinnest place gets a smaller sleeve" {
   with_server(() => {
-    job = shop.open_job_with_min_depth(121)
+    job = open_job(usual_tolerance, min_depth_um: 121)
     _ = add_uneven_shaft(job, "R1", "[[500141],[500000]]")
     expect_turning(job, (500_440, 500_600), 500_020, 500_020, 121)
 
@@ -308,7 +310,7 @@ test "a turning that may land under the shaft's thinnest place gets a smaller sl
 
 test "a turning for a new sleeve stops short of the minimum depth at the shaft's minimum" {
   with_server(() => {
-    job = shop.open_job_with_min_depth(5_000_000)
+    job = open_job(usual_tolerance, min_depth_um: 5_000_000)
     shaft = add_uneven_shaft(job, "R1", "[[490151],[490010]]")
     expect_turning(job, (490_440, 490_600), 490_020, 490_020, 131)
 
@@ -476,7 +478,7 @@ test "a worn-out shaft is bought for until it's removed" {
 
 // The plan for a worn-out shaft with this minimum diameter, and these sleeves.
 fn outline_to_replace(min_diameter: Int, bores: [Int]) -> List<Text> {
-  job = shop.open_tolerant_job()
+  job = open_job(usual_tolerance)
   _ = add_shaft(job, "R1", 489_000, min_diameter)
   _ = add_sleeves(job, bores)
   outline(job)

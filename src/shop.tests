@@ -5,7 +5,9 @@ import server/db { Schema }
 import server/scenarios { Reply, TestClient, as_user }
 import server/test_db
 import ./database
+import ./fit { Clearance, Tolerance }
 import ./main
+import ./samples
 
 const admin_token: Str = "the admin's token for tests"
 
@@ -29,45 +31,48 @@ pub fn hire(name: Str, role: Str = "machinist") -> TestClient {
   with_token(name, engineer().post("/accounts/{id}/token", "").text_at("token"))
 }
 
-// The code of a reply that has to be a 409.
-pub fn conflict_in(reply: Reply) -> Text {
-  expect reply.status() == 409
-  reply.text_at("code")
+// The status and the code of a refusal, as in "409 no_fit". Returns none for a success.
+pub fn refusal_in(reply: Reply) -> Text? {
+  if reply.status() < 300 { none } else { "{reply.status()} {reply.text_at("code")}" }
 }
 
 pub fn clearance_body(min_um: Int, max_um: Int) -> Text {
-  "\{\"min_um\":{min_um},\"max_um\":{max_um}}"
+  json.object().put("min_um", min_um).put("max_um", max_um).finish()
 }
-
-pub fn job_body(points: Int = 2, min_um: Int = 400, max_um: Int = 600) -> Text {
-  "\{\"name\":\"Mill 1\",\"points\":{points},\"clearance\":{clearance_body(min_um, max_um)}}"
-}
-
-// Opens a job whose parts are measured at two points, and need a clearance of 400 to 600.
-pub fn open_job() -> Int { engineer().post("/jobs", job_body()).int_at("id") }
 
 pub fn tolerance_body(cut_um: Int, purchase_um: Int) -> Text {
-  "\{\"cut_um\":{cut_um},\"purchase_um\":{purchase_um}}"
+  json.object().put("cut_um", cut_um).put("purchase_um", purchase_um).finish()
 }
 
-// Adds a tolerance to the body of a new job.
-pub fn with_tolerance(job: Str, tolerance: Str) -> Text {
-  "{job[..job.size - 1]},\"tolerance\":{tolerance}}"
+// The last two are JSON, so that they can be wrong. They're only sent if they're given.
+pub fn job_body(
+  points: Int = 2,
+  min_um: Int = 400,
+  max_um: Int = 600,
+  tolerance: Text? = none,
+  min_depth_um: Text? = none,
+) -> Text {
+  var body = json.object().put("name", "Mill 1").put("points", points)
+  body = body.raw("clearance", clearance_body(min_um, max_um))
+  if tolerance is some(given) { body = body.raw("tolerance", given) }
+  if min_depth_um is some(given) { body = body.raw("min_depth_um", given) }
+  body.finish()
 }
 
-// Opens a job like `open_job`'s, where a cut may miss by 20 and a new part by 30.
-pub fn open_tolerant_job() -> Int {
-  engineer().post("/jobs", with_tolerance(job_body(), tolerance_body(20, 30))).int_at("id")
-}
+pub const usual_tolerance = Tolerance { cut_um: 20, purchase_um: 30 }
 
-// Adds a minimum depth to the body of a new job.
-pub fn with_min_depth(job: Str, min_depth_um: Str) -> Text {
-  "{job[..job.size - 1]},\"min_depth_um\":{min_depth_um}}"
-}
-
-// Opens a job like `open_tolerant_job`'s, with a minimum depth.
-pub fn open_job_with_min_depth(min_depth_um: Int = 100) -> Int {
-  body = with_min_depth(with_tolerance(job_body(), tolerance_body(20, 30)), "{min_depth_um}")
+// Opens a job whose parts are measured at two points. The usual clearance is 400 to 600.
+pub fn open_job(
+  tolerance: Tolerance? = none,
+  min_depth_um: Int? = none,
+  clearance: Clearance = samples.usual,
+) -> Int {
+  body = job_body(
+    min_um: clearance.min_um,
+    max_um: clearance.max_um,
+    tolerance: tolerance.map(it => tolerance_body(it.cut_um, it.purchase_um)),
+    min_depth_um: min_depth_um.map(it => "{it}"),
+  )
   engineer().post("/jobs", body).int_at("id")
 }
 

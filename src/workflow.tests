@@ -371,8 +371,7 @@ fn Workshop.step(edit self, edit rng: Rng, number: Int) {
 
 // Returns the outcomes that the run had.
 fn run(seed: u64, steps: Int) -> Set<Text> {
-  body = shop.job_body(2, model.usual.min_um, model.usual.max_um)
-  job = shop.engineer().post("/jobs", body).int_at("id")
+  job = shop.open_job(clearance: model.usual)
   var workshop = Workshop { job, machinist: shop.hire("bia") }, rng = random.new(seed)
   for number in 0..steps {
     workshop.step(edit rng, number)
