@@ -63,6 +63,18 @@ test "measuring either part again withdraws its approval, and no other" {
   })
 }
 
+test "an approval has the gaps of both parts' latest measurements" {
+  with_server(() => {
+    job = open_job()
+    pairing = shop.hold_uneven_pair(job)
+    held = engineer().get("/pairings/{pairing}")
+    _ = measure(held.int_at("shaft.id"), "[[500000,500030],[499710]]")
+    _ = measure(held.int_at("sleeve.id"), "[[500460],[500250,500280]]")
+    expect approve(pairing).json_at("gaps") == `{"tightest_um":430,"loosest_um":570}`
+    expect shop.set_clearance(job, 430, 570).json_at("withdrawn_approvals") == "[]"
+  })
+}
+
 test "an approval doesn't outlast its pairing" {
   with_server(() => {
     job = open_job()

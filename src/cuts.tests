@@ -1,10 +1,9 @@
-import json
 import keys { KeyChecks }
 import tasks
 import server/scenarios { Reply }
 import ./shop {
-  add_shaft, add_sleeve, cancel, engineer, even, finish, measure, open_job, order, plan_of,
-  refusal_in, set_clearance, state_of, status_of, usual_tolerance, with_server,
+  add_shaft, add_sleeve, cancel, engineer, enter_shaft, even, finish, measure, open_job, order,
+  plan_of, refusal_in, set_clearance, state_of, status_of, usual_tolerance, with_server,
 }
 
 with scenarios, Keys, KeyChecks = shop.fake_keys()
@@ -119,8 +118,7 @@ test "a bored sleeve's readings from before its cut aren't believed" {
 
 test "a turned shaft's largest reading has to be smaller, but only the first time" {
   with_server(() => {
-    body = shop.shaft_body("R1", "[[500300],[500100]]")
-    shaft = engineer().post("/jobs/{open_job()}/shafts", body).int_at("id")
+    shaft = enter_shaft(open_job(), "R1", "[[500300],[500100]]").int_at("id")
     _ = finish(order(shaft, 500_200).int_at("id"))
     expect refusal_in(measure(shaft, "[[500300]]")) == "400 wrong_points"
     expect refusal_in(measure(shaft, "[[500300],[500000]]")) == "409 cut_not_shown"
@@ -342,8 +340,7 @@ test "the refusal has the tag as it was typed" {
   with_server(() => {
     for tag in [`{kind} {tag}`, "mancal nº 3 <ç>", `6" \ 2`] {
       job = open_job()
-      body = shop.sleeve_body("B1", even(500_200)).replace(`"B1"`, json.quote(tag))
-      sleeve = engineer().post("/jobs/{job}/sleeves", body).int_at("id")
+      sleeve = add_sleeve(job, tag, 500_200)
       pairing = shop.hold(add_shaft(job, "R1", 500_000), sleeve).int_at("id")
       _ = order(sleeve, 500_400)
       expect shop.release(pairing).text_at("error")

@@ -4,7 +4,10 @@ import sql
 import server/scenarios
 import server/test_db
 import ./main
-import ./shop { add_shaft, add_sleeve, open_job, refusal_in, usual_tolerance, with_server }
+import ./shop {
+  add_shaft, add_sleeve, enter_shaft, enter_sleeve, open_job, refusal_in, usual_tolerance,
+  with_server,
+}
 
 with scenarios, Keys, KeyChecks = shop.fake_keys()
 
@@ -70,8 +73,8 @@ test "the database keeps a machined part until it's measured again" {
 test "the database refuses a first measurement that doesn't show the cut that was made" {
   with_server(() => {
     job = open_job()
-    _ = shop.engineer().post("/jobs/{job}/shafts", shop.shaft_body("R1", "[[499990],[500000]]"))
-    _ = shop.engineer().post("/jobs/{job}/sleeves", shop.sleeve_body("B1", "[[500310],[500300]]"))
+    _ = enter_shaft(job, "R1", "[[499990],[500000]]")
+    _ = enter_sleeve(job, "B1", "[[500310],[500300]]")
     _ = [shop.order(1, 499_900), shop.order(2, 500_400)].map(it => shop.finish(it.int_at("id")))
 
     rule = "measurement_shows_the_cut"
@@ -98,7 +101,7 @@ test "the database checks an approval's gaps against the readings" {
     expect objection(
       "update measurement set readings_um = jsonb_set(readings_um, array['1', '0'], '1')"
     ).contains(rule)
-    expect objection("update measurement set readings_um = readings_um || '[[1]]' where id = 4")
+    expect objection("update measurement set readings_um = readings_um || '[[1]]' where id = 2")
       .contains(rule)
     expect objection("update approval set tightest_um = 410, loosest_um = 590") == ""
   })
@@ -108,14 +111,10 @@ test "the database checks a cut against its part's readings" {
   with_server(() => {
     // Parts 1 and 2 are sound, and 3 and 4 are worn out at one reading. Each has one measurement.
     job = open_job()
-    for (path, body) in [
-      ("shafts", shop.shaft_body("R1", "[[490000],[499000,500000]]")),
-      ("sleeves", shop.sleeve_body("B1", "[[510000],[501000,500300]]")),
-      ("shafts", shop.shaft_body("R2", "[[500000],[500000,489999]]")),
-      ("sleeves", shop.sleeve_body("B2", "[[500300],[500300,510001]]")),
-    ] {
-      expect shop.engineer().post("/jobs/{job}/{path}", body).status() == 201
-    }
+    expect enter_shaft(job, "R1", "[[490000],[499000,500000]]").status() == 201
+    expect enter_sleeve(job, "B1", "[[510000],[501000,500300]]").status() == 201
+    expect enter_shaft(job, "R2", "[[500000],[500000,489999]]").status() == 201
+    expect enter_sleeve(job, "B2", "[[500300],[500300,510001]]").status() == 201
 
     rule = "cut_removes_metal_from_a_sound_part"
     expect objection("insert into cut values (9, 1, 1, 500000, 1)").contains(rule)
@@ -132,14 +131,10 @@ test "the database keeps an open order one that its pair needs, and that makes i
     // Each pair binds at 300, and has gaps of 400 to 450 once cut. Parts 1 and 4 are at their
     // limits. spare.
     job = open_job()
-    _ = shop.engineer()
-      .post("/jobs/{job}/shafts", shop.shaft_body("R1", "[[500000],[499990,499950]]", 499_950))
-    _ = shop.engineer()
-      .post("/jobs/{job}/sleeves", shop.sleeve_body("B1", "[[500300],[500310,500340]]"))
-    _ = shop.engineer()
-      .post("/jobs/{job}/shafts", shop.shaft_body("R2", "[[500000],[499990,499950]]"))
-    _ = shop.engineer()
-      .post("/jobs/{job}/sleeves", shop.sleeve_body("B2", "[[500300],[500310,500350]]", 500_350))
+    _ = enter_shaft(job, "R1", "[[500000],[499990,499950]]", 499_950)
+    _ = enter_sleeve(job, "B1", "[[500300],[500310,500340]]")
+    _ = enter_shaft(job, "R2", "[[500000],[499990,499950]]")
+    _ = enter_sleeve(job, "B2", "[[500300],[500310,500350]]", 500_350)
     _ = [shop.hold(1, 2), shop.hold(3, 4)]
 
     rule = "open_order_suits_its_pair"

@@ -6,7 +6,8 @@ import server/request_search
 import server/scenarios { anonymous, becomes_true, consistently, set_peer, silence_connections }
 import server/test_db
 import ./shop {
-  add_shaft, add_sleeve, engineer, even, hire, job_body, open_job, refusal_in, with_server,
+  add_shaft, add_sleeve, engineer, enter_shaft, enter_sleeve, even, hire, job_body, open_job,
+  refusal_in, with_server,
 }
 
 with scenarios, Keys, KeyChecks = shop.fake_keys()
@@ -130,8 +131,8 @@ fn set_up_shop(name: Str) -> Customer {
 
   // The search copies these requests. This cut is called off, so that its order can be sent again.
   (diameters, bores) = ("[[500000,499990],[499980,499995]]", "[[500300,500310],[500320,500305]]")
-  _ = lead.post("/jobs/{job}/shafts", shop.shaft_body("{name}4", diameters))
-  free = lead.post("/jobs/{job}/sleeves", shop.sleeve_body("{name}4", bores)).int_at("id")
+  _ = enter_shaft(job, "{name}4", diameters, caller: lead)
+  free = enter_sleeve(job, "{name}4", bores, caller: lead).int_at("id")
   cut = shop.finish(lead.post("/parts/{free}/cuts", `{"to_um":500400}`).int_at("id")).int_at("id")
   _ = lead.post("/cuts/{cut}/cancel", "")
   _ = machinist.post("/parts/{free}/measurements", "\{\"readings_um\":{bores}}")

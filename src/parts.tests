@@ -1,16 +1,16 @@
 import keys { KeyChecks }
 import server/scenarios
-import ./shop { engineer, even, hire, open_job, refusal_in, shaft_body, sleeve_body, with_server }
+import ./shop { engineer, enter_shaft, enter_sleeve, even, hire, open_job, refusal_in, with_server }
 
 with scenarios, Keys, KeyChecks = shop.fake_keys()
 
 test "a machinist enters parts, and everyone sees them" {
   with_server(() => {
     (bia, job) = (hire("bia"), open_job())
-    expect bia.post("/jobs/{job}/shafts", shaft_body("R1", "[[500000,499990],[499980]]")).body
+    expect enter_shaft(job, "R1", "[[500000,499990],[499980]]", caller: bia).body
       == `{"id":1,"job_id":1,"kind":"shaft","tag":"R1","min_diameter_um":490000,`
         + `"readings_um":[[500000,499990],[499980]],"is_worn_out":false,"state":"measured"}`
-    expect bia.post("/jobs/{job}/sleeves", sleeve_body("R1", even(510_001))).body
+    expect enter_sleeve(job, "R1", even(510_001), caller: bia).body
       == `{"id":2,"job_id":1,"kind":"sleeve","tag":"R1","outer_diameter_um":590000,`
         + `"min_wall_um":40000,"readings_um":[[510001],[510001]],"is_worn_out":true,`
         + `"state":"measured"}`
@@ -24,7 +24,7 @@ test "readings have to cover the job's points, in whole micrometers" {
     job = open_job()
     sleeve = shop.add_sleeve(job, "B1", 500_500)
     for readings in ["[]", "[[5]]", "[[5],[]]", "[[5],[5],[5]]", "[[5],[0]]", "[[5],[5.5]]"] {
-      expect engineer().post("/jobs/{job}/shafts", shaft_body("R1", readings)).status() == 400
+      expect enter_shaft(job, "R1", readings).status() == 400
       expect shop.measure(sleeve, readings).status() == 400
     }
 
@@ -50,23 +50,22 @@ test "a tag is taken until an engineer removes its part" {
   with_server(() => {
     job = open_job()
     shaft = shop.add_shaft(job, "R1", 500_000)
-    again = shaft_body("R1", even(500_000))
-    expect refusal_in(engineer().post("/jobs/{job}/shafts", again)) == "409 tag_taken"
+    expect refusal_in(enter_shaft(job, "R1", even(500_000))) == "409 tag_taken"
     expect hire("bia").delete("/parts/{shaft}").status() == 403
     expect engineer().delete("/parts/{shaft}").status() == 204
-    expect engineer().post("/jobs/{job}/shafts", again).status() == 201
+    expect enter_shaft(job, "R1", even(500_000)).status() == 201
   })
 }
 
 test "tags are compared as they're typed, and have 1 to 100 characters" {
   with_server(() => {
-    path = "/jobs/{open_job()}/shafts"
+    job = open_job()
     for tag in ["R1", "r1", "R1 ", "ç".repeat(100)[..]] {
-      expect engineer().post(path, shaft_body(tag, even(500_000))).status() == 201
+      expect enter_shaft(job, tag, even(500_000)).status() == 201
     }
 
     for tag in ["ç".repeat(101)[..], ""] {
-      expect engineer().post(path, shaft_body(tag, even(500_000))).status() == 400
+      expect enter_shaft(job, tag, even(500_000)).status() == 400
     }
   })
 }
@@ -80,13 +79,12 @@ test "a part has up to 12 readings at a point, of up to 5 m, and a sleeve needs 
       ("R3", even(5_000_000), 201),
       ("R4", even(5_000_001), 400),
     ] {
-      expect engineer().post("/jobs/{job}/shafts", shaft_body(tag, readings)).status() == status
+      expect enter_shaft(job, tag, readings).status() == status
     }
 
-    no_wall = engineer().post("/jobs/{job}/sleeves", sleeve_body("B1", even(590_000)))
-    expect refusal_in(no_wall) == "400 no_wall"
+    expect refusal_in(enter_sleeve(job, "B1", even(590_000))) == "400 no_wall"
 
-    thin = engineer().post("/jobs/{job}/sleeves", sleeve_body("B1", even(589_999)))
+    thin = enter_sleeve(job, "B1", even(589_999))
     expect thin.status() == 201 and thin.json_at("is_worn_out") == "true"
   })
 }
@@ -109,17 +107,16 @@ test "a job's parts come 100 at a time, in the order entered" {
 test "a part with a dropped digit isn't entered" {
   with_server(() => {
     job = open_job()
-    for (kind, body) in [
-      ("shafts", shaft_body("R1", "[[500000],[50000]]")),
-      ("sleeves", sleeve_body("B1", "[[500500],[50050]]")),
-      ("shafts", shaft_body("R1", "[[500001,250000],[500000]]")),
+    for reply in [
+      enter_shaft(job, "R1", "[[500000],[50000]]"),
+      enter_sleeve(job, "B1", "[[500500],[50050]]"),
+      enter_shaft(job, "R1", "[[500001,250000],[500000]]"),
     ] {
-      expect refusal_in(engineer().post("/jobs/{job}/{kind}", body)) == "400 readings_too_far_apart"
+      expect refusal_in(reply) == "400 readings_too_far_apart"
     }
 
     expect engineer().get("/jobs/{job}/parts").int_at("items.size") == 0
-    expect engineer().post("/jobs/{job}/shafts", shaft_body("R1", "[[500000],[250000]]")).status()
-      == 201
+    expect enter_shaft(job, "R1", "[[500000],[250000]]").status() == 201
   })
 }
 
@@ -138,8 +135,7 @@ test "a measurement with a dropped digit isn't saved, and withdraws no approval"
 
 test "an extra digit is called that, even if it also leaves a sleeve no wall" {
   with_server(() => {
-    body = sleeve_body("B1", "[[100500],[1005000]]")
-    expect refusal_in(engineer().post("/jobs/{open_job()}/sleeves", body))
+    expect refusal_in(enter_sleeve(open_job(), "B1", "[[100500],[1005000]]"))
       == "400 readings_too_far_apart"
   })
 }

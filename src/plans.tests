@@ -5,7 +5,8 @@ import server/scenarios
 import ./model
 import ./plan_check { Entry }
 import ./shop {
-  add_shaft, add_sleeve, engineer, open_job, plan_of, refusal_in, usual_tolerance, with_server,
+  add_shaft, add_sleeve, engineer, enter_shaft, enter_sleeve, open_job, plan_of, refusal_in,
+  usual_tolerance, with_server,
 }
 
 with scenarios, Keys, KeyChecks = shop.fake_keys()
@@ -34,7 +35,7 @@ test "a plan has the fits, the cuts and what's left over" {
 test "a plan lists each kind of purchase" {
   with_server(() => {
     job = open_job()
-    _ = shop.measure(add_shaft(job, "R1", 500_000), "[[500000],[500300]]")
+    _ = enter_shaft(job, "R1", "[[500000],[500300]]")
     _ = [add_shaft(job, "R2", 489_000), add_shaft(job, "R3", 489_000, min_diameter: 509_000)]
     _ = add_sleeve(job, "B1", 505_000)
 
@@ -55,8 +56,8 @@ test "a sleeve goes to the shaft that would have to be turned for a new one" {
     shafts = [("straight", "[[499950],[499950]]"), ("tapered", "[[500090],[499810]]")]
     for entered in [shafts[..], shafts.reversed()[..]] {
       job = open_job()
-      for (tag, readings) in entered { _ = shop.measure(add_shaft(job, tag, 500_000), readings) }
-      _ = shop.measure(add_sleeve(job, "B1", 500_500), "[[500500],[500400]]")
+      for (tag, readings) in entered { _ = enter_shaft(job, tag, readings) }
+      _ = enter_sleeve(job, "B1", "[[500500],[500400]]")
 
       plan = plan_of(job)
       expect plan.text_at("fits.0.shaft.tag") == "tapered" and not plan.contains("turn_first")
@@ -145,15 +146,11 @@ test "a sleeve is bought if neither part leaves the lathe room to miss" {
   })
 }
 
-fn add_uneven_shaft(job: Int, tag: Str, readings: Str) -> Int {
-  engineer().post("/jobs/{job}/shafts", shop.shaft_body(tag, readings)).int_at("id")
-}
-
 test "a shaft is turned first if it would leave the supplier too little room" {
   with_server(() => {
     job = open_job(usual_tolerance)
-    _ = add_uneven_shaft(job, "R1", "[[500140],[500000]]")
-    uneven = add_uneven_shaft(job, "R2", "[[500141],[500000]]")
+    _ = enter_shaft(job, "R1", "[[500140],[500000]]")
+    uneven = enter_shaft(job, "R2", "[[500141],[500000]]").int_at("id")
 
     bore = `"bore":{"min_um":500540,"max_um":500600}`
     plan = plan_of(job)
@@ -176,7 +173,7 @@ test "a shaft is turned first if it would leave the supplier too little room" {
 test "at the widest tolerance, a shaft at its minimum can still be turned for a new sleeve" {
   with_server(() => {
     job = open_job()
-    _ = add_uneven_shaft(job, "R1", "[[490101],[490000]]")
+    _ = enter_shaft(job, "R1", "[[490101],[490000]]")
     _ = shop.set_tolerance(job, 50, 50)
     expect plan_of(job).json_at("purchases.0.bore") == `{"min_um":490500,"max_um":490600}`
     expect plan_of(job).json_at("purchases.0.turn_first")
@@ -188,7 +185,7 @@ test "at the widest tolerance, a shaft at its minimum can still be turned for a 
 fn plan_to_replace_shaft(bores: Str) -> scenarios.Reply {
   job = open_job(usual_tolerance)
   _ = add_shaft(job, "R1", 489_000)
-  _ = engineer().post("/jobs/{job}/sleeves", shop.sleeve_body("B1", bores))
+  _ = enter_sleeve(job, "B1", bores)
   plan_of(job)
 }
 
@@ -232,8 +229,8 @@ test "only a light cut is deepened, and only to the minimum depth" {
 test "the part to cut is chosen by the new depths" {
   with_server(() => {
     job = open_job(usual_tolerance, min_depth_um: 100)
-    _ = add_uneven_shaft(job, "R1", "[[500030],[500000]]")
-    _ = engineer().post("/jobs/{job}/sleeves", shop.sleeve_body("B1", "[[500420],[500400]]"))
+    _ = enter_shaft(job, "R1", "[[500030],[500000]]")
+    _ = enter_sleeve(job, "B1", "[[500420],[500400]]")
     expect plan_of(job).json_at("near_misses.0.cut") == boring(500_500, 500_580, 100)
 
     _ = shop.set_min_depth(job, 0)
@@ -289,8 +286,8 @@ fn expect_turning(job: Int, bore: (Int, Int), to_um: Int, no_further_than_um: In
 test "a light turning for a new sleeve is deepened, and a shaft that needs none gets none" {
   with_server(() => {
     job = open_job(usual_tolerance, min_depth_um: 100)
-    _ = add_uneven_shaft(job, "R1", "[[500141],[500000]]")
-    _ = add_uneven_shaft(job, "R2", "[[500140],[500000]]")
+    _ = enter_shaft(job, "R1", "[[500141],[500000]]")
+    _ = enter_shaft(job, "R2", "[[500140],[500000]]")
     expect_turning(job, (500_461, 500_600), 500_041, 500_020, 100)
     expect plan_of(job).json_at("purchases.1")
       == `{"buy":"sleeve","for_shaft":{"id":2,"tag":"R2"},"bore":{"min_um":500540,"max_um":500600}}`
@@ -300,7 +297,7 @@ test "a light turning for a new sleeve is deepened, and a shaft that needs none 
 test "a turning that may land under the shaft's thinnest place gets a smaller sleeve" {
   with_server(() => {
     job = open_job(usual_tolerance, min_depth_um: 121)
-    _ = add_uneven_shaft(job, "R1", "[[500141],[500000]]")
+    _ = enter_shaft(job, "R1", "[[500141],[500000]]")
     expect_turning(job, (500_440, 500_600), 500_020, 500_020, 121)
 
     _ = shop.set_min_depth(job, 122)
@@ -311,7 +308,7 @@ test "a turning that may land under the shaft's thinnest place gets a smaller sl
 test "a turning for a new sleeve stops short of the minimum depth at the shaft's minimum" {
   with_server(() => {
     job = open_job(usual_tolerance, min_depth_um: 5_000_000)
-    shaft = add_uneven_shaft(job, "R1", "[[490151],[490010]]")
+    shaft = enter_shaft(job, "R1", "[[490151],[490010]]").int_at("id")
     expect_turning(job, (490_440, 490_600), 490_020, 490_020, 131)
 
     _ = shop.finish(shop.order(shaft, 490_020).int_at("id"))
@@ -358,8 +355,7 @@ test "a held part that's on the lathe is to be measured before buying" {
 test "a shaft is turned and measured before its new sleeve is bought" {
   with_server(() => {
     job = open_job()
-    body = shop.shaft_body("R1", "[[500090],[499810]]")
-    shaft = engineer().post("/jobs/{job}/shafts", body).int_at("id")
+    shaft = enter_shaft(job, "R1", "[[500090],[499810]]").int_at("id")
     expect plan_of(job).text_at("purchases.0.buy") == "sleeve"
     expect plan_of(job).int_at("purchases.0.turn_first.to_um") == 500_010
     expect plan_of(job).json_at("before_buying") == only_step(shaft, "R1", "turn")

@@ -76,37 +76,52 @@ pub fn open_job(
   engineer().post("/jobs", body).int_at("id")
 }
 
-pub fn shaft_body(tag: Str, readings: Str, min_diameter: Int = 490_000) -> Text {
-  "\{\"tag\":\"{tag}\",\"min_diameter_um\":{min_diameter},\"readings_um\":{readings}}"
+pub fn enter_shaft(
+  job: Int,
+  tag: Str,
+  readings: Str,
+  min_diameter: Int = 490_000,
+  caller: TestClient = engineer(),
+) -> Reply {
+  body = json.object().put("tag", tag).put("min_diameter_um", min_diameter)
+  caller.post("/jobs/{job}/shafts", body.raw("readings_um", readings).finish())
 }
 
-pub fn sleeve_body(tag: Str, readings: Str, max_bore: Int = 510_000) -> Text {
-  limits = "\"outer_diameter_um\":{max_bore + 80_000},\"min_wall_um\":40000"
-  "\{\"tag\":\"{tag}\",{limits},\"readings_um\":{readings}}"
+pub fn enter_sleeve(
+  job: Int,
+  tag: Str,
+  readings: Str,
+  max_bore: Int = 510_000,
+  caller: TestClient = engineer(),
+) -> Reply {
+  body = json.object()
+    .put("tag", tag)
+    .put("outer_diameter_um", max_bore + 80_000)
+    .put("min_wall_um", 40_000)
+  caller.post("/jobs/{job}/sleeves", body.raw("readings_um", readings).finish())
 }
 
 // The readings of a part that's round and straight.
 pub fn even(diameter: Int) -> Text { "[[{diameter}],[{diameter}]]" }
 
+// These two enter such a part, and return its id.
 pub fn add_shaft(job: Int, tag: Str, diameter: Int, min_diameter: Int = 490_000) -> Int {
-  engineer().post("/jobs/{job}/shafts", shaft_body(tag, even(diameter), min_diameter)).int_at("id")
+  enter_shaft(job, tag, even(diameter), min_diameter).int_at("id")
 }
 
 pub fn add_sleeve(job: Int, tag: Str, bore: Int, max_bore: Int = 510_000) -> Int {
-  engineer().post("/jobs/{job}/sleeves", sleeve_body(tag, even(bore), max_bore)).int_at("id")
+  enter_sleeve(job, tag, even(bore), max_bore).int_at("id")
 }
 
 pub fn measure(part: Int, readings: Str) -> Reply {
   engineer().post("/parts/{part}/measurements", "\{\"readings_um\":{readings}}")
 }
 
-// Holds a new pair whose parts are both oval and tapered, and whose gaps are 410 to 590. Each
-// part's measurement is its second.
+// Holds a new pair whose parts are both oval and tapered, and whose gaps are 410 to 590.
 pub fn hold_uneven_pair(job: Int) -> Int {
-  (shaft, sleeve) = (add_shaft(job, "oval", 500_000), add_sleeve(job, "oval", 500_500))
-  _ = measure(shaft, "[[500000,500040,500010],[499720,499700]]")
-  _ = measure(sleeve, "[[500480,500450],[500250,500290,500260]]")
-  hold(shaft, sleeve).int_at("id")
+  shaft = enter_shaft(job, "oval", "[[500000,500040,500010],[499720,499700]]")
+  sleeve = enter_sleeve(job, "oval", "[[500480,500450],[500250,500290,500260]]")
+  hold(shaft.int_at("id"), sleeve.int_at("id")).int_at("id")
 }
 
 pub fn plan_of(job: Int) -> Reply { engineer().get("/jobs/{job}/plan") }

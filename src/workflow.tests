@@ -58,8 +58,8 @@ fn Workshop.add(edit self, edit rng: Rng, kind: Kind, tag: Text) {
   piece = model.draw(edit rng, kind, 2)
   readings = json.encode(piece.readings)
   reply = match kind {
-    :shaft => @machinist.post("/jobs/{@job}/shafts", shop.shaft_body(tag, readings, piece.limit))
-    :sleeve => @machinist.post("/jobs/{@job}/sleeves", shop.sleeve_body(tag, readings, piece.limit))
+    :shaft => shop.enter_shaft(@job, tag, readings, piece.limit, caller: @machinist)
+    :sleeve => shop.enter_sleeve(@job, tag, readings, piece.limit, caller: @machinist)
   }
 
   @parts[reply.int_at("id")] = Entry { id: reply.int_at("id"), tag, piece }
