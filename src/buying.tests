@@ -1,13 +1,7 @@
-import ./samples { shaft, sleeve }
+import ./samples { shaft, sleeve, stock_of }
 
 fn needs(shafts: [Shaft], sleeves: [Sleeve]) -> List<Need> {
-  stock = Stock {
-    settings: samples.settings(),
-    points: 1,
-    shafts: copy shafts,
-    sleeves: copy sleeves,
-  }
-
+  stock = stock_of(shafts, sleeves)
   shortages(stock, planner.choose(stock)).map(shortage => shortage.need)
 }
 

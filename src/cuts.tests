@@ -263,12 +263,11 @@ test "a part isn't both held and given a cut that would spoil it for its mate" {
 
 data Boring { job: Int, shaft: Int, sleeve: Int, pairing: Int, cut: Int }
 
-// Holds a 500000 shaft with a 500200 sleeve, and orders that bored to 500400.
-fn start_boring() -> Boring {
-  job = open_job()
-  (shaft, sleeve) = (add_shaft(job, "R1", 500_000), add_sleeve(job, "B1", 500_200))
+// Holds a 500000 shaft with a sleeve of this bore, and orders that bored to `to_um`.
+fn start_boring(job: Int, bore: Int = 500_200, to_um: Int = 500_400) -> Boring {
+  (shaft, sleeve) = (add_shaft(job, "R1", 500_000), add_sleeve(job, "B1", bore))
   pairing = shop.hold(shaft, sleeve).int_at("id")
-  Boring { job, shaft, sleeve, pairing, cut: order(sleeve, 500_400).int_at("id") }
+  Boring { job, shaft, sleeve, pairing, cut: order(sleeve, to_um).int_at("id") }
 }
 
 fn is_blocked_by(reply: Reply, tag: Str) -> Bool {
@@ -277,7 +276,7 @@ fn is_blocked_by(reply: Reply, tag: Str) -> Bool {
 
 test "a new clearance is refused if an open order would be needless, or wouldn't make a fit" {
   with_server(() => {
-    Boring { job, pairing, cut, .. } = start_boring()
+    Boring { job, pairing, cut, .. } = start_boring(open_job())
     for (min_um, max_um) in [(150, 300), (150, 600), (450, 600)] {
       expect is_blocked_by(set_clearance(job, min_um, max_um), "B1")
       expect engineer().get("/jobs/{job}").json_at("clearance") == shop.clearance_body(400, 600)
@@ -293,7 +292,7 @@ test "a new clearance is refused if an open order would be needless, or wouldn't
 
 test "a mate's measurement is refused if the open order would no longer suit it" {
   with_server(() => {
-    Boring { shaft, .. } = start_boring()
+    Boring { shaft, .. } = start_boring(open_job())
     expect is_blocked_by(measure(shaft, even(499_700)), "B1")
     expect engineer().get("/parts/{shaft}").json_at("readings_um") == even(500_000)
     expect engineer().get("/parts/{shaft}/measurements").int_at("items.size") == 1
@@ -327,7 +326,7 @@ test "a shaft on the lathe blocks the same changes, and is the part that's named
 
 test "other refusals come before cut_in_progress" {
   with_server(() => {
-    Boring { job, shaft, sleeve, pairing, .. } = start_boring()
+    Boring { job, shaft, sleeve, pairing, .. } = start_boring(open_job())
     expect refusal_in(measure(shaft, "[[499700]]")) == "400 wrong_points"
     expect refusal_in(measure(sleeve, even(500_400))) == "409 being_machined"
     expect set_clearance(job, 300, 150).status() == 400
@@ -402,23 +401,28 @@ test "an order has to be safe wherever it lands" {
   })
 }
 
-// Holds a 500000 shaft with a 500200 sleeve, and orders that bored to 500420, give or take 20.
-fn start_tolerant_boring() -> Boring {
-  job = open_job(usual_tolerance)
-  (shaft, sleeve) = (add_shaft(job, "R1", 500_000), add_sleeve(job, "B1", 500_200))
-  pairing = shop.hold(shaft, sleeve).int_at("id")
-  for (part, to_um) in [(sleeve, 500_419), (sleeve, 500_581), (shaft, 499_781), (shaft, 499_619)] {
-    expect refusal_in(order(part, to_um)) == "409 wrong_cut"
-  }
+test "a held part's order has to make a fit wherever it lands" {
+  with_server(() => {
+    job = open_job(usual_tolerance)
+    (shaft, sleeve) = (add_shaft(job, "R1", 500_000), add_sleeve(job, "B1", 500_200))
+    _ = shop.hold(shaft, sleeve)
+    for (part, to_um) in [
+      (sleeve, 500_419),
+      (sleeve, 500_581),
+      (shaft, 499_781),
+      (shaft, 499_619),
+    ] {
+      expect refusal_in(order(part, to_um)) == "409 wrong_cut"
+    }
 
-  given = order(sleeve, 500_420)
-  expect given.status() == 201 and given.int_at("tolerance_um") == 20
-  Boring { job, shaft, sleeve, pairing, cut: given.int_at("id") }
+    given = order(sleeve, 500_420)
+    expect given.status() == 201 and given.int_at("tolerance_um") == 20
+  })
 }
 
 test "a held part's cut makes a fit at both ends of its tolerance" {
   with_server(() => {
-    Boring { sleeve, pairing, cut, .. } = start_tolerant_boring()
+    Boring { sleeve, pairing, cut, .. } = start_boring(open_job(usual_tolerance), to_um: 500_420)
     expect finish(cut).int_at("tolerance_um") == 20
     expect measure(sleeve, "[[500400],[500440]]").status() == 201
     expect shop.approve(pairing).text_at("status") == "approved"
@@ -428,7 +432,7 @@ test "a held part's cut makes a fit at both ends of its tolerance" {
 test "a cut that lands outside its tolerance is measured, and judged by its readings" {
   with_server(() => {
     for (bore, status) in [(500_399, "needs_cut"), (500_600, "ready"), (500_601, "no_fit")] {
-      Boring { sleeve, pairing, cut, .. } = start_tolerant_boring()
+      Boring { sleeve, pairing, cut, .. } = start_boring(open_job(usual_tolerance), to_um: 500_420)
       _ = finish(cut)
       expect measure(sleeve, even(bore)).status() == 201 and status_of(pairing) == status
     }
@@ -437,7 +441,7 @@ test "a cut that lands outside its tolerance is measured, and judged by its read
 
 test "an open order keeps its own tolerance, and changes are checked by that" {
   with_server(() => {
-    Boring { job, shaft, .. } = start_tolerant_boring()
+    Boring { job, shaft, .. } = start_boring(open_job(usual_tolerance), to_um: 500_420)
     expect shop.set_tolerance(job, 50, 30).status() == 200
     expect engineer().get("/jobs/{job}/cuts").int_at("items.0.tolerance_um") == 20
     expect set_clearance(job, 400, 601).status() == 200
@@ -471,22 +475,20 @@ test "an order that races a new tolerance is checked by the one that it shows" {
 
 // ## With a minimum depth
 
-// Holds a 500000 shaft with a 500390 sleeve, and orders that bored to `to_um`.
-fn start_light_boring(job: Int, to_um: Int) -> Boring {
-  (shaft, sleeve) = (add_shaft(job, "R1", 500_000), add_sleeve(job, "B1", 500_390))
-  planned = plan_of(job).json_at("near_misses.0.cut")
-  held = shop.hold(shaft, sleeve)
-  expect held.json_at("cut") == planned
-
-  given = order(sleeve, to_um)
-  expect given.status() == 201
-  Boring { job, shaft, sleeve, pairing: held.int_at("id"), cut: given.int_at("id") }
+test "a held pair shows the plan's deepened cut, and that or a lighter one may be ordered" {
+  with_server(() => {
+    job = open_job(usual_tolerance, min_depth_um: 100)
+    (shaft, sleeve) = (add_shaft(job, "R1", 500_000), add_sleeve(job, "B1", 500_390))
+    planned = plan_of(job).json_at("near_misses.0.cut")
+    expect shop.hold(shaft, sleeve).json_at("cut") == planned
+    expect order(sleeve, each(500_490, 500_420)).status() == 201
+  })
 }
 
 test "a deepened cut is ordered, measured and approved, and a new minimum depth leaves that be" {
   with_server(() => {
     Boring { job, sleeve, pairing, cut, .. } =
-      start_light_boring(open_job(usual_tolerance, min_depth_um: 100), 500_490)
+      start_boring(open_job(usual_tolerance, min_depth_um: 100), bore: 500_390, to_um: 500_490)
     expect finish(cut).status() == 200 and measure(sleeve, even(500_490)).status() == 201
     expect shop.approve(pairing).text_at("status") == "approved"
     expect shop.set_min_depth(job, 5_000_000).status() == 200 and status_of(pairing) == "approved"
@@ -496,7 +498,7 @@ test "a deepened cut is ordered, measured and approved, and a new minimum depth 
 test "an engineer may order a lighter cut, and that doesn't block a new minimum depth" {
   with_server(() => {
     Boring { job, shaft, sleeve, pairing, cut } =
-      start_light_boring(open_job(usual_tolerance, min_depth_um: 100), 500_420)
+      start_boring(open_job(usual_tolerance, min_depth_um: 100), bore: 500_390, to_um: 500_420)
     expect shop.set_min_depth(job, 150).status() == 200
     expect set_clearance(job, 400, 600).status() == 200
     expect measure(shaft, even(500_000)).status() == 201

@@ -1,20 +1,12 @@
 import random
 import ./buying
 import ./model { Score }
-import ./samples { shaft, sleeve }
+import ./samples { shaft, sleeve, stock_of }
 
-// Round parts that were measured at one point.
-fn stock_of(diameters: [Int], bores: [Int]) -> Stock {
-  Stock {
-    settings: samples.settings(),
-    points: 1,
-    shafts: diameters.map(diameter => shaft([[diameter]])),
-    sleeves: bores.map(bore => sleeve([[bore]])),
-  }
-}
-
+// These are round parts that were measured at one point.
 fn paired(diameters: [Int], bores: [Int]) -> List<(Int, Int)> {
-  choose(stock_of(diameters, bores)).pairs.map(pair => (diameters[pair.row], bores[pair.column]))
+  stock = stock_of(diameters.map(it => shaft([[it]])), bores.map(it => sleeve([[it]])))
+  choose(stock).pairs.map(pair => (diameters[pair.row], bores[pair.column]))
 }
 
 test "a shaft that fits two sleeves leaves the one that another shaft needs" {
@@ -27,12 +19,10 @@ test "of two sleeves that fit, the one that's nearer to another shaft is kept fo
 
 test "an uncut pair isn't given up for two cut ones" {
   // Neither the second shaft nor the second sleeve has the metal to suit the other.
-  stock = Stock {
-    settings: samples.settings(),
-    points: 1,
-    shafts: [shaft([[500_000]]), shaft([[500_200]], min_diameter: 500_200)],
-    sleeves: [sleeve([[500_500]]), sleeve([[500_300]], max_bore: 500_400)],
-  }
+  stock = stock_of(
+    [shaft([[500_000]]), shaft([[500_200]], min_diameter: 500_200)],
+    [sleeve([[500_500]]), sleeve([[500_300]], max_bore: 500_400)],
+  )
 
   expect stock.remedy(Pair { row: 0, column: 1 }) is some(:cut(_))
   expect stock.remedy(Pair { row: 1, column: 0 }) is some(:cut(_))
@@ -55,12 +45,12 @@ fn check_drawn_job(edit rng: random.Rng) {
   (points, settings) = (1 + rng.below(3), model.draw_settings(edit rng))
   shafts = List.filled_by(rng.below(6), _ => draw_shaft(edit rng, points))
   sleeves = List.filled_by(rng.below(6), _ => model.draw(edit rng, :sleeve, points))
-  stock = Stock {
-    settings,
+  stock = stock_of(
+    shafts.map(it => shaft(it.readings, it.limit)),
+    sleeves.map(it => sleeve(it.readings, it.limit)),
     points,
-    shafts: shafts.map(it => shaft(it.readings, it.limit)),
-    sleeves: sleeves.map(it => sleeve(it.readings, it.limit)),
-  }
+    settings,
+  )
 
   choice = choose(stock)
   var total: Score = (0, 0, 0, 0)
