@@ -129,7 +129,7 @@ test "the database checks a cut against its part's readings" {
 test "the database keeps an open order one that its pair needs, and that makes it fit" {
   with_server(() => {
     // Each pair binds at 300, and has gaps of 400 to 450 once cut. Parts 1 and 4 are at their
-    // limits. spare.
+    // limits.
     job = open_job()
     _ = enter_shaft(job, "R1", "[[500000],[499990,499950]]", 499_950)
     _ = enter_sleeve(job, "B1", "[[500300],[500310,500340]]")
@@ -240,21 +240,26 @@ test "the database checks an order wherever it lands, by the tolerance that it w
   })
 }
 
+// ## Databases that older builds wrote
+
+// The migrations of a build that didn't have this step yet.
+fn steps_before(step: db.Step) -> List<db.Step> {
+  at = Migrations.steps.find_where(other => other.statement() == step.statement())
+    else panic("the step is one of the migrations")
+  copy Migrations.steps[..at]
+}
+
 test "the admin has no stored token, even if an older build gave them one" {
-  older = Migrations.steps[..3]  // These go as far as create_account.
   inserts: Sql = """
     insert into account (name, role, token_hash) values ('ana', 'engineer', 'hers');
     update account set token_hash = 'old' where id = 1
     """
-  test_db.run(main.main, older, inserts: [inserts], () => {
+  test_db.run(main.main, steps_before(tables.create_job), inserts: [inserts], () => {
     expect test_db.rows("select name from account where token_hash is not null") == [["ana"]]
     expect objection("update account set token_hash = 'new' where id = 1")
       .contains("admin_has_no_stored_token")
   })
 }
-
-// These are the migrations from before a cut could be cancelled.
-const before_cancelling = 21
 
 test "cuts that an older build finished count as made, and what it believed is kept" {
   // Both sleeves' cuts are finished, and the first has since been given its old readings.
@@ -267,7 +272,7 @@ test "cuts that an older build finished count as made, and what it believed is k
     insert into cut values
       (1, 1, 1, 505000, 1, now(), 1, now()), (2, 2, 2, 505000, 1, now(), 1, now())
     """
-  test_db.run(main.main, Migrations.steps[..before_cancelling], inserts: [inserts], () => {
+  test_db.run(main.main, steps_before(tables.cancel_cut), inserts: [inserts], () => {
     expect shop.state_of(1) == "measured"
     expect refusal_in(shop.measure(2, shop.even(500_500))) == "409 cut_not_shown"
     expect shop.cancel(2).status() == 200 and shop.measure(2, shop.even(500_500)).status() == 201
@@ -285,7 +290,7 @@ test "an older build's order that no longer suits its pair doesn't stop the serv
     insert into pairing values (1, 1, 1, 2);
     insert into cut values (1, 2, 2, 500400, 1)
     """
-  test_db.run(main.main, Migrations.steps[..before_cancelling], inserts: [inserts], () => {
+  test_db.run(main.main, steps_before(tables.cancel_cut), inserts: [inserts], () => {
     expect shop.set_tolerance(1, 20, 30).status() == 200
     expect refusal_in(shop.set_clearance(1, 150, 301)) == "409 cut_in_progress"
     expect refusal_in(shop.release(1)) == "409 cut_in_progress"
@@ -294,9 +299,6 @@ test "an older build's order that no longer suits its pair doesn't stop the serv
     expect shop.cancel(1).status() == 200 and shop.set_clearance(1, 150, 300).status() == 200
   })
 }
-
-// These are the migrations from before a job had a tolerance.
-const before_tolerance = 32
 
 test "an older build's jobs and orders have no tolerance, and its orders keep to that" {
   inserts: Sql = """
@@ -308,7 +310,7 @@ test "an older build's jobs and orders have no tolerance, and its orders keep to
     insert into pairing values (1, 1, 1, 2);
     insert into cut values (1, 2, 2, 500400, 1)
     """
-  test_db.run(main.main, Migrations.steps[..before_tolerance], inserts: [inserts], () => {
+  test_db.run(main.main, steps_before(tables.job_tolerance), inserts: [inserts], () => {
     expect shop.engineer().get("/jobs/1").json_at("tolerance") == shop.tolerance_body(0, 0)
     expect shop.set_tolerance(1, 20, 30).status() == 200
     expect shop.set_clearance(1, 400, 601).status() == 200
@@ -316,12 +318,9 @@ test "an older build's jobs and orders have no tolerance, and its orders keep to
   })
 }
 
-// These are the migrations from before a job had a minimum depth.
-const before_min_depth = 40
-
 test "an older build's job has a minimum depth of 0" {
   inserts: Sql = "insert into job values (1, 'Mill 1', 2, 400, 600, 20, 30)"
-  test_db.run(main.main, Migrations.steps[..before_min_depth], inserts: [inserts], () => {
+  test_db.run(main.main, steps_before(tables.job_min_depth), inserts: [inserts], () => {
     expect shop.engineer().get("/jobs/1").int_at("min_depth_um") == 0
     expect shop.set_min_depth(1, 100).json_at("tolerance") == shop.tolerance_body(20, 30)
   })
