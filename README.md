@@ -1,169 +1,167 @@
 # Shafts and Bearings That Fit
 
-An HTTP service on Postgres for a repair shop. Machinists enter measured shafts and bearing sleeves, and an engineer sets the clearance. The service pairs as many parts as it can without cutting, finds the least cut for the near misses, and lists what must be bought. Every length is in whole micrometers. NOTES.md has the choices that were made where SPEC.md is silent.
+This is an HTTP service for a repair shop that overhauls a sugar mill's rollers. Machinists enter the measurements of worn shafts and bearing sleeves, and an engineer sets the clearance, which is the gap that each pair needs. The service pairs as many parts as it can without cutting, finds the least cut for the near misses, and lists what must be bought. Every length is in whole micrometers.
 
 ## Running it
-Build it with `stet build`. It needs an empty database on Postgres 14 or later, and makes its own tables. HOST and PORT change where it listens.
+The service needs an empty database on Postgres 14 or later, and makes its own tables. It listens on 127.0.0.1:8080, unless you set HOST or PORT.
 
+    stet build
     export DATABASE_URL=postgres://shop@localhost/shop
-    export ADMIN_TOKEN=$(openssl rand -hex 16)    # signs in as the first engineer
+    export ADMIN_TOKEN=$(openssl rand -hex 16)    # This signs in as the first engineer.
     tmp/main &
 
-This takes a near miss through to approval. `readings_um` has a list for each point along the part, of the diameters that were read around it there.
+## A small overhaul
+Once the server says that it's ready, open a job, and enter three shafts and two sleeves. Each is measured at two points along its length.
 
     api() { curl -s -X "$1" "127.0.0.1:8080$2" -H "Authorization: Bearer $ADMIN_TOKEN" ${3:+--json "$3"}; echo; }
 
-    api POST /jobs '{"name": "Mill 1", "points": 2, "clearance": {"min_um": 400, "max_um": 600}}'
-    api POST /jobs/1/shafts '{"tag": "R1", "min_diameter_um": 490000, "readings_um": [[500000, 499990], [499980]]}'
-    api POST /jobs/1/sleeves '{"tag": "B1", "outer_diameter_um": 590000, "min_wall_um": 40000, "readings_um": [[500370], [500370]]}'
-    api GET /jobs/1/plan                          # bore B1 to 500400, and no further than 500580
-    api POST /pairings '{"shaft_id": 1, "sleeve_id": 2}'
-    api POST /parts/2/cuts '{"to_um": 500400}'
+    api POST /jobs '{"name": "Mill 1", "points": 2, "clearance": {"min_um": 400, "max_um": 600},
+      "tolerance": {"cut_um": 20, "purchase_um": 30}, "min_depth_um": 100}'
+    api POST /jobs/1/shafts '{"tag": "R1", "min_diameter_um": 490000, "readings_um": [[500000], [500000]]}'
+    api POST /jobs/1/shafts '{"tag": "R2", "min_diameter_um": 490000, "readings_um": [[500300], [500300]]}'
+    api POST /jobs/1/shafts '{"tag": "R3", "min_diameter_um": 490000, "readings_um": [[503000, 502990], [502980]]}'
+    api POST /jobs/1/sleeves '{"tag": "B1", "outer_diameter_um": 590000, "min_wall_um": 40000, "readings_um": [[500590], [500590]]}'
+    api POST /jobs/1/sleeves '{"tag": "B2", "outer_diameter_um": 590000, "min_wall_um": 40000, "readings_um": [[500420], [500420]]}'
+    api GET /jobs/1/plan
+
+R1 fits both sleeves. The plan gives it B2, because B1 needs less boring to suit R2. That leaves R3, so a sleeve is bought for it.
+
+```json
+{
+  "clearance": {"min_um": 400, "max_um": 600},
+  "tolerance": {"cut_um": 20, "purchase_um": 30},
+  "min_depth_um": 100,
+  "pairings": [],
+  "fits": [{"shaft": {"id": 1, "tag": "R1"}, "sleeve": {"id": 5, "tag": "B2"},
+    "gaps": {"tightest_um": 420, "loosest_um": 420}}],
+  "near_misses": [{"shaft": {"id": 2, "tag": "R2"}, "sleeve": {"id": 4, "tag": "B1"},
+    "cut": {"part": "sleeve", "to_um": 500720, "no_further_than_um": 500880, "depth_um": 130}}],
+  "purchases": [{"buy": "sleeve", "for_shaft": {"id": 3, "tag": "R3"},
+    "bore": {"min_um": 503400, "max_um": 503580}}],
+  "spare_sleeves": [], "worn_out": [], "waiting": [], "before_buying": []
+}
+```
+
+Hold each pair, so that later plans leave it alone. The fit can be approved at once, but B1 has to be bored and measured again first.
+
+    api POST /pairings '{"shaft_id": 1, "sleeve_id": 5}'
+    api PUT /pairings/1/approval                  # This is approved.
+    api POST /pairings '{"shaft_id": 2, "sleeve_id": 4}'
+    api POST /parts/4/cuts '{"to_um": 500720}'
     api POST /cuts/1/finish
-    api PUT /pairings/1/approval                  # refused, since B1 has to be measured again
-    api POST /parts/2/measurements '{"readings_um": [[500410], [500405]]}'
-    api PUT /pairings/1/approval                  # approved
+    api PUT /pairings/2/approval                  # This is refused, with awaiting_measurement.
+    api POST /parts/4/measurements '{"readings_um": [[500730], [500715]]}'
+    api PUT /pairings/2/approval                  # This is approved.
+    api GET /jobs/1/plan
 
-That cut aimed at the very edge of the clearance, which no lathe can hit. This lets a cut miss by 20 on either side, and a new part by 30.
+The plan now has two approved `pairings`, and its `before_buying` is empty. So the list to buy is final, and it's one sleeve for R3, with a bore of 503400 to 503580.
 
-    api PUT /jobs/1/tolerance '{"cut_um": 20, "purchase_um": 30}'
-    api POST /jobs/1/shafts '{"tag": "R2", "min_diameter_um": 490000, "readings_um": [[500000], [500000]]}'
-    api POST /jobs/1/sleeves '{"tag": "B2", "outer_diameter_um": 590000, "min_wall_um": 40000, "readings_um": [[500200], [500200]]}'
-    api GET /jobs/1/plan                          # bore B2 to 500420, and no further than 500580
-    api POST /pairings '{"shaft_id": 3, "sleeve_id": 4}'
-    api POST /parts/4/cuts '{"to_um": 500400}'    # refused, since it might land at 500380
-    api POST /parts/4/cuts '{"to_um": 500420}'    # ordered, with a tolerance_um of 20
-    api POST /cuts/2/finish
-    api POST /parts/4/measurements '{"readings_um": [[500400], [500440]]}'
-    api PUT /pairings/2/approval                  # approved
+## The shop's rules
+NOTES.md has the rules that must always hold, and the finer points that are left out here.
 
-On a very light cut, the tool rubs instead of cutting. This has the plan propose cuts of at least 100.
+### Measuring parts
+`readings_um` has a list for each point, of the diameters that were read around the part there. A pair fits if every bore minus every diameter at the same point is within the clearance, including both ends. A part that's past its minimum diameter or wall is worn out, and is never used.
 
-    api PUT /jobs/1/min-depth '{"min_depth_um": 100}'
-    api POST /jobs/1/shafts '{"tag": "R3", "min_diameter_um": 490000, "readings_um": [[500000], [500000]]}'
-    api POST /jobs/1/sleeves '{"tag": "B3", "outer_diameter_um": 590000, "min_wall_um": 40000, "readings_um": [[500390], [500390]]}'
-    api GET /jobs/1/plan                          # bore B3 to 500490, though 500420 would do
+The latest measurement counts, and a new one withdraws its pairing's approval. One whose largest reading is more than twice its smallest gets 400 `readings_too_far_apart`.
+
+### How pairs are chosen
+Every shaft needs a sleeve, and a sleeve that's left over is a spare. A plan has as many uncut pairs as possible, then as many pairs in all, and then the least cutting. It cuts only one part of a pair. Ties go by the order entered, so holding a proposed pair leaves the rest of the plan as it was.
+
+### Tolerance and minimum depth
+A job's `tolerance` says how far a cut (`cut_um`) or a new part (`purchase_um`) may miss on either side. A change that would put either over a quarter of the clearance's range gets 400 `tolerance_too_wide`. Its `min_depth_um`, from 0 to 5000000, is the least depth at which the tool bites. All three are 0 unless they're set.
+
+A cut *works* if it removes metal, passes no minimum and makes its pair fit, wherever it lands within `cut_um`. A proposed cut's `to_um` is the shallowest size that works, and `no_further_than_um` is the deepest. A cut is *light* if its `depth_um` is under `min_depth_um`, and then `to_um` is moved just deep enough. If that wouldn't work, the cut goes as deep as does and stays light, so the tool may rub.
+
+### Making a cut
+An engineer orders a cut before it's made. The order gets 409 `past_minimum` or `removes_nothing` if any landing would do that, and `wrong_cut` if its part is held and the cut isn't needed or doesn't work. The part is on the lathe until the cut is finished or cancelled, and then has to be measured again. Until it is, a plan lists it as `waiting`, unless it's held. After a finished cut, that measurement has to show less metal, or it gets 409 `cut_not_shown`.
+
+While a held part is on the lathe, releasing its pairing gets 409 `cut_in_progress`. So does a new clearance, or a measurement of its mate, after which that cut couldn't be ordered.
+
+### Buying
+A sound shaft without a pair gets a new `sleeve`, with a `turn_first` cut if it's too uneven for one. A worn-out shaft gets a new `shaft` to suit a spare, or else a `shaft_and_sleeve`. A range to buy is at least twice `purchase_um` wide, and a new shaft's starts at least 1% above the old one's minimum diameter.
+
+Buy once `before_buying` is empty. Until then, it lists the steps that could change the purchases:
+- `measure` a part that's on the lathe or awaiting measurement.
+- `release` the shaft of a `no_fit` pairing.
+- `turn` a shaft whose purchase has `turn_first`.
+
+### When a delivery comes
+The service can't know what a part was bought for, and may give it to another shaft.
+1. Enter the new part.
+2. Hold a bought sleeve with its shaft, or a new shaft with its sleeve, before following a later plan. The rest of the list to buy then stays as it was.
+3. Remove a worn-out shaft once its replacement is entered, or it's bought for again. That deletes its measurements.
+
+### Limits
+- A job holds up to 500 shafts and 500 sleeves, with up to 20 points on each, 12 readings at a point, and lengths of 1 µm to 5 m. The hardest such job that we tried is planned in 0.4 to 1.5 s, depending on the machine.
+- The same slip in every reading isn't caught, so a 500000 shaft that's typed as 50000 throughout is called worn out.
+- Only the first measurement after a cut has to show it, and by as little as a micrometer. An old sheet that's typed in after that is believed.
+- A cut on a part that isn't held is checked against no mate. It only has to be safe, and it stands whatever else changes.
+- The service doesn't know a shaft's drawing size, so the buyer has to check a new shaft against that.
 
 ## Routes
 Every route but `GET /healthz` needs a bearer token. Those marked E are for engineers only.
 
 | Route | | What it does |
 |-|-|-|
-| `GET /healthz` | | Says `ok` while the database answers, and otherwise gets 503. It follows an outage or a recovery within 10 s |
+| `GET /healthz` | | Says `ok`, or gets 503, within 10 s of the database coming or going |
 | `POST /accounts`, `GET /accounts` | E | Adds a person, by `name` and `role` (`machinist` or `engineer`), or lists them |
-| `POST /accounts/:id/token` | E | Returns a new token, which ends that person's last one. The admin's is only replaced by changing ADMIN_TOKEN |
-| `POST /jobs` | E | Opens a job, which is a set of parts that may be paired with each other. It may have a `tolerance` and a `min_depth_um` |
+| `POST /accounts/:id/token` | E | Replaces a person's token. For the admin's, change ADMIN_TOKEN |
+| `POST /jobs` | E | Opens a job, whose parts may be paired with each other |
 | `GET /jobs`, `GET /jobs/:id` | | Shows jobs |
 | `PUT /jobs/:id/clearance` | E | Sets `min_um` and `max_um`, and withdraws the approvals that don't meet them |
-| `PUT /jobs/:id/tolerance` | E | Sets `cut_um` and `purchase_um`, and returns the job |
-| `PUT /jobs/:id/min-depth` | E | Sets `min_depth_um`, and returns the job |
+| `PUT /jobs/:id/tolerance`, `PUT /jobs/:id/min-depth` | E | Sets `cut_um` and `purchase_um`, or `min_depth_um`, and returns the job |
 | `POST /jobs/:id/shafts`, `POST /jobs/:id/sleeves` | | Enters a part with its first measurement |
 | `GET /jobs/:id/parts`, `GET /parts/:id` | | Shows parts |
-| `DELETE /parts/:id` | E | Removes a part, unless a pairing holds it or it has been cut since it was measured |
-| `POST /parts/:id/measurements`, `GET /parts/:id/measurements` | | Measures a part again, which withdraws its pairing's approval, or lists its measurements |
+| `DELETE /parts/:id` | E | Removes a part, unless it's held or has to be measured again |
+| `POST /parts/:id/measurements`, `GET /parts/:id/measurements` | | Measures a part again, or lists its measurements |
 | `GET /jobs/:id/plan` | | Works out the plan, and changes nothing |
 | `POST /pairings`, `DELETE /pairings/:id` | E | Holds a shaft and a sleeve for each other, or releases them |
 | `GET /jobs/:id/pairings`, `GET /pairings/:id` | | Shows pairings, each `needs_cut`, `being_machined`, `awaiting_measurement`, `no_fit`, `ready` or `approved` |
-| `POST /parts/:id/cuts` | E | Orders a cut, before it's made |
-| `GET /jobs/:id/cuts`, `POST /cuts/:id/finish` | | Lists the orders, or says that a cut was made and its part is off the lathe |
-| `POST /cuts/:id/cancel` | E | Calls a cut off, even a finished one, until its part is measured again. The part still has to be measured |
+| `POST /parts/:id/cuts` | E | Orders a cut |
+| `GET /jobs/:id/cuts`, `POST /cuts/:id/finish` | | Lists the orders, or says that a cut was made |
+| `POST /cuts/:id/cancel` | E | Calls a cut off, even a finished one, until its part is measured again |
 | `PUT /pairings/:id/approval` | E | Approves a pairing that's `ready` |
 
-A plan has its job's `clearance`, `tolerance` and `min_depth_um`, and the `pairings` that are already held. For the other parts it has `fits`, `near_misses` with their cuts, `purchases` with their sizes, `spare_sleeves`, those that are `worn_out`, and those that are `waiting` to be measured again.
-
-Its `before_buying` lists what could still change the purchases, so the shop can buy once that's empty. Each entry has a `part` and a `step`, in order of the part's id:
-- `measure` a part, held or not, that's on the lathe or awaiting measurement.
-- `release` the shaft of a `no_fit` pairing.
-- `turn` a shaft whose purchase has `turn_first`.
-
-Among plans that are equally good, the shafts are taken in the order entered. Each gets the earliest-entered sleeve that still allows such a plan, and goes without only if none does. A spare that's kept for a new shaft counts as the old shaft's sleeve. So holding a proposed pair leaves the rest of the plan as it was.
-
-**The service can't know what a part was bought for.** It plans a delivery like any other part, and may give it to another shaft. So when a purchase comes:
-- **Hold a bought sleeve with its shaft** before following a later plan. The rest of the list to buy then stays as it was. Hold a new shaft with its sleeve in the same way.
-- **Remove a worn-out shaft once its replacement is entered,** or it's bought for again. That deletes its measurements.
-
-A new shaft's range starts at least 1% above the old one's minimum diameter, rounded up to a whole micrometer. If no spare leaves enough of such a range, the purchase is a `shaft_and_sleeve`, whose `min_diameter_um` is the old minimum itself. **The service doesn't know a shaft's drawing size,** so the buyer has to check a new shaft against that.
-
-A job's `tolerance` says how far a cut, or a new part, may miss on either side. Both numbers are 0 unless they're set. A job, tolerance or clearance that would put either over a quarter of `max_um` minus `min_um` gets 400 `tolerance_too_wide`.
-- **A cut** only works if it removes metal, passes no minimum and makes its pair fit, wherever it lands within `cut_um`. `to_um` is the shallowest size that works, unless it's deepened as below. `no_further_than_um` is the deepest, and `depth_um` is the depth at `to_um`.
-- **An order** gets 409 `past_minimum`, else `removes_nothing`, else `wrong_cut`, if any landing would. It keeps the job's `cut_um` as its `tolerance_um`, so a new tolerance is never refused for it.
-- **A range to buy** is at least twice `purchase_um` wide. A spare is only kept for a new shaft if it leaves that much, and a shaft that doesn't gets `turn_first`.
-- **A measured part** is judged by its readings alone, even if its cut landed outside the tolerance.
-
-A job's `min_depth_um` is the least depth at which the tool bites, from 0 to 5000000. It's 0 unless it's set.
-- **A lighter cut** in a plan or a pairing has its `to_um` moved deeper, until its `depth_um` is exactly that. Parts and pairs are chosen by the new depths. What needs no cut gets none.
-- **A `turn_first`** is deepened too, and its `bore` and `no_further_than_um` follow from the new size.
-- **A cut stays light** if that depth could pass its part's minimum or leave its pair too loose. It then goes as deep as still works, so look for a `depth_um` under `min_depth_um`. A cut of exactly `min_depth_um`, of the other part or with another mate, is preferred to it (see NOTES.md).
-- **An order** may be lighter. A new `min_depth_um` is never refused for an open order, and withdraws no approval.
-
-A measurement whose largest reading is more than twice its smallest gets 400 `readings_too_far_apart`, and saves nothing. That covers entering a part and measuring it again. Measurements that were stored before this rule stand.
-
-The first measurement after a finished cut has to show less metal, or it gets 409 `cut_not_shown`. A cancelled cut needn't be shown, and finishing one gets 409 `cut_cancelled`. Cancelling a cut after its part is measured again gets 409 `already_measured`.
-
-While a held part is on the lathe, releasing its pairing gets 409 `cut_in_progress`, with the part's tag in the `error`. So does a new clearance, or a measurement of its mate, after which that cut couldn't be ordered with its own tolerance.
-
-Three limits remain:
-- **The same slip in every reading isn't caught.** Readings are only compared with each other, so a 500000 shaft that's typed as 50000 throughout is called worn out.
-- **Later measurements are believed.** Only the first after a cut has to show it, and by as little as a micrometer. An old sheet that's typed in after that is taken as true.
-- **A cut on a part that isn't held is checked against no mate.** It only has to be safe, and it stands whatever else changes.
-
-A refusal is JSON, with an `error` and usually a `code`. Lists other than pairings come 100 at a time, so pass a page's `next` as `?after=`. A write that's repeated with the same `Idempotency-Key` header within a day isn't done twice, apart from making a token. It gets the first reply, so a repeated approval says `approved` even if that has since been withdrawn.
-
-A job holds up to 500 shafts and 500 sleeves, with up to 20 points on each, 12 readings at a point, and lengths of 1 µm to 5 m. The hardest such job that we tried is planned in 0.4 to 1.5 s, depending on the machine.
+A refusal is JSON, with an `error` and usually a `code`. Lists other than pairings come 100 at a time, so pass a page's `next` as `?after=`. A write that's repeated with the same `Idempotency-Key` header within a day gets the first reply, and isn't done twice, apart from making a token.
 
 ## How sure it is
-The numbers in brackets are those of the rules in NOTES.md. A cut *works* if it removes metal, passes no minimum and makes its pair fit, wherever it lands within its tolerance. It's *light* if it's under `min_depth_um`.
+It's proved that a plan's fits do fit, that its cuts work, that its ranges to buy will fit, and that each part that isn't held has exactly one place in it. It's also proved that a cut is only ordered if it's safe, and that a pair is only approved if it's measured and fits. That a plan is a best one is checked on every call, and the database checks the main rules again at each commit. The SQL, the JSON, signing in, races and how ties are settled are only tested.
 
-**Proved of a plan,** for any parts that it's given, as long as no two share an id:
-- A fit is of a shaft and a sleeve that aren't worn out, and every reading of the shaft is within the clearance of every reading of the sleeve at the same point. [1]
-- A near miss's cut is needed, and works at both ends of its range. The part stays sound and the pair fits even if each reading lands at a different size within `cut_um`. [2, 11]
-- If that cut is deeper than `min_depth_um`, no shallower cut of either part works. If it's light, no deeper cut of its part works, and nor does a cut of the other part that's exactly `min_depth_um` deep. A deeper cut of the other part may still work, so a light cut isn't always the only choice. [5]
-- A part that's held, on the lathe, or not yet measured again is in no fit, near miss or purchase, and isn't a spare. [3, 4]
-- Each part that isn't held has exactly one place, under its own id and tag. A shaft is in a pair, on the list to buy, or waiting, and `worn_out` may name it as well. [4, 6]
-- Each range to buy is at least twice `purchase_um` wide, and a part of any size in it will fit, wherever a `turn_first` lands. A shaft is only replaced if it's worn out. A `shaft_and_sleeve` purchase has no range, so the buyer has to see that those two fit. [6, 12]
-- Each range for a new shaft starts at least 1% above the old one's minimum diameter. [15]
-- A shaft only gets a `turn_first` if too few round bores would fit it as it is. That cut's range is just the sizes that are safe and leave all of the bores to buy fitting. If it's deeper than `min_depth_um`, no shallower cut would do. It's only light if any more could pass the shaft's minimum. [5, 11]
-- `before_buying` has just the parts that have a step due, each with a step that's due. When it's empty, every part is measured and no shaft's pairing shows `no_fit`. Each shaft that isn't held then has a fit, a near miss or a purchase that needs no turning. [10]
+The proofs begin once the rows have been read, and each pairing has been put with its parts and its job's settings. They end before a reply becomes JSON or a statement is sent. They're about calls that return, so they don't show that a request never panics. The numbers in brackets below are those of the rules in NOTES.md.
 
-**Proved of pairings, cuts and routes:**
-- A pairing that isn't approved shows `ready` exactly when both measurements are current, neither part is worn out, and the pair fits. A cut that it shows is as safe as a near miss's, and its depth keeps the same rules. [1, 2, 3, 5]
-- A pairing that isn't approved, and whose measurements are current, shows `ready`, `needs_cut` or `no_fit`. It should be `no_fit` only when a part is worn out or no one cut would work. It's proved that the search for a cut misses none, but only tested that a pairing shows every cut that's found. [10, 11]
-- Approving a pairing only goes ahead for parts that would show `ready`, and all such parts pass its check. [1, 3]
-- Ordering a cut only goes ahead if the part's measurement is current, and the cut removes metal and passes no minimum wherever it lands within the job's `cut_um`. If the part is held, its mate also has to be measured and sound, and the cut has to be needed and to work. All such cuts pass those checks. [2, 5, 11]
-- Entering or measuring a part only saves readings of which none is more than twice another. All such readings pass that check. [16]
-- Three checks pass exactly what they should. That the routes make them is only tested, and the database checks again.
-  - The first measurement after a cut that was made shows less metal. [8]
-  - A held part's open order suits its pair: both parts are sound, and the cut is needed and works by the order's own tolerance. [9]
-  - Both numbers of a tolerance are within a quarter of the clearance's range. [13]
-- Every route that saves anything is for engineers only, apart from the four that enter a shaft or a sleeve, measure a part and finish a cut. [7]
+### Proved of a plan
+These hold for any parts, as long as no two share an id.
+- A fit's parts aren't worn out, and the clearance holds between all of their readings at each point. [1]
+- A near miss's cut is needed, and works at both ends of its range, even if each reading lands at a different size within `cut_um`. [2]
+- If that cut is deeper than `min_depth_um`, no shallower cut of either part works. If it's light, no deeper cut of its part works, nor one of the other part that's exactly `min_depth_um` deep, though a deeper one may. [5]
+- Each part that isn't held has exactly one place, though `worn_out` may also name a shaft that's replaced. A part that's held or has to be measured again is in no fit, near miss or purchase, and isn't a spare. [3, 4, 6]
+- Each range to buy is twice `purchase_um` wide or more, and all of it fits, wherever a `turn_first` lands. Only a worn-out shaft is replaced, and its range starts at least 1% above its minimum. A `shaft_and_sleeve` has no range, so the buyer has to see that those two fit. [6, 11]
+- A shaft only gets a `turn_first` if too few round bores would fit it. That cut's range is just the safe sizes that leave all of the bores fitting. It's only deeper than `min_depth_um` if no less would do, and only light if any more could pass the shaft's minimum. [2, 5]
+- `before_buying` has just the parts that have a step due. When it's empty, every part is measured, no pairing is `no_fit`, and each shaft that isn't held has a fit, a near miss or a purchase that needs no turning. [6]
 
-**Where the proofs stop.** They begin once the rows have been read, and each pairing has been put with its two parts and its job's settings. They end before a reply becomes JSON or a statement is sent. So they don't cover whether the readings are true of the part, the SQL, or whether sign-in finds the right person and role. They're about calls that return, and don't show that a request never panics.
+### Proved of pairings, cuts and routes
+- A pairing that isn't approved is `ready` exactly when both parts are measured and sound, and fit. Just those parts pass an approval's check, and none is saved without it. Any cut that a pairing shows keeps a near miss's rules. [1, 2, 3, 5]
+- If such a pairing's parts are measured, it's `ready`, `needs_cut` or `no_fit`. The search for a cut misses none, but it's only tested that a pairing shows each one that's found. [2, 6]
+- A cut is only ordered if its part is measured, and it removes metal and passes no minimum wherever it lands. A held part's mate also has to be measured and sound, and the cut has to be needed and to work. All such cuts pass those checks. [2, 5]
+- No measurement is saved with one reading more than twice another, and all others pass that check. [12]
+- The checks that a measurement shows its cut [3], that an open order suits its pair [8] and that a tolerance isn't too wide [9] pass exactly what they should. That the routes make them is only tested.
+- Every route that saves anything is for engineers, apart from entering a part, measuring one and finishing a cut. [7]
 
-**Checked on every call:** no other plan has more uncut pairs, or as many and more pairs in all, or as many of both and less cutting [5]. The plans that are compared cut one part of a pair and deepen their light cuts, and a `turn_first` counts as cutting. A cut that stays light counts as half a micrometer over `min_depth_um`, so it can be chosen over a deeper one that would bite.
+### Checked on every call
+No other plan that cuts one part of a pair is better, by the priorities above [5]. NOTES.md says how light cuts count. The search isn't proved, but it's proved that an answer which passes its check is a best one, and that the plan is made from it. Any other answer would get a 500.
 
-The search for the best plan isn't proved, and its check doesn't look at how a tie is settled. It's proved that an answer which passes its check is the best and pairs no part twice, and that the plan is made from that answer. A request whose answer didn't pass would fail with 500.
+### Checked by the database
+These hold at each commit, whichever route writes.
+- An approval is of both parts' latest measurements, with no cut since, and its gaps are theirs and within the clearance. [1, 3]
+- A cut is given its job's `cut_um`, and removes metal and passes no minimum wherever it lands. [2]
+- No part is measured on the lathe, or removed before it's measured again, and the first measurement after a finished cut shows less metal. [3]
+- A held part's open order is needed and works, unless it's from before that rule, and its pairing isn't released meanwhile. [8]
+- A part is in at most one pairing [4], and a tolerance isn't too wide [9].
+- A cut, a cancellation or an approval is in an engineer's name [7], and the admin has no stored token.
 
-**Checked by the database before each commit,** whichever route writes:
-- An approval is of both parts' latest measurements, with no cut since. Its recorded gaps are the ones that those readings give, and are within the job's clearance. [1, 3]
-- A cut removes metal by its part's own readings, and passes no minimum, wherever it lands within its `tolerance_um`. That's the job's `cut_um` when it's ordered. [2, 11]
-- A job's tolerance is within a quarter of its clearance's range. [13]
-- No part is measured while it's on the lathe, or removed before it's measured again. [3]
-- The first measurement after a cut that was made shows less metal. [8]
-- A pairing isn't released while one of its parts is on the lathe, and that part's order is one that the pair needs and that makes it fit wherever it lands. The second half leaves out orders from before this rule, which stand as they are. [9, 11]
-- A part is in at most one pairing. [4]
-- A cut, a cancellation or an approval is in an engineer's name. [7]
-- The admin has no token but ADMIN_TOKEN.
-
-**Only tested:**
-- Reading parts and pairings from the database, including whether a measurement is current, and writing the plan as JSON. src/workflow.tests sends drawn runs of requests, and compares each success or refusal, and the plan after it, with a slow model.
-- How ties are settled, and that holding a proposed pair or a delivery leaves the rest of the plan as it was. Drawn plans are compared with a model that tries every pairing, and are followed a line at a time. [14]
-- That held parts are listed in the plan's `pairings`, and that a new measurement, clearance, tolerance or `min_depth_um` withdraws no more approvals than it should.
-- That the sleeve is the part that's cut when the two tie, and that a near miss's or a pairing's `no_further_than_um` is the very deepest size that works.
-- The order of `before_buying`, and that it has no part twice.
-- That a refused measurement changes nothing. [16]
-- Which refusal an order gets, when a cut may be finished or cancelled, and the tag in a `cut_in_progress`.
-- That as many spares as possible are kept for new shafts, and that the sizes to buy are as wide as they could be.
-- Signing in, and who may read what.
-- That `GET /healthz` follows an outage and a recovery.
-- Races and retries. That only one part of a pair is cut when both are ordered at once, and that rules 8, 9 and 11 hold in a race, rest on serializable transactions.
-- The largest jobs, which test/largest_job.py runs through the built server.
+### Only tested
+- Drawn runs of requests, and the plan after each, are compared with a slow model. That covers reading parts and their cuts, whether a request is taken and why it's refused, listing held parts, withdrawing approvals and writing JSON.
+- Drawn plans are compared with a model that tries every pairing, and are followed a line at a time [10]. That covers ties between plans and between parts to cut, the order of `before_buying` and that it has no part twice, that as many spares as possible are kept for new shafts, and that a cut's range and the sizes to buy are as wide as they could be.
+- Other tests cover signing in, who may read what, the health check, retries, and that a refused measurement changes nothing [12].
+- Races are tested, and rest on serializable transactions. [2, 3, 8]
+- test/largest_job.py runs the largest jobs through the built server.

@@ -1,5 +1,6 @@
-// A slow model of the rules, written from NOTES.md. It compares each reading with each other, cuts
-// to every diameter in turn, and tries every way to pair the parts. It calls none of the real code.
+// A slow model of the rules, written from NOTES.md and README.md. It compares each reading with
+// each other, cuts to every diameter in turn, and tries every way to pair the parts. It calls none
+// of the real code.
 import random
 import ./fit { Clearance, Gaps, Readings, Settings, Tolerance }
 import ./machining { Kind }
